@@ -1,0 +1,40 @@
+# Notes
+
+## Open questions
+The brief leaves these open. Each says what the app does today.
+
+- **May the manager see sealed orders?** No. The manager sets hauling and picks the moment to close, so they see only how many offers and bids are in. After a close they see the trades, but never a limit or an order that didn't trade.
+- **Which price, when several trade the most grain?** The middle of those at which every order that beats the price is filled in full. Half a cent goes to the farmers.
+- **Who gets a ton that can't be shared out?** The tied order that lost most by rounding down, and then the one that has stood unchanged the longest.
+- **Which hauling cost counts, if it changes during the day?** The one at the close. A farmer's limit is what they keep after hauling, so a change can't take them below it.
+- **Whose day is it?** Saskatchewan's, which is Central Standard Time all year.
+- **Is "everyone" the public?** No. Prices are for people whom the manager has let in.
+
+## Rules that always hold
+
+| Who | Sees | Does |
+|-|-|-|
+| Someone who has just joined | Their own name | Waits to be let in |
+| A farmer | Prices, depots, and their own orders and trades | Offers wheat from a depot. Changes or withdraws an offer until the close |
+| A mill | The same | Bids for wheat at the terminal. Changes or withdraws a bid until the close |
+| A manager | Prices, depots, people, how many orders are in, and all trades | Keeps the depots, gives roles and closes the market. Never trades |
+
+1. Nobody sees another person's order, before the close or after it.
+2. A trader sees no trades but their own, and isn't told who was on the other side.
+3. Only farmers offer and only mills bid, each in their own name. Nobody changes another person's order.
+4. Once a market has closed, none of its orders is added, changed or withdrawn, and its price and trades stay as they were.
+5. A market has one price, and no other price would have traded more grain.
+6. Tons bought equal tons sold.
+7. No farmer keeps less than their limit after hauling, no mill pays more than its limit, and nobody trades more tons than they asked to.
+8. An order that beats the price is filled in full. Orders that are tied at the price share what's left in proportion to their size, in whole tons, each within a ton of its exact share.
+9. What the mills pay equals what the farmers get plus the hauling.
+10. Only a manager changes a depot or closes the market, and it closes at most once a day.
+
+## Other rules
+- One market is always open. The next opens as soon as the last has closed, and takes the date on which it's closed.
+- An order is for one market. What isn't filled lapses, and an order that arrives after its market has closed is refused, and not moved to the next.
+- If no bid meets an offer, the day has no price.
+- An order is for 1 to 100,000 whole tons, at $0.01 to $10,000 a ton. Hauling is $0 to $1,000 a ton. A trader has at most 20 orders in a market.
+- A farmer may offer from any depot that's taking offers. A depot is paused and never deleted. The offers already there stand, and can be withdrawn or moved, but not otherwise changed.
+- No two depots have the same name.
+- Disabling a trader or changing their role withdraws their open orders. Their past trades stay.
