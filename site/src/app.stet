@@ -5,6 +5,7 @@ import site
 import ./layout { Outside }
 import ./account_screen
 import ./depots_screen
+import ./market_screen
 import ./people_screen
 import ./reset_screens
 import ./sign_in { SignInForm }

@@ -4,7 +4,7 @@ import ../../src/depots
 import ./layout { Shell }
 import ./words { dollars }
 
-view DepotsScreen() at "/" in Shell {
+view DepotsScreen() at "/depots" in Shell {
   live all_depots = await Server.depots.list()
   live columns = [column("name", "Depot"), column("hauling", "Hauling per ton")]
   live table = data_table.table(@all_depots, depot => depot.id, @columns, is_paged: false)

@@ -6,6 +6,7 @@ import widgets/dialog
 import widgets/menus
 import widgets/toasts
 import ../../src/account
+import ../../src/roles { Role }
 import ./sign_in { SignInAgain }
 
 // Goes around every screen.
@@ -30,24 +31,37 @@ pub view Outside(children: view()) in Layout { <main class="flow narrow">childre
 // Goes around the screens that need an account.
 pub view Shell(children: view()) in Layout {
   live name = await Server.account.my_name()
+  live role = await Server.account.my_role()
 
   task live { await Server.follow_changes() }
 
   <div class="shell">
     <header>
       <a class="brand" href="/"><Icon name={icons.wheat}/>"Grain Call"</a>
-      <nav>
-        <a href="/" aria-current={if is_at("") { "page" }}>
-          <Icon name={icons.warehouse}/>"Depots"
-        </a>
-      </nav>
+      if @role is not :waiting { <Sections role={@role}/> }
       <div class="row"><AccountMenu name={@name}/></div>
     </header>
     <main class="flow">children()</main>
   </div>
 }
 
-fn is_at(section: Str) -> Bool { (router.segments().first() else "") == section }
+view Sections(role: Role) {
+  live section = Text(router.segments().first() else "")
+
+  <nav>
+    <a href="/" aria-current={if @section == "" { "page" }}>
+      <Icon name={icons.scale}/>"Market"
+    </a>
+    <a href="/depots" aria-current={if @section == "depots" { "page" }}>
+      <Icon name={icons.warehouse}/>"Depots"
+    </a>
+    if role is :manager {
+      <a href="/people" aria-current={if @section == "people" { "page" }}>
+        <Icon name={icons.users}/>"People"
+      </a>
+    }
+  </nav>
+}
 
 view AccountMenu(name: Str) {
   <menus.Menu class="ghost" aria-label="Account menu">

@@ -1,77 +1,135 @@
-// The staff's list of accounts. For anyone else the query is refused, and they get the error page.
-import ../../src/account
+// The manager's list of accounts. For anyone else the query is refused, and they get the error
+// page.
+import calls
+import icons { Icon }
+import extra/data_table { actions_column, column }
+import widgets/dialog
+import widgets/menus
 import ../../src/people { Person }
 import ../../src/roles { Role }
-import ./layout { Field, Shell }
+import ./invite_dialog { InviteDialog }
+import ./layout { Shell }
+import ./words { role_title }
 
 view PeopleScreen() at "/people" in Shell {
   live everyone = await Server.people.list()
-  live is_admin = await Server.account.is_admin()
+  live newcomers = @everyone.filter(is_newcomer)
+  var is_inviting = false
 
   <title>"People"</title>
-  <nav><a href="/account">"Back"</a></nav>
-  <h1>"People"</h1>
-  <ul class="list">
-    for person in @everyone { <PersonRow person={person} is_admin={@is_admin}/> }
-  </ul>
-  <h2>"Invite someone"</h2>
-  <form
-    class="card"
-    on.submit={
-      await Server.people.invite(form)
-      form.reset()
-    }
-  >
-    <Field label="Their name" name="name" required autocomplete="off"/>
-    <Field label="Their email" name="email" type="email" required autocomplete="off"/>
-    <label>
-      "Their role"
-      <select name="role">
-        for role in Role.all.filter(it => @is_admin or it is :member) key role {
-          <option value={role}>{role.name}</option>
-        }
-      </select>
-    </label>
-    if @is_admin {
-      <p class="muted">"An admin can demote or disable any other admin, including you."</p>
-    }
-    <button class="primary">"Invite"</button>
-  </form>
+  <header>
+    <hgroup>
+      <h1>"People"</h1>
+      <p>"Farmers offer, mills bid, and managers run the market without trading in it."</p>
+    </hgroup>
+    <button class="primary" on.click={@is_inviting = true}>"Invite someone"</button>
+  </header>
+  if not @newcomers.is_empty() {
+    <div class="card stack">
+      <h2>"Waiting to be let in"</h2>
+      <ul class="list">
+        for person in @newcomers { <NewcomerRow person={person}/> }
+      </ul>
+    </div>
+  }
+  <PeopleTable rows={@everyone.filter(person => not is_newcomer(person))}/>
+  if @is_inviting { <InviteDialog on.close={@is_inviting = false}/> }
 }
 
-view PersonRow(person: Person, is_admin: Bool) {
+fn is_newcomer(person: Person) -> Bool { person.role is :waiting and not person.is_disabled }
+
+view NewcomerRow(person: Person) {
+  live decision = calls.deciding_on(person.role)
+
   <li tabindex="-1">
-    <div>
-      "{person.name} ({person.email})"
-      <small>
-        {person.role.name}
-        if person.is_invited { ", invited" }
-      </small>
-    </div>
-    if person.may_change {
-      for role in Role.all.filter(it => is_admin and it != person.role) key role {
-        <button
-          aria-label="Make {person.email} {role.name}"
-          on.click={await Server.people.set_role(person.id, role)}
-        >
-          "Make {role.name}"
-        </button>
-      }
-      verb = if person.is_disabled { "Enable" } else { "Disable" }
+    <div>{person.name} <small>{person.email}</small></div>
+    for role in [Role.farmer, Role.mill] key role {
       <button
-        aria-label="{verb} {person.email}"
-        on.click={await Server.people.set_disabled(person.id, not person.is_disabled)}
+        aria-label="Let {person.email} in as a {role.name}"
+        on.click={await Server.people.set_role(person.id, @decision.seen, role)}
       >
-        {verb}
+        "Let in as a {role.name}"
       </button>
-      if person.is_invited {
-        <button
-          aria-label="Delete {person.email}"
-          on.click={await Server.people.withdraw(person.id)}
-        >
-          "Delete"
-        </button>
+    }
+    <button
+      class="ghost"
+      aria-label="Turn {person.email} away"
+      on.click={await Server.people.set_disabled(person.id, true)}
+    >
+      "Turn away"
+    </button>
+  </li>
+}
+
+view PeopleTable(rows: List<Person>) {
+  live columns = [
+    column("name", "Name"),
+    column("email", "Email"),
+    column("role", "Role"),
+    actions_column("Actions"),
+  ]
+  live table = data_table.table(rows, person => person.id, @columns, default_sort: "name")
+
+  <data_table.DataTable table={@table} label="People">
+    view cell(person, field) {
+      match field {
+        "role" => <RoleBadges person={person}/>
+        "actions" => if person.may_change { <PersonMenu person={person}/> }
+        else => "{@table.cell_text(person, field)}"
       }
     }
-  </li>
+  </data_table.DataTable>
+}
+
+view RoleBadges(person: Person) {
+  "{role_title(person.role)} "
+  if person.is_invited { <span class="badge">"Invited"</span> }
+  if person.is_disabled { <span class="badge danger">"Disabled"</span> }
+}
+
+view PersonMenu(person: Person) {
+  live decision = calls.deciding_on(person.role)
+
+  action change_role(role: Role) {
+    skip if running
+
+    question = "Make {person.name} a {role.name}?"
+    if await dialog.confirm(question, detail: warning(role), accept: "Change role") {
+      await Server.people.set_role(person.id, @decision.seen, role)
+    }
+  }
+
+  action disable() {
+    skip if running
+
+    detail = "They'll be signed out, and won't be able to sign in."
+    question = "Disable {person.name}?"
+    if await dialog.confirm(question, detail: detail, accept: "Disable", is_destructive: true) {
+      await Server.people.set_disabled(person.id, true)
+    }
+  }
+
+  <menus.Menu class="ghost icon small" aria-label="Change {person.email}">
+    view label() { <Icon name={icons.ellipsis}/> }
+    for role in [Role.farmer, Role.mill, Role.manager] if role != person.role key role {
+      <menus.MenuItem on.click={change_role(role)}>"Make a {role.name}"</menus.MenuItem>
+    }
+    if person.is_disabled {
+      <menus.MenuItem on.click={Server.people.set_disabled(person.id, false)}>
+        "Enable account"
+      </menus.MenuItem>
+    } else {
+      <menus.MenuItem on.click={disable()}>"Disable account"</menus.MenuItem>
+    }
+    if person.is_invited {
+      <menus.MenuItem on.click={Server.people.withdraw(person.id)}>
+        "Withdraw invitation"
+      </menus.MenuItem>
+    }
+  </menus.Menu>
+}
+
+table warning(new_role: Role) -> Str {
+  :manager => "A manager can't trade, and can demote or disable any other manager, including you."
+  else     => ""
 }

@@ -1,6 +1,14 @@
-// How the page writes amounts.
+// How the page writes amounts, and what it calls things.
 import locale
 import ../../share/amounts { Dollars }
+import ../../src/roles { Role }
 
 // `locale.money` would name a country's dollar, which the cooperative's members don't need.
 pub fn dollars(amount: Dollars) -> Text { "${locale.number(amount, decimals: 2)}" }
+
+pub table role_title(role: Role) -> Str {
+  :waiting => "Not let in"
+  :farmer  => "Farmer"
+  :mill    => "Mill"
+  :manager => "Manager"
+}

@@ -1,0 +1,36 @@
+// The form by which a manager invites someone.
+import widgets/dialog
+import widgets/toasts
+import ../../src/people
+import ../../src/roles { Role }
+import ./layout { Field }
+import ./words { role_title }
+
+pub view InviteDialog(on.close) {
+  <dialog.Dialog aria-label="Invitation" on.close={on.close()}>
+    <form
+      on.submit={
+        await Server.people.invite(form)
+        toasts.show("The invitation is on its way.", kind: :success)
+        on.close()
+      }
+    >
+      <h2>"Invite someone"</h2>
+      <Field label="Their name" name="name" required autocomplete="off"/>
+      <Field label="Their email" name="email" type="email" required autocomplete="off"/>
+      <label>
+        "Their role"
+        <select name="role">
+          for role in [Role.farmer, Role.mill, Role.manager] key role {
+            <option value={role}>{role_title(role)}</option>
+          }
+        </select>
+      </label>
+      <p class="muted">"A manager can demote or disable any other manager, including you."</p>
+      <footer>
+        <button type="button" on.click={on.close()}>"Cancel"</button>
+        <button class="primary">"Invite"</button>
+      </footer>
+    </form>
+  </dialog.Dialog>
+}
