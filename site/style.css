@@ -13,3 +13,4 @@
 .sign-in-again::backdrop { background: var(--background) }
 fieldset[name=code] { display: contents }
 .password-form { max-width: 28rem }
+.unit { color: var(--muted-foreground); font-weight: 400; white-space: nowrap }

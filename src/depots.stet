@@ -1,19 +1,48 @@
-// The depots, and what it costs to haul from each.
+// The depots, and what it costs to haul from each. Every member sees them, and managers keep them.
+import calls { Edit }
 import fields
-import server/backend { User }
+import unicode
+import server/backend { Staff, Tx, User }
 import ../share/amounts { Hauling }
 import ./access
-import ./state { State }
+import ./state { Depot, DepotName, State }
 
-pub data ListedDepot { key id: Text, name: Text, hauling: Hauling, is_taking_offers: Bool }
+pub data Details { name: DepotName, hauling: Hauling, is_taking_offers: Bool = true }
+pub data ListedDepot { key id: Text, details: Details }
 
+pub Details is fields.Fields
 pub ListedDepot is fields.Fields
+
+fn Details.new(depot: Depot) -> Details {
+  Details { name: depot.name, hauling: depot.hauling, is_taking_offers: depot.is_taking_offers }
+}
 
 // They're in the order of their names.
 export query list(user: User, db: State) -> List<ListedDepot> {
   _ = access.member(user)
-  db.depots.all_by(it => it.name).map(row => {
-    state.Depot { name, hauling, is_taking_offers } = row.value()
-    ListedDepot { id: row.key(), name, hauling, is_taking_offers }
-  })
+  by_name = db.depots.all_by(it => it.name)
+  by_name.map(row => ListedDepot { id: row.key(), details: Details(row.value()) })
+}
+
+export mutation add(_: Staff, edit db: State, edit tx: Tx, details: Details) -> Text {
+  id = tx.new_id()
+  save(edit db, id, details)
+  id
+}
+
+export mutation update(_: Staff, edit db: State, id: Text, change: Edit<Details>) -> Details {
+  saved = db.depots.get(id) else fail calls.not_found("There's no such depot.")
+  details = change.over(Details(saved))
+  save(edit db, id, details)
+  details
+}
+
+fn save(edit db: State, id: Str, details: Details) {
+  Details { name, hauling, is_taking_offers } = details
+  if db.depots.find(it => it.name, unicode.name_key(name)) is some((other_id, _))
+      and other_id != id {
+    fail calls.invalid("There's already a depot with that name.", field: "name")
+  }
+
+  db.depots.put(id, Depot { name, hauling, is_taking_offers })
 }

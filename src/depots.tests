@@ -1,11 +1,82 @@
-import test_tabs
-import server/scenarios
+import test_tabs { BrowserTab, css }
+import server/scenarios { TestClient, anonymous, becomes_true }
+import ./account { signed_in }
 import ./main { play }
 import ./people { invited }
 
-test "a new market has no depots" with scenarios, test_tabs {
+with scenarios
+
+pub fn add_depot(manager: TestClient, name: Str, hauling: Hauling) -> Text {
+  manager.send(Server.depots.add(Details { name, hauling }))
+}
+
+pub fn change_depot(manager: TestClient, id: Str, change: fn(edit Details)) {
+  listed = manager.send(Server.depots.list())
+  saved = (listed.first_where(it => it.id == id) else panic("not listed")).details
+  var changed = copy saved
+  change(edit changed)
+  _ = manager.send(Server.depots.update(id, Edit.of(saved, changed)))
+}
+
+fn fill_in(office: BrowserTab, name: Str, hauling: Str) {
+  office.type("Name", name)
+  office.type("Hauling to the terminal", hauling)
+  office.click("Save")
+}
+
+test "the manager adds and edits depots, and a farmer's screen follows" with test_tabs {
   play(() => {
-    (ann, _) = invited("ann", :farmer)
-    expect ann.open_tab("/depots").is_visible("There are no depots yet.")
+    farm = invited("ann").0.open_tab("/depots")
+    expect farm.is_visible("There are no depots yet.") and not farm.is_visible("Add a depot")
+
+    office = signed_in("manager").open_tab("/depots")
+    for (name, hauling) in [("Rosetown", "12.5"), ("Biggar", "8")] {
+      office.click("Add a depot")
+      fill_in(office, name, hauling)
+    }
+
+    office.click("Edit Biggar")
+    office.click("Take new offers")
+    fill_in(office, "Biggar", "9.25")
+    expected: List<Text> = ["Biggar", "Paused", "$9.25", "Rosetown", "Taking offers", "$12.50"]
+    expect becomes_true(5s, () => farm.texts(css("tbody td")) == expected)
+  })
+}
+
+test "a mistake in a depot is explained" with test_tabs {
+  play(() => {
+    manager = signed_in("manager")
+    _ = add_depot(manager, "Rosetown", 12)
+    office = manager.open_tab("/depots")
+    office.click("Add a depot")
+    fill_in(office, "Biggar", "-1")
+    expect office.is_visible("Enter a cost from $0 to $1,000 a ton.")
+    fill_in(office, " rosetown", "1")
+    expect office.is_visible("There's already a depot with that name.")
+  })
+}
+
+test "a trader can't add or edit a depot, and a visitor can't see them" {
+  play(() => {
+    id = add_depot(signed_in("manager"), "Rosetown", 12)
+    (trader, _) = invited("ann", each(:farmer, :mill))
+    (saved, free) =
+      (Details { name: "Rosetown", hauling: 12 }, Details { name: "Home", hauling: 0 })
+    expect trader.send(Server.depots.add(free)) fails e and e.kind is :forbidden
+    expect trader.send(Server.depots.update(id, Edit.of(saved, free))) fails e
+      and e.kind is :forbidden
+    expect anonymous().send(Server.depots.list()) fails e and e.kind is :signed_out
+  })
+}
+
+test "one manager's edit doesn't overwrite another's unseen" {
+  play(() => {
+    manager = signed_in("manager")
+    id = add_depot(manager, "Rosetown", 12)
+    change_depot(invited("ann", :manager).0, id, depot => depot.hauling = 15)
+    late =
+      Edit.of(Details { name: "Rosetown", hauling: 12 }, Details { name: "Rosetown", hauling: 13 })
+    expect manager.send(Server.depots.update(id, late)) fails _
+    expect manager.send(Server.depots.list())[0].details.hauling == 15
   })
 }

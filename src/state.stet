@@ -51,12 +51,14 @@ pub State is saved_state.Stored {
   // nothing is saved. To add a rule, copy one of these, and test it in state.tests.
   fn rules(before: State, after: State, edit tx: saved_state.Tx) {
     // A new table won't compile until it's listed here. Give it a rule, or write `name: _`.
-    State { names, depots: _ } = after
+    State { names, depots } = after
+    is_manager = tx.role >= Role.manager.rank()
 
     only_own_name = names.all_changes(before.names, (member_id, _, _) => member_id == tx.user_id)
-    tx.guard_rule(
-      "only a manager can set someone else's name",
-      only_own_name or tx.role >= Role.manager.rank(),
-    )
+    tx.guard_rule("only a manager can set someone else's name", only_own_name or is_manager)
+
+    same_depots = depots.all_changes(before.depots, (_, _, _) => false)
+    kept_depots = tx.keeps_rule("only a manager can change a depot", is_manager or same_depots)
+    proved require kept_depots
   }
 }

@@ -15,3 +15,9 @@ test "only a manager can set someone else's name" {
   expect not is_allowed("bo", current => current.names.put("ann", "Ann"))
   expect is_allowed("bo", Role.manager.rank(), current => current.names.put("ann", "Ann"))
 }
+
+test "only a manager can change a depot" {
+  role = each(Role.all)
+  depot = Depot { name: "Biggar", hauling: 8 }
+  expect is_allowed("ann", role.rank(), db => db.depots.put("biggar", depot)) == (role is :manager)
+}

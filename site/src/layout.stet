@@ -77,3 +77,16 @@ view AccountMenu(name: Str) {
 // An input and its label. If what's typed is refused, Stet puts the reason after the label, inside
 // the div.
 pub view Field(label: Str, ...input) {<div><label>{label} <input .../></label></div>}
+
+// A field for a number, with its unit beside it.
+pub view AmountField(label: Str, unit: Str, ...input) {
+  <div>
+    <label>
+      {label}
+      <span class="input">
+        <input aria-label={label} inputmode="decimal" autocomplete="off" required .../>
+        <span class="unit">{unit}</span>
+      </span>
+    </label>
+  </div>
+}
