@@ -1,0 +1,51 @@
+// The words that the auction's claims are written in. They're taken from the brief and never run,
+// so a slip in the code can't change them too. Prices are in cents a ton, at the terminal.
+import ./book { Lot }
+
+// Whether this price is no worse than the lot's limit, after hauling.
+pub spec fn accepts(lot: Lot, price: Int) -> Bool {
+  match lot.side {
+    :offer => price - lot.hauling.units >= lot.limit.units
+    :bid => price <= lot.limit.units
+  }
+}
+
+pub spec fn offered(lot: Lot, price: Int) -> Int {
+  if lot.side is :offer and accepts(lot, price) { lot.tons } else { 0 }
+}
+
+pub spec fn wanted(lot: Lot, price: Int) -> Int {
+  if lot.side is :bid and accepts(lot, price) { lot.tons } else { 0 }
+}
+
+pub spec fn supply(lots: [Lot], price: Int) -> Int { lots.sum(lot => offered(lot, price)) }
+pub spec fn demand(lots: [Lot], price: Int) -> Int { lots.sum(lot => wanted(lot, price)) }
+
+pub spec fn volume(lots: [Lot], price: Int) -> Int { min(supply(lots, price), demand(lots, price)) }
+
+// A price is balanced if each side can take all of the other's orders that beat it.
+pub spec fn is_balanced(lots: [Lot], price: Int) -> Bool {
+  demand(lots, price + 1) <= supply(lots, price) and supply(lots, price - 1) <= demand(lots, price)
+}
+
+// A higher price never brings less supply, or more demand.
+pub proof fn curves_slope(lots: [Lot], low: Int, high: Int) {
+  claim if low <= high { supply(lots, low) <= supply(lots, high) }
+  claim if low <= high { demand(lots, low) >= demand(lots, high) }
+
+  if low <= high {
+    sum_le(lots, lot => offered(lot, low), lot => offered(lot, high))
+    sum_le(lots, lot => wanted(lot, high), lot => wanted(lot, low))
+  }
+}
+
+// Above a balanced price there's too little demand to trade more, and below it too little supply.
+pub proof fn balanced_trades_most(lots: [Lot], price: Int, other: Int) {
+  require is_balanced(lots, price)
+  claim volume(lots, other) <= volume(lots, price)
+
+  curves_slope(lots, price + 1, other)
+  curves_slope(lots, price, price + 1)
+  curves_slope(lots, other, price - 1)
+  curves_slope(lots, price - 1, price)
+}
