@@ -14,6 +14,11 @@ pub fn Lot.terminal_limit(self) -> Int {
   }
 }
 
+// How much better this price is for the lot than its limit. It's negative if the price is worse.
+pub fn Lot.margin(self, price: Int) -> Int {
+  if @side is :offer { price - @terminal_limit() } else { @terminal_limit() - price }
+}
+
 // The tons that farmers would sell at this price.
 pub fn supply(lots: [Lot], price: Int) -> Int {
   claim result == model.supply(lots, price)

@@ -1,5 +1,6 @@
 // The words that the auction's claims are written in. They're taken from the brief and never run,
 // so a slip in the code can't change them too. Prices are in cents a ton, at the terminal.
+import /share/amounts { Side }
 import ./book { Lot }
 
 // Whether this price is no worse than the lot's limit, after hauling.
@@ -9,6 +10,13 @@ pub spec fn accepts(lot: Lot, price: Int) -> Bool {
     :bid => price <= lot.limit.units
   }
 }
+
+// A lot beats a price if it would still trade at one that was a cent worse for it.
+pub spec fn beats(lot: Lot, price: Int) -> Bool {
+  accepts(lot, if lot.side is :offer { price - 1 } else { price + 1 })
+}
+
+pub spec fn is_tied(lot: Lot, price: Int) -> Bool { accepts(lot, price) and not beats(lot, price) }
 
 pub spec fn offered(lot: Lot, price: Int) -> Int {
   if lot.side is :offer and accepts(lot, price) { lot.tons } else { 0 }
@@ -22,6 +30,19 @@ pub spec fn supply(lots: [Lot], price: Int) -> Int { lots.sum(lot => offered(lot
 pub spec fn demand(lots: [Lot], price: Int) -> Int { lots.sum(lot => wanted(lot, price)) }
 
 pub spec fn volume(lots: [Lot], price: Int) -> Int { min(supply(lots, price), demand(lots, price)) }
+
+pub spec fn tons_ahead(lots: [Lot], side: Side, price: Int) -> Int {
+  lots.sum(lot => if lot.side == side and beats(lot, price) { lot.tons } else { 0 })
+}
+
+pub spec fn tons_tied(lots: [Lot], side: Side, price: Int) -> Int {
+  lots.sum(lot => if lot.side == side and is_tied(lot, price) { lot.tons } else { 0 })
+}
+
+// The tons that one side trades, if `fills` has each lot's.
+pub spec fn filled(lots: [Lot], fills: [Int], side: Side) -> Int {
+  range_list(0, lots.size).sum(i => if lots[i].side == side { fills[i] } else { 0 })
+}
 
 // A price is balanced if each side can take all of the other's orders that beat it.
 pub spec fn is_balanced(lots: [Lot], price: Int) -> Bool {
@@ -48,4 +69,18 @@ pub proof fn balanced_trades_most(lots: [Lot], price: Int, other: Int) {
   curves_slope(lots, price, price + 1)
   curves_slope(lots, other, price - 1)
   curves_slope(lots, price - 1, price)
+}
+
+// At a balanced price, what trades is enough for the lots that beat it, and the tied lots can take
+// whatever is left.
+pub proof fn tied_lots_cover_the_rest(lots: [Lot], side: Side, price: Int) {
+  require is_balanced(lots, price)
+  claim 0 <= volume(lots, price) - tons_ahead(lots, side, price) <= tons_tied(lots, side, price)
+
+  curves_slope(lots, price - 1, price)
+  curves_slope(lots, price, price + 1)
+  prove tons_ahead(lots, :offer, price) == supply(lots, price - 1)
+  prove tons_ahead(lots, :bid, price) == demand(lots, price + 1)
+  prove tons_ahead(lots, :offer, price) + tons_tied(lots, :offer, price) == supply(lots, price)
+  prove tons_ahead(lots, :bid, price) + tons_tied(lots, :bid, price) == demand(lots, price)
 }
