@@ -1,8 +1,12 @@
 // Who may see and do what. Queries and mutations ask here, and don't test the user themselves.
 import calls
-import server/backend { User }
+import server/backend { Tx, User }
+import server/private_rows { Private }
+import ../share/amounts { Side }
 import ./roles
 import ./roles { Role }
+import ./rows { Order }
+import ./state { State }
 
 // A caller whom a manager has let in. Only this module can make one, so nothing that needs one can
 // skip the check, or ask as someone else.
@@ -15,4 +19,35 @@ pub fn member(user: User) -> Member {
   role = roles.with_rank(user.role)
   if role is :waiting { fail calls.forbidden("The manager hasn't let you in yet.") }
   Member { id: user.id, role }
+}
+
+// Returns the side of the market that the user may trade on.
+pub fn trading_side(user: User, tx: Tx) -> Side {
+  // A change of role withdraws their orders, so one that was on its way mustn't land afterward.
+  if tx.members.get(user.id)?.role != user.role {
+    fail calls.forbidden("Your role has just changed.")
+  }
+
+  member(user).role.side() else fail calls.forbidden("A manager can't trade.")
+}
+
+// Returns none if the row is someone else's. That goes for a manager too.
+pub fn Member.own<T>(self, sealed: Private<T>) -> read T? {
+  from sealed
+  claim (result is not none) == (sealed.owner == @id)
+
+  sealed.read(private_rows.read_as(@id))
+}
+
+// Someone else's order gets the same answer as one that isn't there.
+pub fn Member.own_order(self, db: State, market: Int, id: Str) -> Order {
+  if db.orders.get((market, id)) is some(sealed) and @own(sealed) is some(order) { return order }
+  fail calls.not_found("That order has been withdrawn.")
+}
+
+// Returns the member's orders in one market, with their ids, oldest first.
+pub fn Member.own_orders(self, db: State, market: Int) -> List<(Text, Order)> {
+  keys = db.orders.all_with_key(it => it.trader, (@id, market)).keys()
+  orders = keys.map(((_, id)) => (id, @own_order(db, market, id)))
+  orders.sorted_by(((_, order)) => order.entered_at)
 }

@@ -2,6 +2,8 @@ import server/access_test { Customer }
 import server/scenarios { anonymous }
 import server/two_worlds
 import ./account { joined, signed_in }
+import ./co_op { CoOp, bid, offer }
+import ./depots { add_depot }
 import ./main { play }
 import ./people { invited }
 
@@ -13,6 +15,8 @@ test "each route keeps users apart" with scenarios {
     :shared("/_calls/account/join"),
     :shared("/_calls/reset/*"),
     :shared("/_calls/depots/list"),
+    :shared_input("POST /_calls/orders/place", "depot_id"),  // Any farmer may use any depot.
+    :shared_input("POST /_calls/orders/change", "depot_id"),
   ])
 }
 
@@ -31,12 +35,27 @@ test "only a manager can tell what a member's email address is" with scenarios {
   })
 }
 
+test "no trader can tell whether another has an order" with scenarios {
+  set_time_limit(5m)
+  two_worlds.run(play, worlds => {
+    CoOp { ann, bo, max, biggar, .. } = CoOp()
+    _ = worlds.secretly(
+      owner: ann,
+      outsiders: [bo, max, anonymous()],
+      () => ann.post_call(offer(biggar, 10, 200)),
+    )
+    _ = bo.send(offer(biggar, 10, 200))
+    _ = max.send(bid(10, 220))
+  })
+}
+
 // This is called for each of two users, on one server. If the test can't make an export work, it
 // prints a line to add here, and a release waits for that.
 fn set_up_users(name: Str) -> Customer {
   (user, signed_out, manager) = (invited(name).0, joined("old-{name}"), signed_in("manager"))
   expect signed_out.post("/_calls/sign_out", "").status() == 204
   (leaver, leaver_id) = invited("left-{name}", :manager)
+  _ = user.send(offer(add_depot(manager, "{name} siding", 5), 10, 200))
   Customer {
     people: [user],
     staff: [copy manager],  // They may see every user's data.

@@ -5,9 +5,10 @@ import ../share/joining { anyone_may_join }
 import ./account_mail
 import ./roles
 import ./roles { Role }
+import ./rows
 import ./state { database, State }
 
-pub type UserName = state.UserName
+pub type UserName = rows.UserName
 
 pub fn name_of(db: State, user_id: Str) -> Text { db.names.get(user_id) else "" }
 

@@ -5,7 +5,8 @@ import unicode
 import server/backend { Staff, Tx, User }
 import ../share/amounts { Hauling }
 import ./access
-import ./state { Depot, DepotName, State }
+import ./rows { Depot, DepotName }
+import ./state { State }
 
 pub data Details { name: DepotName, hauling: Hauling, is_taking_offers: Bool = true }
 pub data ListedDepot { key id: Text, details: Details }

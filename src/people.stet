@@ -11,6 +11,7 @@ import server/password_reset
 import ./account
 import ./account { UserName }
 import ./account_mail
+import ./orders
 import ./roles
 import ./roles { Role }
 import ./state { database, State }
@@ -78,7 +79,7 @@ export mutation withdraw(staff: Staff, edit db: State, edit tx: Tx, id: Text) {
 // `seen` is the role that the manager was shown, so that they can't undo another's choice unawares.
 export mutation set_role(
   staff: Staff,
-  edit _db: State,
+  edit db: State,
   edit tx: Tx,
   id: Text,
   seen: Seen<Role>,
@@ -87,18 +88,20 @@ export mutation set_role(
   member = tx.members.get(id) else fail calls.not_found("That account has been removed.")
   seen.check_unchanged(roles.with_rank(member.role))
   members.set_role(edit tx, id, role.rank(), members.as_staff(staff), database)
+  if role.rank() != member.role { orders.withdraw_all(edit db, id) }
 }
 
-// For someone who has left. They're signed out and can't sign in, and their rows stay.
+// For someone who has left. They're signed out and can't sign in, and their trades stay.
 export mutation set_disabled(
   staff: Staff,
-  edit _db: State,
+  edit db: State,
   edit tx: Tx,
   id: Text,
   is_disabled: Bool,
 ) {
   if is_disabled {
     members.disable(edit tx, id, members.as_staff(staff), database)
+    orders.withdraw_all(edit db, id)
   } else {
     members.enable(edit tx, id, members.as_staff(staff), database)
   }

@@ -2,6 +2,8 @@
 // include a lower one, so access.stet says what each may do. An export that takes `Staff` in place
 // of `User` is only for managers.
 
+import ../share/amounts { Side }
+
 // Everyone who joins by themselves waits for a manager to give them a role.
 pub type Role = waiting | farmer | mill | manager
 
@@ -11,6 +13,12 @@ pub table Role.rank(self) -> Int {
   :farmer  => 1
   :mill    => 2
   :manager => 5
+}
+
+pub table Role.side(self) -> Side? {
+  :farmer              => :offer
+  :mill                => :bid
+  :waiting or :manager => none
 }
 
 pub fn with_rank(rank: Int) -> Role {

@@ -1,31 +1,21 @@
 // What the server saves, and the rules that it follows. Rows are held in memory, and each change is
 // synced to a log on disk before the reply is sent.
-import unicode
+part rules
+
 import server/members
+import server/private_rows { Private }
 import server/saved_state
 import server/store
-import ../share/amounts { Hauling }
 import ./roles { Role }
-
-// A form shows the message that follows each `where`.
-pub type UserName = Text
-  where not it.is_blank() and it.char_count() <= 100, "Enter a name of up to 100 characters."
-
-pub type DepotName = Text
-  where not it.is_blank() and it.char_count() <= 40, "Enter a name of up to 40 characters."
-
-pub data Depot { name: DepotName, hauling: Hauling, is_taking_offers: Bool = true }
-
-pub data DepotIndexes { name: store.Index<Text> }
-
-pub DepotIndexes is store.Indexes<Text, Depot> {
-  fn add_keys(edit self, _id: Text, depot: Depot) { @name.add_unique(unicode.name_key(depot.name)) }
-}
+import ./rows { Depot, DepotIndexes, Order, OrderIndexes, OrderKey, UserName }
 
 pub type State {
   // By user id. Show these to others, and not email addresses.
   pub names: store.Table<Text, UserName> = store.Table(),
   pub depots: store.Table<Text, Depot, store.InMemory, DepotIndexes> = store.Table(),  // by id
+  // Markets are numbered from 1, and every one before this has closed.
+  pub open_market: Int = 1,
+  pub orders: store.Table<OrderKey, Private<Order>, store.InMemory, OrderIndexes> = store.Table(),
 }
 
 pub State is store.Tables
@@ -51,7 +41,7 @@ pub State is saved_state.Stored {
   // nothing is saved. To add a rule, copy one of these, and test it in state.tests.
   fn rules(before: State, after: State, edit tx: saved_state.Tx) {
     // A new table won't compile until it's listed here. Give it a rule, or write `name: _`.
-    State { names, depots } = after
+    State { names, depots, open_market: _, orders: _ } = after
     is_manager = tx.role >= Role.manager.rank()
 
     only_own_name = names.all_changes(before.names, (member_id, _, _) => member_id == tx.user_id)
@@ -60,5 +50,23 @@ pub State is saved_state.Stored {
     same_depots = depots.all_changes(before.depots, (_, _, _) => false)
     kept_depots = tx.keeps_rule("only a manager can change a depot", is_manager or same_depots)
     proved require kept_depots
+
+    kept_owners = tx.keeps_rule(
+      "nobody writes another person's order",
+      only_own_orders_change(before, after, tx.user_id, is_manager),
+    )
+    proved require kept_owners
+
+    kept_sides = tx.keeps_rule(
+      "only farmers offer, and only mills bid",
+      new_orders_suit_role(before, after, tx.role),
+    )
+    proved require kept_sides
+
+    kept_closed_orders = tx.keeps_rule(
+      "no order changes after its market has closed",
+      only_open_orders_change(before, after),
+    )
+    proved require kept_closed_orders
   }
 }

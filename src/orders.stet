@@ -1,0 +1,126 @@
+// A trader's own orders in the open market. Nothing here depends on anyone else's, so no answer or
+// refusal can give one away.
+import calls { Edit, Seen }
+import codec
+import fields
+import server/backend { After, Tx, User }
+import server/private_rows { Private }
+import ../share/amounts { Limit, Side, Tons }
+import ./access
+import ./rows { Order, OrderKey }
+import ./state { State }
+
+const max_orders_each = 20
+
+// What a trader fills in. A bid has no depot.
+pub data Terms { depot_id: Text?, tons: Tons, limit: Limit }
+
+pub data OwnOrder { key id: Text, market: Int, terms: Terms }
+pub data OpenOrders { market: Int, orders: List<OwnOrder> }
+
+pub Terms is fields.Fields
+pub OwnOrder is fields.Fields
+
+pub fn Terms.new(order: Order) -> Terms {
+  Terms { depot_id: order.depot_id, tons: order.tons, limit: order.limit }
+}
+
+export query mine(user: User, db: State) -> OpenOrders {
+  market = db.open_market
+  own = access.member(user).own_orders(db, market)
+  OpenOrders {
+    market,
+    orders: own.map(((id, order)) => OwnOrder { id, market, terms: Terms(order) }),
+  }
+}
+
+// `market` is the one that the trader was shown, so a late order can't slip into the next. The id
+// is random because the store's own ids would let a trader count the orders between two of theirs.
+export mutation place(_: User, market: Int, terms: Terms) -> After<Placement, Text> {
+  After(Placement { market, id: codec.hex(Random.bytes(16)), terms })
+}
+
+data Placement { market: Int, id: Text, terms: Terms }
+
+Placement is backend.Change {
+  fn save(self, user: User, edit db: State, edit tx: Tx) -> Text {
+    side = access.trading_side(user, tx)
+    check_is_open(db, @market)
+    if db.orders.count_by(it => it.trader, (user.id, @market)) >= max_orders_each {
+      fail calls.invalid(
+        "You already have {max_orders_each} orders in this market. Change one of those."
+      )
+    }
+
+    order = checked_order(db, side, @terms, tx.now)
+    db.orders.insert((@market, @id), Private(user.id, order))
+    @id
+  }
+}
+
+export mutation change(
+  user: User,
+  edit db: State,
+  edit tx: Tx,
+  market: Int,
+  id: Text,
+  edited: Edit<Terms>,
+) -> Terms {
+  side = access.trading_side(user, tx)
+  check_is_open(db, market)
+  saved = Terms(access.member(user).own_order(db, market, id))
+  terms = edited.over(saved)
+
+  // Saving an order as it was mustn't cost it its place in line for an odd ton.
+  if terms != saved {
+    db.orders.put((market, id), Private(user.id, checked_order(db, side, terms, tx.now)))
+  }
+
+  terms
+}
+
+export mutation withdraw(user: User, edit db: State, seen: Seen<OwnOrder>) {
+  OwnOrder { id, market, .. } = seen.value
+  member = access.member(user)
+  check_is_open(db, market)
+  seen.check_unchanged(OwnOrder { id, market, terms: Terms(member.own_order(db, market, id)) })
+  db.orders.remove((market, id))
+}
+
+// For a trader who can no longer look after their open orders, and so mustn't be held to them.
+pub fn withdraw_all(edit db: State, trader_id: Str) {
+  market = db.open_market
+  for (_, id) in db.orders.all_with_key(it => it.trader, (trader_id, market)).keys() {
+    invariant every key: OrderKey {
+      db.orders.row(key) is none or identical(db.orders.row(key), (old db).orders.row(key))
+    }
+
+    db.orders.remove((market, id))
+  }
+}
+
+fn check_is_open(db: State, market: Int) {
+  if market > db.open_market { fail calls.invalid("That market hasn't opened yet.") }
+  if market < db.open_market {
+    fail calls.invalid("Market {market} has closed, so its orders can't be added to or changed.")
+  }
+}
+
+fn checked_order(db: State, side: Side, terms: Terms, now: Moment) -> Order {
+  Terms { depot_id, tons, limit } = terms
+  match (side, depot_id) {
+    (:offer, some(id)) => check_takes_offers(db, id)
+    (:offer, none) => fail calls.invalid("Choose the depot that the wheat is at.")
+    (:bid, some(_)) => fail calls.forbidden("Only a farmer can offer wheat from a depot.")
+    (:bid, none) => {}
+  }
+
+  Order { side, depot_id, tons, limit, entered_at: now }
+}
+
+fn check_takes_offers(db: State, depot_id: Str) {
+  depot = db.depots.get(depot_id) else fail calls.invalid("There's no such depot.")
+  if not depot.is_taking_offers {
+    fail calls.invalid("{depot.name} isn't taking offers just now. Choose another depot.")
+  }
+}

@@ -1,0 +1,108 @@
+import server/scenarios { anonymous, kill, start }
+import ./account { joined }
+import ./co_op { CoOp, bid, offer, open_orders }
+import ./depots { change_depot }
+import ./main { play }
+import ./people { invited }
+import ./roles { Role }
+
+with scenarios
+
+pub fn resize(order: OwnOrder, tons: Tons) -> calls.ExportCall<Terms> {
+  Server.orders.change(order.market, order.id, Edit.of(order.terms, Terms { ..order.terms, tons }))
+}
+
+test "only farmers offer, and only mills bid" {
+  play(() => {
+    CoOp { manager, ann, max, biggar, .. } = CoOp()
+    expect max.send(offer(biggar, 10, 200)) fails e
+      and e.message == "Only a farmer can offer wheat from a depot."
+    expect ann.send(bid(10, 200)) fails e and e.message == "Choose the depot that the wheat is at."
+    newcomer = joined("cy")
+    for order in [offer(biggar, 10, 200), bid(10, 200)] {
+      expect manager.send(order) fails e and e.message == "A manager can't trade."
+      expect newcomer.send(order) fails e and e.kind is :forbidden
+      expect anonymous().send(order) fails e and e.kind is :signed_out
+    }
+  })
+}
+
+test "nobody else can see, change or withdraw an order" {
+  play(() => {
+    CoOp { manager, ann, bo, max, biggar, .. } = CoOp()
+    _ = ann.send(offer(biggar, 10, 200))
+    order = open_orders(ann)[0]
+    for other in [bo, max, manager] {
+      expect open_orders(other).is_empty()
+      expect other.send(resize(order, 5)) fails e and e.kind is :not_found | :forbidden
+      expect other.send(Server.orders.withdraw(Seen.of(order))) fails e and e.kind is :not_found
+    }
+
+    expect open_orders(ann) == [order]
+  })
+}
+
+test "an order isn't changed or withdrawn from a screen that's out of date" {
+  play(() => {
+    CoOp { max, .. } = CoOp()
+    _ = max.send(bid(10, 200))
+    stale = open_orders(max)[0]
+    _ = max.send(resize(stale, 20))
+    expect max.send(resize(stale, 30)) fails e and e.code == "changed_elsewhere"
+    expect max.send(Server.orders.withdraw(Seen.of(stale))) fails e
+      and e.code == "changed_elsewhere"
+    max.send(Server.orders.withdraw(Seen.of(open_orders(max)[0])))
+    expect open_orders(max).is_empty()
+  })
+}
+
+test "a paused depot keeps its offers, but takes no more wheat" {
+  play(() => {
+    CoOp { manager, ann, biggar, .. } = CoOp()
+    _ = ann.send(offer(biggar, 10, 200))
+    change_depot(manager, biggar, depot => depot.is_taking_offers = false)
+    expect ann.send(offer(biggar, 10, 200)) fails e and e.message.starts_with("Biggar isn't taking")
+    expect ann.send(resize(open_orders(ann)[0], 20)) fails e
+      and e.message.starts_with("Biggar isn't taking")
+    expect ann.send(offer("nowhere", 10, 200)) fails e and e.message == "There's no such depot."
+  })
+}
+
+test "a trader has at most 20 orders, and none in a market that hasn't opened" {
+  play(() => {
+    CoOp { ann, max, biggar, .. } = CoOp()
+    expect max.send(bid(1, 200, market: 2)) fails e
+      and e.message == "That market hasn't opened yet."
+    for _ in 0..20 { _ = max.send(bid(1, 200)) }
+    expect max.send(bid(1, 200)) fails e and e.message.starts_with("You already have 20 orders")
+    _ = ann.send(offer(biggar, 1, 200))
+  })
+}
+
+test "an order is placed once, even if it's sent again after the server is killed" {
+  play(() => {
+    CoOp { max, .. } = CoOp()
+    same_call = max.with_header("idempotency-key", "first-bid")
+    id = same_call.send(bid(10, 200))
+    kill()
+    start([])
+    expect same_call.send(bid(10, 200)) == id and open_orders(max).size == 1
+  })
+}
+
+test "disabling a trader or changing their role withdraws their orders, and nobody else's" {
+  play(() => {
+    CoOp { manager, ann, biggar, .. } = CoOp()
+    (cy, id) = invited("cy")
+    _ = ann.send(offer(biggar, 10, 200))
+    _ = cy.send(offer(biggar, 10, 200))
+    manager.send(Server.people.set_role(id, Seen.of(Role.farmer), :farmer))
+    expect open_orders(cy).size == 1
+    manager.send(Server.people.set_role(id, Seen.of(Role.farmer), :mill))
+    expect open_orders(cy).is_empty()
+
+    _ = cy.send(bid(10, 200))
+    for is_disabled in [true, false] { manager.send(Server.people.set_disabled(id, is_disabled)) }
+    expect open_orders(account.signed_in("cy")).is_empty() and open_orders(ann).size == 1
+  })
+}
