@@ -3,7 +3,6 @@ import calls
 import server/backend { Tx, User }
 import server/private_rows { Private }
 import ../share/amounts { Side }
-import ./roles
 import ./roles { Role }
 import ./rows { Order }
 import ./state { State }
@@ -17,9 +16,14 @@ pub fn member(user: User) -> Member {
   claim if user.role == Role.waiting.rank() { fails }
 
   role = roles.with_rank(user.role)
-  if role is :waiting { fail calls.forbidden("The manager hasn't let you in yet.") }
+  if role is :waiting {
+    fail calls.forbidden("The manager hasn't let you in yet.").with_code("waiting")
+  }
+
   Member { id: user.id, role }
 }
+
+pub fn Member.side(self) -> Side? { @role.side() }
 
 // Returns the side of the market that the user may trade on.
 pub fn trading_side(user: User, tx: Tx) -> Side {
@@ -28,7 +32,7 @@ pub fn trading_side(user: User, tx: Tx) -> Side {
     fail calls.forbidden("Your role has just changed.")
   }
 
-  member(user).role.side() else fail calls.forbidden("A manager can't trade.")
+  member(user).side() else fail calls.forbidden("A manager can't trade.")
 }
 
 // Returns none if the row is someone else's. That goes for a manager too.
@@ -50,4 +54,10 @@ pub fn Member.own_orders(self, db: State, market: Int) -> List<(Text, Order)> {
   keys = db.orders.all_with_key(it => it.trader, (@id, market)).keys()
   orders = keys.map(((_, id)) => (id, @own_order(db, market, id)))
   orders.sorted_by(((_, order)) => order.entered_at)
+}
+
+// The latest market in which the member has an order.
+pub fn Member.latest_market(self, db: State) -> Int? {
+  own_keys = db.orders.all_by(it => it.trader).under(@id).reversed().limit(1).keys()
+  own_keys.first().map(key => key.0)
 }

@@ -3,7 +3,6 @@ import calls
 import server/backend { Password, Session, User }
 import ../share/joining { anyone_may_join }
 import ./account_mail
-import ./roles
 import ./roles { Role }
 import ./rows
 import ./state { database, State }

@@ -86,9 +86,7 @@ test "a sign-out clears every tab" with scenarios, test_tabs {
     tab = open_tab("/")
     join_by_form(tab, "ann")
     expect tab.is_visible("You're on the list")
-    other_tab = open_tab("/")
-    other_tab.click("Account menu")
-    other_tab.click("Sign out")
+    open_tab("/").click("Sign out")
     expect tab.is_visible("Sign in") and not tab.is_visible("You're on the list")
   })
 }

@@ -1,5 +1,6 @@
 // A small cooperative for scenes, and what its people do.
 import calls { ExportCall }
+import test_tabs { BrowserTab, css }
 import server/scenarios { TestClient }
 import ../share/amounts { Limit, Tons }
 import ./account { signed_in }
@@ -40,3 +41,6 @@ pub fn bid(tons: Tons, limit: Limit, market: Int = 1) -> ExportCall<Text> {
 pub fn open_orders(trader: TestClient) -> List<OwnOrder> {
   trader.send(Server.orders.mine()).orders
 }
+
+// The text of each cell in a table, row by row.
+pub fn cells(tab: BrowserTab, table: Str) -> List<Text> { tab.texts(css("{table} tbody td")) }

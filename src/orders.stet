@@ -6,7 +6,7 @@ import fields
 import server/backend { After, Tx, User }
 import server/private_rows { Private }
 import ../share/amounts { Limit, Side, Tons }
-import ./access
+import ./access { Member }
 import ./rows { Order, OrderKey }
 import ./state { State }
 
@@ -16,7 +16,9 @@ const max_orders_each = 20
 pub data Terms { depot_id: Text?, tons: Tons, limit: Limit }
 
 pub data OwnOrder { key id: Text, market: Int, terms: Terms }
-pub data OpenOrders { market: Int, orders: List<OwnOrder> }
+
+// `side` is none for a manager, who can't trade.
+pub data OpenOrders { market: Int, side: Side?, orders: List<OwnOrder>, usual_depot_id: Text? }
 
 pub Terms is fields.Fields
 pub OwnOrder is fields.Fields
@@ -26,12 +28,18 @@ pub fn Terms.new(order: Order) -> Terms {
 }
 
 export query mine(user: User, db: State) -> OpenOrders {
-  market = db.open_market
-  own = access.member(user).own_orders(db, market)
-  OpenOrders {
-    market,
-    orders: own.map(((id, order)) => OwnOrder { id, market, terms: Terms(order) }),
-  }
+  (member, market) = (access.member(user), db.open_market)
+  own = member.own_orders(db, market)
+  orders = own.map(((id, order)) => OwnOrder { id, market, terms: Terms(order) })
+  OpenOrders { market, side: member.side(), orders, usual_depot_id: usual_depot_id(member, db) }
+}
+
+// The depot that a farmer last offered from, if it's still taking offers.
+fn usual_depot_id(member: Member, db: State) -> Text? {
+  if member.side() != :offer { return none }
+  (_, latest) = try member.own_orders(db, try member.latest_market(db)).last()
+  id = try latest.depot_id
+  if db.depots.get(id)?.is_taking_offers == true { id } else { none }
 }
 
 // `market` is the one that the trader was shown, so a late order can't slip into the next. The id

@@ -12,7 +12,6 @@ import ./account
 import ./account { UserName }
 import ./account_mail
 import ./orders
-import ./roles
 import ./roles { Role }
 import ./state { database, State }
 

@@ -1,6 +1,7 @@
 // The page. Each screen is a view with an address. To add one, write it in a file of its own and
 // import that file here.
 import calls { CallError }
+import icons { Icon }
 import site
 import ./layout { Outside }
 import ./account_screen
@@ -19,8 +20,21 @@ view ErrorPage(error: CallError) at else in Outside {
   // If a session has just ended, the layout is already offering a sign-in.
   if error.kind is :signed_out and not Server.session_ended {
     <SignInForm/>
+  } else if error.code == "waiting" {
+    <WaitingNotice/>
   } else {
     <h1>{error.message}</h1>
     <a href="/">"Go to the market"</a>
   }
+}
+
+view WaitingNotice() {
+  task live { await Server.follow_changes() }
+
+  <div class="empty">
+    <Icon name={icons.hourglass}/>
+    <h1>"You're on the list"</h1>
+    <p>"The market will show here once the manager has let you in as a farmer or a mill."</p>
+    <button on.click={Server.sign_out("/")}>"Sign out"</button>
+  </div>
 }

@@ -1,19 +1,57 @@
 // The first screen, which is about the market that's open now.
 import icons { Icon }
-import ../../src/account
+import ../../share/amounts { Side }
+import ../../src/depots
+import ../../src/orders
 import ./layout { Shell }
+import ./open_orders { OpenOrderList }
+import ./order_dialog { NewOrderDialog, Ticket }
 
 view MarketScreen() at "/" in Shell {
-  live role = await Server.account.my_role()
+  live open = await Server.orders.mine()
+  live all_depots = await Server.depots.list()
+  live has_depot = @all_depots.any(depot => depot.details.is_taking_offers)
+  var ticket: Ticket? = none
 
   <title>"Market"</title>
-  if @role is :waiting { <WaitingNotice/> } else { <h1>"Wheat market"</h1> }
+  <header>
+    <hgroup>
+      <h1>"Wheat market"</h1>
+      <p class="status success">"Market {@open.market} is open"</p>
+    </hgroup>
+    if @open.side is some(side) {
+      <button
+        class="primary"
+        disabled={side is :offer and not @has_depot}
+        on.click={@ticket = Ticket { market: @open.market, depot_id: @open.usual_depot_id }}
+      >
+        <Icon name={icons.plus}/>{call_to_trade(side)}
+      </button>
+    }
+  </header>
+  if not @has_depot {
+    <p class="alert warning">
+      <span>
+        "Farmers can't offer until the manager has a "
+        <a href="/depots">"depot"</a>
+        " taking offers."
+      </span>
+    </p>
+  }
+  if @open.side is some(side) {
+    <OpenOrderList side={side} open={@open} all_depots={@all_depots}/>
+    if @ticket is some(ticket) {
+      <NewOrderDialog
+        side={side}
+        ticket={ticket}
+        all_depots={@all_depots}
+        on.close={@ticket = none}
+      />
+    }
+  }
 }
 
-view WaitingNotice() {
-  <div class="empty">
-    <Icon name={icons.hourglass}/>
-    <h1>"You're on the list"</h1>
-    <p>"The market will show here once the manager has let you in as a farmer or a mill."</p>
-  </div>
+table call_to_trade(side: Side) -> Str {
+  :offer => "Offer wheat"
+  :bid   => "Bid for wheat"
 }

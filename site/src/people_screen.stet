@@ -102,7 +102,7 @@ view PersonMenu(person: Person) {
   action disable() {
     skip if running
 
-    detail = "They'll be signed out, and won't be able to sign in."
+    detail = "They won't be able to sign in. {orders_warning}"
     question = "Disable {person.name}?"
     if await dialog.confirm(question, detail: detail, accept: "Disable", is_destructive: true) {
       await Server.people.set_disabled(person.id, true)
@@ -129,7 +129,9 @@ view PersonMenu(person: Person) {
   </menus.Menu>
 }
 
-table warning(new_role: Role) -> Str {
-  :manager => "A manager can't trade, and can demote or disable any other manager, including you."
-  else     => ""
+const orders_warning = "Any orders that they have in the open market will be withdrawn."
+
+fn warning(new_role: Role) -> Text {
+  if new_role is not :manager { return orders_warning }
+  "A manager can demote or disable any other manager, including you. {orders_warning}"
 }

@@ -6,6 +6,8 @@ import ../../src/roles { Role }
 // `locale.money` would name a country's dollar, which the cooperative's members don't need.
 pub fn dollars(amount: Dollars) -> Text { "${locale.number(amount, decimals: 2)}" }
 
+pub fn tons_text(tons: Int) -> Text { "{locale.number(tons)} t" }
+
 pub table role_title(role: Role) -> Str {
   :waiting => "Not let in"
   :farmer  => "Farmer"

@@ -1,0 +1,116 @@
+// A trader's orders in the open market.
+import calls
+import icons { Icon }
+import extra/data_table { actions_column, column }
+import widgets/dialog
+import ../../share/amounts { Side }
+import ../../src/depots { ListedDepot }
+import ../../src/orders { OpenOrders, OwnOrder }
+import ./order_dialog { ChangeOrderDialog }
+import ./words { dollars, tons_text }
+
+pub view OpenOrderList(side: Side, open: OpenOrders, all_depots: List<ListedDepot>) {
+  var edited: OwnOrder? = none
+
+  <section>
+    <header>
+      <h2>"Your {side.name}s in market {open.market}"</h2>
+      <span class="badge"><Icon name={icons.lock}/>"Only you can see these"</span>
+    </header>
+    if open.orders.is_empty() {
+      <p class="empty">"You have no {side.name}s in this market yet."</p>
+    } else {
+      <OrderTable
+        side={side}
+        rows={open.orders}
+        all_depots={all_depots}
+        on.choose={@edited = value}
+      />
+    }
+  </section>
+
+  // The dialog outlasts its order, so that someone who is typing at the close is told of it.
+  if @edited is some(order) {
+    latest = open.orders.first_where(it => it.id == order.id) else order
+    <ChangeOrderDialog
+      side={side}
+      order={latest}
+      all_depots={all_depots}
+      on.close={@edited = none}
+    />
+  }
+}
+
+fn columns_for(side: Side) -> List<data_table.Column> {
+  (tons, limit) = (column("terms.tons", "Quantity"), column("terms.limit", "Your limit"))
+  actions = actions_column("Actions", width: 200)
+  if side is :bid {
+    return [tons, limit, worked_out("most", "Most you'd pay"), actions]
+  }
+
+  depot = column("depot", "Depot", has_data: false)
+  [
+    depot,
+    tons,
+    limit,
+    worked_out("hauling", "Hauling"),
+    worked_out("terminal", "At the terminal"),
+    actions,
+  ]
+}
+
+fn worked_out(name: Str, label: Str) -> data_table.Column {
+  column(name, label, numeric: true, has_data: false)
+}
+
+view OrderTable(
+  side: Side,
+  rows: List<OwnOrder>,
+  all_depots: List<ListedDepot>,
+  on.choose: OwnOrder,
+) {
+  live columns = columns_for(side)
+  live table = data_table.table(rows, order => order.id, @columns, is_paged: false)
+
+  <data_table.Table table={@table} label="Your open {side.name}s" id="open-orders">
+    view cell(order, field) {
+      orders.Terms { depot_id, tons, limit } = order.terms
+      depot = all_depots.first_where(it => it.id == depot_id)?.details
+      match (field, depot) {
+        ("terms.tons", _) => "{tons_text(tons)}"
+        ("terms.limit", _) => "{dollars(limit)}"
+        ("most", _) => "{dollars(limit * tons)}"
+        ("depot", some(at)) => "{at.name}"
+        ("hauling", some(at)) => "{dollars(at.hauling)}"
+        ("terminal", some(at)) => "{dollars(limit + at.hauling)}"
+        ("actions", _) => <OrderButtons order={order} on.change={on.choose(order)}/>
+        else => ""
+      }
+    }
+  </data_table.Table>
+}
+
+view OrderButtons(order: OwnOrder, on.change) {
+  live decision = calls.deciding_on(order)
+  live summary = "{tons_text(order.terms.tons)} at {dollars(order.terms.limit)}"
+
+  <div class="row row-buttons">
+    <button class="small" aria-label="Change {@summary}" on.click={on.change()}>"Change"</button>
+    <button
+      class="small ghost"
+      aria-label="Withdraw {@summary}"
+      on.click={
+        if await dialog.confirm(
+          "Withdraw {@summary}?",
+          accept: "Withdraw it",
+          decline: "Keep it",
+          is_destructive: true,
+        ) {
+          await Server.orders.withdraw(@decision.seen)
+        }
+      }
+    >
+      "Withdraw"
+    </button>
+  </div>
+}

@@ -1,0 +1,85 @@
+// A trader's first screen, through the page.
+import test_tabs { BrowserTab, css }
+import server/scenarios { wait }
+import ./co_op { CoOp, cells, offer, open_orders }
+import ./main { play }
+import ./people { invited }
+
+with scenarios, test_tabs
+
+const least = "Least you'd take, after hauling"
+const most = "Most you'd pay, at the terminal"
+
+fn write_bid(tab: BrowserTab, tons: Str, limit: Str) {
+  tab.click("Bid for wheat")
+  tab.type("Quantity in tons", tons)
+  tab.type(most, limit)
+}
+
+test "a farmer offers wheat, changes the offer and withdraws it" {
+  play(() => {
+    tab = CoOp().ann.open_tab("/")
+    tab.click("Offer wheat")
+    tab.type("From depot", "Rosetown")
+    tab.type("Quantity in tons", "120")
+    tab.type(least, "250.25")
+    expect tab.texts(css(".preview dd")) == ["$12.50", "$262.75", "$30,030.00"]
+    tab.click("Place offer")
+    expect cells(tab, "#open-orders")[..5] == ["Rosetown", "120 t", "$250.25", "$12.50", "$262.75"]
+
+    tab.click("Change 120 t at $250.25")
+    tab.type("From depot", "Biggar")
+    tab.type(least, "251")
+    tab.click("Save")
+    expect cells(tab, "#open-orders")[..5] == ["Biggar", "120 t", "$251.00", "$5.00", "$256.00"]
+
+    tab.click("Withdraw 120 t at $251.00")
+    tab.click("Withdraw it")
+    expect tab.is_visible("You have no offers in this market yet.")
+  })
+}
+
+test "a new offer starts at the farmer's own last depot" {
+  play(() => {
+    CoOp { ann, bo, biggar, rosetown, .. } = CoOp()
+    _ = ann.send(offer(rosetown, 10, 200))
+    _ = bo.send(offer(biggar, 10, 200))
+    tab = ann.open_tab("/")
+    tab.click("Offer wheat")
+    expect tab.value("From depot") == rosetown
+  })
+}
+
+test "a mill's mistakes are explained, and then its bid is listed" {
+  play(() => {
+    tab = CoOp().max.open_tab("/")
+    write_bid(tab, "0", "0")
+    tab.click("Place bid")
+    expect tab.is_visible("Enter whole tons, from 1 to 100,000.")
+    expect tab.is_visible("Enter a price from $0.01 to $10,000 a ton.")
+    tab.type("Quantity in tons", "1500")
+    tab.type(most, "270")
+    tab.click("Place bid")
+    expect cells(tab, "#open-orders")[..3] == ["1,500 t", "$270.00", "$405,000.00"]
+  })
+}
+
+test "a bid is placed once, whatever the network does" {
+  set_time_limit(120s)
+  play(() => {
+    max = CoOp().max
+    tab = max.open_tab("/")
+    write_bid(tab, "100", "270")
+    tab.set_network(each(:lost_request(1), :lost_reply(1), :repeat(5s)))
+    tab.click("Place bid")
+    wait(45s)
+    expect open_orders(max).size == 1 and not tab.is_visible("Place bid")
+  })
+}
+
+test "a farmer is told when no depot takes offers" {
+  play(() => {
+    tab = invited("ann").0.open_tab("/")
+    expect tab.is_disabled("Offer wheat") and tab.has_text(css(".alert"), "Farmers can't offer")
+  })
+}
