@@ -59,7 +59,9 @@ fn set_up_users(name: Str) -> Customer {
   Customer {
     people: [user],
     staff: [copy manager],  // They may see every user's data.
-    staff_only: ["/_calls/people/*", "/_calls/depots/add", "/_calls/depots/update"],
+    staff_only: [
+      "/_calls/people/*", "/_calls/closing/*", "/_calls/depots/add", "/_calls/depots/update",
+    ],
     refused: [(signed_out, "/_calls/account/my_name")],
     leavers: [(leaver, manager.new_call(Server.people.set_disabled(leaver_id, true)))],
   }

@@ -13,12 +13,13 @@ import server/http
 import server/private_rows
 import server/saved_state
 import ./access
+import ./closing
 import ./people
 import ./routes
 import ./state { database }
 
-// Only these can look inside a saved order.
-claim never uses private_rows.read_as except [access.Member.own, state.State.rules]
+// Only these can look inside a saved order or trade.
+claim never uses private_rows.read_as except [access.Member.own, closing.close, state.State.rules]
 
 fn main() {
   system.private_file_modes()  // so that this machine's other users can't read what it saves

@@ -1,8 +1,9 @@
 // The rows that the server saves. A form shows the message that follows each `where`.
+import time
 import unicode
 import server/private_rows { Private }
 import server/store
-import ../share/amounts { Hauling, Limit, Side, Tons }
+import ../share/amounts { Dollars, Hauling, Limit, Side, Tons }
 
 pub type UserName = Text
   where not it.is_blank() and it.char_count() <= 100, "Enter a name of up to 100 characters."
@@ -34,4 +35,32 @@ pub OrderIndexes is store.Indexes<OrderKey, Private<Order>> {
     side = sealed.read_for_index(@side).side
     @side.add((key.0, side.name))
   }
+}
+
+// What hauling cost from each depot when a market closed.
+pub data HaulingCosts { by_depot: Map<Text, Hauling> }
+
+// A bid has no depot, and no hauling.
+pub fn HaulingCosts.cost_from(self, depot_id: Text?) -> Hauling {
+  id = depot_id else return 0
+  @by_depot.get(id) else panic("a close records every depot, and none is ever deleted")
+}
+
+// How a market ended. Its one price is kept here, and not in each trade.
+pub data Closing {
+  date: time.Date,
+  closed_at: Moment,
+  price: Dollars?,
+  tons: Int,
+  hauling: HaulingCosts,
+} where (price is not none) == (tons > 0)
+
+// The part of an order that was filled, under that order's key. It leaves out the limit, so a
+// manager can be shown it.
+pub data Trade { side: Side, depot_id: Text?, tons: Tons }
+
+pub data TradeIndexes { trader: store.Index<Text> }
+
+pub TradeIndexes is store.Indexes<OrderKey, Private<Trade>> {
+  fn add_keys(edit self, _key: OrderKey, sealed: Private<Trade>) { @trader.add(sealed.owner) }
 }

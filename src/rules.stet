@@ -29,6 +29,53 @@ fn new_orders_suit_role(before: State, after: State, rank: Int) -> Bool {
   )
 }
 
+fn closes_on_a_new_day(before: State, after: State, now: Moment) -> Bool {
+  market = before.open_market
+  today = market_date(now)
+  if before.closings.get(market - 1) is some(previous) and previous.date >= today { return false }
+  after.open_market == market + 1 and after.closings.get(market)?.date == today
+}
+
+fn only_a_close_adds_results(before: State, after: State) -> Bool {
+  market = before.open_market
+  is_closing = after.open_market != market
+  after.closings.all_changes(
+    before.closings,
+    (key, old_closing, _) => is_closing and key == market and old_closing is none,
+  )
+    and after.trades.all_changes(
+      before.trades,
+      (key, old_trade, _) => is_closing and key.0 == market and old_trade is none,
+    )
+}
+
+fn tons_balance(db: State, market: Int) -> Bool {
+  closing = db.closings.get(market) else return false
+  trades = db.trades.all().under(market).values().map(sealed => copy unsealed(sealed))
+  Side.all.all(side => trades.filter(it => it.side == side).sum(it => it.tons) == closing.tons)
+}
+
+fn trades_honor_orders(db: State, market: Int) -> Bool {
+  closing = db.closings.get(market) else return false
+  db.trades.all().under(market).to_list().all(((key, trade)) => {
+    db.orders.get(key) is some(order)
+      and order.owner == trade.owner
+      and honors(unsealed(trade), unsealed(order), closing)
+  })
+}
+
+fn honors(trade: Trade, order: Order, closing: Closing) -> Bool {
+  price = closing.price else return false
+  if trade.side != order.side or trade.depot_id != order.depot_id or trade.tons > order.tons {
+    return false
+  }
+
+  match order.side {
+    :offer => price - closing.hauling.cost_from(order.depot_id) >= order.limit
+    :bid => price <= order.limit
+  }
+}
+
 // Opens anyone's row. A claim in main.stet lists the few functions that may come here.
 pub fn unsealed<T>(sealed: Private<T>) -> read T {
   from sealed

@@ -6,8 +6,12 @@ import server/members
 import server/private_rows { Private }
 import server/saved_state
 import server/store
+import ../share/amounts { Side }
+import ../share/market_day { market_date }
 import ./roles { Role }
-import ./rows { Depot, DepotIndexes, Order, OrderIndexes, OrderKey, UserName }
+import ./rows {
+  Closing, Depot, DepotIndexes, Order, OrderIndexes, OrderKey, Trade, TradeIndexes, UserName,
+}
 
 pub type State {
   // By user id. Show these to others, and not email addresses.
@@ -16,6 +20,8 @@ pub type State {
   // Markets are numbered from 1, and every one before this has closed.
   pub open_market: Int = 1,
   pub orders: store.Table<OrderKey, Private<Order>, store.InMemory, OrderIndexes> = store.Table(),
+  pub closings: store.Table<Int, Closing> = store.Table(),  // by market
+  pub trades: store.Table<OrderKey, Private<Trade>, store.InMemory, TradeIndexes> = store.Table(),
 }
 
 pub State is store.Tables
@@ -40,8 +46,8 @@ pub State is saved_state.Stored {
   // This runs after every change, whichever mutation, job or sign-up made it. If a rule is broken,
   // nothing is saved. To add a rule, copy one of these, and test it in state.tests.
   fn rules(before: State, after: State, edit tx: saved_state.Tx) {
-    // A new table won't compile until it's listed here. Give it a rule, or write `name: _`.
-    State { names, depots, open_market: _, orders: _ } = after
+    // A new table won't compile until it's listed here. The functions below are in rules.stet.
+    State { names, depots, open_market: _, orders: _, closings: _, trades: _ } = after
     is_manager = tx.role >= Role.manager.rank()
 
     only_own_name = names.all_changes(before.names, (member_id, _, _) => member_id == tx.user_id)
@@ -68,5 +74,28 @@ pub State is saved_state.Stored {
       only_open_orders_change(before, after),
     )
     proved require kept_closed_orders
+
+    is_closing = after.open_market != before.open_market
+    kept_daily_close = tx.keeps_rule(
+      "only a manager closes the market, and only once a day",
+      not is_closing or (is_manager and closes_on_a_new_day(before, after, tx.now)),
+    )
+    proved require kept_daily_close
+
+    kept_results = tx.keeps_rule(
+      "a closed market's price and trades never change",
+      only_a_close_adds_results(before, after),
+    )
+    proved require kept_results
+
+    // The auction is proved to keep these two. They're checked again on the rows that are saved,
+    // in case of a slip on the way to it or back.
+    if is_closing {
+      tx.guard_rule("tons bought equal tons sold", tons_balance(after, before.open_market))
+      tx.guard_rule(
+        "nobody trades beyond their order or its limit",
+        trades_honor_orders(after, before.open_market),
+      )
+    }
   }
 }

@@ -30,13 +30,47 @@ fn sample() -> State {
     db.orders.put((market, "bid"), a_bid("max"))
   }
 
+  db.closings.put(1, closing_at(Moment.epoch(), 210))
+  db.trades.put((1, "offer"), a_sale("ann", 10))
+  db.trades.put((1, "bid"), a_purchase(10))
   db
 }
 
+const next_day = Moment.epoch() + 24h
+
+fn a_sale(owner: Str, tons: Int) -> Private<Trade> {
+  Private(owner, Trade { side: :offer, depot_id: "biggar", tons })
+}
+
+fn a_purchase(tons: Int) -> Private<Trade> {
+  Private("max", Trade { side: :bid, depot_id: none, tons })
+}
+
+fn closing_at(now: Moment, price: amounts.Dollars, tons: Int = 10) -> Closing {
+  var hauling = rows.HaulingCosts { by_depot: Map() }
+  hauling.by_depot["biggar"] = 5
+  Closing { date: market_date(now), closed_at: now, price, tons, hauling }
+}
+
+// Closes market 2 without any of the auction's care. The defaults make a fair close.
+fn force_close(
+  edit db: State,
+  price: amounts.Dollars = 210,
+  seller: Str = "ann",
+  sold: Int = 10,
+  bought: Int = 10,
+  now: Moment = next_day,
+) {
+  db.closings.put(2, closing_at(now, price, tons: sold))
+  db.trades.put((2, "offer"), a_sale(seller, sold))
+  db.trades.put((2, "bid"), a_purchase(bought))
+  db.open_market = 3
+}
+
 // Returns whether the rules let `user_id` make this edit.
-fn is_allowed(user_id: Str, role: Role, make_edit: fn(edit State)) -> Bool {
+fn is_allowed(user_id: Str, role: Role, now: Moment = next_day, make_edit: fn(edit State)) -> Bool {
   before = sample()
-  var after = copy before, tx = saved_state.fake_tx(user_id, Moment.epoch(), role.rank())
+  var after = copy before, tx = saved_state.fake_tx(user_id, now, role.rank())
   make_edit(edit after)
   saved_state.run_rules(before, after, edit tx)
   tx.broken_rule is none  // It's an Error, whose text() is the rule's message, or else its name.
@@ -76,4 +110,38 @@ test "no order changes after its market has closed" {
     db => db.orders.put((1, each("offer", "new")), an_offer("ann", tons: 5)),
   )
   expect not is_allowed("ann", each(:farmer, :manager), db => db.orders.remove((1, "offer")))
+}
+
+test "only a manager closes the market, and only once a day" {
+  role = each(Role.all)
+  expect is_allowed("cy", role, db => force_close(edit db)) == (role is :manager)
+
+  same_day = Moment.epoch() + 1h
+  expect not is_allowed(
+    "cy",
+    role,
+    now: same_day,
+    db => force_close(edit db, now: each(same_day, next_day)),
+  )
+  expect not is_allowed("cy", role, db => db.open_market = each(1, 3))
+}
+
+test "a closed market's price and trades never change" {
+  expect not is_allowed("boss", :manager, db => db.closings.put(1, closing_at(Moment.epoch(), 211)))
+  expect not is_allowed("boss", :manager, db => db.closings.remove(1))
+  expect not is_allowed("boss", :manager, db => db.trades.remove((1, "bid")))
+  expect not is_allowed("boss", :manager, db => db.trades.put((each(1, 2), "new"), a_purchase(1)))
+}
+
+test "tons bought equal tons sold" {
+  expect is_allowed("boss", :manager, db => force_close(edit db, sold: 9, bought: 9))
+  expect not is_allowed("boss", :manager, db => force_close(edit db, sold: 9))
+  expect not is_allowed("boss", :manager, db => force_close(edit db, bought: 9))
+}
+
+test "nobody trades beyond their order or its limit" {
+  expect is_allowed("boss", :manager, db => force_close(edit db, price: each(205, 215)))
+  expect not is_allowed("boss", :manager, db => force_close(edit db, price: each(204.99, 215.01)))
+  expect not is_allowed("boss", :manager, db => force_close(edit db, sold: 11, bought: 11))
+  expect not is_allowed("boss", :manager, db => force_close(edit db, seller: "bo"))
 }
