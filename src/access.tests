@@ -15,6 +15,7 @@ test "each route keeps users apart" with scenarios {
     :shared("/_calls/account/join"),
     :shared("/_calls/reset/*"),
     :shared("/_calls/depots/list"),
+    :shared("/_calls/prices/*"),
     :shared_input("POST /_calls/orders/place", "depot_id"),  // Any farmer may use any depot.
     :shared_input("POST /_calls/orders/change", "depot_id"),
   ])

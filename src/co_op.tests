@@ -1,9 +1,10 @@
 // A small cooperative for scenes, and what its people do.
 import calls { ExportCall }
 import test_tabs { BrowserTab, css }
-import server/scenarios { TestClient }
+import server/scenarios { TestClient, wait }
 import ../share/amounts { Limit, Tons }
 import ./account { signed_in }
+import ./closing
 import ./depots { add_depot }
 import ./orders { OwnOrder, Terms }
 import ./people { invited }
@@ -30,6 +31,30 @@ pub fn CoOp.new() -> CoOp {
   }
 }
 
+// For a scene that has outlasted everyone's sessions.
+pub fn CoOp.signed_in_again() -> CoOp {
+  manager = signed_in("manager")
+  listed = manager.send(Server.depots.list())
+  (ann, bo, max) = (signed_in("ann"), signed_in("bo"), signed_in("max"))
+  CoOp { manager, ann, bo, max, biggar: listed[0].id, rosetown: listed[1].id }
+}
+
+pub fn CoOp.open_market(self) -> Int { @manager.send(Server.closing.desk()).market }
+
+// Closes the open market, and waits until the next day.
+pub fn CoOp.close_day(self) {
+  @manager.send(Server.closing.close(@open_market()))
+  wait(24h)
+}
+
+// A day on which Ann sells Max `tons` from Biggar, at `price` at the terminal.
+pub fn CoOp.trade_day(self, tons: Tons, price: Limit) {
+  market = @open_market()
+  _ = @ann.send(offer(@biggar, tons, price - 5, market: market))
+  _ = @max.send(bid(tons, price, market: market))
+  @close_day()
+}
+
 pub fn offer(depot_id: Str, tons: Tons, limit: Limit, market: Int = 1) -> ExportCall<Text> {
   Server.orders.place(market, Terms { depot_id: Text(depot_id), tons, limit })
 }
@@ -44,3 +69,9 @@ pub fn open_orders(trader: TestClient) -> List<OwnOrder> {
 
 // The text of each cell in a table, row by row.
 pub fn cells(tab: BrowserTab, table: Str) -> List<Text> { tab.texts(css("{table} tbody td")) }
+
+// Each of a table's rows, with a bar between its cells.
+pub fn table_rows(tab: BrowserTab, table: Str) -> List<Text> {
+  (texts, width) = (cells(tab, table), tab.count(css("{table} thead th")))
+  List.filled_by(texts.size / width, row => texts[row * width..(row + 1) * width].join(" | "))
+}

@@ -7,6 +7,7 @@ import ./closing
 import ./depots
 import ./orders
 import ./people
+import ./prices
 import ./reset
 import ./state { database }
 
@@ -24,6 +25,7 @@ pub fn add(edit router: backend.Router) {
   depots.add_routes(edit router)
   orders.add_routes(edit router)
   people.add_routes(edit router)
+  prices.add_routes(edit router)
   reset.add_routes(edit router)
   backend.add_sign_out(edit router, database)
   router.background(() => account_mail.send_codes(database))

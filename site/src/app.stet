@@ -8,6 +8,7 @@ import ./account_screen
 import ./depots_screen
 import ./market_screen
 import ./people_screen
+import ./prices_screen
 import ./reset_screens
 import ./sign_in { SignInForm }
 

@@ -52,6 +52,9 @@ view Sections(role: Role) {
     <a href="/" aria-current={if @section == "" { "page" }}>
       <Icon name={icons.scale}/>"Market"
     </a>
+    <a href="/prices" aria-current={if @section == "prices" { "page" }}>
+      <Icon name={icons.chart_line}/>"Prices"
+    </a>
     <a href="/depots" aria-current={if @section == "depots" { "page" }}>
       <Icon name={icons.warehouse}/>"Depots"
     </a>

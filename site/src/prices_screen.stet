@@ -1,0 +1,69 @@
+// The price history, at the terminal or after hauling from a depot.
+import locale
+import extra/data_table { column }
+import ../../share/period { Period }
+import ../../src/depots
+import ../../src/prices { DayPrice }
+import ./layout { Shell }
+import ./price_stats { Change, PriceStats }
+import ./words { dollars, tons_text }
+
+view PricesScreen(edit period: Period = :quarter, edit depot: Text? = none) at "/prices" in Shell {
+  live days = await Server.prices.history(@period, @depot)
+  live latest = await Server.prices.latest()
+  live all_depots = await Server.depots.list()
+  live depot_name = @all_depots.first_where(it => it.id == @depot).map(it => Text(it.details.name))
+
+  <title>"Prices"</title>
+  <header>
+    <hgroup><h1>"Prices"</h1><p>"One price a day, in dollars a ton."</p></hgroup>
+    <div class="row">
+      <select aria-label="Compare with a depot" value={edit @depot}>
+        <option value="">"Terminal only"</option>
+        for choice in @all_depots {
+          <option value={choice.id}>"Also at {choice.details.name}"</option>
+        }
+      </select>
+      <div class="segmented" role="group" aria-label="Period">
+        for choice in Period.all key choice {
+          <button aria-pressed={choice == @period} on.click={@period = choice}>
+            {choice.label}
+          </button>
+        }
+      </div>
+    </div>
+  </header>
+  if @latest is some(latest) {
+    <PriceStats latest={latest} days={@days} period={@period}/>
+  }
+  <PriceTable days={@days} depot_name={@depot_name}/>
+}
+
+view PriceTable(days: List<DayPrice>, depot_name: Text?) {
+  live columns = [
+    column("date", "Date"),
+    column("price", "At the terminal"),
+    column("change", "Change"),
+    column("at_depot", "At {depot_name else ""}"),
+    column("tons", "Traded"),
+  ].filter(it => depot_name is not none or it.field != "at_depot")
+  live table = data_table.table(days, day => "{day.market}", @columns, default_sort: "-date")
+
+  <data_table.Table
+    table={@table}
+    label="Price history"
+    id="history"
+    empty="No market has closed yet."
+  >
+    view cell(day, field) {
+      match field {
+        "date" => "{locale.date(day.date)}"
+        "price" => "{day.price.map(dollars) else "No trade"}"
+        "change" => <Change amount={day.change}/>
+        "at_depot" => "{day.at_depot.map(dollars) else ""}"
+        else => "{tons_text(day.tons)}"
+      }
+    }
+  </data_table.Table>
+  if not days.is_empty() { <data_table.Footer table={@table}/> }
+}

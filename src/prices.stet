@@ -1,0 +1,73 @@
+// The price history, which is the same for every member.
+import fields
+import time
+import server/backend { User }
+import ../share/amounts { Dollars }
+import ../share/period { Period }
+import ./access
+import ./rows { Closing }
+import ./state { State }
+
+// `price` is at the terminal, and is none if nothing traded. `change` is from the last market that
+// had a price. `at_depot` is what was left after that day's hauling from the depot asked about.
+pub data DayPrice {
+  key market: Int,
+  date: time.Date,
+  price: Dollars?,
+  change: Dollars?,
+  tons: Int,
+  at_depot: Dollars? = none,
+}
+
+pub DayPrice is fields.Fields
+
+// Gives the oldest first.
+export query history(user: User, db: State, period: Period, depot_id: Text?) -> List<DayPrice> {
+  _ = access.member(user)
+  newest = db.closings.get(db.open_market - 1) else return []
+  var days = List<DayPrice>()
+  for row in db.closings.all().reversed() {
+    closing = row.value()
+    if period.days is some(limit) and time.days_between(closing.date, newest.date) >= limit {
+      break
+    }
+
+    days.push(DayPrice {
+      ..day_price(db, row.key(), closing),
+      at_depot: price_at(closing, depot_id),
+    })
+  }
+
+  days.reversed()
+}
+
+// The last market in which anything traded.
+export query latest(user: User, db: State) -> DayPrice? {
+  _ = access.member(user)
+  (market, closing) = try last_priced_before(db, db.open_market)
+  day_price(db, market, closing)
+}
+
+fn day_price(db: State, market: Int, closing: Closing) -> DayPrice {
+  Closing { date, price, tons, .. } = closing
+  DayPrice { market, date, price, tons, change: change_in(db, market, closing) }
+}
+
+fn change_in(db: State, market: Int, closing: Closing) -> Dollars? {
+  price = try closing.price
+  (_, previous) = try last_priced_before(db, market)
+  price - (try previous.price)
+}
+
+fn last_priced_before(db: State, market: Int) -> (Int, Closing)? {
+  for row in db.closings.all().before(market).reversed() {
+    if row.value().price is not none { return (row.key(), row.value()) }
+  }
+
+  none
+}
+
+// This is none for a depot that was added after the close.
+fn price_at(closing: Closing, depot_id: Text?) -> Dollars? {
+  (try closing.price) - (try closing.hauling.by_depot.get(try depot_id))
+}

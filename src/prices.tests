@@ -1,0 +1,74 @@
+import test_tabs { css }
+import server/scenarios { anonymous }
+import ./account { joined }
+import ./co_op { CoOp, table_rows }
+import ./depots { change_depot }
+import ./main { play }
+
+with scenarios, test_tabs
+
+// On March 1 to 4: 100 t at $200, nothing, 300 t at $220 and 100 t at $218. Hauling from Rosetown
+// rises from $12.50 to $20 before the last.
+pub fn four_days() -> CoOp {
+  co_op = CoOp()
+  co_op.trade_day(100, 200)
+  co_op.close_day()
+  co_op.trade_day(300, 220)
+  change_depot(co_op.manager, co_op.rosetown, depot => depot.hauling = 20)
+  co_op.trade_day(100, 218)
+  co_op
+}
+
+test "someone who hasn't traded sees every price, and an average that's weighted by tons" {
+  play(() => {
+    tab = four_days().bo.open_tab("/prices")
+    expect tab.texts(css("#price-stats dd")) == [
+      "$218.00",
+      "Mar 4, 2027 ▼ $2.00",
+      "$215.60",
+      "$200.00 to $220.00",
+      "500 t",
+      "in 4 markets",
+    ]
+    expect table_rows(tab, "#history") == [
+      "Mar 4, 2027 | $218.00 | ▼ $2.00 | 100 t",
+      "Mar 3, 2027 | $220.00 | ▲ $20.00 | 300 t",
+      "Mar 2, 2027 | No trade |  | 0 t",
+      "Mar 1, 2027 | $200.00 |  | 100 t",
+    ]
+  })
+}
+
+test "a depot's past prices keep the hauling that they had" {
+  play(() => {
+    tab = four_days().bo.open_tab("/prices")
+    tab.type("Compare with a depot", "Also at Rosetown")
+    expect tab.texts(css("#history td:nth-child(4)")) == ["$198.00", "$207.50", "", "$187.50"]
+  })
+}
+
+test "a period counts back from the latest close, and its first change looks further" {
+  play(() => {
+    CoOp().trade_day(10, 200)
+    CoOp.signed_in_again().trade_day(10, 210)
+    scenarios.wait(24h * 28)
+    later = CoOp.signed_in_again()
+    later.trade_day(10, 210)
+    tab = later.bo.open_tab("/prices")
+    expect table_rows(tab, "#history").size == 3
+    tab.click("30 days")
+    expect table_rows(tab, "#history")
+      == ["Mar 31, 2027 | $210.00 | No change | 10 t", "Mar 2, 2027 | $210.00 | ▲ $10.00 | 10 t"]
+  })
+}
+
+test "there's no history at first, and none for a visitor or a newcomer" {
+  play(() => {
+    expect CoOp().bo.open_tab("/prices").is_visible("No market has closed yet.")
+    for outsider in [anonymous(), joined("cy")] {
+      expect outsider.send(Server.prices.latest()) fails e and e.kind is :signed_out | :forbidden
+      expect outsider.send(Server.prices.history(:ever, none)) fails e
+        and e.kind is :signed_out | :forbidden
+    }
+  })
+}
