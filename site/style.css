@@ -3,6 +3,8 @@
 /* Ripe wheat, on warm grays. */
 @palette { color: #a86a0b; gray: warm }
 
+:root { --stubble: color-mix(in oklab, var(--chart-1) 35%, var(--background)) }
+
 .own-name { max-width: 12rem; overflow: hidden; text-overflow: ellipsis; white-space: nowrap }
 
 .sign-in { width: 100%; max-width: 24rem; margin-inline: auto }

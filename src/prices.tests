@@ -47,6 +47,22 @@ test "a depot's past prices keep the hauling that they had" {
   })
 }
 
+// The scale runs from $195 to $225, and then from $180 to $230 to take in Rosetown's prices.
+test "the chart draws each price and each day's tons where they belong" {
+  play(() => {
+    tab = four_days().bo.open_tab("/prices")
+    expect tab.texts(css(".tick")) == ["$195", "$200", "$205", "$210", "$215", "$220", "$225"]
+    expect tab.attribute(css("polyline.terminal"), "points")
+      == "12.50,83.33 62.50,16.67 87.50,23.33"
+    expect tab.texts(css(".dates span")) == ["Mar 1", "Mar 2", "Mar 3", "Mar 4"]
+    expect tab.attribute(css(".day:nth-child(3)"), "data-tip") == "Mar 3, 2027: 300 t at $220.00"
+    expect tab.attribute(css(".day:nth-child(1) .bar"), "style") == "scale: 1 0.33;"
+
+    tab.type("Compare with a depot", "Also at Rosetown")
+    expect tab.attribute(css("polyline.depot"), "points") == "12.50,85.00 62.50,45.00 87.50,64.00"
+  })
+}
+
 test "a period counts back from the latest close, and its first change looks further" {
   play(() => {
     CoOp().trade_day(10, 200)

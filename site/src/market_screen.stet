@@ -3,13 +3,18 @@ import icons { Icon }
 import ../../share/amounts { Side }
 import ../../src/depots
 import ../../src/orders
+import ../../src/prices
 import ./layout { Shell }
 import ./open_orders { OpenOrderList }
 import ./order_dialog { NewOrderDialog, Ticket }
+import ./price_chart { PriceChart }
+import ./price_stats { PriceStats }
 
 view MarketScreen() at "/" in Shell {
   live open = await Server.orders.mine()
   live all_depots = await Server.depots.list()
+  live latest = await Server.prices.latest()
+  live month = await Server.prices.history(:month, none)
   live has_depot = @all_depots.any(depot => depot.details.is_taking_offers)
   var ticket: Ticket? = none
 
@@ -38,6 +43,9 @@ view MarketScreen() at "/" in Shell {
       </span>
     </p>
   }
+  if @latest is some(latest) {
+    <PriceStats latest={latest} days={@month} period={:month}/>
+  }
   if @open.side is some(side) {
     <OpenOrderList side={side} open={@open} all_depots={@all_depots}/>
     if @ticket is some(ticket) {
@@ -48,6 +56,12 @@ view MarketScreen() at "/" in Shell {
         on.close={@ticket = none}
       />
     }
+  }
+  if @month.any(day => day.price is not none) {
+    <section>
+      <header><h2>"The last 30 days"</h2> <a href="/prices">"All prices"</a></header>
+      <PriceChart days={@month}/>
+    </section>
   }
 }
 

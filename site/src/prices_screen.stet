@@ -5,6 +5,7 @@ import ../../share/period { Period }
 import ../../src/depots
 import ../../src/prices { DayPrice }
 import ./layout { Shell }
+import ./price_chart { PriceChart }
 import ./price_stats { Change, PriceStats }
 import ./words { dollars, tons_text }
 
@@ -36,6 +37,7 @@ view PricesScreen(edit period: Period = :quarter, edit depot: Text? = none) at "
   if @latest is some(latest) {
     <PriceStats latest={latest} days={@days} period={@period}/>
   }
+  <PriceChart days={@days} depot_name={@depot_name}/>
   <PriceTable days={@days} depot_name={@depot_name}/>
 }
 
