@@ -1,5 +1,6 @@
-import server/scenarios { anonymous, kill, start, wait }
-import ./co_op { CoOp, bid, offer, open_orders }
+import test_tabs { css }
+import server/scenarios { anonymous, becomes_true, kill, start, wait }
+import ./co_op { CoOp, bid, offer, open_orders, table_rows }
 import ./main { play }
 import ./orders { resize }
 
@@ -52,5 +53,47 @@ test "the market closes once a day, and the day ends at midnight on the prairie"
     expect manager.send(Server.closing.close(3)) fails e
       and e.message == "That market hasn't opened yet."
     manager.send(Server.closing.close(2))
+  })
+}
+
+// ## Through the page
+
+test "the manager sees how many orders are in, closes, and is shown the result" with test_tabs {
+  play(() => {
+    CoOp { manager, ann, bo, max, biggar, rosetown } = CoOp()
+    office = manager.open_tab("/")
+    _ = ann.send(offer(rosetown, 100, 200))
+    _ = bo.send(offer(biggar, 50, 240))
+    _ = max.send(bid(80, 230))
+    expect becomes_true(5s, () => office.is_visible("In market 1: 2 offers and 1 bid"))
+    wait(1s)
+    for step in ["Close the market", "Keep it open", "Close the market", "Close it"] {
+      office.click(step)
+    }
+
+    expect office.is_visible("Monday, March 1, 2027")
+    expect office.texts(css("#day-stats dd")) == ["$212.50", "", "80 t", "$17,000.00"]
+    expect table_rows(office, "#depot-prices")
+      == ["Biggar | $5.00 | $207.50", "Rosetown | $12.50 | $200.00"]
+    office.click("Market")
+    expect office.is_visible("In market 2: 0 offers and 0 bids")
+      and office.is_disabled("Close the market")
+  })
+}
+
+test "a bid that's being typed at the close is refused, and not moved to the next market"
+    with test_tabs {
+  play(() => {
+    CoOp { manager, max, .. } = CoOp()
+    tab = max.open_tab("/")
+    tab.click("Bid for wheat")
+    tab.type("Quantity in tons", "10")
+    tab.type("Most you'd pay, at the terminal", "220")
+    manager.send(Server.closing.close(1))
+    wait(2s)
+    tab.click("Place bid")
+    expect tab.has_text(css("dialog"), "Market 1 has closed") and open_orders(max).is_empty()
+    expect max.open_tab("/prices/1").is_visible("No bid met an offer, so this market has no price.")
+    expect max.open_tab("/prices/2").is_visible("That market hasn't closed.")
   })
 }

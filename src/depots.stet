@@ -18,6 +18,10 @@ fn Details.new(depot: Depot) -> Details {
   Details { name: depot.name, hauling: depot.hauling, is_taking_offers: depot.is_taking_offers }
 }
 
+pub fn depot_name(db: State, id: Str) -> Text {
+  db.depots.get(id)?.name else panic("a depot is never deleted")
+}
+
 // They're in the order of their names.
 export query list(user: User, db: State) -> List<ListedDepot> {
   _ = access.member(user)

@@ -28,7 +28,9 @@ test "a newcomer sees nothing until the manager lets them in" with scenarios, te
     expect ann.send(Server.depots.list()) fails e
       and e.message == "The manager hasn't let you in yet."
 
-    signed_in("manager").open_tab("/people").click("Let ann@example.com in as a mill")
+    office = signed_in("manager").open_tab("/")
+    office.click("1 person is waiting to be let in")
+    office.click("Let ann@example.com in as a mill")
     expect becomes_true(5s, () => tab.is_visible("Depots"))
     expect ann.send(Server.account.my_role()) is :mill
   })

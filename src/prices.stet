@@ -1,10 +1,12 @@
 // The price history, which is the same for every member.
+import calls
 import fields
 import time
 import server/backend { User }
 import ../share/amounts { Dollars }
 import ../share/period { Period }
 import ./access
+import ./depots { depot_name }
 import ./rows { Closing }
 import ./state { State }
 
@@ -19,7 +21,13 @@ pub data DayPrice {
   at_depot: Dollars? = none,
 }
 
+pub data DepotPrice { name: Text, hauling: Dollars, price: Dollars }
+
+// `depots` is empty if the market had no price.
+pub data ClosedMarket { day: DayPrice, closed_at: Moment, depots: List<DepotPrice>, has_next: Bool }
+
 pub DayPrice is fields.Fields
+pub DepotPrice is fields.Fields
 
 // Gives the oldest first.
 export query history(user: User, db: State, period: Period, depot_id: Text?) -> List<DayPrice> {
@@ -46,6 +54,30 @@ export query latest(user: User, db: State) -> DayPrice? {
   _ = access.member(user)
   (market, closing) = try last_priced_before(db, db.open_market)
   day_price(db, market, closing)
+}
+
+export query closed_market(user: User, db: State, market: Int) -> ClosedMarket {
+  _ = access.member(user)
+  closing = closing_of(db, market)
+  ClosedMarket {
+    day: day_price(db, market, closing),
+    closed_at: closing.closed_at,
+    depots: depot_prices(db, closing),
+    has_next: db.closings.has(market + 1),
+  }
+}
+
+pub fn closing_of(db: State, market: Int) -> Closing {
+  db.closings.get(market) else fail calls.not_found("That market hasn't closed.")
+}
+
+fn depot_prices(db: State, closing: Closing) -> List<DepotPrice> {
+  price = closing.price else return []
+  closing.hauling.by_depot.map((id, hauling) => DepotPrice {
+    name: depot_name(db, id),
+    hauling,
+    price: price - hauling,
+  })
 }
 
 fn day_price(db: State, market: Int, closing: Closing) -> DayPrice {

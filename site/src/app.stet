@@ -10,6 +10,7 @@ import ./market_screen
 import ./people_screen
 import ./prices_screen
 import ./reset_screens
+import ./result_screen
 import ./sign_in { SignInForm }
 
 // The page's settings, which an ordinary app leaves as they are.

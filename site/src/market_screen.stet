@@ -4,6 +4,7 @@ import ../../share/amounts { Side }
 import ../../src/depots
 import ../../src/orders
 import ../../src/prices
+import ./closing_desk { ClosingDesk, NewcomerNotice }
 import ./layout { Shell }
 import ./open_orders { OpenOrderList }
 import ./order_dialog { NewOrderDialog, Ticket }
@@ -56,6 +57,9 @@ view MarketScreen() at "/" in Shell {
         on.close={@ticket = none}
       />
     }
+  } else {
+    <NewcomerNotice/>
+    <ClosingDesk/>
   }
   if @month.any(day => day.price is not none) {
     <section>

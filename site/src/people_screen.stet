@@ -36,7 +36,7 @@ view PeopleScreen() at "/people" in Shell {
   if @is_inviting { <InviteDialog on.close={@is_inviting = false}/> }
 }
 
-fn is_newcomer(person: Person) -> Bool { person.role is :waiting and not person.is_disabled }
+pub fn is_newcomer(person: Person) -> Bool { person.role is :waiting and not person.is_disabled }
 
 view NewcomerRow(person: Person) {
   live decision = calls.deciding_on(person.role)

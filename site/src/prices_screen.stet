@@ -59,7 +59,7 @@ view PriceTable(days: List<DayPrice>, depot_name: Text?) {
   >
     view cell(day, field) {
       match field {
-        "date" => "{locale.date(day.date)}"
+        "date" => <a class="row-link" href="/prices/{day.market}">{locale.date(day.date)}</a>
         "price" => "{day.price.map(dollars) else "No trade"}"
         "change" => <Change amount={day.change}/>
         "at_depot" => "{day.at_depot.map(dollars) else ""}"

@@ -4,7 +4,10 @@ import ../../share/amounts { Dollars }
 import ../../src/roles { Role }
 
 // `locale.money` would name a country's dollar, which the cooperative's members don't need.
-pub fn dollars(amount: Dollars) -> Text { "${locale.number(amount, decimals: 2)}" }
+pub fn dollars(amount: Dollars) -> Text {
+  sign = if amount < 0 { "−" } else { "" }
+  "{sign}${locale.number(amount.abs(), decimals: 2)}"
+}
 
 pub fn tons_text(tons: Int) -> Text { "{locale.number(tons)} t" }
 

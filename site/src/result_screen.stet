@@ -1,0 +1,67 @@
+// How one market ended.
+import locale
+import extra/data_table { column }
+import ../../share/market_day { market_zone }
+import ../../src/prices { DayPrice, DepotPrice }
+import ./layout { Shell }
+import ./price_stats { Change }
+import ./words { dollars, tons_text }
+
+view ResultScreen(market: Int) at "/prices/{market}" in Shell {
+  live closed = await Server.prices.closed_market(market)
+  live date = locale.date(@closed.day.date, :full)
+
+  <title>"Market {market}"</title>
+  <header>
+    <hgroup>
+      <h1>{@date}</h1>
+      <p>
+        "Market {market} closed at {locale.moment_time(@closed.closed_at, zone: market_zone)} CST."
+      </p>
+    </hgroup>
+    <div class="row">
+      if market > 1 { <a class="button" href="/prices/{market - 1}">"Earlier"</a> }
+      if @closed.has_next { <a class="button" href="/prices/{market + 1}">"Later"</a> }
+    </div>
+  </header>
+  <DayStats day={@closed.day}/>
+  if not @closed.depots.is_empty() { <DepotPrices rows={@closed.depots}/> }
+}
+
+view DayStats(day: DayPrice) {
+  if day.price is some(price) {
+    <dl class="stats" id="day-stats">
+      <div class="headline">
+        <dt>"Price at the terminal"</dt>
+        <dd>{dollars(price)}</dd>
+        <dd><Change amount={day.change}/></dd>
+      </div>
+      <div><dt>"Bought and sold"</dt> <dd>{tons_text(day.tons)}</dd></div>
+      <div><dt>"Value at the terminal"</dt> <dd>{dollars(price * day.tons)}</dd></div>
+    </dl>
+  } else {
+    <p class="alert">"No bid met an offer, so this market has no price."</p>
+  }
+}
+
+view DepotPrices(rows: List<DepotPrice>) {
+  live columns = [
+    column("name", "Depot"), column("hauling", "Hauling that day"),
+    column("price", "Farmer's price"),
+  ]
+  live table =
+    data_table.table(rows, depot => depot.name, @columns, default_sort: "name", is_paged: false)
+
+  <section>
+    <h2>"At each depot"</h2>
+    <data_table.Table table={@table} label="Prices at the depots" id="depot-prices" cards={false}>
+      view cell(depot, field) {
+        match field {
+          "hauling" => "{dollars(depot.hauling)}"
+          "price" => "{dollars(depot.price)}"
+          else => "{depot.name}"
+        }
+      }
+    </data_table.Table>
+  </section>
+}
