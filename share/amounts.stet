@@ -1,4 +1,5 @@
 // The quantities that the market deals in. A form shows the message that follows each `where`.
+import fields
 
 pub type Dollars = Decimal(2)
 
@@ -12,3 +13,5 @@ pub type Tons = Int where 1 <= it <= 100_000, "Enter whole tons, from 1 to 100,0
 
 // Farmers offer, and mills bid.
 pub type Side = offer | bid
+
+pub Side is fields.Fields

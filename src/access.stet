@@ -56,8 +56,14 @@ pub fn Member.own_orders(self, db: State, market: Int) -> List<(Text, Order)> {
   orders.sorted_by(((_, order)) => order.entered_at)
 }
 
-// The latest market in which the member has an order.
-pub fn Member.latest_market(self, db: State) -> Int? {
-  own_keys = db.orders.all_by(it => it.trader).under(@id).reversed().limit(1).keys()
-  own_keys.first().map(key => key.0)
+// The last market before `market` in which the member has an order.
+pub fn Member.last_market_before(self, db: State, market: Int) -> Int? {
+  earlier = db.orders.all_by(it => it.trader).under(@id).before((@id, market))
+  earlier.reversed().limit(1).keys().first().map(key => key.0)
+}
+
+// How much of one of the member's own orders was filled.
+pub fn Member.tons_filled(self, db: State, market: Int, order_id: Str) -> Int {
+  sealed = db.trades.get((market, order_id)) else return 0
+  @own(sealed)?.tons else 0
 }

@@ -1,11 +1,12 @@
 import server/access_test { Customer }
-import server/scenarios { anonymous }
+import server/scenarios { anonymous, wait }
 import server/two_worlds
 import ./account { joined, signed_in }
 import ./co_op { CoOp, bid, offer }
 import ./depots { add_depot }
 import ./main { play }
 import ./people { invited }
+import ./closing
 
 // This fails if a user can see or change what's another's, or use what's only for managers. It
 // finds each export by itself.
@@ -18,10 +19,25 @@ test "each route keeps users apart" with scenarios {
     :shared("/_calls/prices/*"),
     :shared_input("POST /_calls/orders/place", "depot_id"),  // Any farmer may use any depot.
     :shared_input("POST /_calls/orders/change", "depot_id"),
+    :untested("/_calls/trades/*"),  // These need a closed market, so the next test has them.
   ])
 }
 
-// The test above lets a `:shared` route send anything. This one plays a scene twice, changing only
+test "each route keeps traders apart once their markets have closed" with scenarios {
+  set_time_limit(5m)
+  access_test.run(play, set_up_seller, [
+    :shared("/_calls/prices/*"),
+    // The test above has these.
+    :untested("/_calls/account/*"),
+    :untested("/_calls/closing/*"),
+    :untested("/_calls/depots/*"),
+    :untested("/_calls/orders/*"),
+    :untested("/_calls/people/*"),
+    :untested("/_calls/reset/*"),
+  ])
+}
+
+// The tests above let a `:shared` route send anything. This one plays a scene twice, changing only
 // a secret, and fails if any route then sends an outsider something different.
 test "only a manager can tell what a member's email address is" with scenarios {
   set_time_limit(5m)
@@ -66,4 +82,16 @@ fn set_up_users(name: Str) -> Customer {
     refused: [(signed_out, "/_calls/account/my_name")],
     leavers: [(leaver, manager.new_call(Server.people.set_disabled(leaver_id, true)))],
   }
+}
+
+// A farmer who has sold wheat in a market of their own.
+fn set_up_seller(name: Str) -> Customer {
+  ((farmer, _), (mill, _), manager) =
+    (invited(name), invited("mill-{name}", :mill), signed_in("manager"))
+  market = manager.send(Server.closing.desk()).market
+  _ = farmer.send(offer(add_depot(manager, "{name} siding", 5), 10, 200, market: market))
+  _ = mill.send(bid(10, 220, market: market))
+  manager.send(Server.closing.close(market))
+  wait(24h)
+  Customer { people: [farmer] }
 }

@@ -37,7 +37,8 @@ export query mine(user: User, db: State) -> OpenOrders {
 // The depot that a farmer last offered from, if it's still taking offers.
 fn usual_depot_id(member: Member, db: State) -> Text? {
   if member.side() != :offer { return none }
-  (_, latest) = try member.own_orders(db, try member.latest_market(db)).last()
+  market = try member.last_market_before(db, db.open_market + 1)
+  (_, latest) = try member.own_orders(db, market).last()
   id = try latest.depot_id
   if db.depots.get(id)?.is_taking_offers == true { id } else { none }
 }

@@ -1,13 +1,16 @@
 // The first screen, which is about the market that's open now.
 import icons { Icon }
+import locale
 import ../../share/amounts { Side }
 import ../../src/depots
-import ../../src/orders
+import ../../src/orders { OpenOrders, Terms }
 import ../../src/prices
+import ../../src/trades { Outcome }
 import ./closing_desk { ClosingDesk, NewcomerNotice }
 import ./layout { Shell }
 import ./open_orders { OpenOrderList }
 import ./order_dialog { NewOrderDialog, Ticket }
+import ./outcome_list { OutcomeList, remainder }
 import ./price_chart { PriceChart }
 import ./price_stats { PriceStats }
 
@@ -16,6 +19,7 @@ view MarketScreen() at "/" in Shell {
   live all_depots = await Server.depots.list()
   live latest = await Server.prices.latest()
   live month = await Server.prices.history(:month, none)
+  live outcomes = await Server.trades.latest()
   live has_depot = @all_depots.any(depot => depot.details.is_taking_offers)
   var ticket: Ticket? = none
 
@@ -49,6 +53,11 @@ view MarketScreen() at "/" in Shell {
   }
   if @open.side is some(side) {
     <OpenOrderList side={side} open={@open} all_depots={@all_depots}/>
+    <LastResult
+      outcomes={@outcomes}
+      open={@open}
+      on.repeat={@ticket = Ticket { market: @open.market, depot_id: none, leftover: value }}
+    />
     if @ticket is some(ticket) {
       <NewOrderDialog
         side={side}
@@ -67,6 +76,26 @@ view MarketScreen() at "/" in Shell {
       <PriceChart days={@month}/>
     </section>
   }
+}
+
+view LastResult(outcomes: List<Outcome>, open: OpenOrders, on.repeat: Terms) {
+  // What's left of an order isn't offered again once it's in the open market.
+  live repeatable =
+    outcomes.filter(outcome => not open.orders.any(order => order.terms == remainder(outcome)))
+
+  first = outcomes.first() else return
+
+  <section>
+    <header>
+      <h2>"How you did on {locale.date(first.date)}"</h2>
+      <a href="/prices/{first.market}">"See that market"</a>
+    </header>
+    <OutcomeList
+      outcomes={outcomes}
+      repeatable={@repeatable.map(it => it.id)}
+      on.repeat={on.repeat(value)}
+    />
+  </section>
 }
 
 table call_to_trade(side: Side) -> Str {

@@ -5,15 +5,18 @@ import widgets/toasts
 import ../../share/amounts { Dollars, Side }
 import ../../src/depots { ListedDepot }
 import ../../src/orders { OwnOrder, Terms }
+import ../../src/prices
 import ./layout { AmountField }
 import ./words { dollars, tons_text }
 
 // A new order that's being written. It keeps the market that was open when it began, so that it's
-// refused if that closes meanwhile.
-pub data Ticket { market: Int, depot_id: Text? = none }
+// refused if that closes meanwhile. `leftover` is the rest of an earlier order, to start from.
+pub data Ticket { market: Int, depot_id: Text?, leftover: Terms? = none }
 
 pub view NewOrderDialog(side: Side, ticket: Ticket, all_depots: List<ListedDepot>, on.close) {
-  var draft = Draft<Terms>.blank().preset((edit new) => new.depot_id.set(ticket.depot_id))
+  var draft = Draft<Terms>.blank().preset((edit new) => {
+    if ticket.leftover is some(terms) { new.set(terms) } else { new.depot_id.set(ticket.depot_id) }
+  })
 
   <dialog.Dialog aria-label="New {side.name}" on.close={on.close()}>
     <form
@@ -60,6 +63,7 @@ pub view ChangeOrderDialog(side: Side, order: OwnOrder, all_depots: List<ListedD
 }
 
 view OrderFields(side: Side, edit terms: Draft<Terms>, all_depots: List<ListedDepot>) {
+  live latest = Server.prices.latest()
   live depot = all_depots.first_where(it => it.id == @terms.depot_id.text())
 
   if side is :offer {
@@ -81,6 +85,7 @@ view OrderFields(side: Side, edit terms: Draft<Terms>, all_depots: List<ListedDe
       limit={limit}
       tons={@terms.tons.value()}
       hauling={@depot?.details.hauling}
+      last_price={(@latest else none)?.price}
     />
   }
 }
@@ -90,11 +95,16 @@ table limit_label(side: Side) -> Str {
   :bid   => "Most you'd pay, at the terminal"
 }
 
-view Preview(side: Side, limit: Dollars, tons: Int?, hauling: Dollars?) {
+view Preview(side: Side, limit: Dollars, tons: Int?, hauling: Dollars?, last_price: Dollars?) {
+  live at_terminal = limit + (hauling else 0)
+
   <dl class="figures preview">
     if hauling is some(cost) {
       <div><dt>"Hauling, as it stands"</dt> <dd>{dollars(cost)}</dd></div>
-      <div><dt>"Your offer at the terminal"</dt> <dd>{dollars(limit + cost)}</dd></div>
+      <div><dt>"Your offer at the terminal"</dt> <dd>{dollars(@at_terminal)}</dd></div>
+    }
+    if last_price is some(price) {
+      <div><dt>"Last price at the terminal"</dt> <dd>{dollars(price)}</dd></div>
     }
     if tons is some(count) {
       <div>
@@ -106,4 +116,11 @@ view Preview(side: Side, limit: Dollars, tons: Int?, hauling: Dollars?) {
       </div>
     }
   </dl>
+
+  // A slipped digit could trade at a ruinous price on a thin day.
+  if last_price is some(price) and (@at_terminal - price).abs() * 4 > price {
+    <p class="warning">
+      "That's more than 25% from the last price. Check that it's what you meant."
+    </p>
+  }
 }

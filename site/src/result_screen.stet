@@ -3,12 +3,15 @@ import locale
 import extra/data_table { column }
 import ../../share/market_day { market_zone }
 import ../../src/prices { DayPrice, DepotPrice }
+import ../../src/trades
 import ./layout { Shell }
+import ./outcome_list { OutcomeList }
 import ./price_stats { Change }
 import ./words { dollars, tons_text }
 
 view ResultScreen(market: Int) at "/prices/{market}" in Shell {
   live closed = await Server.prices.closed_market(market)
+  live outcomes = await Server.trades.in_market(market)
   live date = locale.date(@closed.day.date, :full)
 
   <title>"Market {market}"</title>
@@ -25,6 +28,9 @@ view ResultScreen(market: Int) at "/prices/{market}" in Shell {
     </div>
   </header>
   <DayStats day={@closed.day}/>
+  if not @outcomes.is_empty() {
+    <section><h2>"Your orders"</h2> <OutcomeList outcomes={@outcomes}/></section>
+  }
   if not @closed.depots.is_empty() { <DepotPrices rows={@closed.depots}/> }
 }
 

@@ -1,0 +1,61 @@
+// Tells a trader what became of each of their orders in a market, and why.
+import ../../share/amounts { Tons }
+import ../../src/orders { Terms }
+import ../../src/trades { Outcome }
+import ./words { dollars, tons_text }
+
+// The orders in `repeatable` get a button to enter what's left of them again.
+pub view OutcomeList(outcomes: List<Outcome>, repeatable: List<Text> = [], on.repeat: Terms) {
+  <ul class="list outcomes">
+    for outcome in outcomes {
+      <li>
+        <div><strong>{headline(outcome)}</strong> <small>{explanation(outcome)}</small></div>
+        if repeatable.has(outcome.id) and remainder(outcome) is some(terms) {
+          <button class="small" on.click={on.repeat(terms)}>
+            if outcome.side is :offer { "Offer" } else { "Bid for" }
+            " {tons_text(terms.tons)} again"
+          </button>
+        }
+        <FillBadge outcome={outcome}/>
+      </li>
+    }
+  </ul>
+}
+
+view FillBadge(outcome: Outcome) {
+  if outcome.filled == outcome.terms.tons {
+    <span class="badge success">"Filled"</span>
+  } else if outcome.filled > 0 {
+    <span class="badge warning">"Partly filled"</span>
+  } else {
+    <span class="badge">"Not filled"</span>
+  }
+}
+
+// The part of an order that didn't trade, if there is one.
+pub fn remainder(outcome: Outcome) -> Terms? {
+  Terms { ..outcome.terms, tons: try Tons.of(outcome.terms.tons - outcome.filled) }
+}
+
+fn headline(outcome: Outcome) -> Text {
+  verb = if outcome.side is :offer { "Sold" } else { "Bought" }
+  ordered = tons_text(outcome.terms.tons)
+  wheat = if outcome.depot is some(depot) { "{ordered} from {depot}" } else { ordered }
+  if outcome.filled == 0 { return "{verb} none of {wheat}" }
+
+  part = if outcome.filled < outcome.terms.tons { "{tons_text(outcome.filled)} of " } else { "" }
+  "{verb} {part}{wheat} for {dollars(outcome.amount)}"
+}
+
+fn explanation(outcome: Outcome) -> Text {
+  limit = outcome.terms.limit
+  own_price = outcome.own_price else return "No bid met an offer. Your limit was {dollars(limit)}."
+  hauled = if outcome.side is :offer { " after {dollars(outcome.hauling)} hauling" } else { "" }
+  price = "The price was {dollars(own_price)} a ton{hauled}"
+  if own_price != limit {
+    return "{price}, {if own_price > limit { "above" } else { "below" }} your limit of {dollars(limit)}."
+  }
+
+  if outcome.filled == outcome.terms.tons { return "{price}, exactly your limit." }
+  "{price}, exactly your limit. Orders tied there shared any tons left over, by size."
+}

@@ -1,0 +1,61 @@
+// What became of a trader's own orders, once their market had closed.
+import fields
+import time
+import server/backend { User }
+import ../share/amounts { Dollars, Side }
+import ./access { Member }
+import ./depots { depot_name }
+import ./orders { Terms }
+import ./prices { closing_of }
+import ./state { State }
+
+// `own_price` is what a ton came to for this trader, which for a farmer is after hauling. `amount`
+// is what they get or pay for the `filled` tons.
+pub data Outcome {
+  key id: Text,
+  market: Int,
+  date: time.Date,
+  side: Side,
+  terms: Terms,
+  depot: Text?,
+  filled: Int,
+  price: Dollars?,
+  hauling: Dollars,
+  own_price: Dollars?,
+  amount: Dollars,
+}
+
+pub Outcome is fields.Fields
+
+export query in_market(user: User, db: State, market: Int) -> List<Outcome> {
+  outcomes(access.member(user), db, market)
+}
+
+// Those of the last closed market that the user had an order in.
+export query latest(user: User, db: State) -> List<Outcome> {
+  member = access.member(user)
+  market = member.last_market_before(db, db.open_market) else return []
+  outcomes(member, db, market)
+}
+
+fn outcomes(member: Member, db: State, market: Int) -> List<Outcome> {
+  closing = closing_of(db, market)
+  member.own_orders(db, market).map(((id, order)) => {
+    filled = member.tons_filled(db, market, id)
+    hauling = closing.hauling.cost_from(order.depot_id)
+    own_price = closing.price.map(price => price - hauling)
+    Outcome {
+      id,
+      market,
+      date: closing.date,
+      side: order.side,
+      terms: Terms(order),
+      depot: order.depot_id.map(depot_id => depot_name(db, depot_id)),
+      filled,
+      price: closing.price,
+      hauling,
+      own_price,
+      amount: (own_price else 0) * filled,
+    }
+  })
+}

@@ -1,0 +1,100 @@
+import test_tabs { css }
+import server/scenarios { wait }
+import ./co_op { CoOp, bid, cells, offer }
+import ./depots { change_depot }
+import ./main { play }
+import ./closing
+
+with scenarios, test_tabs
+
+// Bo's first 40 t beat the price of $220. Ann's 100 t and his other 50 t tie at it, and share the
+// 100 t that Max still wants. Ann's dearer offer and Max's lower bid don't trade.
+pub fn a_tied_day() -> CoOp {
+  co_op = CoOp()
+  CoOp { ann, bo, max, biggar, rosetown, .. } = co_op
+  _ = ann.send(offer(rosetown, 100, 207.5))
+  _ = ann.send(offer(biggar, 30, 230))
+  _ = bo.send(offer(biggar, 40, 190))
+  _ = bo.send(offer(biggar, 50, 215))
+  _ = max.send(bid(140, 240))
+  _ = max.send(bid(25, 210))
+  co_op.close_day()
+  co_op
+}
+
+fn fills(trader: scenarios.TestClient) -> List<Int> {
+  trader.send(Server.trades.latest()).map(it => it.filled)
+}
+
+test "a farmer is told what they sold and why, and offers the rest again" {
+  play(() => {
+    tab = a_tied_day().ann.open_tab("/")
+    expect tab.texts(css(".outcomes strong"))
+      == ["Sold 67 t of 100 t from Rosetown for $13,902.50", "Sold none of 30 t from Biggar"]
+    expect tab.texts(css(".outcomes .badge")) == ["Partly filled", "Not filled"]
+    expect tab.texts(css(".outcomes small")) == [
+      "The price was $207.50 a ton after $12.50 hauling, exactly your limit. Orders tied there shared any tons left over, by size.",
+      "The price was $215.00 a ton after $5.00 hauling, below your limit of $230.00.",
+    ]
+
+    tab.click("Offer 33 t again")
+    expect tab.texts(css(".preview dd")) == ["$12.50", "$220.00", "$220.00", "$6,847.50"]
+    tab.click("Place offer")
+    expect cells(tab, "#open-orders")[..3] == ["Rosetown", "33 t", "$207.50"]
+    expect not tab.is_visible("Offer 33 t again")
+  })
+}
+
+test "a mill is told what it bought, and nothing of who sold it" {
+  play(() => {
+    tab = a_tied_day().max.open_tab("/prices/1")
+    expect tab.texts(css(".outcomes strong"))
+      == ["Bought 140 t for $30,800.00", "Bought none of 25 t"]
+    expect tab.texts(css(".outcomes .badge")) == ["Filled", "Not filled"]
+    expect tab.texts(css(".outcomes small")) == [
+      "The price was $220.00 a ton, below your limit of $240.00.",
+      "The price was $220.00 a ton, above your limit of $210.00.",
+    ]
+  })
+}
+
+test "a limit that's far from the last price gets a warning" {
+  play(() => {
+    tab = a_tied_day().max.open_tab("/")
+    tab.click("Bid for wheat")
+    for (limit, warnings) in [("2200", 1), ("275", 0), ("165", 0), ("22", 1)] {
+      tab.type("Most you'd pay, at the terminal", limit)
+      expect tab.count(css("dialog .warning")) == warnings
+    }
+  })
+}
+
+test "the hauling at the close counts, so a rise leaves a farmer out and not short" {
+  play(() => {
+    CoOp { manager, ann, bo, max, biggar, rosetown } = CoOp()
+    _ = ann.send(offer(biggar, 10, 200))
+    _ = bo.send(offer(rosetown, 10, 200))
+    _ = max.send(bid(20, 220))
+    change_depot(manager, biggar, depot => depot.hauling = 20.01)
+    change_depot(manager, rosetown, depot => depot.is_taking_offers = false)
+    manager.send(Server.closing.close(1))
+    change_depot(manager, rosetown, depot => depot.hauling = 99)
+    expect fills(ann) == [0] and fills(max) == [10]
+    expect bo.send(Server.trades.latest())[0].amount == 2_075
+  })
+}
+
+test "an odd ton goes to the order that has stood unchanged the longest" {
+  play(() => {
+    CoOp { manager, ann, bo, max, biggar, .. } = CoOp()
+    first_size = each(10, 5)
+    _ = ann.send(offer(biggar, first_size, 200))
+    wait(1m)
+    _ = bo.send(offer(biggar, 10, 200))
+    wait(1m)
+    _ = ann.send(orders.resize(co_op.open_orders(ann)[0], 10))
+    _ = max.send(bid(11, 220))
+    manager.send(Server.closing.close(1))
+    expect fills(ann) + fills(bo) == if first_size == 10 { [6, 5] } else { [5, 6] }
+  })
+}
