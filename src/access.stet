@@ -67,3 +67,13 @@ pub fn Member.tons_filled(self, db: State, market: Int, order_id: Str) -> Int {
   sealed = db.trades.get((market, order_id)) else return 0
   @own(sealed)?.tons else 0
 }
+
+// Gives each market once, oldest first.
+pub fn Member.markets_traded_in(self, db: State) -> List<Int> {
+  var markets = List<Int>()
+  for (market, _) in db.trades.all_with_key(it => it.trader, @id).keys() {
+    if markets.last() != market { markets.push(market) }
+  }
+
+  markets
+}

@@ -75,3 +75,9 @@ pub fn table_rows(tab: BrowserTab, table: Str) -> List<Text> {
   (texts, width) = (cells(tab, table), tab.count(css("{table} thead th")))
   List.filled_by(texts.size / width, row => texts[row * width..(row + 1) * width].join(" | "))
 }
+
+// The lines of the file that a tab has saved, without their quotes.
+pub fn downloaded_rows(tab: BrowserTab) -> List<Text> {
+  text = tab.downloads()[0].text().replace("\"", "")
+  text.lines().map(line => Text(line))
+}

@@ -38,6 +38,21 @@ export query latest(user: User, db: State) -> List<Outcome> {
   outcomes(member, db, market)
 }
 
+// `years` are those in which the user has traded.
+pub data TradeBook { year: Int?, years: List<Int>, trades: List<Outcome> }
+
+// Gives the trades of the latest year that has any, unless another such year is asked for.
+export query in_year(user: User, db: State, asked: Int?) -> TradeBook {
+  member = access.member(user)
+  markets = member.markets_traded_in(db).group_by(market => Int(closing_of(db, market).date.year))
+  years = markets.keys()
+  year = years.first_where(it => it == asked)
+    else years.last()
+    else return TradeBook { year: none, years, trades: [] }
+  all_outcomes = markets[year].flat_map(market => outcomes(member, db, market))
+  TradeBook { year, years, trades: all_outcomes.filter(it => it.filled > 0) }
+}
+
 fn outcomes(member: Member, db: State, market: Int) -> List<Outcome> {
   closing = closing_of(db, market)
   member.own_orders(db, market).map(((id, order)) => {

@@ -1,6 +1,6 @@
 import test_tabs { css }
-import server/scenarios { wait }
-import ./co_op { CoOp, bid, cells, offer }
+import server/scenarios { kill, start, wait }
+import ./co_op { CoOp, bid, cells, downloaded_rows, offer, table_rows }
 import ./depots { change_depot }
 import ./main { play }
 import ./closing
@@ -55,6 +55,41 @@ test "a mill is told what it bought, and nothing of who sold it" {
       "The price was $220.00 a ton, below your limit of $240.00.",
       "The price was $220.00 a ton, above your limit of $210.00.",
     ]
+  })
+}
+
+test "each trader's list and totals have just their own trades" {
+  play(() => {
+    CoOp { ann, bo, max, .. } = a_tied_day()
+    tab = bo.open_tab("/trades")
+    expect tab.texts(css(".stats dd")) == ["73 t", "$15,695.00", "$215.00"]
+    expect table_rows(tab, "#trades") == [
+      "Mar 1, 2027 | Biggar | 40 t | $220.00 | $5.00 | $215.00 | $8,600.00",
+      "Mar 1, 2027 | Biggar | 33 t | $220.00 | $5.00 | $215.00 | $7,095.00",
+    ]
+    expect table_rows(max.open_tab("/trades"), "#trades")
+      == ["Mar 1, 2027 | 140 t | $220.00 | $30,800.00"]
+
+    anns_tab = ann.open_tab("/trades")
+    anns_tab.click("Download")
+    expect downloaded_rows(anns_tab)[1..] == ["2027-03-01,Sold,Rosetown,67,220.00,12.50,13902.50"]
+  })
+}
+
+test "trades are listed a year at a time" {
+  set_time_limit(120s)
+  play(() => {
+    CoOp().trade_day(10, 200)
+    kill()
+    wait(24h * 310)
+    start([])
+    next_year = CoOp.signed_in_again()
+    next_year.trade_day(20, 210)
+    tab = next_year.max.open_tab("/trades")
+    expect tab.texts(css(".stats dd")) == ["20 t", "$4,200.00", "$210.00"]
+    tab.click("2027")
+    expect tab.texts(css(".stats dd")) == ["10 t", "$2,000.00", "$200.00"]
+    expect next_year.bo.open_tab("/trades").has_text(css(".empty"), "will be listed here")
   })
 }
 

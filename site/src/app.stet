@@ -12,6 +12,7 @@ import ./prices_screen
 import ./reset_screens
 import ./result_screen
 import ./sign_in { SignInForm }
+import ./trades_screen
 
 // The page's settings, which an ordinary app leaves as they are.
 const config = site.Config {}

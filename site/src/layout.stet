@@ -57,6 +57,11 @@ view Sections(role: Role) {
     <a href="/prices" aria-current={if @section == "prices" { "page" }}>
       <Icon name={icons.chart_line}/>"Prices"
     </a>
+    if role is not :manager {
+      <a href="/trades" aria-current={if @section == "trades" { "page" }}>
+        <Icon name={icons.receipt_text}/>"Trades"
+      </a>
+    }
     <a href="/depots" aria-current={if @section == "depots" { "page" }}>
       <Icon name={icons.warehouse}/>"Depots"
     </a>

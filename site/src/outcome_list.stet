@@ -2,7 +2,7 @@
 import ../../share/amounts { Tons }
 import ../../src/orders { Terms }
 import ../../src/trades { Outcome }
-import ./words { dollars, tons_text }
+import ./words { dollars, tons_text, traded }
 
 // The orders in `repeatable` get a button to enter what's left of them again.
 pub view OutcomeList(outcomes: List<Outcome>, repeatable: List<Text> = [], on.repeat: Terms) {
@@ -38,7 +38,7 @@ pub fn remainder(outcome: Outcome) -> Terms? {
 }
 
 fn headline(outcome: Outcome) -> Text {
-  verb = if outcome.side is :offer { "Sold" } else { "Bought" }
+  verb = traded(outcome.side)
   ordered = tons_text(outcome.terms.tons)
   wheat = if outcome.depot is some(depot) { "{ordered} from {depot}" } else { ordered }
   if outcome.filled == 0 { return "{verb} none of {wheat}" }
