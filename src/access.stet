@@ -1,11 +1,11 @@
 // Who may see and do what. Queries and mutations ask here, and don't test the user themselves.
 import calls
-import server/backend { Tx, User }
+import server/backend { Staff, Tx, User }
 import server/private_rows { Private }
 import ../share/amounts { Side }
 import ./roles { Role }
-import ./rows { Order }
-import ./state { State }
+import ./rows { Order, Trade }
+import ./state { State, unsealed }
 
 // A caller whom a manager has let in. Only this module can make one, so nothing that needs one can
 // skip the check, or ask as someone else.
@@ -76,4 +76,14 @@ pub fn Member.markets_traded_in(self, db: State) -> List<Int> {
   }
 
   markets
+}
+
+pub data OwnedTrade { id: Text, owner: Text, trade: Trade }
+
+// A manager sees every trade, since they have to settle them. Only a manager has a `Staff`.
+pub fn all_trades(_: Staff, db: State, market: Int) -> List<OwnedTrade> {
+  db.trades.all()
+    .under(market)
+    .to_list()
+    .map((((_, id), sealed)) => OwnedTrade { id, owner: sealed.owner, trade: unsealed(sealed) })
 }

@@ -77,7 +77,8 @@ fn set_up_users(name: Str) -> Customer {
     people: [user],
     staff: [copy manager],  // They may see every user's data.
     staff_only: [
-      "/_calls/people/*", "/_calls/closing/*", "/_calls/depots/add", "/_calls/depots/update",
+      "/_calls/people/*", "/_calls/settlement/*", "/_calls/closing/*", "/_calls/depots/add",
+      "/_calls/depots/update",
     ],
     refused: [(signed_out, "/_calls/account/my_name")],
     leavers: [(leaver, manager.new_call(Server.people.set_disabled(leaver_id, true)))],
@@ -93,5 +94,5 @@ fn set_up_seller(name: Str) -> Customer {
   _ = mill.send(bid(10, 220, market: market))
   manager.send(Server.closing.close(market))
   wait(24h)
-  Customer { people: [farmer] }
+  Customer { people: [farmer], staff: [manager], staff_only: ["/_calls/settlement/*"] }
 }

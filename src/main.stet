@@ -19,7 +19,12 @@ import ./routes
 import ./state { database }
 
 // Only these can look inside a saved order or trade.
-claim never uses private_rows.read_as except [access.Member.own, closing.close, state.State.rules]
+claim never uses private_rows.read_as except [
+  access.Member.own,
+  access.all_trades,
+  closing.close,
+  state.State.rules,
+]
 
 fn main() {
   system.private_file_modes()  // so that this machine's other users can't read what it saves

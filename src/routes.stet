@@ -9,6 +9,7 @@ import ./orders
 import ./people
 import ./prices
 import ./reset
+import ./settlement
 import ./state { database }
 import ./trades
 
@@ -28,6 +29,7 @@ pub fn add(edit router: backend.Router) {
   people.add_routes(edit router)
   prices.add_routes(edit router)
   reset.add_routes(edit router)
+  settlement.add_routes(edit router)
   trades.add_routes(edit router)
   backend.add_sign_out(edit router, database)
   router.background(() => account_mail.send_codes(database))

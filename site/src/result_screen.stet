@@ -2,16 +2,19 @@
 import locale
 import extra/data_table { column }
 import ../../share/market_day { market_zone }
+import ../../src/account
 import ../../src/prices { DayPrice, DepotPrice }
 import ../../src/trades
 import ./layout { Shell }
 import ./outcome_list { OutcomeList }
 import ./price_stats { Change }
+import ./settlement_sheet { SettlementSheet }
 import ./words { dollars, tons_text }
 
 view ResultScreen(market: Int) at "/prices/{market}" in Shell {
   live closed = await Server.prices.closed_market(market)
   live outcomes = await Server.trades.in_market(market)
+  live role = await Server.account.my_role()
   live date = locale.date(@closed.day.date, :full)
 
   <title>"Market {market}"</title>
@@ -30,6 +33,9 @@ view ResultScreen(market: Int) at "/prices/{market}" in Shell {
   <DayStats day={@closed.day}/>
   if not @outcomes.is_empty() {
     <section><h2>"Your orders"</h2> <OutcomeList outcomes={@outcomes}/></section>
+  }
+  if @role is :manager {
+    <SettlementSheet market={market} date={@closed.day.date}/>
   }
   if not @closed.depots.is_empty() { <DepotPrices rows={@closed.depots}/> }
 }

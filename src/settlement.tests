@@ -1,0 +1,41 @@
+import test_tabs { css }
+import server/scenarios
+import ./co_op { downloaded_rows, table_rows }
+import ./main { play }
+import ./trades { a_tied_day }
+
+with scenarios, test_tabs
+
+test "the manager sees whom to pay, whom to bill and what to haul" {
+  play(() => {
+    office = a_tied_day().manager.open_tab("/prices/1")
+    expect office.texts(css("#settlement-stats dd"))
+      == ["$30,800.00", "for 140 t", "$29,597.50", "for 140 t", "$1,202.50"]
+    expect table_rows(office, "#purchases") == ["max | max@example.com | 140 t | $30,800.00"]
+    expect office.texts(css("#sales tbody tr")) == [
+      "Biggar 2 73 t $365.00 $15,695.00",
+      "bo bo@example.com 40 t $200.00 $8,600.00",
+      "bo bo@example.com 33 t $165.00 $7,095.00",
+      "Rosetown 1 67 t $837.50 $13,902.50",
+      "ann ann@example.com 67 t $837.50 $13,902.50",
+    ]
+
+    office.click("Download")
+    expect downloaded_rows(office)[1..] == [
+      "max,max@example.com,Bought,,140,0.00,30800.00",
+      "bo,bo@example.com,Sold,Biggar,40,200.00,8600.00",
+      "bo,bo@example.com,Sold,Biggar,33,165.00,7095.00",
+      "ann,ann@example.com,Sold,Rosetown,67,837.50,13902.50",
+    ]
+  })
+}
+
+test "a trader can't see the settlement" {
+  play(() => {
+    day = a_tied_day()
+    for trader in [day.ann, day.max] {
+      expect trader.open_tab("/prices/1").count(css("#settlement-stats")) == 0
+      expect trader.send(Server.settlement.lines(1)) fails e and e.kind is :forbidden
+    }
+  })
+}
