@@ -3,7 +3,14 @@
 /* Ripe wheat, on warm grays. */
 @palette { color: #a86a0b; gray: warm }
 
-:root { --stubble: color-mix(in oklab, var(--chart-1) 35%, var(--background)) }
+:root {
+  --font-size: 15px;
+  --font-heading: "Iowan Old Style", Charter, Georgia, serif;
+  --stubble: color-mix(in oklab, #d9a93a 45%, var(--background));
+  --board: #21382c;
+  --chalk: #f6f1e2;
+  --gold: #f3c65f;
+}
 
 .own-name { max-width: 12rem; overflow: hidden; text-overflow: ellipsis; white-space: nowrap }
 
@@ -25,3 +32,35 @@ fieldset[name=code] { display: contents }
 .figures dd { margin: 0; font-weight: 600; font-variant-numeric: tabular-nums; white-space: nowrap }
 .preview { padding: .75rem 1rem; border-radius: var(--radius); background: var(--muted) }
 .preview:empty { display: none }
+
+/* The price is posted on a green board, as it would be at the elevator. */
+.board {
+  --foreground: var(--chalk);
+  --muted-foreground: #c3cfc0;
+  --success: #9be3a8;
+  --destructive: #ffb3a3;
+  padding: 1.25rem 1.5rem;
+  border-radius: calc(var(--radius) * 1.5);
+  background: var(--board);
+  color: var(--chalk);
+}
+.board > div { padding-top: 0; border: 0 }
+.board .headline dd:first-of-type { color: var(--gold) }
+
+.desk { display: flex; flex-wrap: wrap; align-items: center; gap: 1rem 2rem }
+.desk > .stack { --gap: .25rem; flex: 1 1 20rem }
+.outcomes small { white-space: normal }
+.outcomes > li { flex-wrap: wrap }
+.outcomes > li > div { flex: 1 1 14rem }
+section > h3 { margin-top: 1.5rem }
+
+@media (max-width: 40rem) {
+  .stats dd:first-of-type { font-size: 1.35rem }
+  .board { grid-template-columns: 1fr 1fr; gap: 1rem; padding: 1rem }
+  .board .headline { grid-column: 1 / -1 }
+  .board .headline dd:first-of-type { font-size: 2.5rem }
+}
+
+@media print {
+  .board { --board: none; --chalk: black; --gold: black; --muted-foreground: black; --success: black; --destructive: black }
+}

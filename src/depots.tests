@@ -1,6 +1,7 @@
 import test_tabs { BrowserTab, css }
 import server/scenarios { TestClient, anonymous, becomes_true }
 import ./account { signed_in }
+import ./co_op { table_rows }
 import ./main { play }
 import ./people { invited }
 
@@ -38,8 +39,11 @@ test "the manager adds and edits depots, and a farmer's screen follows" with tes
     office.click("Edit Biggar")
     office.click("Take new offers")
     fill_in(office, "Biggar", "9.25")
-    expected: List<Text> = ["Biggar", "Paused", "$9.25", "Rosetown", "Taking offers", "$12.50"]
-    expect becomes_true(5s, () => farm.texts(css("tbody td")) == expected)
+    expected: List<Text> = [
+      "Biggar | Paused | $9.25 | None yet",
+      "Rosetown | Taking offers | $12.50 | None yet",
+    ]
+    expect becomes_true(5s, () => table_rows(farm, "main") == expected)
   })
 }
 

@@ -44,6 +44,8 @@ test "a depot's past prices keep the hauling that they had" {
     tab = four_days().bo.open_tab("/prices")
     tab.type("Compare with a depot", "Also at Rosetown")
     expect tab.texts(css("#history td:nth-child(4)")) == ["$198.00", "$207.50", "", "$187.50"]
+    tab.click("Depots")
+    expect tab.texts(css("td:last-child")) == ["$213.00", "$198.00"]
   })
 }
 

@@ -27,7 +27,7 @@ export query lines(staff: Staff, market: Int) -> List<Line> {
   (db, accounts) = (database.state(), database.members())
   closing = closing_of(db, market)
   price = closing.price else return []
-  access.all_trades(staff, db, market).map((access.OwnedTrade { id, owner, trade }) => {
+  unsorted = access.all_trades(staff, db, market).map((access.OwnedTrade { id, owner, trade }) => {
     hauling = closing.hauling.cost_from(trade.depot_id) * trade.tons
     Line {
       id,
@@ -40,4 +40,6 @@ export query lines(staff: Staff, market: Int) -> List<Line> {
       amount: price * trade.tons - hauling,
     }
   })
+
+  unsorted.sorted_by(line => (line.depot[..], line.trader[..], -line.tons))
 }

@@ -2,14 +2,17 @@
 import editing { Draft }
 import extra/data_table { actions_column, column }
 import widgets/dialog
+import ../../share/amounts { Dollars }
 import ../../src/account
 import ../../src/depots { Details, ListedDepot }
+import ../../src/prices
 import ./layout { AmountField, Field, Shell }
 import ./words { dollars }
 
 view DepotsScreen() at "/depots" in Shell {
   live all_depots = await Server.depots.list()
   live role = await Server.account.my_role()
+  live latest = await Server.prices.latest()
   var is_adding = false
   var edited_id: Text? = none
 
@@ -23,18 +26,24 @@ view DepotsScreen() at "/depots" in Shell {
       <button class="primary" on.click={@is_adding = true}>"Add a depot"</button>
     }
   </header>
-  <DepotTable rows={@all_depots} may_edit={@role is :manager} on.choose={@edited_id = value}/>
+  <DepotTable
+    rows={@all_depots}
+    last_price={@latest?.price}
+    may_edit={@role is :manager}
+    on.choose={@edited_id = value}
+  />
   if @is_adding { <NewDepotDialog on.close={@is_adding = false}/> }
   if @all_depots.first_where(depot => depot.id == @edited_id) is some(edited) {
     <EditDepotDialog depot={edited} on.close={@edited_id = none}/>
   }
 }
 
-view DepotTable(rows: List<ListedDepot>, may_edit: Bool, on.choose: Text) {
+view DepotTable(rows: List<ListedDepot>, last_price: Dollars?, may_edit: Bool, on.choose: Text) {
   live columns = [
     column("details.name", "Depot"),
     column("details.is_taking_offers", "Status"),
     column("details.hauling", "Hauling per ton"),
+    column("net", "Last price, less hauling", numeric: true, has_data: false),
     actions_column("Actions", width: 96),
   ].filter(it => may_edit or not it.is_actions)
   live table = data_table.table(rows, depot => depot.id, @columns, is_paged: false)
@@ -45,6 +54,7 @@ view DepotTable(rows: List<ListedDepot>, may_edit: Bool, on.choose: Text) {
       match field {
         "details.name" => "{name}"
         "details.hauling" => "{dollars(hauling)}"
+        "net" => "{last_price.map(price => dollars(price - hauling)) else "None yet"}"
         "details.is_taking_offers" => <span class="status" class.success={is_taking_offers}>
           if is_taking_offers { "Taking offers" } else { "Paused" }
         </span>

@@ -42,7 +42,8 @@ pub view OpenOrderList(side: Side, open: OpenOrders, all_depots: List<ListedDepo
 }
 
 fn columns_for(side: Side) -> List<data_table.Column> {
-  (tons, limit) = (column("terms.tons", "Quantity"), column("terms.limit", "Your limit"))
+  tons = column("terms.tons", "Quantity", sortable: false)
+  limit = column("terms.limit", "Your limit", sortable: false)
   actions = actions_column("Actions", width: 200)
   if side is :bid {
     return [tons, limit, worked_out("most", "Most you'd pay"), actions]

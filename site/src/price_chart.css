@@ -1,4 +1,4 @@
-.chart { --axis: 3.25rem; --bars: 3.5rem; margin: 0; color: var(--muted-foreground); font-size: .8rem }
+.chart { --axis: 3.25rem; --bars: 3.5rem; margin-block: 1rem; margin-inline: 0; color: var(--muted-foreground); font-size: .8rem }
 figcaption { display: flex; flex-wrap: wrap; gap: .25rem 1.25rem; margin-bottom: 1.25rem; font-size: inherit }
 .key::before { content: ""; display: inline-block; width: 1rem; margin-right: .4rem; vertical-align: middle }
 .key.terminal::before { border-top: 3px solid var(--chart-1) }
@@ -23,3 +23,5 @@ polyline.depot { stroke: var(--chart-2); stroke-width: 2; stroke-dasharray: 5 4 
 
 .dates { position: relative; height: 1.75rem; margin-left: var(--axis) }
 .dates span { position: absolute; top: .4rem; translate: -50% 0; white-space: nowrap }
+
+@media (max-width: 40rem) { .dot { width: 5px; height: 5px } }

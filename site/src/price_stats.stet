@@ -7,7 +7,7 @@ import ./price_summary { summarize }
 import ./words { dollars, tons_text }
 
 pub view PriceStats(latest: DayPrice, days: List<DayPrice>, period: Period) {
-  <dl class="stats" id="price-stats">
+  <dl class="stats board" id="price-stats">
     <div class="headline">
       <dt>"Last price at the terminal"</dt>
       <dd>{dollars(latest.price else 0)}</dd>

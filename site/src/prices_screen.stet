@@ -44,9 +44,9 @@ view PricesScreen(edit period: Period = :quarter, edit depot: Text? = none) at "
 view PriceTable(days: List<DayPrice>, depot_name: Text?) {
   live columns = [
     column("date", "Date"),
-    column("price", "At the terminal"),
+    column("price", "Terminal"),
     column("change", "Change"),
-    column("at_depot", "At {depot_name else ""}"),
+    column("at_depot", depot_name else ""),
     column("tons", "Traded"),
   ].filter(it => depot_name is not none or it.field != "at_depot")
   live table = data_table.table(days, day => "{day.market}", @columns, default_sort: "-date")
@@ -55,6 +55,7 @@ view PriceTable(days: List<DayPrice>, depot_name: Text?) {
     table={@table}
     label="Price history"
     id="history"
+    cards={false}
     empty="No market has closed yet."
   >
     view cell(day, field) {

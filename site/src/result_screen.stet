@@ -42,7 +42,7 @@ view ResultScreen(market: Int) at "/prices/{market}" in Shell {
 
 view DayStats(day: DayPrice) {
   if day.price is some(price) {
-    <dl class="stats" id="day-stats">
+    <dl class="stats board" id="day-stats">
       <div class="headline">
         <dt>"Price at the terminal"</dt>
         <dd>{dollars(price)}</dd>

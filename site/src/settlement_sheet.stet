@@ -57,8 +57,7 @@ view Sales(rows: List<Line>) {
     column("hauling", "Hauling"),
     column("amount", "To pay"),
   ]
-  live table =
-    data_table.table(rows, line => line.id, @columns, default_sort: "trader,-tons", is_paged: false)
+  live table = data_table.table(rows, line => line.id, @columns, is_paged: false)
 
   <data_table.GroupedTable table={@table} label="Sales" group_by="depot" id="sales" cell={LineCell}>
     view subtotal(group, field) { "{total(@table.rows_at(group.positions), field)}" }
@@ -72,8 +71,7 @@ view Purchases(rows: List<Line>) {
     column("tons", "Quantity"),
     column("amount", "To bill"),
   ]
-  live table =
-    data_table.table(rows, line => line.id, @columns, default_sort: "trader,-tons", is_paged: false)
+  live table = data_table.table(rows, line => line.id, @columns, is_paged: false)
 
   <data_table.Table table={@table} label="Purchases" id="purchases" cell={LineCell}/>
 }
@@ -90,7 +88,7 @@ view LineCell(line: Line, field: Text) {
 
 fn download(date: time.Date, lines: [Line]) {
   var sheet: List<List<Text>> = [["Trader", "Email", "Trade", "Depot", "Tons", "Hauling", "Amount"]]
-  for line in lines.sorted_by(it => (it.depot[..], it.trader[..], -it.tons)) {
+  for line in lines {
     Line { trader, email, side, depot, tons, hauling, amount, .. } = line
     sheet.push([trader, email, traded(side), depot, "{tons}", "{hauling}", "{amount}"])
   }
