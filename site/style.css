@@ -47,6 +47,7 @@ fieldset[name=code] { display: contents }
 .board > div { padding-top: 0; border: 0 }
 .board .headline dd:first-of-type { color: var(--gold) }
 
+.alert { max-width: none }
 .desk { display: flex; flex-wrap: wrap; align-items: center; gap: 1rem 2rem }
 .desk > .stack { --gap: .25rem; flex: 1 1 20rem }
 .outcomes small { white-space: normal }

@@ -1,7 +1,6 @@
 // The page. Each screen is a view with an address. To add one, write it in a file of its own and
 // import that file here.
 import calls { CallError }
-import icons { Icon }
 import site
 import ./layout { Outside }
 import ./account_screen
@@ -11,8 +10,8 @@ import ./people_screen
 import ./prices_screen
 import ./reset_screens
 import ./result_screen
-import ./sign_in { SignInForm }
 import ./trades_screen
+import ./welcome { WaitingNotice, Welcome }
 
 // The page's settings, which an ordinary app leaves as they are.
 const config = site.Config {}
@@ -22,22 +21,13 @@ const config = site.Config {}
 view ErrorPage(error: CallError) at else in Outside {
   // If a session has just ended, the layout is already offering a sign-in.
   if error.kind is :signed_out and not Server.session_ended {
-    <SignInForm/>
+    <Welcome/>
   } else if error.code == "waiting" {
     <WaitingNotice/>
   } else {
-    <h1>{error.message}</h1>
-    <a href="/">"Go to the market"</a>
+    <div class="empty">
+      <h1>{error.message}</h1>
+      <a href="/">"Go to the market"</a>
+    </div>
   }
-}
-
-view WaitingNotice() {
-  task live { await Server.follow_changes() }
-
-  <div class="empty">
-    <Icon name={icons.hourglass}/>
-    <h1>"You're on the list"</h1>
-    <p>"The market will show here once the manager has let you in as a farmer or a mill."</p>
-    <button on.click={Server.sign_out("/")}>"Sign out"</button>
-  </div>
 }

@@ -13,6 +13,7 @@ import ./order_dialog { NewOrderDialog, Ticket }
 import ./outcome_list { OutcomeList, remainder }
 import ./price_chart { PriceChart }
 import ./price_stats { PriceStats }
+import ./welcome { HowItWorks }
 
 view MarketScreen() at "/" in Shell {
   live open = await Server.orders.mine()
@@ -76,6 +77,7 @@ view MarketScreen() at "/" in Shell {
       <PriceChart days={@month}/>
     </section>
   }
+  <HowItWorks/>
 }
 
 view LastResult(outcomes: List<Outcome>, open: OpenOrders, on.repeat: Terms) {

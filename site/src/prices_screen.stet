@@ -55,7 +55,6 @@ view PriceTable(days: List<DayPrice>, depot_name: Text?) {
     table={@table}
     label="Price history"
     id="history"
-    cards={false}
     empty="No market has closed yet."
   >
     view cell(day, field) {
