@@ -60,7 +60,7 @@ test "a mill's mistakes are explained, and then its bid is listed" {
     tab.type("Quantity in tons", "1500")
     tab.type(most, "270")
     tab.click("Place bid")
-    expect cells(tab, "#open-orders")[..3] == ["1,500 t", "$270.00", "$405,000.00"]
+    expect cells(tab, "#open-orders")[..4] == ["Rail terminal", "1,500 t", "$270.00", "$405,000.00"]
   })
 }
 

@@ -46,18 +46,18 @@ fn columns_for(side: Side) -> List<data_table.Column> {
   limit = column("terms.limit", "Your limit", sortable: false)
   actions = actions_column("Actions", width: 200)
   if side is :bid {
-    return [tons, limit, worked_out("most", "Most you'd pay"), actions]
+    return [
+      column("depot", "Delivery", has_data: false),
+      tons,
+      limit,
+      worked_out("most", "Most you'd pay"),
+      actions,
+    ]
   }
 
-  depot = column("depot", "Depot", has_data: false)
-  [
-    depot,
-    tons,
-    limit,
-    worked_out("hauling", "Hauling"),
-    worked_out("terminal", "At the terminal"),
-    actions,
-  ]
+  (hauling, terminal) =
+    (worked_out("hauling", "Hauling"), worked_out("terminal", "At the terminal"))
+  [column("depot", "Depot", has_data: false), tons, limit, hauling, terminal, actions]
 }
 
 fn worked_out(name: Str, label: Str) -> data_table.Column {
@@ -82,6 +82,7 @@ view OrderTable(
         ("terms.limit", _) => "{dollars(limit)}"
         ("most", _) => "{dollars(limit * tons)}"
         ("depot", some(at)) => "{at.name}"
+        ("depot", none) => "Rail terminal"
         ("hauling", some(at)) => "{dollars(at.hauling)}"
         ("terminal", some(at)) => "{dollars(limit + at.hauling)}"
         ("actions", _) => <OrderButtons order={order} on.change={on.choose(order)}/>

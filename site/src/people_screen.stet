@@ -43,21 +43,23 @@ view NewcomerRow(person: Person) {
 
   <li tabindex="-1">
     <div>{person.name} <small>{person.email}</small></div>
-    for role in [Role.farmer, Role.mill] key role {
+    <span class="row">
+      for role in [Role.farmer, Role.mill] key role {
+        <button
+          aria-label="Let {person.email} in as a {role.name}"
+          on.click={await Server.people.set_role(person.id, @decision.seen, role)}
+        >
+          "Let in as a {role.name}"
+        </button>
+      }
       <button
-        aria-label="Let {person.email} in as a {role.name}"
-        on.click={await Server.people.set_role(person.id, @decision.seen, role)}
+        class="ghost"
+        aria-label="Turn {person.email} away"
+        on.click={await Server.people.set_disabled(person.id, true)}
       >
-        "Let in as a {role.name}"
+        "Turn away"
       </button>
-    }
-    <button
-      class="ghost"
-      aria-label="Turn {person.email} away"
-      on.click={await Server.people.set_disabled(person.id, true)}
-    >
-      "Turn away"
-    </button>
+    </span>
   </li>
 }
 
