@@ -66,6 +66,38 @@ test "no trader can tell whether another has an order" with scenarios {
   })
 }
 
+test "a manager can't tell what's in an open order" with scenarios {
+  set_time_limit(5m)
+  two_worlds.run(play, worlds => {
+    CoOp { manager, ann, biggar, rosetown, .. } = CoOp()
+
+    // With today's close used up, the manager can't trade the order to find out.
+    manager.send(Server.closing.close(1))
+    _ = worlds.secretly_either(
+      owner: ann,
+      outsiders: [manager],
+      () => ann.post_call(offer(biggar, 10, 200, market: 2)),
+      () => ann.post_call(offer(rosetown, 75, 310, market: 2)),
+    )
+  })
+}
+
+test "an order that didn't trade or set the price stays secret after the close" with scenarios {
+  set_time_limit(5m)
+  two_worlds.run(play, worlds => {
+    CoOp { manager, ann, bo, max, biggar, rosetown } = CoOp()
+    _ = worlds.secretly_either(
+      owner: ann,
+      outsiders: [manager, max],
+      () => ann.post_call(offer(biggar, 10, 300)),
+      () => ann.post_call(offer(rosetown, 75, 310)),
+    )
+    _ = bo.send(offer(biggar, 10, 200))
+    _ = max.send(bid(10, 220))
+    manager.send(Server.closing.close(1))
+  })
+}
+
 // This is called for each of two users, on one server. If the test can't make an export work, it
 // prints a line to add here, and a release waits for that.
 fn set_up_users(name: Str) -> Customer {

@@ -1,8 +1,13 @@
+import tasks
 import test_tabs { css }
 import server/scenarios { anonymous, becomes_true, kill, start, wait }
 import ./co_op { CoOp, bid, offer, open_orders, table_rows }
 import ./main { play }
 import ./orders { resize }
+import ./people { invited }
+import ./prices
+import ./settlement
+import ./trades
 
 with scenarios
 
@@ -53,6 +58,46 @@ test "the market closes once a day, and the day ends at midnight on the prairie"
     expect manager.send(Server.closing.close(3)) fails e
       and e.message == "That market hasn't opened yet."
     manager.send(Server.closing.close(2))
+  })
+}
+
+test "an order that races the close either trades or is refused, and one manager's close wins" {
+  set_time_limit(5m)
+  play(() => {
+    CoOp { manager, ann, bo, max, biggar, .. } = CoOp()
+    (deputy, _) = invited("deputy", :manager)
+    _ = max.send(bid(100, 220))
+    _ = bo.send(offer(biggar, 7, 200))
+    withdrawal = Server.orders.withdraw(calls.Seen.of(open_orders(bo)[0]))
+    simulate(only: [], () => {
+      replies = tasks.map_index(4, i => match i {
+        0 => ann.post_call(offer(biggar, 10, 200))
+        1 => bo.post_call(withdrawal)
+        2 => manager.post_call(Server.closing.close(1))
+        else => deputy.post_call(Server.closing.close(1))
+      })
+
+      [was_placed, was_withdrawn, manager_won, deputy_won] =
+        replies.map(it => it.status() < 300) else never
+      expect manager_won != deputy_won and manager.send(Server.closing.desk()).market == 2
+      tons = (if was_placed { 10 } else { 0 }) + (if was_withdrawn { 0 } else { 7 })
+      expect max.send(Server.trades.latest())[0].filled == tons
+      expect open_orders(ann).is_empty()
+    })
+  })
+}
+
+test "a close is saved whole and once, even if the server crashes or its disk fails" {
+  set_time_limit(5m)
+  play(() => {
+    CoOp { manager, ann, max, biggar, .. } = CoOp()
+    _ = ann.send(offer(biggar, 10, 200))
+    _ = max.send(bid(10, 215))
+    same_call = manager.with_header("idempotency-key", "first-close")
+    _ = simulate(() => same_call.post_call(Server.closing.close(1)))
+    same_call.send(Server.closing.close(1))
+    expect manager.send(Server.prices.history(:ever, none)).size == 1
+    expect manager.send(Server.settlement.lines(1)).map(it => it.amount) == [2_100, 2_050]
   })
 }
 
