@@ -1,0 +1,115 @@
+#!/usr/bin/env python3
+"""Closes a crowded market on the built server: 100 traders, each with as many orders as they may
+have, of nearly the most tons and at nearly the highest prices. Then it checks the books."""
+import http.client
+import json
+import os
+import random
+import re
+import subprocess
+import time
+from decimal import Decimal
+
+FARMERS, MILLS, ORDERS_EACH = 60, 40, 20
+PASSWORD = "a-long-password"
+
+
+def post(cookie, route, **arguments):
+    """Returns an export's result, and the cookie that it set. It waits out a limit on sign-ins."""
+    headers = {"content-type": "application/json", "origin": os.environ["URL"], "cookie": cookie}
+    for _ in range(60):
+        connection = http.client.HTTPConnection("127.0.0.1", int(os.environ["PORT"]), timeout=60)
+        connection.request("POST", f"/_calls/{route}", json.dumps(arguments), headers)
+        reply = connection.getresponse()
+        body = reply.read()
+        connection.close()
+        if reply.status != 429:
+            break
+        time.sleep(1)
+    assert reply.status < 300, (route, reply.status, body)
+    new_cookie = reply.getheader("set-cookie", "").split(";")[0]
+    return json.loads(body or "null", parse_float=Decimal), new_cookie
+
+
+def call(cookie, route, **arguments):
+    return post(cookie, route, **arguments)[0]
+
+
+def sign_in(email):
+    return post("", "account/sign_in", email=email, password=PASSWORD)[1]
+
+
+def wait_for_log(pattern, count):
+    for _ in range(1200):
+        with open("server.log") as log:
+            found = re.findall(pattern, log.read())
+        if len(found) >= count:
+            return found
+        time.sleep(0.1)
+    raise TimeoutError(pattern)
+
+
+def invite_traders(manager):
+    roles = ["farmer"] * FARMERS + ["mill"] * MILLS
+    for i, role in enumerate(roles):
+        call(manager, "people/invite", name=f"Trader {i}", email=f"t{i}@example.com", role=role)
+    for code in wait_for_log(r"/reset#([\w.-]+)", len(roles)):
+        call("", "reset/set_password", code=code, password=PASSWORD)
+    return [(sign_in(f"t{i}@example.com"), role) for i, role in enumerate(roles)]
+
+
+def place_orders(manager, traders):
+    depots = [
+        call(manager, "depots/add", details={"name": f"Depot {cost}", "hauling": cost})
+        for cost in (998, 999, 1000)
+    ]
+    draw = random.Random(1)
+    for cookie, role in traders:
+        for _ in range(ORDERS_EACH):
+            terms = {"tons": 100_000 - draw.randrange(9), "limit": 10_000 - draw.randrange(6)}
+            if role == "farmer":
+                terms.update(depot_id=draw.choice(depots), limit=terms["limit"] - 1000)
+            call(cookie, "orders/place", market=1, terms=terms)
+
+
+def check_books(manager, traders):
+    orders = [order for cookie, _ in traders for order in call(cookie, "trades/latest")]
+    assert len(orders) == len(traders) * ORDERS_EACH
+    offers, bids = ([it for it in orders if it["side"] == side] for side in ("offer", "bid"))
+
+    def volume(price):
+        selling = [it for it in offers if it["terms"]["limit"] + it["hauling"] <= price]
+        buying = [it for it in bids if it["terms"]["limit"] >= price]
+        return min(sum(it["terms"]["tons"] for it in side) for side in (selling, buying))
+
+    day = call(manager, "prices/latest")
+    assert day["tons"] == volume(day["price"]) == max(map(volume, range(9_990, 10_001)))
+    assert day["tons"] == sum(it["filled"] for it in offers) == sum(it["filled"] for it in bids)
+
+    lines = call(manager, "settlement/lines", market=1)
+    for side in ("offer", "bid"):
+        total = sum(it["amount"] + it["hauling"] for it in lines if it["side"] == side)
+        assert total == day["price"] * day["tons"]
+
+
+def main():
+    settings = {"ADMIN_EMAIL": "manager@example.com", "ADMIN_PASSWORD": PASSWORD, "SMTP": "log"}
+    with open("server.log", "w") as log:
+        server = subprocess.Popen(
+            [os.environ["PROGRAM"]], env={**os.environ, **settings}, stdout=log, stderr=log
+        )
+    try:
+        wait_for_log(f":{os.environ['PORT']}", 1)
+        manager = sign_in("manager@example.com")
+        traders = invite_traders(manager)
+        place_orders(manager, traders)
+        started = time.monotonic()
+        call(manager, "closing/close", market=1)
+        print(f"The close took {time.monotonic() - started:.2f} s.")
+        check_books(manager, traders)
+    finally:
+        server.terminate()
+        server.wait()
+
+
+main()
