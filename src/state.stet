@@ -57,6 +57,10 @@ pub State is saved_state.Stored {
     kept_depots = tx.keeps_rule("only a manager can change a depot", is_manager or same_depots)
     proved require kept_depots
 
+    none_removed = depots.all_changes(before.depots, (_, _, depot) => depot is not none)
+    kept_every_depot = tx.keeps_rule("a depot is never deleted", none_removed)
+    proved require kept_every_depot
+
     kept_owners = tx.keeps_rule(
       "nobody writes another person's order",
       only_own_orders_change(before, after, tx.user_id, is_manager),

@@ -88,6 +88,10 @@ test "only a manager can change a depot" {
   expect is_allowed("ann", role, db => db.depots.put("biggar", depot)) == (role is :manager)
 }
 
+test "a depot is never deleted" {
+  expect not is_allowed("boss", :manager, db => db.depots.remove("biggar"))
+}
+
 test "nobody writes another person's order" {
   expect is_allowed("ann", :farmer, db => db.orders.put((2, "offer"), an_offer("ann", tons: 5)))
   expect not is_allowed("bo", :farmer, db => db.orders.put((2, "new"), an_offer("ann")))
