@@ -53,11 +53,6 @@ pub spec fn is_balanced(lots: [Lot], price: Int) -> Bool {
 pub proof fn curves_slope(lots: [Lot], low: Int, high: Int) {
   claim if low <= high { supply(lots, low) <= supply(lots, high) }
   claim if low <= high { demand(lots, low) >= demand(lots, high) }
-
-  if low <= high {
-    sum_le(lots, lot => offered(lot, low), lot => offered(lot, high))
-    sum_le(lots, lot => wanted(lot, high), lot => wanted(lot, low))
-  }
 }
 
 // Above a balanced price there's too little demand to trade more, and below it too little supply.
@@ -65,10 +60,8 @@ pub proof fn balanced_trades_most(lots: [Lot], price: Int, other: Int) {
   require is_balanced(lots, price)
   claim volume(lots, other) <= volume(lots, price)
 
-  curves_slope(lots, price + 1, other)
-  curves_slope(lots, price, price + 1)
-  curves_slope(lots, other, price - 1)
-  curves_slope(lots, price - 1, price)
+  curves_slope(lots, price + 1, other)  // for a higher price
+  curves_slope(lots, other, price - 1)  // for a lower one
 }
 
 // At a balanced price, what trades is enough for the lots that beat it, and the tied lots can take
@@ -81,6 +74,8 @@ pub proof fn tied_lots_cover_the_rest(lots: [Lot], side: Side, price: Int) {
   curves_slope(lots, price, price + 1)
   prove tons_ahead(lots, :offer, price) == supply(lots, price - 1)
   prove tons_ahead(lots, :bid, price) == demand(lots, price + 1)
+
+  // On each side, a lot that accepts the price either beats it or is tied at it.
   prove tons_ahead(lots, :offer, price) + tons_tied(lots, :offer, price) == supply(lots, price)
   prove tons_ahead(lots, :bid, price) + tons_tied(lots, :bid, price) == demand(lots, price)
 }

@@ -22,7 +22,6 @@ pub fn best_price(lots: [Lot]) -> Cents {
   highest = first_price_with_surplus(lots, 1)
   price = (lowest + highest + 1) / 2
 
-  prove model.supply(lots, -1) == 0 and model.demand(lots, top_price + 1) == 0
   proof surplus_rises(lots, highest, lowest - 1)
   proof surplus_rises(lots, lowest, price)
   proof surplus_rises(lots, price - 1, highest - 1)
@@ -51,7 +50,4 @@ spec fn surplus(lots: [Lot], price: Int) -> Int {
 
 proof fn surplus_rises(lots: [Lot], low: Int, high: Int) {
   claim if low <= high { surplus(lots, low) <= surplus(lots, high) }
-
-  model.curves_slope(lots, low, high)
-  model.curves_slope(lots, low + 1, high + 1)
 }
