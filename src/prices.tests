@@ -65,6 +65,29 @@ test "the chart draws each price and each day's tons where they belong" {
   })
 }
 
+test "the first screen keeps the last price through a day with no trade" {
+  play(() => {
+    co_op = four_days()
+    co_op.close_day()
+    tab = co_op.bo.open_tab("/")
+    expect tab.texts(css("#price-stats dd")) == [
+      "$218.00",
+      "Mar 4, 2027 ▼ $2.00",
+      "$215.60",
+      "$200.00 to $220.00",
+      "500 t",
+      "in 5 markets",
+    ]
+    expect tab.attribute(css("polyline.terminal"), "points")
+      == "10.00,83.33 50.00,16.67 70.00,23.33"
+
+    for step in ["All prices", "Mar 4, 2027", "Earlier"] { tab.click(step) }
+    expect tab.texts(css("#day-stats dd")) == ["$220.00", "▲ $20.00", "300 t", "$66,000.00"]
+    for _ in 0..2 { tab.click("Later") }
+    expect tab.is_visible("Market 5 closed at 3:00 AM CST.") and not tab.is_visible("Later")
+  })
+}
+
 test "a period counts back from the latest close, and its first change looks further" {
   play(() => {
     CoOp().trade_day(10, 200)
