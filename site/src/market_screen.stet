@@ -81,9 +81,7 @@ view MarketScreen() at "/" in Shell {
 }
 
 view LastResult(outcomes: List<Outcome>, open: OpenOrders, on.repeat: Terms) {
-  // What's left of an order isn't offered again once it's in the open market.
-  live repeatable =
-    outcomes.filter(outcome => not open.orders.any(order => order.terms == remainder(outcome)))
+  live repeatable = outcomes.filter(outcome => not is_entered_again(outcome, open))
 
   first = outcomes.first() else return
 
@@ -98,6 +96,13 @@ view LastResult(outcomes: List<Outcome>, open: OpenOrders, on.repeat: Terms) {
       on.repeat={on.repeat(value)}
     />
   </section>
+}
+
+// This ignores the limit, so that someone who tries a new one isn't asked to sell the same wheat
+// twice.
+fn is_entered_again(outcome: Outcome, open: OpenOrders) -> Bool {
+  rest = remainder(outcome) else return false
+  open.orders.any(order => order.terms.depot_id == rest.depot_id and order.terms.tons == rest.tons)
 }
 
 table call_to_trade(side: Side) -> Str {
