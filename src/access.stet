@@ -4,8 +4,8 @@ import server/backend { Staff, Tx, User }
 import server/private_rows { Private }
 import ../share/amounts { Side }
 import ./roles { Role }
-import ./rows { Order, Trade }
-import ./state { State, unsealed }
+import ./rows { Order, Trade, unsealed }
+import ./state { State }
 
 // A caller whom a manager has let in. Only this module can make one, so nothing that needs one can
 // skip the check, or ask as someone else.

@@ -7,8 +7,8 @@ import ../share/amounts { Dollars, Side }
 import ../share/market_day { market_date }
 import ./auction/book { Lot }
 import ./auction/crossing { cross }
-import ./rows { Closing, HaulingCosts, Trade }
-import ./state { State, unsealed }
+import ./rows { Closing, HaulingCosts, Trade, unsealed }
+import ./state { State }
 
 // All that a manager is told of the open market.
 pub data Desk { market: Int, today: time.Date, offers: Int, bids: Int, may_close: Bool }

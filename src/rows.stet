@@ -64,3 +64,10 @@ pub data TradeIndexes { trader: store.Index<Text> }
 pub TradeIndexes is store.Indexes<OrderKey, Private<Trade>> {
   fn add_keys(edit self, _key: OrderKey, sealed: Private<Trade>) { @trader.add(sealed.owner) }
 }
+
+// Opens anyone's row. A claim in main.stet lists the few functions that may come here.
+pub fn unsealed<T>(sealed: Private<T>) -> read T {
+  from sealed
+
+  sealed.read(private_rows.read_as(sealed.owner)) else never
+}

@@ -75,10 +75,3 @@ fn honors(trade: Trade, order: Order, closing: Closing) -> Bool {
     :bid => price <= order.limit
   }
 }
-
-// Opens anyone's row. A claim in main.stet lists the few functions that may come here.
-pub fn unsealed<T>(sealed: Private<T>) -> read T {
-  from sealed
-
-  sealed.read(private_rows.read_as(sealed.owner)) else never
-}

@@ -11,11 +11,11 @@ import ../share/market_day { market_date }
 import ./roles { Role }
 import ./rows {
   Closing, Depot, DepotIndexes, Order, OrderIndexes, OrderKey, Trade, TradeIndexes, UserName,
+  unsealed,
 }
 
 pub type State {
-  // By user id. Show these to others, and not email addresses.
-  pub names: store.Table<Text, UserName> = store.Table(),
+  pub names: store.Table<Text, UserName> = store.Table(),  // by account id
   pub depots: store.Table<Text, Depot, store.InMemory, DepotIndexes> = store.Table(),  // by id
   // Markets are numbered from 1, and every one before this has closed.
   pub open_market: Int = 1,
@@ -44,7 +44,7 @@ pub State is saved_state.Stored {
   staff_role = Role.manager.rank()  // The lowest rank for an export that takes `Staff`.
 
   // This runs after every change, whichever mutation, job or sign-up made it. If a rule is broken,
-  // nothing is saved. To add a rule, copy one of these, and test it in state.tests.
+  // nothing is saved. state.tests breaks each one on purpose.
   fn rules(before: State, after: State, edit tx: saved_state.Tx) {
     // A new table won't compile until it's listed here. The functions below are in rules.stet.
     State { names, depots, open_market: _, orders: _, closings: _, trades: _ } = after
