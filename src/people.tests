@@ -1,6 +1,7 @@
 import test_tabs { open_tab }
 import server/scenarios { TestClient, anonymous, becomes_true, checkpoint }
 import ./account { joined, mailed_code, signed_in }
+import ./co_op { table_rows }
 import ./main { play }
 import ./people
 import ./reset
@@ -53,6 +54,10 @@ test "the manager invites a mill, makes them a farmer, and disables them"
     expect ann.send(Server.account.my_role()) is :farmer
     for step in ["Change ann@example.com", "Disable account", "Disable"] { office.click(step) }
     expect ann.send(Server.account.my_role()) fails e and e.kind is :signed_out
+    expect table_rows(office, "main") == [
+      "ann | ann@example.com | Farmer Disabled | ",
+      "Manager | manager@example.com | Manager | ",
+    ]
     for step in ["Change ann@example.com", "Enable account"] { office.click(step) }
     expect signed_in("ann").send(Server.account.my_role()) is :farmer
   })

@@ -62,6 +62,8 @@ test "the chart draws each price and each day's tons where they belong" {
 
     tab.type("Compare with a depot", "Also at Rosetown")
     expect tab.attribute(css("polyline.depot"), "points") == "12.50,85.00 62.50,45.00 87.50,64.00"
+    expect tab.attribute(css(".tick", text: "$190"), "style") == "top: 80%;"
+    expect tab.attribute(css(".dot:last-child"), "style") == "left: 87.5%; top: 24%;"
   })
 }
 
