@@ -8,6 +8,7 @@ The brief leaves these open. Each says what the app does today.
 - **Who gets a ton that can't be shared out?** The tied order that lost most by rounding down, and then the one that has stood unchanged the longest.
 - **Which hauling cost counts, if it changes during the day?** The one at the close. A farmer's limit is what they keep after hauling, so a change can't take them below it.
 - **Whose day is it?** Saskatchewan's, which is Central Standard Time all year.
+- **Should a thin market's price be published?** It is. With one farmer and one mill, each could work out the other's limit from it after the close.
 - **Is "everyone" the public?** No. Prices are for people whom the manager has let in.
 
 ## Rules that always hold
@@ -32,9 +33,12 @@ The brief leaves these open. Each says what the app does today.
 
 ## Other rules
 - One market is always open. The next opens as soon as the last has closed, and takes the date on which it's closed.
+- Nothing closes by itself. If the manager misses a day, the orders stand until the next close, and a close that's made late uses up that day's.
 - An order is for one market. What isn't filled lapses, and an order that arrives after its market has closed is refused, and not moved to the next.
 - If no bid meets an offer, the day has no price.
 - An order is for 1 to 100,000 whole tons, at $0.01 to $10,000 a ton. Hauling is $0 to $1,000 a ton. A trader has at most 20 orders in a market.
 - A farmer may offer from any depot that's taking offers. A depot is paused and never deleted. The offers already there stand, and can be withdrawn or moved, but not otherwise changed.
 - No two depots have the same name.
 - Disabling a trader or changing their role withdraws their open orders. Their past trades stay.
+- A limit that's more than 25% from the last price gets a warning, but is accepted.
+- A price history counts back from the latest close, and its average is weighted by tons.
