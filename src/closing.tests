@@ -8,6 +8,7 @@ import ./people { invited }
 import ./prices
 import ./settlement
 import ./trades
+import ./account
 
 with scenarios
 
@@ -140,5 +141,21 @@ test "a bid that's being typed at the close is refused, and not moved to the nex
     expect tab.has_text(css("dialog"), "Market 1 has closed") and open_orders(max).is_empty()
     expect max.open_tab("/prices/1").is_visible("No bid met an offer, so this market has no price.")
     expect max.open_tab("/prices/2").is_visible("That market hasn't closed.")
+  })
+}
+
+test "a question that was left open overnight can't close the next market" with test_tabs {
+  play(() => {
+    wait(20h + 55m)
+    (manager, (deputy, _)) = (account.signed_in("manager"), invited("deputy", :manager))
+    wait(4m)
+    office = manager.open_tab("/")
+    office.click("Close the market")
+    deputy.send(Server.closing.close(1))
+    wait(70s)
+    expect manager.send(Server.closing.desk()).may_close
+    office.click("Close it")
+    expect office.has_text(css("body"), "Market 1 has already been closed.")
+    expect manager.send(Server.closing.desk()).market == 2
   })
 }

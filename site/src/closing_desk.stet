@@ -44,7 +44,7 @@ fn order_counts(desk: Desk) -> Text {
 }
 
 // `desk` is as it was when the manager asked, so their answer can't close a later market.
-fn ask_and_close(take desk: Desk) {
+fn ask_and_close(desk: Desk) {
   question = "Close market {desk.market} for {locale.date(desk.today)}?"
   effect = if desk.offers == 0 or desk.bids == 0 {
     "so nothing can trade"
