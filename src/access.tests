@@ -1,5 +1,5 @@
 import server/access_test { Customer }
-import server/scenarios { anonymous, wait }
+import server/scenarios { TestClient, anonymous, wait }
 import server/two_worlds
 import ./account { joined, signed_in }
 import ./co_op { CoOp, bid, offer }
@@ -112,7 +112,7 @@ fn set_up_users(name: Str) -> Customer {
       "/_calls/people/*", "/_calls/settlement/*", "/_calls/closing/*", "/_calls/depots/add",
       "/_calls/depots/update",
     ],
-    refused: [(signed_out, "/_calls/account/my_name")],
+    refused: [(signed_out, "/_calls/account/my_name"), newcomer(name)],
     leavers: [(leaver, manager.new_call(Server.people.set_disabled(leaver_id, true)))],
   }
 }
@@ -126,5 +126,19 @@ fn set_up_seller(name: Str) -> Customer {
   _ = mill.send(bid(10, 220, market: market))
   manager.send(Server.closing.close(market))
   wait(24h)
-  Customer { people: [farmer], staff: [manager], staff_only: ["/_calls/settlement/*"] }
+  Customer {
+    people: [farmer],
+    staff: [manager],
+    staff_only: ["/_calls/settlement/*"],
+    refused: [newcomer(name)],
+  }
+}
+
+// Someone who is waiting to be let in, and the routes that have to refuse them. That's all but
+// their own account's, so it takes in any export that's added later.
+fn newcomer(name: Str) -> (TestClient, Text) {
+  (
+    joined("new-{name}"),
+    "/_calls/* except /_calls/account/* /_calls/reset/* /_calls/session /_calls/sign_out",
+  )
 }
