@@ -2,17 +2,24 @@ import server/access_test { Customer }
 import server/scenarios { TestClient, anonymous, wait }
 import server/two_worlds
 import ./account { joined, signed_in }
-import ./co_op { CoOp, bid, offer }
-import ./depots { add_depot }
+import ./co_op { CoOp, bid, offer, open_orders, order_as }
+import ./depots { add_depot, change_depot }
 import ./main { play }
+import ./orders { resize }
 import ./people { invited }
 import ./closing
+import ./roles { Role }
+
+// Each of an access test's two customers is a farmer and a mill. The test works mostly from the
+// first one's records, so each gets a turn at being first.
+const line_ups: List<List<Role>> = [[:farmer, :mill], [:mill, :farmer]]
 
 // This fails if a user can see or change what's another's, or use what's only for managers. It
 // finds each export by itself.
 test "each route keeps users apart" with scenarios {
   set_time_limit(5m)
-  access_test.run(play, set_up_users, [
+  line_up = each(line_ups)
+  access_test.run(play, name => set_up_open_market(name, line_up), [
     :shared("/_calls/account/join"),
     :shared("/_calls/reset/*"),
     :shared("/_calls/depots/list"),
@@ -25,7 +32,8 @@ test "each route keeps users apart" with scenarios {
 
 test "each route keeps traders apart once their markets have closed" with scenarios {
   set_time_limit(5m)
-  access_test.run(play, set_up_seller, [
+  line_up = each(line_ups)
+  access_test.run(play, name => set_up_closed_market(name, line_up), [
     :shared("/_calls/prices/*"),
     // The test above has these.
     :untested("/_calls/account/*"),
@@ -98,40 +106,47 @@ test "an order that didn't trade or set the price stays secret after the close" 
   })
 }
 
-// This is called for each of two users, on one server. If the test can't make an export work, it
-// prints a line to add here, and a release waits for that.
-fn set_up_users(name: Str) -> Customer {
-  (user, signed_out, manager) = (invited(name).0, joined("old-{name}"), signed_in("manager"))
+// This is called for each of two customers, on one server. If the test can't make an export work,
+// it prints a line to add here, and a release waits for that.
+fn set_up_open_market(name: Str, trading_roles: [Role]) -> Customer {
+  (signed_out, manager) = (joined("old-{name}"), signed_in("manager"))
   expect signed_out.post("/_calls/sign_out", "").status() == 204
-  (leaver, leaver_id) = invited("left-{name}", :manager)
-  _ = user.send(offer(add_depot(manager, "{name} siding", 5), 10, 200))
+  (old_manager, old_manager_id) = invited("left-{name}", :manager)
+  market = manager.send(Server.closing.desk()).market
+  depot_id = add_depot(old_manager, "{name} siding", 4)
+  change_depot(old_manager, depot_id, depot => depot.hauling = 5)
+  traders = trading_roles.map(role => with_order("{role.name}-{name}", role, depot_id, market))
   Customer {
-    people: [user],
-    staff: [copy manager],  // They may see every user's data.
+    people: traders.map(it => copy it.0),
+    staff: [copy manager, copy old_manager],  // They may see every user's data.
     staff_only: [
       "/_calls/people/*", "/_calls/settlement/*", "/_calls/closing/*", "/_calls/depots/add",
       "/_calls/depots/update",
     ],
     refused: [(signed_out, "/_calls/account/my_name"), newcomer(name)],
-    leavers: [(leaver, manager.new_call(Server.people.set_disabled(leaver_id, true)))],
+    leavers: (traders + [(old_manager, old_manager_id)]).map(
+      ((leaver, id)) => (leaver, manager.new_call(Server.people.set_disabled(id, true)))
+    ),
   }
 }
 
-// A farmer who has sold wheat in a market of their own.
-fn set_up_seller(name: Str) -> Customer {
-  ((farmer, _), (mill, _), manager) =
-    (invited(name), invited("mill-{name}", :mill), signed_in("manager"))
-  market = manager.send(Server.closing.desk()).market
-  _ = farmer.send(offer(add_depot(manager, "{name} siding", 5), 10, 200, market: market))
-  _ = mill.send(bid(10, 220, market: market))
-  manager.send(Server.closing.close(market))
+// The same people, once they've traded in a market of their own.
+fn set_up_closed_market(name: Str, trading_roles: [Role]) -> Customer {
+  customer = set_up_open_market(name, trading_roles)
+  manager = customer.staff[0]
+  manager.send(Server.closing.close(manager.send(Server.closing.desk()).market))
   wait(24h)
-  Customer {
-    people: [farmer],
-    staff: [manager],
-    staff_only: ["/_calls/settlement/*"],
-    refused: [newcomer(name)],
-  }
+
+  // No route for a closed market takes an id for a leaver to try.
+  Customer { ..customer, leavers: [] }
+}
+
+// Returns a new trader who has an order in the market, and their account's id.
+fn with_order(name: Str, role: Role, depot_id: Str, market: Int) -> (TestClient, Text) {
+  (trader, id) = invited(name, role)
+  _ = trader.send(order_as(role, depot_id, market: market))
+  _ = trader.send(resize(open_orders(trader)[0], 12))
+  (trader, id)
 }
 
 // Someone who is waiting to be let in, and the routes that have to refuse them. That's all but

@@ -8,6 +8,7 @@ import ./closing
 import ./depots { add_depot }
 import ./orders { OwnOrder, Terms }
 import ./people { invited }
+import ./roles { Role }
 
 // Ann and Bo farm, and Max has a mill. Hauling is $5 a ton from Biggar and $12.50 from Rosetown.
 pub data CoOp {
@@ -61,6 +62,11 @@ pub fn offer(depot_id: Str, tons: Tons, limit: Limit, market: Int = 1) -> Export
 
 pub fn bid(tons: Tons, limit: Limit, market: Int = 1) -> ExportCall<Text> {
   Server.orders.place(market, Terms { depot_id: none, tons, limit })
+}
+
+// A farmer's offer or a mill's bid, at limits that meet.
+pub fn order_as(role: Role, depot_id: Str, market: Int = 1) -> ExportCall<Text> {
+  if role is :farmer { offer(depot_id, 10, 200, market: market) } else { bid(10, 220, market: market) }
 }
 
 pub fn open_orders(trader: TestClient) -> List<OwnOrder> {
