@@ -1,8 +1,7 @@
 import server/access_test { Customer }
-import server/scenarios { TestClient, anonymous, wait }
-import server/two_worlds
+import server/scenarios { TestClient, wait }
 import ./account { joined, signed_in }
-import ./co_op { CoOp, bid, offer, open_orders, order_as }
+import ./co_op { open_orders, order_as }
 import ./depots { add_depot, change_depot }
 import ./main { play }
 import ./orders { resize }
@@ -43,67 +42,6 @@ test "each route keeps traders apart once their markets have closed" with scenar
     :untested("/_calls/people/*"),
     :untested("/_calls/reset/*"),
   ])
-}
-
-// The tests above let a `:shared` route send anything. This one plays a scene twice, changing only
-// a secret, and fails if any route then sends an outsider something different.
-test "only a manager can tell what a member's email address is" with scenarios {
-  set_time_limit(5m)
-  two_worlds.run(play, worlds => {
-    (manager, (bo, _)) = (signed_in("manager"), invited("bo"))
-    _ = worlds.secretly_either(
-      owner: manager,
-      outsiders: [bo, anonymous()],
-      () => manager.post_call(Server.people.invite("Ann", "ann@example.com", :farmer)),
-      () => manager.post_call(Server.people.invite("Ann", "amy@example.com", :farmer)),
-    )
-  })
-}
-
-test "no trader can tell whether another has an order" with scenarios {
-  set_time_limit(5m)
-  two_worlds.run(play, worlds => {
-    CoOp { ann, bo, max, biggar, .. } = CoOp()
-    _ = worlds.secretly(
-      owner: ann,
-      outsiders: [bo, max, anonymous()],
-      () => ann.post_call(offer(biggar, 10, 200)),
-    )
-    _ = bo.send(offer(biggar, 10, 200))
-    _ = max.send(bid(10, 220))
-  })
-}
-
-test "a manager can't tell what's in an open order" with scenarios {
-  set_time_limit(5m)
-  two_worlds.run(play, worlds => {
-    CoOp { manager, ann, biggar, rosetown, .. } = CoOp()
-
-    // With today's close used up, the manager can't trade the order to find out.
-    manager.send(Server.closing.close(1))
-    _ = worlds.secretly_either(
-      owner: ann,
-      outsiders: [manager],
-      () => ann.post_call(offer(biggar, 10, 200, market: 2)),
-      () => ann.post_call(offer(rosetown, 75, 310, market: 2)),
-    )
-  })
-}
-
-test "an order that didn't trade or set the price stays secret after the close" with scenarios {
-  set_time_limit(5m)
-  two_worlds.run(play, worlds => {
-    CoOp { manager, ann, bo, max, biggar, rosetown } = CoOp()
-    _ = worlds.secretly_either(
-      owner: ann,
-      outsiders: [manager, max],
-      () => ann.post_call(offer(biggar, 10, 300)),
-      () => ann.post_call(offer(rosetown, 75, 310)),
-    )
-    _ = bo.send(offer(biggar, 10, 200))
-    _ = max.send(bid(10, 220))
-    manager.send(Server.closing.close(1))
-  })
 }
 
 // This is called for each of two customers, on one server. If the test can't make an export work,

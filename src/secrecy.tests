@@ -1,0 +1,106 @@
+// The tests in access.tests let a `:shared` route send anything. Each of these plays a scene twice,
+// changing only a secret, and fails if any route then sends an outsider something different.
+import calls { Seen }
+import server/scenarios { Reply, TestClient, anonymous }
+import server/two_worlds
+import ../share/amounts { Limit, Side, Tons }
+import ./account { signed_in }
+import ./closing
+import ./co_op { CoOp, bid, offer }
+import ./main { play }
+import ./orders { OwnOrder, Terms, resize }
+import ./people { invited }
+
+with scenarios
+
+fn new_trader(name: Str, side: Side) -> TestClient {
+  invited(name, if side is :offer { :farmer } else { :mill }).0
+}
+
+// A bid leaves out the depot.
+fn terms_for(side: Side, depot_id: Str, tons: Tons, limit: Limit) -> Terms {
+  Terms { depot_id: if side is :offer { some(Text(depot_id)) } else { none }, tons, limit }
+}
+
+fn place(trader: TestClient, terms: Terms, market: Int = 1) -> Reply {
+  trader.post_call(Server.orders.place(market, terms))
+}
+
+// Has each outsider try to change and withdraw the order that was `placed`, as if they'd learned
+// its id. `guess` is right in the first world only.
+fn pry(outsiders: [TestClient], placed: Reply, guess: Terms, market: Int = 1) {
+  order = OwnOrder { id: placed.text_at(""), market, terms: guess }
+  for outsider in outsiders {
+    _ = outsider.post_call(resize(order, guess.tons))
+    _ = outsider.post_call(resize(order, 1))
+    _ = outsider.post_call(Server.orders.withdraw(Seen.of(order)))
+  }
+}
+
+test "only a manager can tell what a member's email address is" {
+  set_time_limit(5m)
+  two_worlds.run(play, worlds => {
+    (manager, (bo, _)) = (signed_in("manager"), invited("bo"))
+    _ = worlds.secretly_either(
+      owner: manager,
+      outsiders: [bo, anonymous()],
+      () => manager.post_call(Server.people.invite("Ann", "ann@example.com", :farmer)),
+      () => manager.post_call(Server.people.invite("Ann", "amy@example.com", :farmer)),
+    )
+  })
+}
+
+test "no trader can tell whether another has an order" {
+  set_time_limit(5m)
+  side = each(Side.all)
+  two_worlds.run(play, worlds => {
+    CoOp { bo, max, biggar, .. } = CoOp()
+    (owner, outsiders) = (new_trader("cy", side), [bo, max, anonymous()])
+    terms = terms_for(side, biggar, 10, 200)
+    placed = worlds.secretly(owner: owner, outsiders: outsiders, () => place(owner, terms))
+    _ = bo.send(offer(biggar, 10, 200))
+    _ = max.send(bid(10, 220))
+    pry(outsiders, placed, terms)
+  })
+}
+
+test "a manager can't tell what's in an open order" {
+  set_time_limit(5m)
+  side = each(Side.all)
+  two_worlds.run(play, worlds => {
+    CoOp { manager, biggar, rosetown, .. } = CoOp()
+    (owner, terms) = (new_trader("cy", side), terms_for(side, biggar, 10, 200))
+
+    // With today's close used up, the manager can't trade the order to find out.
+    manager.send(Server.closing.close(1))
+    placed = worlds.secretly_either(
+      owner: owner,
+      outsiders: [manager],
+      () => place(owner, terms, market: 2),
+      () => place(owner, terms_for(side, rosetown, 75, 310), market: 2),
+    )
+    pry([manager], placed, terms, market: 2)
+  })
+}
+
+test "an order that didn't trade or set the price stays secret after the close" {
+  set_time_limit(5m)
+  side = each(Side.all)
+  two_worlds.run(play, worlds => {
+    CoOp { manager, bo, max, biggar, rosetown, .. } = CoOp()
+    (owner, outsiders) = (new_trader("cy", side), [manager, bo, max])
+    hopeless_limit: Limit = if side is :offer { 300 } else { 100 }
+    terms = terms_for(side, biggar, 10, hopeless_limit)
+    placed = worlds.secretly_either(
+      owner: owner,
+      outsiders: outsiders,
+      () => place(owner, terms),
+      () => place(owner, terms_for(side, rosetown, 75, hopeless_limit + 10)),
+    )
+    _ = bo.send(offer(biggar, 10, 200))
+    _ = max.send(bid(10, 220))
+    pry(outsiders, placed, terms)
+    manager.send(Server.closing.close(1))
+    pry(outsiders, placed, terms)
+  })
+}
