@@ -10,6 +10,8 @@ import ./co_op { CoOp, bid, offer }
 import ./main { play }
 import ./orders { OwnOrder, Terms, resize }
 import ./people { invited }
+import ./prices
+import ./trades
 
 with scenarios
 
@@ -102,5 +104,57 @@ test "an order that didn't trade or set the price stays secret after the close" 
     pry(outsiders, placed, terms)
     manager.send(Server.closing.close(1))
     pry(outsiders, placed, terms)
+  })
+}
+
+// Bo and Max hold the price at $220, and the secret order beats it in both worlds.
+test "nobody can read the limit of an order that traded without setting the price" {
+  set_time_limit(5m)
+  side = each(Side.all)
+  two_worlds.run(play, worlds => {
+    CoOp { manager, bo, max, biggar, .. } = CoOp()
+    (owner, outsiders) = (new_trader("cy", side), [manager, bo, max])
+    keen_limit: Limit = if side is :offer { 150 } else { 300 }
+    terms = terms_for(side, biggar, 10, keen_limit)
+    placed = worlds.secretly_either(
+      owner: owner,
+      outsiders: outsiders,
+      () => place(owner, terms),
+      () => place(owner, Terms { ..terms, limit: keen_limit + 10 }),
+    )
+    _ = bo.send(offer(biggar, 50, 215))
+    _ = max.send(bid(50, 220))
+    pry(outsiders, placed, terms)
+    manager.send(Server.closing.close(1))
+    pry(outsiders, placed, terms)
+    expect owner.send(Server.trades.latest())[0].filled == 10
+  })
+}
+
+// In one world Cy trades 30 t. In the other Di does, in two orders, and from another depot if
+// they're offers. All their limits come to $220 at the terminal.
+test "a trader can't tell who was on the other side, from where, or in how many orders" {
+  set_time_limit(5m)
+  side = each(Side.all)
+  two_worlds.run(play, worlds => {
+    CoOp { manager, bo, max, biggar, rosetown, .. } = CoOp()
+    (cy, di) = (new_trader("cy", side), new_trader("di", side))
+    terms = terms_for(side, biggar, 30, if side is :offer { 215 } else { 220 })
+    half = terms_for(side, rosetown, 15, if side is :offer { 207.5 } else { 220 })
+    placed = worlds.secretly_either(
+      owner: cy,
+      outsiders: [bo, max],
+      () => place(cy, terms),
+      () => {
+        _ = place(di, half)
+        place(di, half)
+      },
+    )
+    _ = bo.send(offer(biggar, if side is :offer { 10 } else { 40 }, 200))
+    _ = max.send(bid(if side is :offer { 40 } else { 10 }, 240))
+    pry([bo, max], placed, terms)
+    manager.send(Server.closing.close(1))
+    pry([bo, max], placed, terms)
+    expect bo.send(Server.prices.latest())?.tons == 40
   })
 }
