@@ -1,7 +1,9 @@
-import server/scenarios { anonymous, kill, start }
-import ./account { joined }
-import ./co_op { CoOp, bid, offer, open_orders }
-import ./depots { change_depot }
+import tasks
+import server/scenarios { TestClient, anonymous, kill, set_disk_fault, start, wait }
+import ./account { joined, signed_in }
+import ./closing
+import ./co_op { CoOp, bid, offer, open_orders, order_as }
+import ./depots { add_depot, change_depot }
 import ./main { play }
 import ./people { invited }
 import ./roles { Role }
@@ -104,5 +106,69 @@ test "disabling a trader or changing their role withdraws their orders, and nobo
     _ = cy.send(bid(10, 200))
     for is_disabled in [true, false] { manager.send(Server.people.set_disabled(id, is_disabled)) }
     expect open_orders(account.signed_in("cy")).is_empty() and open_orders(ann).size == 1
+  })
+}
+
+// ## Orders that are on their way while a manager changes their trader's account
+
+type Dismissal = disable | make(Role)
+
+fn dismissals_of(role: Role) -> List<Dismissal> {
+  [Dismissal.disable] + Role.all.filter(other => other != role).map(other => Dismissal.make(other))
+}
+
+fn dismiss(id: Str, role: Role, how: Dismissal) -> calls.ExportCall<()> {
+  match how {
+    :disable => Server.people.set_disabled(id, true)
+    :make(new_role) => Server.people.set_role(id, Seen.of(role), new_role)
+  }
+}
+
+fn refusal_after(how: Dismissal) -> Int {
+  if how is :disable { 401 } else { 403 }
+}
+
+fn orders_in(manager: TestClient) -> Int {
+  desk = manager.send(Server.closing.desk())
+  desk.offers + desk.bids
+}
+
+// The request is signed in when its headers come, which is before the dismissal.
+test "an order that's slow to arrive is refused if its trader is dismissed meanwhile" {
+  set_time_limit(2m)
+  role = each(Role.farmer, Role.mill)
+  how = each(dismissals_of(role))
+  play(() => {
+    (manager, (cy, id)) = (signed_in("manager"), invited("cy", role))
+    order = order_as(role, add_depot(manager, "Biggar", 5))
+    (reply, _) = tasks.all(
+      () => cy.with_slow_body(2s).post_call(order),
+      () => {
+        wait(1s)
+        manager.send(dismiss(id, role, how))
+      },
+    )
+
+    expect reply.status() == refusal_after(how) and orders_in(manager) == 0
+  })
+}
+
+test "no order outlasts a race with its trader being dismissed" {
+  set_time_limit(5m)
+  role = each(Role.farmer, Role.mill)
+  how = each(dismissals_of(role))
+  play(() => {
+    (manager, (cy, id)) = (signed_in("manager"), invited("cy", role))
+    order = order_as(role, add_depot(manager, "Biggar", 5))
+    _ = cy.send(order)
+    resizing = resize(open_orders(cy)[0], 20)
+    replies = simulate(only: [], () => tasks.map_index(3, i => match i {
+      0 => manager.post_call(dismiss(id, role, how))
+      1 => cy.post_call(order)
+      else => cy.post_call(resizing)
+    }))
+
+    expect replies[0].status() == 200 and orders_in(manager) == 0
+    for reply in replies[1..] { expect [200, refusal_after(how)].has(reply.status()) }
   })
 }
