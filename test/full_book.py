@@ -72,6 +72,21 @@ def place_orders(manager, traders):
             call(cookie, "orders/place", market=1, terms=terms)
 
 
+def check_shares(side, price, tons):
+    """Orders that beat the price are filled, and those tied at it share the rest by size."""
+
+    def gain(order):
+        limit = order["terms"]["limit"]
+        return price - order["hauling"] - limit if order["side"] == "offer" else limit - price
+
+    assert all(it["filled"] == it["terms"]["tons"] for it in side if gain(it) > 0)
+    assert all(it["filled"] == 0 for it in side if gain(it) < 0)
+    tied = [it for it in side if gain(it) == 0]
+    left = tons - sum(it["terms"]["tons"] for it in side if gain(it) > 0)
+    whole = sum(it["terms"]["tons"] for it in tied)
+    assert all(abs(it["filled"] * whole - left * it["terms"]["tons"]) < whole for it in tied)
+
+
 def check_books(manager, traders):
     orders = [order for cookie, _ in traders for order in call(cookie, "trades/latest")]
     assert len(orders) == len(traders) * ORDERS_EACH
@@ -85,8 +100,13 @@ def check_books(manager, traders):
     day = call(manager, "prices/latest")
     assert day["tons"] == volume(day["price"]) == max(map(volume, range(9_990, 10_001)))
     assert day["tons"] == sum(it["filled"] for it in offers) == sum(it["filled"] for it in bids)
+    assert sum(0 < it["filled"] < it["terms"]["tons"] for it in orders) > 1, "nobody had to share"
+    for side in (offers, bids):
+        check_shares(side, day["price"], day["tons"])
 
     lines = call(manager, "settlement/lines", market=1)
+    told = sorted((it["id"], it["amount"]) for it in orders if it["filled"] > 0)
+    assert told == sorted((it["id"], it["amount"]) for it in lines)
     for side in ("offer", "bid"):
         total = sum(it["amount"] + it["hauling"] for it in lines if it["side"] == side)
         assert total == day["price"] * day["tons"]
