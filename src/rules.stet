@@ -75,3 +75,49 @@ fn honors(trade: Trade, order: Order, closing: Closing) -> Bool {
     :bid => price <= order.limit
   }
 }
+
+// An order as a close left it. `terminal_limit` includes its hauling.
+data Filled { side: Side, asked: Int, tons: Int, terminal_limit: Dollars }
+
+// This starts from the orders, and not from the trades, so it notices one that a close left out.
+fn filled_orders(db: State, market: Int, closing: Closing) -> List<Filled> {
+  db.orders.all().under(market).to_list().map(((key, sealed)) => {
+    order = unsealed(sealed)
+    Filled {
+      side: order.side,
+      asked: order.tons,
+      tons: db.trades.get(key).map(trade => Int(unsealed(trade).tons)) else 0,
+      terminal_limit: order.limit + closing.hauling.cost_from(order.depot_id),
+    }
+  })
+}
+
+// No farmer is left with wheat that a mill still wants, at a price that suits them both. With the
+// other rules of a close, that means that no price would have traded more.
+fn nothing_left_crosses(db: State, market: Int) -> Bool {
+  closing = db.closings.get(market) else return false
+  left = filled_orders(db, market, closing).filter(it => it.tons < it.asked)
+  lowest_offer =
+    left.filter(it => it.side is :offer).map(it => it.terminal_limit).min() else return true
+  left.all(it => it.side is :offer or it.terminal_limit < lowest_offer)
+}
+
+fn orders_get_their_shares(db: State, market: Int) -> Bool {
+  closing = db.closings.get(market) else return false
+  price = closing.price else return true
+  orders = filled_orders(db, market, closing)
+  Side.all.all(side => is_shared_fairly(orders.filter(it => it.side == side), price))
+}
+
+fn is_shared_fairly(one_side: [Filled], price: Dollars) -> Bool {
+  ahead = one_side.filter(it => if it.side is :offer {
+    it.terminal_limit < price
+  } else {
+    it.terminal_limit > price
+  })
+
+  tied = one_side.filter(it => it.terminal_limit == price)
+  (to_share, whole) = (tied.sum(it => it.tons), tied.sum(it => it.asked))
+  ahead.all(it => it.tons == it.asked)
+    and tied.all(it => (it.tons * whole - to_share * it.asked).abs() < whole)
+}

@@ -6,7 +6,7 @@ import server/members
 import server/private_rows { Private }
 import server/saved_state
 import server/store
-import ../share/amounts { Side }
+import ../share/amounts { Dollars, Side }
 import ../share/market_day { market_date }
 import ./roles { Role }
 import ./rows {
@@ -92,13 +92,21 @@ pub State is saved_state.Stored {
     )
     proved require kept_results
 
-    // The auction is proved to keep these two. They're checked again on the rows that are saved,
-    // in case of a slip on the way to it or back.
+    // The auction is proved to keep these. They're checked again on the rows that are saved, in
+    // case of a slip on the way to it or back.
     if is_closing {
       tx.guard_rule("tons bought equal tons sold", tons_balance(after, before.open_market))
       tx.guard_rule(
         "nobody trades beyond their order or its limit",
         trades_honor_orders(after, before.open_market),
+      )
+      tx.guard_rule(
+        "no grain is left that could have traded",
+        nothing_left_crosses(after, before.open_market),
+      )
+      tx.guard_rule(
+        "every order gets its share",
+        orders_get_their_shares(after, before.open_market),
       )
     }
   }

@@ -1,25 +1,17 @@
 // These tests break each rule in `State.rules` on purpose. The mutations never do, so nothing else
 // would notice if a rule were weakened or removed.
 
-fn an_offer(owner: Str, tons: Int = 10) -> Private<Order> {
-  Private(owner, Order {
-    side: :offer,
-    depot_id: "biggar",
-    tons,
-    limit: 200,
-    entered_at: Moment.epoch(),
-  })
+fn offer(tons: Int, limit: Dollars) -> Order {
+  Order { side: :offer, depot_id: "biggar", tons, limit, entered_at: Moment.epoch() }
 }
 
-fn a_bid(owner: Str) -> Private<Order> {
-  Private(owner, Order {
-    side: :bid,
-    depot_id: none,
-    tons: 10,
-    limit: 215,
-    entered_at: Moment.epoch(),
-  })
+fn bid(tons: Int, limit: Dollars) -> Order {
+  Order { side: :bid, depot_id: none, tons, limit, entered_at: Moment.epoch() }
 }
+
+fn an_offer(owner: Str, tons: Int = 10) -> Private<Order> { Private(owner, offer(tons, 200)) }
+
+fn a_bid(owner: Str) -> Private<Order> { Private(owner, bid(10, 215)) }
 
 // Market 2 is open. In both it and market 1, Ann offers 10 tons from Biggar, and Max bids for 10.
 fn sample() -> State {
@@ -46,7 +38,7 @@ fn a_purchase(tons: Int) -> Private<Trade> {
   Private("max", Trade { side: :bid, depot_id: none, tons })
 }
 
-fn closing_at(now: Moment, price: amounts.Dollars, tons: Int = 10) -> Closing {
+fn closing_at(now: Moment, price: Dollars?, tons: Int = 10) -> Closing {
   var hauling = rows.HaulingCosts { by_depot: Map() }
   hauling.by_depot["biggar"] = 5
   Closing { date: market_date(now), closed_at: now, price, tons, hauling }
@@ -55,7 +47,7 @@ fn closing_at(now: Moment, price: amounts.Dollars, tons: Int = 10) -> Closing {
 // Closes market 2 without any of the auction's care. The defaults make a fair close.
 fn force_close(
   edit db: State,
-  price: amounts.Dollars = 210,
+  price: Dollars = 210,
   seller: Str = "ann",
   sold: Int = 10,
   bought: Int = 10,
@@ -74,6 +66,28 @@ fn is_allowed(user_id: Str, role: Role, now: Moment = next_day, make_edit: fn(ed
   make_edit(edit after)
   saved_state.run_rules(before, after, edit tx)
   tx.broken_rule is none  // It's an Error, whose text() is the rule's message, or else its name.
+}
+
+// Returns the first rule that's broken by a close at `price`, in which each order trades those
+// tons.
+fn broken_by(price: Dollars?, fills: [(Order, Int)], posted_tons: Int? = none) -> Text? {
+  var before = State {}
+  before.depots.put("biggar", Depot { name: "Biggar", hauling: 5 })
+  for i, (order, _) in fills { before.orders.put((1, "{i}"), Private("trader-{i}", order)) }
+
+  var after = copy before
+  after.open_market = 2
+  for i, (order, tons) in fills {
+    if tons == 0 { continue }
+    trade = Trade { side: order.side, depot_id: order.depot_id, tons }
+    after.trades.put((1, "{i}"), Private("trader-{i}", trade))
+  }
+
+  sold = fills.sum(((order, tons)) => if order.side is :offer { tons } else { 0 })
+  after.closings.put(1, closing_at(next_day, price, tons: posted_tons else sold))
+  var tx = saved_state.fake_tx("boss", next_day, Role.manager.rank())
+  saved_state.run_rules(before, after, edit tx)
+  tx.broken_rule.map(rule => "{rule.text()}")
 }
 
 test "only a manager can set someone else's name" {
@@ -138,7 +152,10 @@ test "a closed market's price and trades never change" {
 }
 
 test "tons bought equal tons sold" {
-  expect is_allowed("boss", :manager, db => force_close(edit db, sold: 9, bought: 9))
+  expect broken_by(205, [(offer(10, 200), 9), (bid(9, 215), 9)]) is none
+  sold = each(8, 10)
+  expect broken_by(205, [(offer(10, 200), sold), (bid(9, 215), 9)], posted_tons: each(sold, 9))
+    == "tons bought equal tons sold"
   expect not is_allowed("boss", :manager, db => force_close(edit db, sold: 9))
   expect not is_allowed("boss", :manager, db => force_close(edit db, bought: 9))
 }
@@ -148,4 +165,49 @@ test "nobody trades beyond their order or its limit" {
   expect not is_allowed("boss", :manager, db => force_close(edit db, price: each(204.99, 215.01)))
   expect not is_allowed("boss", :manager, db => force_close(edit db, sold: 11, bought: 11))
   expect not is_allowed("boss", :manager, db => force_close(edit db, seller: "bo"))
+
+  // Another rule would refuse too many tons as well, so this names the rule.
+  expect broken_by(205, [(offer(10, 200), 11), (bid(11, 215), 11)])
+    == "nobody trades beyond their order or its limit"
+}
+
+test "no grain is left that could have traded" {
+  expect broken_by(205, [(offer(10, 200), 10), (bid(10, 205), 10)]) is none
+  expect broken_by(205, [(offer(30, 200), 10), (bid(10, 205), 10)]) is none
+  expect broken_by(none, [(offer(10, 200), 0), (bid(10, 204.99), 0)]) is none
+  expect broken_by(none, []) is none
+
+  rule = "no grain is left that could have traded"
+  expect broken_by(none, [(offer(10, 200), 0), (bid(10, 205), 0)]) == rule
+  expect broken_by(205, [(offer(10, 200), 9), (bid(10, 205), 9)]) == rule
+  expect broken_by(205, [(offer(10, 200), 10), (offer(5, 200), 0), (bid(20, 205), 10)]) == rule
+}
+
+test "an order that beats the price isn't left out, or filled in part" {
+  rule = "every order gets its share"
+  tons = each(0, 9)
+  expect broken_by(210, [
+    (offer(10, 204.99), tons),
+    (offer(20, 205), 20 - tons),
+    (bid(20, 210), 20),
+  ]) == rule
+  expect broken_by(210, [(bid(10, 210.01), tons), (bid(20, 210), 20 - tons), (offer(20, 205), 20)])
+    == rule
+}
+
+// The smaller order's exact share is 3 t of 9, and 3⅓ t of 10.
+test "a tied order gets less than a ton more or less than its exact share" {
+  (total, share) = (each(9, 10), each(0..=6))
+  is_fair = share == 3 or (share == 4 and total == 10)
+  rule = if is_fair { none } else { some("every order gets its share") }
+  expect broken_by(205, [
+    (offer(10, 200), share),
+    (offer(20, 200), total - share),
+    (bid(total, 215), total),
+  ]) == rule
+  expect broken_by(215, [
+    (bid(10, 215), share),
+    (bid(20, 215), total - share),
+    (offer(total, 200), total),
+  ]) == rule
 }
