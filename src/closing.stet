@@ -6,8 +6,10 @@ import server/private_rows { Private }
 import ../share/amounts { Dollars, Side }
 import ../share/market_day { market_date }
 import ./auction/book { Lot }
-import ./auction/crossing { cross }
-import ./rows { Closing, HaulingCosts, Trade, unsealed }
+import ./auction/crossing { Crossing, cross }
+import ./auction/model
+import ./ledger
+import ./rows { Closing, HaulingCosts, OrderRow, Trade, unsealed }
 import ./state { State }
 
 // All that a manager is told of the open market.
@@ -45,38 +47,95 @@ export mutation close(_: Staff, edit db: State, edit tx: Tx, market: Int) {
     fail calls.invalid("A market has already closed today. This one can close tomorrow.")
   }
 
-  hauling = HaulingCosts {
-    by_depot: Map.of(db.depots.all().to_list(), ((id, depot)) => (id, depot.hauling)),
-  }
-
-  (price, tons) = make_trades(edit db, market, hauling)
-  db.closings.insert(market, Closing {
-    date: market_date(tx.now),
-    closed_at: tx.now,
-    price,
-    tons,
-    hauling,
-  })
-
+  closing = make_trades(edit db, market, tx.now)
+  db.closings.insert(market, closing)
   db.open_market = market + 1
 }
 
-// Saves a trade for each order that's filled, and returns the price and the tons.
-fn make_trades(edit db: State, market: Int, hauling: HaulingCosts) -> (Dollars?, Int) {
-  // The oldest go first, since they get the odd tons.
-  orders =
-    db.orders.all().under(market).to_list().sorted_by(((_, sealed)) => unsealed(sealed).entered_at)
-  crossing = cross(orders.map(((_, sealed)) => {
-    rows.Order { side, depot_id, tons, limit, .. } = unsealed(sealed)
-    Lot { side, tons, limit, hauling: hauling.cost_from(depot_id) }
-  }))
+// Saves a trade for each order that's filled, and returns how the market ended.
+fn make_trades(edit db: State, market: Int, now: Moment) -> Closing {
+  spec is_fresh = ledger.has_no_trades(old db, market)
+  claim if is_fresh { ledger.is_fair_close(db, market, result) }
 
-  for i, ((_, id), sealed) in orders {
-    if crossing.fills[i] == 0 { continue }
-    order = unsealed(sealed)
-    trade = Trade { side: order.side, depot_id: order.depot_id, tons: crossing.fills[i] }
-    db.trades.insert((market, id), Private(sealed.owner, trade))
+  hauling = hauling_now(db)
+  orders = oldest_first(db, market)
+  lots = as_lots(orders, hauling)
+  Crossing { price, tons, fills } = cross(lots)
+  save_trades(edit db, market, orders, fills)
+
+  proof permutation_map(orders, ledger.orders_in(db, market), row => ledger.lot_of(row, hauling))
+  proof permutation_has_same_items(orders, ledger.orders_in(db, market))
+  proof model.order_is_ignored(lots, ledger.lots_in(db, market, hauling))
+  prove every i in 0..lots.size { fills[i] <= tons } by {
+    model.fill_is_within_total(lots, fills, i)
   }
 
-  (if crossing.tons > 0 { some(Dollars.units(crossing.price)) } else { none }, crossing.tons)
+  prove every side: Side {
+    if is_fresh { ledger.side_total(db, market, side) == tons }
+  } by {
+    ledger.trades_add_up(db, market, orders, lots, fills, side)
+  }
+
+  Closing {
+    date: market_date(now),
+    closed_at: now,
+    price: if tons > 0 { some(Dollars.units(price)) } else { none },
+    tons,
+    hauling,
+  }
+}
+
+fn hauling_now(db: State) -> HaulingCosts {
+  claim ledger.is_depots_hauling(db, result)
+
+  HaulingCosts { by_depot: Map.of(db.depots.all().to_list(), ((id, depot)) => (id, depot.hauling)) }
+}
+
+// The oldest go first, since they get the odd tons.
+fn oldest_first(db: State, market: Int) -> List<OrderRow> {
+  claim is_permutation(result, ledger.orders_in(db, market))
+  claim result.all_distinct(row => row.0)
+  claim every (key, order) in result {
+    key.0 == market and identical(db.orders.row(key), some(order))
+  }
+
+  orders = db.orders.all().under(market).to_list()
+  proof same_members_sorted(orders, ledger.orders_in(db, market), (a, b) => a.0 < b.0)
+  orders.sorted_by(((_, sealed)) => unsealed(sealed).entered_at)
+}
+
+fn as_lots(orders: [OrderRow], hauling: HaulingCosts) -> List<Lot> {
+  claim identical(result, orders.map(row => ledger.lot_of(row, hauling)))
+
+  orders.map(((_, sealed)) => {
+    rows.Order { side, depot_id, tons, limit, .. } = unsealed(sealed)
+    Lot { side, tons, limit, hauling: hauling.cost_from(depot_id) }
+  })
+}
+
+fn save_trades(edit db: State, market: Int, orders: [OrderRow], fills: [Int]) {
+  proved require fills.size == orders.size and orders.all_distinct(row => row.0)
+  proved require every (key, order) in orders {
+    key.0 == market and identical(db.orders.row(key), some(order))
+  }
+
+  spec is_fresh = ledger.has_no_trades(old db, market)
+  claim if is_fresh { ledger.trades_match_orders(db, market) }
+  claim if is_fresh {
+    every i, (key, _) in orders { ledger.tons_traded(db, key) == fills[i] }
+  }
+
+  for i, ((_, id), sealed) in orders {
+    invariant if is_fresh { ledger.trades_match_orders(db, market) }
+    invariant if is_fresh {
+      every j, (key, _) in orders {
+        ledger.tons_traded(db, key) == if j < i { fills[j] } else { 0 }
+      }
+    }
+
+    if fills[i] == 0 { continue }
+    order = unsealed(sealed)
+    trade = Trade { side: order.side, depot_id: order.depot_id, tons: fills[i] }
+    db.trades.insert((market, id), Private(sealed.owner, trade))
+  }
 }

@@ -66,7 +66,11 @@ pub fn bid(tons: Tons, limit: Limit, market: Int = 1) -> ExportCall<Text> {
 
 // A farmer's offer or a mill's bid, at limits that meet.
 pub fn order_as(role: Role, depot_id: Str, market: Int = 1) -> ExportCall<Text> {
-  if role is :farmer { offer(depot_id, 10, 200, market: market) } else { bid(10, 220, market: market) }
+  if role is :farmer {
+    offer(depot_id, 10, 200, market: market)
+  } else {
+    bid(10, 220, market: market)
+  }
 }
 
 pub fn open_orders(trader: TestClient) -> List<OwnOrder> {

@@ -26,6 +26,8 @@ pub type OrderKey = (Int, Text)
 pub data Order { side: Side, depot_id: Text?, tons: Tons, limit: Limit, entered_at: Moment }
   where (side is :offer) == (depot_id is not none)
 
+pub type OrderRow = (OrderKey, Private<Order>)
+
 // `side` is by market, so that a manager can be told how many orders are in without opening any.
 pub data OrderIndexes { trader: store.Index<(Text, Int)>, side: store.Index<(Int, Text)> }
 
@@ -58,6 +60,8 @@ pub data Closing {
 // The part of an order that was filled, under that order's key. It leaves out the limit, so a
 // manager can be shown it.
 pub data Trade { side: Side, depot_id: Text?, tons: Tons }
+
+pub type TradeRow = (OrderKey, Private<Trade>)
 
 pub data TradeIndexes { trader: store.Index<Text> }
 

@@ -8,6 +8,7 @@ import server/saved_state
 import server/store
 import ../share/amounts { Dollars, Side }
 import ../share/market_day { market_date }
+import ./ledger
 import ./roles { Role }
 import ./rows {
   Closing, Depot, DepotIndexes, Order, OrderIndexes, OrderKey, Trade, TradeIndexes, UserName,
@@ -92,8 +93,15 @@ pub State is saved_state.Stored {
     )
     proved require kept_results
 
-    // The auction is proved to keep these. They're checked again on the rows that are saved, in
-    // case of a slip on the way to it or back.
+    // Whichever change closes a market, the rows that it saves keep rules 5 to 8 of NOTES.md.
+    if is_closing and not tx.skips_proof {
+      proved require if before.is_valid() {
+        after.closings.row(before.open_market) is some(closing)
+          and ledger.is_fair_close(after, before.open_market, closing)
+      }
+    }
+
+    // That proof takes the store on trust, and a close can't be undone. So it's checked as well.
     if is_closing {
       tx.guard_rule("tons bought equal tons sold", tons_balance(after, before.open_market))
       tx.guard_rule(
@@ -110,4 +118,20 @@ pub State is saved_state.Stored {
       )
     }
   }
+
+  // A new build also runs this on all the rows that it finds, and won't start if they break it.
+  fn invariants(before: State, after: State, edit checks: saved_state.Checks) {
+    only_closed = after.trades.all_changes(before.trades, (key, _, _) => key.0 < after.open_market)
+    checks.guard_rule(
+      "only a closed market has trades",
+      only_closed and after.open_market >= before.open_market,
+    )
+    proved require if before.is_valid() and checks.have_passed() { after.is_valid() }
+  }
 }
+
+spec fn State.is_valid(self) -> Bool {
+  every key: OrderKey { key.0 < @open_market or @trades.row(key) is none }
+}
+
+pub proof fn new_state_is_valid() { claim State {}.is_valid() }

@@ -72,7 +72,7 @@ fn fill_side(lots: [Lot], side: Side, price: Cents) -> List<Int> {
   List.filled_by(lots.size, i => ahead[i] + shares[i])
 }
 
-spec fn has_fair_share(lots: [Lot], lot: Lot, price: Int, fill: Int) -> Bool {
+pub spec fn has_fair_share(lots: [Lot], lot: Lot, price: Int, fill: Int) -> Bool {
   left = model.volume(lots, price) - model.tons_ahead(lots, lot.side, price)
   is_fair(fill, left, lot.tons, model.tons_tied(lots, lot.side, price))
 }

@@ -79,3 +79,22 @@ pub proof fn tied_lots_cover_the_rest(lots: [Lot], side: Side, price: Int) {
   prove tons_ahead(lots, :offer, price) + tons_tied(lots, :offer, price) == supply(lots, price)
   prove tons_ahead(lots, :bid, price) + tons_tied(lots, :bid, price) == demand(lots, price)
 }
+
+// None of the totals depends on the order that the lots are listed in.
+pub proof fn order_is_ignored(a: [Lot], b: [Lot]) {
+  require is_permutation(a, b)
+  claim every price: Int { volume(a, price) == volume(b, price) }
+  claim every price: Int {
+    every side: Side { tons_ahead(a, side, price) == tons_ahead(b, side, price) }
+  }
+
+  claim every price: Int {
+    every side: Side { tons_tied(a, side, price) == tons_tied(b, side, price) }
+  }
+}
+
+pub proof fn fill_is_within_total(lots: [Lot], fills: [Int], at: Int) {
+  require fills.size == lots.size and 0 <= at < lots.size
+  require every i in 0..lots.size { fills[i] >= 0 }
+  claim fills[at] <= filled(lots, fills, lots[at].side)
+}

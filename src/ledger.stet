@@ -1,0 +1,112 @@
+// The words that the claims about a saved market are written in. They're taken from NOTES.md and
+// never run, so a slip in the code can't change them too.
+part ledger_lemmas
+
+import ../share/amounts { Hauling, Side }
+import ./auction/book { Lot }
+import ./auction/crossing { has_fair_share }
+import ./auction/model
+import ./rows { Closing, HaulingCosts, OrderKey, OrderRow, TradeRow, unsealed }
+import ./state { State }
+
+// ## A market's rows
+
+pub spec fn orders_in(db: State, market: Int) -> [OrderRow] {
+  db.orders.entries().filter(row => row.0.0 == market)
+}
+
+pub spec fn trades_in(db: State, market: Int) -> [TradeRow] {
+  db.trades.entries().filter(row => row.0.0 == market)
+}
+
+pub spec fn has_no_trades(db: State, market: Int) -> Bool {
+  every key: OrderKey { key.0 != market or db.trades.row(key) is none }
+}
+
+pub spec fn tons_traded(db: State, key: OrderKey) -> Int {
+  if db.trades.row(key) is some(trade) { unsealed(trade).tons } else { 0 }
+}
+
+pub spec fn tons_on(side: Side, row: TradeRow) -> Int {
+  if unsealed(row.1).side == side { unsealed(row.1).tons } else { 0 }
+}
+
+pub spec fn side_total(db: State, market: Int, side: Side) -> Int {
+  trades_in(db, market).sum(row => tons_on(side, row))
+}
+
+pub spec fn hauling_from(costs: HaulingCosts, depot_id: Text?) -> Hauling {
+  if depot_id is some(id) and costs.by_depot.get(id) is some(cost) { cost } else { 0 }
+}
+
+pub spec fn lot_of(row: OrderRow, costs: HaulingCosts) -> Lot {
+  rows.Order { side, depot_id, tons, limit, .. } = unsealed(row.1)
+  Lot { side, tons, limit, hauling: hauling_from(costs, depot_id) }
+}
+
+pub spec fn lots_in(db: State, market: Int, costs: HaulingCosts) -> [Lot] {
+  orders_in(db, market).map(row => lot_of(row, costs))
+}
+
+// ## A fair close
+
+pub spec fn is_fair_close(db: State, market: Int, closing: Closing) -> Bool {
+  is_depots_hauling(db, closing.hauling)
+    and trades_match_orders(db, market)
+    and trades_the_most(db, market, closing)
+    and tons_add_up(db, market, closing)
+    and keeps_limits(db, market, closing)
+    and shares_fairly(db, market, closing)
+}
+
+// These are the costs that the depots have now.
+pub spec fn is_depots_hauling(db: State, costs: HaulingCosts) -> Bool {
+  every id: Text { costs.by_depot.get(id) == db.depots.row(id)?.hauling }
+}
+
+// Each trade is for an order, and has that order's trader, side and depot.
+pub spec fn trades_match_orders(db: State, market: Int) -> Bool {
+  every key: OrderKey {
+    if key.0 == market and db.trades.row(key) is some(trade) {
+      db.orders.row(key) is some(order)
+        and trade.owner == order.owner
+        and unsealed(trade).side == unsealed(order).side
+        and unsealed(trade).depot_id == unsealed(order).depot_id
+    }
+  }
+}
+
+// No price would have traded more grain.
+pub spec fn trades_the_most(db: State, market: Int, closing: Closing) -> Bool {
+  every price: Int {
+    model.volume(lots_in(db, market, closing.hauling), price) <= closing.tons
+  }
+}
+
+// Tons bought equal tons sold, and those are the tons that are posted.
+pub spec fn tons_add_up(db: State, market: Int, closing: Closing) -> Bool {
+  side_total(db, market, :offer) == closing.tons and side_total(db, market, :bid) == closing.tons
+}
+
+// Nobody trades more than they asked to, or at worse than their limit after hauling.
+pub spec fn keeps_limits(db: State, market: Int, closing: Closing) -> Bool {
+  every row in orders_in(db, market) {
+    (lot, tons) = (lot_of(row, closing.hauling), tons_traded(db, row.0))
+    if tons > 0 {
+      tons <= lot.tons and closing.price is some(price) and model.accepts(lot, price.units)
+    }
+  }
+}
+
+// An order that beats the price is filled in full, and one that's tied at it gets its share.
+pub spec fn shares_fairly(db: State, market: Int, closing: Closing) -> Bool {
+  price = closing.price?.units else return true
+  every row in orders_in(db, market) {
+    (lot, tons) = (lot_of(row, closing.hauling), tons_traded(db, row.0))
+    if model.beats(lot, price) {
+      tons == lot.tons
+    } else if model.is_tied(lot, price) {
+      has_fair_share(lots_in(db, market, closing.hauling), lot, price, tons)
+    }
+  }
+}
