@@ -3,6 +3,7 @@ import calls
 import server/backend { Staff, Tx, User }
 import server/private_rows { Private }
 import ../share/amounts { Side }
+import ./ledger
 import ./roles { Role }
 import ./rows { Order, Trade, unsealed }
 import ./state { State }
@@ -51,6 +52,16 @@ pub fn Member.own_order(self, db: State, market: Int, id: Str) -> Order {
 
 // Returns the member's orders in one market, with their ids, oldest first.
 pub fn Member.own_orders(self, db: State, market: Int) -> List<(Text, Order)> {
+  claim succeeds and every (id, order) in result {
+    db.orders.row((market, id)) is some(sealed)
+      and sealed.owner == @id
+      and unsealed(sealed) == order
+  }
+
+  claim succeeds and every id: Text {
+    if db.orders.row((market, id))?.owner == @id { result.any(it => it.0 == id) }
+  }
+
   keys = db.orders.all_with_key(it => it.trader, (@id, market)).keys()
   orders = keys.map(((_, id)) => (id, @own_order(db, market, id)))
   orders.sorted_by(((_, order)) => order.entered_at)
@@ -82,8 +93,10 @@ pub data OwnedTrade { id: Text, owner: Text, trade: Trade }
 
 // A manager sees every trade, since they have to settle them. Only a manager has a `Staff`.
 pub fn all_trades(_: Staff, db: State, market: Int) -> List<OwnedTrade> {
-  db.trades.all()
-    .under(market)
-    .to_list()
-    .map((((_, id), sealed)) => OwnedTrade { id, owner: sealed.owner, trade: unsealed(sealed) })
+  claim result == ledger.trades_in(db, market)
+    .map(row => OwnedTrade { id: row.0.1, owner: row.1.owner, trade: unsealed(row.1) })
+
+  trades = db.trades.all().under(market).to_list()
+  proof same_members_sorted(trades, ledger.trades_in(db, market), (a, b) => a.0 < b.0)
+  trades.map((((_, id), sealed)) => OwnedTrade { id, owner: sealed.owner, trade: unsealed(sealed) })
 }

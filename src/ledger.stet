@@ -6,7 +6,7 @@ import ../share/amounts { Hauling, Side }
 import ./auction/book { Lot }
 import ./auction/crossing { has_fair_share }
 import ./auction/model
-import ./rows { Closing, HaulingCosts, OrderKey, OrderRow, TradeRow, unsealed }
+import ./rows { Closing, HaulingCosts, OrderKey, OrderRow, Trade, TradeRow, unsealed }
 import ./state { State }
 
 // ## A market's rows
@@ -109,4 +109,34 @@ pub spec fn shares_fairly(db: State, market: Int, closing: Closing) -> Bool {
       has_fair_share(lots_in(db, market, closing.hauling), lot, price, tons)
     }
   }
+}
+
+// ## Money, in cents
+
+pub spec fn price_of(closing: Closing) -> Int { closing.price?.units else 0 }
+
+// What it costs to haul all of a trade's tons. A mill takes delivery at the terminal.
+pub spec fn hauling_due(trade: Trade, closing: Closing) -> Int {
+  match trade.side {
+    :offer => hauling_from(closing.hauling, trade.depot_id).units * trade.tons
+    :bid => 0
+  }
+}
+
+// What a farmer gets for a trade after hauling, or what a mill pays for one.
+pub spec fn amount_due(trade: Trade, closing: Closing) -> Int {
+  price_of(closing) * trade.tons - hauling_due(trade, closing)
+}
+
+// The same for an order, which may not have traded.
+pub spec fn order_amount(db: State, key: OrderKey) -> Int {
+  closing = db.closings.row(key.0) else return 0
+  if db.trades.row(key) is some(trade) { amount_due(unsealed(trade), closing) } else { 0 }
+}
+
+// The parts of a fair close that the sums of money rest on. A closed market's rows never change, so
+// these stay true.
+pub spec fn can_be_settled(db: State, market: Int) -> Bool {
+  closing = db.closings.row(market) else return false
+  trades_match_orders(db, market) and tons_add_up(db, market, closing)
 }

@@ -5,8 +5,10 @@ import server/backend { User }
 import ../share/amounts { Dollars, Side }
 import ./access { Member }
 import ./depots { depot_name }
+import ./ledger
 import ./orders { Terms }
 import ./prices { closing_of }
+import ./rows { Closing, Order, OrderKey, unsealed }
 import ./state { State }
 
 // `own_price` is what a ton came to for this trader, which for a farmer is after hauling. `amount`
@@ -53,24 +55,54 @@ export query in_year(user: User, db: State, asked: Int?) -> TradeBook {
   TradeBook { year, years, trades: all_outcomes.filter(it => it.filled > 0) }
 }
 
-fn outcomes(member: Member, db: State, market: Int) -> List<Outcome> {
-  closing = closing_of(db, market)
-  member.own_orders(db, market).map(((id, order)) => {
-    filled = member.tons_filled(db, market, id)
-    hauling = closing.hauling.cost_from(order.depot_id)
-    own_price = closing.price.map(price => price - hauling)
-    Outcome {
-      id,
-      market,
-      date: closing.date,
-      side: order.side,
-      terms: Terms(order),
-      depot: order.depot_id.map(depot_id => depot_name(db, depot_id)),
-      filled,
-      price: closing.price,
-      hauling,
-      own_price,
-      amount: (own_price else 0) * filled,
+pub fn outcomes(member: Member, db: State, market: Int) -> List<Outcome> {
+  // A trader is told of each of their own orders, and of nobody else's.
+  claim if succeeds {
+    every id: Text {
+      result.any(it => it.id == id) == (db.orders.row((market, id))?.owner == member.id)
     }
-  })
+  }
+
+  // Each has the tons that it traded, and what's due for them.
+  claim if ledger.can_be_settled(db, market) {
+    succeeds and every outcome in result { shows_what_is_due(outcome, db, market) }
+  }
+
+  closing = closing_of(db, market)
+  member.own_orders(db, market)
+    .map(((id, order)) => outcome_of(member, db, (market, id), order, closing))
+}
+
+fn outcome_of(member: Member, db: State, key: OrderKey, order: Order, closing: Closing) -> Outcome {
+  claim result.id == key.1
+  claim if ledger.can_be_settled(db, key.0)
+      and identical(db.closings.row(key.0), some(closing))
+      and db.orders.row(key) is some(sealed)
+      and sealed.owner == member.id
+      and unsealed(sealed) == order {
+    shows_what_is_due(result, db, key.0)
+  }
+
+  (market, id) = key
+  filled = member.tons_filled(db, market, id)
+  hauling = closing.hauling.cost_from(order.depot_id)
+  own_price = closing.price.map(price => price - hauling)
+  Outcome {
+    id,
+    market,
+    date: closing.date,
+    side: order.side,
+    terms: Terms(order),
+    depot: order.depot_id.map(depot_id => depot_name(db, depot_id)),
+    filled,
+    price: closing.price,
+    hauling,
+    own_price,
+    amount: (own_price else 0) * filled,
+  }
+}
+
+spec fn shows_what_is_due(outcome: Outcome, db: State, market: Int) -> Bool {
+  outcome.filled == ledger.tons_traded(db, (market, outcome.id))
+    and outcome.amount.units == ledger.order_amount(db, (market, outcome.id))
 }
