@@ -7,7 +7,7 @@ import server/backend { After, Tx, User }
 import server/private_rows { Private }
 import ../share/amounts { Limit, Side, Tons }
 import ./access { Member }
-import ./rows { Order, OrderKey }
+import ./rows { Order, OrderKey, unsealed }
 import ./state { State }
 
 const max_orders_each = 20
@@ -53,6 +53,8 @@ data Placement { market: Int, id: Text, terms: Terms }
 
 Placement is backend.Change {
   fn save(self, user: User, edit db: State, edit tx: Tx) -> Text {
+    claim if succeeds { has_order(db, (@market, result), user.id, @terms) }
+
     side = access.trading_side(user, tx)
     check_is_open(db, @market)
     if db.orders.count_by(it => it.trader, (user.id, @market)) >= max_orders_each {
@@ -75,6 +77,8 @@ export mutation change(
   id: Text,
   edited: Edit<Terms>,
 ) -> Terms {
+  claim if succeeds { has_order(db, (market, id), user.id, result) }
+
   side = access.trading_side(user, tx)
   check_is_open(db, market)
   saved = Terms(access.member(user).own_order(db, market, id))
@@ -98,10 +102,29 @@ export mutation withdraw(user: User, edit db: State, seen: Seen<OwnOrder>) {
 
 // For a trader who can no longer look after their open orders, and so mustn't be held to them.
 pub fn withdraw_all(edit db: State, trader_id: Str) {
+  // All of their open orders go, and no other order is touched.
+  claim every key: OrderKey {
+    was = (old db).orders.row(key)
+    if key.0 == db.open_market and was?.owner == trader_id {
+      db.orders.row(key) is none
+    } else {
+      identical(db.orders.row(key), was)
+    }
+  }
+
   market = db.open_market
-  for (_, id) in db.orders.all_with_key(it => it.trader, (trader_id, market)).keys() {
+  keys = db.orders.all_with_key(it => it.trader, (trader_id, market)).keys()
+  prove every key in keys { key.0 == market and db.orders.row(key)?.owner == trader_id }
+  prove every key: OrderKey {
+    if key.0 == market and db.orders.row(key)?.owner == trader_id { keys.has(key) }
+  }
+
+  for done, (_, id) in keys {
     invariant every key: OrderKey {
-      db.orders.row(key) is none or identical(db.orders.row(key), (old db).orders.row(key))
+      identical(
+        db.orders.row(key),
+        if keys[..done].has(key) { none } else { (old db).orders.row(key) },
+      )
     }
 
     db.orders.remove((market, id))
@@ -132,4 +155,11 @@ fn check_takes_offers(db: State, depot_id: Str) {
   if not depot.is_taking_offers {
     fail calls.invalid("{depot.name} isn't taking offers just now. Choose another depot.")
   }
+}
+
+// The order that's saved under `key` is this trader's, and has just these terms.
+spec fn has_order(db: State, key: OrderKey, trader_id: Str, terms: Terms) -> Bool {
+  sealed = db.orders.row(key) else return false
+  Order { depot_id, tons, limit, .. } = unsealed(sealed)
+  sealed.owner == trader_id and terms == Terms { depot_id, tons, limit }
 }
