@@ -88,6 +88,35 @@ test "an order that races the close either trades or is refused, and one manager
   })
 }
 
+test "a change that races the close either counts or is refused" {
+  set_time_limit(5m)
+  play(() => {
+    CoOp { manager, ann, max, biggar, .. } = CoOp()
+    _ = max.send(bid(100, 220))
+    _ = ann.send(offer(biggar, 10, 200))
+    resizing = resize(open_orders(ann)[0], 30)
+    (close_after, change_after) = each((0ms, 0ms), (0ms, 1ms), (1ms, 0ms))
+    (_, reply) = simulate(
+      only: [],
+      () => tasks.all(
+        () => {
+          wait(close_after)
+          manager.send(Server.closing.close(1))
+        },
+        () => {
+          wait(change_after)
+          ann.post_call(resizing)
+        },
+      ),
+    )
+
+    was_changed = reply.status() == 200
+    expect was_changed or reply.contains("Market 1 has closed")
+    outcome = copy ann.send(Server.trades.latest())[0]
+    expect outcome.filled == outcome.terms.tons == (if was_changed { 30 } else { 10 })
+  })
+}
+
 test "a close is saved whole and once, even if the server crashes or its disk fails" {
   set_time_limit(5m)
   play(() => {

@@ -109,6 +109,16 @@ test "disabling a trader or changing their role withdraws their orders, and nobo
   })
 }
 
+// An invitation sets a role too, and doesn't withdraw anything.
+test "inviting a trader again can't give them another role" {
+  play(() => {
+    CoOp { manager, ann, .. } = CoOp()
+    expect manager.send(Server.people.invite("Ann", "ann@example.com", :manager)) fails e
+      and e.code == "taken"
+    expect ann.send(Server.account.my_role()) is :farmer
+  })
+}
+
 // ## Orders that are on their way while a manager changes their trader's account
 
 type Dismissal = disable | make(Role)
