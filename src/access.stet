@@ -52,6 +52,7 @@ pub fn Member.own_order(self, db: State, market: Int, id: Str) -> Order {
 
 // Returns the member's orders in one market, with their ids, oldest first.
 pub fn Member.own_orders(self, db: State, market: Int) -> List<(Text, Order)> {
+  claim succeeds and result.all_distinct(it => it.0)
   claim succeeds and every (id, order) in result {
     db.orders.row((market, id)) is some(sealed)
       and sealed.owner == @id
@@ -64,6 +65,8 @@ pub fn Member.own_orders(self, db: State, market: Int) -> List<(Text, Order)> {
 
   keys = db.orders.all_with_key(it => it.trader, (@id, market)).keys()
   orders = keys.map(((_, id)) => (id, @own_order(db, market, id)))
+  prove every key in keys { key.0 == market }
+  prove keys.all_distinct(key => key) and orders.all_distinct(it => it.0)
   orders.sorted_by(((_, order)) => order.entered_at)
 }
 

@@ -56,7 +56,8 @@ export query in_year(user: User, db: State, asked: Int?) -> TradeBook {
 }
 
 pub fn outcomes(member: Member, db: State, market: Int) -> List<Outcome> {
-  // A trader is told of each of their own orders, and of nobody else's.
+  // A trader is told of each of their own orders once, and of nobody else's.
+  claim if succeeds { result.all_distinct(it => it.id) }
   claim if succeeds {
     every id: Text {
       result.any(it => it.id == id) == (db.orders.row((market, id))?.owner == member.id)
