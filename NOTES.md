@@ -8,7 +8,7 @@ The brief leaves these open. Each says what the app does today.
 - **Who gets a ton that can't be shared out?** The tied order that lost most by rounding down, and then the one that has stood unchanged the longest.
 - **Which hauling cost counts, if it changes during the day?** The one at the close. A farmer's limit is what they keep after hauling, so a change can't take them below it.
 - **Whose day is it?** Saskatchewan's, which is Central Standard Time all year.
-- **Should a thin market's price be published?** It is. With one farmer and one mill, each could work out the other's limit from it after the close.
+- **Should a thin market's price be published?** It is. With one farmer and one mill, each could work out the other's limit from it after the close. In any market, an order that's filled only in part has the price as its limit, after hauling, so the manager may be able to guess whose that is.
 - **Is "everyone" the public?** No. Prices are for people whom the manager has let in.
 
 ## Rules that always hold
@@ -39,6 +39,6 @@ The brief leaves these open. Each says what the app does today.
 - An order is for 1 to 100,000 whole tons, at $0.01 to $10,000 a ton. Hauling is $0 to $1,000 a ton. A trader has at most 20 orders in a market.
 - A farmer may offer from any depot that's taking offers. A depot is paused and never deleted. The offers already there stand, and can be withdrawn or moved, but not otherwise changed.
 - No two depots have the same name.
-- Disabling a trader or changing their role withdraws their open orders. Their past trades stay.
+- Disabling a trader or changing their role withdraws their open orders, and one that's still on its way is refused. Their past trades stay.
 - A limit that's more than 25% from the last price gets a warning, but is accepted.
 - A price history counts back from the latest close, and its average is weighted by tons.

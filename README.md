@@ -16,27 +16,49 @@ Open http://127.0.0.1:8081, and sign in with those as the manager. Add a depot, 
 
 ## What's proved, and what's tested
 
-**Proved of the auction,** for any list of orders (src/auction/crossing.stet):
-- No other price would trade more grain.
-- Tons bought equal tons sold.
-- Nobody trades more than they asked to, or at worse than their limit after hauling.
+The numbers are those of the rules in NOTES.md. The proofs are about calls that return, and take Stet's store and sign-in on trust. They don't show that a valid order or close is accepted, which is only tested.
+
+**Proved of the rows that any close saves** (5 to 8; `is_fair_close` in src/ledger.stet, which src/state.stet requires of every change):
+- Every order in the market counts, with the hauling that its depot has at the close.
+- No other price would trade more grain, so a day has no price only if no bid met an offer.
+- Tons bought equal tons sold, and those are the tons that are posted.
+- Each trade is for an order, and has its trader, side and depot. Nobody trades more than they asked to, or at worse than their limit after hauling.
 - An order that beats the price is filled in full. One that's tied at the price gets whole tons, less than a ton from its exact share.
 
-Which of several equally good prices is chosen, and who gets an odd ton, are only tested. So is handing the auction the right orders and hauling, and saving its answer. The saved trades are checked again at every close, for equal tons and for limits, and nothing is saved if they fail.
+Which of several equally good prices is chosen, and who gets an odd ton, are only tested.
 
-**Proved of every change to the saved data** (src/state.stet):
+**Proved of the money,** for a market that was closed like that (9; src/settlement.stet and src/trades.stet):
+- The settlement sheet has one line for each trade, with its trader's name, its tons, its hauling and the amount that's due.
+- On that sheet, what the mills pay equals what the farmers get plus the hauling.
+- A trader's outcomes for a market have each of their orders once, and nobody else's. The tons and the amount of each trade are the same as on the sheet.
+
+These stop at the lists that the server makes for one market. Picking the latest market or a year's, the other columns, and the totals and downloads that the page works out are only tested.
+
+**Proved of every change to the saved data** (3, 4 and 10; src/state.stet):
 - A closed market's orders, price and trades never change.
 - Only farmers offer and only mills bid, each in their own name. Nobody else can change an order, and only its trader or a manager can remove it. That a manager does so only by disabling the trader or changing their role isn't proved.
-- Only a manager changes a depot or closes the market, and each close is on a later date than the last. Where the day ends is only tested.
+- Only a manager changes a depot or closes the market, no depot is deleted, and each close is on a later date than the last. Where the day ends is only tested.
 
-**Checked by the compiler:** orders and trades can be opened in only four places. Those are a member's own rows, the manager's list of trades, the close and the rules.
+**Proved of orders** (src/orders.stet): a new order is saved with the terms that were sent, and a changed one with the terms that are sent back. Withdrawing a leaver's orders removes all their open ones, and no others. That this happens when they're disabled or given another role is only tested.
 
-**Only tested:** that no reply gives away someone else's order or trade, all sums of money, everything on the page, and what happens in races, lost replies and crashes. test/full_book.py closes a market of 2,000 very large orders on the built server. The proofs are about calls that return, and take Stet's store on trust.
+**Checked at run time,** on every change, which saves nothing if a check fails:
+- The rules about every change, above, and that only a manager sets someone else's name.
+- At a close, that the tons are equal, limits are kept, no grain is left that could have traded, and each order gets its share.
+- That only a closed market has trades. A new build checks this of the rows that it finds too, since the proof of a close starts from it. It doesn't check again the markets that an earlier build closed.
+
+**Checked by the compiler:** orders and trades can be opened in only four places. Those are a member's own rows, the manager's list of trades, the close and the rules. That doesn't hide who owns a row, or how many there are.
+
+**Only tested:**
+- That no reply gives away someone else's order or trade (1 and 2). src/secrecy.tests compares every route's replies in two worlds, for an open order, one that didn't trade, the limit of one that did, and who was on the other side. It doesn't compare how long they take.
+- That each export refuses those who are waiting to be let in or have been disabled, and that the manager's refuse traders (src/access.tests).
+- Everything on the page, and what happens in races, lost replies and crashes.
+
+src/plain_market.tests plays drawn days on the real server, and compares every price, share and amount with a plain version. test/full_book.py closes a market of 2,000 very large orders on the built server.
 
 ## The code
 
 - src/auction/ has the auction, as pure functions. model.stet has the words that its claims use.
-- src/state.stet, rows.stet and rules.stet have the saved data and its rules, and src/access.stet says who may see what. The other files in src/ export what the page calls, each with its tests beside it.
+- src/state.stet, rows.stet and rules.stet have the saved data and its rules, and src/access.stet says who may see what. src/ledger.stet has the words for the claims about a saved market, and the files that end in _lemmas have steps of the proofs. The other files in src/ export what the page calls, each with its tests beside it.
 - site/ is the page, which starts in site/src/app.stet. share/ is for both sides, and anyone can read it.
 
 The page uses Stet's look, data tables, dialogs, menus, toasts, tooltips, avatars and icons. It leaves out the combobox, since a plain select suits a few depots, and tabs, since the period and year buttons filter one view and don't switch panels. The chart is drawn by hand, because this kit has no part for charts.
