@@ -50,7 +50,7 @@ These stop at the lists that the server makes for one market. Picking the latest
 
 **Only tested:**
 - That no reply gives away someone else's order or trade (1 and 2). src/secrecy.tests compares every route's replies in two worlds, for an open order, one that didn't trade, the limit of one that did, and who was on the other side. It doesn't compare how long they take.
-- That each export refuses those who are waiting to be let in or have been disabled, and that the manager's refuse traders (src/access.tests).
+- That someone who is waiting to be let in is refused by every export but their own account's, that traders are refused by the manager's, and that someone who is disabled can no longer reach their records (src/access.tests).
 - Everything on the page, and what happens in races, lost replies and crashes.
 
 src/plain_market.tests plays drawn days on the real server, and compares every price, share and amount with a plain version. test/full_book.py closes a market of 2,000 very large orders on the built server.
