@@ -188,3 +188,22 @@ test "a question that was left open overnight can't close the next market" with 
     expect manager.send(Server.closing.desk()).market == 2
   })
 }
+
+test "a close that's confirmed after midnight doesn't use up the new day's" with test_tabs {
+  play(() => {
+    wait(20h + 58m)
+    manager = account.signed_in("manager")
+    office = manager.open_tab("/")
+    office.click("Close the market")
+    expect office.is_visible("Close market 1 for Mar 1, 2027?")
+    wait(3m)
+    office.click("Close it")
+    expect manager.send(Server.closing.desk()).market == 1
+    expect office.has_text(css("body"), "The date has changed, so the market is still open.")
+
+    office.click("Close the market")
+    expect office.is_visible("Close market 1 for Mar 2, 2027?")
+    office.click("Close it")
+    expect office.is_visible("Tuesday, March 2, 2027")
+  })
+}
