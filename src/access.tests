@@ -1,7 +1,7 @@
 import server/access_test { Customer }
 import server/scenarios { TestClient, wait }
 import ./account { joined, signed_in }
-import ./co_op { open_orders, order_as }
+import ./co_op { close_today, open_orders, order_as }
 import ./depots { add_depot, change_depot }
 import ./main { play }
 import ./orders { resize }
@@ -72,7 +72,7 @@ fn set_up_open_market(name: Str, trading_roles: [Role]) -> Customer {
 fn set_up_closed_market(name: Str, trading_roles: [Role]) -> Customer {
   customer = set_up_open_market(name, trading_roles)
   manager = customer.staff[0]
-  manager.send(Server.closing.close(manager.send(Server.closing.desk()).market))
+  manager.send(close_today(manager.send(Server.closing.desk()).market))
   wait(24h)
 
   // No route for a closed market takes an id for a leaver to try.

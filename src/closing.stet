@@ -35,9 +35,15 @@ fn is_new_day(db: State, today: time.Date) -> Bool {
   latest.date < today
 }
 
-// `market` is the one that the manager was shown, so a late or second press can't close the next.
-// This opens every order, so it returns nothing.
-export mutation close(_: Staff, edit db: State, edit tx: Tx, market: Int) {
+// `market` and `date` are those that the manager was shown, so a late or second press can't close
+// the next market, or use up the next day's close. This opens every order, so it returns nothing.
+export mutation close(_: Staff, edit db: State, edit tx: Tx, market: Int, date: time.Date) {
+  // What's closed is the market that the manager confirmed, and it gets the date that they
+  // confirmed.
+  claim if succeeds {
+    market == (old db).open_market and db.closings.row(market)?.date == date
+  }
+
   if market < db.open_market {
     fail calls.invalid("Market {market} has already been closed.")
   }

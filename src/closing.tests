@@ -1,7 +1,7 @@
 import tasks
 import test_tabs { css }
 import server/scenarios { anonymous, becomes_true, kill, start, wait }
-import ./co_op { CoOp, bid, offer, open_orders, table_rows }
+import ./co_op { CoOp, bid, close_today, offer, open_orders, table_rows }
 import ./main { play }
 import ./orders { resize }
 import ./people { invited }
@@ -16,11 +16,11 @@ test "only a manager can close the market, or learn how many orders are in" {
   play(() => {
     CoOp { manager, ann, max, .. } = CoOp()
     for other in [ann, max] {
-      expect other.send(Server.closing.close(1)) fails e and e.kind is :forbidden
+      expect other.send(close_today(1)) fails e and e.kind is :forbidden
       expect other.send(Server.closing.desk()) fails e and e.kind is :forbidden
     }
 
-    expect anonymous().send(Server.closing.close(1)) fails e and e.kind is :signed_out
+    expect anonymous().send(close_today(1)) fails e and e.kind is :signed_out
     expect manager.send(Server.closing.desk()).market == 1
   })
 }
@@ -30,7 +30,7 @@ test "after the close no order can be placed, changed or withdrawn, even after a
     CoOp { manager, ann, max, biggar, .. } = CoOp()
     _ = ann.send(offer(biggar, 10, 200))
     order = open_orders(ann)[0]
-    manager.send(Server.closing.close(1))
+    manager.send(close_today(1))
     kill()
     start([])
 
@@ -49,16 +49,13 @@ test "after the close no order can be placed, changed or withdrawn, even after a
 test "the market closes once a day, and the day ends at midnight on the prairie" {
   play(() => {
     manager = CoOp().manager
-    manager.send(Server.closing.close(1))
+    manager.send(close_today(1))
     wait(20h + 50m)
-    expect manager.send(Server.closing.close(2)) fails e
-      and e.message.contains("already closed today")
+    expect manager.send(close_today(2)) fails e and e.message.contains("already closed today")
     wait(10m)
-    expect manager.send(Server.closing.close(1)) fails e
-      and e.message == "Market 1 has already been closed."
-    expect manager.send(Server.closing.close(3)) fails e
-      and e.message == "That market hasn't opened yet."
-    manager.send(Server.closing.close(2))
+    expect manager.send(close_today(1)) fails e and e.message == "Market 1 has already been closed."
+    expect manager.send(close_today(3)) fails e and e.message == "That market hasn't opened yet."
+    manager.send(close_today(2))
   })
 }
 
@@ -74,8 +71,8 @@ test "an order that races the close either trades or is refused, and one manager
       replies = tasks.map_index(4, i => match i {
         0 => ann.post_call(offer(biggar, 10, 200))
         1 => bo.post_call(withdrawal)
-        2 => manager.post_call(Server.closing.close(1))
-        else => deputy.post_call(Server.closing.close(1))
+        2 => manager.post_call(close_today(1))
+        else => deputy.post_call(close_today(1))
       })
 
       [was_placed, was_withdrawn, manager_won, deputy_won] =
@@ -101,7 +98,7 @@ test "a change that races the close either counts or is refused" {
       () => tasks.all(
         () => {
           wait(close_after)
-          manager.send(Server.closing.close(1))
+          manager.send(close_today(1))
         },
         () => {
           wait(change_after)
@@ -124,8 +121,8 @@ test "a close is saved whole and once, even if the server crashes or its disk fa
     _ = ann.send(offer(biggar, 10, 200))
     _ = max.send(bid(10, 215))
     same_call = manager.with_header("idempotency-key", "first-close")
-    _ = simulate(() => same_call.post_call(Server.closing.close(1)))
-    same_call.send(Server.closing.close(1))
+    _ = simulate(() => same_call.post_call(close_today(1)))
+    same_call.send(close_today(1))
     expect manager.send(Server.prices.history(:ever, none)).size == 1
     expect manager.send(Server.settlement.lines(1)).map(it => it.amount) == [2_100, 2_050]
   })
@@ -164,7 +161,7 @@ test "a bid that's being typed at the close is refused, and not moved to the nex
     tab.click("Bid for wheat")
     tab.type("Quantity in tons", "10")
     tab.type("Most you'd pay, at the terminal", "220")
-    manager.send(Server.closing.close(1))
+    manager.send(close_today(1))
     wait(2s)
     tab.click("Place bid")
     expect tab.has_text(css("dialog"), "Market 1 has closed") and open_orders(max).is_empty()
@@ -180,7 +177,7 @@ test "a question that was left open overnight can't close the next market" with 
     wait(4m)
     office = manager.open_tab("/")
     office.click("Close the market")
-    deputy.send(Server.closing.close(1))
+    deputy.send(close_today(1))
     wait(70s)
     expect manager.send(Server.closing.desk()).may_close
     office.click("Close it")

@@ -3,6 +3,7 @@ import calls { ExportCall }
 import test_tabs { BrowserTab, css }
 import server/scenarios { TestClient, wait }
 import ../share/amounts { Limit, Tons }
+import ../share/market_day { market_date }
 import ./account { signed_in }
 import ./closing
 import ./depots { add_depot }
@@ -44,7 +45,7 @@ pub fn CoOp.open_market(self) -> Int { @manager.send(Server.closing.desk()).mark
 
 // Closes the open market, and waits until the next day.
 pub fn CoOp.close_day(self) {
-  @manager.send(Server.closing.close(@open_market()))
+  @manager.send(close_today(@open_market()))
   wait(24h)
 }
 
@@ -62,6 +63,10 @@ pub fn offer(depot_id: Str, tons: Tons, limit: Limit, market: Int = 1) -> Export
 
 pub fn bid(tons: Tons, limit: Limit, market: Int = 1) -> ExportCall<Text> {
   Server.orders.place(market, Terms { depot_id: none, tons, limit })
+}
+
+pub fn close_today(market: Int) -> ExportCall<()> {
+  Server.closing.close(market, market_date(Clock.now()))
 }
 
 // A farmer's offer or a mill's bid, at limits that meet.

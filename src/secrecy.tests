@@ -5,8 +5,7 @@ import server/scenarios { Reply, TestClient, anonymous }
 import server/two_worlds
 import ../share/amounts { Limit, Side, Tons }
 import ./account { signed_in }
-import ./closing
-import ./co_op { CoOp, bid, offer }
+import ./co_op { CoOp, bid, close_today, offer }
 import ./main { play }
 import ./orders { OwnOrder, Terms, resize }
 import ./people { invited }
@@ -74,7 +73,7 @@ test "a manager can't tell what's in an open order" {
     (owner, terms) = (new_trader("cy", side), terms_for(side, biggar, 10, 200))
 
     // With today's close used up, the manager can't trade the order to find out.
-    manager.send(Server.closing.close(1))
+    manager.send(close_today(1))
     placed = worlds.secretly_either(
       owner: owner,
       outsiders: [manager],
@@ -102,7 +101,7 @@ test "an order that didn't trade or set the price stays secret after the close" 
     _ = bo.send(offer(biggar, 10, 200))
     _ = max.send(bid(10, 220))
     pry(outsiders, placed, terms)
-    manager.send(Server.closing.close(1))
+    manager.send(close_today(1))
     pry(outsiders, placed, terms)
   })
 }
@@ -125,7 +124,7 @@ test "nobody can read the limit of an order that traded without setting the pric
     _ = bo.send(offer(biggar, 50, 215))
     _ = max.send(bid(50, 220))
     pry(outsiders, placed, terms)
-    manager.send(Server.closing.close(1))
+    manager.send(close_today(1))
     pry(outsiders, placed, terms)
     expect owner.send(Server.trades.latest())[0].filled == 10
   })
@@ -153,7 +152,7 @@ test "a trader can't tell who was on the other side, from where, or in how many 
     _ = bo.send(offer(biggar, if side is :offer { 10 } else { 40 }, 200))
     _ = max.send(bid(if side is :offer { 40 } else { 10 }, 240))
     pry([bo, max], placed, terms)
-    manager.send(Server.closing.close(1))
+    manager.send(close_today(1))
     pry([bo, max], placed, terms)
     expect bo.send(Server.prices.latest())?.tons == 40
   })

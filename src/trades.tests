@@ -1,9 +1,8 @@
 import test_tabs { css }
 import server/scenarios { kill, start, wait }
-import ./co_op { CoOp, bid, cells, downloaded_rows, offer, table_rows }
+import ./co_op { CoOp, bid, cells, close_today, downloaded_rows, offer, table_rows }
 import ./depots { change_depot }
 import ./main { play }
-import ./closing
 
 with scenarios, test_tabs
 
@@ -113,7 +112,7 @@ test "the hauling at the close counts, so a rise leaves a farmer out and not sho
     _ = max.send(bid(20, 220))
     change_depot(manager, biggar, depot => depot.hauling = 20.01)
     change_depot(manager, rosetown, depot => depot.is_taking_offers = false)
-    manager.send(Server.closing.close(1))
+    manager.send(close_today(1))
     change_depot(manager, rosetown, depot => depot.hauling = 99)
     expect fills(ann) == [0] and fills(max) == [10]
     expect bo.send(Server.trades.latest())[0].amount == 2_075
@@ -130,7 +129,7 @@ test "an odd ton goes to the order that has stood unchanged the longest" {
     wait(1m)
     _ = ann.send(orders.resize(co_op.open_orders(ann)[0], 10))
     _ = max.send(bid(11, 220))
-    manager.send(Server.closing.close(1))
+    manager.send(close_today(1))
     expect fills(ann) + fills(bo) == if first_size == 10 { [6, 5] } else { [5, 6] }
   })
 }

@@ -123,8 +123,9 @@ def main():
         manager = sign_in("manager@example.com")
         traders = invite_traders(manager)
         place_orders(manager, traders)
+        today = call(manager, "closing/desk")["today"]
         started = time.monotonic()
-        call(manager, "closing/close", market=1)
+        call(manager, "closing/close", market=1, date=today)
         print(f"The close took {time.monotonic() - started:.2f} s.")
         check_books(manager, traders)
     finally:

@@ -43,7 +43,8 @@ fn order_counts(desk: Desk) -> Text {
   "{desk.offers.with_noun("offer", "offers")} and {desk.bids.with_noun("bid", "bids")}"
 }
 
-// `desk` is as it was when the manager asked, so their answer can't close a later market.
+// `desk` is as it was when the manager asked, so their answer can't close a later market, or count
+// for a later day.
 fn ask_and_close(desk: Desk) {
   question = "Close market {desk.market} for {locale.date(desk.today)}?"
   effect = if desk.offers == 0 or desk.bids == 0 {
@@ -54,7 +55,7 @@ fn ask_and_close(desk: Desk) {
 
   detail = "It has {order_counts(desk)}, {effect}. You can't reopen it, or close another today."
   if await dialog.confirm(question, detail: detail, accept: "Close it", decline: "Keep it open") {
-    await Server.closing.close(desk.market)
+    await Server.closing.close(desk.market, desk.today)
     router.push("/prices/{desk.market}")
   }
 }
