@@ -27,6 +27,8 @@ The numbers are those of the rules in NOTES.md. The proofs are about calls that 
 
 Which of several equally good prices is chosen, and who gets an odd ton, are only tested.
 
+**Proved of the manager's close** (src/closing.stet): it closes the market that it names, under the date that it names, or else it's refused.
+
 **Proved of the money,** for a market that was closed like that (9; src/settlement.stet and src/trades.stet):
 - The settlement sheet has one line for each trade, with its trader's name, its tons, its hauling and the amount that's due.
 - On that sheet, what the mills pay equals what the farmers get plus the hauling.

@@ -49,7 +49,11 @@ export mutation close(_: Staff, edit db: State, edit tx: Tx, market: Int, date: 
   }
 
   if market > db.open_market { fail calls.invalid("That market hasn't opened yet.") }
-  if not is_new_day(db, market_date(tx.now)) {
+  if date != market_date(tx.now) {
+    fail calls.invalid("The date has changed, so the market is still open.")
+  }
+
+  if not is_new_day(db, date) {
     fail calls.invalid("A market has already closed today. This one can close tomorrow.")
   }
 
