@@ -1,9 +1,11 @@
 // A trader's first screen, through the page.
+import calls { Seen }
 import test_tabs { BrowserTab, css }
 import server/scenarios { wait }
-import ./co_op { CoOp, cells, offer, open_orders }
+import ./co_op { CoOp, cells, close_today, offer, open_orders }
 import ./main { play }
 import ./people { invited }
+import ./roles { Role }
 
 with scenarios, test_tabs
 
@@ -81,5 +83,33 @@ test "a farmer is told when no depot takes offers" {
   play(() => {
     tab = invited("ann").0.open_tab("/")
     expect tab.is_disabled("Offer wheat") and tab.has_text(css(".alert"), "Farmers can't offer")
+  })
+}
+
+// ## A trader who is moved to the other side of the market
+
+test "an offer that's being typed doesn't become a bid when its farmer is made a mill" {
+  play(() => {
+    (manager, (cy, id)) = (CoOp().manager, invited("cy"))
+    tab = cy.open_tab("/")
+    tab.click("Offer wheat")
+    tab.type("Quantity in tons", "10")
+    tab.type(least, "300")
+    manager.send(Server.people.set_role(id, Seen.of(Role.farmer), :mill))
+    wait(5s)
+    tab.press_in("Quantity in tons", "enter")
+    expect open_orders(cy).is_empty()
+  })
+}
+
+test "a mill that was a farmer isn't asked to offer wheat again" {
+  play(() => {
+    (CoOp { manager, biggar, .. }, (cy, id)) = (CoOp(), invited("cy"))
+    _ = cy.send(offer(biggar, 10, 200))
+    manager.send(close_today(1))
+    manager.send(Server.people.set_role(id, Seen.of(Role.farmer), :mill))
+    tab = cy.open_tab("/")
+    expect tab.is_visible("Sold none of 10 t from Biggar")
+      and not tab.is_visible("Offer 10 t again")
   })
 }
