@@ -2,7 +2,9 @@
 import calls { Seen }
 import test_tabs { BrowserTab, css }
 import server/scenarios { wait }
-import ./co_op { CoOp, cells, close_today, offer, open_orders }
+import ./account { signed_in }
+import ./co_op { CoOp, cells, close_today, offer, open_orders, order_as }
+import ./depots { add_depot }
 import ./main { play }
 import ./people { invited }
 import ./roles { Role }
@@ -111,5 +113,51 @@ test "a mill that was a farmer isn't asked to offer wheat again" {
     tab = cy.open_tab("/")
     expect tab.is_visible("Sold none of 10 t from Biggar")
       and not tab.is_visible("Offer 10 t again")
+  })
+}
+
+// Fills in whichever order form is open, and sends it.
+fn complete_order(tab: BrowserTab) {
+  if tab.is_visible("From depot") { tab.type("From depot", "Biggar") }
+  tab.type("Quantity in tons", "7")
+  tab.type(if tab.is_visible(least) { least } else { most }, "300")
+  tab.press_in("Quantity in tons", "enter")
+}
+
+// Each button that starts an order, and the role that it speaks to.
+const order_buttons: List<(Text, Role)> = [
+  ("Offer wheat", :farmer),
+  ("Offer 10 t again", :farmer),
+  ("Bid for wheat", :mill),
+  ("Bid for 10 t again", :mill),
+]
+
+test "a button places an order on the side that it names, or none, whenever the role changes" {
+  set_time_limit(5m)
+  ((button, role), new_role) = (each(order_buttons), each(Role.farmer, Role.mill))
+  changes_first = each(true, false)
+  play(() => {
+    (manager, (cy, id)) = (signed_in("manager"), invited("cy", role))
+    _ = cy.send(order_as(role, add_depot(manager, "Biggar", 5)))
+    manager.send(close_today(1))
+    change_of_role = Server.people.set_role(id, Seen.of(role), new_role)
+    if changes_first { manager.send(change_of_role) }
+
+    tab = cy.open_tab("/")
+    if changes_first and new_role != role {
+      expect not tab.is_visible(button)
+      return
+    }
+
+    tab.click(button)
+    if not changes_first { manager.send(change_of_role) }
+    wait(5s)
+    complete_order(tab)
+    are_offers = open_orders(cy).map(order => order.terms.depot_id is not none)
+    if new_role == role {
+      expect are_offers == [role is :farmer]
+    } else {
+      expect are_offers.is_empty() and tab.has_text(css("dialog"), "Only a {role.name} can")
+    }
   })
 }
