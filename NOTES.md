@@ -40,6 +40,6 @@ The brief leaves these open. Each says what the app does today.
 - An order is for 1 to 100,000 whole tons, at $0.01 to $10,000 a ton. Hauling is $0 to $1,000 a ton. A trader has at most 20 orders in a market.
 - A farmer may offer from any depot that's taking offers. A depot is paused and never deleted. The offers already there stand, and can be withdrawn or moved, but not otherwise changed.
 - No two depots have the same name.
-- Disabling a trader or changing their role withdraws their open orders, and one that's still on its way is refused. Their past trades stay.
+- Disabling a trader or changing their role withdraws their open orders, and one that's still being typed or on its way is refused. Their past trades stay.
 - A limit that's more than 25% from the last price gets a warning, but is accepted.
 - A price history counts back from the latest close, and its average is weighted by tons.

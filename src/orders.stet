@@ -142,7 +142,7 @@ fn checked_order(db: State, side: Side, terms: Terms, now: Moment) -> Order {
   Terms { depot_id, tons, limit } = terms
   match (side, depot_id) {
     (:offer, some(id)) => check_takes_offers(db, id)
-    (:offer, none) => fail calls.invalid("Choose the depot that the wheat is at.")
+    (:offer, none) => fail calls.invalid("Only a mill can bid. An offer needs a depot.")
     (:bid, some(_)) => fail calls.forbidden("Only a farmer can offer wheat from a depot.")
     (:bid, none) => {}
   }

@@ -19,7 +19,8 @@ test "only farmers offer, and only mills bid" {
     CoOp { manager, ann, max, biggar, .. } = CoOp()
     expect max.send(offer(biggar, 10, 200)) fails e
       and e.message == "Only a farmer can offer wheat from a depot."
-    expect ann.send(bid(10, 200)) fails e and e.message == "Choose the depot that the wheat is at."
+    expect ann.send(bid(10, 200)) fails e
+      and e.message == "Only a mill can bid. An offer needs a depot."
     newcomer = joined("cy")
     for order in [offer(biggar, 10, 200), bid(10, 200)] {
       expect manager.send(order) fails e and e.message == "A manager can't trade."

@@ -34,7 +34,7 @@ view MarketScreen() at "/" in Shell {
       <button
         class="primary"
         disabled={side is :offer and not @has_depot}
-        on.click={@ticket = Ticket { market: @open.market, depot_id: @open.usual_depot_id }}
+        on.click={@ticket = Ticket { market: @open.market, side, depot_id: @open.usual_depot_id }}
       >
         <Icon name={icons.plus}/>{call_to_trade(side)}
       </button>
@@ -57,15 +57,10 @@ view MarketScreen() at "/" in Shell {
     <LastResult
       outcomes={@outcomes}
       open={@open}
-      on.repeat={@ticket = Ticket { market: @open.market, depot_id: none, leftover: value }}
+      on.repeat={@ticket = Ticket { market: @open.market, side, depot_id: none, leftover: value }}
     />
     if @ticket is some(ticket) {
-      <NewOrderDialog
-        side={side}
-        ticket={ticket}
-        all_depots={@all_depots}
-        on.close={@ticket = none}
-      />
+      <NewOrderDialog ticket={ticket} all_depots={@all_depots} on.close={@ticket = none}/>
     }
   } else {
     <NewcomerNotice/>
@@ -81,7 +76,7 @@ view MarketScreen() at "/" in Shell {
 }
 
 view LastResult(outcomes: List<Outcome>, open: OpenOrders, on.repeat: Terms) {
-  live repeatable = outcomes.filter(outcome => not is_entered_again(outcome, open))
+  live repeatable = outcomes.filter(it => it.side == open.side and not is_entered_again(it, open))
 
   first = outcomes.first() else return
 

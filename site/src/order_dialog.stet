@@ -9,31 +9,32 @@ import ../../src/prices
 import ./layout { AmountField }
 import ./words { dollars, tons_text }
 
-// A new order that's being written. It keeps the market that was open when it began, so that it's
-// refused if that closes meanwhile. `leftover` is the rest of an earlier order, to start from.
-pub data Ticket { market: Int, depot_id: Text?, leftover: Terms? = none }
+// A new order that's being written. It keeps the market and the side that it began with, so that
+// it's refused if that market closes or the trader's role changes meanwhile. `leftover` is the rest
+// of an earlier order, to start from.
+pub data Ticket { market: Int, side: Side, depot_id: Text?, leftover: Terms? = none }
 
-pub view NewOrderDialog(side: Side, ticket: Ticket, all_depots: List<ListedDepot>, on.close) {
+pub view NewOrderDialog(ticket: Ticket, all_depots: List<ListedDepot>, on.close) {
   var draft = Draft<Terms>.blank().preset((edit new) => {
     if ticket.leftover is some(terms) { new.set(terms) } else { new.depot_id.set(ticket.depot_id) }
   })
 
-  <dialog.Dialog aria-label="New {side.name}" on.close={on.close()}>
+  <dialog.Dialog aria-label="New {ticket.side.name}" on.close={on.close()}>
     <form
       edits={edit @draft}
       key={ticket.market}
       data-never-store=""
       on.submit={
         _ = await Server.orders.place(ticket.market, form)
-        toasts.show("Your {side.name} is in, and sealed.", kind: :success)
+        toasts.show("Your {ticket.side.name} is in, and sealed.", kind: :success)
         on.close()
       }
     >
-      <h2>"New {side.name} in market {ticket.market}"</h2>
-      <OrderFields side={side} terms={edit @draft} all_depots={all_depots}/>
+      <h2>"New {ticket.side.name} in market {ticket.market}"</h2>
+      <OrderFields side={ticket.side} terms={edit @draft} all_depots={all_depots}/>
       <footer>
         <button type="button" on.click={on.close()}>"Cancel"</button>
-        <button class="primary">"Place {side.name}"</button>
+        <button class="primary">"Place {ticket.side.name}"</button>
       </footer>
     </form>
   </dialog.Dialog>
