@@ -45,6 +45,18 @@ test "a farmer is told what they sold and why, and offers the rest again" {
   })
 }
 
+test "entering one of several leftovers of the same size leaves the others to be entered" {
+  play(() => {
+    CoOp { manager, max, .. } = CoOp()
+    for order in [bid(100, 220), bid(100, 210), bid(100, 200)] { _ = max.send(order) }
+    manager.send(close_today(1))
+    tab = max.open_tab("/")
+    tab.click(css(".outcomes li:nth-child(2) button"))
+    tab.click("Place bid")
+    expect [1, 2, 3].map(row => tab.count(css(".outcomes li:nth-child({row}) button"))) == [1, 0, 1]
+  })
+}
+
 test "a mill is told what it bought, and nothing of who sold it" {
   play(() => {
     tab = a_tied_day().max.open_tab("/prices/1")
