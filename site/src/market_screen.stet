@@ -8,9 +8,10 @@ import ../../src/prices
 import ../../src/trades { Outcome }
 import ./closing_desk { ClosingDesk, NewcomerNotice }
 import ./layout { Shell }
+import ./leftovers { still_to_enter }
 import ./open_orders { OpenOrderList }
 import ./order_dialog { NewOrderDialog, Ticket }
-import ./outcome_list { OutcomeList, remainder }
+import ./outcome_list { OutcomeList }
 import ./price_chart { PriceChart }
 import ./price_stats { PriceStats }
 import ./welcome { HowItWorks }
@@ -76,7 +77,7 @@ view MarketScreen() at "/" in Shell {
 }
 
 view LastResult(outcomes: List<Outcome>, open: OpenOrders, on.repeat: Terms) {
-  live repeatable = outcomes.filter(it => it.side == open.side and not is_entered_again(it, open))
+  live repeatable = still_to_enter(outcomes, open)
 
   first = outcomes.first() else return
 
@@ -85,19 +86,8 @@ view LastResult(outcomes: List<Outcome>, open: OpenOrders, on.repeat: Terms) {
       <h2>"How you did on {locale.date(first.date)}"</h2>
       <a href="/prices/{first.market}">"See that market"</a>
     </header>
-    <OutcomeList
-      outcomes={outcomes}
-      repeatable={@repeatable.map(it => it.id)}
-      on.repeat={on.repeat(value)}
-    />
+    <OutcomeList outcomes={outcomes} repeatable={@repeatable} on.repeat={on.repeat(value)}/>
   </section>
-}
-
-// This ignores the limit, so that someone who tries a new one isn't asked to sell the same wheat
-// twice.
-fn is_entered_again(outcome: Outcome, open: OpenOrders) -> Bool {
-  rest = remainder(outcome) else return false
-  open.orders.any(order => order.terms.depot_id == rest.depot_id and order.terms.tons == rest.tons)
 }
 
 table call_to_trade(side: Side) -> Str {

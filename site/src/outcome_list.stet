@@ -1,7 +1,7 @@
 // Tells a trader what became of each of their orders in a market, and why.
-import ../../share/amounts { Tons }
 import ../../src/orders { Terms }
 import ../../src/trades { Outcome }
+import ./leftovers { remainder }
 import ./words { dollars, tons_text, traded }
 
 // The orders in `repeatable` get a button to enter what's left of them again.
@@ -30,11 +30,6 @@ view FillBadge(outcome: Outcome) {
   } else {
     <span class="badge">"Not filled"</span>
   }
-}
-
-// The part of an order that didn't trade, if there is one.
-pub fn remainder(outcome: Outcome) -> Terms? {
-  Terms { ..outcome.terms, tons: try Tons.of(outcome.terms.tons - outcome.filled) }
 }
 
 fn headline(outcome: Outcome) -> Text {

@@ -1,0 +1,50 @@
+import time
+import ../../share/amounts { Dollars }
+import ../../src/orders { OwnOrder }
+
+// There are only a few kinds of offer, so that look-alikes are common.
+type OneOrTwo = Int where 1 <= it <= 2
+
+data Drawn { depot: OneOrTwo, tons: OneOrTwo, cents: OneOrTwo }
+
+fn Drawn.terms(self) -> Terms {
+  Terms { depot_id: "{@depot}", tons: @tons, limit: Dollars.units(@cents) }
+}
+
+// An offer that sold `filled` tons, and has `rest` left.
+fn outcome_with(id: Int, rest: Drawn, filled: Int) -> Outcome {
+  Outcome {
+    id: "{id}",
+    market: 1,
+    date: time.date(Moment.epoch()),
+    side: :offer,
+    terms: Terms { ..rest.terms(), tons: rest.tons + filled },
+    depot: none,
+    filled,
+    price: none,
+    hauling: 0,
+    own_price: none,
+    amount: 0,
+  }
+}
+
+test "each open order stands for one leftover, and for its very own if it has one" (
+  left: List<Drawn>,
+  entered: List<Drawn>,
+) {
+  outcomes = List.filled_by(left.size, i => outcome_with(i, left[i], i % 2))
+  own = entered.map(it => OwnOrder { id: "", market: 2, terms: it.terms() })
+  open = OpenOrders { market: 2, side: :offer, orders: own, usual_depot_id: none }
+  ids = still_to_enter(outcomes, open)
+  shown = ids.map(id => copy left[id.to_int() else panic("the ids are positions")])
+  expect Set.of(ids).size == ids.size
+
+  for kind in left {
+    [had, has, offered] = [left, entered, shown].map(
+      offers => offers.count(it => it.depot == kind.depot and it.tons == kind.tons)
+    ) else never
+    expect offered == max(0, had - has)
+    expect shown.count(it => it == kind)
+      <= max(0, left.count(it => it == kind) - entered.count(it => it == kind))
+  }
+}
