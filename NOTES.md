@@ -36,6 +36,7 @@ The brief leaves these open. Each says what the app does today.
 - Nothing closes by itself. If the manager misses a day, the orders stand until the next close, and a close that's made late uses up that day's.
 - A close is refused if midnight passes between the manager's being asked and their answer's arriving. Orders that come in meanwhile count.
 - An order is for one market. What isn't filled lapses, and an order that arrives after its market has closed is refused, and not moved to the next.
+- What lapsed from a trader's last market has a button to enter it again, until an open order of the same depot and tons stands for it.
 - If no bid meets an offer, the day has no price.
 - An order is for 1 to 100,000 whole tons, at $0.01 to $10,000 a ton. Hauling is $0 to $1,000 a ton. A trader has at most 20 orders in a market.
 - A farmer may offer from any depot that's taking offers. A depot is paused and never deleted. The offers already there stand, and can be withdrawn or moved, but not otherwise changed.

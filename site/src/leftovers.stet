@@ -1,6 +1,6 @@
 // What's left of a trader's orders after a close, which they may enter again.
 import ../../share/amounts { Tons }
-import ../../src/orders { OpenOrders, Terms }
+import ../../src/orders { OpenOrders, OwnOrder, Terms }
 import ../../src/trades { Outcome }
 
 // The part of an order that didn't trade, if there is one.
@@ -10,15 +10,26 @@ pub fn remainder(outcome: Outcome) -> Terms? {
 
 // Returns the ids of the outcomes whose remainder the trader can enter again, and hasn't yet.
 pub fn still_to_enter(outcomes: [Outcome], open: OpenOrders) -> List<Text> {
-  outcomes
-    .filter(it => it.side == open.side and remainder(it) is not none)
-    .filter(it => not is_entered_again(it, open))
-    .map(it => it.id)
-}
+  var left = outcomes
+    .filter(it => it.side == open.side)
+    .filter_map(it => remainder(it).map(rest => (copy it.id, rest)))
 
-// This ignores the limit, so that someone who tries a new one isn't asked to sell the same wheat
-// twice.
-fn is_entered_again(outcome: Outcome, open: OpenOrders) -> Bool {
-  rest = remainder(outcome) else return false
-  open.orders.any(order => order.terms.depot_id == rest.depot_id and order.terms.tons == rest.tons)
+  // Each open order stands for one leftover, and those that were entered unchanged choose first.
+  var repriced = List<Terms>()
+  for OwnOrder { terms, .. } in open.orders {
+    if left.find_where(((_, rest)) => rest == terms) is some(at) {
+      _ = left.remove(at)
+    } else {
+      repriced.push(terms)
+    }
+  }
+
+  // This ignores the limit, so that someone who tries a new one isn't asked to sell the same wheat
+  // twice.
+  for terms in repriced {
+    found = left.find_where(((_, rest)) => Terms { ..rest, limit: terms.limit } == terms)
+    if found is some(at) { _ = left.remove(at) }
+  }
+
+  left.map(((id, _)) => id)
 }
