@@ -1,7 +1,8 @@
 import test_tabs { open_tab }
-import server/scenarios { TestClient, anonymous, becomes_true, checkpoint }
+import server/scenarios { TestClient, anonymous, becomes_true, checkpoint, wait }
 import ./account { joined, mailed_code, signed_in }
-import ./co_op { table_rows }
+import ./closing
+import ./co_op { bid, table_rows }
 import ./main { play }
 import ./people
 import ./reset
@@ -89,5 +90,22 @@ test "a manager can disable another, even the first, but not themselves" with sc
     ann.send(Server.people.set_disabled(id_of(ann, "manager"), true))
     expect first.send(Server.people.list()) fails e and e.kind is :signed_out
     expect ann.send(Server.people.set_disabled(ann_id, true)) fails e and e.kind is :forbidden
+  })
+}
+
+// ## Two managers who decide about one person
+
+test "turning a newcomer away doesn't shut out a mill that was let in meanwhile"
+    with scenarios, test_tabs {
+  play(() => {
+    (manager, cy) = (signed_in("manager"), joined("cy"))
+    deputys = invited("deputy", :manager).0.open_tab("/people")
+    deputys.set_network(:late_request(10s))
+    deputys.click("Turn cy@example.com away")
+    manager.open_tab("/people").click("Let cy@example.com in as a mill")
+    _ = cy.send(bid(10, 200))
+    wait(20s)
+    expect manager.send(Server.closing.desk()).bids == 1
+    expect cy.send(Server.account.my_role()) is :mill
   })
 }
