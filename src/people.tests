@@ -1,4 +1,4 @@
-import test_tabs { open_tab }
+import test_tabs { BrowserTab, css, open_tab }
 import server/scenarios { TestClient, anonymous, becomes_true, checkpoint, wait }
 import ./account { joined, mailed_code, signed_in }
 import ./closing
@@ -107,5 +107,48 @@ test "turning a newcomer away doesn't shut out a mill that was let in meanwhile"
     wait(20s)
     expect manager.send(Server.closing.desk()).bids == 1
     expect cy.send(Server.account.my_role()) is :mill
+  })
+}
+
+// The clicks by which a manager makes each decision about Cy.
+const let_in: List<Text> = ["Let cy@example.com in as a mill"]
+const turn_away: List<Text> = ["Turn cy@example.com away"]
+const promote: List<Text> = ["Change cy@example.com", "Make a manager", "Change role"]
+const disable: List<Text> = ["Change cy@example.com", "Disable account", "Disable"]
+const enable: List<Text> = ["Change cy@example.com", "Enable account"]
+
+fn decide(office: BrowserTab, clicks: [Text]) {
+  for label in clicks { office.click(label) }
+}
+
+// `earlier` has brought Cy to where a manager has both `choices`.
+data Dilemma { earlier: List<Text>, choices: (List<Text>, List<Text>) }
+
+const dilemmas: List<Dilemma> = [
+  Dilemma { earlier: [], choices: (let_in, turn_away) },
+  Dilemma { earlier: let_in, choices: (promote, disable) },
+  Dilemma { earlier: turn_away, choices: (promote, enable) },
+]
+
+test "a decision is refused if another manager has changed the account since it was made"
+    with scenarios, test_tabs {
+  set_time_limit(5m)
+  Dilemma { earlier, choices: (one, other) } = each(dilemmas)
+  (slow, quick) = each((one, other), (other, one))
+  play(() => {
+    (manager, _) = (signed_in("manager"), joined("cy"))
+    office = manager.open_tab("/people")
+    decide(office, earlier)
+    deputys = invited("deputy", :manager).0.open_tab("/people")
+    before = manager.send(Server.people.list())
+
+    deputys.set_network(:offline)
+    decide(deputys, slow)
+    decide(office, quick)
+    decided = manager.send(Server.people.list())
+    deputys.set_network(:ok)
+    wait(20s)
+    expect decided != before and manager.send(Server.people.list()) == decided
+    expect deputys.has_text(css("body"), "changed")
   })
 }
