@@ -42,5 +42,6 @@ The brief leaves these open. Each says what the app does today.
 - A farmer may offer from any depot that's taking offers. A depot is paused and never deleted. The offers already there stand, and can be withdrawn or moved, but not otherwise changed.
 - No two depots have the same name.
 - Disabling a trader or changing their role withdraws their open orders, and one that's still being typed or on its way is refused. Their past trades stay.
+- A manager's decision about a person is refused if another has changed their role, or disabled or enabled them, since it was shown.
 - A limit that's more than 25% from the last price gets a warning, but is accepted.
 - A price history counts back from the latest close, and its average is weighted by tons.

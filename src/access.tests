@@ -5,7 +5,7 @@ import ./co_op { close_today, open_orders, order_as }
 import ./depots { add_depot, change_depot }
 import ./main { play }
 import ./orders { resize }
-import ./people { invited }
+import ./people { invited, seen_as }
 import ./closing
 import ./roles { Role }
 
@@ -62,9 +62,10 @@ fn set_up_open_market(name: Str, trading_roles: [Role]) -> Customer {
       "/_calls/depots/update",
     ],
     refused: [(signed_out, "/_calls/account/my_name"), newcomer(name)],
-    leavers: (traders + [(old_manager, old_manager_id)]).map(
-      ((leaver, id)) => (leaver, manager.new_call(Server.people.set_disabled(id, true)))
-    ),
+    leavers: (traders + [(old_manager, old_manager_id)]).map(((leaver, id)) => {
+      seen = seen_as(leaver.send(Server.account.my_role()))
+      (leaver, manager.new_call(Server.people.set_disabled(id, seen, true)))
+    }),
   }
 }
 

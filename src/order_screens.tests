@@ -6,7 +6,7 @@ import ./account { signed_in }
 import ./co_op { CoOp, cells, close_today, offer, open_orders, order_as }
 import ./depots { add_depot }
 import ./main { play }
-import ./people { invited }
+import ./people { invited, seen_as }
 import ./roles { Role }
 
 with scenarios, test_tabs
@@ -97,7 +97,7 @@ test "an offer that's being typed doesn't become a bid when its farmer is made a
     tab.click("Offer wheat")
     tab.type("Quantity in tons", "10")
     tab.type(least, "300")
-    manager.send(Server.people.set_role(id, Seen.of(Role.farmer), :mill))
+    manager.send(Server.people.set_role(id, seen_as(:farmer), :mill))
     wait(5s)
     tab.press_in("Quantity in tons", "enter")
     expect open_orders(cy).is_empty()
@@ -109,7 +109,7 @@ test "a mill that was a farmer isn't asked to offer wheat again" {
     (CoOp { manager, biggar, .. }, (cy, id)) = (CoOp(), invited("cy"))
     _ = cy.send(offer(biggar, 10, 200))
     manager.send(close_today(1))
-    manager.send(Server.people.set_role(id, Seen.of(Role.farmer), :mill))
+    manager.send(Server.people.set_role(id, seen_as(:farmer), :mill))
     tab = cy.open_tab("/")
     expect tab.is_visible("Sold none of 10 t from Biggar")
       and not tab.is_visible("Offer 10 t again")
@@ -140,7 +140,7 @@ test "a button places an order on the side that it names, or none, whenever the 
     (manager, (cy, id)) = (signed_in("manager"), invited("cy", role))
     _ = cy.send(order_as(role, add_depot(manager, "Biggar", 5)))
     manager.send(close_today(1))
-    change_of_role = Server.people.set_role(id, Seen.of(role), new_role)
+    change_of_role = Server.people.set_role(id, seen_as(role), new_role)
     if changes_first { manager.send(change_of_role) }
 
     tab = cy.open_tab("/")

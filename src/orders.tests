@@ -5,7 +5,7 @@ import ./closing
 import ./co_op { CoOp, bid, offer, open_orders, order_as }
 import ./depots { add_depot, change_depot }
 import ./main { play }
-import ./people { invited }
+import ./people { invited, seen_as }
 import ./roles { Role }
 
 with scenarios
@@ -99,13 +99,14 @@ test "disabling a trader or changing their role withdraws their orders, and nobo
     (cy, id) = invited("cy")
     _ = ann.send(offer(biggar, 10, 200))
     _ = cy.send(offer(biggar, 10, 200))
-    manager.send(Server.people.set_role(id, Seen.of(Role.farmer), :farmer))
+    manager.send(Server.people.set_role(id, seen_as(:farmer), :farmer))
     expect open_orders(cy).size == 1
-    manager.send(Server.people.set_role(id, Seen.of(Role.farmer), :mill))
+    manager.send(Server.people.set_role(id, seen_as(:farmer), :mill))
     expect open_orders(cy).is_empty()
 
     _ = cy.send(bid(10, 200))
-    for is_disabled in [true, false] { manager.send(Server.people.set_disabled(id, is_disabled)) }
+    manager.send(Server.people.set_disabled(id, seen_as(:mill), true))
+    manager.send(Server.people.set_disabled(id, seen_as(:mill, is_disabled: true), false))
     expect open_orders(account.signed_in("cy")).is_empty() and open_orders(ann).size == 1
   })
 }
@@ -130,8 +131,8 @@ fn dismissals_of(role: Role) -> List<Dismissal> {
 
 fn dismiss(id: Str, role: Role, how: Dismissal) -> calls.ExportCall<()> {
   match how {
-    :disable => Server.people.set_disabled(id, true)
-    :make(new_role) => Server.people.set_role(id, Seen.of(role), new_role)
+    :disable => Server.people.set_disabled(id, seen_as(role), true)
+    :make(new_role) => Server.people.set_role(id, seen_as(role), new_role)
   }
 }
 

@@ -69,25 +69,42 @@ Invitation is backend.Change {
   }
 }
 
+// What a manager goes by in deciding about someone. Each decision comes with the one that they were
+// shown, so that they can't undo another's choice unawares.
+pub data Standing { role: Role, is_disabled: Bool }
+
+fn check_standing(tx: Tx, id: Str, seen: Seen<Standing>) {
+  member = tx.members.get(id) else fail calls.not_found("That account has been removed.")
+  seen.check_unchanged(Standing {
+    role: roles.with_rank(member.role),
+    is_disabled: member.disabled,
+  })
+}
+
 // Removes someone who hasn't accepted, which ends their link and frees their address.
-export mutation withdraw(staff: Staff, edit db: State, edit tx: Tx, id: Text) {
+export mutation withdraw(
+  staff: Staff,
+  edit db: State,
+  edit tx: Tx,
+  id: Text,
+  seen: Seen<Standing>,
+) {
+  check_standing(tx, id, seen)
   members.withdraw_invitation(edit tx, id, members.as_staff(staff), database)
   db.names.remove(id)
 }
 
-// `seen` is the role that the manager was shown, so that they can't undo another's choice unawares.
 export mutation set_role(
   staff: Staff,
   edit db: State,
   edit tx: Tx,
   id: Text,
-  seen: Seen<Role>,
+  seen: Seen<Standing>,
   role: Role,
 ) {
-  member = tx.members.get(id) else fail calls.not_found("That account has been removed.")
-  seen.check_unchanged(roles.with_rank(member.role))
+  check_standing(tx, id, seen)
   members.set_role(edit tx, id, role.rank(), members.as_staff(staff), database)
-  if role.rank() != member.role { orders.withdraw_all(edit db, id) }
+  if role != seen.value.role { orders.withdraw_all(edit db, id) }
 }
 
 // For someone who has left. They're signed out and can't sign in, and their trades stay.
@@ -96,8 +113,10 @@ export mutation set_disabled(
   edit db: State,
   edit tx: Tx,
   id: Text,
+  seen: Seen<Standing>,
   is_disabled: Bool,
 ) {
+  check_standing(tx, id, seen)
   if is_disabled {
     members.disable(edit tx, id, members.as_staff(staff), database)
     orders.withdraw_all(edit db, id)

@@ -17,6 +17,11 @@ pub fn invited(name: Str, role: Role = :farmer) -> (TestClient, Text) {
   (signed_in(name), id_of(manager, name))
 }
 
+// How a manager's screen showed the person that they decided about.
+pub fn seen_as(role: Role, is_disabled: Bool = false) -> Seen<Standing> {
+  Seen.of(Standing { role, is_disabled })
+}
+
 fn id_of(staff: TestClient, name: Str) -> Text {
   everyone = staff.send(Server.people.list())
   copy (everyone.first_where(it => it.email == "{name}@example.com") else panic("not listed")).id
@@ -69,7 +74,7 @@ test "only a manager can see people or give roles" with scenarios {
     role = each(Role.waiting, Role.farmer, Role.mill)
     (ann, id) = invited("ann", role)
     expect ann.send(Server.people.list()) fails e and e.kind is :forbidden
-    expect ann.send(Server.people.set_role(id, Seen.of(role), :manager)) fails e
+    expect ann.send(Server.people.set_role(id, seen_as(role), :manager)) fails e
       and e.kind is :forbidden
     expect ann.send(Server.people.invite("cy", "cy@example.com", :farmer)) fails e
       and e.kind is :forbidden
@@ -79,7 +84,7 @@ test "only a manager can see people or give roles" with scenarios {
 test "a role isn't changed from a screen that's out of date" with scenarios {
   play(() => {
     (_, id) = invited("ann", :mill)
-    letting_in = Server.people.set_role(id, Seen.of(Role.waiting), :farmer)
+    letting_in = Server.people.set_role(id, seen_as(:waiting), :farmer)
     expect signed_in("manager").send(letting_in) fails e and e.code == "changed_elsewhere"
   })
 }
@@ -87,9 +92,26 @@ test "a role isn't changed from a screen that's out of date" with scenarios {
 test "a manager can disable another, even the first, but not themselves" with scenarios {
   play(() => {
     ((ann, ann_id), first) = (invited("ann", :manager), signed_in("manager"))
-    ann.send(Server.people.set_disabled(id_of(ann, "manager"), true))
+    ann.send(Server.people.set_disabled(id_of(ann, "manager"), seen_as(:manager), true))
     expect first.send(Server.people.list()) fails e and e.kind is :signed_out
-    expect ann.send(Server.people.set_disabled(ann_id, true)) fails e and e.kind is :forbidden
+    expect ann.send(Server.people.set_disabled(ann_id, seen_as(:manager), true)) fails e
+      and e.kind is :forbidden
+  })
+}
+
+test "withdrawing an invitation ends its link, unless it has changed since it was shown"
+    with scenarios, test_tabs {
+  play(() => {
+    (manager, since) = (signed_in("manager"), checkpoint())
+    manager.send(Server.people.invite("Cy", "cy@example.com", :mill))
+    code = mailed_code("cy", since)
+    expect manager.send(Server.people.withdraw(id_of(manager, "cy"), seen_as(:farmer))) fails e
+      and e.code == "changed_elsewhere"
+
+    decide(manager.open_tab("/people"), ["Change cy@example.com", "Withdraw invitation"])
+    expect manager.send(Server.people.list()).map(it => it.email) == ["manager@example.com"]
+    expect anonymous().send(Server.reset.set_password(code, "a-password")) fails e
+      and e.kind is :invalid
   })
 }
 

@@ -5,7 +5,7 @@ import icons { Icon }
 import extra/data_table { actions_column, column }
 import widgets/dialog
 import widgets/menus
-import ../../src/people { Person }
+import ../../src/people { Person, Standing }
 import ../../src/roles { Role }
 import ./invite_dialog { InviteDialog }
 import ./layout { Shell }
@@ -38,8 +38,12 @@ view PeopleScreen() at "/people" in Shell {
 
 pub fn is_newcomer(person: Person) -> Bool { person.role is :waiting and not person.is_disabled }
 
+fn standing_of(person: Person) -> Standing {
+  Standing { role: person.role, is_disabled: person.is_disabled }
+}
+
 view NewcomerRow(person: Person) {
-  live decision = calls.deciding_on(person.role)
+  live decision = calls.deciding_on(standing_of(person))
 
   <li tabindex="-1">
     <div>{person.name} <small>{person.email}</small></div>
@@ -55,7 +59,7 @@ view NewcomerRow(person: Person) {
       <button
         class="ghost"
         aria-label="Turn {person.email} away"
-        on.click={await Server.people.set_disabled(person.id, true)}
+        on.click={await Server.people.set_disabled(person.id, @decision.seen, true)}
       >
         "Turn away"
       </button>
@@ -90,7 +94,7 @@ view RoleBadges(person: Person) {
 }
 
 view PersonMenu(person: Person) {
-  live decision = calls.deciding_on(person.role)
+  live decision = calls.deciding_on(standing_of(person))
 
   action change_role(role: Role) {
     skip if running
@@ -107,7 +111,7 @@ view PersonMenu(person: Person) {
     detail = "They won't be able to sign in. {orders_warning}"
     question = "Disable {person.name}?"
     if await dialog.confirm(question, detail: detail, accept: "Disable", is_destructive: true) {
-      await Server.people.set_disabled(person.id, true)
+      await Server.people.set_disabled(person.id, @decision.seen, true)
     }
   }
 
@@ -117,14 +121,14 @@ view PersonMenu(person: Person) {
       <menus.MenuItem on.click={change_role(role)}>"Make a {role.name}"</menus.MenuItem>
     }
     if person.is_disabled {
-      <menus.MenuItem on.click={Server.people.set_disabled(person.id, false)}>
+      <menus.MenuItem on.click={Server.people.set_disabled(person.id, @decision.seen, false)}>
         "Enable account"
       </menus.MenuItem>
     } else {
       <menus.MenuItem on.click={disable()}>"Disable account"</menus.MenuItem>
     }
     if person.is_invited {
-      <menus.MenuItem on.click={Server.people.withdraw(person.id)}>
+      <menus.MenuItem on.click={Server.people.withdraw(person.id, @decision.seen)}>
         "Withdraw invitation"
       </menus.MenuItem>
     }
