@@ -48,6 +48,9 @@ test "only a manager can tell what a member's email address is" {
       () => manager.post_call(Server.people.invite("Ann", "ann@example.com", :farmer)),
       () => manager.post_call(Server.people.invite("Ann", "amy@example.com", :farmer)),
     )
+
+    // two_worlds can't make up the date that a close takes.
+    for outsider in [bo, anonymous()] { _ = outsider.post_call(close_today(1)) }
   })
 }
 
