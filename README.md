@@ -38,7 +38,7 @@ These stop at the lists that the server makes for one market. Picking the latest
 
 **Proved of every change to the saved data** (3, 4 and 10; src/state.stet):
 - A closed market's orders, price and trades never change.
-- Only farmers offer and only mills bid, each in their own name. Nobody else can change an order, and only its trader or a manager can remove it. That a manager does so only by disabling the trader or changing their role isn't proved.
+- Only a farmer places an offer and only a mill a bid, each in their own name. Nobody else can change an order, and only its trader or a manager can remove it. That a manager does so only by disabling the trader or changing their role isn't proved.
 - Only a manager changes a depot or closes the market, no depot is deleted, and each close is on a later date than the last. Where the day ends is only tested.
 
 **Proved of orders** (src/orders.stet): a new order is saved with the terms that were sent, and a changed one with the terms that are sent back. Withdrawing a leaver's orders removes all their open ones, and no others. That this happens when they're disabled or given another role is only tested.
@@ -48,11 +48,12 @@ These stop at the lists that the server makes for one market. Picking the latest
 - At a close, that the tons are equal, limits are kept, no grain is left that could have traded, and each order gets its share.
 - That only a closed market has trades. A new build checks this of the rows that it finds too, since the proof of a close starts from it. It doesn't check again the markets that an earlier build closed.
 
-**Checked by the compiler:** orders and trades can be opened in only four places. Those are a member's own rows, the manager's list of trades, the close and the rules. That doesn't hide who owns a row, or how many there are.
+**Checked by the compiler:** orders and trades can be opened in only four places. Those are a member's own rows, the manager's list of trades, the close and the rules. An index also reads each order's side, for the manager's counts. So this doesn't hide who owns a row, which side an order is on, or how many there are.
 
 **Only tested:**
-- That no reply gives away someone else's order or trade (1 and 2). src/secrecy.tests compares every route's replies in two worlds, for an open order, one that didn't trade, the limit of one that did, and who was on the other side. It doesn't compare how long they take.
+- That no reply gives away someone else's order or trade (1 and 2). src/secrecy.tests compares every route's replies in two worlds, for an open order, one that didn't trade, the limit of one that did, and who was on the other side. It doesn't compare how long they take. The price is the same in both worlds, and a published price can give away a limit, even that of an order that didn't trade (see NOTES.md).
 - That someone who is waiting to be let in is refused by every export but their own account's, that traders are refused by the manager's, and that someone who is disabled can no longer reach their records (src/access.tests).
+- That an offer is from a depot that exists and is taking offers, and that a trader has at most 20 orders.
 - Everything on the page, and what happens in races, lost replies and crashes.
 
 src/plain_market.tests plays drawn days on the real server, and compares every price, share and amount with a plain version. test/full_book.py closes a market of 2,000 very large orders on the built server.
