@@ -1,19 +1,7 @@
 # Notes
 
 ## Open questions
-The brief leaves these open. Each says what the app does today. The first four can cost a trader money without breaking any rule below, so decide them before a release.
-
-- **May an order that doesn't trade move the price?** Yes, however small it is. An offer of 1,000 t at $200 at the terminal and a bid for 1,000 t at $250 trade at $225. Add an offer of 1 t at $200.01, which sells nothing, and they trade at $200.01. The farmer gets $24,990 less, and the published price is that sealed order's limit. Going by only the orders that trade would stop this, but could leave an order unfilled that beats the price.
-- **Which hauling cost counts, if it changes during the day?** The one at the close. A farmer's limit is what they keep after hauling, so a change can't take them below it. But in the $225 market above, raising hauling from $5 to $55 just before the close costs the farmer and the mill $25,000 each, and neither is told. A new cost could instead wait for the next market.
-- **Are ties shared by order or by trader?** By order, so small orders can win the odd tons. Where 11 farmers each offered 20 t and 113 t sold, the one who made twenty offers of 1 t sold 13 t, and the others 10 t. Sharing by trader first would stop this.
-- **Should a trader be told when a manager withdraws their orders?** They aren't. A manager can clear anyone's open orders by disabling and enabling them, and learns how many they had from the count of orders.
-- **May the manager see sealed orders?** No. The manager sets hauling and picks the moment to close, so they see only how many offers and bids are in. After a close they see the trades, but never a limit or an order that didn't trade.
-- **Which price, when several trade the most grain?** The middle of those at which every order that beats the price is filled in full. Half a cent goes to the farmers.
-- **Who gets a ton that can't be shared out?** The tied order that lost most by rounding down, and then the one that has stood unchanged the longest.
-- **Whose day is it?** Saskatchewan's, which is Central Standard Time all year.
-- **Should a thin market's price be published?** It is. With one farmer and one mill, each could work out the other's limit from it after the close. In any market, an order that's filled only in part has the price as its limit, after hauling, so the manager may be able to guess whose that is.
-- **Should past trades keep a depot's old name?** They don't. Renaming a depot renames it on every past sheet, though the hauling stays as it was.
-- **Is "everyone" the public?** No. Prices are for people whom the manager has let in.
+There are none.
 
 ## Rules that always hold
 
@@ -36,14 +24,22 @@ The brief leaves these open. Each says what the app does today. The first four c
 10. Only a manager changes a depot or closes the market, and it closes at most once a day.
 
 ## Other rules
+- Prices are for people whom the manager has let in, and not for the public. They're published however thin the market was.
+- A manager sees only how many offers and bids are in. After a close they see the trades, but never a limit or an order that didn't trade.
+- The day is Saskatchewan's, which is Central Standard Time all year.
 - One market is always open. The next opens as soon as the last has closed, and takes the date on which it's closed.
 - Nothing closes by itself. If the manager misses a day, the orders stand until the next close, and a close that's made late uses up that day's.
 - A close is refused if midnight passes between the manager's being asked and their answer's arriving. Orders that come in meanwhile count.
 - An order is for one market. What isn't filled lapses, and an order that arrives after its market has closed is refused, and not moved to the next.
 - What lapsed from a trader's last market has a button to enter it again, until an open order of the same depot and tons stands for it.
 - If no bid meets an offer, the day has no price.
+- If several prices trade the most grain, the price is the middle of those at which every order that beats it is filled in full. Half a cent goes to the farmers.
+- So an order that doesn't trade may move the price, however small it is. No order that beats the price may be left out.
+- Ties are shared by order, and not by trader. A ton that can't be shared out goes to the tied order that lost most by rounding down, and then to the one that has stood unchanged the longest.
+- The hauling at the close counts, even if it changed during the day, since that's what the cooperative pays. A farmer's limit is what they keep after hauling, so it protects them.
 - An order is for 1 to 100,000 whole tons, at $0.01 to $10,000 a ton. Hauling is $0 to $1,000 a ton. A trader has at most 20 orders in a market.
 - A farmer may offer from any depot that's taking offers. A depot is paused and never deleted. The offers already there stand, and can be withdrawn or moved, but not otherwise changed.
+- A renamed depot has its new name on past sheets, since it's the same place. Their hauling stays as it was.
 - No two depots have the same name, whatever its case or the spaces around it. Other look-alikes, as with a doubled space inside, count as different.
 - Disabling a trader or changing their role withdraws their open orders, and one that's still being typed or on its way is refused. Their past trades stay.
 - A manager's decision about a person is refused if another has changed their role, or disabled or enabled them, since it was shown.

@@ -2,7 +2,7 @@
 
 A daily call market for a prairie grain cooperative. Farmers make sealed offers of wheat from their depots, and mills make sealed bids at the rail terminal. Once a day the manager closes the market. The app adds hauling to each offer and crosses the orders at the one price that trades the most grain.
 
-Every member sees the price and its history, at the terminal or at a depot. Traders are told what became of each order and why, and can download their trades. The manager keeps the depots, lets people in, and gets a settlement sheet for each day. NOTES.md has the rules, and the questions that the brief left open.
+Every member sees the price and its history, at the terminal or at a depot. Traders are told what became of each order and why, and can download their trades. The manager keeps the depots, lets people in, and gets a settlement sheet for each day. NOTES.md has the rules.
 
 ## Starting it
 
@@ -51,12 +51,17 @@ These stop at the lists that the server makes for one market. Picking the latest
 **Checked by the compiler:** orders and trades can be opened in only four places. Those are a member's own rows, the manager's list of trades, the close and the rules. An index also reads each order's side, for the manager's counts. So this doesn't hide who owns a row, which side an order is on, or how many there are.
 
 **Only tested:**
-- That no reply gives away someone else's order or trade (1 and 2). src/secrecy.tests compares every route's replies in two worlds, for an open order, one that didn't trade, the limit of one that did, and who was on the other side. It doesn't compare how long they take. The price is the same in both worlds, and a published price can give away a limit, even that of an order that didn't trade (see NOTES.md).
+- That no reply gives away someone else's order or trade (1 and 2). src/secrecy.tests compares every route's replies in two worlds, for an open order, one that didn't trade, the limit of one that did, and who was on the other side. It doesn't compare how long they take. The price is the same in both worlds.
 - That someone who is waiting to be let in is refused by every export but their own account's, that traders are refused by the manager's, and that someone who is disabled can no longer reach their records (src/access.tests).
 - That an offer is from a depot that exists and is taking offers, and that a trader has at most 20 orders.
 - Everything on the page, and what happens in races, lost replies and crashes.
 
 src/plain_market.tests plays drawn days on the real server, and compares every price, share and amount with a plain version. test/full_book.py closes a market of 2,000 very large orders on the built server.
+
+## Limits of the secrecy
+
+- The manager's count of orders drops when a trader is disabled or given another role, so the manager learns how many orders that trader had.
+- A published price can give away a limit, even that of an order that didn't trade. An order that's filled only in part has the price as its limit, after hauling, and the manager may be able to guess whose that is. With one farmer and one mill, each can work out the other's limit.
 
 ## The code
 
