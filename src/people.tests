@@ -22,10 +22,19 @@ pub fn seen_as(role: Role, is_disabled: Bool = false) -> Seen<Standing> {
   Seen.of(Standing { role, is_disabled })
 }
 
-fn id_of(staff: TestClient, name: Str) -> Text {
-  everyone = staff.send(Server.people.list())
-  copy (everyone.first_where(it => it.email == "{name}@example.com") else panic("not listed")).id
+// Disables someone, which signs them out, and enables them again.
+pub fn disable_and_enable(manager: TestClient, name: Str) {
+  Person { id, role, .. } = listed(manager, name)
+  manager.send(Server.people.set_disabled(id, seen_as(role), true))
+  manager.send(Server.people.set_disabled(id, seen_as(role, is_disabled: true), false))
 }
+
+fn listed(staff: TestClient, name: Str) -> Person {
+  everyone = staff.send(Server.people.list())
+  everyone.first_where(it => it.email == "{name}@example.com") else panic("not listed")
+}
+
+fn id_of(staff: TestClient, name: Str) -> Text { listed(staff, name).id }
 
 test "a newcomer sees nothing until the manager lets them in" with scenarios, test_tabs {
   play(() => {
