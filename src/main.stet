@@ -18,7 +18,7 @@ import ./people
 import ./routes
 import ./state { database }
 
-// Only these can look inside a saved order or trade.
+// Only these can look inside a saved order, trade or notice.
 claim never uses private_rows.read_as except [
   access.Member.own,
   access.all_trades,

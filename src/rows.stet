@@ -69,6 +69,19 @@ pub TradeIndexes is store.Indexes<OrderKey, Private<Trade>> {
   fn add_keys(edit self, _key: OrderKey, sealed: Private<Trade>) { @trader.add(sealed.owner) }
 }
 
+// What a manager did to a trader that withdrew their orders.
+pub type Reason = disabled | role_changed
+
+// Tells a trader which of their orders one decision withdrew. The orders are by id, and still
+// sealed, so that the manager's change never has to open them.
+pub data Notice { market: Int, date: time.Date, reason: Reason, orders: Map<Text, Private<Order>> }
+
+pub data NoticeIndexes { trader: store.Index<Text> }
+
+pub NoticeIndexes is store.Indexes<Text, Private<Notice>> {
+  fn add_keys(edit self, _id: Text, sealed: Private<Notice>) { @trader.add(sealed.owner) }
+}
+
 // Opens anyone's row. A claim in main.stet lists the few functions that may come here.
 pub fn unsealed<T>(sealed: Private<T>) -> read T {
   from sealed

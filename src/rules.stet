@@ -18,6 +18,41 @@ fn only_own_orders_change(before: State, after: State, user_id: Str, is_manager:
   })
 }
 
+fn taken_orders_get_notices(before: State, after: State, user_id: Str) -> Bool {
+  after.orders.all_changes(before.orders, (key, old_order, new_order) => {
+    (some(order), none) = (old_order, new_order) else return true
+    order.owner == user_id or has_new_notice(before, after, key, order)
+  })
+}
+
+fn has_new_notice(before: State, after: State, key: OrderKey, order: Private<Order>) -> Bool {
+  after.notices.all_with_key(it => it.trader, order.owner).keys().any(id => {
+    not before.notices.has(id)
+      and after.notices.get(id) is some(sealed)
+      and unsealed(sealed).market == key.0
+      and unsealed(sealed).orders.get(key.1) == order
+  })
+}
+
+// An order that's in a notice has left the market, so nobody trades what they were told was gone.
+fn new_notices_are_true(before: State, after: State, now: Moment) -> Bool {
+  after.notices.all_changes(before.notices, (_, _, new_notice) => {
+    sealed = new_notice else return true
+    Notice { market, date, orders, .. } = unsealed(sealed)
+    date == market_date(now) and orders.size > 0 and orders.all((id, order) => {
+      order.owner == sealed.owner
+        and before.orders.get((market, id)) == order
+        and not after.orders.has((market, id))
+    })
+  })
+}
+
+fn only_owners_dismiss(before: State, after: State, user_id: Str) -> Bool {
+  after.notices.all_changes(before.notices, (_, old_notice, new_notice) => {
+    old_notice is none or (new_notice is none and old_notice?.owner == user_id)
+  })
+}
+
 fn new_orders_suit_role(before: State, after: State, rank: Int) -> Bool {
   after.orders.all_new_values(
     before.orders,

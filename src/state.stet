@@ -11,8 +11,8 @@ import ../share/market_day { market_date }
 import ./ledger
 import ./roles { Role }
 import ./rows {
-  Closing, Depot, DepotIndexes, Order, OrderIndexes, OrderKey, Trade, TradeIndexes, UserName,
-  unsealed,
+  Closing, Depot, DepotIndexes, Notice, NoticeIndexes, Order, OrderIndexes, OrderKey, Trade,
+  TradeIndexes, UserName, unsealed,
 }
 
 pub type State {
@@ -23,6 +23,8 @@ pub type State {
   pub orders: store.Table<OrderKey, Private<Order>, store.InMemory, OrderIndexes> = store.Table(),
   pub closings: store.Table<Int, Closing> = store.Table(),  // by market
   pub trades: store.Table<OrderKey, Private<Trade>, store.InMemory, TradeIndexes> = store.Table(),
+  // By id, which puts the oldest first.
+  pub notices: store.Table<Text, Private<Notice>, store.InMemory, NoticeIndexes> = store.Table(),
 }
 
 pub State is store.Tables
@@ -48,7 +50,7 @@ pub State is saved_state.Stored {
   // nothing is saved. state.tests breaks each one on purpose.
   fn rules(before: State, after: State, edit tx: saved_state.Tx) {
     // A new table won't compile until it's listed here. The functions below are in rules.stet.
-    State { names, depots, open_market: _, orders: _, closings: _, trades: _ } = after
+    State { names, depots, open_market: _, orders: _, closings: _, trades: _, notices: _ } = after
     is_manager = tx.role >= Role.manager.rank()
 
     only_own_name = names.all_changes(before.names, (member_id, _, _) => member_id == tx.user_id)
@@ -67,6 +69,24 @@ pub State is saved_state.Stored {
       only_own_orders_change(before, after, tx.user_id, is_manager),
     )
     proved require kept_owners
+
+    kept_told = tx.keeps_rule(
+      "a trader gets a notice of each order that someone else takes away",
+      taken_orders_get_notices(before, after, tx.user_id),
+    )
+    proved require kept_told
+
+    kept_true_notices = tx.keeps_rule(
+      "a notice lists only its owner's orders, as they were withdrawn",
+      new_notices_are_true(before, after, tx.now),
+    )
+    proved require kept_true_notices
+
+    kept_notices = tx.keeps_rule(
+      "a notice stays as it is until its owner dismisses it",
+      only_owners_dismiss(before, after, tx.user_id),
+    )
+    proved require kept_notices
 
     kept_sides = tx.keeps_rule(
       "only farmers offer, and only mills bid",

@@ -13,7 +13,21 @@ fn an_offer(owner: Str, tons: Int = 10) -> Private<Order> { Private(owner, offer
 
 fn a_bid(owner: Str) -> Private<Order> { Private(owner, bid(10, 215)) }
 
+// By default it lists Ann's open offer.
+fn a_notice(
+  owner: Str = "ann",
+  market: Int = 2,
+  id: Str = "offer",
+  order: Private<Order>? = an_offer("ann"),
+  now: Moment = next_day,
+) -> Private<Notice> {
+  var orders = Map<Text, Private<Order>>()
+  if order is some(listed) { orders[id] = listed }
+  Private(owner, Notice { market, date: market_date(now), reason: :disabled, orders })
+}
+
 // Market 2 is open. In both it and market 1, Ann offers 10 tons from Biggar, and Max bids for 10.
+// Ann has a notice of an earlier offer.
 fn sample() -> State {
   var db = State { open_market: 2 }
   db.depots.put("biggar", Depot { name: "Biggar", hauling: 5 })
@@ -25,6 +39,7 @@ fn sample() -> State {
   db.closings.put(1, closing_at(Moment.epoch(), 210))
   db.trades.put((1, "offer"), a_sale("ann", 10))
   db.trades.put((1, "bid"), a_purchase(10))
+  db.notices.put("earlier", a_notice(id: "gone"))
   db
 }
 
@@ -111,7 +126,55 @@ test "nobody writes another person's order" {
   expect not is_allowed("bo", :farmer, db => db.orders.put((2, "new"), an_offer("ann")))
   expect not is_allowed("bo", :farmer, db => db.orders.put((2, "offer"), an_offer("bo")))
   expect not is_allowed("bo", :farmer, db => db.orders.remove((2, "offer")))
-  expect is_allowed("boss", :manager, db => db.orders.remove((2, "offer")))
+  expect is_allowed("boss", :manager, db => take_offer(edit db, a_notice()))
+  expect not is_allowed("bo", :farmer, db => take_offer(edit db, a_notice()))
+}
+
+fn take_offer(edit db: State, notice: Private<Notice>) {
+  db.orders.remove((2, "offer"))
+  db.notices.put("new", notice)
+}
+
+test "a trader gets a notice of each order that someone else takes away" {
+  expect is_allowed("ann", :farmer, db => db.orders.remove((2, "offer")))
+  expect not is_allowed("boss", :manager, db => db.orders.remove((2, "offer")))
+  expect not is_allowed("boss", :manager, db => {
+    take_offer(edit db, a_notice())
+    db.orders.remove((2, "bid"))
+  })
+
+  wrong = each(
+    a_notice(owner: "bo"),
+    a_notice(market: 1),
+    a_notice(id: "other"),
+    a_notice(order: an_offer("ann", tons: 9)),
+  )
+  expect not is_allowed("boss", :manager, db => take_offer(edit db, wrong))
+}
+
+test "a notice lists only its owner's orders, as they were withdrawn" {
+  expect not is_allowed("boss", :manager, db => db.notices.put("new", a_notice()))
+
+  wrong = each(
+    a_notice(owner: "bo"),
+    a_notice(order: none),
+    a_notice(order: an_offer("ann", tons: 9)),
+    a_notice(now: Moment.epoch()),
+  )
+  expect not is_allowed("boss", :manager, db => {
+    take_offer(edit db, a_notice())
+    db.notices.put("another", wrong)
+  })
+}
+
+test "a notice stays as it is until its owner dismisses it" {
+  role = each(Role.all)
+  expect is_allowed("ann", role, db => db.notices.remove("earlier"))
+  expect not is_allowed("cy", role, db => db.notices.remove("earlier"))
+  expect not is_allowed(each("ann", "boss"), :manager, db => {
+    db.orders.remove((2, "offer"))
+    db.notices.put("earlier", a_notice())
+  })
 }
 
 test "only farmers offer, and only mills bid" {
