@@ -8,9 +8,9 @@ There are none.
 | Who | Sees | Does |
 |-|-|-|
 | Someone who has just joined | Their own name | Waits to be let in |
-| A farmer | Prices, depots, and their own orders and trades | Offers wheat from a depot. Changes or withdraws an offer until the close |
+| A farmer | Prices, depots, and their own orders, trades and notices | Offers wheat from a depot. Changes or withdraws an offer until the close |
 | A mill | The same | Bids for wheat at the terminal. Changes or withdraws a bid until the close |
-| A manager | Prices, depots, people, how many orders are in, and all trades | Keeps the depots, gives roles and closes the market. Never trades |
+| A manager | Prices, depots, people, how many orders are in, all trades, and their own notices from when they traded | Keeps the depots, gives roles and closes the market. Never trades |
 
 1. Nobody sees another person's order, before the close or after it.
 2. A trader sees no trades but their own, and isn't told who was on the other side.
@@ -22,6 +22,9 @@ There are none.
 8. An order that beats the price is filled in full. Orders that are tied at the price share what's left in proportion to their size, in whole tons, each within a ton of its exact share.
 9. What the mills pay equals what the farmers get plus the hauling.
 10. Only a manager changes a depot or closes the market, and it closes at most once a day.
+11. No open order is taken away by someone else without its trader getting a notice that lists it as it was.
+12. Nobody but its owner sees or dismisses a notice, not even a manager.
+13. A withdrawn order never trades.
 
 ## Other rules
 - Prices are for people whom the manager has let in, and not for the public. They're published however thin the market was.
@@ -42,6 +45,8 @@ There are none.
 - A renamed depot has its new name on past sheets, since it's the same place. Their hauling stays as it was.
 - No two depots have the same name, whatever its case or the spaces around it. Other look-alikes, as with a doubled space inside, count as different.
 - Disabling a trader or changing their role withdraws their open orders, and one that's still being typed or on its way is refused. Their past trades stay.
+- Each such decision that withdraws an order puts a notice at the top of the trader's market page, the newest first. It gives the market, the date of the decision, the reason, and each order's side, depot, tons and limit. A depot has its present name there. Withdrawing one's own order makes no notice.
+- A notice stays until its owner dismisses it, through closes and changes of role. Someone who is disabled, or sent back to wait, sees it once they're let in again. No mail is sent, and the orders don't come back.
 - A manager's decision about a person is refused if another has changed their role, or disabled or enabled them, since it was shown.
 - A limit that's more than 25% from the last price gets a warning, but is accepted.
 - A price history counts back from the latest close, and its average is weighted by tons.

@@ -5,7 +5,7 @@ import server/private_rows { Private }
 import ../share/amounts { Side }
 import ./ledger
 import ./roles { Role }
-import ./rows { Order, Trade, unsealed }
+import ./rows { Notice, Order, Trade, unsealed }
 import ./state { State }
 
 // A caller whom a manager has let in. Only this module can make one, so nothing that needs one can
@@ -48,6 +48,17 @@ pub fn Member.own<T>(self, sealed: Private<T>) -> read T? {
 pub fn Member.own_order(self, db: State, market: Int, id: Str) -> Order {
   if db.orders.get((market, id)) is some(sealed) and @own(sealed) is some(order) { return order }
   fail calls.not_found("That order has been withdrawn.")
+}
+
+// The same goes for a notice.
+pub fn Member.own_notice(self, db: State, id: Str) -> Notice {
+  claim succeeds == (db.notices.row(id)?.owner == @id)
+  claim if succeeds {
+    db.notices.row(id) is some(sealed) and identical(unsealed(sealed), result)
+  }
+
+  if db.notices.get(id) is some(sealed) and @own(sealed) is some(notice) { return notice }
+  fail calls.not_found("That notice has already been dismissed.")
 }
 
 // Returns the member's orders in one market, with their ids, oldest first.

@@ -5,7 +5,7 @@ import ./co_op { close_today, open_orders, order_as }
 import ./depots { add_depot, change_depot }
 import ./main { play }
 import ./orders { resize }
-import ./people { invited, seen_as }
+import ./people { give_role, invited, seen_as }
 import ./closing
 import ./roles { Role }
 
@@ -25,7 +25,8 @@ test "each route keeps users apart" with scenarios {
     :shared("/_calls/prices/*"),
     :shared_input("POST /_calls/orders/place", "depot_id"),  // Any farmer may use any depot.
     :shared_input("POST /_calls/orders/change", "depot_id"),
-    :untested("/_calls/trades/*"),  // These need a closed market, so the next test has them.
+    :untested("/_calls/trades/*"),   // These need a closed market, so the next test has them.
+    :untested("/_calls/notices/*"),  // It has these too.
   ])
 }
 
@@ -69,12 +70,19 @@ fn set_up_open_market(name: Str, trading_roles: [Role]) -> Customer {
   }
 }
 
-// The same people, once they've traded in a market of their own.
+// The same people, once they've traded in a market of their own, and each has a notice.
 fn set_up_closed_market(name: Str, trading_roles: [Role]) -> Customer {
   customer = set_up_open_market(name, trading_roles)
   manager = customer.staff[0]
   manager.send(close_today(manager.send(Server.closing.desk()).market))
   wait(24h)
+
+  market = manager.send(Server.closing.desk()).market
+  depot_id = add_depot(manager, "{name} spur", 4)
+  for i, role in trading_roles {
+    _ = customer.people[i].send(order_as(role, depot_id, market: market))
+    for new_role in [Role.manager, role] { give_role(manager, "{role.name}-{name}", new_role) }
+  }
 
   // No route for a closed market takes an id for a leaver to try.
   Customer { ..customer, leavers: [] }

@@ -1,9 +1,14 @@
+import calls { Seen }
 import test_tabs { BrowserTab, css }
-import server/scenarios { TestClient, kill, start }
+import server/scenarios { TestClient, anonymous, becomes_true, kill, start, wait }
 import ./account { signed_in }
-import ./co_op { CoOp, offer }
+import ./co_op { CoOp, bid, close_today, offer, open_orders }
+import ./depots { change_depot }
 import ./main { play }
-import ./people { disable_and_enable }
+import ./people { disable_and_enable, give_role }
+import ./prices
+import ./trades
+import ./orders
 
 with scenarios, test_tabs
 
@@ -14,7 +19,7 @@ test "a farmer who was disabled is told of her offers until she dismisses the no
   play(() => {
     co_op = CoOp()
     _ = co_op.ann.send(offer(co_op.biggar, 10, 200))
-    scenarios.wait(1s)
+    wait(1s)
     _ = co_op.ann.send(offer(co_op.rosetown, 30, 190))
     disable_and_enable(co_op.manager, "ann")
 
@@ -33,9 +38,104 @@ test "a farmer who was disabled is told of her offers until she dismisses the no
     tab.reload()
     expect tab.is_visible("Market 2 is open") and notices_on(tab) == told
 
-    tab.click(css(".notice button"))
+    tab.click("Dismiss")
     expect notices_on(tab).is_empty()
     later = signed_in("ann").open_tab("/")
     expect later.is_visible("Market 2 is open") and notices_on(later).is_empty()
+  })
+}
+
+test "a mill that's made a manager is told of its bid, and nobody else sees or dismisses that" {
+  play(() => {
+    CoOp { manager, ann, bo, max, .. } = CoOp()
+    _ = max.send(bid(50, 250))
+    give_role(manager, "max", :manager)
+
+    dismissal = Server.notices.dismiss(max.send(Server.notices.mine())[0].id)
+    expect anonymous().send(dismissal) fails e and e.kind is :signed_out
+    for other in [manager, ann, bo] {
+      expect other.send(Server.notices.mine()).is_empty()
+      expect other.send(dismissal) fails e and e.kind is :not_found
+    }
+
+    tab = max.open_tab("/")
+    expect tab.is_visible("Close the market")
+    expect notices_on(tab) == [
+      "Your order was withdrawn from market 1 on Mar 1, 2027, because your role was changed.",
+      "Bid for 50 t at $250.00 a ton",
+    ]
+    tab.click("Dismiss")
+    expect notices_on(tab).is_empty()
+  })
+}
+
+test "there's no notice of an order that its trader withdrew, or whose market has closed" {
+  play(() => {
+    CoOp { manager, bo, max, biggar, .. } = CoOp()
+    _ = bo.send(offer(biggar, 10, 200))
+    bo.send(Server.orders.withdraw(Seen.of(open_orders(bo)[0])))
+    disable_and_enable(manager, "bo")
+    expect signed_in("bo").send(Server.notices.mine()).is_empty()
+
+    _ = max.send(bid(10, 200))
+    manager.send(close_today(1))
+    give_role(manager, "max", :farmer)
+    expect max.send(Server.notices.mine()).is_empty()
+  })
+}
+
+test "each decision has its own notice, the newest first, and none of their orders trades" {
+  play(() => {
+    CoOp { manager, ann, bo, max, biggar, .. } = CoOp()
+    tab = ann.open_tab("/")
+    _ = ann.send(offer(biggar, 10, 200))
+    give_role(manager, "ann", :mill)
+    _ = ann.send(bid(20, 220))
+    give_role(manager, "ann", :farmer)
+
+    why = "Your order was withdrawn from market 1 on Mar 1, 2027, because your role was changed."
+    of_bid: List<Text> = [why, "Bid for 20 t at $220.00 a ton"]
+    of_offer: List<Text> = [why, "Offer of 10 t from Biggar at $200.00 a ton"]
+    expect becomes_true(5s, () => notices_on(tab) == of_bid + of_offer)
+    tab.click(css("main > header + .notice button"))
+    expect notices_on(tab) == of_offer
+
+    _ = bo.send(offer(biggar, 40, 200))
+    _ = max.send(bid(40, 225))
+    manager.send(close_today(1))
+    day = ann.send(Server.prices.closed_market(1)).day
+    expect day.tons == 40 and day.price == 215
+    expect bo.send(Server.trades.latest()).map(it => it.amount) == [8_400]
+    expect max.send(Server.trades.latest()).map(it => it.amount) == [8_600]
+    expect ann.send(Server.trades.latest()).is_empty()
+  })
+}
+
+// A scene starts at 3 in the morning, so this is 11 at night on Mar 2, and Mar 3 in UTC.
+test "a notice keeps the market and the day of the decision, and follows a depot's name" {
+  play(() => {
+    co_op = CoOp()
+    co_op.close_day()
+    _ = co_op.ann.send(offer(co_op.biggar, 10, 200, market: 2))
+    wait(20h)
+    give_role(co_op.manager, "ann", :mill)
+    co_op.close_day()
+    change_depot(co_op.manager, co_op.biggar, depot => depot.name = "Biggar East")
+    expect notices_on(co_op.ann.open_tab("/")) == [
+      "Your order was withdrawn from market 2 on Mar 2, 2027, because your role was changed.",
+      "Offer of 10 t from Biggar East at $200.00 a ton",
+    ]
+  })
+}
+
+// The page doesn't offer this role, but the server takes it.
+test "a trader who is sent back to wait finds their notice once they're let in again" {
+  play(() => {
+    CoOp { manager, max, .. } = CoOp()
+    _ = max.send(bid(50, 250))
+    give_role(manager, "max", :waiting)
+    expect max.open_tab("/").is_visible("You're on the list")
+    give_role(manager, "max", :mill)
+    expect max.send(Server.notices.mine()).map(it => it.orders[0].tons) == [50]
   })
 }

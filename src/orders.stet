@@ -6,8 +6,9 @@ import fields
 import server/backend { After, Tx, User }
 import server/private_rows { Private }
 import ../share/amounts { Limit, Side, Tons }
+import ../share/market_day { market_date }
 import ./access { Member }
-import ./rows { Order, OrderKey, unsealed }
+import ./rows { Notice, Order, OrderKey, Reason, unsealed }
 import ./state { State }
 
 const max_orders_each = 20
@@ -101,7 +102,18 @@ export mutation withdraw(user: User, edit db: State, seen: Seen<OwnOrder>) {
 }
 
 // For a trader who can no longer look after their open orders, and so mustn't be held to them.
-pub fn withdraw_all(edit db: State, trader_id: Str) {
+// They get a notice, if they had any.
+pub fn withdraw_all(edit db: State, edit tx: Tx, trader_id: Str, reason: Reason) {
+  // The id is drawn even if it isn't needed, so that later ids don't show who had orders.
+  notice_id = tx.new_id()
+  orders = remove_open_orders(edit db, trader_id)
+  if orders.size == 0 { return }
+  notice = Notice { market: db.open_market, date: market_date(tx.now), reason, orders }
+  db.notices.insert(notice_id, Private(trader_id, notice))
+}
+
+// Returns the orders that it removed, by id.
+fn remove_open_orders(edit db: State, trader_id: Str) -> Map<Text, Private<Order>> {
   // All of their open orders go, and no other order is touched.
   claim every key: OrderKey {
     was = (old db).orders.row(key)
@@ -112,6 +124,11 @@ pub fn withdraw_all(edit db: State, trader_id: Str) {
     }
   }
 
+  claim every id: Text {
+    was = (old db).orders.row((db.open_market, id))
+    identical(result.get(id), if was?.owner == trader_id { was } else { none })
+  }
+
   market = db.open_market
   keys = db.orders.all_with_key(it => it.trader, (trader_id, market)).keys()
   prove every key in keys { key.0 == market and db.orders.row(key)?.owner == trader_id }
@@ -119,6 +136,7 @@ pub fn withdraw_all(edit db: State, trader_id: Str) {
     if key.0 == market and db.orders.row(key)?.owner == trader_id { keys.has(key) }
   }
 
+  removed = Map.of(db.orders.get_all(keys), (((_, id), sealed)) => (id, sealed))
   for done, (_, id) in keys {
     invariant every key: OrderKey {
       identical(
@@ -129,6 +147,8 @@ pub fn withdraw_all(edit db: State, trader_id: Str) {
 
     db.orders.remove((market, id))
   }
+
+  removed
 }
 
 fn check_is_open(db: State, market: Int) {

@@ -104,7 +104,7 @@ export mutation set_role(
 ) {
   check_standing(tx, id, seen)
   members.set_role(edit tx, id, role.rank(), members.as_staff(staff), database)
-  if role != seen.value.role { orders.withdraw_all(edit db, id) }
+  if role != seen.value.role { orders.withdraw_all(edit db, edit tx, id, :role_changed) }
 }
 
 // For someone who has left. They're signed out and can't sign in, and their trades stay.
@@ -119,7 +119,7 @@ export mutation set_disabled(
   check_standing(tx, id, seen)
   if is_disabled {
     members.disable(edit tx, id, members.as_staff(staff), database)
-    orders.withdraw_all(edit db, id)
+    orders.withdraw_all(edit db, edit tx, id, :disabled)
   } else {
     members.enable(edit tx, id, members.as_staff(staff), database)
   }

@@ -29,6 +29,11 @@ pub fn disable_and_enable(manager: TestClient, name: Str) {
   manager.send(Server.people.set_disabled(id, seen_as(role, is_disabled: true), false))
 }
 
+pub fn give_role(manager: TestClient, name: Str, new_role: Role) {
+  Person { id, role, is_disabled, .. } = listed(manager, name)
+  manager.send(Server.people.set_role(id, seen_as(role, is_disabled: is_disabled), new_role))
+}
+
 fn listed(staff: TestClient, name: Str) -> Person {
   everyone = staff.send(Server.people.list())
   everyone.first_where(it => it.email == "{name}@example.com") else panic("not listed")

@@ -26,12 +26,19 @@ fn taken_orders_get_notices(before: State, after: State, user_id: Str) -> Bool {
 }
 
 fn has_new_notice(before: State, after: State, key: OrderKey, order: Private<Order>) -> Bool {
-  after.notices.all_with_key(it => it.trader, order.owner).keys().any(id => {
-    not before.notices.has(id)
-      and after.notices.get(id) is some(sealed)
-      and unsealed(sealed).market == key.0
-      and unsealed(sealed).orders.get(key.1) == order
-  })
+  claim result == any id: Text {
+    before.notices.row(id) is none
+      and after.notices.row(id) is some(notice)
+      and tells_of(notice, key, order)
+  }
+
+  theirs = after.notices.all_with_key(it => it.trader, order.owner).to_list()
+  theirs.any(((id, notice)) => not before.notices.has(id) and tells_of(notice, key, order))
+}
+
+fn tells_of(notice: Private<Notice>, key: OrderKey, order: Private<Order>) -> Bool {
+  Notice { market, orders, .. } = unsealed(notice)
+  notice.owner == order.owner and market == key.0 and orders.get(key.1) == order
 }
 
 // An order that's in a notice has left the market, so nobody trades what they were told was gone.

@@ -3,12 +3,14 @@ import icons { Icon }
 import locale
 import ../../share/amounts { Side }
 import ../../src/depots
+import ../../src/notices
 import ../../src/orders { OpenOrders, Terms }
 import ../../src/prices
 import ../../src/trades { Outcome }
 import ./closing_desk { ClosingDesk, NewcomerNotice }
 import ./layout { Shell }
 import ./leftovers { still_to_enter }
+import ./notice_list { NoticeList }
 import ./open_orders { OpenOrderList }
 import ./order_dialog { NewOrderDialog, Ticket }
 import ./outcome_list { OutcomeList }
@@ -18,6 +20,7 @@ import ./welcome { HowItWorks }
 
 view MarketScreen() at "/" in Shell {
   live open = await Server.orders.mine()
+  live all_notices = await Server.notices.mine()
   live all_depots = await Server.depots.list()
   live latest = await Server.prices.latest()
   live month = await Server.prices.history(:month, none)
@@ -41,6 +44,7 @@ view MarketScreen() at "/" in Shell {
       </button>
     }
   </header>
+  <NoticeList all_notices={@all_notices}/>
   if not @has_depot {
     <p class="alert warning">
       <span>
