@@ -1,14 +1,15 @@
 import calls { Seen }
+import tasks
 import test_tabs { BrowserTab, css }
 import server/scenarios { TestClient, anonymous, becomes_true, kill, start, wait }
 import ./account { signed_in }
 import ./co_op { CoOp, bid, close_today, offer, open_orders }
 import ./depots { change_depot }
 import ./main { play }
-import ./people { disable_and_enable, give_role }
+import ./people { disable_and_enable, give_role, invited, seen_as }
 import ./prices
 import ./trades
-import ./orders
+import ./orders { resize }
 
 with scenarios, test_tabs
 
@@ -137,5 +138,55 @@ test "a trader who is sent back to wait finds their notice once they're let in a
     expect max.open_tab("/").is_visible("You're on the list")
     give_role(manager, "max", :mill)
     expect max.send(Server.notices.mine()).map(it => it.orders[0].tons) == [50]
+  })
+}
+
+// ## Races and faults
+
+test "a notice lists just the orders and the changes that were accepted before the decision" {
+  set_time_limit(5m)
+  play(() => {
+    (manager, (cy, id)) = (signed_in("manager"), invited("cy", :mill))
+    _ = cy.send(bid(10, 200))
+    resizing = resize(open_orders(cy)[0], 20)
+    replies = simulate(only: [], () => tasks.map_index(3, i => match i {
+      0 => manager.post_call(Server.people.set_role(id, seen_as(:mill), :farmer))
+      1 => cy.post_call(resizing)
+      else => cy.post_call(bid(30, 200))
+    }))
+
+    first: List<Tons> = [if replies[1].status() == 200 { 20 } else { 10 }]
+    second: List<Tons> = if replies[2].status() == 200 { [30] } else { [] }
+    told = cy.send(Server.notices.mine()).map(it => it.orders.map(order => order.tons).sorted())
+    expect told == [first + second]
+  })
+}
+
+test "a bid that races both the close and a decision is either traded or in a notice" {
+  set_time_limit(5m)
+  play(() => {
+    (CoOp { manager, ann, biggar, .. }, (cy, id)) = (CoOp(), invited("cy", :mill))
+    _ = ann.send(offer(biggar, 10, 200))
+    _ = cy.send(bid(10, 220))
+    steps = [close_today(1), Server.people.set_role(id, seen_as(:mill), :farmer)]
+    replies = simulate(only: [], () => tasks.map(steps, step => manager.post_call(step)))
+
+    expect replies.all(reply => reply.status() == 200)
+    traded = cy.send(Server.trades.latest()).sum(it => it.filled)
+    told = cy.send(Server.notices.mine()).sum(it => it.orders.sum(order => order.tons))
+    expect (traded, told) is (10, 0) | (0, 10)
+  })
+}
+
+test "whatever goes wrong during a decision, a bid is either still open or in one notice" {
+  set_time_limit(5m)
+  play(() => {
+    (manager, (cy, id)) = (signed_in("manager"), invited("cy", :mill))
+    _ = cy.send(bid(10, 220))
+    _ = simulate(() => manager.post_call(Server.people.set_role(id, seen_as(:mill), :farmer)))
+
+    is_mill = cy.send(Server.account.my_role()) is :mill
+    expect (open_orders(cy).size, cy.send(Server.notices.mine()).size)
+      == if is_mill { (1, 0) } else { (0, 1) }
   })
 }

@@ -104,12 +104,10 @@ export mutation withdraw(user: User, edit db: State, seen: Seen<OwnOrder>) {
 // For a trader who can no longer look after their open orders, and so mustn't be held to them.
 // They get a notice, if they had any.
 pub fn withdraw_all(edit db: State, edit tx: Tx, trader_id: Str, reason: Reason) {
-  // The id is drawn even if it isn't needed, so that later ids don't show who had orders.
-  notice_id = tx.new_id()
   orders = remove_open_orders(edit db, trader_id)
   if orders.size == 0 { return }
   notice = Notice { market: db.open_market, date: market_date(tx.now), reason, orders }
-  db.notices.insert(notice_id, Private(trader_id, notice))
+  db.notices.insert(tx.new_id(), Private(trader_id, notice))
 }
 
 // Returns the orders that it removed, by id.

@@ -3,12 +3,16 @@
 import calls { Seen }
 import server/scenarios { TestClient, wait }
 import ../share/amounts { Dollars }
+import ./account { signed_in }
 import ./auction/book { FewCents, FewTons }
 import ./co_op { CoOp }
 import ./depots { change_depot }
 import ./main { play }
+import ./notices
 import ./orders { OwnOrder, Terms, resize }
-import ./people { invited }
+import ./people { disable_and_enable, give_role, invited }
+import ./roles { Role }
+import ./rows { Reason }
 import ./prices
 import ./settlement
 import ./trades
@@ -27,8 +31,24 @@ type Siding = biggar | rosetown
 // Prices are in cents. A bid's `siding` means nothing.
 data PlainOrder { id: Text, trader: Trader, siding: Siding, tons: FewTons, limit: FewCents }
 
-// `orders` begins with the one that has stood unchanged the longest. `hauling` is by Siding.
-data PlainMarket { orders: List<PlainOrder> = [], hauling: [Int; 2] = [0, 0] }
+data PlainNotice { trader: Trader, market: Int, reason: Reason, orders: List<PlainOrder> }
+
+// `orders` begins with the one that has stood unchanged the longest, and `notices` with the newest.
+// `hauling` is by Siding.
+data PlainMarket {
+  orders: List<PlainOrder> = [],
+  notices: List<PlainNotice> = [],
+  hauling: [Int; 2] = [0, 0],
+}
+
+fn PlainMarket.take_orders(edit self, trader: Trader, market: Int, reason: Reason) {
+  orders = @orders.filter(it => it.trader == trader)
+  if not orders.is_empty() {
+    @notices.insert(0, PlainNotice { trader, market, reason, orders })
+  }
+
+  @orders.retain(it => it.trader != trader)
+}
 
 fn PlainMarket.hauling_for(self, order: PlainOrder) -> Int {
   if order.trader.is_farmer { @hauling[Int(order.siding)] } else { 0 }
@@ -90,8 +110,14 @@ data DrawnOrder { trader: Trader, siding: Siding, tons: FewTons, limit: FewCents
 
 type LowHauling = Int where 0 <= it <= 2
 
-// `pick` chooses one of the orders that are in.
-type Afterthought = resize(pick: u8, tons: FewTons) | withdraw(pick: u8) | haul(Siding, LowHauling)
+// `pick` chooses one of the orders that are in, or one of the notices. `take_orders` is a manager's
+// decision about a trader, which the manager then undoes.
+type Afterthought =
+  | resize(pick: u8, tons: FewTons)
+  | withdraw(pick: u8)
+  | haul(Siding, LowHauling)
+  | take_orders(Trader, Reason)
+  | dismiss(pick: u8)
 
 data Day { orders: List<DrawnOrder>, afterthoughts: List<Afterthought> }
   where orders.size <= 20 and afterthoughts.size <= 5
@@ -136,11 +162,32 @@ fn Both.place(edit self, drawn: DrawnOrder) {
   @plain.orders.push(order)
 }
 
+fn Both.take_orders(edit self, trader: Trader, reason: Reason) {
+  if reason is :disabled {
+    disable_and_enable(@co_op.manager, trader.name)
+    @traders[Int(trader)] = signed_in(trader.name)
+  } else {
+    own_role = if trader.is_farmer { Role.farmer } else { Role.mill }
+    for role in [Role.manager, own_role] { give_role(@co_op.manager, trader.name, role) }
+  }
+
+  @plain.take_orders(trader, @market, reason)
+}
+
+fn Both.dismiss(edit self, index: Int) {
+  trader = @plain.notices.remove(index).trader
+  newer = @plain.notices[..index].count(it => it.trader == trader)
+  client = @traders[Int(trader)]
+  client.send(Server.notices.dismiss(client.send(Server.notices.mine())[newer].id))
+}
+
 fn Both.apply(edit self, afterthought: Afterthought) {
   wait(1s)
   count = @plain.orders.size
   match afterthought {
     :haul(siding, cents) => @set_hauling(siding, cents)
+    :take_orders(trader, reason) => @take_orders(trader, reason)
+    :dismiss(pick) if not @plain.notices.is_empty() => @dismiss(Int(pick) % @plain.notices.size)
     :withdraw(pick) if count > 0 => {
       order = @plain.orders.remove(Int(pick) % count)
       @traders[Int(order.trader)].send(Server.orders.withdraw(Seen.of(@as_shown(order))))
@@ -164,6 +211,7 @@ fn Both.play_day(edit self, day: Day) {
   @check_price()
   @check_outcomes()
   @check_settlement()
+  @check_notices()
   @market += 1
   @plain.orders.clear()
 }
@@ -193,6 +241,25 @@ fn Both.check_settlement(self) {
 
   (sales, purchases) = (lines.filter(it => it.side is :offer), lines.filter(it => it.side is :bid))
   expect purchases.sum(it => it.amount) == sales.sum(it => it.amount) + lines.sum(it => it.hauling)
+}
+
+fn Both.check_notices(self) {
+  for trader in Trader.all {
+    shown = @traders[Int(trader)].send(Server.notices.mine())
+    own = @plain.notices.filter(it => it.trader == trader)
+    expect shown.map(it => (it.market, it.reason, it.orders))
+      == own.map(it => (it.market, it.reason, it.orders.map(as_withdrawn)))
+  }
+}
+
+fn as_withdrawn(order: PlainOrder) -> notices.WithdrawnOrder {
+  (tons, limit) = (order.tons, Dollars.units(order.limit))
+  if not order.trader.is_farmer {
+    return notices.WithdrawnOrder { side: :bid, depot: none, tons, limit }
+  }
+
+  depot: Text = if order.siding is :biggar { "Biggar" } else { "Rosetown" }
+  notices.WithdrawnOrder { side: :offer, depot, tons, limit }
 }
 
 test "two drawn days end as they do in a plain market" (first: Day, second: Day) with scenarios {

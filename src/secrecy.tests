@@ -6,9 +6,11 @@ import server/two_worlds
 import ../share/amounts { Limit, Side, Tons }
 import ./account { signed_in }
 import ./co_op { CoOp, bid, close_today, offer }
+import ./depots { add_depot }
 import ./main { play }
+import ./notices
 import ./orders { OwnOrder, Terms, resize }
-import ./people { invited }
+import ./people { give_role, invited }
 import ./prices
 import ./trades
 
@@ -84,6 +86,61 @@ test "a manager can't tell what's in an open order" {
       () => place(owner, terms_for(side, rosetown, 75, 310), market: 2),
     )
     pry([manager], placed, terms, market: 2)
+  })
+}
+
+// Has each outsider try to dismiss the owner's notice, as if they'd learned its id.
+fn pry_at_notice(outsiders: [TestClient], shown_to_owner: Reply) {
+  for outsider in outsiders {
+    _ = outsider.post_call(Server.notices.dismiss(shown_to_owner.text_at("0.id")))
+  }
+}
+
+test "nobody else can tell what's in a notice, not even the manager who caused it" {
+  set_time_limit(5m)
+  two_worlds.run(play, worlds => {
+    CoOp { manager, ann, bo, max, .. } = CoOp()
+    placed = worlds.secretly_either(
+      owner: max,
+      outsiders: [manager, ann, bo],
+      () => max.post_call(bid(50, 250)),
+      () => max.post_call(bid(20, 210)),
+    )
+    give_role(manager, "max", :manager)
+    pry([manager, ann, bo], placed, terms_for(:bid, "", 50, 250))
+    pry_at_notice([manager, ann, bo], max.post_call(Server.notices.mine()))
+    manager.send(close_today(1))
+    expect max.send(Server.notices.mine()).size == 1
+  })
+}
+
+test "nobody else can tell whether a notice has been dismissed" {
+  set_time_limit(5m)
+  two_worlds.run(play, worlds => {
+    CoOp { manager, bo, max, .. } = CoOp()
+    placed = max.post_call(bid(50, 250))
+    give_role(manager, "max", :farmer)
+    shown = max.post_call(Server.notices.mine())
+    _ = worlds.secretly(owner: max, outsiders: [manager, bo], () => {
+      max.post_call(Server.notices.dismiss(shown.text_at("0.id")))
+    })
+
+    pry([manager, bo], placed, terms_for(:bid, "", 50, 250))
+    pry_at_notice([manager, bo], shown)
+    manager.send(close_today(1))
+  })
+}
+
+// A new depot's id comes from the same source as a notice's, and every member sees it.
+test "no trader can tell whether another was given a notice" {
+  set_time_limit(5m)
+  two_worlds.run(play, worlds => {
+    CoOp { manager, bo, max, .. } = CoOp()
+    placed = worlds.secretly(owner: max, outsiders: [bo], () => max.post_call(bid(50, 250)))
+    give_role(manager, "max", :farmer)
+    _ = add_depot(manager, "Kindersley", 9)
+    pry([bo], placed, terms_for(:bid, "", 50, 250))
+    _ = bo.post_call(close_today(1))
   })
 }
 
