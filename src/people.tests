@@ -9,10 +9,10 @@ import ./reset
 import ./roles { Role }
 import ./depots
 
-// Returns someone whom the manager has invited, and their account's id.
-pub fn invited(name: Str, role: Role = :farmer) -> (TestClient, Text) {
+// Returns someone whom the manager has invited, and their account's id. `name` begins their address.
+pub fn invited(name: Str, role: Role = :farmer, full_name: Str? = none) -> (TestClient, Text) {
   (manager, since) = (signed_in("manager"), checkpoint())
-  manager.send(Server.people.invite(name, "{name}@example.com", role))
+  manager.send(Server.people.invite(full_name else name, "{name}@example.com", role))
   anonymous().send(Server.reset.set_password(mailed_code(name, since), "a-password"))
   (signed_in(name), id_of(manager, name))
 }

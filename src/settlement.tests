@@ -1,7 +1,10 @@
-import test_tabs { css }
+import test_tabs { BrowserTab, css }
 import server/scenarios
-import ./co_op { downloaded_rows, table_rows }
+import ./account { signed_in }
+import ./co_op { bid, close_today, downloaded_rows, offer, table_rows }
+import ./depots { add_depot }
 import ./main { play }
+import ./people { invited }
 import ./trades { a_tied_day }
 
 with scenarios, test_tabs
@@ -37,5 +40,30 @@ test "a trader can't see the settlement" {
       expect trader.open_tab("/prices/1").count(css("#settlement-stats")) == 0
       expect trader.send(Server.settlement.lines(1)) fails e and e.kind is :forbidden
     }
+  })
+}
+
+// The sheet of a day on which two farmers named Ann Lee sell 10 t and 30 t to one mill. The
+// parameters begin their addresses.
+fn namesakes_sheet(first: Str, second: Str, mill: Str) -> BrowserTab {
+  manager = signed_in("manager")
+  biggar = add_depot(manager, "Biggar", 5)
+  _ = invited(first, full_name: "Ann Lee").0.send(offer(biggar, 10, 200))
+  _ = invited(second, full_name: "Ann Lee").0.send(offer(biggar, 30, 200))
+  _ = invited(mill, :mill, full_name: "Max").0.send(bid(40, 225))
+  manager.send(close_today(1))
+  manager.open_tab("/prices/1")
+}
+
+test "on a phone, the sheet tells apart two farmers of one name" {
+  play(() => {
+    office = namesakes_sheet("ann", "lee", "max")
+    office.resize(390, 800)
+    expect office.texts(css("#sales tbody tr"))[1..] == [
+      "Ann Lee lee@example.com 30 t $150.00 $6,300.00",
+      "Ann Lee ann@example.com 10 t $50.00 $2,100.00",
+    ]
+    expect office.texts(css("#purchases tbody tr")) == ["Max max@example.com 40 t $8,600.00"]
+    expect not office.overflows_horizontally(css("html"))
   })
 }
