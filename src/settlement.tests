@@ -67,3 +67,25 @@ test "on a phone, the sheet tells apart two farmers of one name" {
     expect not office.overflows_horizontally(css("html"))
   })
 }
+
+// A long address may differ from another only at its end, so none may be cut short.
+test "at any width, each line has its whole address and its amount on the screen" {
+  set_time_limit(2m)
+  start = each("", "ann.lee.and.daughters.of.the.north.battleford.grain.growers.")
+  play(() => {
+    office = namesakes_sheet("{start}a", "{start}b", "{start}c")
+    for width in [320, 390, 600, 640, 641, 700, 768, 1024, 1280] {
+      office.resize(width, 2000)
+      for (name, amount) in [("a", "$2,100.00"), ("b", "$6,300.00"), ("c", "$8,600.00")] {
+        for text in ["{start}{name}@example.com", "{amount}"] {
+          cell = css("td", text: text)
+          expect office.is_visible(cell) and not office.overflows_horizontally(cell)
+          box = office.bounding_box(cell)
+          expect box.x >= 0.0 and box.x + box.width <= F64(width)
+        }
+      }
+
+      expect not office.overflows_horizontally(css("html"))
+    }
+  })
+}
