@@ -49,4 +49,5 @@ There are none.
 - A notice stays until its owner dismisses it, through closes and changes of role. Someone who is disabled, or sent back to wait, sees it once they're let in again. No mail is sent, and the orders don't come back.
 - A manager's decision about a person is refused if another has changed their role, or disabled or enabled them, since it was shown.
 - A limit that's more than 25% from the last price gets a warning, but is accepted.
+- The settlement sheet shows each farmer's and mill's whole email address at every width, since two may have one name.
 - A price history counts back from the latest close, and its average is weighted by tons.

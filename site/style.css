@@ -52,6 +52,7 @@ fieldset[name=code] { display: contents }
 .notice > div { flex: 1 1 16rem; min-width: 0; overflow-wrap: anywhere }
 .notice p { margin: 0; font-weight: 600 }
 .notice ul { margin-block: .25rem 0 }
+.address { white-space: normal; overflow-wrap: anywhere }
 .desk { display: flex; flex-wrap: wrap; align-items: center; gap: 1rem 2rem }
 .desk > .stack { --gap: .25rem; flex: 1 1 20rem }
 .outcomes small { white-space: normal }

@@ -74,7 +74,7 @@ test "at any width, each line has its whole address and its amount on the screen
   start = each("", "ann.lee.and.daughters.of.the.north.battleford.grain.growers.")
   play(() => {
     office = namesakes_sheet("{start}a", "{start}b", "{start}c")
-    for width in [320, 390, 600, 640, 641, 700, 768, 1024, 1280] {
+    for width in [320, 390, 600, 640, 641, 700, 768, 769, 800, 1024, 1280] {
       office.resize(width, 2000)
       for (name, amount) in [("a", "$2,100.00"), ("b", "$6,300.00"), ("c", "$8,600.00")] {
         for text in ["{start}{name}@example.com", "{amount}"] {
@@ -85,7 +85,7 @@ test "at any width, each line has its whole address and its amount on the screen
         }
       }
 
-      expect not office.overflows_horizontally(css("html"))
+      expect not office.overflows_horizontally(css("html, #sales, #purchases"))
     }
   })
 }

@@ -48,10 +48,15 @@ fn total(lines: [Line], field: Str) -> Text {
   }
 }
 
+// On a phone, the address goes beside the name.
+fn email_column() -> data_table.Column {
+  column("email", "Email", width: 200, cell_class: "card-top")
+}
+
 view Sales(rows: List<Line>) {
   live columns = [
     column("trader", "Farmer"),
-    column("email", "Email", cell_class: "wide-only"),
+    email_column(),
     column("depot", "Depot", hidden: true),
     column("tons", "Quantity"),
     column("hauling", "Hauling"),
@@ -67,7 +72,7 @@ view Sales(rows: List<Line>) {
 view Purchases(rows: List<Line>) {
   live columns = [
     column("trader", "Mill"),
-    column("email", "Email", cell_class: "wide-only"),
+    email_column(),
     column("tons", "Quantity"),
     column("amount", "To bill"),
   ]
@@ -79,7 +84,7 @@ view Purchases(rows: List<Line>) {
 view LineCell(line: Line, field: Text) {
   match field {
     "trader" => "{line.trader}"
-    "email" => <span class="muted">{line.email}</span>
+    "email" => <span class="muted address">{line.email}</span>
     "tons" => "{tons_text(line.tons)}"
     "hauling" => "{dollars(line.hauling)}"
     else => "{dollars(line.amount)}"
