@@ -1,7 +1,7 @@
 import test_tabs { BrowserTab, css }
 import server/scenarios { TestClient, anonymous, becomes_true }
 import ./account { signed_in }
-import ./co_op { table_rows }
+import ./co_op { CoOp, table_rows }
 import ./main { play }
 import ./people { invited }
 
@@ -82,5 +82,27 @@ test "one manager's edit doesn't overwrite another's unseen" {
       Edit.of(Details { name: "Rosetown", hauling: 12 }, Details { name: "Rosetown", hauling: 13 })
     expect manager.send(Server.depots.update(id, late)) fails _
     expect manager.send(Server.depots.list())[0].details.hauling == 15
+  })
+}
+
+// ## Names that look alike
+
+fn names(manager: TestClient) -> List<Text> {
+  manager.send(Server.depots.list()).map(it => Text(it.details.name))
+}
+
+test "a name that differs from another only in its spacing or case is refused" {
+  play(() => {
+    CoOp { manager, biggar, .. } = CoOp()
+    _ = add_depot(manager, "Rose town", 10)
+    for name in ["rose  town", "Rose\ttown", "Rose\ntown", "Rose\r\ntown"] {
+      expect add_depot(manager, name, 1) fails e
+        and e.message == "There's already a depot with that name."
+      expect change_depot(manager, biggar, depot => depot.name = name) fails e
+        and e.message == "There's already a depot with that name."
+    }
+
+    _ = add_depot(manager, " North  Battleford ", 20)
+    expect names(manager) == ["Biggar", "North Battleford", "Rose town", "Rosetown"]
   })
 }
