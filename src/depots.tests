@@ -106,3 +106,58 @@ test "a name that differs from another only in its spacing or case is refused" {
     expect names(manager) == ["Biggar", "North Battleford", "Rose town", "Rosetown"]
   })
 }
+
+table Word | text: Str    | lower: Str {
+  rose     | "rose"       | "rose"
+  shouted  | "ROSE"       | "rose"
+  town     | "town"       | "town"
+  cyrillic | "t\u{43e}wn" | "t\u{43e}wn"
+}
+
+table Gap   | text: Str {
+  space     | " "
+  tab       | "\t"
+  line      | "\n"
+  cr_lf     | "\r\n"
+  no_break  | "\u{a0}"
+  separator | "\u{2028}"
+}
+
+type Gaps = List<Gap> where it.size <= 3
+
+// With no gap between them, the two words are one.
+data DrawnName { before: Gaps, first: Word, between: Gaps, second: Word, after: Gaps }
+
+fn DrawnName.typed(self) -> Text {
+  (before, between, after) = (gap_text(@before), gap_text(@between), gap_text(@after))
+  "{before}{@first.text}{between}{@second.text}{after}"
+}
+
+fn gap_text(gaps: [Gap]) -> Text { gaps.map(gap => gap.text).join("") }
+
+fn DrawnName.joint(self) -> Str {
+  if @between.is_empty() { "" } else { " " }
+}
+
+fn DrawnName.as_read(self) -> Text { "{@first.lower}{@joint()}{@second.lower}" }
+
+type DrawnNames = List<DrawnName> where it.size <= 8
+
+test "a name is saved with single spaces, and refused just if another reads the same" (
+  drawn: DrawnNames,
+  is_renaming: Bool,
+) {
+  var db = State {}, taken = Set<Text>()
+  for i, name in drawn {
+    (id, details) = ("{i}", Details { name: name.typed(), hauling: 1 })
+    if is_renaming { db.depots.put(id, Depot { name: "Siding {i}", hauling: 1 }) }
+    if taken.has(name.as_read()) {
+      expect save(edit db, id, details) fails e
+        and e.message == "There's already a depot with that name."
+    } else {
+      save(edit db, id, details)
+      expect depot_name(db, id) == "{name.first.text}{name.joint()}{name.second.text}"
+      taken.add(name.as_read())
+    }
+  }
+}

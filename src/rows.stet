@@ -13,10 +13,22 @@ pub type DepotName = Text
 
 pub data Depot { name: DepotName, hauling: Hauling, is_taking_offers: Bool = true }
 
-pub data DepotIndexes { name: store.Index<Text> }
+// Each run of spaces, tabs or line breaks becomes one space, and those at the ends go.
+pub fn tidy_name(name: Str) -> Text {
+  unicode.split_where(name, c => c.is_space()).filter(word => not word.is_empty()).join(" ")
+}
+
+// Two depots' names count as the same if they have the same key.
+pub fn look_key(name: Str) -> Text { unicode.name_key(tidy_name(name)) }
+
+// `look` isn't unique, since older data may have two names that differ only in their spacing.
+pub data DepotIndexes { name: store.Index<Text>, look: store.Index<Text> }
 
 pub DepotIndexes is store.Indexes<Text, Depot> {
-  fn add_keys(edit self, _id: Text, depot: Depot) { @name.add_unique(unicode.name_key(depot.name)) }
+  fn add_keys(edit self, _id: Text, depot: Depot) {
+    @name.add_unique(unicode.name_key(depot.name))
+    @look.add(look_key(depot.name))
+  }
 }
 
 // A market's number, and an order's id.

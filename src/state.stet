@@ -64,6 +64,14 @@ pub State is saved_state.Stored {
     kept_every_depot = tx.keeps_rule("a depot is never deleted", none_removed)
     proved require kept_every_depot
 
+    // Only a name that's new is tested, so a pair in older data can still be edited.
+    are_distinct = depots.all_new_values(
+      before.depots,
+      depot => depot.name,
+      name => depots.count_by(it => it.look, rows.look_key(name)) == 1,
+    )
+    tx.guard_rule("a depot isn't given a name that looks like another's", are_distinct)
+
     kept_owners = tx.keeps_rule(
       "nobody writes another person's order",
       only_own_orders_change(before, after, tx.user_id, is_manager),

@@ -121,6 +121,14 @@ test "a depot is never deleted" {
   expect not is_allowed("boss", :manager, db => db.depots.remove("biggar"))
 }
 
+test "a depot isn't given a name that looks like another's" {
+  (name, is_distinct) = each(("Rosetown", true), ("rose  town", false), ("Rose\ttown", false))
+  expect is_distinct == is_allowed("boss", :manager, db => {
+    db.depots.put("first", Depot { name: "Rose town", hauling: 5 })
+    db.depots.put("second", Depot { name, hauling: 5 })
+  })
+}
+
 test "nobody writes another person's order" {
   expect is_allowed("ann", :farmer, db => db.orders.put((2, "offer"), an_offer("ann", tons: 5)))
   expect not is_allowed("bo", :farmer, db => db.orders.put((2, "new"), an_offer("ann")))
