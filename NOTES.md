@@ -43,7 +43,8 @@ There are none.
 - An order is for 1 to 100,000 whole tons, at $0.01 to $10,000 a ton. Hauling is $0 to $1,000 a ton. A trader has at most 20 orders in a market.
 - A farmer may offer from any depot that's taking offers. A depot is paused and never deleted. The offers already there stand, and can be withdrawn or moved, but not otherwise changed.
 - A renamed depot has its new name on past sheets, since it's the same place. Their hauling stays as it was.
-- No two depots have the same name, whatever its case or the spaces around it. Other look-alikes, as with a doubled space inside, count as different.
+- When a depot is added or renamed, each run of spaces, tabs or line breaks in its name becomes one space, and those at the ends go. A no-break space counts as a space. The name is refused if another depot's is the same in that form, whatever its case. Other look-alikes count as different.
+- A name in older data stays as it is until its depot is renamed. So such data may have a pair of look-alikes, and either can still be paused or given a new cost.
 - Disabling a trader or changing their role withdraws their open orders, and one that's still being typed or on its way is refused. Their past trades stay.
 - Each such decision that withdraws an order puts a notice at the top of the trader's market page, the newest first. It gives the market, the date of the decision, the reason, and each order's side, depot, tons and limit. A depot has its present name there. Withdrawing one's own order makes no notice.
 - A notice stays until its owner dismisses it, through closes and changes of role. Someone who is disabled, or sent back to wait, sees it once they're let in again. No mail is sent, and the orders don't come back.

@@ -1,11 +1,10 @@
 // The depots, and what it costs to haul from each. Every member sees them, and managers keep them.
 import calls { Edit }
 import fields
-import unicode
 import server/backend { Staff, Tx, User }
 import ../share/amounts { Hauling }
 import ./access
-import ./rows { Depot, DepotName }
+import ./rows { Depot, DepotName, look_key, tidy_name }
 import ./state { State }
 
 pub data Details { name: DepotName, hauling: Hauling, is_taking_offers: Bool = true }
@@ -31,23 +30,33 @@ export query list(user: User, db: State) -> List<ListedDepot> {
 
 export mutation add(_: Staff, edit db: State, edit tx: Tx, details: Details) -> Text {
   id = tx.new_id()
-  save(edit db, id, details)
+  _ = save(edit db, id, details)
   id
 }
 
 export mutation update(_: Staff, edit db: State, id: Text, change: Edit<Details>) -> Details {
   saved = db.depots.get(id) else fail calls.not_found("There's no such depot.")
-  details = change.over(Details(saved))
-  save(edit db, id, details)
-  details
+  save(edit db, id, change.over(Details(saved)))
 }
 
-fn save(edit db: State, id: Str, details: Details) {
+// Returns the details as they were saved.
+fn save(edit db: State, id: Str, details: Details) -> Details {
   Details { name, hauling, is_taking_offers } = details
-  if db.depots.find(it => it.name, unicode.name_key(name)) is some((other_id, _))
-      and other_id != id {
+  depot = Depot { name: checked_name(db, id, name), hauling, is_taking_offers }
+  db.depots.put(id, depot)
+  Details(depot)
+}
+
+fn checked_name(db: State, id: Str, typed: DepotName) -> DepotName {
+  // A depot that isn't being renamed keeps its name, which in older data may look like another's.
+  name = tidy_name(typed)
+  if db.depots.get(id) is some(saved) and (saved.name == typed or saved.name == name) {
+    return saved.name
+  }
+
+  if db.depots.all_with_key(it => it.look, look_key(name)).keys().any(other => other != id) {
     fail calls.invalid("There's already a depot with that name.", field: "name")
   }
 
-  db.depots.put(id, Depot { name, hauling, is_taking_offers })
+  name
 }

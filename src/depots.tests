@@ -1,9 +1,11 @@
 import test_tabs { BrowserTab, css }
+import server/saved_state
 import server/scenarios { TestClient, anonymous, becomes_true }
 import ./account { signed_in }
 import ./co_op { CoOp, table_rows }
 import ./main { play }
 import ./people { invited }
+import ./roles { Role }
 
 with scenarios
 
@@ -107,6 +109,48 @@ test "a name that differs from another only in its spacing or case is refused" {
   })
 }
 
+test "a depot's own name can be retyped, and the form ends with it as it was saved" with test_tabs {
+  play(() => {
+    manager = signed_in("manager")
+    _ = add_depot(manager, "Rose town", 10)
+    office = manager.open_tab("/depots")
+    office.click("Edit Rose town")
+    fill_in(office, " Rose  Town ", "11")
+    expect names(manager) == ["Rose Town"]
+    office.click("Edit Rose Town")
+    expect office.value("Name") == "Rose Town"
+  })
+}
+
+// Such a pair could be saved before names were tidied.
+fn with_look_alikes() -> State {
+  var db = State {}
+  db.depots.put("single", Depot { name: "Rose town", hauling: 10 })
+  db.depots.put("double", Depot { name: "Rose  town", hauling: 12 })
+  db
+}
+
+test "either of an older pair of look-alikes can be paused, given a new cost or renamed" {
+  (before, id) = (with_look_alikes(), each("single", "double"))
+  details = Details {
+    name: each(depot_name(before, id), "Elrose"),
+    hauling: 3,
+    is_taking_offers: false,
+  }
+
+  var after = copy before, tx = saved_state.fake_tx("boss", Moment.epoch(), Role.manager.rank())
+  expect save(edit after, id, details) == details
+  saved_state.run_rules(before, after, edit tx)
+  expect tx.broken_rule is none
+}
+
+test "an older name with two spaces keeps out one with a single space" {
+  var db = with_look_alikes()
+  db.depots.remove("single")
+  expect save(edit db, "new", Details { name: "Rose town", hauling: 1 }) fails e
+    and e.message == "There's already a depot with that name."
+}
+
 table Word | text: Str    | lower: Str {
   rose     | "rose"       | "rose"
   shouted  | "ROSE"       | "rose"
@@ -155,7 +199,7 @@ test "a name is saved with single spaces, and refused just if another reads the 
       expect save(edit db, id, details) fails e
         and e.message == "There's already a depot with that name."
     } else {
-      save(edit db, id, details)
+      expect save(edit db, id, details).name == depot_name(db, id)
       expect depot_name(db, id) == "{name.first.text}{name.joint()}{name.second.text}"
       taken.add(name.as_read())
     }

@@ -12,7 +12,7 @@ import ./ledger
 import ./roles { Role }
 import ./rows {
   Closing, Depot, DepotIndexes, Notice, NoticeIndexes, Order, OrderIndexes, OrderKey, Trade,
-  TradeIndexes, UserName, unsealed,
+  TradeIndexes, UserName, look_key, unsealed,
 }
 
 pub type State {
@@ -68,7 +68,7 @@ pub State is saved_state.Stored {
     are_distinct = depots.all_new_values(
       before.depots,
       depot => depot.name,
-      name => depots.count_by(it => it.look, rows.look_key(name)) == 1,
+      name => depots.count_by(it => it.look, look_key(name)) == 1,
     )
     tx.guard_rule("a depot isn't given a name that looks like another's", are_distinct)
 
