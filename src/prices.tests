@@ -2,7 +2,7 @@ import test_tabs { css }
 import server/scenarios { anonymous }
 import ./account { joined }
 import ./co_op { CoOp, table_rows }
-import ./depots { change_depot }
+import ./depots { add_depot, change_depot }
 import ./main { play }
 
 with scenarios, test_tabs
@@ -113,5 +113,21 @@ test "there's no history at first, and none for a visitor or a newcomer" {
       expect outsider.send(Server.prices.history(:ever, none)) fails e
         and e.kind is :signed_out | :forbidden
     }
+  })
+}
+
+// The price is $100, which is −$500 at the depot named Far.
+fn a_cheap_day() -> CoOp {
+  co_op = CoOp()
+  _ = add_depot(co_op.manager, "Far", 600)
+  co_op.trade_day(10, 100)
+  co_op
+}
+
+test "a tick below zero has its minus sign first" {
+  play(() => {
+    tab = a_cheap_day().bo.open_tab("/prices")
+    tab.type("Compare with a depot", "Also at Far")
+    expect tab.texts(css(".tick")) == ["−$600", "−$400", "−$200", "$0", "$200"]
   })
 }
