@@ -1,7 +1,7 @@
 import test_tabs { css }
 import server/scenarios { anonymous }
 import ./account { joined }
-import ./co_op { CoOp, table_rows }
+import ./co_op { CoOp, offer, table_rows }
 import ./depots { add_depot, change_depot }
 import ./main { play }
 
@@ -129,5 +129,19 @@ test "a tick below zero has its minus sign first" {
     tab = a_cheap_day().bo.open_tab("/prices")
     tab.type("Compare with a depot", "Also at Far")
     expect tab.texts(css(".tick")) == ["−$600", "−$400", "−$200", "$0", "$200"]
+  })
+}
+
+test "every screen that shows an amount below zero writes it in the same way" {
+  play(() => {
+    co_op = a_cheap_day()
+    far = co_op.bo.send(Server.depots.list())[1].id
+    _ = co_op.bo.send(offer(far, 10, 50, market: 2))
+    co_op.trade_day(10, 100)
+    for address in ["/", "/prices?depot={far}", "/prices/2", "/depots"] {
+      shown = co_op.bo.open_tab(address).screen()
+      expect shown.contains("−$500.00")
+      for wrong in ["$-", "$−", "-$"] { expect not shown.contains(wrong) }
+    }
   })
 }
