@@ -4,7 +4,7 @@ import locale
 import ../../share/amounts { Dollars }
 import ../../src/prices { DayPrice }
 import ./chart_scale { Scale, column_x, labeled_columns }
-import ./words { dollars, tons_text }
+import ./words { dollars, tons_text, whole_dollars }
 
 // With more days than this, the dots would run together.
 const most_dots = 45
@@ -39,7 +39,7 @@ view Plot(days: List<DayPrice>, scale: Scale) {
   <div class="plot">
     for tick in scale.ticks() key tick.units {
       <div class="tick" style.top="{scale.y(tick)}%">
-        <span>"${locale.number(tick, decimals: 0)}"</span>
+        <span>{whole_dollars(tick)}</span>
       </div>
     }
     <svg viewBox="0 0 100 100" preserveAspectRatio="none">
