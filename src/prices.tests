@@ -145,3 +145,20 @@ test "every screen that shows an amount below zero writes it in the same way" {
     }
   })
 }
+
+// March 1 to 6, with no trade on the 4th.
+fn six_days() -> CoOp {
+  co_op = CoOp()
+  for tons in [100, 140, 90, 0, 200, 50] {
+    if tons == 0 { co_op.close_day() } else { co_op.trade_day(tons, 200) }
+  }
+
+  co_op
+}
+
+test "the dates under six markets are evenly spaced" {
+  play(() => {
+    tab = six_days().bo.open_tab(each("/", "/prices"))
+    expect tab.texts(css(".dates span")) == ["Mar 1", "Mar 3", "Mar 5"]
+  })
+}
