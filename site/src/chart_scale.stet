@@ -40,6 +40,10 @@ pub fn column_x(index: Int, count: Int) -> F64 { 100.0 * (F64(index) + 0.5) / F6
 
 // The columns that get a date under them. They're spread evenly, and few enough for a phone.
 pub fn labeled_columns(count: Int) -> List<Int> {
+  claim if count > 0 { min(count, 3) <= result.size <= 4 }
+  claim every column in result { 0 <= column < count }
+  claim every i in 1..result.size { result[i] - result[i - 1] == result[1] - result[0] > 0 }
+
   labels = min(count, 4)
   List.filled_by(labels, i => (2 * i + 1) * count / (2 * labels))
 }
