@@ -9,7 +9,8 @@ import ./reset
 import ./roles { Role }
 import ./depots
 
-// Returns someone whom the manager has invited, and their account's id. `name` begins their address.
+// Returns someone whom the manager has invited, and their account's id. `name` begins their
+// address.
 pub fn invited(name: Str, role: Role = :farmer, full_name: Str? = none) -> (TestClient, Text) {
   (manager, since) = (signed_in("manager"), checkpoint())
   manager.send(Server.people.invite(full_name else name, "{name}@example.com", role))

@@ -44,13 +44,15 @@ pub fn labeled_columns(count: Int) -> List<Int> {
   claim every column in result { 0 <= column < count }
   claim every i in 1..result.size { result[i] - result[i - 1] == result[1] - result[0] > 0 }
 
-  labels = min(count, 4)
-  List.filled_by(labels, i => (2 * i + 1) * count / (2 * labels))
+  if count <= 0 { return [] }
+  step = count.ceil_div(4)
+  (gaps, spare) = ((count - 1) / step, (count - 1) % step)
+  List.filled_by(gaps + 1, i => spare / 2 + i * step)
 }
 
 expect Scale.around(200, 220).ticks() == [195, 200, 205, 210, 215, 220, 225]
 expect Scale.around(250, 250).ticks() == [249, 250, 251]
-expect labeled_columns(1) == [0] and labeled_columns(80) == [10, 30, 50, 70]
+expect labeled_columns(1) == [0] and labeled_columns(80) == [9, 29, 49, 69]
 
 test "every price is inside its scale, which has few ticks" (low: i16, spread: u16) {
   (least, most) = (Dollars.units(low), Dollars.units(Int(low) + spread))
