@@ -162,3 +162,10 @@ test "the dates under six markets are evenly spaced" {
     expect tab.texts(css(".dates span")) == ["Mar 1", "Mar 3", "Mar 5"]
   })
 }
+
+test "the tons traded are counted over the markets that had a price" {
+  play(() => {
+    tab = six_days().bo.open_tab(each("/", "/prices"))
+    expect tab.texts(css("#price-stats dd"))[4..] == ["580 t", "in 5 markets"]
+  })
+}
