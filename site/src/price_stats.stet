@@ -22,7 +22,7 @@ pub view PriceStats(latest: DayPrice, days: List<DayPrice>, period: Period) {
       <div>
         <dt>"Traded, {span(period)}"</dt>
         <dd>{tons_text(summary.tons)}</dd>
-        <dd>"in {days.size.with_noun("market", "markets")}"</dd>
+        <dd>"in {summary.markets.with_noun("market", "markets")}"</dd>
       </div>
     }
   </dl>
