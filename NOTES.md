@@ -51,5 +51,5 @@ There are none.
 - A manager's decision about a person is refused if another has changed their role, or disabled or enabled them, since it was shown.
 - A limit that's more than 25% from the last price gets a warning, but is accepted.
 - The settlement sheet shows each farmer's and mill's whole email address at every width, since two may have one name.
-- A price history counts back from the latest close, and its average is weighted by tons.
+- A price history counts back from the latest close, and its average is weighted by tons. Its count of markets leaves out those that had no price.
 - The chart has up to four dates under it, with the same number of markets between one and the next.

@@ -28,7 +28,7 @@ test "someone who hasn't traded sees every price, and an average that's weighted
       "$215.60",
       "$200.00 to $220.00",
       "500 t",
-      "in 4 markets",
+      "in 3 markets",
     ]
     expect table_rows(tab, "#history") == [
       "Mar 4, 2027 | $218.00 | ▼ $2.00 | 100 t",
@@ -78,7 +78,7 @@ test "the first screen keeps the last price through a day with no trade" {
       "$215.60",
       "$200.00 to $220.00",
       "500 t",
-      "in 5 markets",
+      "in 3 markets",
     ]
     expect tab.attribute(css("polyline.terminal"), "points")
       == "10.00,83.33 50.00,16.67 70.00,23.33"

@@ -2,7 +2,8 @@
 import ../../share/amounts { Dollars }
 import ../../src/prices { DayPrice }
 
-// `average` is weighted by tons, so it's what a ton fetched on average.
+// `average` is weighted by tons, so it's what a ton fetched on average. `markets` counts those
+// that had a price.
 pub data PriceSummary { low: Dollars, high: Dollars, average: Dollars, tons: Int, markets: Int }
 
 // Returns none if nothing traded on any of the days.
@@ -11,5 +12,5 @@ pub fn summarize(days: [DayPrice]) -> PriceSummary? {
   (low, high) = (try paid.min(), try paid.max())
   tons = days.sum(day => day.tons)
   value = days.sum(day => (day.price else 0) * day.tons)
-  PriceSummary { low, high, average: value.div(tons, :half_up), tons, markets: days.size }
+  PriceSummary { low, high, average: value.div(tons, :half_up), tons, markets: paid.size }
 }
