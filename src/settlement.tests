@@ -89,3 +89,17 @@ test "at any width, each line has its whole address and its amount on the screen
     }
   })
 }
+
+// How much further in than the farmers each depot's name is.
+fn depot_indents(office: BrowserTab) -> List<F64> {
+  farmer = office.bounding_box(css("#sales td", text: "ann"))
+  ["Biggar", "Rosetown"].map(depot => {
+    office.bounding_box(css("#sales button span", text: depot)).x - farmer.x
+  })
+}
+
+test "a depot's name lines up with the farmers under it" {
+  play(() => {
+    expect depot_indents(a_tied_day().manager.open_tab("/prices/1")) == [0.0, 0.0]
+  })
+}
