@@ -103,3 +103,18 @@ test "a depot's name lines up with the farmers under it" {
     expect depot_indents(a_tied_day().manager.open_tab("/prices/1")) == [0.0, 0.0]
   })
 }
+
+test "a depot's name stays in line at any width, whether or not it's folded" {
+  play(() => {
+    office = a_tied_day().manager.open_tab("/prices/1")
+    for width in [320, 390, 768, 769, 1024] {
+      office.resize(width, 2000)
+      for is_open in ["true", "false"] {
+        biggar = css("#sales button", showing: "Biggar")
+        expect office.attribute(biggar, "aria-expanded") == is_open
+        expect depot_indents(office) == [0.0, 0.0]
+        office.click(biggar)
+      }
+    }
+  })
+}
