@@ -60,6 +60,10 @@ fieldset[name=code] { display: contents }
 .outcomes > li > div { flex: 1 1 14rem }
 section > h3 { margin-top: 1.5rem }
 
+/* A depot's name lines up with its farmers, and the arrow that folds them always shows after it. */
+#sales .table-group button { inset-inline-start: 0; margin-inline-start: 0; padding-inline-start: 0 }
+#sales .table-group .table-icon { order: 1; opacity: 1 }
+
 @media (max-width: 40rem) {
   .stats dd:first-of-type { font-size: 1.35rem }
   .board { grid-template-columns: 1fr 1fr; gap: 1rem; padding: 1rem }
