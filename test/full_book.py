@@ -1,6 +1,7 @@
 #!/usr/bin/env python3
 """Closes a crowded market on the built server: 100 traders, each with as many orders as they may
-have, of nearly the most tons and at nearly the highest prices. Then it checks the books."""
+have, of nearly the most tons and at nearly the highest prices. Then it checks the books, and has
+the manager withdraw as full a market by changing every trader's role."""
 import http.client
 import json
 import os
@@ -58,18 +59,21 @@ def invite_traders(manager):
     return [(sign_in(f"t{i}@example.com"), role) for i, role in enumerate(roles)]
 
 
-def place_orders(manager, traders):
-    depots = [
+def add_depots(manager):
+    return [
         call(manager, "depots/add", details={"name": f"Depot {cost}", "hauling": cost})
         for cost in (998, 999, 1000)
     ]
+
+
+def place_orders(traders, depots, market):
     draw = random.Random(1)
     for cookie, role in traders:
         for _ in range(ORDERS_EACH):
             terms = {"tons": 100_000 - draw.randrange(9), "limit": 10_000 - draw.randrange(6)}
             if role == "farmer":
                 terms.update(depot_id=draw.choice(depots), limit=terms["limit"] - 1000)
-            call(cookie, "orders/place", market=1, terms=terms)
+            call(cookie, "orders/place", market=market, terms=terms)
 
 
 def check_shares(side, price, tons):
@@ -112,6 +116,27 @@ def check_books(manager, traders):
         assert total == day["price"] * day["tons"]
 
 
+def check_notices(manager, traders):
+    def sizes(orders):
+        return sorted((it["tons"], it["limit"]) for it in orders)
+
+    had = [call(cookie, "orders/mine")["orders"] for cookie, _ in traders]
+    for person in call(manager, "people/list"):
+        if person["role"] != "manager":
+            seen = {"role": person["role"], "is_disabled": False}
+            other = "mill" if person["role"] == "farmer" else "farmer"
+            call(manager, "people/set_role", id=person["id"], seen=seen, role=other)
+
+    desk = call(manager, "closing/desk")
+    assert desk["offers"] == desk["bids"] == 0
+    for (cookie, _), orders in zip(traders, had):
+        [notice] = call(cookie, "notices/mine")
+        assert len(orders) == ORDERS_EACH
+        assert sizes(notice["orders"]) == sizes(it["terms"] for it in orders)
+        call(cookie, "notices/dismiss", id=notice["id"])
+        assert call(cookie, "notices/mine") == []
+
+
 def main():
     settings = {"ADMIN_EMAIL": "manager@example.com", "ADMIN_PASSWORD": PASSWORD, "SMTP": "log"}
     with open("server.log", "w") as log:
@@ -122,12 +147,15 @@ def main():
         wait_for_log(f":{os.environ['PORT']}", 1)
         manager = sign_in("manager@example.com")
         traders = invite_traders(manager)
-        place_orders(manager, traders)
+        depots = add_depots(manager)
+        place_orders(traders, depots, 1)
         today = call(manager, "closing/desk")["today"]
         started = time.monotonic()
         call(manager, "closing/close", market=1, date=today)
         print(f"The close took {time.monotonic() - started:.2f} s.")
         check_books(manager, traders)
+        place_orders(traders, depots, 2)
+        check_notices(manager, traders)
     finally:
         server.terminate()
         server.wait()
