@@ -129,6 +129,10 @@ test "a tick below zero has its minus sign first" {
     tab = a_cheap_day().bo.open_tab("/prices")
     tab.type("Compare with a depot", "Also at Far")
     expect tab.texts(css(".tick")) == ["−$600", "−$400", "−$200", "$0", "$200"]
+
+    // A browser may break a line between the two signs, which would make a label taller.
+    heights = tab.bounding_boxes(css(".tick span")).map(box => box.height)
+    expect heights.min() == heights.max()
   })
 }
 

@@ -8,7 +8,7 @@ figcaption { display: flex; flex-wrap: wrap; gap: .25rem 1.25rem; margin-bottom:
 .frame { position: relative; margin-left: var(--axis); padding-bottom: calc(var(--bars) + .75rem) }
 .plot { position: relative; height: clamp(9rem, 24vw, 14rem) }
 .tick { position: absolute; inset-inline: 0; border-top: 1px solid var(--border) }
-.tick span { position: absolute; right: calc(100% + .6rem); translate: 0 -50%; font-variant-numeric: tabular-nums }
+.tick span { position: absolute; right: calc(100% + .6rem); translate: 0 -50%; font-variant-numeric: tabular-nums; white-space: nowrap }
 svg { position: absolute; width: 100%; height: 100%; overflow: visible }
 polyline { fill: none; stroke-linejoin: round; vector-effect: non-scaling-stroke }
 polyline.terminal { stroke: var(--chart-1); stroke-width: 2.5 }
