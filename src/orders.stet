@@ -3,6 +3,7 @@
 import calls { Edit, Seen }
 import codec
 import fields
+import time
 import server/backend { After, Tx, User }
 import server/private_rows { Private }
 import ../share/amounts { Limit, Side, Tons }
@@ -104,14 +105,6 @@ export mutation withdraw(user: User, edit db: State, seen: Seen<OwnOrder>) {
 // For a trader who can no longer look after their open orders, and so mustn't be held to them.
 // They get a notice, if they had any.
 pub fn withdraw_all(edit db: State, edit tx: Tx, trader_id: Str, reason: Reason) {
-  orders = remove_open_orders(edit db, trader_id)
-  if orders.size == 0 { return }
-  notice = Notice { market: db.open_market, date: market_date(tx.now), reason, orders }
-  db.notices.insert(tx.new_id(), Private(trader_id, notice))
-}
-
-// Returns the orders that it removed, by id.
-fn remove_open_orders(edit db: State, trader_id: Str) -> Map<Text, Private<Order>> {
   // All of their open orders go, and no other order is touched.
   claim every key: OrderKey {
     was = (old db).orders.row(key)
@@ -122,9 +115,16 @@ fn remove_open_orders(edit db: State, trader_id: Str) -> Map<Text, Private<Order
     }
   }
 
-  claim every id: Text {
-    was = (old db).orders.row((db.open_market, id))
-    identical(result.get(id), if was?.owner == trader_id { was } else { none })
+  // If they had any, one notice is added, and no other is touched.
+  claim if any key: OrderKey { not identical(db.orders.row(key), (old db).orders.row(key)) } {
+    any id: Text {
+      (old db).notices.row(id) is none
+        and db.notices.differs_only_at((old db).notices, id)
+        and db.notices.row(id) is some(notice)
+        and lists_open_orders(notice, old db, trader_id, market_date(tx.now), reason)
+    }
+  } else {
+    identical(db.notices, (old db).notices)
   }
 
   market = db.open_market
@@ -134,7 +134,12 @@ fn remove_open_orders(edit db: State, trader_id: Str) -> Map<Text, Private<Order
     if key.0 == market and db.orders.row(key)?.owner == trader_id { keys.has(key) }
   }
 
-  removed = Map.of(db.orders.get_all(keys), (((_, id), sealed)) => (id, sealed))
+  orders = Map.of(db.orders.get_all(keys), (((_, id), sealed)) => (id, sealed))
+  prove every id: Text {
+    was = db.orders.row((market, id))
+    identical(orders.get(id), if was?.owner == trader_id { was } else { none })
+  }
+
   for done, (_, id) in keys {
     invariant every key: OrderKey {
       identical(
@@ -146,7 +151,9 @@ fn remove_open_orders(edit db: State, trader_id: Str) -> Map<Text, Private<Order
     db.orders.remove((market, id))
   }
 
-  removed
+  if orders.size == 0 { return }
+  notice = Notice { market, date: market_date(tx.now), reason, orders }
+  db.notices.insert(tx.new_id(), Private(trader_id, notice))
 }
 
 fn check_is_open(db: State, market: Int) {
@@ -180,4 +187,21 @@ spec fn has_order(db: State, key: OrderKey, trader_id: Str, terms: Terms) -> Boo
   sealed = db.orders.row(key) else return false
   Order { depot_id, tons, limit, .. } = unsealed(sealed)
   sealed.owner == trader_id and terms == Terms { depot_id, tons, limit }
+}
+
+// The notice is this trader's, and lists just the orders that they have in the open market.
+spec fn lists_open_orders(
+  sealed: Private<Notice>,
+  db: State,
+  trader_id: Str,
+  date: time.Date,
+  reason: Reason,
+) -> Bool {
+  notice = unsealed(sealed)
+  sealed.owner == trader_id
+    and (notice.market, notice.date, notice.reason) == (db.open_market, date, reason)
+    and every id: Text {
+      order = db.orders.row((db.open_market, id))
+      identical(notice.orders.get(id), if order?.owner == trader_id { order } else { none })
+    }
 }
