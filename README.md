@@ -2,7 +2,7 @@
 
 A daily call market for a prairie grain cooperative. Farmers make sealed offers of wheat from their depots, and mills make sealed bids at the rail terminal. Once a day the manager closes the market. The app adds hauling to each offer and crosses the orders at the one price that trades the most grain.
 
-Every member sees the price and its history, at the terminal or at a depot. Traders are told what became of each order and why, and can download their trades. The manager keeps the depots, lets people in, and gets a settlement sheet for each day. NOTES.md has the rules.
+Every member sees the price and its history, at the terminal or at a depot. Traders are told what became of each order and why, get a notice if a manager's decision withdraws one, and can download their trades. The manager keeps the depots, lets people in, and gets a settlement sheet for each day. NOTES.md has the rules.
 
 ## Starting it
 
@@ -36,31 +36,39 @@ Which of several equally good prices is chosen, and who gets an odd ton, are onl
 
 These stop at the lists that the server makes for one market. Picking the latest market or a year's, the other columns, and the totals and downloads that the page works out are only tested.
 
-**Proved of every change to the saved data** (3, 4 and 10; src/state.stet):
+**Proved of every change to the saved data** (3, 4 and 10 to 12; src/state.stet):
 - A closed market's orders, price and trades never change.
 - Only a farmer places an offer and only a mill a bid, each in their own name. Nobody else can change an order, and only its trader or a manager can remove it. That a manager does so only by disabling the trader or changing their role isn't proved.
+- When someone else removes an open order, the same change saves a new notice for its trader, which has that order as it was.
+- A notice has only its owner's orders, which left the market in the change that made it. Nobody can edit a notice, and only its owner can remove it.
 - Only a manager changes a depot or closes the market, no depot is deleted, and each close is on a later date than the last. Where the day ends is only tested.
 
-**Proved of orders** (src/orders.stet): a new order is saved with the terms that were sent, and a changed one with the terms that are sent back. Withdrawing a leaver's orders removes all their open ones, and no others. That this happens when they're disabled or given another role is only tested.
+**Proved of orders** (src/orders.stet): a new order is saved with the terms that were sent, and a changed one with the terms that are sent back. Withdrawing a leaver's orders removes all their open ones, and no others, and saves one notice of just those, or none if there were none. That this happens when they're disabled or given another role, and with the right reason, is only tested.
+
+**Proved of notices** (12; src/notices.stet): the list that a member is sent has all of their own notices, and nobody else's. The order of that list, and the copying of each notice's details into it, are only tested.
+
+**Proved of the chart** (site/src/chart_scale.stet): the markets that are chosen to get a date are evenly spaced, and there are at most four. Drawing them is only tested.
 
 **Checked at run time,** on every change, which saves nothing if a check fails:
-- The rules about every change, above, and that only a manager sets someone else's name.
+- The rules about every change, above, that only a manager sets someone else's name, and that a depot isn't given a name that differs from another's only in spacing or case.
 - At a close, that the tons are equal, limits are kept, no grain is left that could have traded, and each order gets its share.
 - That only a closed market has trades. A new build checks this of the rows that it finds too, since the proof of a close starts from it. It doesn't check again the markets that an earlier build closed.
 
-**Checked by the compiler:** orders and trades can be opened in only four places. Those are a member's own rows, the manager's list of trades, the close and the rules. An index also reads each order's side, for the manager's counts. So this doesn't hide who owns a row, which side an order is on, or how many there are.
+**Checked by the compiler:** orders, trades and notices can be opened in only four places. Those are a member's own rows, the manager's list of trades, the close and the rules. An index also reads each order's side, for the manager's counts. So this doesn't hide who owns a row, which side an order is on, or how many there are.
 
 **Only tested:**
-- That no reply gives away someone else's order or trade (1 and 2). src/secrecy.tests compares every route's replies in two worlds, for an open order, one that didn't trade, the limit of one that did, and who was on the other side. It doesn't compare how long they take. The price is the same in both worlds.
+- That no reply gives away someone else's order, trade or notice (1, 2 and 12). src/secrecy.tests compares every route's replies in two worlds, for an open order, one that didn't trade, the limit of one that did, who was on the other side, what's in a notice, and whether one was given or dismissed. It doesn't compare how long they take. The price is the same in both worlds.
 - That someone who is waiting to be let in is refused by every export but their own account's, that traders are refused by the manager's, and that someone who is disabled can no longer reach their records (src/access.tests).
+- That a withdrawn order never trades (13). It's proved that it leaves the market, and that each trade is for an order in the market, but not that nothing puts it back.
+- How a depot's name is tidied, and that a pair of look-alikes in older data can still be edited.
 - That an offer is from a depot that exists and is taking offers, and that a trader has at most 20 orders.
 - Everything on the page, and what happens in races, lost replies and crashes.
 
-src/plain_market.tests plays drawn days on the real server, and compares every price, share and amount with a plain version. test/full_book.py closes a market of 2,000 very large orders on the built server.
+src/plain_market.tests plays drawn days on the real server, and compares every price, share, amount and notice with a plain version. test/full_book.py closes a market of 2,000 very large orders on the built server, and withdraws another.
 
 ## Limits of the secrecy
 
-- The manager's count of orders drops when a trader is disabled or given another role, so the manager learns how many orders that trader had.
+- The manager's count of orders drops when a trader is disabled or given another role, so the manager learns how many orders that trader had, and that they got a notice.
 - A published price can give away a limit, even that of an order that didn't trade. An order that's filled only in part has the price as its limit, after hauling, and the manager may be able to guess whose that is. With one farmer and one mill, each can work out the other's limit.
 
 ## The code
