@@ -60,6 +60,11 @@ fieldset[name=code] { display: contents }
 .outcomes > li > div { flex: 1 1 14rem }
 section > h3 { margin-top: 1.5rem }
 
+/* This table stays a table on a phone, so it shrinks to fit, and its headings wrap. */
+#depot-prices table { min-width: 0 !important }
+#depot-prices th button { height: auto; padding-block: .25rem; text-align: inherit }
+#depot-prices th span { white-space: normal }
+
 /* A depot's name lines up with its farmers, and the arrow that folds them always shows after it. */
 #sales .table-group button { inset-inline-start: 0; margin-inline-start: 0; padding-inline-start: 0 }
 #sales .table-group .table-icon { order: 1; opacity: 1 }

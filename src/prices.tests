@@ -173,3 +173,16 @@ test "the tons traded are counted over the markets that had a price" {
     expect tab.texts(css("#price-stats dd"))[4..] == ["580 t", "in 5 markets"]
   })
 }
+
+test "at any width, a closed market's headings for the depots are whole" {
+  play(() => {
+    co_op = CoOp()
+    co_op.trade_day(10, 200)
+    tab = co_op.ann.open_tab("/prices/1")
+    for width in [320, 360, 390, 430, 768] {
+      tab.resize(width, 2000)
+      expect tab.texts(css("#depot-prices th")) == ["Depot", "Hauling that day", "Farmer's price"]
+      expect not tab.overflows_horizontally(css("html, #depot-prices, #depot-prices th *"))
+    }
+  })
+}
