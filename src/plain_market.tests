@@ -234,10 +234,9 @@ fn Both.check_outcomes(self) {
 fn Both.check_settlement(self) {
   lines = @co_op.manager.send(Server.settlement.lines(@market))
   traded = @plain.orders.filter(it => @plain.filled(it) > 0)
-  expect lines.map(it => (it.id, it.trader, it.tons, it.amount)).sorted()
-    == traded
-      .map(it => (it.id, Text(it.trader.name), @plain.filled(it), @plain.amount(it)))
-      .sorted()
+  expect lines.map(it => (it.trader, it.tons, it.amount)).sorted()
+    == traded.map(it => (Text(it.trader.name), @plain.filled(it), @plain.amount(it))).sorted()
+  expect lines.map(it => it.id) == List.filled_by(lines.size, i => "{i + 1}")
 
   (sales, purchases) = (lines.filter(it => it.side is :offer), lines.filter(it => it.side is :bid))
   expect purchases.sum(it => it.amount) == sales.sum(it => it.amount) + lines.sum(it => it.hauling)

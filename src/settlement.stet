@@ -15,7 +15,8 @@ import ./state { State, database }
 import ./trades
 
 // `hauling` is for all the tons. `amount` is what a farmer is owed after that, or what a mill owes.
-// The email address tells apart two people with the same name.
+// The email address tells apart two people with the same name. `id` is the order's, until
+// `numbered` replaces it.
 pub data Line {
   key id: Text,
   trader: Text,
@@ -30,7 +31,15 @@ pub data Line {
 pub Line is fields.Fields
 
 export query lines(staff: Staff, market: Int) -> List<Line> {
-  sheet(staff, database.state(), database.members(), market)
+  numbered(sheet(staff, database.state(), database.members(), market))
+}
+
+// An order's id on two days' sheets would show that both trades came from one order.
+fn numbered(listed: [Line]) -> List<Line> {
+  claim result.size == listed.size
+  claim every i, line in listed { result[i] == Line { ..line, id: "{i + 1}" } }
+
+  List.filled_by(listed.size, i => Line { ..listed[i], id: "{i + 1}" })
 }
 
 fn sheet(staff: Staff, db: State, accounts: Members, market: Int) -> List<Line> {
@@ -74,8 +83,9 @@ fn sheet(staff: Staff, db: State, accounts: Members, market: Int) -> List<Line> 
     equal_tons_balance(unsorted, price.units)
   }
 
+  // Only lines that look just alike are tied, so their order says nothing of the orders' ids.
   spec by_id = unsorted
-  sorted = unsorted.sorted_by(line => (line.depot[..], line.trader[..], -line.tons))
+  sorted = unsorted.sorted_by(line => (line.depot[..], line.trader[..], -line.tons, line.email[..]))
   proof permutation_map(sorted, by_id, line => line.id)
   sorted
 }

@@ -43,6 +43,21 @@ test "a trader can't see the settlement" {
   })
 }
 
+test "neither a line's id nor its place on the sheet comes from its order's id" {
+  play(() => {
+    manager = signed_in("manager")
+    biggar = add_depot(manager, "Biggar", 5)
+    for name in ["e", "d", "c", "b", "a"] {
+      _ = invited(name, full_name: "Ann Lee").0.send(offer(biggar, 10, 200))
+    }
+
+    _ = invited("max", :mill).0.send(bid(50, 225))
+    manager.send(close_today(1))
+    expect manager.send(Server.settlement.lines(1)).map(it => "{it.id} {it.email.cut('@').0}")
+      == ["1 max", "2 a", "3 b", "4 c", "5 d", "6 e"]
+  })
+}
+
 // The sheet of a day on which two farmers named Ann Lee sell 10 t and 30 t to one mill. The
 // parameters begin their addresses.
 fn namesakes_sheet(first: Str, second: Str, mill: Str) -> BrowserTab {

@@ -92,7 +92,11 @@ def check_shares(side, price, tons):
 
 
 def check_books(manager, traders):
-    orders = [order for cookie, _ in traders for order in call(cookie, "trades/latest")]
+    orders = [
+        {**order, "email": f"t{i}@example.com"}
+        for i, (cookie, _) in enumerate(traders)
+        for order in call(cookie, "trades/latest")
+    ]
     assert len(orders) == len(traders) * ORDERS_EACH
     offers, bids = ([it for it in orders if it["side"] == side] for side in ("offer", "bid"))
 
@@ -109,8 +113,8 @@ def check_books(manager, traders):
         check_shares(side, day["price"], day["tons"])
 
     lines = call(manager, "settlement/lines", market=1)
-    told = sorted((it["id"], it["amount"]) for it in orders if it["filled"] > 0)
-    assert told == sorted((it["id"], it["amount"]) for it in lines)
+    told = sorted((it["email"], it["filled"], it["amount"]) for it in orders if it["filled"] > 0)
+    assert told == sorted((it["email"], it["tons"], it["amount"]) for it in lines)
     for side in ("offer", "bid"):
         total = sum(it["amount"] + it["hauling"] for it in lines if it["side"] == side)
         assert total == day["price"] * day["tons"]
