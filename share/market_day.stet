@@ -4,3 +4,7 @@ import time
 pub const market_zone = "America/Regina"
 
 pub fn market_date(now: Moment) -> time.Date { time.date(now - 6h) }
+
+pub fn days_after(date: time.Date, days: Int) -> time.Date {
+  date.plus_days(days) else panic("the clock is a long way from the year 9999")
+}

@@ -1,5 +1,6 @@
 import server/access_test { Customer }
 import server/scenarios { TestClient, wait }
+import ../share/market_day { market_date }
 import ./account { joined, signed_in }
 import ./co_op { close_today, open_orders, order_as }
 import ./depots { add_depot, change_depot }
@@ -91,7 +92,7 @@ fn set_up_closed_market(name: Str, trading_roles: [Role]) -> Customer {
 // Returns a new trader who has an order in the market, and their account's id.
 fn with_order(name: Str, role: Role, depot_id: Str, market: Int) -> (TestClient, Text) {
   (trader, id) = invited(name, role)
-  _ = trader.send(order_as(role, depot_id, market: market))
+  _ = trader.send(order_as(role, depot_id, market: market, until: market_date(Clock.now())))
   _ = trader.send(resize(open_orders(trader)[0], 12))
   (trader, id)
 }

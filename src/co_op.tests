@@ -1,9 +1,10 @@
 // A small cooperative for scenes, and what its people do.
 import calls { ExportCall }
 import test_tabs { BrowserTab, css }
+import time
 import server/scenarios { TestClient, wait }
 import ../share/amounts { Limit, Tons }
-import ../share/market_day { market_date }
+import ../share/market_day { days_after, market_date }
 import ./account { signed_in }
 import ./closing
 import ./depots { add_depot }
@@ -57,12 +58,26 @@ pub fn CoOp.trade_day(self, tons: Tons, price: Limit) {
   @close_day()
 }
 
-pub fn offer(depot_id: Str, tons: Tons, limit: Limit, market: Int = 1) -> ExportCall<Text> {
-  Server.orders.place(market, Terms { depot_id: Text(depot_id), tons, limit })
+// A scene starts on March 1. Day 0 is February 28, and day 32 is April 1.
+pub fn march(day: Int) -> time.Date { days_after(time.Date { year: 2027, month: 2, day: 28 }, day) }
+
+pub fn offer(
+  depot_id: Str,
+  tons: Tons,
+  limit: Limit,
+  market: Int = 1,
+  until: time.Date? = none,
+) -> ExportCall<Text> {
+  Server.orders.place(market, Terms { depot_id: Text(depot_id), tons, limit, last_day: until })
 }
 
-pub fn bid(tons: Tons, limit: Limit, market: Int = 1) -> ExportCall<Text> {
-  Server.orders.place(market, Terms { depot_id: none, tons, limit })
+pub fn bid(
+  tons: Tons,
+  limit: Limit,
+  market: Int = 1,
+  until: time.Date? = none,
+) -> ExportCall<Text> {
+  Server.orders.place(market, Terms { depot_id: none, tons, limit, last_day: until })
 }
 
 pub fn close_today(market: Int) -> ExportCall<()> {
@@ -70,11 +85,11 @@ pub fn close_today(market: Int) -> ExportCall<()> {
 }
 
 // A farmer's offer or a mill's bid, at limits that meet.
-pub fn order_as(role: Role, depot_id: Str, market: Int = 1) -> ExportCall<Text> {
+pub fn order_as(role: Role, depot_id: Str, market: Int = 1, until: time.Date? = none) -> ExportCall<Text> {
   if role is :farmer {
-    offer(depot_id, 10, 200, market: market)
+    offer(depot_id, 10, 200, market: market, until: until)
   } else {
-    bid(10, 220, market: market)
+    bid(10, 220, market: market, until: until)
   }
 }
 

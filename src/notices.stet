@@ -8,7 +8,13 @@ import ./rows { Order, Reason }
 import ./state { State }
 
 // A bid has no depot.
-pub data WithdrawnOrder { side: Side, depot: Text?, tons: Tons, limit: Limit }
+pub data WithdrawnOrder {
+  side: Side,
+  depot: Text?,
+  tons: Tons,
+  limit: Limit,
+  last_day: time.Date? = none,
+}
 
 pub data OwnNotice {
   key id: Text,
@@ -50,6 +56,6 @@ fn as_shown(member: Member, db: State, id: Str) -> OwnNotice {
 }
 
 fn WithdrawnOrder.new(db: State, order: Order) -> WithdrawnOrder {
-  Order { side, depot_id, tons, limit, .. } = order
-  WithdrawnOrder { side, depot: depot_id.map(id => depot_name(db, id)), tons, limit }
+  Order { side, depot_id, tons, limit, last_day, .. } = order
+  WithdrawnOrder { side, depot: depot_id.map(id => depot_name(db, id)), tons, limit, last_day }
 }

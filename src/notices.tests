@@ -3,7 +3,7 @@ import tasks
 import test_tabs { BrowserTab, css }
 import server/scenarios { TestClient, anonymous, becomes_true, kill, start, wait }
 import ./account { signed_in }
-import ./co_op { CoOp, bid, close_today, offer, open_orders }
+import ./co_op { CoOp, bid, close_today, march, offer, open_orders }
 import ./depots { change_depot }
 import ./main { play }
 import ./people { disable_and_enable, give_role, invited, seen_as }
@@ -67,6 +67,16 @@ test "a mill that's made a manager is told of its bid, and nobody else sees or d
     ]
     tab.click("Dismiss")
     expect notices_on(tab).is_empty()
+  })
+}
+
+test "a notice gives an order's last day" {
+  play(() => {
+    CoOp { manager, max, .. } = CoOp()
+    _ = max.send(bid(50, 250, until: march(10)))
+    give_role(manager, "max", :farmer)
+    expect notices_on(max.open_tab("/"))[1..]
+      == ["Bid for 50 t at $250.00 a ton, until Mar 10, 2027"]
   })
 }
 

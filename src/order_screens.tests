@@ -13,6 +13,7 @@ with scenarios, test_tabs
 
 const least = "Least you'd take, after hauling"
 const most = "Most you'd pay, at the terminal"
+const last_day = "Last day (optional)"
 
 fn write_bid(tab: BrowserTab, tons: Str, limit: Str) {
   tab.click("Bid for wheat")
@@ -40,6 +41,38 @@ test "a farmer offers wheat, changes the offer and withdraws it" {
     tab.click("Withdraw 120 t at $251.00")
     tab.click("Withdraw it")
     expect tab.is_visible("You have no offers in this market yet.")
+  })
+}
+
+test "a mill sets a last day, is told of one that's refused, and then moves it and clears it" {
+  play(() => {
+    tab = CoOp().max.open_tab("/")
+    write_bid(tab, "60", "220")
+    expect tab.has_text(css("dialog small"), "With no last day, they lapse at the close.")
+    expect tab.has_text(css("dialog small"), "Choose from Mar 1, 2027 to Mar 31, 2027.")
+    for (typed, refusal) in [
+      ("2027-02-28", "This market can't close by then. Choose a later day."),
+      ("2027-04-01", "Choose a day within 30 days of today."),
+    ] {
+      tab.type(last_day, typed)
+      tab.click("Place bid")
+      expect tab.is_visible(refusal) and tab.attribute(last_day, "aria-invalid") == "true"
+    }
+
+    tab.type(last_day, "2027-03-05")
+    tab.click("Place bid")
+    expect cells(tab, "#open-orders")[4] == "Mar 5, 2027"
+
+    tab.click("Change 60 t at $220.00")
+    expect tab.value(last_day) == "2027-03-05"
+    tab.type(last_day, "2027-03-31")
+    tab.click("Save")
+    expect cells(tab, "#open-orders")[4] == "Mar 31, 2027"
+
+    tab.click("Change 60 t at $220.00")
+    tab.click("Clear")
+    tab.click("Save")
+    expect cells(tab, "#open-orders")[4] == "None"
   })
 }
 

@@ -4,18 +4,20 @@ import calls { Edit, Seen }
 import codec
 import fields
 import time
-import server/backend { After, Tx, User }
+import server/backend { After, Now, Tx, User }
 import server/private_rows { Private }
 import ../share/amounts { Limit, Side, Tons }
-import ../share/market_day { market_date }
+import ../share/market_day { days_after, market_date }
 import ./access { Member }
+import ./closing { first_closing_date }
 import ./rows { Notice, Order, OrderKey, Reason, unsealed }
 import ./state { State }
 
 const max_orders_each = 20
+const max_days_ahead = 30
 
 // What a trader fills in. A bid has no depot.
-pub data Terms { depot_id: Text?, tons: Tons, limit: Limit }
+pub data Terms { depot_id: Text?, tons: Tons, limit: Limit, last_day: time.Date? = none }
 
 pub data OwnOrder { key id: Text, market: Int, terms: Terms }
 
@@ -26,7 +28,8 @@ pub Terms is fields.Fields
 pub OwnOrder is fields.Fields
 
 pub fn Terms.new(order: Order) -> Terms {
-  Terms { depot_id: order.depot_id, tons: order.tons, limit: order.limit }
+  Order { depot_id, tons, limit, last_day, .. } = order
+  Terms { depot_id, tons, limit, last_day }
 }
 
 export query mine(user: User, db: State) -> OpenOrders {
@@ -43,6 +46,19 @@ fn usual_depot_id(member: Member, db: State) -> Text? {
   (_, latest) = try member.own_orders(db, market).last()
   id = try latest.depot_id
   if db.depots.get(id)?.is_taking_offers == true { id } else { none }
+}
+
+// The dates that an order can be given as its last day.
+pub data LastDays { earliest: time.Date, latest: time.Date }
+
+fn LastDays.new(db: State, now: Moment) -> LastDays {
+  today = market_date(now)
+  LastDays { earliest: first_closing_date(db, today), latest: days_after(today, max_days_ahead) }
+}
+
+export query last_days(user: User, db: State, now: Now) -> LastDays {
+  _ = access.member(user)
+  LastDays(db, now)
 }
 
 // `market` is the one that the trader was shown, so a late order can't slip into the next. The id
@@ -164,7 +180,7 @@ fn check_is_open(db: State, market: Int) {
 }
 
 fn checked_order(db: State, side: Side, terms: Terms, now: Moment) -> Order {
-  Terms { depot_id, tons, limit } = terms
+  Terms { depot_id, tons, limit, last_day } = terms
   match (side, depot_id) {
     (:offer, some(id)) => check_takes_offers(db, id)
     (:offer, none) => fail calls.invalid("Only a mill can bid. An offer needs a depot.")
@@ -172,7 +188,18 @@ fn checked_order(db: State, side: Side, terms: Terms, now: Moment) -> Order {
     (:bid, none) => {}
   }
 
-  Order { side, depot_id, tons, limit, entered_at: now }
+  if last_day is some(day) { check_last_day(day, LastDays(db, now)) }
+  Order { side, depot_id, tons, limit, entered_at: now, last_day }
+}
+
+fn check_last_day(day: time.Date, allowed: LastDays) {
+  if day < allowed.earliest {
+    fail calls.invalid("This market can't close by then. Choose a later day.", field: "last_day")
+  }
+
+  if day > allowed.latest {
+    fail calls.invalid("Choose a day within {max_days_ahead} days of today.", field: "last_day")
+  }
 }
 
 fn check_takes_offers(db: State, depot_id: Str) {
@@ -185,8 +212,8 @@ fn check_takes_offers(db: State, depot_id: Str) {
 // The order that's saved under `key` is this trader's, and has just these terms.
 spec fn has_order(db: State, key: OrderKey, trader_id: Str, terms: Terms) -> Bool {
   sealed = db.orders.row(key) else return false
-  Order { depot_id, tons, limit, .. } = unsealed(sealed)
-  sealed.owner == trader_id and terms == Terms { depot_id, tons, limit }
+  Order { depot_id, tons, limit, last_day, .. } = unsealed(sealed)
+  sealed.owner == trader_id and terms == Terms { depot_id, tons, limit, last_day }
 }
 
 // The notice is this trader's, and lists just the orders that they have in the open market.

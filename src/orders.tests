@@ -2,7 +2,7 @@ import tasks
 import server/scenarios { TestClient, anonymous, kill, set_disk_fault, start, wait }
 import ./account { joined, signed_in }
 import ./closing
-import ./co_op { CoOp, bid, offer, open_orders, order_as }
+import ./co_op { CoOp, bid, close_today, march, offer, open_orders, order_as }
 import ./depots { add_depot, change_depot }
 import ./main { play }
 import ./people { invited, seen_as }
@@ -12,6 +12,11 @@ with scenarios
 
 pub fn resize(order: OwnOrder, tons: Tons) -> calls.ExportCall<Terms> {
   Server.orders.change(order.market, order.id, Edit.of(order.terms, Terms { ..order.terms, tons }))
+}
+
+pub fn redate(order: OwnOrder, last_day: time.Date?) -> calls.ExportCall<Terms> {
+  edited = Edit.of(order.terms, Terms { ..order.terms, last_day })
+  Server.orders.change(order.market, order.id, edited)
 }
 
 test "only farmers offer, and only mills bid" {
@@ -67,6 +72,8 @@ test "a paused depot keeps its offers, but takes no more wheat" {
     expect ann.send(offer(biggar, 10, 200)) fails e and e.message.starts_with("Biggar isn't taking")
     expect ann.send(resize(open_orders(ann)[0], 20)) fails e
       and e.message.starts_with("Biggar isn't taking")
+    expect ann.send(redate(open_orders(ann)[0], march(5))) fails e
+      and e.message.starts_with("Biggar isn't taking")
     expect ann.send(offer("nowhere", 10, 200)) fails e and e.message == "There's no such depot."
   })
 }
@@ -79,6 +86,35 @@ test "a trader has at most 20 orders, and none in a market that hasn't opened" {
     for _ in 0..20 { _ = max.send(bid(1, 200)) }
     expect max.send(bid(1, 200)) fails e and e.message.starts_with("You already have 20 orders")
     _ = ann.send(offer(biggar, 1, 200))
+  })
+}
+
+// The days from February 28 to April 2 that a new bid can have as its last, which a change to an
+// open one has to agree with.
+fn accepted_last_days(mill: TestClient, market: Int) -> List<Int> {
+  [0, 1, 2, 3, 31, 32, 33].filter(day => {
+    _ = mill.send(bid(1, 200, market: market))
+    order = open_orders(mill).first_where(it => it.terms.last_day is none) else never
+    changed = mill.post_call(redate(order, march(day)))
+    expect mill.post_call(bid(1, 200, market: market, until: march(day))).status()
+      == changed.status()
+    for open in open_orders(mill) { mill.send(Server.orders.withdraw(Seen.of(open))) }
+    changed.status() == 200
+  })
+}
+
+// A scene starts at 3 in the morning, so 20 hours later it's still March 1, but not in UTC.
+test "a last day runs from when the open market can close to 30 days after today" {
+  play(() => {
+    CoOp { manager, max, .. } = CoOp()
+    wait(20h)
+    expect accepted_last_days(max, 1) == [1, 2, 3, 31]
+    manager.send(close_today(1))
+    expect accepted_last_days(max, 2) == [2, 3, 31]
+    wait(1h)
+    expect accepted_last_days(max, 2) == [2, 3, 31, 32]
+    wait(24h)
+    expect accepted_last_days(max, 2) == [3, 31, 32, 33]
   })
 }
 

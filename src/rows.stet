@@ -35,8 +35,14 @@ pub DepotIndexes is store.Indexes<Text, Depot> {
 pub type OrderKey = (Int, Text)
 
 // An offer's limit is what the farmer keeps at the depot. `entered_at` is when it last changed.
-pub data Order { side: Side, depot_id: Text?, tons: Tons, limit: Limit, entered_at: Moment }
-  where (side is :offer) == (depot_id is not none)
+pub data Order {
+  side: Side,
+  depot_id: Text?,
+  tons: Tons,
+  limit: Limit,
+  entered_at: Moment,
+  last_day: time.Date? = none,
+} where (side is :offer) == (depot_id is not none)
 
 pub type OrderRow = (OrderKey, Private<Order>)
 

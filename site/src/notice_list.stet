@@ -38,5 +38,6 @@ table cause(reason: Reason) -> Str {
 fn describe(order: WithdrawnOrder) -> Text {
   kind = if order.side is :offer { "Offer of" } else { "Bid for" }
   source = if order.depot is some(depot) { " from {depot}" } else { "" }
-  "{kind} {tons_text(order.tons)}{source} at {dollars(order.limit)} a ton"
+  until = if order.last_day is some(day) { ", until {locale.date(day)}" } else { "" }
+  "{kind} {tons_text(order.tons)}{source} at {dollars(order.limit)} a ton{until}"
 }

@@ -1,6 +1,7 @@
 // A trader's orders in the open market.
 import calls
 import icons { Icon }
+import locale
 import extra/data_table { actions_column, column }
 import widgets/dialog
 import ../../share/amounts { Side }
@@ -44,6 +45,7 @@ pub view OpenOrderList(side: Side, open: OpenOrders, all_depots: List<ListedDepo
 fn columns_for(side: Side) -> List<data_table.Column> {
   tons = column("terms.tons", "Quantity", sortable: false)
   limit = column("terms.limit", "Your limit", sortable: false)
+  last_day = column("terms.last_day", "Last day", sortable: false)
   actions = actions_column("Actions", width: 200)
   if side is :bid {
     return [
@@ -51,13 +53,14 @@ fn columns_for(side: Side) -> List<data_table.Column> {
       tons,
       limit,
       worked_out("most", "Most you'd pay"),
+      last_day,
       actions,
     ]
   }
 
   (hauling, terminal) =
     (worked_out("hauling", "Hauling"), worked_out("terminal", "At the terminal"))
-  [column("depot", "Depot", has_data: false), tons, limit, hauling, terminal, actions]
+  [column("depot", "Depot", has_data: false), tons, limit, hauling, terminal, last_day, actions]
 }
 
 fn worked_out(name: Str, label: Str) -> data_table.Column {
@@ -75,11 +78,12 @@ view OrderTable(
 
   <data_table.Table table={@table} label="Your open {side.name}s" id="open-orders">
     view cell(order, field) {
-      orders.Terms { depot_id, tons, limit } = order.terms
+      orders.Terms { depot_id, tons, limit, last_day } = order.terms
       depot = all_depots.first_where(it => it.id == depot_id)?.details
       match (field, depot) {
         ("terms.tons", _) => "{tons_text(tons)}"
         ("terms.limit", _) => "{dollars(limit)}"
+        ("terms.last_day", _) => "{last_day.map(day => locale.date(day)) else "None"}"
         ("most", _) => "{dollars(limit * tons)}"
         ("depot", some(at)) => "{at.name}"
         ("depot", none) => "Rail terminal"

@@ -1,5 +1,7 @@
 // The forms that place an order and change one.
 import editing { Draft }
+import locale
+import time
 import widgets/dialog
 import widgets/toasts
 import ../../share/amounts { Dollars, Side }
@@ -80,6 +82,7 @@ view OrderFields(side: Side, edit terms: Draft<Terms>, all_depots: List<ListedDe
   }
   <AmountField label="Quantity in tons" unit="t" value={edit @terms.tons}/>
   <AmountField label={limit_label(side)} unit="$ a ton" value={edit @terms.limit}/>
+  <LastDayField last_day={edit @terms.last_day}/>
   if @terms.limit.value() is some(limit) {
     <Preview
       side={side}
@@ -89,6 +92,34 @@ view OrderFields(side: Side, edit terms: Draft<Terms>, all_depots: List<ListedDe
       last_price={(@latest else none)?.price}
     />
   }
+}
+
+// Some phones' date pickers can't be emptied, so this has a button for that.
+view LastDayField(edit last_day: Draft<time.Date?>) {
+  live allowed = Server.orders.last_days()
+
+  <div>
+    <label>
+      "Last day (optional)"
+      <span class="input">
+        <input
+          type="date"
+          aria-label="Last day (optional)"
+          aria-describedby="last-day-hint"
+          value={edit @last_day}
+        />
+        if @last_day.text() != "" {
+          <button type="button" class="small ghost" on.click={@last_day.set(none)}>"Clear"</button>
+        }
+      </span>
+      <small id="last-day-hint">
+        "Tons that don't trade are carried into each new market, up to and including this day. With no last day, they lapse at the close."
+        if @allowed is some(days) {
+          " Choose from {locale.date(days.earliest)} to {locale.date(days.latest)}."
+        }
+      </small>
+    </label>
+  </div>
 }
 
 table limit_label(side: Side) -> Str {
