@@ -4,7 +4,7 @@ import time
 import server/backend { Now, Staff, Tx }
 import server/private_rows { Private }
 import ../share/amounts { Dollars, Side }
-import ../share/market_day { days_after, market_date }
+import ../share/market_day { days_after, is_expired, market_date }
 import ./auction/book { Lot }
 import ./auction/crossing { Crossing, cross }
 import ./auction/model
@@ -20,14 +20,17 @@ export query desk(_: Staff, db: State, now: Now) -> Desk {
   Desk {
     market: db.open_market,
     today,
-    offers: count_open(db, :offer),
-    bids: count_open(db, :bid),
+    offers: count_open(db, :offer, today),
+    bids: count_open(db, :bid, today),
     may_close: is_new_day(db, today),
   }
 }
 
-fn count_open(db: State, side: Side) -> Int {
-  db.orders.count_by(it => it.side, (db.open_market, side.name))
+fn count_open(db: State, side: Side, today: time.Date) -> Int {
+  market = db.open_market
+  dated = db.orders.all_by(it => it.last_day).under((market, side.name))
+  expired = dated.before((market, side.name, today)).count()
+  db.orders.count_by(it => it.side, (market, side.name)) - expired
 }
 
 fn is_new_day(db: State, today: time.Date) -> Bool {
@@ -73,15 +76,15 @@ fn make_trades(edit db: State, market: Int, now: Moment) -> Closing {
   spec is_fresh = ledger.has_no_trades(old db, market)
   claim if is_fresh { ledger.is_fair_close(db, market, result) }
 
-  hauling = hauling_now(db)
-  orders = oldest_first(db, market)
+  (date, hauling) = (market_date(now), hauling_now(db))
+  orders = oldest_first(db, market, date)
   lots = as_lots(orders, hauling)
   Crossing { price, tons, fills } = cross(lots)
   save_trades(edit db, market, orders, fills)
 
-  proof permutation_map(orders, ledger.orders_in(db, market), row => ledger.lot_of(row, hauling))
-  proof permutation_has_same_items(orders, ledger.orders_in(db, market))
-  proof model.order_is_ignored(lots, ledger.lots_in(db, market, hauling))
+  proof permutation_map(orders, ledger.orders_in(db, market, date), row => ledger.lot_of(row, hauling))
+  proof permutation_has_same_items(orders, ledger.orders_in(db, market, date))
+  proof model.order_is_ignored(lots, ledger.lots_in(db, market, date, hauling))
   prove every i in 0..lots.size { fills[i] <= tons } by {
     model.fill_is_within_total(lots, fills, i)
   }
@@ -89,11 +92,11 @@ fn make_trades(edit db: State, market: Int, now: Moment) -> Closing {
   prove every side: Side {
     if is_fresh { ledger.side_total(db, market, side) == tons }
   } by {
-    ledger.trades_add_up(db, market, orders, lots, fills, side)
+    ledger.trades_add_up(db, market, date, orders, lots, fills, side)
   }
 
   Closing {
-    date: market_date(now),
+    date,
     closed_at: now,
     price: if tons > 0 { some(Dollars.units(price)) } else { none },
     tons,
@@ -107,16 +110,17 @@ fn hauling_now(db: State) -> HaulingCosts {
   HaulingCosts { by_depot: Map.of(db.depots.all().to_list(), ((id, depot)) => (id, depot.hauling)) }
 }
 
-// The oldest go first, since they get the odd tons.
-fn oldest_first(db: State, market: Int) -> List<OrderRow> {
-  claim is_permutation(result, ledger.orders_in(db, market))
+// The orders that take part in a close. The oldest go first, since they get the odd tons.
+fn oldest_first(db: State, market: Int, date: time.Date) -> List<OrderRow> {
+  claim is_permutation(result, ledger.orders_in(db, market, date))
   claim result.all_distinct(row => row.0)
   claim every (key, order) in result {
     key.0 == market and identical(db.orders.row(key), some(order))
   }
 
-  orders = db.orders.all().under(market).to_list()
-  proof same_members_sorted(orders, ledger.orders_in(db, market), (a, b) => a.0 < b.0)
+  all_orders = db.orders.all().under(market).to_list()
+  orders = all_orders.filter(((_, sealed)) => not is_expired(unsealed(sealed).last_day, date))
+  proof same_members_sorted(orders, ledger.orders_in(db, market, date), (a, b) => a.0 < b.0)
   orders.sorted_by(((_, sealed)) => unsealed(sealed).entered_at)
 }
 

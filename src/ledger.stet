@@ -2,17 +2,26 @@
 // never run, so a slip in the code can't change them too.
 part ledger_lemmas
 
+import time
+import server/private_rows { Private }
 import ../share/amounts { Hauling, Side }
 import ./auction/book { Lot }
 import ./auction/crossing { has_fair_share }
 import ./auction/model
-import ./rows { Closing, HaulingCosts, OrderKey, OrderRow, Trade, TradeRow, unsealed }
+import ./rows { Closing, HaulingCosts, Order, OrderKey, OrderRow, Trade, TradeRow, unsealed }
 import ./state { State }
 
 // ## A market's rows
 
-pub spec fn orders_in(db: State, market: Int) -> [OrderRow] {
-  db.orders.entries().filter(row => row.0.0 == market)
+// It has no last day, or that day hasn't passed.
+pub spec fn is_live(order: Private<Order>, date: time.Date) -> Bool {
+  last_day = unsealed(order).last_day else return true
+  date <= last_day
+}
+
+// The orders that take part in a close on this date.
+pub spec fn orders_in(db: State, market: Int, date: time.Date) -> [OrderRow] {
+  db.orders.entries().filter(row => row.0.0 == market and is_live(row.1, date))
 }
 
 pub spec fn trades_in(db: State, market: Int) -> [TradeRow] {
@@ -40,12 +49,12 @@ pub spec fn hauling_from(costs: HaulingCosts, depot_id: Text?) -> Hauling {
 }
 
 pub spec fn lot_of(row: OrderRow, costs: HaulingCosts) -> Lot {
-  rows.Order { side, depot_id, tons, limit, .. } = unsealed(row.1)
+  Order { side, depot_id, tons, limit, .. } = unsealed(row.1)
   Lot { side, tons, limit, hauling: hauling_from(costs, depot_id) }
 }
 
-pub spec fn lots_in(db: State, market: Int, costs: HaulingCosts) -> [Lot] {
-  orders_in(db, market).map(row => lot_of(row, costs))
+pub spec fn lots_in(db: State, market: Int, date: time.Date, costs: HaulingCosts) -> [Lot] {
+  orders_in(db, market, date).map(row => lot_of(row, costs))
 }
 
 // ## A fair close
@@ -53,6 +62,7 @@ pub spec fn lots_in(db: State, market: Int, costs: HaulingCosts) -> [Lot] {
 pub spec fn is_fair_close(db: State, market: Int, closing: Closing) -> Bool {
   is_depots_hauling(db, closing.hauling)
     and trades_match_orders(db, market)
+    and only_live_orders_trade(db, market, closing.date)
     and trades_the_most(db, market, closing)
     and tons_add_up(db, market, closing)
     and keeps_limits(db, market, closing)
@@ -76,10 +86,19 @@ pub spec fn trades_match_orders(db: State, market: Int) -> Bool {
   }
 }
 
+// No order trades after its last day.
+pub spec fn only_live_orders_trade(db: State, market: Int, date: time.Date) -> Bool {
+  every key: OrderKey {
+    if key.0 == market and db.trades.row(key) is not none {
+      db.orders.row(key) is some(order) and is_live(order, date)
+    }
+  }
+}
+
 // No price would have traded more grain.
 pub spec fn trades_the_most(db: State, market: Int, closing: Closing) -> Bool {
   every price: Int {
-    model.volume(lots_in(db, market, closing.hauling), price) <= closing.tons
+    model.volume(lots_in(db, market, closing.date, closing.hauling), price) <= closing.tons
   }
 }
 
@@ -90,7 +109,7 @@ pub spec fn tons_add_up(db: State, market: Int, closing: Closing) -> Bool {
 
 // Nobody trades more than they asked to, or at worse than their limit after hauling.
 pub spec fn keeps_limits(db: State, market: Int, closing: Closing) -> Bool {
-  every row in orders_in(db, market) {
+  every row in orders_in(db, market, closing.date) {
     (lot, tons) = (lot_of(row, closing.hauling), tons_traded(db, row.0))
     if tons > 0 {
       tons <= lot.tons and closing.price is some(price) and model.accepts(lot, price.units)
@@ -101,12 +120,12 @@ pub spec fn keeps_limits(db: State, market: Int, closing: Closing) -> Bool {
 // An order that beats the price is filled in full, and one that's tied at it gets its share.
 pub spec fn shares_fairly(db: State, market: Int, closing: Closing) -> Bool {
   price = closing.price?.units else return true
-  every row in orders_in(db, market) {
+  every row in orders_in(db, market, closing.date) {
     (lot, tons) = (lot_of(row, closing.hauling), tons_traded(db, row.0))
     if model.beats(lot, price) {
       tons == lot.tons
     } else if model.is_tied(lot, price) {
-      has_fair_share(lots_in(db, market, closing.hauling), lot, price, tons)
+      has_fair_share(lots_in(db, market, closing.date, closing.hauling), lot, price, tons)
     }
   }
 }

@@ -9,12 +9,14 @@ spec fn filled_on(db: State, side: Side, row: OrderRow) -> Int {
 pub proof fn trades_add_up(
   db: State,
   market: Int,
+  date: time.Date,
   orders: [OrderRow],
   lots: [Lot],
   fills: [Int],
   side: Side,
 ) {
-  require trades_match_orders(db, market) and is_permutation(orders, orders_in(db, market))
+  require trades_match_orders(db, market) and only_live_orders_trade(db, market, date)
+  require is_permutation(orders, orders_in(db, market, date))
   require lots.size == orders.size and fills.size == orders.size
   require every i, (key, order) in orders {
     lots[i].side == unsealed(order).side and fills[i] == tons_traded(db, key)
@@ -24,16 +26,16 @@ pub proof fn trades_add_up(
 
   prove orders.sum(row => filled_on(db, side, row)) == model.filled(lots, fills, side)
 
-  total_by_order(db, market, side)
+  total_by_order(db, market, date, side)
 }
 
 // In a grid with a row for each order and a column for each trade, put each trade's tons where it
 // meets its own order. The rows and the columns then come to the same total.
-proof fn total_by_order(db: State, market: Int, side: Side) {
-  require trades_match_orders(db, market)
-  claim side_total(db, market, side) == orders_in(db, market).sum(row => filled_on(db, side, row))
+proof fn total_by_order(db: State, market: Int, date: time.Date, side: Side) {
+  require trades_match_orders(db, market) and only_live_orders_trade(db, market, date)
+  claim side_total(db, market, side) == orders_in(db, market, date).sum(row => filled_on(db, side, row))
 
-  (orders, trades) = (orders_in(db, market), trades_in(db, market))
+  (orders, trades) = (orders_in(db, market, date), trades_in(db, market))
   prove orders.all_distinct(row => row.0) and trades.all_distinct(row => row.0)
   prove every order in orders {
     filled_on(db, side, order) == trades.sum(trade => cell(side, order, trade))

@@ -22,7 +22,7 @@ pub data Terms { depot_id: Text?, tons: Tons, limit: Limit, last_day: time.Date?
 pub data OwnOrder { key id: Text, market: Int, terms: Terms }
 
 // `side` is none for a manager, who can't trade.
-pub data OpenOrders { market: Int, side: Side?, orders: List<OwnOrder>, usual_depot_id: Text? }
+pub data OpenOrders { market: Int, today: time.Date, side: Side?, orders: List<OwnOrder>, usual_depot_id: Text? }
 
 pub Terms is fields.Fields
 pub OwnOrder is fields.Fields
@@ -32,11 +32,11 @@ pub fn Terms.new(order: Order) -> Terms {
   Terms { depot_id, tons, limit, last_day }
 }
 
-export query mine(user: User, db: State) -> OpenOrders {
+export query mine(user: User, db: State, now: Now) -> OpenOrders {
   (member, market) = (access.member(user), db.open_market)
   own = member.own_orders(db, market)
   orders = own.map(((id, order)) => OwnOrder { id, market, terms: Terms(order) })
-  OpenOrders { market, side: member.side(), orders, usual_depot_id: usual_depot_id(member, db) }
+  OpenOrders { market, today: market_date(now), side: member.side(), orders, usual_depot_id: usual_depot_id(member, db) }
 }
 
 // The depot that a farmer last offered from, if it's still taking offers.

@@ -46,14 +46,21 @@ pub data Order {
 
 pub type OrderRow = (OrderKey, Private<Order>)
 
-// `side` is by market, so that a manager can be told how many orders are in without opening any.
-pub data OrderIndexes { trader: store.Index<(Text, Int)>, side: store.Index<(Int, Text)> }
+// `side` is by market, and `last_day` by market and side, so that a manager can be told how many
+// orders are in without opening any.
+pub data OrderIndexes {
+  trader: store.Index<(Text, Int)>,
+  side: store.Index<(Int, Text)>,
+  last_day: store.Index<(Int, Text, time.Date)>,
+}
 
 pub OrderIndexes is store.Indexes<OrderKey, Private<Order>> {
   fn add_keys(edit self, key: OrderKey, sealed: Private<Order>) {
     @trader.add((sealed.owner, key.0))
     side = sealed.read_for_index(@side).side
     @side.add((key.0, side.name))
+    last_day = sealed.read_for_index(@last_day).last_day
+    if last_day is some(day) { @last_day.add((key.0, side.name, day)) }
   }
 }
 

@@ -108,6 +108,7 @@ fn trades_honor_orders(db: State, market: Int) -> Bool {
 
 fn honors(trade: Trade, order: Order, closing: Closing) -> Bool {
   price = closing.price else return false
+  if is_expired(order.last_day, closing.date) { return false }
   if trade.side != order.side or trade.depot_id != order.depot_id or trade.tons > order.tons {
     return false
   }
@@ -123,15 +124,18 @@ data Filled { side: Side, asked: Int, tons: Int, terminal_limit: Dollars }
 
 // This starts from the orders, and not from the trades, so it notices one that a close left out.
 fn filled_orders(db: State, market: Int, closing: Closing) -> List<Filled> {
-  db.orders.all().under(market).to_list().map(((key, sealed)) => {
-    order = unsealed(sealed)
-    Filled {
-      side: order.side,
-      asked: order.tons,
-      tons: db.trades.get(key).map(trade => Int(unsealed(trade).tons)) else 0,
-      terminal_limit: order.limit + closing.hauling.cost_from(order.depot_id),
-    }
-  })
+  orders = db.orders.all().under(market).to_list()
+  orders
+    .filter(row => not is_expired(unsealed(row.1).last_day, closing.date))
+    .map(((key, sealed)) => {
+      order = unsealed(sealed)
+      Filled {
+        side: order.side,
+        asked: order.tons,
+        tons: db.trades.get(key).map(trade => Int(unsealed(trade).tons)) else 0,
+        terminal_limit: order.limit + closing.hauling.cost_from(order.depot_id),
+      }
+    })
 }
 
 // No farmer is left with wheat that a mill still wants, at a price that suits them both. With the

@@ -7,7 +7,7 @@ import server/private_rows { Private }
 import server/saved_state
 import server/store
 import ../share/amounts { Dollars, Side }
-import ../share/market_day { market_date }
+import ../share/market_day { is_expired, market_date }
 import ./ledger
 import ./roles { Role }
 import ./rows {
@@ -121,7 +121,8 @@ pub State is saved_state.Stored {
     )
     proved require kept_results
 
-    // Whichever change closes a market, the rows that it saves keep rules 5 to 8 of NOTES.md.
+    // Whichever change closes a market, the rows that it saves keep rules 5 to 8 and 14 of
+    // NOTES.md.
     if is_closing and not tx.skips_proof {
       proved require if before.is_valid() {
         after.closings.row(before.open_market) is some(closing)

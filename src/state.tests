@@ -9,6 +9,8 @@ fn bid(tons: Int, limit: Dollars) -> Order {
   Order { side: :bid, depot_id: none, tons, limit, entered_at: Moment.epoch() }
 }
 
+fn until(day: Moment, order: Order) -> Order { Order { ..order, last_day: market_date(day) } }
+
 fn an_offer(owner: Str, tons: Int = 10) -> Private<Order> { Private(owner, offer(tons, 200)) }
 
 fn a_bid(owner: Str) -> Private<Order> { Private(owner, bid(10, 215)) }
@@ -239,6 +241,17 @@ test "nobody trades beyond their order or its limit" {
 
   // Another rule would refuse too many tons as well, so this names the rule.
   expect broken_by(205, [(offer(10, 200), 11), (bid(11, 215), 11)])
+    == "nobody trades beyond their order or its limit"
+}
+
+test "an order takes part in a close up to its last day, and never after it" {
+  (on_time, expired) = (until(next_day, offer(10, 200)), until(Moment.epoch(), offer(10, 200)))
+  expect broken_by(205, [(on_time, 10), (bid(10, 205), 10)]) is none
+  expect broken_by(none, [(on_time, 0), (bid(10, 205), 0)])
+    == "no grain is left that could have traded"
+  expect broken_by(none, [(expired, 0), (bid(10, 205), 0)]) is none
+  expect broken_by(210, [(expired, 0), (offer(10, 200), 10), (bid(20, 210), 10)]) is none
+  expect broken_by(205, [(expired, 10), (bid(10, 205), 10)])
     == "nobody trades beyond their order or its limit"
 }
 

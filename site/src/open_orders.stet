@@ -2,9 +2,11 @@
 import calls
 import icons { Icon }
 import locale
+import time
 import extra/data_table { actions_column, column }
 import widgets/dialog
 import ../../share/amounts { Side }
+import ../../share/market_day { is_expired }
 import ../../src/depots { ListedDepot }
 import ../../src/orders { OpenOrders, OwnOrder }
 import ./order_dialog { ChangeOrderDialog }
@@ -24,9 +26,15 @@ pub view OpenOrderList(side: Side, open: OpenOrders, all_depots: List<ListedDepo
       <OrderTable
         side={side}
         rows={open.orders}
+        today={open.today}
         all_depots={all_depots}
         on.choose={@edited = value}
       />
+    }
+    if open.orders.any(order => is_expired(order.terms.last_day, open.today)) {
+      <p class="muted">
+        "An expired {side.name} won't trade, and lapses at the close. To revive it, move or clear its last day."
+      </p>
     }
   </section>
 
@@ -70,6 +78,7 @@ fn worked_out(name: Str, label: Str) -> data_table.Column {
 view OrderTable(
   side: Side,
   rows: List<OwnOrder>,
+  today: time.Date,
   all_depots: List<ListedDepot>,
   on.choose: OwnOrder,
 ) {
@@ -83,7 +92,7 @@ view OrderTable(
       match (field, depot) {
         ("terms.tons", _) => "{tons_text(tons)}"
         ("terms.limit", _) => "{dollars(limit)}"
-        ("terms.last_day", _) => "{last_day.map(day => locale.date(day)) else "None"}"
+        ("terms.last_day", _) => <LastDay last_day={last_day} today={today}/>
         ("most", _) => "{dollars(limit * tons)}"
         ("depot", some(at)) => "{at.name}"
         ("depot", none) => "Rail terminal"
@@ -94,6 +103,11 @@ view OrderTable(
       }
     }
   </data_table.Table>
+}
+
+view LastDay(last_day: time.Date?, today: time.Date) {
+  if last_day is some(day) { "{locale.date(day)}" } else { "None" }
+  if is_expired(last_day, today) { " " <span class="badge warning">"Expired"</span> }
 }
 
 view OrderButtons(order: OwnOrder, on.change) {

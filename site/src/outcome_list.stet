@@ -1,4 +1,6 @@
 // Tells a trader what became of each of their orders in a market, and why.
+import locale
+import ../../share/market_day { is_expired }
 import ../../src/orders { Terms }
 import ../../src/trades { Outcome }
 import ./leftovers { remainder }
@@ -43,7 +45,11 @@ fn headline(outcome: Outcome) -> Text {
 }
 
 fn explanation(outcome: Outcome) -> Text {
-  limit = outcome.terms.limit
+  Terms { limit, last_day, .. } = outcome.terms
+  if last_day is some(day) and is_expired(day, outcome.date) {
+    return "Your {outcome.side.name} had expired, so it took no part in this close. Its last day was {locale.date(day)}."
+  }
+
   own_price = outcome.own_price else return "No bid met an offer. Your limit was {dollars(limit)}."
   hauled = if outcome.side is :offer { " after {dollars(outcome.hauling)} hauling" } else { "" }
   price = "The price was {dollars(own_price)} a ton{hauled}"
