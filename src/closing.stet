@@ -9,7 +9,7 @@ import ./auction/book { Lot }
 import ./auction/crossing { Crossing, cross }
 import ./auction/model
 import ./ledger
-import ./rows { Closing, HaulingCosts, OrderRow, Trade, unsealed }
+import ./rows { Closing, Fate, HaulingCosts, Order, OrderRow, Trade, unsealed }
 import ./state { State }
 
 // All that a manager is told of the open market.
@@ -67,6 +67,7 @@ export mutation close(_: Staff, edit db: State, edit tx: Tx, market: Int, date: 
   }
 
   closing = make_trades(edit db, market, tx.now)
+  carry_over(edit db, market, closing)
   db.closings.insert(market, closing)
   db.open_market = market + 1
 }
@@ -128,7 +129,7 @@ fn as_lots(orders: [OrderRow], hauling: HaulingCosts) -> List<Lot> {
   claim identical(result, orders.map(row => ledger.lot_of(row, hauling)))
 
   orders.map(((_, sealed)) => {
-    rows.Order { side, depot_id, tons, limit, .. } = unsealed(sealed)
+    Order { side, depot_id, tons, limit, .. } = unsealed(sealed)
     Lot { side, tons, limit, hauling: hauling.cost_from(depot_id) }
   })
 }
@@ -158,4 +159,23 @@ fn save_trades(edit db: State, market: Int, orders: [OrderRow], fills: [Int]) {
     trade = Trade { side: order.side, depot_id: order.depot_id, tons: fills[i] }
     db.trades.insert((market, id), Private(sealed.owner, trade))
   }
+}
+
+fn carry_over(edit db: State, market: Int, closing: Closing) {
+  carried = rests_of(db, db.orders.all().under(market).to_list(), closing, :carried)
+  for id, rest in carried { db.orders.insert((market + 1, id), rest) }
+}
+
+// What's left of each of these orders that met this fate, by id.
+fn rests_of(db: State, orders: [OrderRow], closing: Closing, fate: Fate) -> Map<Text, Private<Order>> {
+  var rests = Map<Text, Private<Order>>()
+  for (key, sealed) in orders {
+    order = unsealed(sealed)
+    filled = db.trades.get(key).map(trade => Int(unsealed(trade).tons)) else 0
+    if closing.fate_of(order, filled) != fate { continue }
+    rest = Order { ..order, tons: order.tons - filled, traded_before: order.traded_before + filled }
+    rests[key.1] = Private(sealed.owner, rest)
+  }
+
+  rests
 }

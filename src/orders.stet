@@ -19,7 +19,8 @@ const max_days_ahead = 30
 // What a trader fills in. A bid has no depot.
 pub data Terms { depot_id: Text?, tons: Tons, limit: Limit, last_day: time.Date? = none }
 
-pub data OwnOrder { key id: Text, market: Int, terms: Terms }
+// `terms` has the tons that are left, and `traded` is what the order has traded so far.
+pub data OwnOrder { key id: Text, market: Int, terms: Terms, traded: Int = 0 }
 
 // `side` is none for a manager, who can't trade.
 pub data OpenOrders { market: Int, today: time.Date, side: Side?, orders: List<OwnOrder>, usual_depot_id: Text? }
@@ -32,10 +33,14 @@ pub fn Terms.new(order: Order) -> Terms {
   Terms { depot_id, tons, limit, last_day }
 }
 
+fn OwnOrder.new(market: Int, id: Str, order: Order) -> OwnOrder {
+  OwnOrder { id, market, terms: Terms(order), traded: order.traded_before }
+}
+
 export query mine(user: User, db: State, now: Now) -> OpenOrders {
   (member, market) = (access.member(user), db.open_market)
   own = member.own_orders(db, market)
-  orders = own.map(((id, order)) => OwnOrder { id, market, terms: Terms(order) })
+  orders = own.map(((id, order)) => OwnOrder(market, id, order))
   OpenOrders { market, today: market_date(now), side: member.side(), orders, usual_depot_id: usual_depot_id(member, db) }
 }
 
@@ -99,12 +104,13 @@ export mutation change(
 
   side = access.trading_side(user, tx)
   check_is_open(db, market)
-  saved = Terms(access.member(user).own_order(db, market, id))
-  terms = edited.over(saved)
+  saved = access.member(user).own_order(db, market, id)
+  terms = edited.over(Terms(saved))
 
   // Saving an order as it was mustn't cost it its place in line for an odd ton.
-  if terms != saved {
-    db.orders.put((market, id), Private(user.id, checked_order(db, side, terms, tx.now)))
+  if terms != Terms(saved) {
+    order = Order { ..checked_order(db, side, terms, tx.now), traded_before: saved.traded_before }
+    db.orders.put((market, id), Private(user.id, order))
   }
 
   terms
@@ -114,7 +120,7 @@ export mutation withdraw(user: User, edit db: State, seen: Seen<OwnOrder>) {
   OwnOrder { id, market, .. } = seen.value
   member = access.member(user)
   check_is_open(db, market)
-  seen.check_unchanged(OwnOrder { id, market, terms: Terms(member.own_order(db, market, id)) })
+  seen.check_unchanged(OwnOrder(market, id, member.own_order(db, market, id)))
   db.orders.remove((market, id))
 }
 

@@ -31,10 +31,12 @@ pub DepotIndexes is store.Indexes<Text, Depot> {
   }
 }
 
-// A market's number, and an order's id.
+// A market's number, and an order's id. A carried order has a row in each of its markets, all with
+// the same id, so only its trader may be sent that.
 pub type OrderKey = (Int, Text)
 
-// An offer's limit is what the farmer keeps at the depot. `entered_at` is when it last changed.
+// An offer's limit is what the farmer keeps at the depot. `entered_at` is when its trader last
+// changed it. `tons` are those that are left for this market, after the `traded_before` of earlier ones.
 pub data Order {
   side: Side,
   depot_id: Text?,
@@ -42,6 +44,7 @@ pub data Order {
   limit: Limit,
   entered_at: Moment,
   last_day: time.Date? = none,
+  traded_before: Int = 0,
 } where (side is :offer) == (depot_id is not none)
 
 pub type OrderRow = (OrderKey, Private<Order>)
@@ -81,6 +84,17 @@ pub data Closing {
   tons: Int,
   hauling: HaulingCosts,
 } where (price is not none) == (tons > 0)
+
+// How a close left an order: filled in full, or else what became of its other tons. They lapse
+// unless they're carried.
+pub type Fate = filled | carried | lapsed | expired
+
+pub fn Closing.fate_of(self, order: Order, filled: Int) -> Fate {
+  if filled >= order.tons { return :filled }
+  last_day = order.last_day else return :lapsed
+  if last_day < @date { return :expired }
+  if last_day == @date { :lapsed } else { :carried }
+}
 
 // The part of an order that was filled, under that order's key. It leaves out the limit, so a
 // manager can be shown it.

@@ -1,9 +1,10 @@
 // What each of the rules in `State.rules` tests. `before` and `after` are the two ends of a change.
 part of state
 
+// A close can only write in the market that it opens.
 fn only_open_orders_change(before: State, after: State) -> Bool {
   after.orders.all_changes(before.orders, (key, _, _) => {
-    key.0 == before.open_market and key.0 == after.open_market
+    key.0 >= before.open_market and key.0 == after.open_market
   })
 }
 
@@ -166,4 +167,24 @@ fn is_shared_fairly(one_side: [Filled], price: Dollars) -> Bool {
   (to_share, whole) = (tied.sum(it => it.tons), tied.sum(it => it.asked))
   ahead.all(it => it.tons == it.asked)
     and tied.all(it => (it.tons * whole - to_share * it.asked).abs() < whole)
+}
+
+// The unfilled tons of each order whose last day is after the close's date, under that order's key.
+fn standing_rests(db: State, market: Int, closing: Closing) -> List<OrderRow> {
+  db.orders.all().under(market).to_list().filter_map(((key, sealed)) => {
+    var rest = copy unsealed(sealed)
+    if (try rest.last_day) <= closing.date { return none }
+    if db.trades.get(key) is some(trade) {
+      rest.tons = try Tons.of(rest.tons - unsealed(trade).tons)
+      rest.traded_before += unsealed(trade).tons
+    }
+
+    (key, Private(sealed.owner, rest))
+  })
+}
+
+fn next_market_has_the_rests(db: State, market: Int) -> Bool {
+  closing = db.closings.get(market) else return false
+  due = standing_rests(db, market, closing).map((((_, id), rest)) => ((market + 1, id), rest))
+  db.orders.all().under(market + 1).to_list() == due
 }

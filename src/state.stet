@@ -6,13 +6,13 @@ import server/members
 import server/private_rows { Private }
 import server/saved_state
 import server/store
-import ../share/amounts { Dollars, Side }
+import ../share/amounts { Dollars, Side, Tons }
 import ../share/market_day { is_expired, market_date }
 import ./ledger
 import ./roles { Role }
 import ./rows {
-  Closing, Depot, DepotIndexes, Notice, NoticeIndexes, Order, OrderIndexes, OrderKey, Trade,
-  TradeIndexes, UserName, look_key, unsealed,
+  Closing, Depot, DepotIndexes, Notice, NoticeIndexes, Order, OrderIndexes, OrderKey, OrderRow,
+  Trade, TradeIndexes, UserName, look_key, unsealed,
 }
 
 pub type State {
@@ -72,9 +72,11 @@ pub State is saved_state.Stored {
     )
     tx.guard_rule("a depot isn't given a name that looks like another's", are_distinct)
 
+    // A close writes other people's orders. The rules about a close, below, say just which.
+    is_closing = after.open_market != before.open_market
     kept_owners = tx.keeps_rule(
       "nobody writes another person's order",
-      only_own_orders_change(before, after, tx.user_id, is_manager),
+      is_closing or only_own_orders_change(before, after, tx.user_id, is_manager),
     )
     proved require kept_owners
 
@@ -98,7 +100,7 @@ pub State is saved_state.Stored {
 
     kept_sides = tx.keeps_rule(
       "only farmers offer, and only mills bid",
-      new_orders_suit_role(before, after, tx.role),
+      is_closing or new_orders_suit_role(before, after, tx.role),
     )
     proved require kept_sides
 
@@ -108,7 +110,6 @@ pub State is saved_state.Stored {
     )
     proved require kept_closed_orders
 
-    is_closing = after.open_market != before.open_market
     kept_daily_close = tx.keeps_rule(
       "only a manager closes the market, and only once a day",
       not is_closing or (is_manager and closes_on_a_new_day(before, after, tx.now)),
@@ -144,6 +145,10 @@ pub State is saved_state.Stored {
       tx.guard_rule(
         "every order gets its share",
         orders_get_their_shares(after, before.open_market),
+      )
+      tx.guard_rule(
+        "a close carries exactly the unfilled tons, on their trader's terms",
+        next_market_has_the_rests(after, before.open_market),
       )
     }
   }

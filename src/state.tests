@@ -295,3 +295,54 @@ test "a tied order gets less than a ton more or less than its exact share" {
     (offer(total, 200), total),
   ]) == rule
 }
+
+const later_day = next_day + 24h
+
+// Returns whether the rules allow a close at which Ann sells 10 t of her offer, and the next market
+// then has just these orders.
+fn may_carry(offered: Order, carried: [(Str, Private<Order>)]) -> Bool {
+  var before = sample()
+  before.orders.put((2, "offer"), Private("ann", offered))
+  var after = copy before, tx = saved_state.fake_tx("boss", next_day, Role.manager.rank())
+  force_close(edit after, price: 205)
+  for (id, order) in carried { after.orders.put((3, id), order) }
+  saved_state.run_rules(before, after, edit tx)
+  tx.broken_rule is none
+}
+
+test "a close carries exactly the unfilled tons, on their trader's terms" {
+  standing = Order { ..until(later_day, offer(30, 200)), traded_before: 5 }
+  rest = Order { ..standing, tons: 20, traded_before: 15 }
+  expect may_carry(standing, [("offer", Private("ann", rest))])
+  expect not may_carry(standing, [])
+  expect not may_carry(standing, [("offer", Private("bo", rest))])
+  expect not may_carry(standing, [("other", Private("ann", rest))])
+  expect not may_carry(standing, [("offer", Private("ann", rest)), ("bid", a_bid("max"))])
+
+  for wrong in [
+    Order { ..rest, tons: 21 },
+    Order { ..rest, tons: 19 },
+    Order { ..rest, traded_before: 10 },
+    Order { ..rest, limit: 199 },
+    Order { ..rest, depot_id: "rosetown" },
+    Order { ..rest, entered_at: next_day },
+    Order { ..rest, last_day: none },
+  ] {
+    expect not may_carry(standing, [("offer", Private("ann", wrong))])
+  }
+}
+
+test "nothing is carried from an order that's filled, or has no later last day" {
+  ending = each(offer(30, 200), until(next_day, offer(30, 200)), until(later_day, offer(10, 200)))
+  expect may_carry(ending, [])
+  rest = Order { ..ending, tons: 20, traded_before: 10 }
+  expect not may_carry(ending, [("offer", Private("ann", rest))])
+}
+
+test "a close writes no order outside the market that it opens" {
+  market = each(1, 2, 4)
+  expect not is_allowed("boss", :manager, db => {
+    force_close(edit db)
+    db.orders.put((market, "new"), an_offer("ann"))
+  })
+}

@@ -10,7 +10,7 @@ import ../../share/market_day { is_expired }
 import ../../src/depots { ListedDepot }
 import ../../src/orders { OpenOrders, OwnOrder }
 import ./order_dialog { ChangeOrderDialog }
-import ./words { dollars, tons_text }
+import ./words { dollars, tons_text, traded }
 
 pub view OpenOrderList(side: Side, open: OpenOrders, all_depots: List<ListedDepot>) {
   var edited: OwnOrder? = none
@@ -51,7 +51,8 @@ pub view OpenOrderList(side: Side, open: OpenOrders, all_depots: List<ListedDepo
 }
 
 fn columns_for(side: Side) -> List<data_table.Column> {
-  tons = column("terms.tons", "Quantity", sortable: false)
+  tons = column("terms.tons", "Tons left", sortable: false)
+  so_far = column("traded", "{traded(side)} so far", sortable: false)
   limit = column("terms.limit", "Your limit", sortable: false)
   last_day = column("terms.last_day", "Last day", sortable: false)
   actions = actions_column("Actions", width: 200)
@@ -62,13 +63,14 @@ fn columns_for(side: Side) -> List<data_table.Column> {
       limit,
       worked_out("most", "Most you'd pay"),
       last_day,
+      so_far,
       actions,
     ]
   }
 
   (hauling, terminal) =
     (worked_out("hauling", "Hauling"), worked_out("terminal", "At the terminal"))
-  [column("depot", "Depot", has_data: false), tons, limit, hauling, terminal, last_day, actions]
+  [column("depot", "Depot", has_data: false), tons, limit, hauling, terminal, last_day, so_far, actions]
 }
 
 fn worked_out(name: Str, label: Str) -> data_table.Column {
@@ -91,6 +93,7 @@ view OrderTable(
       depot = all_depots.first_where(it => it.id == depot_id)?.details
       match (field, depot) {
         ("terms.tons", _) => "{tons_text(tons)}"
+        ("traded", _) => "{tons_text(order.traded)}"
         ("terms.limit", _) => "{dollars(limit)}"
         ("terms.last_day", _) => <LastDay last_day={last_day} today={today}/>
         ("most", _) => "{dollars(limit * tons)}"

@@ -56,6 +56,11 @@ pub view ChangeOrderDialog(side: Side, order: OwnOrder, all_depots: List<ListedD
       }
     >
       <h2>"Change your {side.name}"</h2>
+      if order.traded > 0 {
+        <p class="muted">
+          "The quantity is what's left to trade, on top of the {tons_text(order.traded)} that this {side.name} has traded."
+        </p>
+      }
       <OrderFields side={side} terms={edit @draft} all_depots={all_depots}/>
       <footer>
         <button type="button" on.click={on.close()}>"Cancel"</button>

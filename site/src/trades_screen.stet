@@ -74,7 +74,9 @@ view TradeTable(rows: List<Outcome>) {
     column("own_price", "Your price"),
     column("amount", "Amount"),
   ].filter(it => @has_sales or it.field is not "depot" | "hauling" | "own_price")
-  live table = data_table.table(rows, trade => trade.id, @columns, default_sort: "-date")
+
+  // A carried order has a trade in each market where it was filled.
+  live table = data_table.table(rows, trade => "{trade.market}-{trade.id}", @columns, default_sort: "-date")
 
   <data_table.Table table={@table} label="Your trades" id="trades">
     view cell(trade, field) {

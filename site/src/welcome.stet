@@ -47,7 +47,7 @@ pub view HowItWorks() {
       <div>
         <h3><Icon name={icons.truck}/>"Everyone trades at it"</h3>
         <p>
-          "Mills pay that price, and farmers get it less hauling. Orders that beat it are filled, those tied at it share by size, and the rest lapse."
+          "Mills pay that price, and farmers get it less hauling. Orders that beat it are filled, those tied at it share by size, and the rest lapse, unless you've set a later last day."
         </p>
       </div>
     </div>

@@ -1,0 +1,122 @@
+// Orders that stand from one market to the next.
+import test_tabs { css }
+import server/scenarios { TestClient, kill, start, wait }
+import ./closing
+import ./co_op { CoOp, bid, close_today, march, offer, open_orders, table_rows }
+import ./depots { change_depot }
+import ./main { play }
+import ./orders { redate, resize }
+import ./prices
+import ./trades
+
+with scenarios, test_tabs
+
+// The tons left and the tons traded of each of a trader's open orders.
+fn standing(trader: TestClient) -> List<(Int, Int)> {
+  open_orders(trader).map(order => (Int(order.terms.tons), order.traded))
+}
+
+fn fills(trader: TestClient) -> List<Int> {
+  trader.send(Server.trades.latest()).map(it => it.filled)
+}
+
+// It's March 2. Ann offered 100 t until `last_day`, and sold 30 t of them in market 1.
+fn thirty_sold(last_day: Int) -> CoOp {
+  co_op = CoOp()
+  _ = co_op.ann.send(offer(co_op.biggar, 100, 200, until: march(last_day)))
+  _ = co_op.max.send(bid(30, 225))
+  co_op.close_day()
+  co_op
+}
+
+test "an offer's unfilled tons are carried until its last day, and cross at each day's hauling" {
+  play(() => {
+    co_op = thirty_sold(last_day: 3)
+    CoOp { manager, ann, max, biggar, .. } = co_op
+    kill()
+    start([])
+    tab = ann.open_tab("/")
+    expect table_rows(tab, "#open-orders")
+      == ["Biggar | 70 t | $200.00 | $5.00 | $205.00 | Mar 3, 2027 | 30 t | Change Withdraw"]
+    expect manager.send(Server.closing.desk()).offers == 1
+    tab.close()  // A scene can't skip more than a day with a tab open.
+
+    change_depot(manager, biggar, depot => depot.hauling = 8)
+    _ = max.send(bid(50, 225, market: 2))
+    co_op.close_day()
+    expect standing(ann) == [(20, 80)]
+
+    co_op.close_day()
+    expect standing(ann).is_empty()
+    expect table_rows(ann.open_tab("/trades"), "#trades") == [
+      "Mar 2, 2027 | Biggar | 50 t | $208.00 | $8.00 | $200.00 | $10,000.00",
+      "Mar 1, 2027 | Biggar | 30 t | $205.00 | $5.00 | $200.00 | $6,000.00",
+    ]
+    expect ann.open_tab("/prices/1").is_visible("Sold 30 t of 100 t from Biggar for $6,000.00")
+  })
+}
+
+test "a bid is carried through a day with no price" {
+  play(() => {
+    co_op = CoOp()
+    CoOp { bo, max, rosetown, .. } = co_op
+    _ = max.send(bid(60, 220, until: march(5)))
+    co_op.close_day()
+    expect max.send(Server.prices.latest()) is none and standing(max) == [(60, 0)]
+
+    _ = bo.send(offer(rosetown, 60, 190, market: 2))
+    co_op.close_day()
+    expect max.send(Server.prices.latest())?.price == 211.25
+    expect bo.send(Server.trades.latest())[0].amount == 11_925
+    expect max.send(Server.trades.latest())[0].amount == 12_675
+    expect standing(max).is_empty()
+  })
+}
+
+test "a carried order keeps its place for an odd ton, unless even its last day is changed" {
+  bos_last_day = each(5, 6)
+  play(() => {
+    co_op = CoOp()
+    CoOp { ann, bo, max, biggar, .. } = co_op
+    for farmer in [bo, ann] { _ = farmer.send(offer(biggar, 10, 200, until: march(5))) }
+    _ = max.send(bid(4, 205))
+    co_op.close_day()
+    expect fills(bo) + fills(ann) == [2, 2]
+
+    _ = bo.send(redate(open_orders(bo)[0], march(bos_last_day)))
+    _ = max.send(bid(5, 205, market: 2))
+    co_op.close_day()
+    expect fills(bo) + fills(ann) == if bos_last_day == 5 { [3, 2] } else { [2, 3] }
+  })
+}
+
+test "a new quantity sets the tons left, and leaves what was traded as it was" {
+  play(() => {
+    ann = thirty_sold(last_day: 10).ann
+    first_market = ann.send(Server.trades.in_market(1))
+    _ = ann.send(resize(open_orders(ann)[0], 25))
+    _ = ann.send(redate(open_orders(ann)[0], none))
+    expect standing(ann) == [(25, 30)]
+    expect ann.send(Server.trades.in_market(1)) == first_market
+  })
+}
+
+test "carried orders count toward a trader's 20" {
+  play(() => {
+    CoOp { manager, bo, biggar, .. } = CoOp()
+    for _ in 0..20 { _ = bo.send(offer(biggar, 10, 200, until: march(5))) }
+    manager.send(close_today(1))
+    expect bo.send(offer(biggar, 10, 200, market: 2)) fails e
+      and e.message.starts_with("You already have 20 orders")
+  })
+}
+
+test "a carried order expires if the closes up to its last day are missed" {
+  play(() => {
+    co_op = thirty_sold(last_day: 2)
+    wait(24h)
+    _ = co_op.max.send(bid(70, 225, market: 2))
+    co_op.close_day()
+    expect fills(co_op.ann) == [0] and standing(co_op.ann).is_empty()
+  })
+}
