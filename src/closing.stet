@@ -83,7 +83,11 @@ fn make_trades(edit db: State, market: Int, now: Moment) -> Closing {
   Crossing { price, tons, fills } = cross(lots)
   save_trades(edit db, market, orders, fills)
 
-  proof permutation_map(orders, ledger.orders_in(db, market, date), row => ledger.lot_of(row, hauling))
+  proof permutation_map(
+    orders,
+    ledger.orders_in(db, market, date),
+    row => ledger.lot_of(row, hauling),
+  )
   proof permutation_has_same_items(orders, ledger.orders_in(db, market, date))
   proof model.order_is_ignored(lots, ledger.lots_in(db, market, date, hauling))
   prove every i in 0..lots.size { fills[i] <= tons } by {
@@ -167,7 +171,12 @@ fn carry_over(edit db: State, market: Int, closing: Closing) {
 }
 
 // What's left of each of these orders that met this fate, by id.
-fn rests_of(db: State, orders: [OrderRow], closing: Closing, fate: Fate) -> Map<Text, Private<Order>> {
+fn rests_of(
+  db: State,
+  orders: [OrderRow],
+  closing: Closing,
+  fate: Fate,
+) -> Map<Text, Private<Order>> {
   var rests = Map<Text, Private<Order>>()
   for (key, sealed) in orders {
     order = unsealed(sealed)

@@ -85,7 +85,12 @@ pub fn close_today(market: Int) -> ExportCall<()> {
 }
 
 // A farmer's offer or a mill's bid, at limits that meet.
-pub fn order_as(role: Role, depot_id: Str, market: Int = 1, until: time.Date? = none) -> ExportCall<Text> {
+pub fn order_as(
+  role: Role,
+  depot_id: Str,
+  market: Int = 1,
+  until: time.Date? = none,
+) -> ExportCall<Text> {
   if role is :farmer {
     offer(depot_id, 10, 200, market: market, until: until)
   } else {

@@ -33,7 +33,8 @@ pub proof fn trades_add_up(
 // meets its own order. The rows and the columns then come to the same total.
 proof fn total_by_order(db: State, market: Int, date: time.Date, side: Side) {
   require trades_match_orders(db, market) and only_live_orders_trade(db, market, date)
-  claim side_total(db, market, side) == orders_in(db, market, date).sum(row => filled_on(db, side, row))
+  claim side_total(db, market, side)
+    == orders_in(db, market, date).sum(row => filled_on(db, side, row))
 
   (orders, trades) = (orders_in(db, market, date), trades_in(db, market))
   prove orders.all_distinct(row => row.0) and trades.all_distinct(row => row.0)

@@ -23,7 +23,7 @@ pub data Terms { depot_id: Text?, tons: Tons, limit: Limit, last_day: time.Date?
 pub data OwnOrder { key id: Text, market: Int, terms: Terms, traded: Int = 0 }
 
 // `side` is none for a manager, who can't trade.
-pub data OpenOrders { market: Int, today: time.Date, side: Side?, orders: List<OwnOrder>, usual_depot_id: Text? }
+pub data OpenOrders { market: Int, side: Side?, orders: List<OwnOrder>, usual_depot_id: Text? }
 
 pub Terms is fields.Fields
 pub OwnOrder is fields.Fields
@@ -37,11 +37,11 @@ fn OwnOrder.new(market: Int, id: Str, order: Order) -> OwnOrder {
   OwnOrder { id, market, terms: Terms(order), traded: order.traded_before }
 }
 
-export query mine(user: User, db: State, now: Now) -> OpenOrders {
+export query mine(user: User, db: State) -> OpenOrders {
   (member, market) = (access.member(user), db.open_market)
   own = member.own_orders(db, market)
   orders = own.map(((id, order)) => OwnOrder(market, id, order))
-  OpenOrders { market, today: market_date(now), side: member.side(), orders, usual_depot_id: usual_depot_id(member, db) }
+  OpenOrders { market, side: member.side(), orders, usual_depot_id: usual_depot_id(member, db) }
 }
 
 // The depot that a farmer last offered from, if it's still taking offers.
@@ -53,17 +53,22 @@ fn usual_depot_id(member: Member, db: State) -> Text? {
   if db.depots.get(id)?.is_taking_offers == true { id } else { none }
 }
 
-// The dates that an order can be given as its last day.
-pub data LastDays { earliest: time.Date, latest: time.Date }
+// An order can be given a last day from `earliest` to `latest`.
+pub data Calendar { today: time.Date, earliest: time.Date, latest: time.Date }
 
-fn LastDays.new(db: State, now: Moment) -> LastDays {
+fn Calendar.new(db: State, now: Moment) -> Calendar {
   today = market_date(now)
-  LastDays { earliest: first_closing_date(db, today), latest: days_after(today, max_days_ahead) }
+  Calendar {
+    today,
+    earliest: first_closing_date(db, today),
+    latest: days_after(today, max_days_ahead),
+  }
 }
 
-export query last_days(user: User, db: State, now: Now) -> LastDays {
+// This is apart from `mine`, since a query that takes the time is run every two seconds.
+export query calendar(user: User, db: State, now: Now) -> Calendar {
   _ = access.member(user)
-  LastDays(db, now)
+  Calendar(db, now)
 }
 
 // `market` is the one that the trader was shown, so a late order can't slip into the next. The id
@@ -194,11 +199,11 @@ fn checked_order(db: State, side: Side, terms: Terms, now: Moment) -> Order {
     (:bid, none) => {}
   }
 
-  if last_day is some(day) { check_last_day(day, LastDays(db, now)) }
+  if last_day is some(day) { check_last_day(day, Calendar(db, now)) }
   Order { side, depot_id, tons, limit, entered_at: now, last_day }
 }
 
-fn check_last_day(day: time.Date, allowed: LastDays) {
+fn check_last_day(day: time.Date, allowed: Calendar) {
   if day < allowed.earliest {
     fail calls.invalid("This market can't close by then. Choose a later day.", field: "last_day")
   }

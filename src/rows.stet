@@ -36,7 +36,8 @@ pub DepotIndexes is store.Indexes<Text, Depot> {
 pub type OrderKey = (Int, Text)
 
 // An offer's limit is what the farmer keeps at the depot. `entered_at` is when its trader last
-// changed it. `tons` are those that are left for this market, after the `traded_before` of earlier ones.
+// changed it. `tons` are those that are left for this market, after the `traded_before` of earlier
+// ones.
 pub data Order {
   side: Side,
   depot_id: Text?,

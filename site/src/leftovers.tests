@@ -34,7 +34,7 @@ test "each open order stands for one leftover, and for its very own if it has on
 ) {
   outcomes = List.filled_by(left.size, i => outcome_with(i, left[i], i % 2))
   own = entered.map(it => OwnOrder { id: "", market: 2, terms: it.terms() })
-  open = OpenOrders { market: 2, today: time.date(Moment.epoch()), side: :offer, orders: own, usual_depot_id: none }
+  open = OpenOrders { market: 2, side: :offer, orders: own, usual_depot_id: none }
   ids = still_to_enter(outcomes, open)
   shown = ids.map(id => copy left[id.to_int() else panic("the ids are positions")])
   expect Set.of(ids).size == ids.size

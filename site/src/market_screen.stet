@@ -20,6 +20,7 @@ import ./welcome { HowItWorks }
 
 view MarketScreen() at "/" in Shell {
   live open = await Server.orders.mine()
+  live calendar = await Server.orders.calendar()
   live all_notices = await Server.notices.mine()
   live all_depots = await Server.depots.list()
   live latest = await Server.prices.latest()
@@ -58,7 +59,7 @@ view MarketScreen() at "/" in Shell {
     <PriceStats latest={latest} days={@month} period={:month}/>
   }
   if @open.side is some(side) {
-    <OpenOrderList side={side} open={@open} all_depots={@all_depots}/>
+    <OpenOrderList side={side} open={@open} today={@calendar.today} all_depots={@all_depots}/>
     <LastResult
       outcomes={@outcomes}
       open={@open}

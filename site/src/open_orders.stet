@@ -12,7 +12,12 @@ import ../../src/orders { OpenOrders, OwnOrder }
 import ./order_dialog { ChangeOrderDialog }
 import ./words { dollars, tons_text, traded }
 
-pub view OpenOrderList(side: Side, open: OpenOrders, all_depots: List<ListedDepot>) {
+pub view OpenOrderList(
+  side: Side,
+  open: OpenOrders,
+  today: time.Date,
+  all_depots: List<ListedDepot>,
+) {
   var edited: OwnOrder? = none
 
   <section>
@@ -26,12 +31,12 @@ pub view OpenOrderList(side: Side, open: OpenOrders, all_depots: List<ListedDepo
       <OrderTable
         side={side}
         rows={open.orders}
-        today={open.today}
+        today={today}
         all_depots={all_depots}
         on.choose={@edited = value}
       />
     }
-    if open.orders.any(order => is_expired(order.terms.last_day, open.today)) {
+    if open.orders.any(order => is_expired(order.terms.last_day, today)) {
       <p class="muted">
         "An expired {side.name} won't trade, and lapses at the close. To revive it, move or clear its last day."
       </p>
@@ -70,7 +75,16 @@ fn columns_for(side: Side) -> List<data_table.Column> {
 
   (hauling, terminal) =
     (worked_out("hauling", "Hauling"), worked_out("terminal", "At the terminal"))
-  [column("depot", "Depot", has_data: false), tons, limit, hauling, terminal, last_day, so_far, actions]
+  [
+    column("depot", "Depot", has_data: false),
+    tons,
+    limit,
+    hauling,
+    terminal,
+    last_day,
+    so_far,
+    actions,
+  ]
 }
 
 fn worked_out(name: Str, label: Str) -> data_table.Column {

@@ -101,7 +101,7 @@ view OrderFields(side: Side, edit terms: Draft<Terms>, all_depots: List<ListedDe
 
 // Some phones' date pickers can't be emptied, so this has a button for that.
 view LastDayField(edit last_day: Draft<time.Date?>) {
-  live allowed = Server.orders.last_days()
+  live allowed = Server.orders.calendar()
 
   <div>
     <label>

@@ -76,7 +76,8 @@ view TradeTable(rows: List<Outcome>) {
   ].filter(it => @has_sales or it.field is not "depot" | "hauling" | "own_price")
 
   // A carried order has a trade in each market where it was filled.
-  live table = data_table.table(rows, trade => "{trade.market}-{trade.id}", @columns, default_sort: "-date")
+  live table =
+    data_table.table(rows, trade => "{trade.market}-{trade.id}", @columns, default_sort: "-date")
 
   <data_table.Table table={@table} label="Your trades" id="trades">
     view cell(trade, field) {
