@@ -45,9 +45,13 @@ pub fn Member.own<T>(self, sealed: Private<T>) -> read T? {
 }
 
 // Someone else's order gets the same answer as one that isn't there.
-pub fn Member.own_order(self, db: State, market: Int, id: Str) -> Order {
+pub fn Member.find_order(self, db: State, market: Int, id: Str) -> Order? {
   if db.orders.get((market, id)) is some(sealed) and @own(sealed) is some(order) { return order }
-  fail calls.not_found("That order has been withdrawn.")
+  none
+}
+
+pub fn Member.own_order(self, db: State, market: Int, id: Str) -> Order {
+  @find_order(db, market, id) else fail calls.not_found("That order has been withdrawn.")
 }
 
 // The same goes for a notice.

@@ -38,6 +38,8 @@ test "an offer's unfilled tons are carried until its last day, and cross at each
     tab = ann.open_tab("/")
     expect table_rows(tab, "#open-orders")
       == ["Biggar | 70 t | $200.00 | $5.00 | $205.00 | Mar 3, 2027 | 30 t | Change Withdraw"]
+    expect tab.texts(css(".outcomes small")).last() == "70 t were carried into market 2."
+    expect tab.count(css(".outcomes button")) == 0
     expect manager.send(Server.closing.desk()).offers == 1
     tab.close()  // A scene can't skip more than a day with a tab open.
 
@@ -47,7 +49,11 @@ test "an offer's unfilled tons are carried until its last day, and cross at each
     expect standing(ann) == [(20, 80)]
 
     co_op.close_day()
-    expect standing(ann).is_empty()
+    last_tab = ann.open_tab("/")
+    expect last_tab.is_visible("You have no offers in this market yet.")
+    expect last_tab.is_visible("That was its last day, so 20 t lapsed.")
+    last_tab.click("Offer 20 t again")
+    expect last_tab.value("Last day (optional)") == ""
     expect table_rows(ann.open_tab("/trades"), "#trades") == [
       "Mar 2, 2027 | Biggar | 50 t | $208.00 | $8.00 | $200.00 | $10,000.00",
       "Mar 1, 2027 | Biggar | 30 t | $205.00 | $5.00 | $200.00 | $6,000.00",
@@ -98,6 +104,37 @@ test "a new quantity sets the tons left, and leaves what was traded as it was" {
     _ = ann.send(redate(open_orders(ann)[0], none))
     expect standing(ann) == [(25, 30)]
     expect ann.send(Server.trades.in_market(1)) == first_market
+  })
+}
+
+test "a carried order doesn't stand for another's leftover, and a new one with a last day does" {
+  play(() => {
+    CoOp { manager, ann, biggar, .. } = CoOp()
+    _ = ann.send(offer(biggar, 10, 200, until: march(5)))
+    _ = ann.send(offer(biggar, 10, 200))
+    manager.send(close_today(1))
+    tab = ann.open_tab("/")
+    expect standing(ann) == [(10, 0)] and tab.texts(css(".outcomes button")) == ["Offer 10 t again"]
+
+    tab.click("Offer 10 t again")
+    tab.type("Last day (optional)", "2027-03-09")
+    tab.click("Place offer")
+    expect standing(ann).size == 2 and tab.count(css(".outcomes button")) == 0
+  })
+}
+
+test "a new offer starts at the depot that was last chosen, and not at a carried offer's" {
+  play(() => {
+    co_op = thirty_sold(last_day: 10)
+    CoOp { ann, biggar, rosetown, .. } = co_op
+    _ = ann.send(offer(rosetown, 10, 200, market: 2))
+    for _ in 0..2 {
+      co_op.close_day()
+      expect ann.send(Server.orders.mine()).usual_depot_id == rosetown
+    }
+
+    _ = ann.send(resize(open_orders(ann)[0], 5))
+    expect ann.send(Server.orders.mine()).usual_depot_id == biggar
   })
 }
 

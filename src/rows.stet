@@ -1,4 +1,5 @@
 // The rows that the server saves. A form shows the message that follows each `where`.
+import fields
 import time
 import unicode
 import server/private_rows { Private }
@@ -89,6 +90,8 @@ pub data Closing {
 // How a close left an order: filled in full, or else what became of its other tons. They lapse
 // unless they're carried.
 pub type Fate = filled | carried | lapsed | expired
+
+pub Fate is fields.Fields
 
 pub fn Closing.fate_of(self, order: Order, filled: Int) -> Fate {
   if filled >= order.tons { return :filled }

@@ -8,7 +8,7 @@ import ./depots { depot_name }
 import ./ledger
 import ./orders { Terms }
 import ./prices { closing_of }
-import ./rows { Closing, Order, OrderKey, unsealed }
+import ./rows { Closing, Fate, Order, OrderKey, unsealed }
 import ./state { State }
 
 // `own_price` is what a ton came to for this trader, which for a farmer is after hauling. `amount`
@@ -21,6 +21,7 @@ pub data Outcome {
   terms: Terms,
   depot: Text?,
   filled: Int,
+  fate: Fate,
   price: Dollars?,
   hauling: Dollars,
   own_price: Dollars?,
@@ -96,6 +97,7 @@ fn outcome_of(member: Member, db: State, key: OrderKey, order: Order, closing: C
     terms: Terms(order),
     depot: order.depot_id.map(depot_id => depot_name(db, depot_id)),
     filled,
+    fate: closing.fate_of(order, filled),
     price: closing.price,
     hauling,
     own_price,

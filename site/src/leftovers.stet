@@ -1,11 +1,13 @@
 // What's left of a trader's orders after a close, which they may enter again.
 import ../../share/amounts { Tons }
-import ../../src/orders { OpenOrders, OwnOrder, Terms }
+import ../../src/orders { OpenOrders, Terms }
 import ../../src/trades { Outcome }
 
-// The part of an order that didn't trade, if there is one.
+// The part of an order that lapsed, if there is one. It has no last day.
 pub fn remainder(outcome: Outcome) -> Terms? {
-  Terms { ..outcome.terms, tons: try Tons.of(outcome.terms.tons - outcome.filled) }
+  if outcome.fate is :carried { return none }
+  tons = try Tons.of(outcome.terms.tons - outcome.filled)
+  Terms { ..outcome.terms, tons, last_day: none }
 }
 
 // Returns the ids of the outcomes whose remainder the trader can enter again, and hasn't yet.
@@ -14,9 +16,12 @@ pub fn still_to_enter(outcomes: [Outcome], open: OpenOrders) -> List<Text> {
     .filter(it => it.side == open.side)
     .filter_map(it => remainder(it).map(rest => (copy it.id, rest)))
 
-  // Each open order stands for one leftover, and those that were entered unchanged choose first.
+  // Each open order stands for one leftover, unless it was carried, and those that were entered
+  // unchanged choose first.
   var repriced = List<Terms>()
-  for OwnOrder { terms, .. } in open.orders {
+  for order in open.orders {
+    if outcomes.any(it => it.id == order.id) { continue }
+    terms = Terms { ..order.terms, last_day: none }
     if left.find_where(((_, rest)) => rest == terms) is some(at) {
       _ = left.remove(at)
     } else {

@@ -21,6 +21,7 @@ fn outcome_with(id: Int, rest: Drawn, filled: Int) -> Outcome {
     terms: Terms { ..rest.terms(), tons: rest.tons + filled },
     depot: none,
     filled,
+    fate: :lapsed,
     price: none,
     hauling: 0,
     own_price: none,
@@ -47,4 +48,24 @@ test "each open order stands for one leftover, and for its very own if it has on
     expect shown.count(it => it == kind)
       <= max(0, left.count(it => it == kind) - entered.count(it => it == kind))
   }
+}
+
+test "carried orders change no button, even once they're changed, and nor do new orders' last days" (
+  left: List<Drawn>,
+  entered: List<Drawn>,
+  carried: List<(Drawn, Drawn)>,
+) {
+  var outcomes = List.filled_by(left.size, i => outcome_with(i, left[i], i % 2))
+  own = entered.map(it => OwnOrder { id: "", market: 2, terms: it.terms() })
+  var open = OpenOrders { market: 2, side: :offer, orders: own, usual_depot_id: none }
+  expected = still_to_enter(outcomes, open)
+
+  for edit order in open.orders { order.terms.last_day = time.date(Moment.epoch()) }
+  for (rest, changed) in carried {
+    id = outcomes.size
+    outcomes.push(Outcome { ..outcome_with(id, rest, 0), fate: :carried })
+    open.orders.insert(0, OwnOrder { id: "{id}", market: 2, terms: changed.terms() })
+  }
+
+  expect still_to_enter(outcomes, open) == expected
 }

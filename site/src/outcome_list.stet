@@ -1,17 +1,20 @@
 // Tells a trader what became of each of their orders in a market, and why.
 import locale
-import ../../share/market_day { is_expired }
 import ../../src/orders { Terms }
 import ../../src/trades { Outcome }
 import ./leftovers { remainder }
 import ./words { dollars, tons_text, traded }
 
-// The orders in `repeatable` get a button to enter what's left of them again.
+// The orders in `repeatable` get a button to enter what lapsed of them again.
 pub view OutcomeList(outcomes: List<Outcome>, repeatable: List<Text> = [], on.repeat: Terms) {
   <ul class="list outcomes">
     for outcome in outcomes {
       <li>
-        <div><strong>{headline(outcome)}</strong> <small>{explanation(outcome)}</small></div>
+        <div>
+          <strong>{headline(outcome)}</strong>
+          <small>{explanation(outcome)}</small>
+          if sequel(outcome) is some(sentence) { <small>{sentence}</small> }
+        </div>
         if repeatable.has(outcome.id) and remainder(outcome) is some(terms) {
           <button class="small" on.click={on.repeat(terms)}>
             if outcome.side is :offer { "Offer" } else { "Bid for" }
@@ -46,7 +49,7 @@ fn headline(outcome: Outcome) -> Text {
 
 fn explanation(outcome: Outcome) -> Text {
   Terms { limit, last_day, .. } = outcome.terms
-  if last_day is some(day) and is_expired(day, outcome.date) {
+  if outcome.fate is :expired and last_day is some(day) {
     return "Your {outcome.side.name} had expired, so it took no part in this close. Its last day was {locale.date(day)}."
   }
 
@@ -59,4 +62,15 @@ fn explanation(outcome: Outcome) -> Text {
 
   if outcome.filled == outcome.terms.tons { return "{price}, exactly your limit." }
   "{price}, exactly your limit. Orders tied there shared any tons left over, by size."
+}
+
+// What became of the unfilled tons of an order that had a last day.
+fn sequel(outcome: Outcome) -> Text? {
+  if outcome.terms.last_day is none { return none }
+  left = outcome.terms.tons - outcome.filled
+  match outcome.fate {
+    :carried => "{tons_text(left)} {if left == 1 { "was" } else { "were" }} carried into market {outcome.market + 1}."
+    :lapsed => "That was its last day, so {tons_text(left)} lapsed."
+    :filled | :expired => none
+  }
 }
