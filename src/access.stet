@@ -97,6 +97,13 @@ pub fn Member.tons_filled(self, db: State, market: Int, order_id: Str) -> Int {
   @own(sealed)?.tons else 0
 }
 
+// Whether this is the member's own order, and that market's close carried some of it.
+pub fn Member.was_carried(self, db: State, market: Int, order_id: Str) -> Bool {
+  closing = db.closings.get(market) else return false
+  order = @find_order(db, market, order_id) else return false
+  closing.fate_of(order, @tons_filled(db, market, order_id)) is :carried
+}
+
 // Gives each market once, oldest first.
 pub fn Member.markets_traded_in(self, db: State) -> List<Int> {
   var markets = List<Int>()

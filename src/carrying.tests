@@ -1,11 +1,15 @@
 // Orders that stand from one market to the next.
+import calls { Seen }
+import tasks
 import test_tabs { css }
 import server/scenarios { TestClient, kill, start, wait }
+import ./account { signed_in }
 import ./closing
 import ./co_op { CoOp, bid, close_today, march, offer, open_orders, table_rows }
 import ./depots { change_depot }
 import ./main { play }
 import ./orders { redate, resize }
+import ./people { disable_and_enable }
 import ./prices
 import ./trades
 
@@ -155,5 +159,121 @@ test "a carried order expires if the closes up to its last day are missed" {
     _ = co_op.max.send(bid(70, 225, market: 2))
     co_op.close_day()
     expect fills(co_op.ann) == [0] and standing(co_op.ann).is_empty()
+  })
+}
+
+// ## A change or a withdrawal that's too late for its market
+
+const too_late = "Market 1 has closed, so its orders can't be added to or changed."
+
+test "a withdrawal that's confirmed after the close is refused, and a manager's still ends the offer" {
+  delay = each(0s, 5s)
+  play(() => {
+    CoOp { manager, ann, max, biggar, .. } = CoOp()
+    _ = ann.send(offer(biggar, 100, 200, until: march(10)))
+    _ = max.send(bid(30, 225))
+    tab = ann.open_tab("/")
+    tab.click("Withdraw 100 t at $200.00")
+    manager.send(close_today(1))
+    wait(delay)
+    tab.click("Withdraw it")
+    expect tab.has_text(css("body"), "{too_late} Of this order, 70 t still stand in market 2.")
+    expect standing(ann) == [(70, 30)] and not tab.is_visible("Withdraw it")
+    tab.close()
+
+    disable_and_enable(manager, "ann")
+    back = signed_in("ann").open_tab("/")
+    expect back.texts(css(".notice li"))
+      == ["Offer of 70 t from Biggar at $200.00 a ton, until Mar 10, 2027"]
+    back.close()
+
+    wait(24h)
+    _ = max.send(bid(70, 225, market: 2))
+    manager.send(close_today(2))
+    expect fills(max) == [0]
+  })
+}
+
+test "a change that's being typed at the close is refused, and can be made again in the next market" {
+  play(() => {
+    CoOp { manager, max, .. } = CoOp()
+    _ = max.send(bid(1_500, 225, until: march(10)))
+    tab = max.open_tab("/")
+    tab.click("Change 1,500 t at $225.00")
+    tab.type("Quantity in tons", "40")
+    manager.send(close_today(1))
+    wait(5s)
+    tab.click("Save")
+    expect tab.has_text(css("dialog"), "{too_late} Of this order, 1,500 t still stand in market 2.")
+    expect standing(max) == [(1_500, 0)]
+
+    for step in ["Cancel", "Change 1,500 t at $225.00"] { tab.click(step) }
+    tab.type("Quantity in tons", "40")
+    tab.click("Save")
+    expect standing(max) == [(40, 0)]
+    for step in ["Withdraw 40 t at $225.00", "Withdraw it"] { tab.click(step) }
+    expect standing(max).is_empty()
+  })
+}
+
+test "a late refusal says what stands now, and only to the order's trader" {
+  play(() => {
+    co_op = CoOp()
+    CoOp { ann, bo, max, biggar, .. } = co_op
+    _ = ann.send(offer(biggar, 31, 200, until: march(3)))
+    stale = open_orders(ann)[0]
+    co_op.close_day()
+    _ = max.send(bid(30, 225, market: 2))
+    co_op.close_day()
+    expect ann.send(resize(stale, 5)) fails e
+      and e.message == "{too_late} Of this order, 1 t still stands in market 3."
+    expect bo.send(resize(stale, 5)) fails e and e.message == too_late
+    expect bo.send(Server.orders.withdraw(Seen.of(stale))) fails e and e.message == too_late
+
+    wait(24h)
+    expect ann.send(resize(stale, 5)) fails e
+      and e.message == "{too_late} This order has expired, with 1 t left in market 3."
+    ann.send(Server.orders.withdraw(Seen.of(open_orders(ann)[0])))
+    expect ann.send(resize(stale, 5)) fails e
+      and e.message == "{too_late} None of this order still stands."
+  })
+}
+
+test "a withdrawal or a change that races the close either counts, or leaves the rest standing" {
+  set_time_limit(5m)
+  is_withdrawing = each(true, false)
+  (close_after, send_after) = each((0ms, 0ms), (0ms, 1ms), (1ms, 0ms))
+  play(() => {
+    CoOp { manager, ann, max, biggar, .. } = CoOp()
+    _ = ann.send(offer(biggar, 100, 200, until: march(10)))
+    _ = max.send(bid(30, 225))
+    order = open_orders(ann)[0]
+    call = if is_withdrawing {
+      ann.new_call(Server.orders.withdraw(Seen.of(order)))
+    } else {
+      ann.new_call(resize(order, 50))
+    }
+
+    (_, reply) = simulate(
+      only: [],
+      () => tasks.all(
+        () => {
+          wait(close_after)
+          manager.send(close_today(1))
+        },
+        () => {
+          wait(send_after)
+          call.send()
+        },
+      ),
+    )
+
+    if reply.status() != 200 {
+      expect reply.contains("70 t still stand in market 2") and standing(ann) == [(70, 30)]
+    } else if is_withdrawing {
+      expect standing(ann).is_empty() and fills(max) == [0]
+    } else {
+      expect standing(ann) == [(20, 30)]
+    }
   })
 }

@@ -6,6 +6,7 @@ import ./account { signed_in }
 import ./co_op { CoOp, cells, close_today, offer, open_orders, order_as }
 import ./depots { add_depot }
 import ./main { play }
+import ./orders { resize }
 import ./people { invited, seen_as }
 import ./roles { Role }
 
@@ -73,6 +74,22 @@ test "a mill sets a last day, is told of one that's refused, and then moves it a
     tab.click("Clear")
     tab.click("Save")
     expect cells(tab, "#open-orders")[4] == "None"
+  })
+}
+
+test "a bid that's changed elsewhere while its withdrawal is being confirmed isn't withdrawn" {
+  play(() => {
+    max = CoOp().max
+    _ = max.send(order_as(:mill, ""))
+    tab = max.open_tab("/")
+    tab.click("Withdraw 10 t at $220.00")
+    _ = max.send(resize(open_orders(max)[0], 20))
+    wait(5s)
+    tab.click("Withdraw it")
+    expect open_orders(max).size == 1
+
+    for step in ["Withdraw 20 t at $220.00", "Withdraw it"] { tab.click(step) }
+    expect open_orders(max).is_empty()
   })
 }
 

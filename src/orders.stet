@@ -7,7 +7,7 @@ import time
 import server/backend { After, Now, Tx, User }
 import server/private_rows { Private }
 import ../share/amounts { Limit, Side, Tons }
-import ../share/market_day { days_after, market_date }
+import ../share/market_day { days_after, is_expired, market_date }
 import ./access { Member }
 import ./closing { first_closing_date }
 import ./rows { Notice, Order, OrderKey, Reason, unsealed }
@@ -118,8 +118,7 @@ export mutation change(
   claim if succeeds { has_order(db, (market, id), user.id, result) }
 
   side = access.trading_side(user, tx)
-  check_is_open(db, market)
-  saved = access.member(user).own_order(db, market, id)
+  saved = open_order(access.member(user), db, market, id, tx.now)
   terms = edited.over(Terms(saved))
 
   // Saving an order as it was mustn't cost it its place in line for an odd ton.
@@ -131,11 +130,10 @@ export mutation change(
   terms
 }
 
-export mutation withdraw(user: User, edit db: State, seen: Seen<OwnOrder>) {
+export mutation withdraw(user: User, edit db: State, now: Now, seen: Seen<OwnOrder>) {
   OwnOrder { id, market, .. } = seen.value
-  member = access.member(user)
-  check_is_open(db, market)
-  seen.check_unchanged(OwnOrder(market, id, member.own_order(db, market, id)))
+  order = open_order(access.member(user), db, market, id, now)
+  seen.check_unchanged(OwnOrder(market, id, order))
   db.orders.remove((market, id))
 }
 
@@ -193,11 +191,35 @@ pub fn withdraw_all(edit db: State, edit tx: Tx, trader_id: Str, reason: Reason)
   db.notices.insert(tx.new_id(), Private(trader_id, notice))
 }
 
+// The order that a change or a withdrawal is for.
+fn open_order(member: Member, db: State, market: Int, id: Str, now: Moment) -> Order {
+  if member.was_carried(db, market, id) {
+    fail calls.invalid("{has_closed(market)} {what_stands(member, db, id, now)}")
+  }
+
+  check_is_open(db, market)
+  member.own_order(db, market, id)
+}
+
+// More closes may have come since the order was carried, and its trader may have changed it.
+fn what_stands(member: Member, db: State, id: Str, now: Moment) -> Text {
+  market = db.open_market
+  rest = member.find_order(db, market, id) else return "None of this order still stands."
+  tons = "{rest.tons.with_commas()} t"
+  if is_expired(rest.last_day, market_date(now)) {
+    return "This order has expired, with {tons} left in market {market}."
+  }
+
+  "Of this order, {tons} still {if rest.tons == 1 { "stands" } else { "stand" }} in market {market}."
+}
+
+fn has_closed(market: Int) -> Text {
+  "Market {market} has closed, so its orders can't be added to or changed."
+}
+
 fn check_is_open(db: State, market: Int) {
   if market > db.open_market { fail calls.invalid("That market hasn't opened yet.") }
-  if market < db.open_market {
-    fail calls.invalid("Market {market} has closed, so its orders can't be added to or changed.")
-  }
+  if market < db.open_market { fail calls.invalid(has_closed(market)) }
 }
 
 fn checked_order(db: State, side: Side, terms: Terms, now: Moment) -> Order {

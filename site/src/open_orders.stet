@@ -1,5 +1,5 @@
 // A trader's orders in the open market.
-import calls
+import calls { Seen }
 import icons { Icon }
 import locale
 import time
@@ -19,6 +19,7 @@ pub view OpenOrderList(
   all_depots: List<ListedDepot>,
 ) {
   var edited: OwnOrder? = none
+  var withdrawing: Seen<OwnOrder>? = none
 
   <section>
     <header>
@@ -34,6 +35,7 @@ pub view OpenOrderList(
         today={today}
         all_depots={all_depots}
         on.choose={@edited = value}
+        on.withdraw={@withdrawing = value}
       />
     }
     if open.orders.any(order => is_expired(order.terms.last_day, today)) {
@@ -43,15 +45,23 @@ pub view OpenOrderList(
     }
   </section>
 
-  // The dialog outlasts its order, so that someone who is typing at the close is told of it.
+  // The dialog outlasts its order, so that someone who is typing at the close is told of it. It
+  // doesn't follow the order into the next market.
   if @edited is some(order) {
-    latest = open.orders.first_where(it => it.id == order.id) else order
+    latest =
+      open.orders.first_where(it => it.id == order.id and it.market == order.market) else order
     <ChangeOrderDialog
       side={side}
       order={latest}
       all_depots={all_depots}
       on.close={@edited = none}
     />
+  }
+
+  // So does this one. `dialog.confirm` would go with the order's row, and a trader whose answer
+  // came too late wouldn't learn that the rest still stands.
+  if @withdrawing is some(seen) {
+    <WithdrawDialog seen={seen} on.close={@withdrawing = none}/>
   }
 }
 
@@ -97,9 +107,13 @@ view OrderTable(
   today: time.Date,
   all_depots: List<ListedDepot>,
   on.choose: OwnOrder,
+  on.withdraw: Seen<OwnOrder>,
 ) {
   live columns = columns_for(side)
-  live table = data_table.table(rows, order => order.id, @columns, is_paged: false)
+
+  // A carried order is a new row, so that the close isn't taken for a change to it.
+  live table =
+    data_table.table(rows, order => "{order.market}-{order.id}", @columns, is_paged: false)
 
   <data_table.Table table={@table} label="Your open {side.name}s" id="open-orders">
     view cell(order, field) {
@@ -115,7 +129,11 @@ view OrderTable(
         ("depot", none) => "Rail terminal"
         ("hauling", some(at)) => "{dollars(at.hauling)}"
         ("terminal", some(at)) => "{dollars(limit + at.hauling)}"
-        ("actions", _) => <OrderButtons order={order} on.change={on.choose(order)}/>
+        ("actions", _) => <OrderButtons
+          order={order}
+          on.change={on.choose(order)}
+          on.withdraw={on.withdraw(value)}
+        />
         else => ""
       }
     }
@@ -127,27 +145,44 @@ view LastDay(last_day: time.Date?, today: time.Date) {
   if is_expired(last_day, today) { " " <span class="badge warning">"Expired"</span> }
 }
 
-view OrderButtons(order: OwnOrder, on.change) {
+view OrderButtons(order: OwnOrder, on.change, on.withdraw: Seen<OwnOrder>) {
   live decision = calls.deciding_on(order)
-  live summary = "{tons_text(order.terms.tons)} at {dollars(order.terms.limit)}"
 
   <div class="row row-buttons">
-    <button class="small" aria-label="Change {@summary}" on.click={on.change()}>"Change"</button>
+    <button class="small" aria-label="Change {summary(order)}" on.click={on.change()}>
+      "Change"
+    </button>
     <button
       class="small ghost"
-      aria-label="Withdraw {@summary}"
-      on.click={
-        if await dialog.confirm(
-          "Withdraw {@summary}?",
-          accept: "Withdraw it",
-          decline: "Keep it",
-          is_destructive: true,
-        ) {
-          await Server.orders.withdraw(@decision.seen)
-        }
-      }
+      aria-label="Withdraw {summary(order)}"
+      on.click={on.withdraw(@decision.seen)}
     >
       "Withdraw"
     </button>
   </div>
+}
+
+fn summary(order: OwnOrder) -> Text {
+  "{tons_text(order.terms.tons)} at {dollars(order.terms.limit)}"
+}
+
+view WithdrawDialog(seen: Seen<OwnOrder>, on.close) {
+  <dialog.AlertDialog aria-labelledby="withdraw-question" on.close={on.close()}>
+    <h2 id="withdraw-question">"Withdraw {summary(seen.value)}?"</h2>
+    <footer>
+      <button on.click={on.close()}>"Keep it"</button>
+      <button
+        class="danger"
+        on.click={
+          await Server.orders.withdraw(seen) catch refusal {
+            on.close()
+            fail refusal
+          }
+          on.close()
+        }
+      >
+        "Withdraw it"
+      </button>
+    </footer>
+  </dialog.AlertDialog>
 }
