@@ -65,6 +65,15 @@ section > h3 { margin-top: 1.5rem }
 #depot-prices th button { height: auto; padding-block: .25rem; text-align: inherit }
 #depot-prices th span { white-space: normal }
 
+/* The open orders have many columns, so each is as wide as it needs to be, and words wrap. */
+#open-orders table { min-width: 0 !important; table-layout: auto }
+#open-orders :is(th, th span, td:first-child) { white-space: normal }
+@media (min-width: 48.01rem) and (max-width: 64rem) {
+  #open-orders :is(th, td):not(:first-child) { padding-inline: .4rem }
+  #open-orders .row-buttons { flex-wrap: wrap }
+}
+.last-day { display: flex; flex-wrap: wrap; align-items: baseline; gap: 0 .5rem }
+
 /* A depot's name lines up with its farmers, and the arrow that folds them always shows after it. */
 #sales .table-group button { inset-inline-start: 0; margin-inline-start: 0; padding-inline-start: 0 }
 #sales .table-group .table-icon { order: 1; opacity: 1 }

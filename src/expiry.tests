@@ -97,3 +97,20 @@ test "a page that's left open overnight marks an order that has expired" {
     expect tab.is_visible("Expired")
   })
 }
+
+test "at any width, the open list shows all of a carried order that has expired" {
+  set_time_limit(2m)
+  play(() => {
+    co_op = CoOp()
+    _ = co_op.ann.send(offer(co_op.rosetown, 100_000, 9_000, until: march(2)))
+    _ = co_op.max.send(bid(50_000, 10_000))
+    co_op.close_day()
+    wait(24h)
+    tab = co_op.ann.open_tab("/")
+    for width in [320, 390, 640, 641, 700, 768, 769, 800, 1024, 1280] {
+      tab.resize(width, 2000)
+      expect tab.is_visible("Mar 2, 2027") and tab.is_visible("Expired")
+      expect not tab.overflows_horizontally(css("html, #open-orders, #open-orders td"))
+    }
+  })
+}

@@ -141,8 +141,10 @@ view OrderTable(
 }
 
 view LastDay(last_day: time.Date?, today: time.Date) {
-  if last_day is some(day) { "{locale.date(day)}" } else { "None" }
-  if is_expired(last_day, today) { " " <span class="badge warning">"Expired"</span> }
+  <div class="last-day">
+    <span>"{last_day.map(day => locale.date(day)) else "None"}"</span>
+    if is_expired(last_day, today) { <span class="badge warning">"Expired"</span> }
+  </div>
 }
 
 view OrderButtons(order: OwnOrder, on.change, on.withdraw: Seen<OwnOrder>) {
