@@ -9,7 +9,7 @@ import ./auction/book { Lot }
 import ./auction/crossing { Crossing, cross }
 import ./auction/model
 import ./ledger
-import ./rows { Closing, Fate, HaulingCosts, Order, OrderRow, Trade, unsealed }
+import ./rows { Closing, Fate, HaulingCosts, Notice, Order, OrderRow, Trade, unsealed }
 import ./state { State }
 
 // All that a manager is told of the open market.
@@ -67,6 +67,7 @@ export mutation close(_: Staff, edit db: State, edit tx: Tx, market: Int, date: 
   }
 
   closing = make_trades(edit db, market, tx.now)
+  tell_of_pauses(edit db, edit tx, market, closing)
   carry_over(edit db, market, closing)
   db.closings.insert(market, closing)
   db.open_market = market + 1
@@ -106,6 +107,7 @@ fn make_trades(edit db: State, market: Int, now: Moment) -> Closing {
     price: if tons > 0 { some(Dollars.units(price)) } else { none },
     tons,
     hauling,
+    paused_depots: paused_now(db),
   }
 }
 
@@ -113,6 +115,10 @@ fn hauling_now(db: State) -> HaulingCosts {
   claim ledger.is_depots_hauling(db, result)
 
   HaulingCosts { by_depot: Map.of(db.depots.all().to_list(), ((id, depot)) => (id, depot.hauling)) }
+}
+
+fn paused_now(db: State) -> List<Text> {
+  db.depots.all().to_list().filter(((_, depot)) => not depot.is_taking_offers).map(row => row.0)
 }
 
 // The orders that take part in a close. The oldest go first, since they get the odd tons.
@@ -168,6 +174,20 @@ fn save_trades(edit db: State, market: Int, orders: [OrderRow], fills: [Int]) {
 fn carry_over(edit db: State, market: Int, closing: Closing) {
   carried = rests_of(db, db.orders.all().under(market).to_list(), closing, :carried)
   for id, rest in carried { db.orders.insert((market + 1, id), rest) }
+}
+
+// Gives one notice to each farmer who has tons that would have been carried, but for a pause.
+fn tell_of_pauses(edit db: State, edit tx: Tx, market: Int, closing: Closing) {
+  // The store's ids count up within a change, so an id each would tell a farmer how many others got
+  // a notice.
+  close_id = tx.new_id()
+  for trader_id in Set.of(db.orders.all().under(market).values().map(order => order.owner)) {
+    theirs = db.orders.all_with_key(it => it.trader, (trader_id, market)).to_list()
+    orders = rests_of(db, theirs, closing, :depot_paused)
+    if orders.size == 0 { continue }
+    notice = Notice { market, date: closing.date, reason: :depot_paused, orders }
+    db.notices.insert("{close_id}-{trader_id}", Private(trader_id, notice))
+  }
 }
 
 // What's left of each of these orders that met this fate, by id.

@@ -151,6 +151,68 @@ test "a trader who is sent back to wait finds their notice once they're let in a
   })
 }
 
+// ## A depot that's paused at the close
+
+test "an offer at a paused depot trades but isn't carried, and its farmer is told" {
+  is_still_paused = each(true, false)
+  play(() => {
+    co_op = CoOp()
+    CoOp { manager, ann, max, rosetown, .. } = co_op
+    _ = ann.send(offer(rosetown, 50, 190, until: march(10)))
+    change_depot(manager, rosetown, depot => depot.is_taking_offers = false)
+    _ = max.send(bid(20, 225))
+    change_depot(manager, rosetown, depot => depot.is_taking_offers = not is_still_paused)
+    co_op.close_day()
+    expect ann.send(Server.prices.latest())?.price == 202.5
+    expect ann.send(Server.trades.latest())[0].amount == 3_800
+
+    change_depot(manager, rosetown, depot => depot.is_taking_offers = true)
+    tab = ann.open_tab("/")
+    if not is_still_paused {
+      expect open_orders(ann).map(it => it.terms.tons) == [30] and notices_on(tab).is_empty()
+      return
+    }
+
+    expect tab.is_visible("You have no offers in this market yet.")
+    expect notices_on(tab) == [
+      "These tons weren't carried over from market 1 on Mar 1, 2027, because the depot was paused.",
+      "Offer of 30 t from Rosetown at $190.00 a ton, until Mar 10, 2027",
+    ]
+    expect tab.is_visible("The depot was paused, so 30 t lapsed instead of being carried.")
+    expect tab.is_visible("Offer 30 t again")
+    tab.click("Dismiss")
+    expect notices_on(tab).is_empty()
+
+    manager.send(close_today(2))
+    expect open_orders(ann).is_empty()
+  })
+}
+
+test "a close gives each farmer one notice, of only what would have been carried" {
+  play(() => {
+    CoOp { manager, ann, bo, max, biggar, rosetown } = CoOp()
+    _ = ann.send(offer(biggar, 1, 300, until: march(1)))  // It expires.
+    _ = ann.send(offer(biggar, 2, 300, until: march(2)))  // It ends at the close anyway.
+    _ = ann.send(offer(biggar, 3, 300))
+    _ = ann.send(offer(biggar, 4, 100, until: march(3)))  // It's filled.
+    _ = ann.send(offer(biggar, 5, 300, until: march(3)))
+    _ = ann.send(offer(rosetown, 6, 300, until: march(3)))
+    _ = bo.send(offer(rosetown, 7, 300, until: march(3)))
+    _ = max.send(bid(8, 200, until: march(3)))
+    for id in [biggar, rosetown] {
+      change_depot(manager, id, depot => depot.is_taking_offers = false)
+    }
+
+    wait(24h)
+    manager.send(close_today(1))
+
+    told = [ann, bo, max].map(trader => trader.send(Server.notices.mine()))
+    expect told.map(own => own.map(it => it.orders.map(order => Int(order.tons))))
+      == [[[5, 6]], [[7]], []]
+    expect open_orders(max).map(it => it.terms.tons) == [4]
+  })
+}
+
 // ## Races and faults
 
 test "a notice lists just the orders and the changes that were accepted before the decision" {

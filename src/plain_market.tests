@@ -108,6 +108,7 @@ fn PlainMarket.amount(self, order: PlainOrder) -> Dollars {
 
 data DrawnOrder { trader: Trader, siding: Siding, tons: FewTons, limit: FewCents }
 
+type Decision = Reason where it is not :depot_paused
 type LowHauling = Int where 0 <= it <= 2
 
 // `pick` chooses one of the orders that are in, or one of the notices. `take_orders` is a manager's
@@ -116,7 +117,7 @@ type Afterthought =
   | resize(pick: u8, tons: FewTons)
   | withdraw(pick: u8)
   | haul(Siding, LowHauling)
-  | take_orders(Trader, Reason)
+  | take_orders(Trader, Decision)
   | dismiss(pick: u8)
 
 data Day { orders: List<DrawnOrder>, afterthoughts: List<Afterthought> }

@@ -85,11 +85,12 @@ pub data Closing {
   price: Dollars?,
   tons: Int,
   hauling: HaulingCosts,
+  paused_depots: List<Text> = [],
 } where (price is not none) == (tons > 0)
 
 // How a close left an order: filled in full, or else what became of its other tons. They lapse
 // unless they're carried.
-pub type Fate = filled | carried | lapsed | expired
+pub type Fate = filled | carried | lapsed | expired | depot_paused
 
 pub Fate is fields.Fields
 
@@ -97,7 +98,8 @@ pub fn Closing.fate_of(self, order: Order, filled: Int) -> Fate {
   if filled >= order.tons { return :filled }
   last_day = order.last_day else return :lapsed
   if last_day < @date { return :expired }
-  if last_day == @date { :lapsed } else { :carried }
+  if last_day == @date { return :lapsed }
+  if order.depot_id is some(id) and @paused_depots.has(id) { :depot_paused } else { :carried }
 }
 
 // The part of an order that was filled, under that order's key. It leaves out the limit, so a
@@ -112,11 +114,12 @@ pub TradeIndexes is store.Indexes<OrderKey, Private<Trade>> {
   fn add_keys(edit self, _key: OrderKey, sealed: Private<Trade>) { @trader.add(sealed.owner) }
 }
 
-// What a manager did to a trader that withdrew their orders.
-pub type Reason = disabled | role_changed
+// What a manager did that withdrew a trader's orders, or kept them from being carried.
+pub type Reason = disabled | role_changed | depot_paused
 
 // Tells a trader which of their orders one decision withdrew. The orders are by id, and still
-// sealed, so that the manager's change never has to open them.
+// sealed, so that the manager's change never has to open them. After a pause, they're the tons
+// that `market`'s close would have carried.
 pub data Notice { market: Int, date: time.Date, reason: Reason, orders: Map<Text, Private<Order>> }
 
 pub data NoticeIndexes { trader: store.Index<Text> }

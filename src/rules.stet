@@ -185,6 +185,31 @@ fn standing_rests(db: State, market: Int, closing: Closing) -> List<OrderRow> {
 
 fn next_market_has_the_rests(db: State, market: Int) -> Bool {
   closing = db.closings.get(market) else return false
-  due = standing_rests(db, market, closing).map((((_, id), rest)) => ((market + 1, id), rest))
-  db.orders.all().under(market + 1).to_list() == due
+  due = standing_rests(db, market, closing).filter(((_, rest)) => not is_paused(db, rest))
+  db.orders.all().under(market + 1).to_list()
+    == due.map((((_, id), rest)) => ((market + 1, id), rest))
+}
+
+fn is_paused(db: State, order: Private<Order>) -> Bool {
+  unsealed(order).depot_id is some(id) and db.depots.get(id)?.is_taking_offers == false
+}
+
+// Each farmer with tons that a pause stopped gets one notice of just those, and nobody else gets
+// any.
+fn pauses_get_notices(before: State, after: State) -> Bool {
+  market = before.open_market
+  closing = after.closings.get(market) else return false
+  stopped = standing_rests(after, market, closing).filter(((_, rest)) => is_paused(after, rest))
+  by_farmer = stopped.group_by(((_, rest)) => copy rest.owner)
+  each_gets_one = by_farmer.all((farmer, _) => {
+    after.notices.count_by(it => it.trader, farmer)
+      == before.notices.count_by(it => it.trader, farmer) + 1
+  })
+
+  each_gets_one and after.notices.all_changes(before.notices, (_, _, new_notice) => {
+    sealed = new_notice else return true
+    theirs = by_farmer.get(sealed.owner) else return false
+    orders = Map.of(theirs, (((_, id), rest)) => (id, rest))
+    unsealed(sealed) == Notice { market, date: closing.date, reason: :depot_paused, orders }
+  })
 }

@@ -72,7 +72,7 @@ pub State is saved_state.Stored {
     )
     tx.guard_rule("a depot isn't given a name that looks like another's", are_distinct)
 
-    // A close writes other people's orders. The rules about a close, below, say just which.
+    // A close writes other people's orders and notices. The rules about a close say just which.
     is_closing = after.open_market != before.open_market
     kept_owners = tx.keeps_rule(
       "nobody writes another person's order",
@@ -88,7 +88,7 @@ pub State is saved_state.Stored {
 
     kept_true_notices = tx.keeps_rule(
       "a notice lists only its owner's orders, as they were withdrawn",
-      new_notices_are_true(before, after, tx.now),
+      is_closing or new_notices_are_true(before, after, tx.now),
     )
     proved require kept_true_notices
 
@@ -149,6 +149,10 @@ pub State is saved_state.Stored {
       tx.guard_rule(
         "a close carries exactly the unfilled tons, on their trader's terms",
         next_market_has_the_rests(after, before.open_market),
+      )
+      tx.guard_rule(
+        "a farmer gets one notice of the tons that a pause kept from being carried",
+        pauses_get_notices(before, after),
       )
     }
   }

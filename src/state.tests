@@ -22,10 +22,11 @@ fn a_notice(
   id: Str = "offer",
   order: Private<Order>? = an_offer("ann"),
   now: Moment = next_day,
+  reason: rows.Reason = :disabled,
 ) -> Private<Notice> {
   var orders = Map<Text, Private<Order>>()
   if order is some(listed) { orders[id] = listed }
-  Private(owner, Notice { market, date: market_date(now), reason: :disabled, orders })
+  Private(owner, Notice { market, date: market_date(now), reason, orders })
 }
 
 // Market 2 is open. In both it and market 1, Ann offers 10 tons from Biggar, and Max bids for 10.
@@ -345,4 +346,38 @@ test "a close writes no order outside the market that it opens" {
     force_close(edit db)
     db.orders.put((market, "new"), an_offer("ann"))
   })
+}
+
+// Returns whether the rules allow a close at which Ann sells 10 t of her offer while Biggar is
+// paused, and which gives just these notices.
+fn may_stop(offered: Order, notices: [Private<Notice>], carried: Private<Order>? = none) -> Bool {
+  var before = sample()
+  before.depots.put("biggar", Depot { name: "Biggar", hauling: 5, is_taking_offers: false })
+  before.orders.put((2, "offer"), Private("ann", offered))
+  var after = copy before, tx = saved_state.fake_tx("boss", next_day, Role.manager.rank())
+  force_close(edit after, price: 205)
+  for i, notice in notices { after.notices.put("new-{i}", notice) }
+  if carried is some(order) { after.orders.put((3, "offer"), order) }
+  saved_state.run_rules(before, after, edit tx)
+  tx.broken_rule is none
+}
+
+test "a farmer gets one notice of the tons that a pause kept from being carried" {
+  standing = until(later_day, offer(30, 200))
+  rest = Private("ann", Order { ..standing, tons: 20, traded_before: 10 })
+  notice = a_notice(order: rest, reason: :depot_paused)
+  expect may_stop(standing, [notice])
+  expect not may_stop(standing, [notice], carried: rest)
+  expect not may_stop(standing, []) and not may_stop(standing, [notice, notice])
+  expect may_stop(offer(30, 200), []) and not may_stop(offer(30, 200), [notice])
+
+  for wrong in [
+    a_notice(order: rest),
+    a_notice(order: Private("ann", standing), reason: :depot_paused),
+    a_notice(owner: "bo", order: rest, reason: :depot_paused),
+    a_notice(market: 3, order: rest, reason: :depot_paused),
+    a_notice(order: rest, now: later_day, reason: :depot_paused),
+  ] {
+    expect not may_stop(standing, [wrong]) and not may_stop(standing, [notice, wrong])
+  }
 }

@@ -1,4 +1,4 @@
-// Tells a trader which of their orders a manager's decision has withdrawn.
+// Tells a trader which of their orders a manager's decision has withdrawn, or kept from being carried.
 import locale
 import ../../src/notices { OwnNotice, WithdrawnOrder }
 import ../../src/rows { Reason }
@@ -25,14 +25,20 @@ pub view NoticeList(all_notices: List<OwnNotice>) {
 }
 
 fn headline(notice: OwnNotice) -> Text {
-  subject = if notice.orders.size == 1 { "Your order was" } else { "Your orders were" }
   when = "from market {notice.market} on {locale.date(notice.date)}"
-  "{subject} withdrawn {when}, because {cause(notice.reason)}."
+  "{event(notice.reason, notice.orders.size)} {when}, because {cause(notice.reason)}."
+}
+
+table event(reason: Reason, orders: Int) -> Str {
+  :depot_paused | _ => "These tons weren't carried over"
+  _ | 1 => "Your order was withdrawn"
+  _ | _ => "Your orders were withdrawn"
 }
 
 table cause(reason: Reason) -> Str {
   :disabled     => "your account was disabled"
   :role_changed => "your role was changed"
+  :depot_paused => "the depot was paused"
 }
 
 fn describe(order: WithdrawnOrder) -> Text {

@@ -71,6 +71,7 @@ fn sequel(outcome: Outcome) -> Text? {
   match outcome.fate {
     :carried => "{tons_text(left)} {if left == 1 { "was" } else { "were" }} carried into market {outcome.market + 1}."
     :lapsed => "That was its last day, so {tons_text(left)} lapsed."
+    :depot_paused => "The depot was paused, so {tons_text(left)} lapsed instead of being carried."
     :filled | :expired => none
   }
 }
