@@ -1,15 +1,16 @@
 // Plays drawn days on the real server, and on a slow, plain market that's written from NOTES.md.
 // The plain one calls nothing in src/auction/, so that a slip there can't change both.
-import calls { Seen }
+import calls { Edit, Seen }
 import server/scenarios { TestClient, wait }
 import ../share/amounts { Dollars }
 import ./account { signed_in }
 import ./auction/book { FewCents, FewTons }
-import ./co_op { CoOp }
+import ./closing
+import ./co_op { CoOp, march, open_orders }
 import ./depots { change_depot }
 import ./main { play }
 import ./notices
-import ./orders { OwnOrder, Terms, resize }
+import ./orders { OwnOrder, Terms }
 import ./people { disable_and_enable, give_role, invited }
 import ./roles { Role }
 import ./rows { Reason }
@@ -28,17 +29,35 @@ table Trader | is_farmer: Bool {
 
 type Siding = biggar | rosetown
 
-// Prices are in cents. A bid's `siding` means nothing.
-data PlainOrder { id: Text, trader: Trader, siding: Siding, tons: FewTons, limit: FewCents }
+// Prices are in cents, and days are those of March. A bid's `siding` means nothing.
+data PlainOrder {
+  id: Text,
+  trader: Trader,
+  siding: Siding,
+  tons: FewTons,
+  limit: FewCents,
+  last_day: Int?,
+  traded: Int = 0,
+}
 
 data PlainNotice { trader: Trader, market: Int, reason: Reason, orders: List<PlainOrder> }
 
 // `orders` begins with the one that has stood unchanged the longest, and `notices` with the newest.
-// `hauling` is by Siding.
+// `hauling` and `paused` are by Siding.
 data PlainMarket {
   orders: List<PlainOrder> = [],
   notices: List<PlainNotice> = [],
   hauling: [Int; 2] = [0, 0],
+  paused: [Bool; 2] = [false, false],
+  today: Int = 1,
+}
+
+fn PlainMarket.has_expired(self, order: PlainOrder) -> Bool {
+  order.last_day is some(day) and day < @today
+}
+
+fn PlainMarket.is_paused(self, order: PlainOrder) -> Bool {
+  order.trader.is_farmer and @paused[Int(order.siding)]
 }
 
 fn PlainMarket.take_orders(edit self, trader: Trader, market: Int, reason: Reason) {
@@ -64,7 +83,7 @@ fn PlainMarket.gain(self, order: PlainOrder, price: Int) -> Int {
 }
 
 fn PlainMarket.side(self, is_farmers: Bool) -> List<PlainOrder> {
-  @orders.filter(it => it.trader.is_farmer == is_farmers)
+  @orders.filter(it => it.trader.is_farmer == is_farmers and not @has_expired(it))
 }
 
 fn PlainMarket.tons_gaining(self, is_farmers: Bool, price: Int, at_least: Int) -> Int {
@@ -88,7 +107,7 @@ fn PlainMarket.price(self) -> Int? {
 
 fn PlainMarket.filled(self, order: PlainOrder) -> Int {
   price = @price() else return 0
-  if @gain(order, price) < 0 { return 0 }
+  if @has_expired(order) or @gain(order, price) < 0 { return 0 }
   if @gain(order, price) > 0 { return order.tons }
 
   tied = @side(order.trader.is_farmer).filter(it => @gain(it, price) == 0)
@@ -104,9 +123,41 @@ fn PlainMarket.amount(self, order: PlainOrder) -> Dollars {
   Dollars.units((price - @hauling_for(order)) * @filled(order))
 }
 
+// The tons that would be carried, if their depot isn't paused.
+fn PlainMarket.rest(self, order: PlainOrder) -> PlainOrder? {
+  if (try order.last_day) <= @today { return none }
+  filled = @filled(order)
+  PlainOrder { ..order, tons: try FewTons.of(order.tons - filled), traded: order.traded + filled }
+}
+
+fn PlainMarket.is_carried(self, order: PlainOrder) -> Bool {
+  @rest(order) is not none and not @is_paused(order)
+}
+
+fn PlainMarket.open_next(edit self, closed: Int) {
+  rests = @orders.filter_map(it => @rest(it))
+  for trader in Trader.all {
+    orders = rests.filter(it => it.trader == trader and @is_paused(it))
+    if not orders.is_empty() {
+      @notices.insert(0, PlainNotice { trader, market: closed, reason: :depot_paused, orders })
+    }
+  }
+
+  @orders = rests.filter(it => not @is_paused(it))
+  @today += 1
+}
+
 // ## Playing a day on both
 
-data DrawnOrder { trader: Trader, siding: Siding, tons: FewTons, limit: FewCents }
+type DaysAhead = Int where 0 <= it <= 3
+
+data DrawnOrder {
+  trader: Trader,
+  siding: Siding,
+  tons: FewTons,
+  limit: FewCents,
+  stands: DaysAhead?,
+}
 
 type Decision = Reason where it is not :depot_paused
 type LowHauling = Int where 0 <= it <= 2
@@ -115,7 +166,10 @@ type LowHauling = Int where 0 <= it <= 2
 // decision about a trader, which the manager then undoes.
 type Afterthought =
   | resize(pick: u8, tons: FewTons)
+  | redate(pick: u8, stands: DaysAhead?)
   | withdraw(pick: u8)
+  | pause(Siding, Bool)
+  | miss_a_close
   | haul(Siding, LowHauling)
   | take_orders(Trader, Decision)
   | dismiss(pick: u8)
@@ -151,16 +205,32 @@ fn Both.set_hauling(edit self, siding: Siding, cents: LowHauling) {
 
 fn Both.as_shown(self, order: PlainOrder) -> OwnOrder {
   depot_id = if order.trader.is_farmer { some(@depot_id(order.siding)) } else { none }
-  terms = Terms { depot_id, tons: order.tons, limit: Dollars.units(order.limit) }
-  OwnOrder { id: order.id, market: @market, terms }
+  (limit, last_day) = (Dollars.units(order.limit), order.last_day.map(march))
+  terms = Terms { depot_id, tons: order.tons, limit, last_day }
+  OwnOrder { id: order.id, market: @market, terms, traded: order.traded }
 }
 
 fn Both.place(edit self, drawn: DrawnOrder) {
-  DrawnOrder { trader, siding, tons, limit } = drawn
-  var order = PlainOrder { id: "", trader, siding, tons, limit }
+  DrawnOrder { trader, siding, tons, limit, stands } = drawn
+  last_day = stands.map(days => @plain.today + days)
+  order = PlainOrder { id: "", trader, siding, tons, limit, last_day }
   wait(1s)
-  order.id = @traders[Int(trader)].send(Server.orders.place(@market, @as_shown(order).terms))
-  @plain.orders.push(order)
+  reply = @traders[Int(trader)].post_call(Server.orders.place(@market, @as_shown(order).terms))
+  is_refused = @plain.is_paused(order) or @plain.orders.count(it => it.trader == trader) == 20
+  expect reply.status() == if is_refused { 400 } else { 200 }
+  if not is_refused {
+    @plain.orders.push(PlainOrder { ..order, id: reply.text_at("") })
+  }
+}
+
+fn Both.change(edit self, order: PlainOrder, changed: PlainOrder) {
+  edited = Edit.of(@as_shown(order).terms, @as_shown(changed).terms)
+  reply = @traders[Int(order.trader)].post_call(Server.orders.change(@market, order.id, edited))
+  is_refused = changed != order and (@plain.is_paused(changed) or @plain.has_expired(changed))
+  expect reply.status() == if is_refused { 400 } else { 200 }
+  if is_refused or changed == order { return }
+  @plain.orders.retain(it => it != order)
+  @plain.orders.push(changed)
 }
 
 fn Both.take_orders(edit self, trader: Trader, reason: Reason) {
@@ -195,10 +265,19 @@ fn Both.apply(edit self, afterthought: Afterthought) {
     }
     :resize(pick, tons) if count > 0 => {
       order = copy @plain.orders[Int(pick) % count]
-      _ = @traders[Int(order.trader)].send(resize(@as_shown(order), tons))
-      if tons == order.tons { return }
-      @plain.orders.retain(it => it != order)
-      @plain.orders.push(PlainOrder { ..order, tons })
+      @change(order, PlainOrder { ..order, tons })
+    }
+    :redate(pick, stands) if count > 0 => {
+      order = copy @plain.orders[Int(pick) % count]
+      @change(order, PlainOrder { ..order, last_day: stands.map(days => @plain.today + days) })
+    }
+    :pause(siding, is_paused) => {
+      change_depot(@co_op.manager, @depot_id(siding), it => it.is_taking_offers = not is_paused)
+      @plain.paused[Int(siding)] = is_paused
+    }
+    :miss_a_close => {
+      wait(24h)
+      @plain.today += 1
     }
     else => {}
   }
@@ -207,14 +286,32 @@ fn Both.apply(edit self, afterthought: Afterthought) {
 fn Both.play_day(edit self, day: Day) {
   for order in day.orders { @place(order) }
   for afterthought in day.afterthoughts { @apply(afterthought) }
+  @check_open_orders()
   @co_op.close_day()
 
   @check_price()
   @check_outcomes()
   @check_settlement()
-  @check_notices()
+  @plain.open_next(@market)
   @market += 1
-  @plain.orders.clear()
+  @check_notices()
+  @check_open_orders()
+}
+
+fn Both.check_open_orders(self) {
+  desk = @co_op.manager.send(Server.closing.desk())
+  expect (desk.offers, desk.bids) == (@plain.side(true).size, @plain.side(false).size)
+  for trader in Trader.all {
+    client = @traders[Int(trader)]
+    shown = open_orders(client)
+    expect shown == @plain.orders.filter(it => it.trader == trader).map(it => @as_shown(it))
+
+    // What an order is said to have traded is what its trades come to.
+    made = client.send(Server.trades.in_year(none)).trades
+    for order in shown {
+      expect order.traded == made.filter(it => it.id == order.id).sum(it => it.filled)
+    }
+  }
 }
 
 fn Both.check_price(self) {
@@ -229,6 +326,8 @@ fn Both.check_outcomes(self) {
     own = @plain.orders.filter(it => it.trader == trader)
     expect shown.map(it => (it.id, it.filled, it.amount))
       == own.map(it => (it.id, @plain.filled(it), @plain.amount(it)))
+    expect shown.map(it => (it.fate is :carried, it.fate is :expired))
+      == own.map(it => (@plain.is_carried(it), @plain.has_expired(it)))
   }
 }
 
@@ -253,20 +352,20 @@ fn Both.check_notices(self) {
 }
 
 fn as_withdrawn(order: PlainOrder) -> notices.WithdrawnOrder {
-  (tons, limit) = (order.tons, Dollars.units(order.limit))
+  (tons, limit, last_day) = (order.tons, Dollars.units(order.limit), order.last_day.map(march))
   if not order.trader.is_farmer {
-    return notices.WithdrawnOrder { side: :bid, depot: none, tons, limit }
+    return notices.WithdrawnOrder { side: :bid, depot: none, tons, limit, last_day }
   }
 
   depot: Text = if order.siding is :biggar { "Biggar" } else { "Rosetown" }
-  notices.WithdrawnOrder { side: :offer, depot, tons, limit }
+  notices.WithdrawnOrder { side: :offer, depot, tons, limit, last_day }
 }
 
-test "two drawn days end as they do in a plain market" (first: Day, second: Day) with scenarios {
+test "three drawn days end as they do in a plain market" (first: Day, second: Day, third: Day)
+    with scenarios {
   set_time_limit(5m)
   play(() => {
     var both = Both()
-    both.play_day(first)
-    both.play_day(second)
+    for day in [first, second, third] { both.play_day(day) }
   })
 }

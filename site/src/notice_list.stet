@@ -1,4 +1,5 @@
-// Tells a trader which of their orders a manager's decision has withdrawn, or kept from being carried.
+// Tells a trader which of their orders a manager's decision has withdrawn, or kept from being
+// carried.
 import locale
 import ../../src/notices { OwnNotice, WithdrawnOrder }
 import ../../src/rows { Reason }
@@ -31,8 +32,8 @@ fn headline(notice: OwnNotice) -> Text {
 
 table event(reason: Reason, orders: Int) -> Str {
   :depot_paused | _ => "These tons weren't carried over"
-  _ | 1 => "Your order was withdrawn"
-  _ | _ => "Your orders were withdrawn"
+  _             | 1 => "Your order was withdrawn"
+  _             | _ => "Your orders were withdrawn"
 }
 
 table cause(reason: Reason) -> Str {
