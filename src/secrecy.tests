@@ -1,17 +1,18 @@
 // The tests in access.tests let a `:shared` route send anything. Each of these plays a scene twice,
 // changing only a secret, and fails if any route then sends an outsider something different.
 import calls { Seen }
-import server/scenarios { Reply, TestClient, anonymous }
+import server/scenarios { Reply, TestClient, anonymous, wait }
 import server/two_worlds
 import ../share/amounts { Limit, Side, Tons }
 import ./account { signed_in }
-import ./co_op { CoOp, bid, close_today, offer }
-import ./depots { add_depot }
+import ./co_op { CoOp, bid, close_today, march, offer }
+import ./depots { add_depot, change_depot }
 import ./main { play }
 import ./notices
 import ./orders { OwnOrder, Terms, resize }
 import ./people { give_role, invited }
 import ./prices
+import ./settlement
 import ./trades
 
 with scenarios
@@ -215,5 +216,87 @@ test "a trader can't tell who was on the other side, from where, or in how many 
     manager.send(close_today(1))
     pry([bo, max], placed, terms)
     expect bo.send(Server.prices.latest())?.tons == 40
+  })
+}
+
+// ## Orders that stand
+
+test "nobody else can tell an order's last day or its tons left" {
+  set_time_limit(5m)
+  two_worlds.run(play, worlds => {
+    CoOp { manager, ann, bo, max, biggar, .. } = CoOp()
+    (outsiders, terms) = ([manager, bo, max], terms_for(:offer, biggar, 100, 200))
+    placed = worlds.secretly_either(
+      owner: ann,
+      outsiders: outsiders,
+      () => place(ann, Terms { ..terms, last_day: march(10) }),
+      () => place(ann, Terms { ..terms, tons: 80, last_day: march(20) }),
+    )
+    for market in 1..=2 {
+      if market == 2 { wait(24h) }
+      _ = max.send(bid(30, 225, market: market))
+      manager.send(close_today(market))
+      day = bo.send(Server.prices.closed_market(market)).day
+      expect day.tons == 30 and day.price == 205
+      for tried in market..=market + 1 {
+        pry(outsiders, placed, Terms { ..terms, last_day: march(10) }, market: tried)
+      }
+    }
+  })
+}
+
+test "nobody else can tell whether two days' trades came from one order or from two" {
+  set_time_limit(5m)
+  two_worlds.run(play, worlds => {
+    CoOp { manager, ann, bo, max, biggar, .. } = CoOp()
+    _ = max.send(bid(30, 205))
+
+    // The manager's counts would tell for as long as the second order isn't in.
+    first = worlds.secretly_either(
+      owner: ann,
+      outsiders: [manager, bo, max],
+      () => {
+        placed = ann.post_call(offer(biggar, 60, 200, until: march(2)))
+        manager.send(close_today(1))
+        placed
+      },
+      () => {
+        _ = ann.send(offer(biggar, 30, 200))
+        manager.send(close_today(1))
+        ann.post_call(offer(biggar, 30, 200, market: 2))
+      },
+    )
+    wait(24h)
+    guess = Terms { ..terms_for(:offer, biggar, 30, 200), last_day: march(2) }
+    for market in 1..=2 { pry([manager, bo, max], first, guess, market: market) }
+    _ = max.send(bid(30, 205, market: 2))
+    manager.send(close_today(2))
+    for market in 1..=2 {
+      expect manager.send(Server.settlement.lines(market)).map(it => it.tons) == [30, 30]
+    }
+  })
+}
+
+// The other farmer gets a notice at that close in both worlds, and sees its id.
+test "nobody else can tell whether a pause stopped an offer from being carried" {
+  set_time_limit(5m)
+  is_ann_secret = each(true, false)
+  two_worlds.run(play, worlds => {
+    CoOp { manager, ann, bo, max, biggar, .. } = CoOp()
+    (owner, other) = if is_ann_secret { (ann, bo) } else { (bo, ann) }
+    terms = terms_for(:offer, biggar, 10, 200)
+    placed = worlds.secretly_either(
+      owner: owner,
+      outsiders: [manager, other, max],
+      () => place(owner, Terms { ..terms, last_day: march(5) }),
+      () => place(owner, terms),
+    )
+    _ = other.send(offer(biggar, 10, 200, until: march(5)))
+    pry([manager, other, max], placed, terms)
+    change_depot(manager, biggar, depot => depot.is_taking_offers = false)
+    manager.send(close_today(1))
+    _ = add_depot(manager, "Kindersley", 9)
+    expect other.send(Server.notices.mine()).size == 1
+    pry([manager, other, max], placed, terms)
   })
 }
