@@ -277,26 +277,26 @@ test "nobody else can tell whether two days' trades came from one order or from 
   })
 }
 
-// The other farmer gets a notice at that close in both worlds, and sees its id.
+// Bo gets a notice at that close in both worlds, and sees its id. Ann's ten other offers make the
+// close come to her before him.
 test "nobody else can tell whether a pause stopped an offer from being carried" {
   set_time_limit(5m)
-  is_ann_secret = each(true, false)
   two_worlds.run(play, worlds => {
     CoOp { manager, ann, bo, max, biggar, .. } = CoOp()
-    (owner, other) = if is_ann_secret { (ann, bo) } else { (bo, ann) }
+    for _ in 0..10 { _ = ann.send(offer(biggar, 1, 200)) }
     terms = terms_for(:offer, biggar, 10, 200)
     placed = worlds.secretly_either(
-      owner: owner,
-      outsiders: [manager, other, max],
-      () => place(owner, Terms { ..terms, last_day: march(5) }),
-      () => place(owner, terms),
+      owner: ann,
+      outsiders: [manager, bo, max],
+      () => place(ann, Terms { ..terms, last_day: march(5) }),
+      () => place(ann, terms),
     )
-    _ = other.send(offer(biggar, 10, 200, until: march(5)))
-    pry([manager, other, max], placed, terms)
+    _ = bo.send(offer(biggar, 10, 200, until: march(5)))
+    pry([manager, bo, max], placed, terms)
     change_depot(manager, biggar, depot => depot.is_taking_offers = false)
     manager.send(close_today(1))
     _ = add_depot(manager, "Kindersley", 9)
-    expect other.send(Server.notices.mine()).size == 1
-    pry([manager, other, max], placed, terms)
+    expect bo.send(Server.notices.mine()).size == 1
+    pry([manager, bo, max], placed, terms)
   })
 }
