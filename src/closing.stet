@@ -1,4 +1,6 @@
 // Closing the day's market, which only a manager can do.
+part carry_over
+
 import calls
 import time
 import server/backend { Now, Staff, Tx }
@@ -9,7 +11,7 @@ import ./auction/book { Lot }
 import ./auction/crossing { Crossing, cross }
 import ./auction/model
 import ./ledger
-import ./rows { Closing, Fate, HaulingCosts, Notice, Order, OrderRow, Trade, unsealed }
+import ./rows { Closing, Fate, HaulingCosts, Notice, Order, OrderKey, OrderRow, Trade, unsealed }
 import ./state { State }
 
 // All that a manager is told of the open market.
@@ -68,7 +70,7 @@ export mutation close(_: Staff, edit db: State, edit tx: Tx, market: Int, date: 
 
   closing = make_trades(edit db, market, tx.now)
   tell_of_pauses(edit db, edit tx, market, closing)
-  carry_over(edit db, market, closing)
+  carry_over(edit db, market, market + 1, closing)
   db.closings.insert(market, closing)
   db.open_market = market + 1
 }
@@ -118,6 +120,8 @@ fn hauling_now(db: State) -> HaulingCosts {
 }
 
 fn paused_now(db: State) -> List<Text> {
+  claim ledger.are_the_paused_depots(db, result)
+
   db.depots.all().to_list().filter(((_, depot)) => not depot.is_taking_offers).map(row => row.0)
 }
 
@@ -126,13 +130,29 @@ fn oldest_first(db: State, market: Int, date: time.Date) -> List<OrderRow> {
   claim is_permutation(result, ledger.orders_in(db, market, date))
   claim result.all_distinct(row => row.0)
   claim every (key, order) in result {
+    key.0 == market and identical(db.orders.row(key), some(order)) and ledger.is_live(order, date)
+  }
+
+  all_orders = orders_of(db, market)
+  orders = all_orders.filter(((_, sealed)) => not is_expired(unsealed(sealed).last_day, date))
+  prove identical(orders, ledger.orders_in(db, market, date))
+  orders.sorted_by(((_, sealed)) => unsealed(sealed).entered_at)
+}
+
+fn orders_of(db: State, market: Int) -> List<OrderRow> {
+  claim identical(result, ledger.all_orders_in(db, market))
+  claim result.all_distinct(row => row.0)
+  claim every (key, order) in result {
     key.0 == market and identical(db.orders.row(key), some(order))
   }
 
-  all_orders = db.orders.all().under(market).to_list()
-  orders = all_orders.filter(((_, sealed)) => not is_expired(unsealed(sealed).last_day, date))
-  proof same_members_sorted(orders, ledger.orders_in(db, market, date), (a, b) => a.0 < b.0)
-  orders.sorted_by(((_, sealed)) => unsealed(sealed).entered_at)
+  claim every id: Text {
+    db.orders.row((market, id)) is none or result.any(row => row.0.1 == id)
+  }
+
+  orders = db.orders.all().under(market).to_list()
+  proof same_members_sorted(orders, ledger.all_orders_in(db, market), (a, b) => a.0 < b.0)
+  orders
 }
 
 fn as_lots(orders: [OrderRow], hauling: HaulingCosts) -> List<Lot> {
@@ -151,13 +171,19 @@ fn save_trades(edit db: State, market: Int, orders: [OrderRow], fills: [Int]) {
   }
 
   spec is_fresh = ledger.has_no_trades(old db, market)
-  claim if is_fresh { ledger.trades_match_orders(db, market) }
+  claim if is_fresh {
+    ledger.trades_match_orders(db, market) and trades_only(db, market, orders)
+  }
+
   claim if is_fresh {
     every i, (key, _) in orders { ledger.tons_traded(db, key) == fills[i] }
   }
 
   for i, ((_, id), sealed) in orders {
-    invariant if is_fresh { ledger.trades_match_orders(db, market) }
+    invariant if is_fresh {
+      ledger.trades_match_orders(db, market) and trades_only(db, market, orders)
+    }
+
     invariant if is_fresh {
       every j, (key, _) in orders {
         ledger.tons_traded(db, key) == if j < i { fills[j] } else { 0 }
@@ -171,40 +197,8 @@ fn save_trades(edit db: State, market: Int, orders: [OrderRow], fills: [Int]) {
   }
 }
 
-fn carry_over(edit db: State, market: Int, closing: Closing) {
-  carried = rests_of(db, db.orders.all().under(market).to_list(), closing, :carried)
-  for id, rest in carried { db.orders.insert((market + 1, id), rest) }
-}
-
-// Gives one notice to each farmer who has tons that would have been carried, but for a pause.
-fn tell_of_pauses(edit db: State, edit tx: Tx, market: Int, closing: Closing) {
-  // The store's ids count up within a change, so an id each would tell a farmer how many others got
-  // a notice.
-  close_id = tx.new_id()
-  for trader_id in Set.of(db.orders.all().under(market).values().map(order => order.owner)) {
-    theirs = db.orders.all_with_key(it => it.trader, (trader_id, market)).to_list()
-    orders = rests_of(db, theirs, closing, :depot_paused)
-    if orders.size == 0 { continue }
-    notice = Notice { market, date: closing.date, reason: :depot_paused, orders }
-    db.notices.insert("{close_id}-{trader_id}", Private(trader_id, notice))
+spec fn trades_only(db: State, market: Int, orders: [OrderRow]) -> Bool {
+  every key: OrderKey {
+    key.0 != market or db.trades.row(key) is none or orders.any(row => row.0 == key)
   }
-}
-
-// What's left of each of these orders that met this fate, by id.
-fn rests_of(
-  db: State,
-  orders: [OrderRow],
-  closing: Closing,
-  fate: Fate,
-) -> Map<Text, Private<Order>> {
-  var rests = Map<Text, Private<Order>>()
-  for (key, sealed) in orders {
-    order = unsealed(sealed)
-    filled = db.trades.get(key).map(trade => Int(unsealed(trade).tons)) else 0
-    if closing.fate_of(order, filled) != fate { continue }
-    rest = Order { ..order, tons: order.tons - filled, traded_before: order.traded_before + filled }
-    rests[key.1] = Private(sealed.owner, rest)
-  }
-
-  rests
 }

@@ -8,10 +8,16 @@ import ../share/amounts { Hauling, Side }
 import ./auction/book { Lot }
 import ./auction/crossing { has_fair_share }
 import ./auction/model
-import ./rows { Closing, HaulingCosts, Order, OrderKey, OrderRow, Trade, TradeRow, unsealed }
+import ./rows {
+  Closing, HaulingCosts, Notice, Order, OrderKey, OrderRow, Trade, TradeRow, unsealed,
+}
 import ./state { State }
 
 // ## A market's rows
+
+pub spec fn all_orders_in(db: State, market: Int) -> [OrderRow] {
+  db.orders.entries().filter(row => row.0.0 == market)
+}
 
 // It has no last day, or that day hasn't passed.
 pub spec fn is_live(order: Private<Order>, date: time.Date) -> Bool {
@@ -21,7 +27,7 @@ pub spec fn is_live(order: Private<Order>, date: time.Date) -> Bool {
 
 // The orders that take part in a close on this date.
 pub spec fn orders_in(db: State, market: Int, date: time.Date) -> [OrderRow] {
-  db.orders.entries().filter(row => row.0.0 == market and is_live(row.1, date))
+  all_orders_in(db, market).filter(row => is_live(row.1, date))
 }
 
 pub spec fn trades_in(db: State, market: Int) -> [TradeRow] {
@@ -61,6 +67,7 @@ pub spec fn lots_in(db: State, market: Int, date: time.Date, costs: HaulingCosts
 
 pub spec fn is_fair_close(db: State, market: Int, closing: Closing) -> Bool {
   is_depots_hauling(db, closing.hauling)
+    and are_the_paused_depots(db, closing.paused_depots)
     and trades_match_orders(db, market)
     and only_live_orders_trade(db, market, closing.date)
     and trades_the_most(db, market, closing)
@@ -72,6 +79,12 @@ pub spec fn is_fair_close(db: State, market: Int, closing: Closing) -> Bool {
 // These are the costs that the depots have now.
 pub spec fn is_depots_hauling(db: State, costs: HaulingCosts) -> Bool {
   every id: Text { costs.by_depot.get(id) == db.depots.row(id)?.hauling }
+}
+
+pub spec fn are_the_paused_depots(db: State, ids: [Text]) -> Bool {
+  every id: Text {
+    ids.has(id) == (db.depots.row(id)?.is_taking_offers == false)
+  }
 }
 
 // Each trade is for an order, and has that order's trader, side and depot.
@@ -128,6 +141,123 @@ pub spec fn shares_fairly(db: State, market: Int, closing: Closing) -> Bool {
       has_fair_share(lots_in(db, market, closing.date, closing.hauling), lot, price, tons)
     }
   }
+}
+
+// ## Carrying over
+
+// The order has unfilled tons, and its last day is after the close's date.
+pub spec fn outlasts(db: State, key: OrderKey, closing: Closing) -> Bool {
+  order = db.orders.row(key) else return false
+  last_day = unsealed(order).last_day else return false
+  last_day > closing.date and tons_traded(db, key) < unsealed(order).tons
+}
+
+pub spec fn is_at_paused_depot(db: State, key: OrderKey, closing: Closing) -> Bool {
+  order = db.orders.row(key) else return false
+  unsealed(order).depot_id is some(id) and closing.paused_depots.has(id)
+}
+
+pub spec fn is_carried(db: State, key: OrderKey, closing: Closing) -> Bool {
+  outlasts(db, key, closing) and not is_at_paused_depot(db, key, closing)
+}
+
+pub spec fn is_stopped(db: State, key: OrderKey, closing: Closing) -> Bool {
+  outlasts(db, key, closing) and is_at_paused_depot(db, key, closing)
+}
+
+// `rest` has the order's unfilled tons, its trader, its terms and its place in line.
+pub spec fn is_rest_of(rest: Private<Order>?, db: State, key: OrderKey) -> Bool {
+  (some(sealed), some(order)) = (rest, db.orders.row(key)) else return false
+  (now, was) = (unsealed(sealed), unsealed(order))
+  sealed.owner == order.owner
+    and now.tons == was.tons - tons_traded(db, key)
+    and now.traded_before == was.traded_before + tons_traded(db, key)
+    and now.side == was.side
+    and now.depot_id == was.depot_id
+    and now.limit == was.limit
+    and now.last_day == was.last_day
+    and now.entered_at == was.entered_at
+}
+
+pub spec fn has_no_orders(db: State, market: Int) -> Bool {
+  every key: OrderKey { key.0 != market or db.orders.row(key) is none }
+}
+
+// The next market has the rest of each order that's carried, and nothing else.
+pub spec fn carries_exactly(db: State, market: Int, next: Int, closing: Closing) -> Bool {
+  every id: Text {
+    if is_carried(db, (market, id), closing) {
+      is_rest_of(db.orders.row((next, id)), db, (market, id))
+    } else {
+      db.orders.row((next, id)) is none
+    }
+  }
+}
+
+// Nobody comes out of a close with more to trade than they brought to it, less what they traded, or
+// with an order that they didn't have in it.
+pub spec fn makes_no_tons(db: State, market: Int, next: Int) -> Bool {
+  every id: Text {
+    if db.orders.row((next, id)) is some(rest) {
+      db.orders.row((market, id)) is some(order)
+        and order.owner == rest.owner
+        and unsealed(rest).tons + tons_traded(db, (market, id)) <= unsealed(order).tons
+    }
+  }
+}
+
+// The notice lists the rest of each of its owner's offers that a pause stopped, and nothing else.
+pub spec fn lists_stopped(
+  sealed: Private<Notice>,
+  db: State,
+  market: Int,
+  closing: Closing,
+) -> Bool {
+  notice = unsealed(sealed)
+  notice.market == market
+    and notice.date == closing.date
+    and notice.reason is :depot_paused
+    and notice.orders.size > 0
+    and every id: Text {
+      if db.orders.row((market, id))?.owner == sealed.owner
+          and is_stopped(db, (market, id), closing) {
+        is_rest_of(notice.orders.get(id), db, (market, id))
+      } else {
+        notice.orders.get(id) is none
+      }
+    }
+}
+
+// The owner of the notice with this id, if it's new.
+pub spec fn newly_told(before: State, after: State, id: Text) -> Text? {
+  if before.notices.row(id) is none { after.notices.row(id)?.owner } else { none }
+}
+
+// Each farmer with a stopped offer gets one notice of them all, and there's no other new notice.
+pub spec fn tells_of_pauses(before: State, after: State, market: Int, closing: Closing) -> Bool {
+  are_true = every id: Text {
+    if before.notices.row(id) is none and after.notices.row(id) is some(notice) {
+      lists_stopped(notice, after, market, closing)
+    }
+  }
+
+  miss_nobody = every key: OrderKey {
+    if key.0 == market and is_stopped(after, key, closing) {
+      any id: Text {
+        newly_told(before, after, id) == after.orders.row(key)?.owner
+      }
+    }
+  }
+
+  are_one_each = every a: Text {
+    every b: Text {
+      a == b
+        or newly_told(before, after, a) is none
+        or newly_told(before, after, a) != newly_told(before, after, b)
+    }
+  }
+
+  are_true and miss_nobody and are_one_each
 }
 
 // ## Money, in cents

@@ -44,6 +44,7 @@ proof fn total_by_order(db: State, market: Int, date: time.Date, side: Side) {
     sum_at_key(trades, order.0, filled_on(db, side, order), trade => cell(side, order, trade))
   }
 
+  prove every trade in trades { orders.any(order => order.0 == trade.0) }
   prove every trade in trades {
     tons_on(side, trade) == orders.sum(order => cell(side, order, trade))
   } by {
@@ -78,4 +79,15 @@ proof fn sum_at_key<T: Exact>(
   claim listed.sum(f) == if listed.any(row => row.0 == key) { amount } else { 0 }
 
   if listed.size > 0 { sum_at_key(listed[..listed.size - 1], key, amount, f) }
+}
+
+// A market's list of orders doesn't depend on the rows of other markets.
+pub proof fn same_rows_same_list(a: State, b: State, market: Int) {
+  require every key: OrderKey {
+    key.0 != market or identical(a.orders.row(key), b.orders.row(key))
+  }
+
+  claim identical(all_orders_in(a, market), all_orders_in(b, market))
+
+  same_members_sorted(all_orders_in(a, market), all_orders_in(b, market), (x, y) => x.0 < y.0)
 }

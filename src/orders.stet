@@ -116,6 +116,7 @@ export mutation change(
   edited: Edit<Terms>,
 ) -> Terms {
   claim if succeeds { has_order(db, (market, id), user.id, result) }
+  claim traded_so_far(db, (market, id)) == traded_so_far(old db, (market, id))
 
   side = access.trading_side(user, tx)
   saved = open_order(access.member(user), db, market, id, tx.now)
@@ -257,6 +258,10 @@ spec fn has_order(db: State, key: OrderKey, trader_id: Str, terms: Terms) -> Boo
   sealed = db.orders.row(key) else return false
   Order { depot_id, tons, limit, last_day, .. } = unsealed(sealed)
   sealed.owner == trader_id and terms == Terms { depot_id, tons, limit, last_day }
+}
+
+spec fn traded_so_far(db: State, key: OrderKey) -> Int {
+  if db.orders.row(key) is some(order) { unsealed(order).traded_before } else { 0 }
 }
 
 // The notice is this trader's, and lists just the orders that they have in the open market.

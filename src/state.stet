@@ -122,12 +122,19 @@ pub State is saved_state.Stored {
     )
     proved require kept_results
 
-    // Whichever change closes a market, the rows that it saves keep rules 5 to 8 and 14 of
-    // NOTES.md.
+    // Whichever change closes a market, the rows that it saves keep rules 5 to 8, 11 and 14 to 16
+    // of NOTES.md.
     if is_closing and not tx.skips_proof {
       proved require if before.is_valid() {
         after.closings.row(before.open_market) is some(closing)
           and ledger.is_fair_close(after, before.open_market, closing)
+      }
+
+      proved require if before.is_valid() {
+        after.closings.row(before.open_market) is some(closing)
+          and ledger.carries_exactly(after, before.open_market, after.open_market, closing)
+          and ledger.makes_no_tons(after, before.open_market, after.open_market)
+          and ledger.tells_of_pauses(before, after, before.open_market, closing)
       }
     }
 
@@ -164,12 +171,17 @@ pub State is saved_state.Stored {
       "only a closed market has trades",
       only_closed and after.open_market >= before.open_market,
     )
+    none_early = after.orders.all_changes(before.orders, (key, _, _) => key.0 <= after.open_market)
+    checks.guard_rule("no order is in a market that hasn't opened", none_early)
     proved require if before.is_valid() and checks.have_passed() { after.is_valid() }
   }
 }
 
 spec fn State.is_valid(self) -> Bool {
-  every key: OrderKey { key.0 < @open_market or @trades.row(key) is none }
+  every key: OrderKey {
+    (key.0 < @open_market or @trades.row(key) is none)
+      and (key.0 <= @open_market or @orders.row(key) is none)
+  }
 }
 
 pub proof fn new_state_is_valid() { claim State {}.is_valid() }

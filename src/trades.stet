@@ -65,7 +65,7 @@ pub fn outcomes(member: Member, db: State, market: Int) -> List<Outcome> {
     }
   }
 
-  // Each has the tons that it traded, and what's due for them.
+  // Each has the tons that it traded, what's due for them, and whether the rest were carried.
   claim if ledger.can_be_settled(db, market) {
     succeeds and every outcome in result { shows_what_is_due(outcome, db, market) }
   }
@@ -108,4 +108,6 @@ fn outcome_of(member: Member, db: State, key: OrderKey, order: Order, closing: C
 spec fn shows_what_is_due(outcome: Outcome, db: State, market: Int) -> Bool {
   outcome.filled == ledger.tons_traded(db, (market, outcome.id))
     and outcome.amount.units == ledger.order_amount(db, (market, outcome.id))
+    and db.closings.row(market) is some(closing)
+    and (outcome.fate is :carried) == ledger.is_carried(db, (market, outcome.id), closing)
 }
