@@ -1,7 +1,8 @@
 #!/usr/bin/env python3
 """Closes a crowded market on the built server: 100 traders, each with as many orders as they may
-have, of nearly the most tons and at nearly the highest prices. Then it checks the books, and has
-the manager withdraw as full a market by changing every trader's role."""
+have, of nearly the most tons and at nearly the highest prices. All stand for 30 days, and one
+depot is paused. Then it checks the books and what was carried, and has the manager withdraw as full
+a market by changing every trader's role."""
 import http.client
 import json
 import os
@@ -68,12 +69,21 @@ def add_depots(manager):
 
 def place_orders(traders, depots, market):
     draw = random.Random(1)
+    last_day = call(traders[0][0], "orders/calendar")["latest"]
     for cookie, role in traders:
-        for _ in range(ORDERS_EACH):
+        for _ in range(ORDERS_EACH - len(call(cookie, "orders/mine")["orders"])):
             terms = {"tons": 100_000 - draw.randrange(9), "limit": 10_000 - draw.randrange(6)}
+            terms["last_day"] = last_day
             if role == "farmer":
                 terms.update(depot_id=draw.choice(depots), limit=terms["limit"] - 1000)
             call(cookie, "orders/place", market=market, terms=terms)
+
+
+def pause(manager, depot):
+    [was] = [it["details"] for it in call(manager, "depots/list") if it["id"] == depot]
+    was["hauling"] = float(was["hauling"])
+    change = {"was": was, "now": {**was, "is_taking_offers": False}}
+    call(manager, "depots/update", id=depot, change=change)
 
 
 def check_shares(side, price, tons):
@@ -120,9 +130,33 @@ def check_books(manager, traders):
         assert total == day["price"] * day["tons"]
 
 
+def check_carried(manager, traders, paused):
+    """Each unfilled ton is in the next market, or else in its farmer's one notice."""
+    carried = stopped = 0
+    for cookie, _ in traders:
+        rests = [
+            (it["id"], {**it["terms"], "tons": it["terms"]["tons"] - it["filled"]}, it["filled"])
+            for it in call(cookie, "trades/latest")
+            if it["filled"] < it["terms"]["tons"]
+        ]
+        standing = call(cookie, "orders/mine")["orders"]
+        assert [(it["id"], it["terms"], it["traded"]) for it in standing] == [
+            rest for rest in rests if rest[1].get("depot_id") != paused
+        ]
+        due = [terms["tons"] for _, terms, _ in rests if terms.get("depot_id") == paused]
+        notices = call(cookie, "notices/mine")
+        assert [[it["tons"] for it in notice["orders"]] for notice in notices] == [due] * bool(due)
+        for notice in notices:
+            call(cookie, "notices/dismiss", id=notice["id"])
+        carried, stopped = carried + len(standing), stopped + len(due)
+
+    desk = call(manager, "closing/desk")
+    assert desk["offers"] + desk["bids"] == carried > 0 and stopped > 0
+
+
 def check_notices(manager, traders):
     def sizes(orders):
-        return sorted((it["tons"], it["limit"]) for it in orders)
+        return sorted((it["tons"], it["limit"], it["last_day"]) for it in orders)
 
     had = [call(cookie, "orders/mine")["orders"] for cookie, _ in traders]
     for person in call(manager, "people/list"):
@@ -153,12 +187,14 @@ def main():
         traders = invite_traders(manager)
         depots = add_depots(manager)
         place_orders(traders, depots, 1)
+        pause(manager, depots[0])
         today = call(manager, "closing/desk")["today"]
         started = time.monotonic()
         call(manager, "closing/close", market=1, date=today)
         print(f"The close took {time.monotonic() - started:.2f} s.")
         check_books(manager, traders)
-        place_orders(traders, depots, 2)
+        check_carried(manager, traders, depots[0])
+        place_orders(traders, depots[1:], 2)
         check_notices(manager, traders)
     finally:
         server.terminate()
