@@ -1,27 +1,27 @@
 # Notes
 
 ## Open questions
-- May a farmer change only the last day of an offer whose depot is paused? For now they may not, since such an offer can only be withdrawn or moved. So an expired offer there is revived only by moving it to another depot too.
+- Is a farmer's limit what they keep after the fee, as well as after hauling? The fee's ticket doesn't say, and its cases come out the same either way. For now it is, since otherwise a fee could leave them with less than the least they'd take (rule 7). So the close adds the fee to each offer, as it does hauling, and a fee can raise the price or stop a trade. With a $2 fee, 100 t from Biggar at $200 trade with a bid for 100 t at $225 at $216, and not $215. They don't trade with a bid at $206.
 
 ## Rules that always hold
 
 | Who | Sees | Does |
 |-|-|-|
 | Someone who has just joined | Their own name | Waits to be let in |
-| A farmer | Prices, depots, and their own orders, trades and notices | Offers wheat from a depot. Changes or withdraws an offer until the close |
+| A farmer | Prices, depots, the fee, and their own orders, trades and notices | Offers wheat from a depot. Changes or withdraws an offer until the close |
 | A mill | The same | Bids for wheat at the terminal. Changes or withdraws a bid until the close |
-| A manager | Prices, depots, people, how many orders are in, all trades, and their own notices from when they traded | Keeps the depots, gives roles and closes the market. Never trades |
+| A manager | Prices, depots, the fee, people, how many orders are in, all trades, and their own notices from when they traded | Keeps the depots, sets the fee, gives roles and closes the market. Never trades |
 
 1. Nobody sees another person's order, before the close or after it. Nor are they told its last day, its tons left, or that two trades came from it. README.md has the limits of that.
 2. A trader sees no trades but their own, and isn't told who was on the other side.
 3. Only farmers offer and only mills bid, each in their own name. Apart from a close's carrying (15), nobody places or changes another person's order.
-4. Once a market has closed, none of its orders is added, changed or withdrawn, and its price and trades stay as they were.
+4. Once a market has closed, none of its orders is added, changed or withdrawn, and its price, fee and trades stay as they were.
 5. A market has one price, and no other price would have traded more grain.
 6. Tons bought equal tons sold.
-7. No farmer keeps less than their limit after hauling, no mill pays more than its limit, and nobody trades more tons than they asked to.
+7. No farmer keeps less than their limit after hauling and the fee, no mill pays more than its limit, and nobody trades more tons than they asked to.
 8. An order that beats the price is filled in full. Orders that are tied at the price share what's left in proportion to their size, in whole tons, each within a ton of its exact share.
-9. What the mills pay equals what the farmers get plus the hauling.
-10. Only a manager changes a depot or closes the market, and it closes at most once a day.
+9. What the mills pay equals what the farmers get, plus the hauling, plus the fees, to the cent. A mill pays the day's price for each ton, with nothing on top.
+10. Only a manager changes a depot or the fee, or closes the market, and it closes at most once a day.
 11. No open order is taken away by someone else without its trader getting a notice that lists it as it was. The same goes for tons that a paused depot keeps from being carried.
 12. Nobody but its owner sees or dismisses a notice, not even a manager.
 13. A withdrawn order never trades.
@@ -38,7 +38,7 @@
 - A close is refused if midnight passes between the manager's being asked and their answer's arriving. Orders that come in meanwhile count.
 - An order with no last day is for one market, and what isn't filled lapses.
 - A trader can set, change or clear an order's last day. It runs from the first date on which the open market can close to 30 days after today.
-- A carried order keeps its depot, limit, last day and place in line, even on a day with no price. It's crossed like any other, by its tons left and at that close's hauling.
+- A carried order keeps its depot, limit, last day and place in line, even on a day with no price. It's crossed like any other, by its tons left and at that close's hauling and fee.
 - Changing an order's quantity sets its tons left. The open list shows those, the last day and the tons traded so far, which no change resets.
 - An expired order stays in its trader's list, marked, until the close, when it lapses and its outcome says why. They can withdraw it, or revive it by moving or clearing its last day. Any other change to it is refused.
 - An order, a change or a withdrawal that arrives after its market has closed is refused, and not moved to the next. If tons were carried, the refusal tells their trader how many still stand, and in which market.
@@ -49,9 +49,14 @@
 - If several prices trade the most grain, the price is the middle of those at which every order that beats it is filled in full. Half a cent goes to the farmers.
 - So an order that doesn't trade may move the price, however small it is. No order that beats the price may be left out.
 - Ties are shared by order, and not by trader. A ton that can't be shared out goes to the tied order that lost most by rounding down, and then to the one that has stood unchanged the longest. Any change by its trader counts, even of the last day.
-- The hauling at the close counts, even if it changed during the day, since that's what the cooperative pays. A farmer's limit is what they keep after hauling, so it protects them.
+- The hauling and the fee at the close count, even if they changed during the day. A farmer's limit is what they keep after both, so it protects them.
+- There's one fee for all depots, on each ton that a farmer sells. It's $0 to $100 a ton in whole cents. It starts at $0, which is also the fee of a market that closed before there were fees.
+- A change to the fee is refused if another manager has changed it since it was shown. It gives no notice.
+- A farmer's price at a depot is after hauling and the fee. A closed market and the price history use that close's. The Depots page takes today's off the last price.
+- An offer's price at the terminal, in its form and in the open list, includes the hauling and the fee as they stand.
+- A farmer's trades list and download give hauling and the fee per ton. The settlement sheet and its download give them for the whole sale. The fee's column comes after the hauling's, even at $0.
 - An order is for 1 to 100,000 whole tons, at $0.01 to $10,000 a ton. Hauling is $0 to $1,000 a ton. A trader has at most 20 orders in a market, counting carried and expired ones.
-- A farmer may offer from any depot that's taking offers. A depot is paused and never deleted. The offers already there stand, and can be withdrawn or moved, but not otherwise changed.
+- A farmer may offer from any depot that's taking offers. A depot is paused and never deleted. The offers already there stand, and can be withdrawn or moved, but not otherwise changed, even in their last day alone. So an expired one is revived only by moving it too.
 - An offer whose depot is paused at the close takes part in it, but isn't carried, so its unfilled tons lapse. Its farmer gets one notice for that close, listing what would have been carried, with the pause as the reason.
 - A renamed depot has its new name on past sheets, since it's the same place. Their hauling stays as it was.
 - When a depot is added or renamed, each run of spaces, tabs or line breaks in its name becomes one space, and those at the ends go. A no-break space counts as a space. The name is refused if another depot's is the same in that form, whatever its case. Other look-alikes count as different.
