@@ -4,6 +4,7 @@ import ../share/market_day { market_date }
 import ./account { joined, signed_in }
 import ./co_op { close_today, open_orders, order_as }
 import ./depots { add_depot, change_depot }
+import ./fees { set_fee }
 import ./main { play }
 import ./orders { resize }
 import ./people { give_role, invited, seen_as }
@@ -23,6 +24,7 @@ test "each route keeps users apart" with scenarios {
     :shared("/_calls/account/join"),
     :shared("/_calls/reset/*"),
     :shared("/_calls/depots/list"),
+    :shared("/_calls/fees/current"),
     :shared("/_calls/prices/*"),
     :shared_input("POST /_calls/orders/place", "depot_id"),  // Any farmer may use any depot.
     :shared_input("POST /_calls/orders/change", "depot_id"),
@@ -40,6 +42,7 @@ test "each route keeps traders apart once their markets have closed" with scenar
     :untested("/_calls/account/*"),
     :untested("/_calls/closing/*"),
     :untested("/_calls/depots/*"),
+    :untested("/_calls/fees/*"),
     :untested("/_calls/orders/*"),
     :untested("/_calls/people/*"),
     :untested("/_calls/reset/*"),
@@ -55,13 +58,14 @@ fn set_up_open_market(name: Str, trading_roles: [Role]) -> Customer {
   market = manager.send(Server.closing.desk()).market
   depot_id = add_depot(old_manager, "{name} siding", 4)
   change_depot(old_manager, depot_id, depot => depot.hauling = 5)
+  set_fee(old_manager, 2)
   traders = trading_roles.map(role => with_order("{role.name}-{name}", role, depot_id, market))
   Customer {
     people: traders.map(it => copy it.0),
     staff: [copy manager, copy old_manager],  // They may see every user's data.
     staff_only: [
       "/_calls/people/*", "/_calls/settlement/*", "/_calls/closing/*", "/_calls/depots/add",
-      "/_calls/depots/update",
+      "/_calls/depots/update", "/_calls/fees/update",
     ],
     refused: [(signed_out, "/_calls/account/my_name"), newcomer(name)],
     leavers: (traders + [(old_manager, old_manager_id)]).map(((leaver, id)) => {

@@ -5,6 +5,7 @@ import ./account
 import ./account_mail
 import ./closing
 import ./depots
+import ./fees
 import ./notices
 import ./orders
 import ./people
@@ -26,6 +27,7 @@ pub fn add(edit router: backend.Router) {
   account.add_routes(edit router)
   closing.add_routes(edit router)
   depots.add_routes(edit router)
+  fees.add_routes(edit router)
   notices.add_routes(edit router)
   orders.add_routes(edit router)
   people.add_routes(edit router)

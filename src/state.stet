@@ -6,7 +6,7 @@ import server/members
 import server/private_rows { Private }
 import server/saved_state
 import server/store
-import ../share/amounts { Dollars, Side, Tons }
+import ../share/amounts { Dollars, Fee, Side, Tons }
 import ../share/market_day { is_expired, market_date }
 import ./ledger
 import ./roles { Role }
@@ -25,6 +25,7 @@ pub type State {
   pub trades: store.Table<OrderKey, Private<Trade>, store.InMemory, TradeIndexes> = store.Table(),
   // By id, which puts the oldest first.
   pub notices: store.Table<Text, Private<Notice>, store.InMemory, NoticeIndexes> = store.Table(),
+  pub fee: Fee = 0,
 }
 
 pub State is store.Tables
@@ -50,7 +51,8 @@ pub State is saved_state.Stored {
   // nothing is saved. state.tests breaks each one on purpose.
   fn rules(before: State, after: State, edit tx: saved_state.Tx) {
     // A new table won't compile until it's listed here. The functions below are in rules.stet.
-    State { names, depots, open_market: _, orders: _, closings: _, trades: _, notices: _ } = after
+    State { names, depots, open_market: _, orders: _, closings: _, trades: _, notices: _, fee } =
+      after
     is_manager = tx.role >= Role.manager.rank()
 
     only_own_name = names.all_changes(before.names, (member_id, _, _) => member_id == tx.user_id)
@@ -71,6 +73,9 @@ pub State is saved_state.Stored {
       name => depots.count_by(it => it.look, look_key(name)) == 1,
     )
     tx.guard_rule("a depot isn't given a name that looks like another's", are_distinct)
+
+    kept_fee = tx.keeps_rule("only a manager can change the fee", is_manager or fee == before.fee)
+    proved require kept_fee
 
     // A close writes other people's orders and notices. The rules about a close say just which.
     is_closing = after.open_market != before.open_market

@@ -120,6 +120,11 @@ test "only a manager can change a depot" {
   expect is_allowed("ann", role, db => db.depots.put("biggar", depot)) == (role is :manager)
 }
 
+test "only a manager can change the fee" {
+  role = each(Role.all)
+  expect is_allowed("ann", role, db => db.fee = 2) == (role is :manager)
+}
+
 test "a depot is never deleted" {
   expect not is_allowed("boss", :manager, db => db.depots.remove("biggar"))
 }

@@ -1,16 +1,19 @@
-// The depots and their hauling costs, which a manager can change.
+// The depots, their hauling costs and the fee, which a manager can change.
 import editing { Draft }
 import extra/data_table { actions_column, column }
 import widgets/dialog
 import ../../share/amounts { Dollars }
 import ../../src/account
 import ../../src/depots { Details, ListedDepot }
+import ../../src/fees
 import ../../src/prices
+import ./fee_card { FeeCard }
 import ./layout { AmountField, Field, Shell }
 import ./words { dollars }
 
 view DepotsScreen() at "/depots" in Shell {
   live all_depots = await Server.depots.list()
+  live current_fee = await Server.fees.current()
   live role = await Server.account.my_role()
   live latest = await Server.prices.latest()
   var is_adding = false
@@ -26,6 +29,7 @@ view DepotsScreen() at "/depots" in Shell {
       <button class="primary" on.click={@is_adding = true}>"Add a depot"</button>
     }
   </header>
+  <FeeCard fee={@current_fee} may_edit={@role is :manager}/>
   <DepotTable
     rows={@all_depots}
     last_price={@latest?.price}
