@@ -5,7 +5,7 @@ import calls
 import time
 import server/backend { Now, Staff, Tx }
 import server/private_rows { Private }
-import ../share/amounts { Dollars, Side }
+import ../share/amounts { Dollars, Fee, Side }
 import ../share/market_day { days_after, is_expired, market_date }
 import ./auction/book { Lot }
 import ./auction/crossing { Crossing, cross }
@@ -80,19 +80,19 @@ fn make_trades(edit db: State, market: Int, now: Moment) -> Closing {
   spec is_fresh = ledger.has_no_trades(old db, market)
   claim if is_fresh { ledger.is_fair_close(db, market, result) }
 
-  (date, hauling) = (market_date(now), hauling_now(db))
+  (date, hauling, fee) = (market_date(now), hauling_now(db), db.fee)
   orders = oldest_first(db, market, date)
-  lots = as_lots(orders, hauling)
+  lots = as_lots(orders, hauling, fee)
   Crossing { price, tons, fills } = cross(lots)
   save_trades(edit db, market, orders, fills)
 
   proof permutation_map(
     orders,
     ledger.orders_in(db, market, date),
-    row => ledger.lot_of(row, hauling),
+    row => ledger.lot_of(row, hauling, fee),
   )
   proof permutation_has_same_items(orders, ledger.orders_in(db, market, date))
-  proof model.order_is_ignored(lots, ledger.lots_in(db, market, date, hauling))
+  proof model.order_is_ignored(lots, ledger.lots_in(db, market, date, hauling, fee))
   prove every i in 0..lots.size { fills[i] <= tons } by {
     model.fill_is_within_total(lots, fills, i)
   }
@@ -110,6 +110,7 @@ fn make_trades(edit db: State, market: Int, now: Moment) -> Closing {
     tons,
     hauling,
     paused_depots: paused_now(db),
+    fee,
   }
 }
 
@@ -155,12 +156,12 @@ fn orders_of(db: State, market: Int) -> List<OrderRow> {
   orders
 }
 
-fn as_lots(orders: [OrderRow], hauling: HaulingCosts) -> List<Lot> {
-  claim identical(result, orders.map(row => ledger.lot_of(row, hauling)))
+fn as_lots(orders: [OrderRow], hauling: HaulingCosts, fee: Fee) -> List<Lot> {
+  claim identical(result, orders.map(row => ledger.lot_of(row, hauling, fee)))
 
   orders.map(((_, sealed)) => {
     Order { side, depot_id, tons, limit, .. } = unsealed(sealed)
-    Lot { side, tons, limit, hauling: hauling.cost_from(depot_id) }
+    Lot { side, tons, limit, hauling: hauling.cost_from(depot_id), fee }
   })
 }
 

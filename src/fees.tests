@@ -1,10 +1,12 @@
 import tasks
 import test_tabs { css }
 import server/scenarios { TestClient, anonymous, becomes_true }
+import ../share/amounts { Dollars, Limit }
 import ./account { joined, signed_in }
-import ./co_op { CoOp }
+import ./co_op { CoOp, bid, close_today, offer }
 import ./main { play }
 import ./people { invited }
+import ./prices
 
 with scenarios, test_tabs
 
@@ -86,5 +88,22 @@ test "of two managers who change the fee at once, one is refused" {
 
     expect (first.status() == 200) != (second.status() == 200)
     expect fee_for(manager) == if first.status() == 200 { 2 } else { 3 }
+  })
+}
+
+// ## At the close
+
+// Ann's limit, her hauling and the fee come to $207.
+const bids_and_prices: List<(Limit, Dollars?)> = [(206.99, none), (207, 207), (225, 216)]
+
+test "a fee that's set after an offer is in leaves its farmer out and not short" {
+  (most, price) = each(bids_and_prices)
+  play(() => {
+    CoOp { manager, ann, max, biggar, .. } = CoOp()
+    _ = ann.send(offer(biggar, 100, 200))
+    _ = max.send(bid(100, most))
+    set_fee(manager, 2)
+    manager.send(close_today(1))
+    expect ann.send(Server.prices.closed_market(1)).day.price == price
   })
 }

@@ -4,7 +4,7 @@ part ledger_lemmas
 
 import time
 import server/private_rows { Private }
-import ../share/amounts { Hauling, Side }
+import ../share/amounts { Fee, Hauling, Side }
 import ./auction/book { Lot }
 import ./auction/crossing { has_fair_share }
 import ./auction/model
@@ -54,19 +54,20 @@ pub spec fn hauling_from(costs: HaulingCosts, depot_id: Text?) -> Hauling {
   if depot_id is some(id) and costs.by_depot.get(id) is some(cost) { cost } else { 0 }
 }
 
-pub spec fn lot_of(row: OrderRow, costs: HaulingCosts) -> Lot {
+pub spec fn lot_of(row: OrderRow, costs: HaulingCosts, fee: Fee) -> Lot {
   Order { side, depot_id, tons, limit, .. } = unsealed(row.1)
-  Lot { side, tons, limit, hauling: hauling_from(costs, depot_id) }
+  Lot { side, tons, limit, hauling: hauling_from(costs, depot_id), fee }
 }
 
-pub spec fn lots_in(db: State, market: Int, date: time.Date, costs: HaulingCosts) -> [Lot] {
-  orders_in(db, market, date).map(row => lot_of(row, costs))
+pub spec fn lots_in(db: State, market: Int, date: time.Date, costs: HaulingCosts, fee: Fee) -> [Lot] {
+  orders_in(db, market, date).map(row => lot_of(row, costs, fee))
 }
 
 // ## A fair close
 
 pub spec fn is_fair_close(db: State, market: Int, closing: Closing) -> Bool {
   is_depots_hauling(db, closing.hauling)
+    and closing.fee == db.fee
     and are_the_paused_depots(db, closing.paused_depots)
     and trades_match_orders(db, market)
     and only_live_orders_trade(db, market, closing.date)
@@ -111,7 +112,7 @@ pub spec fn only_live_orders_trade(db: State, market: Int, date: time.Date) -> B
 // No price would have traded more grain.
 pub spec fn trades_the_most(db: State, market: Int, closing: Closing) -> Bool {
   every price: Int {
-    model.volume(lots_in(db, market, closing.date, closing.hauling), price) <= closing.tons
+    model.volume(lots_in(db, market, closing.date, closing.hauling, closing.fee), price) <= closing.tons
   }
 }
 
@@ -120,10 +121,10 @@ pub spec fn tons_add_up(db: State, market: Int, closing: Closing) -> Bool {
   side_total(db, market, :offer) == closing.tons and side_total(db, market, :bid) == closing.tons
 }
 
-// Nobody trades more than they asked to, or at worse than their limit after hauling.
+// Nobody trades more than they asked to, or at worse than their limit after hauling and the fee.
 pub spec fn keeps_limits(db: State, market: Int, closing: Closing) -> Bool {
   every row in orders_in(db, market, closing.date) {
-    (lot, tons) = (lot_of(row, closing.hauling), tons_traded(db, row.0))
+    (lot, tons) = (lot_of(row, closing.hauling, closing.fee), tons_traded(db, row.0))
     if tons > 0 {
       tons <= lot.tons and closing.price is some(price) and model.accepts(lot, price.units)
     }
@@ -134,11 +135,11 @@ pub spec fn keeps_limits(db: State, market: Int, closing: Closing) -> Bool {
 pub spec fn shares_fairly(db: State, market: Int, closing: Closing) -> Bool {
   price = closing.price?.units else return true
   every row in orders_in(db, market, closing.date) {
-    (lot, tons) = (lot_of(row, closing.hauling), tons_traded(db, row.0))
+    (lot, tons) = (lot_of(row, closing.hauling, closing.fee), tons_traded(db, row.0))
     if model.beats(lot, price) {
       tons == lot.tons
     } else if model.is_tied(lot, price) {
-      has_fair_share(lots_in(db, market, closing.date, closing.hauling), lot, price, tons)
+      has_fair_share(lots_in(db, market, closing.date, closing.hauling, closing.fee), lot, price, tons)
     }
   }
 }

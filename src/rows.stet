@@ -4,7 +4,7 @@ import time
 import unicode
 import server/private_rows { Private }
 import server/store
-import ../share/amounts { Dollars, Hauling, Limit, Side, Tons }
+import ../share/amounts { Dollars, Fee, Hauling, Limit, Side, Tons }
 
 pub type UserName = Text
   where not it.is_blank() and it.char_count() <= 100, "Enter a name of up to 100 characters."
@@ -86,7 +86,13 @@ pub data Closing {
   tons: Int,
   hauling: HaulingCosts,
   paused_depots: List<Text> = [],
+  fee: Fee = 0,
 } where (price is not none) == (tons > 0)
+
+// Only a farmer pays the fee.
+pub fn Closing.fee_on(self, side: Side) -> Fee {
+  if side is :offer { @fee } else { 0 }
+}
 
 // How a close left an order: filled in full, or else what became of its other tons. They lapse
 // unless they're carried.

@@ -115,12 +115,12 @@ fn honors(trade: Trade, order: Order, closing: Closing) -> Bool {
   }
 
   match order.side {
-    :offer => price - closing.hauling.cost_from(order.depot_id) >= order.limit
+    :offer => price - closing.hauling.cost_from(order.depot_id) - closing.fee >= order.limit
     :bid => price <= order.limit
   }
 }
 
-// An order as a close left it. `terminal_limit` includes its hauling.
+// An order as a close left it. `terminal_limit` includes its hauling and its fee.
 data Filled { side: Side, asked: Int, tons: Int, terminal_limit: Dollars }
 
 // This starts from the orders, and not from the trades, so it notices one that a close left out.
@@ -134,7 +134,9 @@ fn filled_orders(db: State, market: Int, closing: Closing) -> List<Filled> {
         side: order.side,
         asked: order.tons,
         tons: db.trades.get(key).map(trade => Int(unsealed(trade).tons)) else 0,
-        terminal_limit: order.limit + closing.hauling.cost_from(order.depot_id),
+        terminal_limit: order.limit
+          + closing.hauling.cost_from(order.depot_id)
+          + closing.fee_on(order.side),
       }
     })
 }

@@ -145,6 +145,10 @@ pub State is saved_state.Stored {
 
     // That proof takes the store on trust, and a close can't be undone. So it's checked as well.
     if is_closing {
+      tx.guard_rule(
+        "a close takes the fee as it stands",
+        after.closings.get(before.open_market)?.fee == before.fee,
+      )
       tx.guard_rule("tons bought equal tons sold", tons_balance(after, before.open_market))
       tx.guard_rule(
         "nobody trades beyond their order or its limit",

@@ -88,8 +88,13 @@ fn is_allowed(user_id: Str, role: Role, now: Moment = next_day, make_edit: fn(ed
 
 // Returns the first rule that's broken by a close at `price`, in which each order trades those
 // tons.
-fn broken_by(price: Dollars?, fills: [(Order, Int)], posted_tons: Int? = none) -> Text? {
-  var before = State {}
+fn broken_by(
+  price: Dollars?,
+  fills: [(Order, Int)],
+  posted_tons: Int? = none,
+  fee: Fee = 0,
+) -> Text? {
+  var before = State { fee }
   before.depots.put("biggar", Depot { name: "Biggar", hauling: 5 })
   for i, (order, _) in fills { before.orders.put((1, "{i}"), Private("trader-{i}", order)) }
 
@@ -102,7 +107,7 @@ fn broken_by(price: Dollars?, fills: [(Order, Int)], posted_tons: Int? = none) -
   }
 
   sold = fills.sum(((order, tons)) => if order.side is :offer { tons } else { 0 })
-  after.closings.put(1, closing_at(next_day, price, tons: posted_tons else sold))
+  after.closings.put(1, Closing { ..closing_at(next_day, price, tons: posted_tons else sold), fee })
   var tx = saved_state.fake_tx("boss", next_day, Role.manager.rank())
   saved_state.run_rules(before, after, edit tx)
   tx.broken_rule.map(rule => "{rule.text()}")
@@ -225,9 +230,32 @@ test "only a manager closes the market, and only once a day" {
 
 test "a closed market's price and trades never change" {
   expect not is_allowed("boss", :manager, db => db.closings.put(1, closing_at(Moment.epoch(), 211)))
+  expect not is_allowed("boss", :manager, db => db.closings.put(1, Closing {
+    ..closing_at(Moment.epoch(), 210),
+    fee: 2,
+  }))
+
   expect not is_allowed("boss", :manager, db => db.closings.remove(1))
   expect not is_allowed("boss", :manager, db => db.trades.remove((1, "bid")))
   expect not is_allowed("boss", :manager, db => db.trades.put((each(1, 2), "new"), a_purchase(1)))
+}
+
+test "a close takes the fee as it stands" {
+  fee: Fee = each(0, 2)
+  expect (fee == 0) == is_allowed("boss", :manager, db => {
+    force_close(edit db)
+    db.closings.put(2, Closing { ..closing_at(next_day, 210), fee })
+  })
+}
+
+test "a farmer's limit counts after the fee, and a mill's doesn't" {
+  pair = [(offer(10, 200), 10), (bid(10, 215), 10)]
+  expect broken_by(each(207, 215), pair, fee: 2) is none
+  expect broken_by(206.99, pair, fee: 2) == "nobody trades beyond their order or its limit"
+  expect broken_by(none, [(offer(10, 200), 0), (bid(10, 206.99), 0)], fee: 2) is none
+  expect broken_by(none, [(offer(10, 200), 0), (bid(10, 207), 0)], fee: 2)
+    == "no grain is left that could have traded"
+  expect broken_by(207, [(offer(30, 200), 10), (bid(10, 215), 10)], fee: 2) is none
 }
 
 test "tons bought equal tons sold" {

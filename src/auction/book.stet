@@ -1,15 +1,15 @@
-// The orders in a market, as the auction sees them: with their hauling, and without their owners.
+// The orders in a market, as the auction sees them: with their costs, and without their owners.
 // The auction counts prices in cents a ton, at the terminal.
-import /share/amounts { Hauling, Limit, Side, Tons }
+import /share/amounts { Fee, Hauling, Limit, Side, Tons }
 import ./model
 
-// A bid is for delivery at the terminal, so it has no hauling.
-pub data Lot { side: Side, tons: Tons, limit: Limit, hauling: Hauling = 0 }
+// A bid is for delivery at the terminal, so it has no hauling, and the fee doesn't count for it.
+pub data Lot { side: Side, tons: Tons, limit: Limit, hauling: Hauling = 0, fee: Fee = 0 }
 
 // The worst price at which it trades.
 pub fn Lot.terminal_limit(self) -> Int {
   match @side {
-    :offer => @limit.units + @hauling.units
+    :offer => @limit.units + @hauling.units + @fee.units
     :bid => @limit.units
   }
 }

@@ -20,7 +20,7 @@ pub fn cross(lots: [Lot]) -> Crossing {
   claim model.filled(lots, result.fills, :offer) == result.tons
   claim model.filled(lots, result.fills, :bid) == result.tons
 
-  // Nobody trades more than they asked to, or at worse than their limit after hauling.
+  // Nobody trades more than they asked to, or at worse than their limit after hauling and the fee.
   claim every i, lot in lots { 0 <= result.fills[i] <= lot.tons }
   claim every i, lot in lots {
     if result.fills[i] > 0 { model.accepts(lot, result.price) }

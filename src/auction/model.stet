@@ -3,10 +3,10 @@
 import /share/amounts { Side }
 import ./book { Lot }
 
-// Whether this price is no worse than the lot's limit, after hauling.
+// Whether this price is no worse than the lot's limit, after hauling and the fee.
 pub spec fn accepts(lot: Lot, price: Int) -> Bool {
   match lot.side {
-    :offer => price - lot.hauling.units >= lot.limit.units
+    :offer => price - lot.hauling.units - lot.fee.units >= lot.limit.units
     :bid => price <= lot.limit.units
   }
 }

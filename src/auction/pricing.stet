@@ -4,8 +4,8 @@
 import ./book { Lot, demand, supply }
 import ./model
 
-// No order's limit is higher, even with its hauling.
-const top_price = 11_000_00
+// No order's limit is higher, even with its hauling and the fee.
+const top_price = 11_100_00
 
 pub type Cents = Int where 0 <= it <= top_price
 

@@ -21,6 +21,7 @@ test "the side that has too much gets just its limit" {
 test "the lowest and the highest limits can trade" {
   expect best_price([offer(1, 0.01), bid(1, 0.01)]) == 1
   expect best_price([offer(100_000, 9_000, hauling: 1_000), bid(100_000, 10_000)]) == 10_000_00
+  expect best_price([offer(1, 8_900, hauling: 1_000, fee: 100), bid(1, 10_000)]) == 10_000_00
 }
 
 test "it agrees with trying every price" (drawn: List<DrawnLot>) {
