@@ -74,6 +74,12 @@ section > h3 { margin-top: 1.5rem }
 }
 .last-day { display: flex; flex-wrap: wrap; align-items: baseline; gap: 0 .5rem }
 
+/* On a tablet the sales would run off the screen, so each column takes just the room that it needs. */
+@media (min-width: 48.01rem) and (max-width: 64rem) {
+  #sales table { min-width: 0 !important; table-layout: auto }
+  #sales tr:not(.table-group) > td:first-child { white-space: normal }
+}
+
 /* A depot's name lines up with its farmers, and the arrow that folds them always shows after it. */
 #sales .table-group button { inset-inline-start: 0; margin-inline-start: 0; padding-inline-start: 0 }
 #sales .table-group .table-icon { order: 1; opacity: 1 }

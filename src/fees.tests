@@ -3,7 +3,7 @@ import test_tabs { css }
 import server/scenarios { TestClient, anonymous, becomes_true }
 import ../share/amounts { Dollars, Limit }
 import ./account { joined, signed_in }
-import ./co_op { CoOp, bid, close_today, offer }
+import ./co_op { CoOp, bid, close_today, downloaded_rows, offer }
 import ./main { play }
 import ./people { invited }
 import ./prices
@@ -105,5 +105,40 @@ test "a fee that's set after an offer is in leaves its farmer out and not short"
     set_fee(manager, 2)
     manager.send(close_today(1))
     expect ann.send(Server.prices.closed_market(1)).day.price == price
+  })
+}
+
+// With a fee of $1.25, Ann sells 40 t from Biggar and Bo 30 t from Rosetown, at $220.
+fn two_depots_sold() -> CoOp {
+  co_op = CoOp()
+  set_fee(co_op.manager, 1.25)
+  _ = co_op.ann.send(offer(co_op.biggar, 40, 200))
+  _ = co_op.bo.send(offer(co_op.rosetown, 30, 190))
+  _ = co_op.max.send(bid(100, 220))
+  co_op.close_day()
+  co_op
+}
+
+test "the sheet has each sale's fee, and totals them for each depot and for the day" {
+  width = each(390, 1280)
+  play(() => {
+    office = two_depots_sold().manager.open_tab("/prices/1")
+    office.resize(width, 2000)
+    expect office.texts(css("#settlement-stats dd"))
+      == ["$15,400.00", "for 70 t", "$14,737.50", "for 70 t", "$575.00", "$87.50"]
+    expect office.texts(css("#sales tbody tr")) == [
+      "Biggar 1 40 t $200.00 $50.00 $8,550.00",
+      "ann ann@example.com 40 t $200.00 $50.00 $8,550.00",
+      "Rosetown 1 30 t $375.00 $37.50 $6,187.50",
+      "bo bo@example.com 30 t $375.00 $37.50 $6,187.50",
+    ]
+
+    office.click("Download")
+    expect downloaded_rows(office) == [
+      "Trader,Email,Trade,Depot,Tons,Hauling,Fee,Amount",
+      "max,max@example.com,Bought,,70,0.00,0.00,15400.00",
+      "ann,ann@example.com,Sold,Biggar,40,200.00,50.00,8550.00",
+      "bo,bo@example.com,Sold,Rosetown,30,375.00,37.50,6187.50",
+    ]
   })
 }

@@ -273,9 +273,17 @@ pub spec fn hauling_due(trade: Trade, closing: Closing) -> Int {
   }
 }
 
-// What a farmer gets for a trade after hauling, or what a mill pays for one.
+// The fee on all of a trade's tons. A mill pays none.
+pub spec fn fee_due(trade: Trade, closing: Closing) -> Int {
+  match trade.side {
+    :offer => closing.fee.units * trade.tons
+    :bid => 0
+  }
+}
+
+// What a farmer gets for a trade after hauling and the fee, or what a mill pays for one.
 pub spec fn amount_due(trade: Trade, closing: Closing) -> Int {
-  price_of(closing) * trade.tons - hauling_due(trade, closing)
+  price_of(closing) * trade.tons - hauling_due(trade, closing) - fee_due(trade, closing)
 }
 
 // The same for an order, which may not have traded.

@@ -14,9 +14,9 @@ import ./rows { Closing, unsealed }
 import ./state { State, database }
 import ./trades
 
-// `hauling` is for all the tons. `amount` is what a farmer is owed after that, or what a mill owes.
-// The email address tells apart two people with the same name. `id` is the order's, until
-// `numbered` replaces it.
+// `hauling` and `fee` are for all the tons. `amount` is what a farmer is owed after those, or what
+// a mill owes. The email address tells apart two people with the same name. `id` is the order's,
+// until `numbered` replaces it.
 pub data Line {
   key id: Text,
   trader: Text,
@@ -25,6 +25,7 @@ pub data Line {
   depot: Text,
   tons: Int,
   hauling: Dollars,
+  fee: Dollars,
   amount: Dollars,
 }
 
@@ -58,7 +59,7 @@ fn sheet(staff: Staff, db: State, accounts: Members, market: Int) -> List<Line> 
     succeeds and every line in result { shows_its_trade(line, db, market) }
   }
 
-  // What the mills pay equals what the farmers get plus the hauling.
+  // What the mills pay equals what the farmers get, plus the hauling, plus the fees.
   claim if can_be_settled { succeeds and money_adds_up(result) }
 
   closing = closing_of(db, market)
@@ -99,6 +100,7 @@ fn line_for(
 ) -> Line {
   OwnedTrade { id, owner, trade } = owned
   hauling = closing.hauling.cost_from(trade.depot_id) * trade.tons
+  fee = closing.fee_on(trade.side) * trade.tons
   Line {
     id,
     trader: account.name_of(db, owner),
@@ -107,7 +109,8 @@ fn line_for(
     depot: trade.depot_id.map(depot_id => depot_name(db, depot_id)) else "",
     tons: trade.tons,
     hauling,
-    amount: price * trade.tons - hauling,
+    fee,
+    amount: price * trade.tons - hauling - fee,
   }
 }
 
@@ -119,6 +122,7 @@ spec fn shows_its_trade(line: Line, db: State, market: Int) -> Bool {
     and line.side == trade.side
     and line.tons == trade.tons
     and line.hauling.units == ledger.hauling_due(trade, closing)
+    and line.fee.units == ledger.fee_due(trade, closing)
     and line.amount.units == ledger.amount_due(trade, closing)
 }
 
@@ -127,7 +131,10 @@ spec fn total(listed: [Line], side: Side) -> Int {
 }
 
 spec fn money_adds_up(listed: [Line]) -> Bool {
-  total(listed, :bid) == total(listed, :offer) + listed.sum(line => line.hauling.units)
+  total(listed, :bid)
+    == total(listed, :offer)
+      + listed.sum(line => line.hauling.units)
+      + listed.sum(line => line.fee.units)
 }
 
 // A trader and the manager are shown the same tons and the same amount for a trade.

@@ -13,22 +13,22 @@ test "the manager sees whom to pay, whom to bill and what to haul" {
   play(() => {
     office = a_tied_day().manager.open_tab("/prices/1")
     expect office.texts(css("#settlement-stats dd"))
-      == ["$30,800.00", "for 140 t", "$29,597.50", "for 140 t", "$1,202.50"]
+      == ["$30,800.00", "for 140 t", "$29,597.50", "for 140 t", "$1,202.50", "$0.00"]
     expect table_rows(office, "#purchases") == ["max | max@example.com | 140 t | $30,800.00"]
     expect office.texts(css("#sales tbody tr")) == [
-      "Biggar 2 73 t $365.00 $15,695.00",
-      "bo bo@example.com 40 t $200.00 $8,600.00",
-      "bo bo@example.com 33 t $165.00 $7,095.00",
-      "Rosetown 1 67 t $837.50 $13,902.50",
-      "ann ann@example.com 67 t $837.50 $13,902.50",
+      "Biggar 2 73 t $365.00 $0.00 $15,695.00",
+      "bo bo@example.com 40 t $200.00 $0.00 $8,600.00",
+      "bo bo@example.com 33 t $165.00 $0.00 $7,095.00",
+      "Rosetown 1 67 t $837.50 $0.00 $13,902.50",
+      "ann ann@example.com 67 t $837.50 $0.00 $13,902.50",
     ]
 
     office.click("Download")
     expect downloaded_rows(office)[1..] == [
-      "max,max@example.com,Bought,,140,0.00,30800.00",
-      "bo,bo@example.com,Sold,Biggar,40,200.00,8600.00",
-      "bo,bo@example.com,Sold,Biggar,33,165.00,7095.00",
-      "ann,ann@example.com,Sold,Rosetown,67,837.50,13902.50",
+      "max,max@example.com,Bought,,140,0.00,0.00,30800.00",
+      "bo,bo@example.com,Sold,Biggar,40,200.00,0.00,8600.00",
+      "bo,bo@example.com,Sold,Biggar,33,165.00,0.00,7095.00",
+      "ann,ann@example.com,Sold,Rosetown,67,837.50,0.00,13902.50",
     ]
   })
 }
@@ -75,8 +75,8 @@ test "on a phone, the sheet tells apart two farmers of one name" {
     office = namesakes_sheet("ann", "lee", "max")
     office.resize(390, 800)
     expect office.texts(css("#sales tbody tr"))[1..] == [
-      "Ann Lee lee@example.com 30 t $150.00 $6,300.00",
-      "Ann Lee ann@example.com 10 t $50.00 $2,100.00",
+      "Ann Lee lee@example.com 30 t $150.00 $0.00 $6,300.00",
+      "Ann Lee ann@example.com 10 t $50.00 $0.00 $2,100.00",
     ]
     expect office.texts(css("#purchases tbody tr")) == ["Max max@example.com 40 t $8,600.00"]
     expect not office.overflows_horizontally(css("html"))

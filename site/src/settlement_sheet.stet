@@ -32,6 +32,7 @@ pub view SettlementSheet(market: Int, date: time.Date) {
         </dd>
       </div>
       <div><dt>"Hauling takes"</dt> <dd>{total(sales, "hauling")}</dd></div>
+      <div><dt>"Fees take"</dt> <dd>{total(sales, "fee")}</dd></div>
     </dl>
     <h3>"Sold, by depot"</h3>
     <Sales rows={sales}/>
@@ -44,6 +45,7 @@ fn total(lines: [Line], field: Str) -> Text {
   match field {
     "tons" => tons_text(lines.sum(it => it.tons))
     "hauling" => dollars(lines.sum(it => it.hauling))
+    "fee" => dollars(lines.sum(it => it.fee))
     else => dollars(lines.sum(it => it.amount))
   }
 }
@@ -60,6 +62,7 @@ view Sales(rows: List<Line>) {
     column("depot", "Depot", hidden: true),
     column("tons", "Quantity"),
     column("hauling", "Hauling"),
+    column("fee", "Fee"),
     column("amount", "To pay"),
   ]
   live table = data_table.table(rows, line => line.id, @columns, is_paged: false)
@@ -87,15 +90,16 @@ view LineCell(line: Line, field: Text) {
     "email" => <span class="muted address">{line.email}</span>
     "tons" => "{tons_text(line.tons)}"
     "hauling" => "{dollars(line.hauling)}"
+    "fee" => "{dollars(line.fee)}"
     else => "{dollars(line.amount)}"
   }
 }
 
 fn download(date: time.Date, lines: [Line]) {
-  var sheet: List<List<Text>> = [["Trader", "Email", "Trade", "Depot", "Tons", "Hauling", "Amount"]]
+  var sheet: List<List<Text>> = [["Trader", "Email", "Trade", "Depot", "Tons", "Hauling", "Fee", "Amount"]]
   for line in lines {
-    Line { trader, email, side, depot, tons, hauling, amount, .. } = line
-    sheet.push([trader, email, traded(side), depot, "{tons}", "{hauling}", "{amount}"])
+    Line { trader, email, side, depot, tons, hauling, fee, amount, .. } = line
+    sheet.push([trader, email, traded(side), depot, "{tons}", "{hauling}", "{fee}", "{amount}"])
   }
 
   download_sheet("settlement-{date}", sheet)
