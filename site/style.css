@@ -74,10 +74,12 @@ section > h3 { margin-top: 1.5rem }
 }
 .last-day { display: flex; flex-wrap: wrap; align-items: baseline; gap: 0 .5rem }
 
-/* On a tablet the sales would run off the screen, so each column takes just the room that it needs. */
+/* On a tablet these would run off the screen, so each column takes just the room that it needs. */
 @media (min-width: 48.01rem) and (max-width: 64rem) {
-  #sales table { min-width: 0 !important; table-layout: auto }
-  #sales tr:not(.table-group) > td:first-child { white-space: normal }
+  :is(#sales, #trades) table { min-width: 0 !important; table-layout: auto }
+  #sales tr:not(.table-group) > td:first-child, #trades :is(td:nth-child(2), th span) { white-space: normal }
+  #trades :is(th, td):not(:first-child) { padding-inline: .4rem }
+  #trades th button { height: auto; padding-block: .25rem; text-align: inherit }
 }
 
 /* A depot's name lines up with its farmers, and the arrow that folds them always shows after it. */

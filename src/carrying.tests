@@ -59,8 +59,8 @@ test "an offer's unfilled tons are carried until its last day, and cross at each
     last_tab.click("Offer 20 t again")
     expect last_tab.value("Last day (optional)") == ""
     expect table_rows(ann.open_tab("/trades"), "#trades") == [
-      "Mar 2, 2027 | Biggar | 50 t | $208.00 | $8.00 | $200.00 | $10,000.00",
-      "Mar 1, 2027 | Biggar | 30 t | $205.00 | $5.00 | $200.00 | $6,000.00",
+      "Mar 2, 2027 | Biggar | 50 t | $208.00 | $8.00 | $0.00 | $200.00 | $10,000.00",
+      "Mar 1, 2027 | Biggar | 30 t | $205.00 | $5.00 | $0.00 | $200.00 | $6,000.00",
     ]
     expect ann.open_tab("/prices/1").is_visible("Sold 30 t of 100 t from Biggar for $6,000.00")
   })

@@ -1,12 +1,14 @@
 import tasks
 import test_tabs { css }
-import server/scenarios { TestClient, anonymous, becomes_true }
+import server/scenarios { TestClient, anonymous, becomes_true, wait }
 import ../share/amounts { Dollars, Limit }
 import ./account { joined, signed_in }
-import ./co_op { CoOp, bid, close_today, downloaded_rows, offer }
+import ./co_op { CoOp, bid, close_today, downloaded_rows, march, offer, table_rows }
 import ./main { play }
 import ./people { invited }
 import ./prices
+import ./settlement
+import ./trades
 
 with scenarios, test_tabs
 
@@ -104,7 +106,8 @@ test "a fee that's set after an offer is in leaves its farmer out and not short"
     _ = max.send(bid(100, most))
     set_fee(manager, 2)
     manager.send(close_today(1))
-    expect ann.send(Server.prices.closed_market(1)).day.price == price
+    outcome = copy ann.send(Server.trades.latest())[0]
+    expect outcome.price == price and outcome.amount >= outcome.terms.limit * outcome.filled
   })
 }
 
@@ -140,5 +143,145 @@ test "the sheet has each sale's fee, and totals them for each depot and for the 
       "ann,ann@example.com,Sold,Biggar,40,200.00,50.00,8550.00",
       "bo,bo@example.com,Sold,Rosetown,30,375.00,37.50,6187.50",
     ]
+  })
+}
+
+// Ann offers 100 t from Biggar at $200, and Max's bid for 150 t makes the price $225.
+fn sell_a_hundred(co_op: CoOp) {
+  market = co_op.open_market()
+  _ = co_op.ann.send(offer(co_op.biggar, 100, 200, market: market))
+  _ = co_op.max.send(bid(150, 225, market: market))
+  co_op.close_day()
+}
+
+// The fee and the amount of each line of a market's sheet. The mills come first.
+fn fees_and_amounts(manager: TestClient, market: Int) -> List<(Dollars, Dollars)> {
+  manager.send(Server.settlement.lines(market)).map(it => (it.fee, it.amount))
+}
+
+test "a farmer's outcome, her trades, the sheet and both downloads agree" {
+  play(() => {
+    co_op = CoOp()
+    set_fee(co_op.manager, 2)
+    sell_a_hundred(co_op)
+
+    farm = co_op.ann.open_tab("/")
+    expect farm.texts(css(".outcomes :is(strong, small)")) == [
+      "Sold 100 t from Biggar for $21,800.00",
+      "The price was $218.00 a ton after $5.00 hauling and the $2.00 fee, above your limit of $200.00.",
+      "In all, hauling took $500.00 and the fee took $200.00.",
+    ]
+
+    farm.click("Trades")
+    expect farm.texts(css(".stats dd"))
+      == ["100 t", "$21,800.00", "after hauling and fees", "$218.00", "$200.00"]
+    expect table_rows(farm, "#trades")
+      == ["Mar 1, 2027 | Biggar | 100 t | $225.00 | $5.00 | $2.00 | $218.00 | $21,800.00"]
+    farm.click("Download")
+    expect downloaded_rows(farm) == [
+      "Date,Trade,Depot,Tons,Terminal price,Hauling per ton,Fee per ton,Amount",
+      "2027-03-01,Sold,Biggar,100,225.00,5.00,2.00,21800.00",
+    ]
+
+    office = co_op.manager.open_tab("/prices/1")
+    expect office.texts(css("#sales tbody tr"))[1]
+      == "ann ann@example.com 100 t $500.00 $200.00 $21,800.00"
+    office.click("Download")
+    expect downloaded_rows(office)[2]
+      == "ann,ann@example.com,Sold,Biggar,100,500.00,200.00,21800.00"
+  })
+}
+
+test "a mill pays the day's price, with no fee on top" {
+  play(() => {
+    co_op = CoOp()
+    set_fee(co_op.manager, 2)
+    sell_a_hundred(co_op)
+
+    mill = co_op.max.open_tab("/")
+    expect mill.texts(css(".outcomes strong")) == ["Bought 100 t of 150 t for $22,500.00"]
+    expect not mill.has_text(css(".outcomes"), "fee")
+    mill.click("Trades")
+    expect mill.texts(css(".stats dd")) == ["100 t", "$22,500.00", "$225.00"]
+    expect table_rows(mill, "#trades") == ["Mar 1, 2027 | 100 t | $225.00 | $22,500.00"]
+    mill.click("Download")
+    expect downloaded_rows(mill)[1..] == ["2027-03-01,Bought,,100,225.00,0.00,0.00,22500.00"]
+  })
+}
+
+test "a carried offer owes nothing until it sells, and then pays the fee at that close" {
+  play(() => {
+    CoOp { manager, ann, max, biggar, .. } = CoOp()
+    set_fee(manager, 2)
+    _ = ann.send(offer(biggar, 50, 200, until: march(5)))
+    manager.send(close_today(1))
+    expect ann.send(Server.trades.latest())[0].amount == 0
+    expect fees_and_amounts(manager, 1).is_empty()
+
+    wait(24h)
+    _ = max.send(bid(80, 230, market: 2))
+    set_fee(manager, 4)
+    manager.send(close_today(2))
+    expect fees_and_amounts(manager, 2) == [(0, 11_500), (200, 11_050)]
+    expect table_rows(ann.open_tab("/trades"), "#trades")
+      == ["Mar 2, 2027 | Biggar | 50 t | $230.00 | $5.00 | $4.00 | $221.00 | $11,050.00"]
+    expect not ann.open_tab("/prices/1").has_text(css(".outcomes"), "fee")
+  })
+}
+
+test "a farmer whom the fee left out is told why, and isn't charged" {
+  play(() => {
+    CoOp { manager, ann, bo, max, biggar, .. } = CoOp()
+    set_fee(manager, 2)
+    _ = ann.send(offer(biggar, 10, 214))
+    _ = bo.send(offer(biggar, 10, 200))
+    _ = max.send(bid(20, 220))
+    manager.send(close_today(1))
+    expect ann.open_tab("/").texts(css(".outcomes :is(strong, small)")) == [
+      "Sold none of 10 t from Biggar",
+      "The price was $213.00 a ton after $5.00 hauling and the $2.00 fee, below your limit of $214.00.",
+    ]
+  })
+}
+
+test "a change of fee that races the close counts for every figure or for none" {
+  set_time_limit(5m)
+  (close_after, change_after) = each((0ms, 0ms), (0ms, 1ms), (1ms, 0ms))
+  play(() => {
+    (CoOp { manager, ann, max, biggar, .. }, (deputy, _)) = (CoOp(), invited("deputy", :manager))
+    _ = ann.send(offer(biggar, 100, 200))
+    _ = max.send(bid(100, 225))
+    _ = simulate(
+      only: [],
+      () => tasks.all(
+        () => {
+          wait(close_after)
+          manager.send(close_today(1))
+        },
+        () => {
+          wait(change_after)
+          deputy.send(Server.fees.update(Edit<Fee>.of(0, 2)))
+        },
+      ),
+    )
+
+    outcome = copy ann.send(Server.trades.latest())[0]
+    if outcome.fee == 2 {
+      expect fees_and_amounts(manager, 1) == [(0, 21_600), (200, 20_900)]
+        and outcome.amount == 20_900
+    } else {
+      expect fees_and_amounts(manager, 1) == [(0, 21_500), (0, 21_000)] and outcome.amount == 21_000
+    }
+  })
+}
+
+test "at any width, a farmer's trades are whole on the screen" {
+  play(() => {
+    tab = two_depots_sold().bo.open_tab("/trades")
+    for width in [320, 390, 768, 769, 800, 1024, 1025, 1280] {
+      tab.resize(width, 2000)
+      expect tab.is_visible(css("td", text: "$1.25"))
+      expect not tab.overflows_horizontally(css("html, #trades, #trades td, #trades th *"))
+    }
   })
 }

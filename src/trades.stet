@@ -11,8 +11,8 @@ import ./prices { closing_of }
 import ./rows { Closing, Fate, Order, OrderKey, unsealed }
 import ./state { State }
 
-// `own_price` is what a ton came to for this trader, which for a farmer is after hauling. `amount`
-// is what they get or pay for the `filled` tons.
+// `hauling` and `fee` are per ton. `own_price` is what a ton came to for this trader, which for a
+// farmer is after both. `amount` is what they get or pay for the `filled` tons.
 pub data Outcome {
   key id: Text,
   market: Int,
@@ -24,6 +24,7 @@ pub data Outcome {
   fate: Fate,
   price: Dollars?,
   hauling: Dollars,
+  fee: Dollars,
   own_price: Dollars?,
   amount: Dollars,
 }
@@ -87,8 +88,8 @@ fn outcome_of(member: Member, db: State, key: OrderKey, order: Order, closing: C
 
   (market, id) = key
   filled = member.tons_filled(db, market, id)
-  hauling = closing.hauling.cost_from(order.depot_id)
-  own_price = closing.price.map(price => price - hauling)
+  (hauling, fee) = (closing.hauling.cost_from(order.depot_id), closing.fee_on(order.side))
+  own_price = closing.price.map(price => price - hauling - fee)
   Outcome {
     id,
     market,
@@ -100,6 +101,7 @@ fn outcome_of(member: Member, db: State, key: OrderKey, order: Order, closing: C
     fate: closing.fate_of(order, filled),
     price: closing.price,
     hauling,
+    fee,
     own_price,
     amount: (own_price else 0) * filled,
   }

@@ -74,17 +74,19 @@ test "each trader's list and totals have just their own trades" {
   play(() => {
     CoOp { ann, bo, max, .. } = a_tied_day()
     tab = bo.open_tab("/trades")
-    expect tab.texts(css(".stats dd")) == ["73 t", "$15,695.00", "$215.00"]
+    expect tab.texts(css(".stats dd"))
+      == ["73 t", "$15,695.00", "after hauling and fees", "$215.00"]
     expect table_rows(tab, "#trades") == [
-      "Mar 1, 2027 | Biggar | 40 t | $220.00 | $5.00 | $215.00 | $8,600.00",
-      "Mar 1, 2027 | Biggar | 33 t | $220.00 | $5.00 | $215.00 | $7,095.00",
+      "Mar 1, 2027 | Biggar | 40 t | $220.00 | $5.00 | $0.00 | $215.00 | $8,600.00",
+      "Mar 1, 2027 | Biggar | 33 t | $220.00 | $5.00 | $0.00 | $215.00 | $7,095.00",
     ]
     expect table_rows(max.open_tab("/trades"), "#trades")
       == ["Mar 1, 2027 | 140 t | $220.00 | $30,800.00"]
 
     anns_tab = ann.open_tab("/trades")
     anns_tab.click("Download")
-    expect downloaded_rows(anns_tab)[1..] == ["2027-03-01,Sold,Rosetown,67,220.00,12.50,13902.50"]
+    expect downloaded_rows(anns_tab)[1..]
+      == ["2027-03-01,Sold,Rosetown,67,220.00,12.50,0.00,13902.50"]
   })
 }
 

@@ -24,6 +24,7 @@ fn outcome_with(id: Int, rest: Drawn, filled: Int) -> Outcome {
     fate: :lapsed,
     price: none,
     hauling: 0,
+    fee: 0,
     own_price: none,
     amount: 0,
   }

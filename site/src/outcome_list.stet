@@ -13,6 +13,7 @@ pub view OutcomeList(outcomes: List<Outcome>, repeatable: List<Text> = [], on.re
         <div>
           <strong>{headline(outcome)}</strong>
           <small>{explanation(outcome)}</small>
+          if costs_in_all(outcome) is some(sentence) { <small>{sentence}</small> }
           if sequel(outcome) is some(sentence) { <small>{sentence}</small> }
         </div>
         if repeatable.has(outcome.id) and remainder(outcome) is some(terms) {
@@ -54,14 +55,26 @@ fn explanation(outcome: Outcome) -> Text {
   }
 
   own_price = outcome.own_price else return "No bid met an offer. Your limit was {dollars(limit)}."
-  hauled = if outcome.side is :offer { " after {dollars(outcome.hauling)} hauling" } else { "" }
-  price = "The price was {dollars(own_price)} a ton{hauled}"
+  price = "The price was {dollars(own_price)} a ton{costs_per_ton(outcome)}"
   if own_price != limit {
     return "{price}, {if own_price > limit { "above" } else { "below" }} your limit of {dollars(limit)}."
   }
 
   if outcome.filled == outcome.terms.tons { return "{price}, exactly your limit." }
   "{price}, exactly your limit. Orders tied there shared any tons left over, by size."
+}
+
+fn costs_per_ton(outcome: Outcome) -> Text {
+  if outcome.side is :bid { return "" }
+  hauled = " after {dollars(outcome.hauling)} hauling"
+  if outcome.fee == 0 { hauled } else { "{hauled} and the {dollars(outcome.fee)} fee" }
+}
+
+// What was taken off a sale that paid a fee.
+fn costs_in_all(outcome: Outcome) -> Text? {
+  Outcome { filled, hauling, fee, .. } = outcome
+  if filled == 0 or fee == 0 { return none }
+  "In all, hauling took {dollars(hauling * filled)} and the fee took {dollars(fee * filled)}."
 }
 
 // What became of the unfilled tons of an order that had a last day.

@@ -49,16 +49,19 @@ view TradesScreen(edit year: Int? = none) at "/trades" in Shell {
 
 view Totals(side: Side, rows: List<Outcome>) {
   (tons, amount) = (rows.sum(it => it.filled), rows.sum(it => it.amount))
+  fees = rows.sum(it => it.fee * it.filled)
 
   if tons > 0 {
     <dl class="stats">
       <div><dt>{traded(side)}</dt> <dd>{tons_text(tons)}</dd></div>
       <div>
         <dt>
-          if side is :offer { "Earned, after hauling" } else { "Cost" }
+          if side is :offer { "Earned" } else { "Cost" }
         </dt> <dd>{dollars(amount)}</dd>
+        if side is :offer { <dd>"after hauling and fees"</dd> }
       </div>
       <div><dt>"Average per ton"</dt> <dd>{dollars(amount.div(tons, :half_up))}</dd></div>
+      if fees > 0 { <div><dt>"Fees taken"</dt> <dd>{dollars(fees)}</dd></div> }
     </dl>
   }
 }
@@ -71,9 +74,10 @@ view TradeTable(rows: List<Outcome>) {
     column("filled", "Quantity"),
     column("price", "Terminal price"),
     column("hauling", "Hauling"),
+    column("fee", "Fee"),
     column("own_price", "Your price"),
     column("amount", "Amount"),
-  ].filter(it => @has_sales or it.field is not "depot" | "hauling" | "own_price")
+  ].filter(it => @has_sales or it.field is not "depot" | "hauling" | "fee" | "own_price")
 
   // A carried order has a trade in each market where it was filled.
   live table =
@@ -87,6 +91,7 @@ view TradeTable(rows: List<Outcome>) {
         "filled" => "{tons_text(trade.filled)}"
         "price" => "{dollars(trade.price else 0)}"
         "hauling" => "{dollars(trade.hauling)}"
+        "fee" => "{dollars(trade.fee)}"
         "own_price" => "{dollars(trade.own_price else 0)}"
         else => "{dollars(trade.amount)}"
       }
@@ -97,9 +102,9 @@ view TradeTable(rows: List<Outcome>) {
 
 fn download(year: Int, rows: [Outcome]) {
   var sheet: List<List<Text>> = [
-    ["Date", "Trade", "Depot", "Tons", "Terminal price", "Hauling per ton", "Amount"],
+    ["Date", "Trade", "Depot", "Tons", "Terminal price", "Hauling per ton", "Fee per ton", "Amount"],
   ]
-  for Outcome { date, side, depot, filled, price, hauling, amount, .. } in rows {
+  for Outcome { date, side, depot, filled, price, hauling, fee, amount, .. } in rows {
     sheet.push([
       "{date}",
       traded(side),
@@ -107,6 +112,7 @@ fn download(year: Int, rows: [Outcome]) {
       "{filled}",
       "{price else 0}",
       "{hauling}",
+      "{fee}",
       "{amount}",
     ])
   }
