@@ -1,6 +1,6 @@
 import tasks
 import test_tabs { css }
-import server/scenarios { TestClient, anonymous, becomes_true, wait }
+import server/scenarios { TestClient, anonymous, becomes_true, kill, start, wait }
 import ../share/amounts { Dollars, Limit }
 import ./account { joined, signed_in }
 import ./co_op { CoOp, bid, close_today, downloaded_rows, march, offer, table_rows }
@@ -283,5 +283,67 @@ test "at any width, a farmer's trades are whole on the screen" {
       expect tab.is_visible(css("td", text: "$1.25"))
       expect not tab.overflows_horizontally(css("html, #trades, #trades td, #trades th *"))
     }
+  })
+}
+
+// ## The farmer's price, and markets that have closed
+
+test "the farmer's price at each depot is after hauling and the fee, wherever it's shown" {
+  play(() => {
+    co_op = two_depots_sold()
+    tab = co_op.max.open_tab("/prices/1")
+    expect table_rows(tab, "#depot-prices")
+      == ["Biggar | $5.00 | $213.75", "Rosetown | $12.50 | $206.25"]
+    expect tab.has_text(css("main"), "after hauling and that day's fee of $1.25 a ton.")
+
+    tab.visit("/prices?depot={co_op.rosetown}")
+    expect tab.texts(css("#history td:nth-child(4)")) == ["$206.25"]
+    expect tab.attribute(css(".chart .frame"), "aria-label") == "Prices from $206.25 to $220.00"
+
+    // This page goes by today's costs.
+    tab.click("Depots")
+    expect tab.texts(css("td:last-child")) == ["$213.75", "$206.25"]
+    set_fee(co_op.manager, 3)
+    expect becomes_true(5s, () => tab.texts(css("td:last-child")) == ["$212.00", "$204.50"])
+  })
+}
+
+fn prices_at_biggar(co_op: CoOp) -> List<Dollars?> {
+  co_op.bo.send(Server.prices.history(:ever, co_op.biggar)).map(day => day.at_depot)
+}
+
+test "a new fee outlasts a restart and counts at the next close, and a closed market keeps its own" {
+  play(() => {
+    co_op = CoOp()
+    CoOp { manager, ann, .. } = co_op
+    set_fee(manager, 2)
+    sell_a_hundred(co_op)
+    set_fee(manager, 3)
+    kill()
+    start([])
+    expect fees_and_amounts(manager, 1) == [(0, 22_500), (200, 21_800)]
+    expect ann.send(Server.prices.closed_market(1)).depots[0].price == 218
+
+    sell_a_hundred(co_op)
+    expect fees_and_amounts(manager, 2) == [(0, 22_500), (300, 21_700)]
+    expect ann.send(Server.trades.in_year(none)).trades.map(it => it.amount) == [21_800, 21_700]
+    expect prices_at_biggar(co_op) == [218, 217]
+  })
+}
+
+test "a market that closed with no fee shows the same once there is one" {
+  play(() => {
+    co_op = CoOp()
+    CoOp { manager, ann, max, biggar, .. } = co_op
+    _ = ann.send(offer(biggar, 100, 200))
+    _ = max.send(bid(100, 225))
+    manager.send(close_today(1))
+    before = [ann, manager].map(member => member.open_tab("/prices/1").screen())
+    expect fees_and_amounts(manager, 1) == [(0, 21_500), (0, 21_000)]
+    expect before[0].contains("Sold 100 t from Biggar for $21,000.00")
+
+    set_fee(manager, 2)
+    expect [ann, manager].map(member => member.open_tab("/prices/1").screen()) == before
+    expect prices_at_biggar(co_op) == [210]
   })
 }

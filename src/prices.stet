@@ -11,7 +11,8 @@ import ./rows { Closing }
 import ./state { State }
 
 // `price` is at the terminal, and is none if nothing traded. `change` is from the last market that
-// had a price. `at_depot` is what was left after that day's hauling from the depot asked about.
+// had a price. `at_depot` is what was left at the depot asked about, after that day's hauling and
+// fee.
 pub data DayPrice {
   key market: Int,
   date: time.Date,
@@ -24,7 +25,13 @@ pub data DayPrice {
 pub data DepotPrice { name: Text, hauling: Dollars, price: Dollars }
 
 // `depots` is empty if the market had no price.
-pub data ClosedMarket { day: DayPrice, closed_at: Moment, depots: List<DepotPrice>, has_next: Bool }
+pub data ClosedMarket {
+  day: DayPrice,
+  closed_at: Moment,
+  fee: Dollars,
+  depots: List<DepotPrice>,
+  has_next: Bool,
+}
 
 pub DayPrice is fields.Fields
 pub DepotPrice is fields.Fields
@@ -62,6 +69,7 @@ export query closed_market(user: User, db: State, market: Int) -> ClosedMarket {
   ClosedMarket {
     day: day_price(db, market, closing),
     closed_at: closing.closed_at,
+    fee: closing.fee,
     depots: depot_prices(db, closing),
     has_next: db.closings.has(market + 1),
   }
@@ -76,7 +84,7 @@ fn depot_prices(db: State, closing: Closing) -> List<DepotPrice> {
   closing.hauling.by_depot.map((id, hauling) => DepotPrice {
     name: depot_name(db, id),
     hauling,
-    price: price - hauling,
+    price: price - hauling - closing.fee,
   })
 }
 
@@ -101,5 +109,5 @@ fn last_priced_before(db: State, market: Int) -> (Int, Closing)? {
 
 // This is none for a depot that was added after the close.
 fn price_at(closing: Closing, depot_id: Text?) -> Dollars? {
-  (try closing.price) - (try closing.hauling.by_depot.get(try depot_id))
+  (try closing.price) - (try closing.hauling.by_depot.get(try depot_id)) - closing.fee
 }

@@ -23,7 +23,7 @@ view DepotsScreen() at "/depots" in Shell {
   <header>
     <hgroup>
       <h1>"Depots"</h1>
-      <p>"Hauling to the rail terminal is added to each offer when the market closes."</p>
+      <p>"Hauling to the rail terminal and the fee are added to each offer when the market closes."</p>
     </hgroup>
     if @role is :manager {
       <button class="primary" on.click={@is_adding = true}>"Add a depot"</button>
@@ -33,6 +33,7 @@ view DepotsScreen() at "/depots" in Shell {
   <DepotTable
     rows={@all_depots}
     last_price={@latest?.price}
+    fee={@current_fee}
     may_edit={@role is :manager}
     on.choose={@edited_id = value}
   />
@@ -42,12 +43,12 @@ view DepotsScreen() at "/depots" in Shell {
   }
 }
 
-view DepotTable(rows: List<ListedDepot>, last_price: Dollars?, may_edit: Bool, on.choose: Text) {
+view DepotTable(rows: List<ListedDepot>, last_price: Dollars?, fee: Dollars, may_edit: Bool, on.choose: Text) {
   live columns = [
     column("details.name", "Depot"),
     column("details.is_taking_offers", "Status"),
     column("details.hauling", "Hauling per ton"),
-    column("net", "Last price, less hauling", numeric: true, has_data: false),
+    column("net", "Last price, less hauling and fee", numeric: true, has_data: false),
     actions_column("Actions", width: 96),
   ].filter(it => may_edit or not it.is_actions)
   live table = data_table.table(rows, depot => depot.id, @columns, is_paged: false)
@@ -58,7 +59,7 @@ view DepotTable(rows: List<ListedDepot>, last_price: Dollars?, may_edit: Bool, o
       match field {
         "details.name" => "{name}"
         "details.hauling" => "{dollars(hauling)}"
-        "net" => "{last_price.map(price => dollars(price - hauling)) else "None yet"}"
+        "net" => "{last_price.map(price => dollars(price - hauling - fee)) else "None yet"}"
         "details.is_taking_offers" => <span class="status" class.success={is_taking_offers}>
           if is_taking_offers { "Taking offers" } else { "Paused" }
         </span>

@@ -1,4 +1,4 @@
-// The price history, at the terminal or after hauling from a depot.
+// The price history, at the terminal or at a depot after hauling and the fee.
 import locale
 import extra/data_table { column }
 import ../../share/period { Period }

@@ -1,6 +1,7 @@
 // How one market ended.
 import locale
 import extra/data_table { column }
+import ../../share/amounts { Dollars }
 import ../../share/market_day { market_zone }
 import ../../src/account
 import ../../src/prices { DayPrice, DepotPrice }
@@ -37,7 +38,7 @@ view ResultScreen(market: Int) at "/prices/{market}" in Shell {
   if @role is :manager {
     <SettlementSheet market={market} date={@closed.day.date}/>
   }
-  if not @closed.depots.is_empty() { <DepotPrices rows={@closed.depots}/> }
+  if not @closed.depots.is_empty() { <DepotPrices rows={@closed.depots} fee={@closed.fee}/> }
 }
 
 view DayStats(day: DayPrice) {
@@ -56,7 +57,7 @@ view DayStats(day: DayPrice) {
   }
 }
 
-view DepotPrices(rows: List<DepotPrice>) {
+view DepotPrices(rows: List<DepotPrice>, fee: Dollars) {
   live columns = [
     column("name", "Depot"), column("hauling", "Hauling that day"),
     column("price", "Farmer's price"),
@@ -66,6 +67,9 @@ view DepotPrices(rows: List<DepotPrice>) {
 
   <section>
     <h2>"At each depot"</h2>
+    if fee > 0 {
+      <p class="muted">"The farmer's price is after hauling and that day's fee of {dollars(fee)} a ton."</p>
+    }
     <data_table.Table table={@table} label="Prices at the depots" id="depot-prices" cards={false}>
       view cell(depot, field) {
         match field {
