@@ -40,8 +40,9 @@ test "an offer's unfilled tons are carried until its last day, and cross at each
     kill()
     start([])
     tab = ann.open_tab("/")
-    expect table_rows(tab, "#open-orders")
-      == ["Biggar | 70 t | $200.00 | $5.00 | $205.00 | Mar 3, 2027 | 30 t | Change Withdraw"]
+    expect table_rows(tab, "#open-orders") == [
+      "Biggar | 70 t | $200.00 | $5.00 | $0.00 | $205.00 | Mar 3, 2027 | 30 t | Change Withdraw",
+    ]
     expect tab.texts(css(".outcomes small")).last() == "70 t were carried into market 2."
     expect tab.count(css(".outcomes button")) == 0
     expect manager.send(Server.closing.desk()).offers == 1

@@ -4,6 +4,7 @@ import test_tabs { css }
 import server/scenarios { TestClient, wait }
 import ./closing
 import ./co_op { CoOp, bid, cells, close_today, march, offer, open_orders }
+import ./fees { set_fee }
 import ./main { play }
 import ./orders { redate, resize }
 import ./prices
@@ -106,6 +107,7 @@ test "at any width, the open list shows all of a carried order that has expired"
     _ = co_op.max.send(bid(50_000, 10_000))
     co_op.close_day()
     wait(24h)
+    set_fee(co_op.manager, 100)
     tab = co_op.ann.open_tab("/")
     for width in [320, 390, 640, 641, 700, 768, 769, 800, 1024, 1280] {
       tab.resize(width, 2000)

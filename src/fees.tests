@@ -3,7 +3,7 @@ import test_tabs { css }
 import server/scenarios { TestClient, anonymous, becomes_true, kill, start, wait }
 import ../share/amounts { Dollars, Limit }
 import ./account { joined, signed_in }
-import ./co_op { CoOp, bid, close_today, downloaded_rows, march, offer, table_rows }
+import ./co_op { CoOp, bid, cells, close_today, downloaded_rows, march, offer, table_rows }
 import ./main { play }
 import ./people { invited }
 import ./prices
@@ -90,6 +90,46 @@ test "of two managers who change the fee at once, one is refused" {
 
     expect (first.status() == 200) != (second.status() == 200)
     expect fee_for(manager) == if first.status() == 200 { 2 } else { 3 }
+  })
+}
+
+// ## Before the close
+
+test "an offer's form and the open list show the fee as it stands" {
+  play(() => {
+    CoOp { manager, ann, .. } = CoOp()
+    set_fee(manager, 2)
+    tab = ann.open_tab("/")
+    tab.click("Offer wheat")
+    expect tab.has_text(css("dialog"), "The cooperative's fee is now $2.00 a ton.")
+    tab.type("From depot", "Biggar")
+    tab.type("Quantity in tons", "100")
+    tab.type("Least you'd take, after hauling and the fee", "200")
+    expect tab.texts(css(".preview dd")) == ["$5.00", "$2.00", "$207.00", "$20,000.00"]
+
+    set_fee(manager, 3)
+    expect becomes_true(5s, () => tab.texts(css(".preview dd"))[1..3] == ["$3.00", "$208.00"])
+    tab.click("Place offer")
+    expect cells(tab, "#open-orders")[2..6] == ["$200.00", "$5.00", "$3.00", "$208.00"]
+    tab.click("Change 100 t at $200.00")
+    expect tab.has_text(css("dialog"), "The cooperative's fee is now $3.00 a ton.")
+  })
+}
+
+// The last price is $220, so a limit gets a warning if it's over $275 at the terminal.
+test "the warning about a limit counts the fee for an offer, and a bid's form has no fee" {
+  play(() => {
+    CoOp { ann, max, .. } = two_depots_sold()
+    (farm, mill) = (ann.open_tab("/"), max.open_tab("/"))
+    farm.click("Offer wheat")
+    mill.click("Bid for wheat")
+    for (least, most, warnings) in [("268.75", "275.00", 0), ("268.76", "275.01", 1)] {
+      farm.type("Least you'd take, after hauling and the fee", least)
+      mill.type("Most you'd pay, at the terminal", most)
+      for tab in [farm, mill] { expect tab.count(css("dialog .warning")) == warnings }
+    }
+
+    expect not mill.has_text(css("dialog"), "fee")
   })
 }
 

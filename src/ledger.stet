@@ -59,7 +59,13 @@ pub spec fn lot_of(row: OrderRow, costs: HaulingCosts, fee: Fee) -> Lot {
   Lot { side, tons, limit, hauling: hauling_from(costs, depot_id), fee }
 }
 
-pub spec fn lots_in(db: State, market: Int, date: time.Date, costs: HaulingCosts, fee: Fee) -> [Lot] {
+pub spec fn lots_in(
+  db: State,
+  market: Int,
+  date: time.Date,
+  costs: HaulingCosts,
+  fee: Fee,
+) -> [Lot] {
   orders_in(db, market, date).map(row => lot_of(row, costs, fee))
 }
 
@@ -112,7 +118,8 @@ pub spec fn only_live_orders_trade(db: State, market: Int, date: time.Date) -> B
 // No price would have traded more grain.
 pub spec fn trades_the_most(db: State, market: Int, closing: Closing) -> Bool {
   every price: Int {
-    model.volume(lots_in(db, market, closing.date, closing.hauling, closing.fee), price) <= closing.tons
+    model.volume(lots_in(db, market, closing.date, closing.hauling, closing.fee), price)
+      <= closing.tons
   }
 }
 
@@ -139,7 +146,12 @@ pub spec fn shares_fairly(db: State, market: Int, closing: Closing) -> Bool {
     if model.beats(lot, price) {
       tons == lot.tons
     } else if model.is_tied(lot, price) {
-      has_fair_share(lots_in(db, market, closing.date, closing.hauling, closing.fee), lot, price, tons)
+      has_fair_share(
+        lots_in(db, market, closing.date, closing.hauling, closing.fee),
+        lot,
+        price,
+        tons,
+      )
     }
   }
 }

@@ -12,7 +12,7 @@ import ./roles { Role }
 
 with scenarios, test_tabs
 
-const least = "Least you'd take, after hauling"
+const least = "Least you'd take, after hauling and the fee"
 const most = "Most you'd pay, at the terminal"
 const last_day = "Last day (optional)"
 
@@ -29,15 +29,17 @@ test "a farmer offers wheat, changes the offer and withdraws it" {
     tab.type("From depot", "Rosetown")
     tab.type("Quantity in tons", "120")
     tab.type(least, "250.25")
-    expect tab.texts(css(".preview dd")) == ["$12.50", "$262.75", "$30,030.00"]
+    expect tab.texts(css(".preview dd")) == ["$12.50", "$0.00", "$262.75", "$30,030.00"]
     tab.click("Place offer")
-    expect cells(tab, "#open-orders")[..5] == ["Rosetown", "120 t", "$250.25", "$12.50", "$262.75"]
+    expect cells(tab, "#open-orders")[..6]
+      == ["Rosetown", "120 t", "$250.25", "$12.50", "$0.00", "$262.75"]
 
     tab.click("Change 120 t at $250.25")
     tab.type("From depot", "Biggar")
     tab.type(least, "251")
     tab.click("Save")
-    expect cells(tab, "#open-orders")[..5] == ["Biggar", "120 t", "$251.00", "$5.00", "$256.00"]
+    expect cells(tab, "#open-orders")[..6]
+      == ["Biggar", "120 t", "$251.00", "$5.00", "$0.00", "$256.00"]
 
     tab.click("Withdraw 120 t at $251.00")
     tab.click("Withdraw it")

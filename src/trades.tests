@@ -37,8 +37,8 @@ test "a farmer is told what they sold and why, and offers the rest again" {
     ]
 
     tab.click("Offer 33 t again")
-    expect tab.texts(css(".preview dd")) == ["$12.50", "$220.00", "$220.00", "$6,847.50"]
-    tab.type("Least you'd take, after hauling", "205")
+    expect tab.texts(css(".preview dd")) == ["$12.50", "$0.00", "$220.00", "$220.00", "$6,847.50"]
+    tab.type("Least you'd take, after hauling and the fee", "205")
     tab.click("Place offer")
     expect cells(tab, "#open-orders")[..3] == ["Rosetown", "33 t", "$205.00"]
     expect not tab.is_visible("Offer 33 t again")

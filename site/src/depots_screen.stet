@@ -23,7 +23,9 @@ view DepotsScreen() at "/depots" in Shell {
   <header>
     <hgroup>
       <h1>"Depots"</h1>
-      <p>"Hauling to the rail terminal and the fee are added to each offer when the market closes."</p>
+      <p>
+        "Hauling to the rail terminal and the fee are added to each offer when the market closes."
+      </p>
     </hgroup>
     if @role is :manager {
       <button class="primary" on.click={@is_adding = true}>"Add a depot"</button>
@@ -43,7 +45,13 @@ view DepotsScreen() at "/depots" in Shell {
   }
 }
 
-view DepotTable(rows: List<ListedDepot>, last_price: Dollars?, fee: Dollars, may_edit: Bool, on.choose: Text) {
+view DepotTable(
+  rows: List<ListedDepot>,
+  last_price: Dollars?,
+  fee: Dollars,
+  may_edit: Bool,
+  on.choose: Text,
+) {
   live columns = [
     column("details.name", "Depot"),
     column("details.is_taking_offers", "Status"),

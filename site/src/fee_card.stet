@@ -16,7 +16,9 @@ pub view FeeCard(fee: Fee, may_edit: Bool) {
         "The cooperative takes it from each ton that a farmer sells, at any depot. Mills pay nothing on top of the day's price."
       </p>
     </div>
-    if may_edit { <button on.click={@is_editing = true}>"Change the fee"</button> }
+    if may_edit {
+      <button on.click={@is_editing = true}>"Change the fee"</button>
+    }
   </div>
   if @is_editing { <FeeDialog fee={fee} on.close={@is_editing = false}/> }
 }

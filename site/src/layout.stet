@@ -89,7 +89,7 @@ view AccountMenu(name: Str) {
 pub view Field(label: Str, ...input) {<div><label>{label} <input .../></label></div>}
 
 // A field for a number, with its unit beside it.
-pub view AmountField(label: Str, unit: Str, ...input) {
+pub view AmountField(label: Str, unit: Str, hint: Text? = none, ...input) {
   <div>
     <label>
       {label}
@@ -97,6 +97,7 @@ pub view AmountField(label: Str, unit: Str, ...input) {
         <input aria-label={label} inputmode="decimal" autocomplete="off" required .../>
         <span class="unit">{unit}</span>
       </span>
+      if hint is some(words) { <small>{words}</small> }
     </label>
   </div>
 }

@@ -3,6 +3,7 @@ import icons { Icon }
 import locale
 import ../../share/amounts { Side }
 import ../../src/depots
+import ../../src/fees
 import ../../src/notices
 import ../../src/orders { OpenOrders, Terms }
 import ../../src/prices
@@ -23,6 +24,7 @@ view MarketScreen() at "/" in Shell {
   live calendar = await Server.orders.calendar()
   live all_notices = await Server.notices.mine()
   live all_depots = await Server.depots.list()
+  live fee = await Server.fees.current()
   live latest = await Server.prices.latest()
   live month = await Server.prices.history(:month, none)
   live outcomes = await Server.trades.latest()
@@ -59,14 +61,25 @@ view MarketScreen() at "/" in Shell {
     <PriceStats latest={latest} days={@month} period={:month}/>
   }
   if @open.side is some(side) {
-    <OpenOrderList side={side} open={@open} today={@calendar.today} all_depots={@all_depots}/>
+    <OpenOrderList
+      side={side}
+      open={@open}
+      today={@calendar.today}
+      all_depots={@all_depots}
+      fee={@fee}
+    />
     <LastResult
       outcomes={@outcomes}
       open={@open}
       on.repeat={@ticket = Ticket { market: @open.market, side, depot_id: none, leftover: value }}
     />
     if @ticket is some(ticket) {
-      <NewOrderDialog ticket={ticket} all_depots={@all_depots} on.close={@ticket = none}/>
+      <NewOrderDialog
+        ticket={ticket}
+        all_depots={@all_depots}
+        fee={@fee}
+        on.close={@ticket = none}
+      />
     }
   } else {
     <NewcomerNotice/>

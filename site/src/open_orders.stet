@@ -5,7 +5,7 @@ import locale
 import time
 import extra/data_table { actions_column, column }
 import widgets/dialog
-import ../../share/amounts { Side }
+import ../../share/amounts { Dollars, Side }
 import ../../share/market_day { is_expired }
 import ../../src/depots { ListedDepot }
 import ../../src/orders { OpenOrders, OwnOrder }
@@ -17,6 +17,7 @@ pub view OpenOrderList(
   open: OpenOrders,
   today: time.Date,
   all_depots: List<ListedDepot>,
+  fee: Dollars,
 ) {
   var edited: OwnOrder? = none
   var withdrawing: Seen<OwnOrder>? = none
@@ -34,6 +35,7 @@ pub view OpenOrderList(
         rows={open.orders}
         today={today}
         all_depots={all_depots}
+        fee={fee}
         on.choose={@edited = value}
         on.withdraw={@withdrawing = value}
       />
@@ -54,6 +56,7 @@ pub view OpenOrderList(
       side={side}
       order={latest}
       all_depots={all_depots}
+      fee={fee}
       on.close={@edited = none}
     />
   }
@@ -90,6 +93,7 @@ fn columns_for(side: Side) -> List<data_table.Column> {
     tons,
     limit,
     hauling,
+    worked_out("fee", "Fee"),
     terminal,
     last_day,
     so_far,
@@ -106,6 +110,7 @@ view OrderTable(
   rows: List<OwnOrder>,
   today: time.Date,
   all_depots: List<ListedDepot>,
+  fee: Dollars,
   on.choose: OwnOrder,
   on.withdraw: Seen<OwnOrder>,
 ) {
@@ -128,7 +133,8 @@ view OrderTable(
         ("depot", some(at)) => "{at.name}"
         ("depot", none) => "Rail terminal"
         ("hauling", some(at)) => "{dollars(at.hauling)}"
-        ("terminal", some(at)) => "{dollars(limit + at.hauling)}"
+        ("fee", _) => "{dollars(fee)}"
+        ("terminal", some(at)) => "{dollars(limit + at.hauling + fee)}"
         ("actions", _) => <OrderButtons
           order={order}
           on.change={on.choose(order)}

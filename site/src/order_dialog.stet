@@ -16,7 +16,7 @@ import ./words { dollars, tons_text }
 // of an earlier order, to start from.
 pub data Ticket { market: Int, side: Side, depot_id: Text?, leftover: Terms? = none }
 
-pub view NewOrderDialog(ticket: Ticket, all_depots: List<ListedDepot>, on.close) {
+pub view NewOrderDialog(ticket: Ticket, all_depots: List<ListedDepot>, fee: Dollars, on.close) {
   var draft = Draft<Terms>.blank().preset((edit new) => {
     if ticket.leftover is some(terms) { new.set(terms) } else { new.depot_id.set(ticket.depot_id) }
   })
@@ -33,7 +33,7 @@ pub view NewOrderDialog(ticket: Ticket, all_depots: List<ListedDepot>, on.close)
       }
     >
       <h2>"New {ticket.side.name} in market {ticket.market}"</h2>
-      <OrderFields side={ticket.side} terms={edit @draft} all_depots={all_depots}/>
+      <OrderFields side={ticket.side} terms={edit @draft} all_depots={all_depots} fee={fee}/>
       <footer>
         <button type="button" on.click={on.close()}>"Cancel"</button>
         <button class="primary">"Place {ticket.side.name}"</button>
@@ -42,7 +42,13 @@ pub view NewOrderDialog(ticket: Ticket, all_depots: List<ListedDepot>, on.close)
   </dialog.Dialog>
 }
 
-pub view ChangeOrderDialog(side: Side, order: OwnOrder, all_depots: List<ListedDepot>, on.close) {
+pub view ChangeOrderDialog(
+  side: Side,
+  order: OwnOrder,
+  all_depots: List<ListedDepot>,
+  fee: Dollars,
+  on.close,
+) {
   var draft = Draft.of(order.terms)
 
   <dialog.Dialog aria-label="Change your {side.name}" on.close={on.close()}>
@@ -61,7 +67,7 @@ pub view ChangeOrderDialog(side: Side, order: OwnOrder, all_depots: List<ListedD
           "The quantity is what's left to trade, on top of the {tons_text(order.traded)} that this {side.name} has traded."
         </p>
       }
-      <OrderFields side={side} terms={edit @draft} all_depots={all_depots}/>
+      <OrderFields side={side} terms={edit @draft} all_depots={all_depots} fee={fee}/>
       <footer>
         <button type="button" on.click={on.close()}>"Cancel"</button>
         <button class="primary">"Save"</button>
@@ -70,7 +76,12 @@ pub view ChangeOrderDialog(side: Side, order: OwnOrder, all_depots: List<ListedD
   </dialog.Dialog>
 }
 
-view OrderFields(side: Side, edit terms: Draft<Terms>, all_depots: List<ListedDepot>) {
+view OrderFields(
+  side: Side,
+  edit terms: Draft<Terms>,
+  all_depots: List<ListedDepot>,
+  fee: Dollars,
+) {
   live latest = Server.prices.latest()
   live depot = all_depots.first_where(it => it.id == @terms.depot_id.text())
 
@@ -86,7 +97,12 @@ view OrderFields(side: Side, edit terms: Draft<Terms>, all_depots: List<ListedDe
     </label>
   }
   <AmountField label="Quantity in tons" unit="t" value={edit @terms.tons}/>
-  <AmountField label={limit_label(side)} unit="$ a ton" value={edit @terms.limit}/>
+  <AmountField
+    label={limit_label(side)}
+    unit="$ a ton"
+    hint={if side is :offer { some(fee_hint(fee)) } else { none }}
+    value={edit @terms.limit}
+  />
   <LastDayField last_day={edit @terms.last_day}/>
   if @terms.limit.value() is some(limit) {
     <Preview
@@ -94,6 +110,7 @@ view OrderFields(side: Side, edit terms: Draft<Terms>, all_depots: List<ListedDe
       limit={limit}
       tons={@terms.tons.value()}
       hauling={@depot?.details.hauling}
+      fee={if side is :offer { fee } else { 0 }}
       last_price={(@latest else none)?.price}
     />
   }
@@ -128,16 +145,28 @@ view LastDayField(edit last_day: Draft<time.Date?>) {
 }
 
 table limit_label(side: Side) -> Str {
-  :offer => "Least you'd take, after hauling"
+  :offer => "Least you'd take, after hauling and the fee"
   :bid   => "Most you'd pay, at the terminal"
 }
 
-view Preview(side: Side, limit: Dollars, tons: Int?, hauling: Dollars?, last_price: Dollars?) {
-  live at_terminal = limit + (hauling else 0)
+fn fee_hint(fee: Dollars) -> Text {
+  "The cooperative's fee is now {dollars(fee)} a ton. The fee at the close is the one that counts."
+}
+
+view Preview(
+  side: Side,
+  limit: Dollars,
+  tons: Int?,
+  hauling: Dollars?,
+  fee: Dollars,
+  last_price: Dollars?,
+) {
+  live at_terminal = limit + (hauling else 0) + fee
 
   <dl class="figures preview">
     if hauling is some(cost) {
       <div><dt>"Hauling, as it stands"</dt> <dd>{dollars(cost)}</dd></div>
+      <div><dt>"Fee, as it stands"</dt> <dd>{dollars(fee)}</dd></div>
       <div><dt>"Your offer at the terminal"</dt> <dd>{dollars(@at_terminal)}</dd></div>
     }
     if last_price is some(price) {

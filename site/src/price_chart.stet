@@ -18,7 +18,9 @@ pub view PriceChart(days: List<DayPrice>, depot_name: Text? = none) {
   <figure class="chart" class.dense={days.size > most_dots}>
     <figcaption>
       <span class="key terminal">"At the terminal"</span>
-      if depot_name is some(name) { <span class="key depot">"At {name}, after hauling and the fee"</span> }
+      if depot_name is some(name) {
+        <span class="key depot">"At {name}, after hauling and the fee"</span>
+      }
       <span class="key volume">"Tons traded"</span>
     </figcaption>
     <div class="frame" role="img" aria-label="Prices from {dollars(low)} to {dollars(high)}">

@@ -68,7 +68,9 @@ view DepotPrices(rows: List<DepotPrice>, fee: Dollars) {
   <section>
     <h2>"At each depot"</h2>
     if fee > 0 {
-      <p class="muted">"The farmer's price is after hauling and that day's fee of {dollars(fee)} a ton."</p>
+      <p class="muted">
+        "The farmer's price is after hauling and that day's fee of {dollars(fee)} a ton."
+      </p>
     }
     <data_table.Table table={@table} label="Prices at the depots" id="depot-prices" cards={false}>
       view cell(depot, field) {

@@ -96,7 +96,9 @@ view LineCell(line: Line, field: Text) {
 }
 
 fn download(date: time.Date, lines: [Line]) {
-  var sheet: List<List<Text>> = [["Trader", "Email", "Trade", "Depot", "Tons", "Hauling", "Fee", "Amount"]]
+  var sheet: List<List<Text>> = [
+    ["Trader", "Email", "Trade", "Depot", "Tons", "Hauling", "Fee", "Amount"],
+  ]
   for line in lines {
     Line { trader, email, side, depot, tons, hauling, fee, amount, .. } = line
     sheet.push([trader, email, traded(side), depot, "{tons}", "{hauling}", "{fee}", "{amount}"])

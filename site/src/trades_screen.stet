@@ -102,7 +102,10 @@ view TradeTable(rows: List<Outcome>) {
 
 fn download(year: Int, rows: [Outcome]) {
   var sheet: List<List<Text>> = [
-    ["Date", "Trade", "Depot", "Tons", "Terminal price", "Hauling per ton", "Fee per ton", "Amount"],
+    [
+      "Date", "Trade", "Depot", "Tons", "Terminal price", "Hauling per ton", "Fee per ton",
+      "Amount",
+    ],
   ]
   for Outcome { date, side, depot, filled, price, hauling, fee, amount, .. } in rows {
     sheet.push([

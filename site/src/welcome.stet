@@ -41,13 +41,13 @@ pub view HowItWorks() {
       <div>
         <h3><Icon name={icons.scale}/>"One price is found"</h3>
         <p>
-          "Once a day the manager closes the market. Hauling is added to each offer, and the price is the one that trades the most grain."
+          "Once a day the manager closes the market. Hauling and the cooperative's fee are added to each offer, and the price is the one that trades the most grain."
         </p>
       </div>
       <div>
         <h3><Icon name={icons.truck}/>"Everyone trades at it"</h3>
         <p>
-          "Mills pay that price, and farmers get it less hauling. Orders that beat it are filled, those tied at it share by size, and the rest lapse, unless you've set a later last day."
+          "Mills pay that price, and farmers get it less hauling and the fee. Orders that beat it are filled, those tied at it share by size, and the rest lapse, unless you've set a later last day."
         </p>
       </div>
     </div>
