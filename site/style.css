@@ -60,10 +60,12 @@ fieldset[name=code] { display: contents }
 .outcomes > li > div { flex: 1 1 14rem }
 section > h3 { margin-top: 1.5rem }
 
-/* This table stays a table on a phone, so it shrinks to fit, and its headings wrap. */
+/* This table stays a table on a phone, so it shrinks to fit. */
 #depot-prices table { min-width: 0 !important }
-#depot-prices th button { height: auto; padding-block: .25rem; text-align: inherit }
-#depot-prices th span { white-space: normal }
+
+/* These have long headings, which wrap. */
+:is(#depot-prices, #depots) th button { height: auto; padding-block: .25rem; text-align: inherit }
+:is(#depot-prices, #depots) th span { white-space: normal }
 
 /* The open orders have many columns, so each is as wide as it needs to be, and words wrap. */
 #open-orders table { min-width: 0 !important; table-layout: auto }

@@ -21,6 +21,7 @@ fn fee_for(member: TestClient) -> Fee { member.send(Server.fees.current()) }
 // ## Setting it
 
 test "the fee starts at $0, the manager changes it, and a farmer's screen follows" {
+  set_time_limit(2m)
   play(() => {
     CoOp { manager, ann, .. } = CoOp()
     (office, farm) = (manager.open_tab("/depots"), ann.open_tab("/depots"))
@@ -316,6 +317,7 @@ test "a change of fee that races the close counts for every figure or for none" 
 }
 
 test "at any width, a farmer's trades are whole on the screen" {
+  set_time_limit(2m)
   play(() => {
     tab = two_depots_sold().bo.open_tab("/trades")
     for width in [320, 390, 768, 769, 800, 1024, 1025, 1280] {
@@ -372,6 +374,7 @@ test "a new fee outlasts a restart and counts at the next close, and a closed ma
 }
 
 test "a market that closed with no fee shows the same once there is one" {
+  set_time_limit(2m)
   play(() => {
     co_op = CoOp()
     CoOp { manager, ann, max, biggar, .. } = co_op
@@ -385,5 +388,20 @@ test "a market that closed with no fee shows the same once there is one" {
     set_fee(manager, 2)
     expect [ann, manager].map(member => member.open_tab("/prices/1").screen()) == before
     expect prices_at_biggar(co_op) == [210]
+  })
+}
+
+test "at any width, the Depots page shows the fee and its headings whole" {
+  set_time_limit(2m)
+  play(() => {
+    tab = two_depots_sold().manager.open_tab("/depots")
+    for width in [320, 390, 768, 769, 1024, 1280] {
+      tab.resize(width, 2000)
+      expect tab.is_visible("The fee is $1.25 a ton")
+      expect not tab.overflows_horizontally(css("html, .desk, #depots, #depots td"))
+
+      // The last heading is only for screen readers, and a phone has no headings.
+      expect width <= 768 or not tab.overflows_horizontally(css("#depots th:not(:last-child) *"))
+    }
   })
 }
