@@ -8,6 +8,7 @@ import ./auction/book { FewCents, FewTons }
 import ./closing
 import ./co_op { CoOp, march, open_orders }
 import ./depots { change_depot }
+import ./fees { set_fee }
 import ./main { play }
 import ./notices
 import ./orders { OwnOrder, Terms }
@@ -49,6 +50,7 @@ data PlainMarket {
   notices: List<PlainNotice> = [],
   hauling: [Int; 2] = [0, 0],
   paused: [Bool; 2] = [false, false],
+  fee: Int = 0,
   today: Int = 1,
 }
 
@@ -73,10 +75,14 @@ fn PlainMarket.hauling_for(self, order: PlainOrder) -> Int {
   if order.trader.is_farmer { @hauling[Int(order.siding)] } else { 0 }
 }
 
+fn PlainMarket.fee_for(self, order: PlainOrder) -> Int {
+  if order.trader.is_farmer { @fee } else { 0 }
+}
+
 // How many cents a ton better than their limit a trader would do at this price.
 fn PlainMarket.gain(self, order: PlainOrder, price: Int) -> Int {
   if order.trader.is_farmer {
-    price - @hauling_for(order) - order.limit
+    price - @hauling_for(order) - @fee - order.limit
   } else {
     order.limit - price
   }
@@ -120,7 +126,7 @@ fn PlainMarket.filled(self, order: PlainOrder) -> Int {
 
 fn PlainMarket.amount(self, order: PlainOrder) -> Dollars {
   price = @price() else return 0
-  Dollars.units((price - @hauling_for(order)) * @filled(order))
+  Dollars.units((price - @hauling_for(order) - @fee_for(order)) * @filled(order))
 }
 
 // The tons that would be carried, if their depot isn't paused.
@@ -161,6 +167,7 @@ data DrawnOrder {
 
 type Decision = Reason where it is not :depot_paused
 type LowHauling = Int where 0 <= it <= 2
+type LowFee = Int where 0 <= it <= 2
 
 // `pick` chooses one of the orders that are in, or one of the notices. `take_orders` is a manager's
 // decision about a trader, which the manager then undoes.
@@ -174,7 +181,8 @@ type Afterthought =
   | take_orders(Trader, Decision)
   | dismiss(pick: u8)
 
-data Day { orders: List<DrawnOrder>, afterthoughts: List<Afterthought> }
+// A `new_fee` is set just before the close.
+data Day { orders: List<DrawnOrder>, afterthoughts: List<Afterthought>, new_fee: LowFee? }
   where orders.size <= 20 and afterthoughts.size <= 5
 
 // `traders` is by Trader.
@@ -286,6 +294,11 @@ fn Both.apply(edit self, afterthought: Afterthought) {
 fn Both.play_day(edit self, day: Day) {
   for order in day.orders { @place(order) }
   for afterthought in day.afterthoughts { @apply(afterthought) }
+  if day.new_fee is some(cents) {
+    set_fee(@co_op.manager, Dollars.units(cents))
+    @plain.fee = cents
+  }
+
   @check_open_orders()
   @co_op.close_day()
 
@@ -326,6 +339,7 @@ fn Both.check_outcomes(self) {
     own = @plain.orders.filter(it => it.trader == trader)
     expect shown.map(it => (it.id, it.filled, it.amount))
       == own.map(it => (it.id, @plain.filled(it), @plain.amount(it)))
+    expect shown.map(it => it.fee.units) == own.map(it => @plain.fee_for(it))
     expect shown.map(it => (it.fate is :carried, it.fate is :expired))
       == own.map(it => (@plain.is_carried(it), @plain.has_expired(it)))
   }
@@ -336,10 +350,12 @@ fn Both.check_settlement(self) {
   traded = @plain.orders.filter(it => @plain.filled(it) > 0)
   expect lines.map(it => (it.trader, it.tons, it.amount)).sorted()
     == traded.map(it => (Text(it.trader.name), @plain.filled(it), @plain.amount(it))).sorted()
+  expect lines.all(it => it.fee.units == if it.side is :offer { @plain.fee * it.tons } else { 0 })
   expect lines.map(it => it.id) == List.filled_by(lines.size, i => "{i + 1}")
 
   (sales, purchases) = (lines.filter(it => it.side is :offer), lines.filter(it => it.side is :bid))
-  expect purchases.sum(it => it.amount) == sales.sum(it => it.amount) + lines.sum(it => it.hauling)
+  expect purchases.sum(it => it.amount)
+    == sales.sum(it => it.amount) + lines.sum(it => it.hauling + it.fee)
 }
 
 fn Both.check_notices(self) {
