@@ -1,8 +1,8 @@
 #!/usr/bin/env python3
 """Closes a crowded market on the built server: 100 traders, each with as many orders as they may
-have, of nearly the most tons and at nearly the highest prices. All stand for 30 days, and one
-depot is paused. Then it checks the books and what was carried, and has the manager withdraw as full
-a market by changing every trader's role."""
+have, of nearly the most tons and at nearly the highest prices. All stand for 30 days, the fee
+is the highest, and one depot is paused. Then it checks the books and what was carried, and has the
+manager withdraw as full a market by changing every trader's role."""
 import http.client
 import json
 import os
@@ -13,6 +13,7 @@ import time
 from decimal import Decimal
 
 FARMERS, MILLS, ORDERS_EACH = 60, 40, 20
+FEE = 100
 PASSWORD = "a-long-password"
 
 
@@ -75,7 +76,7 @@ def place_orders(traders, depots, market):
             terms = {"tons": 100_000 - draw.randrange(9), "limit": 10_000 - draw.randrange(6)}
             terms["last_day"] = last_day
             if role == "farmer":
-                terms.update(depot_id=draw.choice(depots), limit=terms["limit"] - 1000)
+                terms.update(depot_id=draw.choice(depots), limit=terms["limit"] - 1000 - FEE)
             call(cookie, "orders/place", market=market, terms=terms)
 
 
@@ -91,7 +92,7 @@ def check_shares(side, price, tons):
 
     def gain(order):
         limit = order["terms"]["limit"]
-        return price - order["hauling"] - limit if order["side"] == "offer" else limit - price
+        return price - order["hauling"] - FEE - limit if order["side"] == "offer" else limit - price
 
     assert all(it["filled"] == it["terms"]["tons"] for it in side if gain(it) > 0)
     assert all(it["filled"] == 0 for it in side if gain(it) < 0)
@@ -111,7 +112,7 @@ def check_books(manager, traders):
     offers, bids = ([it for it in orders if it["side"] == side] for side in ("offer", "bid"))
 
     def volume(price):
-        selling = [it for it in offers if it["terms"]["limit"] + it["hauling"] <= price]
+        selling = [it for it in offers if it["terms"]["limit"] + it["hauling"] + FEE <= price]
         buying = [it for it in bids if it["terms"]["limit"] >= price]
         return min(sum(it["terms"]["tons"] for it in side) for side in (selling, buying))
 
@@ -126,8 +127,9 @@ def check_books(manager, traders):
     told = sorted((it["email"], it["filled"], it["amount"]) for it in orders if it["filled"] > 0)
     assert told == sorted((it["email"], it["tons"], it["amount"]) for it in lines)
     for side in ("offer", "bid"):
-        total = sum(it["amount"] + it["hauling"] for it in lines if it["side"] == side)
+        total = sum(it["amount"] + it["hauling"] + it["fee"] for it in lines if it["side"] == side)
         assert total == day["price"] * day["tons"]
+    assert sum(it["fee"] for it in lines) == FEE * day["tons"]
 
 
 def check_carried(manager, traders, paused):
@@ -188,10 +190,12 @@ def main():
         depots = add_depots(manager)
         place_orders(traders, depots, 1)
         pause(manager, depots[0])
+        call(manager, "fees/update", change={"was": 0, "now": FEE})
         today = call(manager, "closing/desk")["today"]
         started = time.monotonic()
         call(manager, "closing/close", market=1, date=today)
         print(f"The close took {time.monotonic() - started:.2f} s.")
+        call(manager, "fees/update", change={"was": FEE, "now": 1})  # too late for market 1
         check_books(manager, traders)
         check_carried(manager, traders, depots[0])
         place_orders(traders, depots[1:], 2)
