@@ -304,6 +304,32 @@ pub spec fn order_amount(db: State, key: OrderKey) -> Int {
   if db.trades.row(key) is some(trade) { amount_due(unsealed(trade), closing) } else { 0 }
 }
 
+pub spec fn order_fee(db: State, key: OrderKey) -> Int {
+  closing = db.closings.row(key.0) else return 0
+  if db.trades.row(key) is some(trade) { fee_due(unsealed(trade), closing) } else { 0 }
+}
+
+// Whatever is taken off it, a farmer's cheque is at least their limit for each ton that they sold.
+// And a mill's bill is at most its limit for each ton that it bought.
+pub proof fn nobody_is_short(db: State, key: OrderKey, closing: Closing) {
+  require is_fair_close(db, key.0, closing)
+  claim if db.trades.row(key) is some(sealed) and db.orders.row(key) is some(order) {
+    trade = unsealed(sealed)
+    at_limit = unsealed(order).limit.units * trade.tons
+    match trade.side {
+      :offer => amount_due(trade, closing) >= at_limit
+      :bid => amount_due(trade, closing) <= at_limit
+    }
+  }
+
+  (some(traded), some(placed)) = (db.trades.row(key), db.orders.row(key)) else return
+  prove orders_in(db, key.0, closing.date).any(row => row.0 == key and identical(row.1, placed))
+  lot = lot_of((key, placed), closing.hauling, closing.fee)
+  prove model.accepts(lot, price_of(closing))
+  costs = if lot.side is :offer { lot.hauling.units + lot.fee.units } else { 0 }
+  prove amount_due(unsealed(traded), closing) == (price_of(closing) - costs) * unsealed(traded).tons
+}
+
 // The parts of a fair close that the sums of money rest on. A closed market's rows never change, so
 // these stay true.
 pub spec fn can_be_settled(db: State, market: Int) -> Bool {

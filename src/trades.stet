@@ -66,7 +66,8 @@ pub fn outcomes(member: Member, db: State, market: Int) -> List<Outcome> {
     }
   }
 
-  // Each has the tons that it traded, what's due for them, and whether the rest were carried.
+  // Each has the tons that it traded, their fee, what's due for them, and whether the rest were
+  // carried.
   claim if ledger.can_be_settled(db, market) {
     succeeds and every outcome in result { shows_what_is_due(outcome, db, market) }
   }
@@ -111,5 +112,6 @@ spec fn shows_what_is_due(outcome: Outcome, db: State, market: Int) -> Bool {
   outcome.filled == ledger.tons_traded(db, (market, outcome.id))
     and outcome.amount.units == ledger.order_amount(db, (market, outcome.id))
     and db.closings.row(market) is some(closing)
+    and outcome.fee.units * outcome.filled == ledger.order_fee(db, (market, outcome.id))
     and (outcome.fate is :carried) == ledger.is_carried(db, (market, outcome.id), closing)
 }
