@@ -53,6 +53,7 @@
 - There's one fee for all depots, on each ton that a farmer sells. It's $0 to $100 a ton in whole cents. It starts at $0, which is also the fee of a market that closed before there were fees.
 - A change to the fee is refused if another manager has changed it since it was shown. It gives no notice.
 - A farmer's price at a depot is after hauling and the fee. A closed market and the price history use that close's. The Depots page takes today's off the last price.
+- An outcome mentions the fee only if there was one, and gives a sale's hauling and fee in all. The trades list totals the year's fees, if there were any.
 - An offer's price at the terminal, in its form and in the open list, includes the hauling and the fee as they stand.
 - A farmer's trades list and download give hauling and the fee per ton. The settlement sheet and its download give them for the whole sale. The fee's column comes after the hauling's, even at $0.
 - An order is for 1 to 100,000 whole tons, at $0.01 to $10,000 a ton. Hauling is $0 to $1,000 a ton. A trader has at most 20 orders in a market, counting carried and expired ones.

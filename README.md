@@ -1,8 +1,8 @@
 # Grain Call
 
-A daily call market for a prairie grain cooperative. Farmers make sealed offers of wheat from their depots, and mills make sealed bids at the rail terminal. Once a day the manager closes the market. The app adds hauling to each offer and crosses the orders at the one price that trades the most grain. What doesn't trade lapses, unless its order has a later last day, in which case it's carried into the next market.
+A daily call market for a prairie grain cooperative. Farmers make sealed offers of wheat from their depots, and mills make sealed bids at the rail terminal. Once a day the manager closes the market. The app adds hauling and the cooperative's fee to each offer, and crosses the orders at the one price that trades the most grain. What doesn't trade lapses, unless its order has a later last day, in which case it's carried into the next market.
 
-Every member sees the price and its history, at the terminal or at a depot. Traders are told what became of each order and why, get a notice if a manager's decision withdraws one or keeps it from being carried, and can download their trades. The manager keeps the depots, lets people in, and gets a settlement sheet for each day. NOTES.md has the rules.
+Every member sees the price and its history, at the terminal or at a depot. Traders are told what became of each order and why, get a notice if a manager's decision withdraws one or keeps it from being carried, and can download their trades. The manager keeps the depots, sets the fee on each ton sold, lets people in, and gets a settlement sheet for each day. NOTES.md has the rules.
 
 ## Starting it
 
@@ -19,10 +19,10 @@ Open http://127.0.0.1:8081, and sign in with those as the manager. Add a depot, 
 The numbers are those of the rules in NOTES.md. The proofs are about calls that return, and take Stet's store and sign-in on trust. They don't show that a valid order or close is accepted, which is only tested.
 
 **Proved of the rows that any close saves** (5 to 8 and 14; `is_fair_close` in src/ledger.stet, which src/state.stet requires of every change):
-- Every order in the market that hasn't expired counts, with the hauling that its depot has at the close. One whose last day is before the close's date doesn't trade, and is left out of what follows.
+- Every order in the market that hasn't expired counts, with the hauling that its depot has at the close, and the fee as it stands then. One whose last day is before the close's date doesn't trade, and is left out of what follows.
 - No other price would trade more grain, so a day has no price only if no bid met an offer.
 - Tons bought equal tons sold, and those are the tons that are posted.
-- Each trade is for an order, and has its trader, side and depot. Nobody trades more than they asked to, or at worse than their limit after hauling.
+- Each trade is for an order, and has its trader, side and depot. Nobody trades more than they asked to, or at worse than their limit after hauling and the fee.
 - An order that beats the price is filled in full. One that's tied at the price gets whole tons, less than a ton from its exact share.
 
 Which of several equally good prices is chosen, and who gets an odd ton, are only tested.
@@ -37,19 +37,20 @@ Those are about one close at a time. That an order's trades over all its markets
 
 **Proved of the manager's close** (src/closing.stet): it closes the market that it names, under the date that it names, or else it's refused.
 
-**Proved of the money,** for a market that was closed like that (9; src/settlement.stet and src/trades.stet):
-- The settlement sheet has one line for each trade, with its trader's name, its tons, its hauling and the amount that's due.
-- On that sheet, what the mills pay equals what the farmers get plus the hauling.
-- A trader's outcomes for a market have each of their orders once, and nobody else's. The tons and the amount of each trade are the same as on the sheet. An outcome counts as carried just if the rule above carries it. Why other tons lapsed is only tested.
+**Proved of the money,** for a market that was closed like that (7 and 9; src/settlement.stet, src/trades.stet and `nobody_is_short` in src/ledger.stet):
+- The settlement sheet has one line for each trade, with its trader's name, its tons, its hauling, its fee and the amount that's due. Those go by that close's hauling and fee, and not by today's. A mill's line has neither.
+- On that sheet, what the mills pay equals what the farmers get, plus the hauling, plus the fees.
+- What's due to a farmer is at least their limit for each ton sold, and what a mill owes is at most its limit for each ton bought.
+- A trader's outcomes for a market have each of their orders once, and nobody else's. The tons, the fee and the amount of each trade are the same as on the sheet. An outcome counts as carried just if the rule above carries it. Why other tons lapsed is only tested.
 
-These stop at the lists that the server makes for one market. Picking the latest market or a year's, the other columns, and the totals and downloads that the page works out are only tested.
+These stop at the lists that the server makes for one market. Picking the latest market or a year's, the other columns, the farmer's price at each depot, and the totals and downloads that the page works out are only tested.
 
 **Proved of every change to the saved data** (3, 4 and 10 to 12; src/state.stet):
-- A closed market's orders, price and trades never change.
+- A closed market's orders, price, fee and trades never change.
 - Apart from what a close carries, only a farmer places an offer and only a mill a bid, each in their own name. Nobody else can change an order, and only its trader or a manager can remove it. That a manager does so only by disabling the trader or changing their role isn't proved.
 - When someone else removes an open order, the same change saves a new notice for its trader, which has that order as it was.
 - A notice that isn't from a close has only its owner's orders, which left the market in the change that made it. Nobody can edit a notice, and only its owner can remove it.
-- Only a manager changes a depot or closes the market, no depot is deleted, and each close is on a later date than the last. Where the day ends is only tested.
+- Only a manager changes a depot or the fee or closes the market, no depot is deleted, and each close is on a later date than the last. Where the day ends is only tested.
 
 **Proved of orders** (src/orders.stet): a new order is saved with the terms that were sent, and a changed one with the terms that are sent back, its last day included. A change leaves the tons traded so far as they were. Withdrawing a leaver's orders removes all their open ones, and no others, and saves one notice of just those, or none if there were none. That this happens when they're disabled or given another role, and with the right reason, is only tested.
 
@@ -59,7 +60,7 @@ These stop at the lists that the server makes for one market. Picking the latest
 
 **Checked at run time,** on every change, which saves nothing if a check fails:
 - The rules about every change, above, that only a manager sets someone else's name, and that a depot isn't given a name that differs from another's only in spacing or case.
-- At a close, that the tons are equal, limits are kept, no grain is left that could have traded, each order gets its share, no expired order trades, and just the right tons are carried or put in a notice.
+- At a close, that it takes the fee as it stands, the tons are equal, limits are kept, no grain is left that could have traded, each order gets its share, no expired order trades, and just the right tons are carried or put in a notice.
 - That only a closed market has trades, and no order is in a market that hasn't opened. A new build checks this of the rows that it finds too, since the proof of a close starts from it. It doesn't check again the markets that an earlier build closed.
 
 **Checked by the compiler:** orders, trades and notices can be opened in only four places. Those are a member's own rows, the manager's list of trades, the close and the rules. Indexes also read each order's side and last day, for the manager's counts. So this doesn't hide those from the server's other code, nor who owns a row, how many there are, or that rows in two markets are one order's.
@@ -69,19 +70,21 @@ These stop at the lists that the server makes for one market. Picking the latest
 - That someone who is waiting to be let in is refused by every export but their own account's, that traders are refused by the manager's, and that someone who is disabled can no longer reach their records (src/access.tests).
 - That a withdrawn order never trades (13). It's proved that it leaves the market, and that each trade is for an order in the market, but not that nothing puts it back.
 - Which dates are accepted as a last day, that the manager's counts leave out expired orders, that a change loses an order its place in line, and what a late refusal says still stands.
+- Which fees are accepted, and that one manager's change to the fee doesn't overwrite another's unseen.
 - That the sheet's lines are sent with their numbers, in place of their orders' ids.
 - How a depot's name is tidied, and that a pair of look-alikes in older data can still be edited.
 - That an offer is from a depot that exists and is taking offers, and that a trader has at most 20 orders.
 - Everything on the page, and what happens in races, lost replies and crashes.
 
-src/plain_market.tests plays drawn days on the real server, and compares every price, share, amount, count, carried order and notice with a plain version. test/full_book.py closes a market of 2,000 very large orders on the built server, checks what it carried, and withdraws another.
+src/plain_market.tests plays drawn days on the real server, and compares every price, share, fee, amount, count, carried order and notice with a plain version. test/full_book.py closes a market of 2,000 very large orders on the built server, at the highest fee, checks what it carried, and withdraws another.
 
 ## Limits of the secrecy
 
 - The manager's count of orders drops when a trader is disabled or given another role, so the manager learns how many orders that trader had, and that they got a notice.
 - The manager's counts include carried orders and leave out expired ones. So the manager learns how many offers and bids each close carried, and how many expire each midnight. In a thin market that can show whose order stands, its last day, or that two trades came from it. The owner accepts this.
-- Tied orders share by their tons left, and the odd ton goes by age. So the fills on a sheet can hint at how large a tied order is, and which has stood longer.
-- A published price can give away a limit, even that of an order that didn't trade. An order that's filled only in part has the price as its limit, after hauling, and the manager may be able to guess whose that is. With one farmer and one mill, each can work out the other's limit.
+- Tied orders share by their tons left, and the odd ton goes by age. So the fills on a sheet can hint at how large a tied order is, and which has stood longer. The owner accepts this.
+- The server's log has the id of each order that's changed or withdrawn, and an order keeps its id when it's carried. So whoever reads that log can follow an order across markets. The owner accepts this.
+- A published price can give away a limit, even that of an order that didn't trade. An order that's filled only in part has the price as its limit, after hauling and the fee, and the manager may be able to guess whose that is. With one farmer and one mill, each can work out the other's limit.
 
 ## The code
 
