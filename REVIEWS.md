@@ -1,5 +1,47 @@
 # Reviews
 
+## 2027-01-08, a second review, at eef7568
+
+Three bugs, all in what the page shows. I found no wrong trade or sum on the server, no lost data, no panic, and no way to reach another member's order. The first review's bug, below, is still there.
+
+### Bugs
+
+**1. On a slow or lost connection, the Prices page shows one depot's prices under another's name.**
+- Input: hauling is $5 from Biggar and $12.50 from Rosetown, the fee is $2, and a market has closed at $225. Open /prices and choose "Also at Biggar". Delay the browser's requests by 3 s, or take it offline, and choose "Also at Rosetown".
+- Right answer: $210.50 under "Rosetown", or no figure, or the old figures under their old name. NOTES.md says that a farmer's price at a depot is after hauling and the fee, and a farmer may choose a depot by this page.
+- What it did: the column and the chart's key said "Rosetown" at once, over Biggar's $218.00, until the reply came. Offline, the wrong price stayed until the connection was back. A thin loading bar shows, and after some seconds "This page couldn't be brought up to date", but neither says that the figures are another depot's.
+- The period does the same. After 15 days at $300 and then 30 at $200, with 10 t each, pressing "30 days" while offline gave "Average, 30 days $233.33" and "450 t in 45 markets". It should be $200.00, and 300 t in 30 markets.
+
+**2. On a phone, the manager can't read the whole address of someone who is waiting to be let in.**
+- Input: two people join as "Prairie Flour Mills". The mill is grain.purchasing@prairieflourmills.example.com, and a stranger is grain.purchasing@prairieflourmills.example.com.evil.example. Open /people on a screen that's 360 px wide.
+- Right answer: the manager can tell them apart. Anyone may join under any name, so the confirmed address is all that the manager has to go by, and whoever is let in can make trades that are final.
+- What it did: both rows read "grain.purchasing@prairieflourmills.example.c…". At 390, 700 and 820 px the stranger's domain is still cut off. A tap doesn't show the rest, and "Let in as a mill" acts with no question.
+
+**3. On a phone, "Turn away" runs off the screen.** This is only a matter of looks.
+- Input: anyone is waiting to be let in. Open /people at 360 or 390 px.
+- Right answer: the three buttons fit in their card.
+- What it did: "Turn away" crosses the card's edge and ends at 408 px, which makes the page wider than the screen. A depot with a name of 40 characters does the same to /prices, whose list of depots makes it 404 px wide.
+
+### For the owner to decide
+
+The notes allow each of these or don't mention it, but each could hurt someone. I ran them all, with the hauling above and no fee. They're in addition to the first review's eight.
+
+1. **A disabled manager can come back by an invitation that they sent.** Meg invites a second address of her own as a manager, and is then disabled. The link still worked, and made her a manager again. People lists the invitation, but not who sent it.
+2. **"Offer again" can sell the same wheat twice.** Ann's 100 t from Biggar lapse. She presses "Offer 100 t again" and chooses Rosetown in that form, as she's told to if Biggar is paused. The button stays, as if she hadn't. With Biggar taking offers, a second press placed another 100 t, and she sold 200 t.
+3. **A manager who is told that "nothing can trade" can make final trades.** The question said "It has 1 offer and 0 bids, so nothing can trade". Max then bid, and ten seconds later it still said so. "Close it" traded 100 t.
+4. **An order with no last day can stand longer than any order with one.** Ann offered on Mar 1, and nobody closed until Apr 15. Her offer traded then, at its old limit, though a last day can be at most 30 days away.
+5. **A standing order's sale leaves the first screen after one more close.** Ann sells 60 t of 100 t on Mar 1, and looks after the close of Mar 2. "How you did" says just "Sold none of 40 t". She's sent no mail, so she learns that she owes 60 t only from "Sold so far" or the Trades page.
+
+### What I tried
+
+- **Older data:** I saved a closed market and open orders with three earlier builds, from before notices, last days and fees, and killed each. Today's build showed them rightly, with the old market's fee still $0 after I set one. Each earlier build then refused to start, and didn't drop the fee.
+- **The data folder:** reached by a link, used by two servers, missing, emptied, and with a byte changed. The link worked, and the rest were refused. A log that's cut short after a kill starts without its last changes, even a close, with a warning in the server's log. That's the store's way, so I don't count it.
+- **Secrecy outside the exports:** the live updates, the pages that the server draws, another member's idempotency key, a request from another site, refusals in the log, and Back and the browser's storage after a sign-out. None gave anything away or let anyone in.
+- **Accounts and mail:** a manager demoted with the sheet open, a newcomer turned away, an invitation disabled and sent again, a changed password, and ADMIN_EMAIL set to a farmer's address. Invitations outlasted a dead relay, a kill and a bad address among good ones.
+- **The page, in Chromium:** half-typed dates, oddly typed numbers, one order changed in two places, depots whose names differ by an accent or a zero, "Later" pressed offline, and five screens with long depot names from 360 to 1,280 px. In a scene, one farmer's 6,000 trades over 300 markets added up, and were all in her download.
+- **Too small to count:** the chart draws nothing for a depot that has only one price. People's search finds "waiting", but not "Not let in" or "Disabled", which are what it shows. A withdrawn offer doesn't set a new offer's depot, though NOTES.md makes no such exception.
+- **Not tried:** README.md's backup. `stet release` passed, but its `--verify` and `stet deploy docker` need tools that weren't installed.
+
 ## 2027-01-08, at 873d5c8
 
 One small bug, in how a phone shows a table. I found no wrong price, fill or sum of money, no lost data, no panic, and no way for one member to see or change another's order.
