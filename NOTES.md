@@ -1,7 +1,7 @@
 # Notes
 
 ## Open questions
-- Is a farmer's limit what they keep after the fee, as well as after hauling? The fee's ticket doesn't say, and its cases come out the same either way. For now it is, since otherwise a fee could leave them with less than the least they'd take (rule 7). So the close adds the fee to each offer, as it does hauling, and a fee can raise the price or stop a trade. With a $2 fee, 100 t from Biggar at $200 trade with a bid for 100 t at $225 at $216, and not $215. They don't trade with a bid at $206.
+There are none.
 
 ## Rules that always hold
 
@@ -49,7 +49,7 @@
 - If several prices trade the most grain, the price is the middle of those at which every order that beats it is filled in full. Half a cent goes to the farmers.
 - So an order that doesn't trade may move the price, however small it is. No order that beats the price may be left out.
 - Ties are shared by order, and not by trader. A ton that can't be shared out goes to the tied order that lost most by rounding down, and then to the one that has stood unchanged the longest. Any change by its trader counts, even of the last day.
-- The hauling and the fee at the close count, even if they changed during the day. A farmer's limit is what they keep after both, so it protects them.
+- The hauling and the fee at the close count, even if they changed during the day. A farmer's limit is what they keep after both, so it protects them, and a fee can raise the price or stop a trade.
 - There's one fee for all depots, on each ton that a farmer sells. It's $0 to $100 a ton in whole cents. It starts at $0, which is also the fee of a market that closed before there were fees.
 - A change to the fee is refused if another manager has changed it since it was shown. It gives no notice.
 - A farmer's price at a depot is after hauling and the fee. A closed market and the price history use that close's. The Depots page takes today's off the last price.
