@@ -35,7 +35,7 @@ pub fn give_role(manager: TestClient, name: Str, new_role: Role) {
   manager.send(Server.people.set_role(id, seen_as(role, is_disabled: is_disabled), new_role))
 }
 
-fn listed(staff: TestClient, name: Str) -> Person {
+pub fn listed(staff: TestClient, name: Str) -> Person {
   everyone = staff.send(Server.people.list())
   everyone.first_where(it => it.email == "{name}@example.com") else panic("not listed")
 }
