@@ -28,6 +28,7 @@ There are none.
 14. An order never trades after its last day. Once that has passed it's expired, and takes no part in a close, so 5 and 8 leave it out.
 15. A close carries exactly the unfilled tons of each order whose last day is after the close's date, on its trader's terms, unless its depot is paused.
 16. Each ton in a close is traded, carried or lapses, exactly once. So over all its markets, an order never trades more than its trader asked for.
+17. An invitation lets nobody in once the manager who sent it has been disabled or given another role. README.md has the limits of that.
 
 ## Other rules
 - Prices are for people whom the manager has let in, and not for the public. They're published however thin the market was.
@@ -65,6 +66,7 @@ There are none.
 - Disabling a trader or changing their role withdraws their open orders, including carried and expired ones, and one that's still being typed or on its way is refused. Their past trades stay.
 - Each such decision that withdraws an order puts a notice at the top of the trader's market page, the newest first. It gives the market, the date of the decision, the reason, and each order's side, depot, tons left, limit and any last day. A depot has its present name there. Withdrawing one's own order makes no notice.
 - A notice stays until its owner dismisses it, through closes and changes of role. Someone who is disabled, or sent back to wait, sees it once they're let in again. No mail is sent, and the orders don't come back.
+- Disabling a manager or changing their role withdraws every unaccepted invitation that they were the last to send, whatever its role, and even if it has expired or its invitee is disabled. The question before the decision says so. Those people leave the list, and no mail is sent. Nothing brings the invitations back, but any manager may invite them afresh.
 - A manager's decision about a person is refused if another has changed their role, or disabled or enabled them, since it was shown.
 - A limit that's more than 25% from the last price gets a warning, but is accepted.
 - The settlement sheet shows each farmer's and mill's whole email address at every width, since two may have one name.

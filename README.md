@@ -8,7 +8,11 @@ Every member sees the price and its history, at the terminal or at a depot. Trad
 
     ADMIN_EMAIL=you@example.com ADMIN_PASSWORD=a-long-password stet run --watch
 
-Open http://127.0.0.1:8081, and sign in with those as the manager. Add a depot, and invite a farmer and a mill under People, or let them in there once they've joined. Mail is printed in the terminal until you set up a relay. The server also starts with no settings, but then has no manager. Any manager can demote or disable another.
+Open http://127.0.0.1:8081, and sign in with those as the manager. Add a depot, and invite a farmer and a mill under People, or let them in there once they've joined. Mail is printed in the terminal until you set up a relay. The server also starts with no settings, but then has no manager.
+
+Any manager can demote or disable another, which withdraws the unaccepted invitations that the other was the last to send. That has two limits, so look through People afterward:
+- People who had already accepted stay, even as managers.
+- So do older invitations, from before the app recorded who sent each one. Sending one again gives it a sender.
 
     stet prove              # proves the claims
     stet test --scripts     # needs Node 22.15 or later, Chromium and Python 3
@@ -67,6 +71,7 @@ Those are about the lists that the server makes for one market. These parts of w
 
 **Checked at run time,** on every change, which saves nothing if a check fails:
 - All that's listed above as proved of every change to the saved data.
+- That each unaccepted invitation's recorded sender is still a manager, and isn't disabled (17).
 - That only a manager sets someone else's name, and that a depot isn't given a name that differs from another's only in spacing or case.
 - At a close, that it takes the fee as it stands, the tons are equal, limits are kept, no grain is left that could have traded, each order gets its share, no expired order trades, and just the right tons are carried or put in a notice.
 - That only a closed market has trades, and no order is in a market that hasn't opened. A new build checks this of the rows that it finds too, since the proof of a close starts from it. It doesn't check again the markets that an earlier build closed.
@@ -76,6 +81,7 @@ Those are about the lists that the server makes for one market. These parts of w
 **Only tested:**
 - That no reply gives away someone else's order, trade or notice (1, 2 and 12). src/secrecy.tests compares every route's replies in two worlds, for an open order, one that didn't trade, the limit of one that did, who was on the other side, what's in a notice, whether one was given or dismissed, an order's last day and tons left, whether two trades came from one order, and whether a pause stopped one. It doesn't compare how long they take. The price is the same in both worlds.
 - That someone who is waiting to be let in is refused by every export but their own account's, that traders are refused by the manager's, and that someone who is disabled can no longer reach their records (src/access.tests).
+- That an invitation records who sent it last, that a withdrawn one's link is dead, and that nobody else's is withdrawn (17; src/invitations.tests).
 - That a withdrawn order never trades (13). It's proved that only an order that's in the market can trade. It isn't proved that a trader's own withdrawal takes the order out, or that nothing puts a withdrawn order back.
 - Which dates are accepted as a last day, that the manager's counts leave out expired orders, that a change loses an order its place in line, and what a late refusal says still stands.
 - Which fees are accepted, that a fee or a hauling cost is saved as the manager entered it, and that one manager's change to the fee doesn't overwrite another's unseen.

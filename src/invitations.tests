@@ -4,7 +4,7 @@ import tasks
 import test_tabs { css }
 import server/scenarios { TestClient, anonymous, checkpoint, kill, start, wait }
 import ./account { mailed_code, signed_in }
-import ./main { play }
+import ./main { play, play_with_older_invitation }
 import ./people { invited, listed, seen_as }
 import ./reset
 import ./roles { Role }
@@ -88,6 +88,15 @@ test "an invitation that's sent again belongs to whoever sent it last" {
     dis_links = [invite(meg, "di"), invite(first, "di")]
     decide_about("meg", first, :disable)
     expect cys_links.map(accept) == [false, false] and dis_links.map(accept) == [false, true]
+  })
+}
+
+test "an invitation whose sender isn't known still works" {
+  since = checkpoint()
+  play_with_older_invitation(() => {
+    (link, (meg, _)) = (mailed_code("cy", since), invited("meg", :manager))
+    decide_about("manager", meg, each(Decision.disable, Decision.make(:farmer)))
+    expect accept(link)
   })
 }
 

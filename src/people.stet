@@ -13,6 +13,7 @@ import ./account { UserName }
 import ./account_mail
 import ./orders
 import ./roles { Role }
+import ./rows
 import ./state { database, State }
 
 // If the role went to whoever joined first, a stranger could take over a new server. If no
@@ -66,6 +67,7 @@ Invitation is backend.Change {
     member = password_reset.invite(edit tx, @email, members.as_staff(staff), database)
     members.set_role(edit tx, member.id, @role.rank(), members.as_staff(staff), database)
     db.names.put(member.id, @name)
+    db.invitations.put(member.id, rows.Invitation { sender_id: staff.id })
   }
 }
 
@@ -81,7 +83,6 @@ fn check_standing(tx: Tx, id: Str, seen: Seen<Standing>) {
   })
 }
 
-// Removes someone who hasn't accepted, which ends their link and frees their address.
 export mutation withdraw(
   staff: Staff,
   edit db: State,
@@ -90,8 +91,23 @@ export mutation withdraw(
   seen: Seen<Standing>,
 ) {
   check_standing(tx, id, seen)
+  remove_invitee(staff, edit db, edit tx, id)
+}
+
+// Removes someone who hasn't accepted, which ends their link and frees their address.
+fn remove_invitee(staff: Staff, edit db: State, edit tx: Tx, id: Str) {
   members.withdraw_invitation(edit tx, id, members.as_staff(staff), database)
   db.names.remove(id)
+  db.invitations.remove(id)
+}
+
+// Withdraws what someone has left open under a standing that they've just lost. That's a trader's
+// orders, or a manager's invitations, by which they could otherwise come back.
+fn withdraw_all_of(staff: Staff, edit db: State, edit tx: Tx, id: Str, reason: rows.Reason) {
+  orders.withdraw_all(edit db, edit tx, id, reason)
+  for (invitee_id, invitation) in db.invitations.all().to_list() {
+    if invitation.sender_id == id { remove_invitee(staff, edit db, edit tx, invitee_id) }
+  }
 }
 
 export mutation set_role(
@@ -104,7 +120,7 @@ export mutation set_role(
 ) {
   check_standing(tx, id, seen)
   members.set_role(edit tx, id, role.rank(), members.as_staff(staff), database)
-  if role != seen.value.role { orders.withdraw_all(edit db, edit tx, id, :role_changed) }
+  if role != seen.value.role { withdraw_all_of(staff, edit db, edit tx, id, :role_changed) }
 }
 
 // For someone who has left. They're signed out and can't sign in, and their trades stay.
@@ -119,7 +135,7 @@ export mutation set_disabled(
   check_standing(tx, id, seen)
   if is_disabled {
     members.disable(edit tx, id, members.as_staff(staff), database)
-    orders.withdraw_all(edit db, edit tx, id, :disabled)
+    withdraw_all_of(staff, edit db, edit tx, id, :disabled)
   } else {
     members.enable(edit tx, id, members.as_staff(staff), database)
   }

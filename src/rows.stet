@@ -9,6 +9,9 @@ import ../share/amounts { Dollars, Fee, Hauling, Limit, Side, Tons }
 pub type UserName = Text
   where not it.is_blank() and it.char_count() <= 100, "Enter a name of up to 100 characters."
 
+// An invitation that hasn't been accepted. `sender_id` is the manager who sent it last.
+pub data Invitation { sender_id: Text }
+
 pub type DepotName = Text
   where not it.is_blank() and it.char_count() <= 40, "Enter a name of up to 40 characters."
 

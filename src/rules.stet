@@ -1,6 +1,10 @@
 // What each of the rules in `State.rules` tests. `before` and `after` are the two ends of a change.
 part of state
 
+fn is_a_manager(accounts: members.Members, id: Str) -> Bool {
+  accounts.get(id) is some(member) and member.role == Role.manager.rank() and not member.disabled
+}
+
 // A close can only write in the market that it opens.
 fn only_open_orders_change(before: State, after: State) -> Bool {
   after.orders.all_changes(before.orders, (key, _, _) => {

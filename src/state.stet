@@ -11,8 +11,8 @@ import ../share/market_day { is_expired, market_date }
 import ./ledger
 import ./roles { Role }
 import ./rows {
-  Closing, Depot, DepotIndexes, Notice, NoticeIndexes, Order, OrderIndexes, OrderKey, OrderRow,
-  Trade, TradeIndexes, UserName, look_key, unsealed,
+  Closing, Depot, DepotIndexes, Invitation, Notice, NoticeIndexes, Order, OrderIndexes, OrderKey,
+  OrderRow, Trade, TradeIndexes, UserName, look_key, unsealed,
 }
 
 pub type State {
@@ -26,6 +26,8 @@ pub type State {
   // By id, which puts the oldest first.
   pub notices: store.Table<Text, Private<Notice>, store.InMemory, NoticeIndexes> = store.Table(),
   pub fee: Fee = 0,
+  // By the invitee's account id. One from before senders were recorded has no row.
+  pub invitations: store.Table<Text, Invitation> = store.Table(),
 }
 
 pub State is store.Tables
@@ -51,12 +53,31 @@ pub State is saved_state.Stored {
   // nothing is saved. state.tests breaks each one on purpose.
   fn rules(before: State, after: State, edit tx: saved_state.Tx) {
     // A new table won't compile until it's listed here. The functions below are in rules.stet.
-    State { names, depots, open_market: _, orders: _, closings: _, trades: _, notices: _, fee } =
-      after
+    State {
+      names,
+      depots,
+      open_market: _,
+      orders: _,
+      closings: _,
+      trades: _,
+      notices: _,
+      fee,
+      invitations,
+    } = after
+
     is_manager = tx.role >= Role.manager.rank()
 
     only_own_name = names.all_changes(before.names, (member_id, _, _) => member_id == tx.user_id)
     tx.guard_rule("only a manager can set someone else's name", only_own_name or is_manager)
+
+    // Only a manager's change can dismiss a sender, so the others needn't read every invitation.
+    senders_are_managers = if is_manager {
+      invitations.all().values().all(it => is_a_manager(tx.members, it.sender_id))
+    } else {
+      invitations.all_changes(before.invitations, (_, _, invitation) => invitation is none)
+    }
+
+    tx.guard_rule("an invitation stands only while its sender is a manager", senders_are_managers)
 
     same_depots = depots.all_changes(before.depots, (_, _, _) => false)
     kept_depots = tx.keeps_rule("only a manager can change a depot", is_manager or same_depots)

@@ -119,6 +119,23 @@ test "only a manager can set someone else's name" {
   expect is_allowed("bo", :manager, db => db.names.put("ann", "Ann"))
 }
 
+test "an invitation stands only while its sender is a manager" {
+  (role, is_disabled) = (each(Role.all), each(true, false))
+  var before = State {}, tx = saved_state.fake_tx("boss", next_day, Role.manager.rank())
+  meg = members.add_account(edit tx, "meg", members.no_password(), database)
+  before.invitations.put("cy", Invitation { sender_id: meg.id })
+  members.set_role(edit tx, meg.id, role.rank(), members.allowed_by_app(), database)
+  if is_disabled {
+    members.disable(edit tx, meg.id, members.allowed_by_app(), database)
+  }
+
+  saved_state.run_rules(before, before, edit tx)
+  expect (tx.broken_rule is none) == (role is :manager and not is_disabled)
+  expect not is_allowed("ann", :farmer, db => db.invitations.put("cy", Invitation {
+    sender_id: "ann",
+  }))
+}
+
 test "only a manager can change a depot" {
   role = each(Role.all)
   depot = Depot { name: "Biggar", hauling: 8 }

@@ -100,7 +100,7 @@ view PersonMenu(person: Person) {
     skip if running
 
     question = "Make {person.name} a {role.name}?"
-    if await dialog.confirm(question, detail: warning(role), accept: "Change role") {
+    if await dialog.confirm(question, detail: warning(person, role), accept: "Change role") {
       await Server.people.set_role(person.id, @decision.seen, role)
     }
   }
@@ -108,7 +108,7 @@ view PersonMenu(person: Person) {
   action disable() {
     skip if running
 
-    detail = "They won't be able to sign in. {orders_warning}"
+    detail = "They won't be able to sign in. {what_goes(person)}"
     question = "Disable {person.name}?"
     if await dialog.confirm(question, detail: detail, accept: "Disable", is_destructive: true) {
       await Server.people.set_disabled(person.id, @decision.seen, true)
@@ -135,9 +135,15 @@ view PersonMenu(person: Person) {
   </menus.Menu>
 }
 
-const orders_warning = "Any orders that they have in the open market will be withdrawn."
+fn what_goes(person: Person) -> Text {
+  if person.role is :manager {
+    "Any unaccepted invitations that they were the last to send will be withdrawn."
+  } else {
+    "Any orders that they have in the open market will be withdrawn."
+  }
+}
 
-fn warning(new_role: Role) -> Text {
-  if new_role is not :manager { return orders_warning }
-  "A manager can demote or disable any other manager, including you. {orders_warning}"
+fn warning(person: Person, new_role: Role) -> Text {
+  if new_role is not :manager { return what_goes(person) }
+  "A manager can demote or disable any other manager, including you. {what_goes(person)}"
 }
