@@ -29,6 +29,7 @@ There are none.
 15. A close carries exactly the unfilled tons of each order whose last day is after the close's date, on its trader's terms, unless its depot is paused.
 16. Each ton in a close is traded, carried or lapses, exactly once. So over all its markets, an order never trades more than its trader asked for.
 17. An invitation lets nobody in once the manager who sent it has been disabled or given another role. README.md has the limits of that.
+18. What lapsed from one order never has two open orders that were placed by its button.
 
 ## Other rules
 - Prices are for people whom the manager has let in, and not for the public. They're published however thin the market was.
@@ -44,7 +45,9 @@ There are none.
 - An expired order stays in its trader's list, marked, until the close, when it lapses and its outcome says why. They can withdraw it, or revive it by moving or clearing its last day. Any other change to it is refused.
 - An order, a change or a withdrawal that arrives after its market has closed is refused, and not moved to the next. If tons were carried, the refusal tells their trader how many still stand, and in which market.
 - An outcome says how many tons were carried. Each day's fill is its own trade.
-- What lapsed from a trader's last market has a button to enter it again, with no last day, until an open order of the same depot and tons stands for it. A carried order never stands for one, even once it's changed.
+- What lapsed from a trader's last market has a button to enter it again, with no last day, until an open order stands for it. Withdrawing that order brings the button back.
+- An order that's placed by that button stands for those tons and no others, whatever is changed in its form or afterward, and even once it has expired. While it's open, a second form for those tons is refused, with the reason.
+- An order from a blank form, or from before the app recorded the button, stands for one other lapsed order while it has the same depot and tons. That only hides the button. A carried order never stands for what lapsed at the close that carried it, even once it's changed.
 - A new offer starts at the depot of the last one that its farmer placed or changed. Carrying doesn't count.
 - If no bid meets an offer, the day has no price.
 - If several prices trade the most grain, the price is the middle of those at which every order that beats it is filled in full. Half a cent goes to the farmers.

@@ -33,7 +33,7 @@ Which of several equally good prices is chosen, and who gets an odd ton, are onl
 
 **Proved of what every close carries** (11, 15 and 16; `carries_exactly`, `makes_no_tons` and `tells_of_pauses` in src/ledger.stet):
 - The next market opens with the unfilled tons of each order whose last day is after the close's date and whose depot isn't paused, and with nothing else.
-- A carried order keeps its trader, side, depot, limit, last day and the time that gives it its place in line. Its tons traded so far go up by just what it traded.
+- A carried order keeps its trader, side, depot, limit, last day, the time that gives it its place in line, and any lapsed tons that it stands for. Its tons traded so far go up by just what it traded.
 - The tons that an order trades and carries never come to more than it had in that close.
 - If a paused depot keeps a farmer's tons from being carried, the farmer gets one notice, which lists just those tons. A close gives no other notice.
 
@@ -53,15 +53,16 @@ Those are about the lists that the server makes for one market. These parts of w
 - The farmer's price at each depot, and which markets are shown as the latest or in a year.
 - Every total and download that the page works out.
 
-**Proved of every change to the saved data** (3, 4 and 10 to 12; src/state.stet):
+**Proved of every change to the saved data** (3, 4, 10 to 12 and 18; src/state.stet):
 - A closed market's orders, price, fee and trades never change.
 - Apart from what a close carries, only a farmer places an offer and only a mill a bid, each in their own name. Nobody else can change an order, and only its trader or a manager can remove it. It isn't proved that a manager can do that only by disabling the trader or changing their role.
 - When someone else removes an open order, the same change saves a new notice for its trader, which has that order as it was.
+- A trader can't place an order for lapsed tons that one of their open orders is already recorded as standing for, and no change to an order alters that record. That the button sends the right tons, that they did lapse, and which buttons are shown, are only tested.
 - A notice of withdrawn orders lists only its owner's, and they left the market when it was made. Nobody can edit a notice, and only its owner can remove it.
 - Only a manager changes a depot or the fee or closes the market, no depot is deleted, and each close is on a later date than the last. Where the day ends is only tested.
 
 **Proved of orders** (src/orders.stet):
-- A new order is saved with the depot, tons, limit and last day that its trader sent.
+- A new order is saved with the depot, tons, limit and last day that its trader sent, and stands for the lapsed tons that they named, if any.
 - After a change, the server's reply gives the order's terms as they're saved, and its tons traded so far are as they were. That the change saves what the trader asked for is only tested.
 - When a manager's decision withdraws a trader's orders, all of their open ones go, and no others. The trader gets one notice of just those, if there were any. It's only tested that disabling them or changing their role does this, and that the notice gives the right reason.
 

@@ -5,7 +5,7 @@ import server/private_rows { Private }
 import ../share/amounts { Side }
 import ./ledger
 import ./roles { Role }
-import ./rows { Notice, Order, Trade, unsealed }
+import ./rows { Fate, Notice, Order, Trade, unsealed }
 import ./state { State }
 
 // A caller whom a manager has let in. Only this module can make one, so nothing that needs one can
@@ -97,11 +97,10 @@ pub fn Member.tons_filled(self, db: State, market: Int, order_id: Str) -> Int {
   @own(sealed)?.tons else 0
 }
 
-// Whether this is the member's own order, and that market's close carried some of it.
-pub fn Member.was_carried(self, db: State, market: Int, order_id: Str) -> Bool {
-  closing = db.closings.get(market) else return false
-  order = @find_order(db, market, order_id) else return false
-  closing.fate_of(order, @tons_filled(db, market, order_id)) is :carried
+// How that market's close left an order, if it's the member's own.
+pub fn Member.fate_of(self, db: State, market: Int, order_id: Str) -> Fate? {
+  closing = try db.closings.get(market)
+  closing.fate_of(try @find_order(db, market, order_id), @tons_filled(db, market, order_id))
 }
 
 // Gives each market once, oldest first.

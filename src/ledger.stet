@@ -178,7 +178,8 @@ pub spec fn is_stopped(db: State, key: OrderKey, closing: Closing) -> Bool {
   outlasts(db, key, closing) and is_at_paused_depot(db, key, closing)
 }
 
-// `rest` has the order's unfilled tons, its trader, its terms and its place in line.
+// `rest` has the order's unfilled tons, its trader, its terms and its place in line, and stands for
+// the same lapsed tons, if any.
 pub spec fn is_rest_of(rest: Private<Order>?, db: State, key: OrderKey) -> Bool {
   (some(sealed), some(order)) = (rest, db.orders.row(key)) else return false
   (now, was) = (unsealed(sealed), unsealed(order))
@@ -190,6 +191,7 @@ pub spec fn is_rest_of(rest: Private<Order>?, db: State, key: OrderKey) -> Bool 
     and now.limit == was.limit
     and now.last_day == was.last_day
     and now.entered_at == was.entered_at
+    and now.stands_for == was.stands_for
 }
 
 pub spec fn has_no_orders(db: State, market: Int) -> Bool {

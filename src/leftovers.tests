@@ -1,10 +1,15 @@
 // The buttons that enter lapsed tons again.
-import calls { Edit, Seen }
+import calls { Edit, ExportCall, Seen }
+import tasks
 import test_tabs { BrowserTab, css }
-import server/scenarios { kill, start, wait }
+import time
+import server/scenarios { TestClient, kill, start, wait }
 import ./co_op { CoOp, bid, close_today, march, offer, open_orders }
+import ./depots { change_depot }
 import ./main { play }
-import ./orders { OwnOrder, Terms }
+import ./orders { OwnOrder, Terms, resize }
+import ./people { give_role }
+import ./roles { Role }
 import ./trades
 
 with scenarios, test_tabs
@@ -83,6 +88,126 @@ test "a second form for the same lapsed tons is refused, with the reason" {
       css("dialog"),
       "You've already entered these tons again. Change or withdraw that bid instead.",
     )
+  })
+}
+
+test "an order from a blank form stands for lapsed tons just while it has their depot and size" {
+  play(() => {
+    CoOp { manager, ann, biggar, rosetown, .. } = CoOp()
+    _ = ann.send(offer(biggar, 100, 200))
+    manager.send(close_today(1))
+    _ = ann.send(offer(rosetown, 100, 200, market: 2))
+    expect buttons(ann.open_tab("/")) == [true]
+    _ = ann.send(offer(biggar, 100, 190, market: 2))
+    expect buttons(ann.open_tab("/")) == [false]
+    _ = ann.send(resize(open_orders(ann)[1], 60))
+    expect buttons(ann.open_tab("/")) == [true]
+  })
+}
+
+// ## The server's part
+
+fn bid_again(lapsed_id: Str, market: Int = 2, until: time.Date? = none) -> ExportCall<Text> {
+  terms = Terms { depot_id: none, tons: 10, limit: 150, last_day: until }
+  Server.orders.place(market, terms, stands_for: Text(lapsed_id))
+}
+
+fn has_nothing_to_enter(trader: TestClient, order: ExportCall<Text>) -> Bool {
+  _ = trader.send(order) catch refusal {
+    return refusal.message == "Those tons can't be entered again."
+  }
+
+  false
+}
+
+test "only a trader's own lapsed tons can be entered again, and on their own side" {
+  play(() => {
+    CoOp { manager, ann, max, biggar, .. } = CoOp()
+    _ = ann.send(offer(biggar, 10, 200))
+    anns_lapsed = ann.send(offer(biggar, 10, 300))
+    (filled, carried) = (max.send(bid(10, 220)), max.send(bid(10, 150, until: march(5))))
+    lapsed = max.send(bid(10, 150))
+    manager.send(close_today(1))
+    open = max.send(bid(10, 150, market: 2))
+    for id in [filled, carried, open, anns_lapsed, ""] {
+      expect has_nothing_to_enter(max, bid_again(id))
+    }
+
+    give_role(manager, "ann", :mill)
+    expect has_nothing_to_enter(ann, bid_again(anns_lapsed))
+    expect not has_nothing_to_enter(max, bid_again(lapsed))
+  })
+}
+
+test "tons that lapsed by expiring or by a pause can be entered again" {
+  play(() => {
+    CoOp { manager, ann, max, biggar, rosetown, .. } = CoOp()
+    expired = max.send(bid(10, 150, until: march(1)))
+    stopped = ann.send(offer(biggar, 10, 200, until: march(5)))
+    change_depot(manager, biggar, depot => depot.is_taking_offers = false)
+    wait(24h)
+    manager.send(close_today(1))
+    _ = max.send(bid_again(expired))
+    _ = ann.send(
+      Server.orders.place(
+        2,
+        Terms { depot_id: rosetown, tons: 10, limit: 200 },
+        stands_for: stopped,
+      )
+    )
+    for trader in [ann, max] { expect buttons(trader.open_tab("/")) == [false] }
+  })
+}
+
+test "tons aren't entered again once their order has been through a close, whatever came of it" {
+  until: time.Date? = each(none, some(march(5)))
+  play(() => {
+    co_op = CoOp()
+    lapsed = co_op.max.send(bid(10, 150))
+    co_op.close_day()
+    _ = co_op.max.send(bid_again(lapsed, until: until))
+    co_op.close_day()
+    expect has_nothing_to_enter(co_op.max, bid_again(lapsed, market: 3))
+    expect buttons(co_op.max.open_tab("/")) == [until is none]
+  })
+}
+
+test "an expired order still stands for its tons, and one that a manager has withdrawn doesn't" {
+  play(() => {
+    co_op = CoOp()
+    lapsed = co_op.max.send(bid(10, 150))
+    co_op.close_day()
+    _ = co_op.max.send(bid_again(lapsed, until: march(2)))
+    wait(24h)
+    expect co_op.max.send(bid_again(lapsed)) fails e and e.message.contains("already entered")
+    for role in [Role.farmer, Role.mill] { give_role(co_op.manager, "max", role) }
+    expect buttons(co_op.max.open_tab("/")) == [true]
+    expect not has_nothing_to_enter(co_op.max, bid_again(lapsed))
+  })
+}
+
+test "of three forms for the same tons that are sent at once, one is placed" {
+  set_time_limit(2m)
+  play(() => {
+    CoOp { manager, max, .. } = CoOp()
+    lapsed = max.send(bid(10, 150))
+    manager.send(close_today(1))
+    replies = simulate(only: [], () => tasks.map_index(3, _ => max.post_call(bid_again(lapsed))))
+    expect replies.map(it => it.status()).sorted() == [200, 400, 400] and open_orders(max).size == 1
+  })
+}
+
+test "a form whose reply is lost isn't refused as its own second" {
+  play(() => {
+    CoOp { manager, max, .. } = CoOp()
+    _ = max.send(bid(10, 150))
+    manager.send(close_today(1))
+    tab = max.open_tab("/")
+    tab.click("Bid for 10 t again")
+    tab.set_network(:lost_reply(1))
+    tab.click("Place bid")
+    wait(45s)
+    expect open_orders(max).size == 1 and not tab.is_visible("Place bid")
   })
 }
 

@@ -18,7 +18,9 @@ fn main_after_older_invitation() -> u8 {
     database.change(rules.no_caller(), (_, tx) => {
       _ = password_reset.invite(edit tx, "cy@example.com", members.allowed_by_app(), database)
     })
-  } catch e { panic("{e}") }
+  } catch e {
+    panic("{e}")
+  }
 
   main()
 }

@@ -20,7 +20,14 @@ const max_days_ahead = 30
 pub data Terms { depot_id: Text?, tons: Tons, limit: Limit, last_day: time.Date? = none }
 
 // `terms` has the tons that are left, and `traded` is what the order has traded so far.
-pub data OwnOrder { key id: Text, market: Int, terms: Terms, traded: Int = 0 }
+// `stands_for` is the id of the order whose lapsed tons it entered again.
+pub data OwnOrder {
+  key id: Text,
+  market: Int,
+  terms: Terms,
+  traded: Int = 0,
+  stands_for: Text? = none,
+}
 
 // `side` is none for a manager, who can't trade.
 pub data OpenOrders { market: Int, side: Side?, orders: List<OwnOrder>, usual_depot_id: Text? }
@@ -34,7 +41,13 @@ pub fn Terms.new(order: Order) -> Terms {
 }
 
 fn OwnOrder.new(market: Int, id: Str, order: Order) -> OwnOrder {
-  OwnOrder { id, market, terms: Terms(order), traded: order.traded_before }
+  OwnOrder {
+    id,
+    market,
+    terms: Terms(order),
+    traded: order.traded_before,
+    stands_for: order.stands_for,
+  }
 }
 
 export query mine(user: User, db: State) -> OpenOrders {
@@ -83,15 +96,23 @@ export query calendar(user: User, db: State, now: Now) -> Calendar {
 
 // `market` is the one that the trader was shown, so a late order can't slip into the next. The id
 // is random because the store's own ids would let a trader count the orders between two of theirs.
-export mutation place(_: User, market: Int, terms: Terms) -> After<Placement, Text> {
-  After(Placement { market, id: codec.hex(Random.bytes(16)), terms })
+export mutation place(
+  _: User,
+  market: Int,
+  terms: Terms,
+  stands_for: Text? = none,
+) -> After<Placement, Text> {
+  After(Placement { market, id: codec.hex(Random.bytes(16)), terms, stands_for })
 }
 
-data Placement { market: Int, id: Text, terms: Terms }
+data Placement { market: Int, id: Text, terms: Terms, stands_for: Text? }
 
 Placement is backend.Change {
   fn save(self, user: User, edit db: State, edit tx: Tx) -> Text {
     claim if succeeds { has_order(db, (@market, result), user.id, @terms) }
+    claim if succeeds {
+      db.orders.row((@market, result)) is some(saved) and unsealed(saved).stands_for == @stands_for
+    }
 
     side = access.trading_side(user, tx)
     check_is_open(db, @market)
@@ -101,7 +122,11 @@ Placement is backend.Change {
       )
     }
 
-    order = checked_order(db, side, @terms, tx.now)
+    order = Order { ..checked_order(db, side, @terms, tx.now), stands_for: @stands_for }
+    if @stands_for is some(lapsed_id) {
+      check_can_enter_again(access.member(user), db, side, lapsed_id)
+    }
+
     db.orders.insert((@market, @id), Private(user.id, order))
     @id
   }
@@ -124,7 +149,8 @@ export mutation change(
 
   // Saving an order as it was mustn't cost it its place in line for an odd ton.
   if terms != Terms(saved) {
-    order = Order { ..checked_order(db, side, terms, tx.now), traded_before: saved.traded_before }
+    Order { traded_before, stands_for, .. } = saved
+    order = Order { ..checked_order(db, side, terms, tx.now), traded_before, stands_for }
     db.orders.put((market, id), Private(user.id, order))
   }
 
@@ -194,7 +220,7 @@ pub fn withdraw_all(edit db: State, edit tx: Tx, trader_id: Str, reason: Reason)
 
 // The order that a change or a withdrawal is for.
 fn open_order(member: Member, db: State, market: Int, id: Str, now: Moment) -> Order {
-  if member.was_carried(db, market, id) {
+  if member.fate_of(db, market, id) == :carried {
     fail calls.invalid("{has_closed(market)} {what_stands(member, db, id, now)}")
   }
 
@@ -234,6 +260,21 @@ fn checked_order(db: State, side: Side, terms: Terms, now: Moment) -> Order {
 
   if last_day is some(day) { check_last_day(day, Calendar(db, now)) }
   Order { side, depot_id, tons, limit, entered_at: now, last_day }
+}
+
+// Only what lapsed in the trader's last market can be entered again. An order that did so for an
+// earlier one may have traded since.
+fn check_can_enter_again(member: Member, db: State, side: Side, lapsed_id: Str) {
+  has_lapsed = member.last_market_before(db, db.open_market) is some(market)
+    and member.find_order(db, market, lapsed_id)?.side == side
+    and member.fate_of(db, market, lapsed_id) is some(:lapsed | :expired | :depot_paused)
+  if not has_lapsed { fail calls.not_found("Those tons can't be entered again.") }
+
+  if member.own_orders(db, db.open_market).any(((_, order)) => order.stands_for == lapsed_id) {
+    fail calls.invalid(
+      "You've already entered these tons again. Change or withdraw that {side.name} instead."
+    )
+  }
 }
 
 fn check_last_day(day: time.Date, allowed: Calendar) {

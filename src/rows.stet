@@ -41,7 +41,7 @@ pub type OrderKey = (Int, Text)
 
 // An offer's limit is what the farmer keeps at the depot. `entered_at` is when its trader last
 // changed it. `tons` are those that are left for this market, after the `traded_before` of earlier
-// ones.
+// ones. If it was placed to enter another order's lapsed tons again, `stands_for` is that one's id.
 pub data Order {
   side: Side,
   depot_id: Text?,
@@ -50,6 +50,7 @@ pub data Order {
   entered_at: Moment,
   last_day: time.Date? = none,
   traded_before: Int = 0,
+  stands_for: Text? = none,
 } where (side is :offer) == (depot_id is not none)
 
 pub type OrderRow = (OrderKey, Private<Order>)

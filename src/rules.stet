@@ -76,6 +76,30 @@ fn new_orders_suit_role(before: State, after: State, rank: Int) -> Bool {
   )
 }
 
+fn lapsed_tons_get_one_order(before: State, after: State) -> Bool {
+  after.orders.all_changes(before.orders, (key, old_order, new_order) => {
+    order = new_order else return true
+    stands_for = unsealed(order).stands_for
+    if old_order is some(was) { return unsealed(was).stands_for == stands_for }
+    stands_for is none or not has_twin(after, key, order)
+  })
+}
+
+// Its trader has another order in that market, which stands for the same tons.
+fn has_twin(db: State, key: OrderKey, order: Private<Order>) -> Bool {
+  claim result == any id: Text {
+    id != key.1
+      and db.orders.row((key.0, id)) is some(other)
+      and other.owner == order.owner
+      and unsealed(other).stands_for == unsealed(order).stands_for
+  }
+
+  theirs = db.orders.all_with_key(it => it.trader, (order.owner, key.0)).to_list()
+  theirs.any(
+    (((_, id), other)) => id != key.1 and unsealed(other).stands_for == unsealed(order).stands_for
+  )
+}
+
 fn closes_on_a_new_day(before: State, after: State, now: Moment) -> Bool {
   market = before.open_market
   today = market_date(now)

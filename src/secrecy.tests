@@ -219,6 +219,27 @@ test "a trader can't tell who was on the other side, from where, or in how many 
   })
 }
 
+// Cy's guess at the lapsed bid is right in both worlds, and Max has entered it again in the first.
+test "nobody else can tell whether lapsed tons have been entered again" {
+  set_time_limit(5m)
+  two_worlds.run(play, worlds => {
+    CoOp { manager, max, .. } = CoOp()
+    (cy, terms) = (new_trader("cy", :bid), terms_for(:bid, "", 10, 200))
+    lapsed = place(max, terms).text_at("")
+    _ = place(cy, terms)
+    manager.send(close_today(1))
+    again = Server.orders.place(2, terms, stands_for: lapsed)
+    placed = worlds.secretly_either(
+      owner: max,
+      outsiders: [manager, cy],
+      () => max.post_call(again),
+      () => place(max, terms, market: 2),
+    )
+    for outsider in [manager, cy] { _ = outsider.post_call(again) }
+    pry([manager, cy], placed, terms, market: 2)
+  })
+}
+
 // ## Orders that stand
 
 test "nobody else can tell an order's last day or its tons left" {

@@ -130,6 +130,12 @@ pub State is saved_state.Stored {
     )
     proved require kept_sides
 
+    kept_one_each = tx.keeps_rule(
+      "an order stands for the same lapsed tons for life, and is the only open one that does",
+      is_closing or lapsed_tons_get_one_order(before, after),
+    )
+    proved require kept_one_each
+
     kept_closed_orders = tx.keeps_rule(
       "no order changes after its market has closed",
       only_open_orders_change(before, after),

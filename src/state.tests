@@ -222,6 +222,25 @@ test "only farmers offer, and only mills bid" {
   expect is_allowed("cy", role, db => db.orders.put((2, "new"), a_bid("cy"))) == (role is :mill)
 }
 
+fn offered_again(lapsed_id: Text?) -> Private<Order> {
+  Private("ann", Order { ..offer(10, 200), stands_for: lapsed_id })
+}
+
+test "an order stands for the same lapsed tons for life, and is the only open one that does" {
+  other: Text? = each(some("lapsed"), some("other"), none)
+  expect (other != "lapsed") == is_allowed("ann", :farmer, db => {
+    db.orders.put((2, "first"), offered_again("lapsed"))
+    db.orders.put((2, "second"), offered_again(other))
+  })
+
+  var before = sample(), tx = saved_state.fake_tx("ann", next_day, Role.farmer.rank())
+  before.orders.put((2, "first"), offered_again("lapsed"))
+  var after = copy before
+  after.orders.put((2, "first"), offered_again(other))
+  saved_state.run_rules(before, after, edit tx)
+  expect (tx.broken_rule is none) == (other == "lapsed")
+}
+
 test "no order changes after its market has closed" {
   expect not is_allowed(
     "ann",
@@ -378,6 +397,7 @@ test "a close carries exactly the unfilled tons, on their trader's terms" {
     Order { ..rest, depot_id: "rosetown" },
     Order { ..rest, entered_at: next_day },
     Order { ..rest, last_day: none },
+    Order { ..rest, stands_for: "other" },
   ] {
     expect not may_carry(standing, [("offer", Private("ann", wrong))])
   }

@@ -72,12 +72,14 @@ def place_orders(traders, depots, market):
     draw = random.Random(1)
     last_day = call(traders[0][0], "orders/calendar")["latest"]
     for cookie, role in traders:
+        lapsed = [it["id"] for it in call(cookie, "trades/latest") if it["fate"] == "depot_paused"]
         for _ in range(ORDERS_EACH - len(call(cookie, "orders/mine")["orders"])):
             terms = {"tons": 100_000 - draw.randrange(9), "limit": 10_000 - draw.randrange(6)}
             terms["last_day"] = last_day
             if role == "farmer":
                 terms.update(depot_id=draw.choice(depots), limit=terms["limit"] - 1000 - FEE)
-            call(cookie, "orders/place", market=market, terms=terms)
+            stands_for = lapsed.pop() if lapsed else None
+            call(cookie, "orders/place", market=market, terms=terms, stands_for=stands_for)
 
 
 def pause(manager, depot):

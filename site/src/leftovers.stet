@@ -3,26 +3,28 @@ import ../../share/amounts { Tons }
 import ../../src/orders { OpenOrders, Terms }
 import ../../src/trades { Outcome }
 
-// The part of an order that lapsed, if there is one. It has no last day.
-pub fn remainder(outcome: Outcome) -> Terms? {
+// The part of an order that lapsed. `terms` has no last day.
+pub data Leftover { order_id: Text, terms: Terms }
+
+pub fn remainder(outcome: Outcome) -> Leftover? {
   if outcome.fate is :carried { return none }
   tons = try Tons.of(outcome.terms.tons - outcome.filled)
-  Terms { ..outcome.terms, tons, last_day: none }
+  Leftover { order_id: outcome.id, terms: Terms { ..outcome.terms, tons, last_day: none } }
 }
 
 // Returns the ids of the outcomes whose remainder the trader can enter again, and hasn't yet.
 pub fn still_to_enter(outcomes: [Outcome], open: OpenOrders) -> List<Text> {
   var left = outcomes
-    .filter(it => it.side == open.side)
-    .filter_map(it => remainder(it).map(rest => (copy it.id, rest)))
+    .filter(it => it.side == open.side and open.orders.all(order => order.stands_for != it.id))
+    .filter_map(remainder)
 
-  // Each open order stands for one leftover, unless it was carried, and those that were entered
-  // unchanged choose first.
+  // An order from a blank form stands for one leftover that it looks like, unless it was carried,
+  // and those with the same limit choose first.
   var repriced = List<Terms>()
   for order in open.orders {
-    if outcomes.any(it => it.id == order.id) { continue }
+    if order.stands_for is not none or outcomes.any(it => it.id == order.id) { continue }
     terms = Terms { ..order.terms, last_day: none }
-    if left.find_where(((_, rest)) => rest == terms) is some(at) {
+    if left.find_where(rest => rest.terms == terms) is some(at) {
       _ = left.remove(at)
     } else {
       repriced.push(terms)
@@ -32,9 +34,9 @@ pub fn still_to_enter(outcomes: [Outcome], open: OpenOrders) -> List<Text> {
   // This ignores the limit, so that someone who tries a new one isn't asked to sell the same wheat
   // twice.
   for terms in repriced {
-    found = left.find_where(((_, rest)) => Terms { ..rest, limit: terms.limit } == terms)
+    found = left.find_where(rest => Terms { ..rest.terms, limit: terms.limit } == terms)
     if found is some(at) { _ = left.remove(at) }
   }
 
-  left.map(((id, _)) => id)
+  left.map(rest => rest.order_id)
 }

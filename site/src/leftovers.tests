@@ -70,3 +70,22 @@ test "carried orders change no button, even once they're changed, and nor do new
 
   expect still_to_enter(outcomes, open) == expected
 }
+
+test "a button's order takes away that button, and blank forms' orders count among the rest" (
+  left: List<(Drawn, Drawn?)>,
+  entered: List<Drawn>,
+) {
+  own = entered.map(it => OwnOrder { id: "", market: 2, terms: it.terms() })
+  blanks_only = OpenOrders { market: 2, side: :offer, orders: own, usual_depot_id: none }
+  var open = copy blanks_only, outcomes = List<Outcome>(), unpressed = List<Outcome>()
+  for i, (rest, typed) in left {
+    outcomes.push(outcome_with(i, rest, i % 2))
+    if typed is some(again) {
+      open.orders.insert(0, OwnOrder { id: "", market: 2, terms: again.terms(), stands_for: "{i}" })
+    } else {
+      unpressed.push(outcomes[i])
+    }
+  }
+
+  expect still_to_enter(outcomes, open) == still_to_enter(unpressed, blanks_only)
+}

@@ -5,12 +5,12 @@ import ../../share/amounts { Side }
 import ../../src/depots
 import ../../src/fees
 import ../../src/notices
-import ../../src/orders { OpenOrders, Terms }
+import ../../src/orders { OpenOrders }
 import ../../src/prices
 import ../../src/trades { Outcome }
 import ./closing_desk { ClosingDesk, NewcomerNotice }
 import ./layout { Shell }
-import ./leftovers { still_to_enter }
+import ./leftovers { Leftover, still_to_enter }
 import ./notice_list { NoticeList }
 import ./open_orders { OpenOrderList }
 import ./order_dialog { NewOrderDialog, Ticket }
@@ -94,7 +94,7 @@ view MarketScreen() at "/" in Shell {
   <HowItWorks/>
 }
 
-view LastResult(outcomes: List<Outcome>, open: OpenOrders, on.repeat: Terms) {
+view LastResult(outcomes: List<Outcome>, open: OpenOrders, on.repeat: Leftover) {
   live repeatable = still_to_enter(outcomes, open)
 
   first = outcomes.first() else return

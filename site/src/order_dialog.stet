@@ -9,16 +9,21 @@ import ../../src/depots { ListedDepot }
 import ../../src/orders { OwnOrder, Terms }
 import ../../src/prices
 import ./layout { AmountField }
+import ./leftovers { Leftover }
 import ./words { dollars, tons_text }
 
 // A new order that's being written. It keeps the market and the side that it began with, so that
 // it's refused if that market closes or the trader's role changes meanwhile. `leftover` is the rest
-// of an earlier order, to start from.
-pub data Ticket { market: Int, side: Side, depot_id: Text?, leftover: Terms? = none }
+// of an earlier order, which it starts from and stands for.
+pub data Ticket { market: Int, side: Side, depot_id: Text?, leftover: Leftover? = none }
 
 pub view NewOrderDialog(ticket: Ticket, all_depots: List<ListedDepot>, fee: Dollars, on.close) {
   var draft = Draft<Terms>.blank().preset((edit new) => {
-    if ticket.leftover is some(terms) { new.set(terms) } else { new.depot_id.set(ticket.depot_id) }
+    if ticket.leftover is some(rest) {
+      new.set(rest.terms)
+    } else {
+      new.depot_id.set(ticket.depot_id)
+    }
   })
 
   <dialog.Dialog aria-label="New {ticket.side.name}" on.close={on.close()}>
@@ -27,7 +32,7 @@ pub view NewOrderDialog(ticket: Ticket, all_depots: List<ListedDepot>, fee: Doll
       key={ticket.market}
       data-never-store=""
       on.submit={
-        _ = await Server.orders.place(ticket.market, form)
+        _ = await Server.orders.place(ticket.market, form, stands_for: ticket.leftover?.order_id)
         toasts.show("Your {ticket.side.name} is in, and sealed.", kind: :success)
         on.close()
       }

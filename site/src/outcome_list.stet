@@ -2,11 +2,11 @@
 import locale
 import ../../src/orders { Terms }
 import ../../src/trades { Outcome }
-import ./leftovers { remainder }
+import ./leftovers { Leftover, remainder }
 import ./words { dollars, tons_text, traded }
 
 // The orders in `repeatable` get a button to enter what lapsed of them again.
-pub view OutcomeList(outcomes: List<Outcome>, repeatable: List<Text> = [], on.repeat: Terms) {
+pub view OutcomeList(outcomes: List<Outcome>, repeatable: List<Text> = [], on.repeat: Leftover) {
   <ul class="list outcomes">
     for outcome in outcomes {
       <li>
@@ -16,10 +16,10 @@ pub view OutcomeList(outcomes: List<Outcome>, repeatable: List<Text> = [], on.re
           if costs_in_all(outcome) is some(sentence) { <small>{sentence}</small> }
           if sequel(outcome) is some(sentence) { <small>{sentence}</small> }
         </div>
-        if repeatable.has(outcome.id) and remainder(outcome) is some(terms) {
-          <button class="small" on.click={on.repeat(terms)}>
+        if repeatable.has(outcome.id) and remainder(outcome) is some(leftover) {
+          <button class="small" on.click={on.repeat(leftover)}>
             if outcome.side is :offer { "Offer" } else { "Bid for" }
-            " {tons_text(terms.tons)} again"
+            " {tons_text(leftover.terms.tons)} again"
           </button>
         }
         <FillBadge outcome={outcome}/>
