@@ -1,8 +1,9 @@
-import test_tabs { css }
-import server/scenarios { anonymous }
+import test_tabs { BrowserTab, css }
+import server/scenarios { anonymous, consistently, wait }
 import ./account { joined }
-import ./co_op { CoOp, offer, table_rows }
+import ./co_op { CoOp, bid, close_today, offer, table_rows }
 import ./depots { add_depot, change_depot }
+import ./fees { set_fee }
 import ./main { play }
 
 with scenarios, test_tabs
@@ -184,5 +185,74 @@ test "at any width, a closed market's headings for the depots are whole" {
       expect tab.texts(css("#depot-prices th")) == ["Depot", "Hauling that day", "Farmer's price"]
       expect not tab.overflows_horizontally(css("html, #depot-prices, #depot-prices th *"))
     }
+  })
+}
+
+// ## A slow or lost connection
+
+// The heading and the figure in the history's column for a depot, and the chart's key for it.
+fn depot_column(tab: BrowserTab) -> List<Text> {
+  tab.texts(css("#history :is(th, td):nth-child(4)")) + tab.texts(css(".key.depot"))
+}
+
+test "Biggar's price is never shown as Rosetown's while the reply is awaited" {
+  play(() => {
+    CoOp { manager, ann, max, biggar, .. } = CoOp()
+    set_fee(manager, 2)
+    _ = ann.send(offer(biggar, 100, 200))
+    _ = max.send(bid(150, 225))
+    manager.send(close_today(1))
+    tab = ann.open_tab("/prices")
+    tab.type("Compare with a depot", "Also at Biggar")
+    if each(true, false) {
+      tab.set_network(:offline)
+    } else {
+      tab.set_network(:late_reply(3s), only: "/prices/history")
+    }
+
+    tab.type("Compare with a depot", "Also at Rosetown")
+    expect consistently(
+      2s,
+      () => depot_column(tab) == ["Biggar", "$218.00", "At Biggar, after hauling and the fee"],
+    )
+    tab.set_network(:ok)
+    wait(20s)
+    expect depot_column(tab) == ["Rosetown", "$210.50", "At Rosetown, after hauling and the fee"]
+  })
+}
+
+// The labels and figures of the period's average and its tons, and the period that's pressed.
+fn period_figures(tab: BrowserTab) -> List<Text> {
+  tab.texts(css("#price-stats > div:not(.headline)")) + tab.texts(css("[aria-pressed=true]"))
+}
+
+test "90 days' figures are never shown as 30 days' while the connection is lost" {
+  set_time_limit(5m)
+  play(() => {
+    var co_op = CoOp()
+    for day in 0..45 {
+      if day == 25 { co_op = CoOp.signed_in_again() }
+      co_op.trade_day(10, if day < 15 { 300 } else { 200 })
+    }
+
+    tab = co_op.ann.open_tab("/prices")
+    tab.set_network(:offline)
+    tab.click("30 days")
+    expect consistently(
+      20s,
+      () => period_figures(tab) == [
+        "Average, 90 days $233.33 $200.00 to $300.00",
+        "Traded, 90 days 450 t in 45 markets",
+        "90 days",
+      ],
+    )
+
+    tab.set_network(:ok)
+    wait(20s)
+    expect period_figures(tab) == [
+      "Average, 30 days $200.00 $200.00 to $200.00",
+      "Traded, 30 days 300 t in 30 markets",
+      "30 days",
+    ]
   })
 }
