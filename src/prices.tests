@@ -1,5 +1,5 @@
 import test_tabs { BrowserTab, css }
-import server/scenarios { anonymous, consistently, wait }
+import server/scenarios { anonymous, becomes_true, consistently, kill, move_clock, start, wait }
 import ./account { joined }
 import ./co_op { CoOp, bid, close_today, offer, table_rows }
 import ./depots { add_depot, change_depot }
@@ -254,5 +254,83 @@ test "90 days' figures are never shown as 30 days' while the connection is lost"
       "Traded, 30 days 300 t in 30 markets",
       "30 days",
     ]
+  })
+}
+
+// Four closes in two years, so that each period has other figures.
+fn spread_out_days() -> CoOp {
+  CoOp().trade_day(10, 200)
+  for (gap, price) in [(200, 210), (200, 220), (50, 230)] {
+    kill()
+    move_clock(24h * gap)
+    start([])
+    CoOp.signed_in_again().trade_day(10, Dollars.units(price * 100))
+  }
+
+  CoOp.signed_in_again()
+}
+
+// Every figure and label on the screen, and the period or year that's pressed.
+fn figures(tab: BrowserTab) -> List<Text> {
+  tab.texts(css("h1, [aria-pressed=true], .stats, .chart, table"))
+}
+
+table Place | choice: Str {
+  terminal  | "Terminal only"
+  biggar    | "Also at Biggar"
+  rosetown  | "Also at Rosetown"
+}
+
+type Step = choose(Place) | press(Period) | go_offline | slow_down | reconnect
+type Steps = List<Step> where it.size <= 10
+
+fn take_step(tab: BrowserTab, step: Step) {
+  match step {
+    :choose(place) => tab.type("Compare with a depot", place.choice)
+    :press(period) => tab.click(period.label)
+    :go_offline => tab.set_network(:offline, optional: true)
+    :slow_down => tab.set_network(:late_reply(3s), only: "/prices/history", optional: true)
+    :reconnect => tab.set_network(:ok)
+  }
+}
+
+test "on any connection, Prices shows only what a good one shows for some depot and period" (
+  place: Place,
+  period: Period,
+  steps: Steps,
+) {
+  set_time_limit(5m)
+  play(() => {
+    tab = spread_out_days().ann.open_tab("/prices")
+    var true_screens = Map<(Int, Int), List<Text>>()
+    for each_place in Place.all {
+      for each_period in Period.all {
+        for step in [Step.choose(each_place), Step.press(each_period)] { take_step(tab, step) }
+        true_screens[(Int(each_place), Int(each_period))] = figures(tab)
+      }
+    }
+
+    expect Set.of(true_screens.values()).size == 12
+    for step in steps + [Step.slow_down, Step.choose(place), Step.go_offline, Step.press(period)] {
+      take_step(tab, step)
+      expect true_screens.values().has(figures(tab))
+    }
+
+    take_step(tab, :reconnect)
+    wait(30s)
+    expect figures(tab) == true_screens[(Int(place), Int(period))]
+  })
+}
+
+test "on a slow connection, another year or market doesn't take over the last one's figures" {
+  (address, button, query) =
+    each(("/trades", "2027", "in_year"), ("/prices/1", "Later", "closed_market"))
+  play(() => {
+    tab = spread_out_days().ann.open_tab(address)
+    before = figures(tab)
+    tab.set_network(:late_reply(3s), only: query)
+    tab.click(button)
+    expect consistently(1s, () => figures(tab) == before)
+    expect becomes_true(5s, () => figures(tab) != before)
   })
 }
