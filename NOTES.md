@@ -30,6 +30,7 @@ There are none.
 16. Each ton in a close is traded, carried or lapses, exactly once. So over all its markets, an order never trades more than its trader asked for.
 17. An invitation lets nobody in once the manager who sent it has been disabled or given another role. README.md has the limits of that.
 18. What lapsed from one order never has two open orders that were placed by its button.
+19. Every figure is shown under its own depot and period.
 
 ## Other rules
 - Prices are for people whom the manager has let in, and not for the public. They're published however thin the market was.
@@ -74,4 +75,5 @@ There are none.
 - A limit that's more than 25% from the last price gets a warning, but is accepted.
 - The settlement sheet shows each farmer's and mill's whole email address at every width, since two may have one name.
 - A price history counts back from the latest close, and its average is weighted by tons. Its count of markets leaves out those that had no price.
+- Until Prices has the figures for a newly chosen depot or period, it keeps the old ones under their old names, with their period's button pressed.
 - The chart has up to four dates under it, with the same number of markets between one and the next.

@@ -123,7 +123,7 @@ test "a close is saved whole and once, even if the server crashes or its disk fa
     same_call = manager.with_header("idempotency-key", "first-close")
     _ = simulate(() => same_call.post_call(close_today(1)))
     same_call.send(close_today(1))
-    expect manager.send(Server.prices.history(:ever, none)).size == 1
+    expect manager.send(Server.prices.history(:ever, none)).days.size == 1
     expect manager.send(Server.settlement.lines(1)).map(it => it.amount) == [2_100, 2_050]
   })
 }

@@ -351,7 +351,7 @@ test "the farmer's price at each depot is after hauling and the fee, wherever it
 }
 
 fn prices_at_biggar(co_op: CoOp) -> List<Dollars?> {
-  co_op.bo.send(Server.prices.history(:ever, co_op.biggar)).map(day => day.at_depot)
+  co_op.bo.send(Server.prices.history(:ever, co_op.biggar)).days.map(day => day.at_depot)
 }
 
 test "a new fee outlasts a restart and counts at the next close, and a closed market keeps its own" {

@@ -22,6 +22,10 @@ pub data DayPrice {
   at_depot: Dollars? = none,
 }
 
+// `days` has the oldest first. It comes with its period and its depot's name, since a page goes on
+// showing one history while it waits for another.
+pub data History { period: Period, depot_name: Text?, days: List<DayPrice> }
+
 pub data DepotPrice { name: Text, hauling: Dollars, price: Dollars }
 
 // `depots` is empty if the market had no price.
@@ -36,9 +40,15 @@ pub data ClosedMarket {
 pub DayPrice is fields.Fields
 pub DepotPrice is fields.Fields
 
-// Gives the oldest first.
-export query history(user: User, db: State, period: Period, depot_id: Text?) -> List<DayPrice> {
+export query history(user: User, db: State, period: Period, depot_id: Text?) -> History {
   _ = access.member(user)
+  History { period, depot_name: name_of(db, depot_id), days: days_in(db, period, depot_id) }
+}
+
+// The id comes from the page's address, so it may not be a depot's.
+fn name_of(db: State, depot_id: Text?) -> Text? { Text((try db.depots.get(try depot_id)).name) }
+
+fn days_in(db: State, period: Period, depot_id: Text?) -> List<DayPrice> {
   newest = db.closings.get(db.open_market - 1) else return []
   var days = List<DayPrice>()
   for row in db.closings.all().reversed() {

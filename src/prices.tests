@@ -211,13 +211,15 @@ test "Biggar's price is never shown as Rosetown's while the reply is awaited" {
     }
 
     tab.type("Compare with a depot", "Also at Rosetown")
-    expect consistently(
-      2s,
-      () => depot_column(tab) == ["Biggar", "$218.00", "At Biggar, after hauling and the fee"],
-    )
+    biggars: List<Text> = ["Biggar", "$218.00", "At Biggar, after hauling and the fee"]
+    rosetowns: List<Text> = ["Rosetown", "$210.50", "At Rosetown, after hauling and the fee"]
+
+    // The page asks again after 2 s, and that reply isn't held.
+    expect consistently(1s, () => depot_column(tab) == biggars)
+    expect consistently(4s, () => [biggars, rosetowns].has(depot_column(tab)))
     tab.set_network(:ok)
     wait(20s)
-    expect depot_column(tab) == ["Rosetown", "$210.50", "At Rosetown, after hauling and the fee"]
+    expect depot_column(tab) == rosetowns
   })
 }
 

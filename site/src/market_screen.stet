@@ -58,7 +58,7 @@ view MarketScreen() at "/" in Shell {
     </p>
   }
   if @latest is some(latest) {
-    <PriceStats latest={latest} days={@month} period={:month}/>
+    <PriceStats latest={latest} history={@month}/>
   }
   if @open.side is some(side) {
     <OpenOrderList
@@ -85,10 +85,10 @@ view MarketScreen() at "/" in Shell {
     <NewcomerNotice/>
     <ClosingDesk/>
   }
-  if @month.any(day => day.price is not none) {
+  if @month.days.any(day => day.price is not none) {
     <section>
       <header><h2>"The last 30 days"</h2> <a href="/prices">"All prices"</a></header>
-      <PriceChart days={@month}/>
+      <PriceChart history={@month}/>
     </section>
   }
   <HowItWorks/>

@@ -2,7 +2,7 @@
 // labels and dots keep their size at any width.
 import locale
 import ../../share/amounts { Dollars }
-import ../../src/prices { DayPrice }
+import ../../src/prices { DayPrice, History }
 import ./chart_scale { Scale, column_x, labeled_columns }
 import ./words { dollars, tons_text, whole_dollars }
 
@@ -10,7 +10,8 @@ import ./words { dollars, tons_text, whole_dollars }
 const most_dots = 45
 
 // Draws nothing if none of the days has a price.
-pub view PriceChart(days: List<DayPrice>, depot_name: Text? = none) {
+pub view PriceChart(history: History) {
+  History { days, depot_name, .. } = history
   drawn = days.filter_map(day => day.price) + days.filter_map(day => day.at_depot)
   (some(low), some(high)) = (drawn.min(), drawn.max()) else return
   scale = Scale.around(low, high)

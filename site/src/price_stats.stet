@@ -2,11 +2,13 @@
 import locale
 import ../../share/amounts { Dollars }
 import ../../share/period { Period }
-import ../../src/prices { DayPrice }
+import ../../src/prices { DayPrice, History }
 import ./price_summary { summarize }
 import ./words { dollars, tons_text }
 
-pub view PriceStats(latest: DayPrice, days: List<DayPrice>, period: Period) {
+pub view PriceStats(latest: DayPrice, history: History) {
+  History { days, period, .. } = history
+
   <dl class="stats board" id="price-stats">
     <div class="headline">
       <dt>"Last price at the terminal"</dt>

@@ -3,17 +3,16 @@ import locale
 import extra/data_table { column }
 import ../../share/period { Period }
 import ../../src/depots
-import ../../src/prices { DayPrice }
+import ../../src/prices { History }
 import ./layout { Shell }
 import ./price_chart { PriceChart }
 import ./price_stats { Change, PriceStats }
 import ./words { dollars, tons_text }
 
 view PricesScreen(edit period: Period = :quarter, edit depot: Text? = none) at "/prices" in Shell {
-  live days = await Server.prices.history(@period, @depot)
+  live history = await Server.prices.history(@period, @depot)
   live latest = await Server.prices.latest()
   live all_depots = await Server.depots.list()
-  live depot_name = @all_depots.first_where(it => it.id == @depot).map(it => Text(it.details.name))
 
   <title>"Prices"</title>
   <header>
@@ -27,7 +26,7 @@ view PricesScreen(edit period: Period = :quarter, edit depot: Text? = none) at "
       </select>
       <div class="segmented" role="group" aria-label="Period">
         for choice in Period.all key choice {
-          <button aria-pressed={choice == @period} on.click={@period = choice}>
+          <button aria-pressed={choice == @history.period} on.click={@period = choice}>
             {choice.label}
           </button>
         }
@@ -35,21 +34,21 @@ view PricesScreen(edit period: Period = :quarter, edit depot: Text? = none) at "
     </div>
   </header>
   if @latest is some(latest) {
-    <PriceStats latest={latest} days={@days} period={@period}/>
+    <PriceStats latest={latest} history={@history}/>
   }
-  <PriceChart days={@days} depot_name={@depot_name}/>
-  <PriceTable days={@days} depot_name={@depot_name}/>
+  <PriceChart history={@history}/>
+  <PriceTable history={@history}/>
 }
 
-view PriceTable(days: List<DayPrice>, depot_name: Text?) {
+view PriceTable(history: History) {
   live columns = [
     column("date", "Date"),
     column("price", "Terminal"),
     column("change", "Change"),
-    column("at_depot", depot_name else ""),
+    column("at_depot", history.depot_name else ""),
     column("tons", "Traded"),
-  ].filter(it => depot_name is not none or it.field != "at_depot")
-  live table = data_table.table(days, day => "{day.market}", @columns, default_sort: "-date")
+  ].filter(it => history.depot_name is not none or it.field != "at_depot")
+  live table = data_table.table(history.days, day => "{day.market}", @columns, default_sort: "-date")
 
   <data_table.Table
     table={@table}
@@ -67,5 +66,5 @@ view PriceTable(days: List<DayPrice>, depot_name: Text?) {
       }
     }
   </data_table.Table>
-  if not days.is_empty() { <data_table.Footer table={@table}/> }
+  if not history.days.is_empty() { <data_table.Footer table={@table}/> }
 }
