@@ -4,7 +4,7 @@ import tasks
 import test_tabs { css }
 import server/scenarios { TestClient, anonymous, checkpoint, kill, start, wait }
 import ./account { mailed_code, signed_in }
-import ./main { play, play_with_older_invitation }
+import ./main { main_after_older_invitation, play, scene_settings }
 import ./people { invited, listed, seen_as }
 import ./reset
 import ./roles { Role }
@@ -93,7 +93,7 @@ test "an invitation that's sent again belongs to whoever sent it last" {
 
 test "an invitation whose sender isn't known still works" {
   since = checkpoint()
-  play_with_older_invitation(() => {
+  scenarios.run(main_after_older_invitation, settings: scene_settings(), () => {
     (link, (meg, _)) = (mailed_code("cy", since), invited("meg", :manager))
     decide_about("manager", meg, each(Decision.disable, Decision.make(:farmer)))
     expect accept(link)

@@ -5,15 +5,11 @@ import server/rules
 import server/scenarios
 import ./account { joined }  // so that stet eval has it
 
-// Starts the server and runs a scene. Put any settings that the server needs here, as in "LIMIT=5".
+// Starts the server and runs a scene.
 pub fn play(scene: fn()) { scenarios.run(main, settings: scene_settings(), scene) }
 
-// The same, on data in which Cy has been invited, and nothing says by whom.
-pub fn play_with_older_invitation(scene: fn()) {
-  scenarios.run(main_after_older_invitation, settings: scene_settings(), scene)
-}
-
-fn main_after_older_invitation() -> u8 {
+// Starts the server on data in which Cy has been invited, and nothing says by whom.
+pub fn main_after_older_invitation() -> u8 {
   with saved_state.Store = database.open(state.store_options) {
     database.change(rules.no_caller(), (_, tx) => {
       _ = password_reset.invite(edit tx, "cy@example.com", members.allowed_by_app(), database)
@@ -25,7 +21,8 @@ fn main_after_older_invitation() -> u8 {
   main()
 }
 
-fn scene_settings() -> List<Text> {
+// Put any settings that the server needs here, as in "LIMIT=5".
+pub fn scene_settings() -> List<Text> {
   [
     "ADMIN_EMAIL=manager@example.com",
     "ADMIN_PASSWORD=a-password",
