@@ -1,14 +1,21 @@
 // From 360 px up, every address and depot's name can be read whole, on a page that fits its screen.
 import test_tabs { BrowserTab, css }
-import server/scenarios { anonymous, checkpoint }
+import server/scenarios { anonymous, as_user, checkpoint }
 import ./account { code_mailed_to, signed_in }
+import ./co_op { close_today, order_as }
+import ./depots { add_depot }
 import ./main { play }
+import ./people
+import ./reset
+import ./roles { Role }
 
 with scenarios, test_tabs
 
-// The text is shown, and nothing that it's in cuts it off, lets it spill or has to be scrolled.
+// The text is shown, and nothing that it's in cuts it off, lets it spill or has to be scrolled. A
+// table's rows reach into the page's margin by design, so the box that scrolls them answers for
+// them.
 fn shows_whole(tab: BrowserTab, text: Str) -> Bool {
-  holders = css("html, body :not(option)", showing: text)
+  holders = css("html, :has(> table), body :not(option, tr, :has(tr))", showing: text)
   tab.is_visible(holders) and not tab.overflows_horizontally(holders)
 }
 
@@ -44,5 +51,45 @@ test "a manager can tell a mill from a stranger by their addresses, before and a
     }
 
     expect not office.is_visible("Waiting to be let in")
+  })
+}
+
+// These are on both sides of each width at which the layout changes.
+const widths = [360, 390, 640, 641, 700, 768, 769, 820, 1024, 1025, 1280]
+
+fn check_every_width(tab: BrowserTab, texts: [Text]) {
+  for width in widths {
+    tab.resize(width, 4000)
+    expect texts.filter(text => not shows_whole(tab, text)) == []
+  }
+}
+
+// An address may have 254 characters, and a person's name 100.
+test "the longest addresses are whole wherever they're shown, beside the longest names" {
+  set_time_limit(5m)
+  label = "w".repeat(60)
+  [farmer, mill, invitee, newcomer] = ["f", "m", "i", "n"].map(
+    letter => "{letter.repeat(63)}@{label}.{label}.{label}.example"
+  ) else never
+  name = each("W".repeat(100), "Ann Lee and Daughters of the North Battleford Grain Growers", "Al")
+  play(() => {
+    (manager, since) = (signed_in("manager"), checkpoint())
+    biggar = add_depot(manager, "Biggar", 5)
+    for (email, role) in [(farmer, Role.farmer), (mill, Role.mill)] {
+      manager.send(Server.people.invite(name, email, role))
+      anonymous().send(Server.reset.set_password(code_mailed_to(email, since), "a-password"))
+      login = anonymous().post_call(Server.account.sign_in(email, "a-password"))
+      _ = as_user(role.name).with_login(login).send(order_as(role, biggar))
+    }
+
+    manager.send(close_today(1))
+    manager.send(Server.people.invite(name, invitee, :manager))
+    join_as(name, newcomer)
+    office = manager.open_tab("/prices/1")
+    check_every_width(office, [farmer, mill])
+    office.visit("/people")
+    check_every_width(office, [farmer, mill, invitee, newcomer])
+    for step in ["Change {mill}", "Disable account"] { office.click(step) }
+    check_every_width(office, ["Disable {name}?"])
   })
 }
