@@ -12,6 +12,11 @@
   --gold: #f3c65f;
 }
 
+/* A name or an address may differ from another only at its end, so it wraps, and is never cut. */
+.whole, dialog h2 { white-space: normal; overflow-wrap: anywhere }
+td > .whole { display: block; min-width: 5.5rem }
+@media (min-width: 48.01rem) { td > .whole { padding-block: .25rem } }
+
 .own-name { max-width: 12rem; overflow: hidden; text-overflow: ellipsis; white-space: nowrap }
 
 .sign-in { width: 100%; max-width: 24rem; margin-inline: auto }
@@ -52,7 +57,9 @@ fieldset[name=code] { display: contents }
 .notice > div { flex: 1 1 16rem; min-width: 0; overflow-wrap: anywhere }
 .notice p { margin: 0; font-weight: 600 }
 .notice ul { margin-block: .25rem 0 }
-.address { white-space: normal; overflow-wrap: anywhere }
+.newcomer, .newcomer > .row { flex-wrap: wrap }
+.newcomer > div { flex: 1 1 20rem }
+.newcomer > .row { flex: 0 1 auto }
 .desk { display: flex; flex-wrap: wrap; align-items: center; gap: 1rem 2rem }
 .desk > .stack { --gap: .25rem; flex: 1 1 20rem }
 .outcomes small { white-space: normal }
@@ -62,6 +69,9 @@ section > h3 { margin-top: 1.5rem }
 
 /* This table stays a table on a phone, so it shrinks to fit. */
 #depot-prices table { min-width: 0 !important }
+
+/* Each column takes just the room that it needs, which leaves the rest for names and addresses. */
+:is(#people, #sales, #purchases) table { min-width: 0 !important; table-layout: auto }
 
 /* These have long headings, which wrap. */
 :is(#depot-prices, #depots) th button { height: auto; padding-block: .25rem; text-align: inherit }
@@ -78,8 +88,8 @@ section > h3 { margin-top: 1.5rem }
 
 /* On a tablet these would run off the screen, so each column takes just the room that it needs. */
 @media (min-width: 48.01rem) and (max-width: 64rem) {
-  :is(#sales, #trades) table { min-width: 0 !important; table-layout: auto }
-  #sales tr:not(.table-group) > td:first-child, #trades :is(td:nth-child(2), th span) { white-space: normal }
+  #trades table { min-width: 0 !important; table-layout: auto }
+  #trades :is(td:nth-child(2), th span) { white-space: normal }
   #trades :is(th, td):not(:first-child) { padding-inline: .4rem }
   #trades th button { height: auto; padding-block: .25rem; text-align: inherit }
 }

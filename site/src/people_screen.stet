@@ -45,8 +45,8 @@ fn standing_of(person: Person) -> Standing {
 view NewcomerRow(person: Person) {
   live decision = calls.deciding_on(standing_of(person))
 
-  <li tabindex="-1">
-    <div>{person.name} <small>{person.email}</small></div>
+  <li class="newcomer" tabindex="-1">
+    <div>{person.name} <small class="whole">{person.email}</small></div>
     <span class="row">
       for role in [Role.farmer, Role.mill] key role {
         <button
@@ -76,12 +76,12 @@ view PeopleTable(rows: List<Person>) {
   ]
   live table = data_table.table(rows, person => person.id, @columns, default_sort: "name")
 
-  <data_table.DataTable table={@table} label="People">
+  <data_table.DataTable table={@table} label="People" id="people">
     view cell(person, field) {
       match field {
         "role" => <RoleBadges person={person}/>
         "actions" => if person.may_change { <PersonMenu person={person}/> }
-        else => "{@table.cell_text(person, field)}"
+        else => <span class="whole">{@table.cell_text(person, field)}</span>
       }
     }
   </data_table.DataTable>

@@ -86,8 +86,8 @@ view Purchases(rows: List<Line>) {
 
 view LineCell(line: Line, field: Text) {
   match field {
-    "trader" => "{line.trader}"
-    "email" => <span class="muted address">{line.email}</span>
+    "trader" => <span class="whole">{line.trader}</span>
+    "email" => <span class="muted whole">{line.email}</span>
     "tons" => "{tons_text(line.tons)}"
     "hauling" => "{dollars(line.hauling)}"
     "fee" => "{dollars(line.fee)}"
