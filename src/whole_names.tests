@@ -2,10 +2,11 @@
 import test_tabs { BrowserTab, css }
 import server/scenarios { anonymous, as_user, checkpoint }
 import ./account { code_mailed_to, signed_in }
-import ./co_op { close_today, order_as }
+import ./co_op { bid, close_today, offer, order_as, table_rows }
 import ./depots { add_depot }
+import ./fees { set_fee }
 import ./main { play }
-import ./people
+import ./people { invited }
 import ./reset
 import ./roles { Role }
 
@@ -91,5 +92,35 @@ test "the longest addresses are whole wherever they're shown, beside the longest
     check_every_width(office, [farmer, mill, invitee, newcomer])
     for step in ["Change {mill}", "Disable account"] { office.click(step) }
     check_every_width(office, ["Disable {name}?"])
+  })
+}
+
+// ## Depots
+
+test "on a phone, a closed market shows each depot's whole name beside its price" {
+  names: List<Text> = [
+    "North Battleford East",
+    "North Battleford West",
+    "Saskatoon Northwest Elevator Siding No 2",
+  ]
+  play(() => {
+    (manager, (ann, _), (max, _)) = (signed_in("manager"), invited("ann"), invited("max", :mill))
+    set_fee(manager, 2)
+    east = add_depot(manager, names[0], 11)
+    _ = add_depot(manager, names[1], 14)
+    _ = add_depot(manager, names[2], 20)
+    _ = ann.send(offer(east, 100, 200))
+    _ = max.send(bid(150, 225))
+    manager.send(close_today(1))
+    tab = ann.open_tab("/prices/1")
+    for width in [360, 390] {
+      tab.resize(width, 2000)
+      expect table_rows(tab, "#depot-prices") == [
+        "North Battleford East | $11.00 | $212.00",
+        "North Battleford West | $14.00 | $209.00",
+        "Saskatoon Northwest Elevator Siding No 2 | $20.00 | $203.00",
+      ]
+      for text in names + ["$212.00", "$209.00", "$203.00"] { expect shows_whole(tab, text) }
+    }
   })
 }
