@@ -1,9 +1,9 @@
 // From 360 px up, every address and depot's name can be read whole, on a page that fits its screen.
 import test_tabs { BrowserTab, css }
-import server/scenarios { anonymous, as_user, checkpoint }
+import server/scenarios { TestClient, anonymous, as_user, checkpoint }
 import ./account { code_mailed_to, signed_in }
-import ./co_op { bid, close_today, offer, order_as, table_rows }
-import ./depots { add_depot }
+import ./co_op { bid, close_today, march, offer, order_as, table_rows }
+import ./depots { add_depot, change_depot }
 import ./fees { set_fee }
 import ./main { play }
 import ./people { invited }
@@ -122,5 +122,68 @@ test "on a phone, a closed market shows each depot's whole name beside its price
       ]
       for text in names + ["$212.00", "$209.00", "$203.00"] { expect shows_whole(tab, text) }
     }
+  })
+}
+
+// A depot's name may have 40 characters, with or without a place to break it.
+fn longest_name() -> Text {
+  each("W".repeat(40), Text("Saskatoon Northwest Elevator Siding No 2"))
+}
+
+// Ann has a trade from this depot, a notice that its pause stopped the rest, and an open offer.
+// Returns the manager, Ann and the depot's id.
+fn busy_depot(name: Str) -> (TestClient, TestClient, Text) {
+  (manager, (max, _)) = (signed_in("manager"), invited("max", :mill))
+  (ann, _) =
+    invited("ann", full_name: "Ann Lee and Daughters of the North Battleford Grain Growers")
+  id = add_depot(manager, name, 20)
+  set_fee(manager, 2)
+  _ = ann.send(offer(id, 1_500, 200, until: march(5)))
+  _ = max.send(bid(1_000, 225))
+  change_depot(manager, id, depot => depot.is_taking_offers = false)
+  manager.send(close_today(1))
+  change_depot(manager, id, depot => depot.is_taking_offers = true)
+  _ = ann.send(offer(id, 1_200, 200, market: 2, until: march(25)))
+  (manager, ann, id)
+}
+
+test "the longest depot's name is whole on every screen that shows it" {
+  set_time_limit(5m)
+  name = longest_name()
+  play(() => {
+    (manager, ann, id) = busy_depot(name)
+    (tab, office) = (ann.open_tab("/"), manager.open_tab("/"))
+    for address in ["/", "/prices?depot={id}", "/prices/1", "/trades", "/depots"] {
+      tab.visit(address)
+      check_every_width(tab, [name])
+    }
+
+    for address in ["/prices/1", "/depots"] {
+      office.visit(address)
+      check_every_width(office, [name])
+    }
+
+    office.click("Edit {name}")
+    check_every_width(office, [name])
+  })
+}
+
+// A select cuts off its choice with no sign that a test can see, so this goes by its height.
+test "on a phone, the longest depot's name is whole where it's chosen, and where it's refused" {
+  set_time_limit(2m)
+  name = longest_name()
+  play(() => {
+    (manager, ann, id) = busy_depot(name)
+    tab = ann.open_tab("/prices")
+    tab.resize(360, 2000)
+    one_line = tab.bounding_box("Compare with a depot").height
+    tab.type("Compare with a depot", "Also at {name}")
+    expect tab.bounding_box("Compare with a depot").height > one_line * 1.3
+
+    for step in ["Market", "Offer 500 t again"] { tab.click(step) }
+    expect tab.bounding_box(css("dialog select")).height > one_line * 1.3
+    change_depot(manager, id, depot => depot.is_taking_offers = false)
+    tab.click("Place offer")
+    expect shows_whole(tab, "{name} isn't taking offers just now.")
   })
 }
