@@ -31,7 +31,7 @@ There are none.
 17. An invitation lets nobody in once the manager who sent it has been disabled or given another role. README.md has the limits of that.
 18. What lapsed from one order never has two open orders that were placed by its button.
 19. Every figure is shown under its own depot and period.
-20. From 360 px up, every email address can be read whole, on a page that's no wider than the screen.
+20. From 360 px up, every email address and depot's name can be read whole, on a page that's no wider than the screen.
 
 ## Other rules
 - Prices are for people whom the manager has let in, and not for the public. They're published however thin the market was.

@@ -89,7 +89,9 @@ Those are about the lists that the server makes for one market. These parts of w
 - That the sheet's lines are sent with their numbers, in place of their orders' ids.
 - How a depot's name is tidied, and that a pair of look-alikes in older data can still be edited.
 - That an offer is from a depot that exists and is taking offers, and that a trader has at most 20 orders.
-- Everything on the page, and what happens in races, lost replies and crashes.
+- That figures keep their own depot and period on a slow or lost connection (19; src/prices.tests).
+- That addresses and depots' names are whole, at eleven widths from 360 to 1,280 px (20; src/whole_names.tests). That's tried in Chromium alone, and another browser may cut a long name in a drop-down list until it's opened.
+- Everything else on the page, and what happens in races, lost replies and crashes.
 
 src/plain_market.tests plays drawn days on the real server, and compares every price, share, fee, amount, count, carried order and notice with a plain version. test/full_book.py closes a market of 2,000 very large orders on the built server, at the highest fee, checks what it carried, and withdraws another.
 

@@ -13,11 +13,13 @@
 }
 
 /* A name or an address may differ from another only at its end, so it wraps, and is never cut. */
-.whole, dialog h2 { white-space: normal; overflow-wrap: anywhere }
-td > .whole { display: block; min-width: 5.5rem }
+.whole, dialog, select, #history th:nth-child(4) span, #sales .table-group button { white-space: normal; overflow-wrap: anywhere }
+select, #sales .table-group button { height: auto; max-width: 100%; padding-block: .3rem; text-align: start }
+td > .whole { display: block; min-width: 4rem }
 @media (min-width: 48.01rem) { td > .whole { padding-block: .25rem } }
+.row:has(> select) { max-width: 100% }
 
-.own-name { max-width: 12rem; overflow: hidden; text-overflow: ellipsis; white-space: nowrap }
+.own-name { max-width: min(12rem, 15vw); overflow: hidden; text-overflow: ellipsis; white-space: nowrap }
 
 .sign-in { width: 100%; max-width: 24rem; margin-inline: auto }
 .signed-out { visibility: hidden }
@@ -67,35 +69,25 @@ fieldset[name=code] { display: contents }
 .outcomes > li > div { flex: 1 1 14rem }
 section > h3 { margin-top: 1.5rem }
 
-/* This table stays a table on a phone, so it shrinks to fit. */
-#depot-prices table { min-width: 0 !important }
-
 /* Each column takes just the room that it needs, which leaves the rest for names and addresses. */
-:is(#people, #sales, #purchases) table { min-width: 0 !important; table-layout: auto }
+main table { min-width: 0 !important; table-layout: auto }
 
-/* These have long headings, which wrap. */
-:is(#depot-prices, #depots) th button { height: auto; padding-block: .25rem; text-align: inherit }
-:is(#depot-prices, #depots) th span { white-space: normal }
+/* These have long headings, which wrap. One of the history's is a depot's name. */
+:is(#depot-prices, #depots, #history) th button { height: auto; padding-block: .25rem; text-align: inherit }
+:is(#depot-prices, #depots, #history) th span, #open-orders :is(th, th span) { white-space: normal }
 
-/* The open orders have many columns, so each is as wide as it needs to be, and words wrap. */
-#open-orders table { min-width: 0 !important; table-layout: auto }
-#open-orders :is(th, th span, td:first-child) { white-space: normal }
+/* On a tablet these have too many columns for the usual gaps. */
 @media (min-width: 48.01rem) and (max-width: 64rem) {
-  #open-orders :is(th, td):not(:first-child) { padding-inline: .4rem }
+  :is(#open-orders, #trades) :is(th, td):not(:first-child) { padding-inline: .4rem }
   #open-orders .row-buttons { flex-wrap: wrap }
+  #trades th span { white-space: normal }
+  #trades th button { height: auto; padding-block: .25rem; text-align: inherit }
 }
 .last-day { display: flex; flex-wrap: wrap; align-items: baseline; gap: 0 .5rem }
 
-/* On a tablet these would run off the screen, so each column takes just the room that it needs. */
-@media (min-width: 48.01rem) and (max-width: 64rem) {
-  #trades table { min-width: 0 !important; table-layout: auto }
-  #trades :is(td:nth-child(2), th span) { white-space: normal }
-  #trades :is(th, td):not(:first-child) { padding-inline: .4rem }
-  #trades th button { height: auto; padding-block: .25rem; text-align: inherit }
-}
-
 /* A depot's name lines up with its farmers, and the arrow that folds them always shows after it. */
 #sales .table-group button { inset-inline-start: 0; margin-inline-start: 0; padding-inline-start: 0 }
+#sales .table-group button > span + span { flex: none }
 #sales .table-group .table-icon { order: 1; opacity: 1 }
 
 @media (max-width: 40rem) {

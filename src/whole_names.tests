@@ -59,10 +59,12 @@ test "a manager can tell a mill from a stranger by their addresses, before and a
 const widths = [360, 390, 640, 641, 700, 768, 769, 820, 1024, 1025, 1280]
 
 fn check_every_width(tab: BrowserTab, texts: [Text]) {
-  for width in widths {
+  cut_at = widths.filter(width => {
     tab.resize(width, 4000)
-    expect texts.filter(text => not shows_whole(tab, text)) == []
-  }
+    not texts.all(text => shows_whole(tab, text))
+  })
+
+  expect cut_at == []
 }
 
 // An address may have 254 characters, and a person's name 100.

@@ -65,7 +65,7 @@ view DepotTable(
     view cell(depot, field) {
       Details { name, hauling, is_taking_offers } = depot.details
       match field {
-        "details.name" => "{name}"
+        "details.name" => <span class="whole">{name}</span>
         "details.hauling" => "{dollars(hauling)}"
         "net" => "{last_price.map(price => dollars(price - hauling - fee)) else "None yet"}"
         "details.is_taking_offers" => <span class="status" class.success={is_taking_offers}>

@@ -130,7 +130,7 @@ view OrderTable(
         ("terms.limit", _) => "{dollars(limit)}"
         ("terms.last_day", _) => <LastDay last_day={last_day} today={today}/>
         ("most", _) => "{dollars(limit * tons)}"
-        ("depot", some(at)) => "{at.name}"
+        ("depot", some(at)) => <span class="whole">{at.name}</span>
         ("depot", none) => "Rail terminal"
         ("hauling", some(at)) => "{dollars(at.hauling)}"
         ("fee", _) => "{dollars(fee)}"

@@ -76,7 +76,7 @@ view PeopleTable(rows: List<Person>) {
   ]
   live table = data_table.table(rows, person => person.id, @columns, default_sort: "name")
 
-  <data_table.DataTable table={@table} label="People" id="people">
+  <data_table.DataTable table={@table} label="People">
     view cell(person, field) {
       match field {
         "role" => <RoleBadges person={person}/>

@@ -20,7 +20,7 @@ pub view PriceChart(history: History) {
     <figcaption>
       <span class="key terminal">"At the terminal"</span>
       if depot_name is some(name) {
-        <span class="key depot">"At {name}, after hauling and the fee"</span>
+        <span class="key depot whole">"At {name}, after hauling and the fee"</span>
       }
       <span class="key volume">"Tons traded"</span>
     </figcaption>

@@ -48,7 +48,8 @@ view PriceTable(history: History) {
     column("at_depot", history.depot_name else ""),
     column("tons", "Traded"),
   ].filter(it => history.depot_name is not none or it.field != "at_depot")
-  live table = data_table.table(history.days, day => "{day.market}", @columns, default_sort: "-date")
+  live table =
+    data_table.table(history.days, day => "{day.market}", @columns, default_sort: "-date")
 
   <data_table.Table
     table={@table}

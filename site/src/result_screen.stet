@@ -77,7 +77,7 @@ view DepotPrices(rows: List<DepotPrice>, fee: Dollars) {
         match field {
           "hauling" => "{dollars(depot.hauling)}"
           "price" => "{dollars(depot.price)}"
-          else => "{depot.name}"
+          else => <span class="whole">{depot.name}</span>
         }
       }
     </data_table.Table>

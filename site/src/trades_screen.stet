@@ -87,7 +87,7 @@ view TradeTable(rows: List<Outcome>) {
     view cell(trade, field) {
       match field {
         "date" => <a class="row-link" href="/prices/{trade.market}">{locale.date(trade.date)}</a>
-        "depot" => "{trade.depot else "Bought at the terminal"}"
+        "depot" => <span class="whole">{trade.depot else "Bought at the terminal"}</span>
         "filled" => "{tons_text(trade.filled)}"
         "price" => "{dollars(trade.price else 0)}"
         "hauling" => "{dollars(trade.hauling)}"
