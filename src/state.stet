@@ -209,6 +209,12 @@ pub State is saved_state.Stored {
     )
     none_early = after.orders.all_changes(before.orders, (key, _, _) => key.0 <= after.open_market)
     checks.guard_rule("no order is in a market that hasn't opened", none_early)
+
+    // The prover needs the two halves of `is_valid` one at a time.
+    prove if before.is_valid() and checks.have_passed() {
+      every key: OrderKey { key.0 < after.open_market or after.trades.row(key) is none }
+    }
+
     proved require if before.is_valid() and checks.have_passed() { after.is_valid() }
   }
 }
