@@ -1,8 +1,5 @@
 # Notes
 
-## Open questions
-There are none.
-
 ## Rules that always hold
 
 | Who | Sees | Does |
@@ -34,47 +31,47 @@ There are none.
 20. From 360 px up, every email address and depot's name can be read whole, on a page that's no wider than the screen.
 
 ## Other rules
-- Prices are for people whom the manager has let in, and not for the public. They're published however thin the market was.
-- A manager sees only how many offers and bids are in, which includes carried orders and leaves out expired ones. After a close they see the trades, but never a limit or an order that didn't trade.
-- The day is Saskatchewan's, which is Central Standard Time all year.
-- One market is always open. The next opens as soon as the last has closed, and takes the date on which it's closed.
+
+### Orders
+- An order is for 1 to 100,000 whole tons, at $0.01 to $10,000 a ton. A limit that's more than 25% from the last price gets a warning, but is accepted. A trader has at most 20 orders in a market, counting carried and expired ones.
+- A farmer may offer from any depot that's taking offers. A new offer starts at the depot of the last one that they placed or changed and didn't withdraw, or at no depot if that one is paused. Carrying doesn't count as a change.
+- A trader can set, change or clear an order's last day. It runs from the first date on which the open market can close to 30 days after today.
+- A carried order is crossed like any other, by its tons left, and is carried even through a day with no price. Changing its quantity sets its tons left. The open list shows those, the last day and the tons traded so far, which no change resets.
+- An expired order stays in its trader's list, marked, until it lapses at the close. They can withdraw it, or revive it by moving or clearing its last day. Any other change to it is refused.
+- An order, a change or a withdrawal that arrives after its market has closed is refused, and not moved to the next. If tons were carried, the refusal tells their trader how many still stand, and in which market.
+
+### Entering lapsed tons again
+- What lapsed from a trader's last market has a button to enter it again, with no last day. An order that the button places stands for those tons and no others, however it's changed and even once it has expired. While it's open, the button is gone, and a second form for those tons is refused with the reason. Withdrawing it brings the button back.
+- An order from a blank form, or from before the app recorded the button, hides one other button while it has that button's depot and tons. It causes no refusal. A carried order never hides a button, even once it's changed.
+
+### The close
+- One market is always open. The next opens as soon as the last has closed, and takes the date on which it's closed. The day is Saskatchewan's, which is Central Standard Time all year.
 - Nothing closes by itself. If the manager misses a day, the orders stand until the next close or their last day, and a close that's made late uses up that day's.
 - A close is refused if midnight passes between the manager's being asked and their answer's arriving. Orders that come in meanwhile count.
-- An order with no last day is for one market, and what isn't filled lapses.
-- A trader can set, change or clear an order's last day. It runs from the first date on which the open market can close to 30 days after today.
-- A carried order keeps its depot, limit, last day and place in line, even on a day with no price. It's crossed like any other, by its tons left and at that close's hauling and fee.
-- Changing an order's quantity sets its tons left. The open list shows those, the last day and the tons traded so far, which no change resets.
-- An expired order stays in its trader's list, marked, until the close, when it lapses and its outcome says why. They can withdraw it, or revive it by moving or clearing its last day. Any other change to it is refused.
-- An order, a change or a withdrawal that arrives after its market has closed is refused, and not moved to the next. If tons were carried, the refusal tells their trader how many still stand, and in which market.
-- An outcome says how many tons were carried. Each day's fill is its own trade.
-- What lapsed from a trader's last market has a button to enter it again, with no last day, until an open order stands for it. Withdrawing that order brings the button back.
-- An order that's placed by that button stands for those tons and no others, whatever is changed in its form or afterward, and even once it has expired. While it's open, a second form for those tons is refused, with the reason.
-- An order from a blank form, or from before the app recorded the button, stands for one other lapsed order while it has the same depot and tons. That only hides the button. A carried order never stands for what lapsed at the close that carried it, even once it's changed.
-- A new offer starts at the depot of the last one that its farmer placed or changed. Carrying doesn't count.
-- If no bid meets an offer, the day has no price.
-- If several prices trade the most grain, the price is the middle of those at which every order that beats it is filled in full. Half a cent goes to the farmers.
-- So an order that doesn't trade may move the price, however small it is. No order that beats the price may be left out.
-- Ties are shared by order, and not by trader. A ton that can't be shared out goes to the tied order that lost most by rounding down, and then to the one that has stood unchanged the longest. Any change by its trader counts, even of the last day.
-- The hauling and the fee at the close count, even if they changed during the day. A farmer's limit is what they keep after both, so it protects them, and a fee can raise the price or stop a trade.
-- There's one fee for all depots, on each ton that a farmer sells. It's $0 to $100 a ton in whole cents. It starts at $0, which is also the fee of a market that closed before there were fees.
-- A change to the fee is refused if another manager has changed it since it was shown. It gives no notice.
-- A farmer's price at a depot is after hauling and the fee. A closed market and the price history use that close's. The Depots page takes today's off the last price.
-- An outcome mentions the fee only if there was one, and gives a sale's hauling and fee in all. The trades list totals the year's fees, if there were any.
-- An offer's price at the terminal, in its form and in the open list, includes the hauling and the fee as they stand.
-- A farmer's trades list and download give hauling and the fee per ton. The settlement sheet and its download give them for the whole sale. The fee's column comes after the hauling's, even at $0.
-- An order is for 1 to 100,000 whole tons, at $0.01 to $10,000 a ton. Hauling is $0 to $1,000 a ton. A trader has at most 20 orders in a market, counting carried and expired ones.
-- A farmer may offer from any depot that's taking offers. A depot is paused and never deleted. The offers already there stand, and can be withdrawn or moved, but not otherwise changed, even in their last day alone. So an expired one is revived only by moving it too.
-- An offer whose depot is paused at the close takes part in it, but isn't carried, so its unfilled tons lapse. Its farmer gets one notice for that close, listing what would have been carried, with the pause as the reason.
-- A renamed depot has its new name on past sheets, since it's the same place. Their hauling stays as it was.
-- When a depot is added or renamed, each run of spaces, tabs or line breaks in its name becomes one space, and those at the ends go. A no-break space counts as a space. The name is refused if another depot's is the same in that form, whatever its case. Other look-alikes count as different.
-- A name in older data stays as it is until its depot is renamed. So such data may have a pair of look-alikes, and either can still be paused or given a new cost.
-- Disabling a trader or changing their role withdraws their open orders, including carried and expired ones, and one that's still being typed or on its way is refused. Their past trades stay.
-- Each such decision that withdraws an order puts a notice at the top of the trader's market page, the newest first. It gives the market, the date of the decision, the reason, and each order's side, depot, tons left, limit and any last day. A depot has its present name there. Withdrawing one's own order makes no notice.
-- A notice stays until its owner dismisses it, through closes and changes of role. Someone who is disabled, or sent back to wait, sees it once they're let in again. No mail is sent, and the orders don't come back.
-- Disabling a manager or changing their role withdraws every unaccepted invitation that they were the last to send, whatever its role, and even if it has expired or its invitee is disabled. The question before the decision says so. Those people leave the list, and no mail is sent. Nothing brings the invitations back, but any manager may invite them afresh.
-- A manager's decision about a person is refused if another has changed their role, or disabled or enabled them, since it was shown.
-- A limit that's more than 25% from the last price gets a warning, but is accepted.
-- The settlement sheet shows each farmer's and mill's whole email address at every width, since two may have one name.
-- A price history counts back from the latest close, and its average is weighted by tons. Its count of markets leaves out those that had no price.
+- If several prices trade the most grain, the price is the middle of those at which every order that beats it is filled in full, and half a cent goes to the farmers. So an order that doesn't trade may move the price, however small it is.
+- Ties are shared by order, and not by trader. A ton that can't be shared out goes to the tied order that lost most by rounding down, and then to the one that has stood unchanged the longest. Carrying keeps an order's place in that line, and any change by its trader loses it, even one to the last day.
+
+### Hauling and the fee
+- Hauling is $0 to $1,000 a ton. There's one fee for all depots, of $0 to $100 a ton in whole cents. It starts at $0, which is also the fee of a market that closed before there were fees.
+- The hauling and the fee at the close count, for carried orders too, even if they changed during the day. So a new fee can raise the price or stop a trade, and it gives no notice.
+- A closed market and the price history give a farmer's price after that close's hauling and fee, and have none for a depot that was added later. The Depots page, an offer's form and the open list go by today's.
+- A farmer's trades and their download give hauling and the fee per ton, while the settlement sheet and its download give them for the whole sale. The fee's column follows the hauling's, even at $0. Where there was a fee, an outcome also gives the sale's hauling and fee in all, and the trades list totals the year's fees.
+
+### Depots
+- A depot is paused and never deleted. The offers already there stand, and can be withdrawn or moved, but not otherwise changed, so an expired one is revived only by moving it too. They take part in the close, and what would have been carried lapses.
+- A depot has its present name everywhere, including past sheets and notices.
+- When a depot is added or renamed, each run of spaces, no-break spaces, tabs or line breaks in its name becomes one space, and those at the ends go. The name is refused if another depot's is the same in that form, whatever its case, and other look-alikes count as different. Older data may have such a pair, and either can still be paused or given a new cost.
+
+### A manager's decisions, and notices
+- A manager's decision about a person, or change to the fee, is refused if another manager has changed that person's role, disabled or enabled them, or changed the fee since it was shown.
+- Disabling a trader or changing their role withdraws their open orders for good, including carried and expired ones, and one that's still being typed or on its way is refused. Their past trades stay.
+- Disabling a manager or changing their role withdraws for good every unaccepted invitation that they were the last to send, whatever its role, and even if it has expired or its invitee is disabled. The question before the decision says so. Those people leave the list with no mail, and any manager may invite them afresh.
+- A trader gets one notice for each decision that withdraws their orders, and one for each close at which a pause stops their tons. It gives the market, the date, the reason, and each order's side, depot, tons left, limit and any last day. Withdrawing one's own order makes none.
+- Notices are at the top of the market page, the newest first, and aren't mailed. Each stays until its owner dismisses it, through closes and changes of role. Someone who is disabled, or sent back to wait, sees it once they're let in again.
+
+### Prices and results
+- An outcome says how many tons were carried, or why they lapsed. Each day's fill of a carried order is its own trade.
+- A price is published however thin the market was. A history counts back from the latest close, and its average is weighted by tons. Its count of markets leaves out those that had no price.
 - Until Prices has the figures for a newly chosen depot or period, it keeps the old ones under their old names, with their period's button pressed.
 - The chart has up to four dates under it, with the same number of markets between one and the next.
+- The settlement sheet shows each farmer's and mill's email address, since two may have one name. In a download, a name that a spreadsheet would run as a formula has an apostrophe in front.
