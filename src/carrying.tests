@@ -112,6 +112,32 @@ test "a new quantity sets the tons left, and leaves what was traded as it was" {
   })
 }
 
+test "an offer that's moved from a paused depot is carried at its new one, with no notice" {
+  play(() => {
+    CoOp { manager, ann, max, biggar, .. } = CoOp()
+    _ = ann.send(offer(biggar, 100, 200, until: march(5)))
+    change_depot(manager, biggar, depot => depot.is_taking_offers = false)
+    tab = ann.open_tab("/")
+    tab.click("Change 100 t at $200.00")
+    tab.type("From depot", "Rosetown")
+    tab.click("Save")
+    _ = max.send(bid(30, 225))
+    manager.send(close_today(1))
+
+    tab.reload()
+    expect ann.send(Server.prices.latest())?.price == 212.5
+    expect tab.is_visible("Sold 30 t of 100 t from Rosetown for $6,000.00")
+    expect table_rows(tab, "#open-orders") == [
+      "Rosetown | 70 t | $200.00 | $12.50 | $0.00 | $212.50 | Mar 5, 2027 | 30 t | Change Withdraw",
+    ]
+    expect tab.count(css(".notice")) == 0
+    tab.click("Change 70 t at $200.00")
+    expect tab.is_visible(
+      "The quantity is what's left to trade, on top of the 30 t that this offer has traded."
+    )
+  })
+}
+
 test "a carried order doesn't stand for another's leftover, and a new one with a last day does" {
   play(() => {
     CoOp { manager, ann, biggar, .. } = CoOp()

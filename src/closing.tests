@@ -153,6 +153,26 @@ test "the manager sees how many orders are in, closes, and is shown the result" 
   })
 }
 
+test "the close's question says whether anything can trade, by the counts when it's asked"
+    with test_tabs {
+  play(() => {
+    CoOp { manager, ann, max, biggar, .. } = CoOp()
+    _ = ann.send(offer(biggar, 100, 200))
+    office = manager.open_tab("/")
+    office.click("Close the market")
+    expect office.is_visible(
+      "It has 1 offer and 0 bids, so nothing can trade. You can't reopen it, or close another today."
+    )
+
+    office.click("Keep it open")
+    _ = max.send(bid(100, 225))
+    expect becomes_true(5s, () => office.is_visible("In market 1: 1 offer and 1 bid"))
+    wait(1s)
+    office.click("Close the market")
+    expect office.has_text(css("dialog"), "It has 1 offer and 1 bid, and its trades will be final.")
+  })
+}
+
 test "a bid that's being typed at the close is refused, and not moved to the next market"
     with test_tabs {
   play(() => {

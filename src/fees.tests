@@ -4,8 +4,9 @@ import server/scenarios { TestClient, anonymous, becomes_true, kill, start, wait
 import ../share/amounts { Dollars, Limit }
 import ./account { joined, signed_in }
 import ./co_op { CoOp, bid, cells, close_today, downloaded_rows, march, offer, table_rows }
+import ./depots { add_depot }
 import ./main { play }
-import ./people { invited }
+import ./people { give_role, invited }
 import ./prices
 import ./settlement
 import ./trades
@@ -250,6 +251,27 @@ test "a mill pays the day's price, with no fee on top" {
   })
 }
 
+test "a farmer who is made a mill has totals for each side, and pays no fee on what she buys" {
+  play(() => {
+    co_op = CoOp()
+    CoOp { manager, ann, bo, biggar, .. } = co_op
+    set_fee(manager, 2)
+    sell_a_hundred(co_op)
+    give_role(manager, "ann", :mill)
+    _ = bo.send(offer(biggar, 40, 200, market: 2))
+    _ = ann.send(bid(40, 213, market: 2))
+    manager.send(close_today(2))
+
+    tab = ann.open_tab("/trades")
+    expect tab.texts(css(".stats")) == [
+      "Sold 100 t Earned $21,800.00 after hauling and fees Average per ton $218.00 Fees taken $200.00",
+      "Bought 40 t Cost $8,400.00 Average per ton $210.00",
+    ]
+    expect table_rows(tab, "#trades")[0]
+      == "Mar 2, 2027 | Bought at the terminal | 40 t | $210.00 | $0.00 | $0.00 | $210.00 | $8,400.00"
+  })
+}
+
 test "a carried offer owes nothing until it sells, and then pays the fee at that close" {
   play(() => {
     CoOp { manager, ann, max, biggar, .. } = CoOp()
@@ -347,6 +369,26 @@ test "the farmer's price at each depot is after hauling and the fee, wherever it
     expect tab.texts(css("td:last-child")) == ["$213.75", "$206.25"]
     set_fee(co_op.manager, 3)
     expect becomes_true(5s, () => tab.texts(css("td:last-child")) == ["$212.00", "$204.50"])
+  })
+}
+
+test "a depot that's added after a close has no price in it, though the Depots page gives one" {
+  play(() => {
+    co_op = CoOp()
+    set_fee(co_op.manager, 2)
+    sell_a_hundred(co_op)
+    _ = add_depot(co_op.manager, "Elrose", 9)
+    tab = co_op.ann.open_tab("/prices/1")
+    expect table_rows(tab, "#depot-prices")
+      == ["Biggar | $5.00 | $218.00", "Rosetown | $12.50 | $210.50"]
+
+    tab.click("Prices")
+    tab.type("Compare with a depot", "Also at Elrose")
+    expect tab.texts(css("#history th")) == ["Date", "Terminal", "Change", "Elrose", "Traded"]
+    expect table_rows(tab, "#history") == ["Mar 1, 2027 | $225.00 |  |  | 100 t"]
+
+    tab.click("Depots")
+    expect table_rows(tab, "#depots")[1] == "Elrose | Taking offers | $9.00 | $214.00"
   })
 }
 

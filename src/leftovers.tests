@@ -105,6 +105,27 @@ test "an order from a blank form stands for lapsed tons just while it has their 
   })
 }
 
+test "a button's order counts toward a trader's 20, and the button stays until it's placed" {
+  play(() => {
+    CoOp { manager, max, .. } = CoOp()
+    _ = max.send(bid(80, 150))
+    manager.send(close_today(1))
+    for _ in 0..20 { _ = max.send(bid(1, 150, market: 2)) }
+    tab = max.open_tab("/")
+    for step in ["Bid for 80 t again", "Place bid"] { tab.click(step) }
+    expect tab.has_text(
+      css("dialog"),
+      "You already have 20 orders in this market. Change one of those.",
+    )
+    tab.click("Cancel")
+    expect buttons(tab) == [true]
+
+    max.send(Server.orders.withdraw(Seen.of(open_orders(max)[0])))
+    for step in ["Bid for 80 t again", "Place bid"] { tab.click(step) }
+    expect open_orders(max).size == 20 and buttons(tab) == [false]
+  })
+}
+
 // ## The server's part
 
 fn bid_again(lapsed_id: Str, market: Int = 2, until: time.Date? = none) -> ExportCall<Text> {

@@ -4,7 +4,7 @@ import test_tabs { BrowserTab, css }
 import server/scenarios { wait }
 import ./account { signed_in }
 import ./co_op { CoOp, cells, close_today, offer, open_orders, order_as }
-import ./depots { add_depot }
+import ./depots { add_depot, change_depot }
 import ./main { play }
 import ./orders { resize }
 import ./people { invited, seen_as }
@@ -103,6 +103,24 @@ test "a new offer starts at the farmer's own last depot" {
     tab = ann.open_tab("/")
     tab.click("Offer wheat")
     expect tab.value("From depot") == rosetown
+  })
+}
+
+test "a new offer doesn't start at a withdrawn offer's depot, or at a paused one" {
+  play(() => {
+    CoOp { manager, ann, biggar, rosetown, .. } = CoOp()
+    _ = ann.send(offer(biggar, 10, 200))
+    _ = ann.send(offer(rosetown, 20, 200))
+    tab = ann.open_tab("/")
+    for step in ["Withdraw 20 t at $200.00", "Withdraw it", "Offer wheat"] { tab.click(step) }
+    expect tab.value("From depot") == biggar
+
+    tab.click("Cancel")
+    change_depot(manager, biggar, depot => depot.is_taking_offers = false)
+    wait(5s)
+    tab.click("Offer wheat")
+    expect tab.value("From depot") == ""
+    expect tab.texts(css("dialog option")) == ["Choose a depot", "Rosetown"]
   })
 }
 

@@ -33,6 +33,20 @@ test "the manager sees whom to pay, whom to bill and what to haul" {
   })
 }
 
+test "a name that looks like a formula is shown as it was typed, and can't run in the download" {
+  play(() => {
+    manager = signed_in("manager")
+    _ = invited("ann", full_name: "=1+1").0.send(offer(add_depot(manager, "Biggar", 5), 10, 200))
+    _ = invited("max", :mill).0.send(bid(10, 215))
+    manager.send(close_today(1))
+    office = manager.open_tab("/prices/1")
+    expect office.texts(css("#sales tbody tr"))[1]
+      == "=1+1 ann@example.com 10 t $50.00 $0.00 $2,050.00"
+    office.click("Download")
+    expect downloaded_rows(office)[2] == "'=1+1,ann@example.com,Sold,Biggar,10,50.00,0.00,2050.00"
+  })
+}
+
 test "a trader can't see the settlement" {
   play(() => {
     day = a_tied_day()
