@@ -6,7 +6,7 @@ import time
 import server/backend { Now, Staff, Tx }
 import server/private_rows { Private }
 import ../share/amounts { Dollars, Fee, Side }
-import ../share/market_day { days_after, is_expired, market_date }
+import ../share/market_day { is_expired, market_date }
 import ./auction/book { Lot }
 import ./auction/crossing { Crossing, cross }
 import ./auction/model
@@ -38,12 +38,6 @@ fn count_open(db: State, side: Side, today: time.Date) -> Int {
 fn is_new_day(db: State, today: time.Date) -> Bool {
   latest = db.closings.get(db.open_market - 1) else return true
   latest.date < today
-}
-
-// The first date on which the open market can close.
-pub fn first_closing_date(db: State, today: time.Date) -> time.Date {
-  latest = db.closings.get(db.open_market - 1) else return today
-  max(today, days_after(latest.date, 1))
 }
 
 // `market` and `date` are those that the manager was shown, so a late or second press can't close

@@ -11,10 +11,10 @@ import server/password_reset
 import ./account
 import ./account { UserName }
 import ./account_mail
-import ./orders
 import ./roles { Role }
 import ./rows
 import ./state { database, State }
+import ./withdrawals { withdraw_orders_of }
 
 // If the role went to whoever joined first, a stranger could take over a new server. If no
 // manager can sign in, a new ADMIN_EMAIL adds another, who can then disable the old ones.
@@ -104,7 +104,7 @@ fn remove_invitee(staff: Staff, edit db: State, edit tx: Tx, id: Str) {
 // Withdraws what someone has left open under a standing that they've just lost. That's a trader's
 // orders, or a manager's invitations, by which they could otherwise come back.
 fn withdraw_all_of(staff: Staff, edit db: State, edit tx: Tx, id: Str, reason: rows.Reason) {
-  orders.withdraw_all(edit db, edit tx, id, reason)
+  withdraw_orders_of(edit db, edit tx, id, reason)
   for (invitee_id, invitation) in db.invitations.all().to_list() {
     if invitation.sender_id == id { remove_invitee(staff, edit db, edit tx, invitee_id) }
   }
