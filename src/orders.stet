@@ -41,6 +41,17 @@ pub fn Terms.new(order: Order) -> Terms {
   Terms { depot_id, tons, limit, last_day }
 }
 
+fn Terms.as_order(
+  self,
+  side: Side,
+  entered_at: Moment,
+  traded_before: Int,
+  stands_for: Text?,
+) -> Order {
+  Terms { depot_id, tons, limit, last_day } = self
+  Order { side, depot_id, tons, limit, entered_at, last_day, traded_before, stands_for }
+}
+
 fn OwnOrder.new(market: Int, id: Str, order: Order) -> OwnOrder {
   OwnOrder {
     id,
@@ -92,11 +103,12 @@ Placement is backend.Change {
       )
     }
 
-    order = Order { ..checked_order(db, side, @terms, tx.now), stands_for: @stands_for }
+    check_terms(db, side, @terms, tx.now)
     if @stands_for is some(lapsed_id) {
       check_can_enter_again(access.member(user), db, side, lapsed_id)
     }
 
+    order = @terms.as_order(side, tx.now, traded_before: 0, stands_for: @stands_for)
     db.orders.insert((@market, @id), Private(user.id, order))
     @id
   }
@@ -119,8 +131,8 @@ export mutation change(
 
   // Saving an order as it was mustn't cost it its place in line for an odd ton.
   if terms != Terms(saved) {
-    Order { traded_before, stands_for, .. } = saved
-    order = Order { ..checked_order(db, side, terms, tx.now), traded_before, stands_for }
+    check_terms(db, side, terms, tx.now)
+    order = terms.as_order(side, tx.now, saved.traded_before, saved.stands_for)
     db.orders.put((market, id), Private(user.id, order))
   }
 
@@ -141,17 +153,15 @@ fn open_order(member: Member, db: State, market: Int, id: Str, now: Moment) -> O
   member.own_order(db, market, id)
 }
 
-fn checked_order(db: State, side: Side, terms: Terms, now: Moment) -> Order {
-  Terms { depot_id, tons, limit, last_day } = terms
-  match (side, depot_id) {
+fn check_terms(db: State, side: Side, terms: Terms, now: Moment) {
+  match (side, terms.depot_id) {
     (:offer, some(id)) => check_takes_offers(db, id)
     (:offer, none) => fail calls.invalid("Only a mill can bid. An offer needs a depot.")
     (:bid, some(_)) => fail calls.forbidden("Only a farmer can offer wheat from a depot.")
     (:bid, none) => {}
   }
 
-  if last_day is some(day) { check_last_day(day, Calendar(db, now)) }
-  Order { side, depot_id, tons, limit, entered_at: now, last_day }
+  if terms.last_day is some(day) { check_last_day(day, Calendar(db, now)) }
 }
 
 fn check_takes_offers(db: State, depot_id: Str) {
