@@ -12,7 +12,7 @@ import ./account
 import ./account { UserName }
 import ./account_mail
 import ./roles { Role }
-import ./rows
+import ./rows { Invitation }
 import ./state { database, State }
 import ./withdrawals { withdraw_orders_of }
 
@@ -54,20 +54,20 @@ export query list(staff: Staff) -> List<Person> {
 
 // Adds a member, and mails them a link. Until they've used it, inviting them again sends a new one.
 // Checking the mail settings needs a port, which a transaction can't use. So this returns `After`,
-// and Invitation's `save` is the transaction.
-export mutation invite(_: Staff, name: UserName, email: Text, role: Role) -> After<Invitation, ()> {
+// and Invitee's `save` is the transaction.
+export mutation invite(_: Staff, name: UserName, email: Text, role: Role) -> After<Invitee, ()> {
   account_mail.check_can_send()
-  After(Invitation { name, email, role })
+  After(Invitee { name, email, role })
 }
 
-data Invitation { name: UserName, email: Text, role: Role }
+data Invitee { name: UserName, email: Text, role: Role }
 
-Invitation is backend.Change {
+Invitee is backend.Change {
   fn save(self, staff: Staff, edit db: State, edit tx: Tx) {
     member = password_reset.invite(edit tx, @email, members.as_staff(staff), database)
     members.set_role(edit tx, member.id, @role.rank(), members.as_staff(staff), database)
     db.names.put(member.id, @name)
-    db.invitations.put(member.id, rows.Invitation { sender_id: staff.id })
+    db.invitations.put(member.id, Invitation { sender_id: staff.id })
   }
 }
 
@@ -83,6 +83,8 @@ fn check_standing(tx: Tx, id: Str, seen: Seen<Standing>) {
   })
 }
 
+// Withdraws an invitation. An export's name is its address, which open tabs and scripts call, so
+// this one keeps its short name.
 export mutation withdraw(
   staff: Staff,
   edit db: State,
@@ -91,22 +93,20 @@ export mutation withdraw(
   seen: Seen<Standing>,
 ) {
   check_standing(tx, id, seen)
-  remove_invitee(staff, edit db, edit tx, id)
+  withdraw_invitation(staff, edit db, edit tx, id)
 }
 
 // Removes someone who hasn't accepted, which ends their link and frees their address.
-fn remove_invitee(staff: Staff, edit db: State, edit tx: Tx, id: Str) {
+fn withdraw_invitation(staff: Staff, edit db: State, edit tx: Tx, id: Str) {
   members.withdraw_invitation(edit tx, id, members.as_staff(staff), database)
   db.names.remove(id)
   db.invitations.remove(id)
 }
 
-// Withdraws what someone has left open under a standing that they've just lost. That's a trader's
-// orders, or a manager's invitations, by which they could otherwise come back.
-fn withdraw_all_of(staff: Staff, edit db: State, edit tx: Tx, id: Str, reason: rows.Reason) {
-  withdraw_orders_of(edit db, edit tx, id, reason)
-  for (invitee_id, invitation) in db.invitations.all().to_list() {
-    if invitation.sender_id == id { remove_invitee(staff, edit db, edit tx, invitee_id) }
+// For a manager who has lost that standing, and could otherwise come back by one of these.
+fn withdraw_invitations_from(staff: Staff, edit db: State, edit tx: Tx, sender_id: Str) {
+  for (id, invitation) in db.invitations.all().to_list() {
+    if invitation.sender_id == sender_id { withdraw_invitation(staff, edit db, edit tx, id) }
   }
 }
 
@@ -120,7 +120,10 @@ export mutation set_role(
 ) {
   check_standing(tx, id, seen)
   members.set_role(edit tx, id, role.rank(), members.as_staff(staff), database)
-  if role != seen.value.role { withdraw_all_of(staff, edit db, edit tx, id, :role_changed) }
+  if role != seen.value.role {
+    withdraw_orders_of(edit db, edit tx, id, :role_changed)
+    withdraw_invitations_from(staff, edit db, edit tx, id)
+  }
 }
 
 // For someone who has left. They're signed out and can't sign in, and their trades stay.
@@ -135,7 +138,8 @@ export mutation set_disabled(
   check_standing(tx, id, seen)
   if is_disabled {
     members.disable(edit tx, id, members.as_staff(staff), database)
-    withdraw_all_of(staff, edit db, edit tx, id, :disabled)
+    withdraw_orders_of(edit db, edit tx, id, :disabled)
+    withdraw_invitations_from(staff, edit db, edit tx, id)
   } else {
     members.enable(edit tx, id, members.as_staff(staff), database)
   }
