@@ -94,7 +94,7 @@ fn depot_prices(db: State, closing: Closing) -> List<DepotPrice> {
   closing.hauling.by_depot.map((id, hauling) => DepotPrice {
     name: depot_name(db, id),
     hauling,
-    price: price - hauling - closing.fee,
+    price: closing.charges_on(:offer, id).own_price(price),
   })
 }
 
@@ -119,5 +119,7 @@ fn last_priced_before(db: State, market: Int) -> (Int, Closing)? {
 
 // This is none for a depot that was added after the close.
 fn price_at(closing: Closing, depot_id: Text?) -> Dollars? {
-  (try closing.price) - (try closing.hauling.by_depot.get(try depot_id)) - closing.fee
+  price = try closing.price
+  if not closing.hauling.by_depot.has(try depot_id) { return none }
+  closing.charges_on(:offer, depot_id).own_price(price)
 }

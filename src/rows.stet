@@ -5,6 +5,7 @@ import unicode
 import server/private_rows { Private }
 import server/store
 import ../share/amounts { Dollars, Fee, Hauling, Limit, Side, Tons }
+import ../share/charges { Charges }
 
 pub type UserName = Text
   where not it.is_blank() and it.char_count() <= 100, "Enter a name of up to 100 characters."
@@ -93,9 +94,8 @@ pub data Closing {
   fee: Fee = 0,
 } where (price is not none) == (tons > 0)
 
-// Only a farmer pays the fee.
-pub fn Closing.fee_on(self, side: Side) -> Fee {
-  if side is :offer { @fee } else { 0 }
+pub fn Closing.charges_on(self, side: Side, depot_id: Text?) -> Charges {
+  Charges(side, @hauling.cost_from(depot_id), @fee)
 }
 
 // How a close left an order: filled in full, or else what became of its other tons. They lapse

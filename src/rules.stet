@@ -162,9 +162,10 @@ fn filled_orders(db: State, market: Int, closing: Closing) -> List<Filled> {
         side: order.side,
         asked: order.tons,
         tons: db.trades.get(key).map(trade => Int(unsealed(trade).tons)) else 0,
-        terminal_limit: order.limit
-          + closing.hauling.cost_from(order.depot_id)
-          + closing.fee_on(order.side),
+        terminal_limit: match order.side {
+          :offer => order.limit + closing.hauling.cost_from(order.depot_id) + closing.fee
+          :bid => order.limit
+        },
       }
     })
 }

@@ -99,8 +99,7 @@ fn line_for(
   price: Dollars,
 ) -> Line {
   OwnedTrade { id, owner, trade } = owned
-  hauling = closing.hauling.cost_from(trade.depot_id) * trade.tons
-  fee = closing.fee_on(trade.side) * trade.tons
+  charges = closing.charges_on(trade.side, trade.depot_id)
   Line {
     id,
     trader: account.name_of(db, owner),
@@ -108,9 +107,9 @@ fn line_for(
     side: trade.side,
     depot: trade.depot_id.map(depot_id => depot_name(db, depot_id)) else "",
     tons: trade.tons,
-    hauling,
-    fee,
-    amount: price * trade.tons - hauling - fee,
+    hauling: charges.hauling * trade.tons,
+    fee: charges.fee * trade.tons,
+    amount: charges.own_price(price) * trade.tons,
   }
 }
 

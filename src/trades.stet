@@ -89,8 +89,8 @@ fn outcome_of(member: Member, db: State, key: OrderKey, order: Order, closing: C
 
   (market, id) = key
   filled = member.tons_filled(db, market, id)
-  (hauling, fee) = (closing.hauling.cost_from(order.depot_id), closing.fee_on(order.side))
-  own_price = closing.price.map(price => price - hauling - fee)
+  charges = closing.charges_on(order.side, order.depot_id)
+  own_price = closing.price.map(price => charges.own_price(price))
   Outcome {
     id,
     market,
@@ -101,8 +101,8 @@ fn outcome_of(member: Member, db: State, key: OrderKey, order: Order, closing: C
     filled,
     fate: closing.fate_of(order, filled),
     price: closing.price,
-    hauling,
-    fee,
+    hauling: charges.hauling,
+    fee: charges.fee,
     own_price,
     amount: (own_price else 0) * filled,
   }
