@@ -2,7 +2,8 @@
 import editing { Draft }
 import extra/data_table { actions_column, column }
 import widgets/dialog
-import ../../share/amounts { Dollars }
+import ../../share/amounts { Dollars, Fee }
+import ../../share/charges { Charges }
 import ../../src/account
 import ../../src/depots { Details, ListedDepot }
 import ../../src/fees
@@ -48,7 +49,7 @@ view DepotsScreen() at "/depots" in Shell {
 view DepotTable(
   rows: List<ListedDepot>,
   last_price: Dollars?,
-  fee: Dollars,
+  fee: Fee,
   may_edit: Bool,
   on.choose: Text,
 ) {
@@ -64,10 +65,11 @@ view DepotTable(
   <data_table.Table table={@table} label="Depots" id="depots" empty="There are no depots yet.">
     view cell(depot, field) {
       Details { name, hauling, is_taking_offers } = depot.details
+      charges = Charges(:offer, hauling, fee)
       match field {
         "details.name" => <span class="whole">{name}</span>
         "details.hauling" => "{dollars(hauling)}"
-        "net" => "{last_price.map(price => dollars(price - hauling - fee)) else "None yet"}"
+        "net" => "{last_price.map(price => dollars(charges.own_price(price))) else "None yet"}"
         "details.is_taking_offers" => <span class="status" class.success={is_taking_offers}>
           if is_taking_offers { "Taking offers" } else { "Paused" }
         </span>

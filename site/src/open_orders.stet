@@ -5,7 +5,8 @@ import locale
 import time
 import extra/data_table { actions_column, column }
 import widgets/dialog
-import ../../share/amounts { Dollars, Side }
+import ../../share/amounts { Fee, Side }
+import ../../share/charges { Charges }
 import ../../share/market_day { is_expired }
 import ../../src/depots { ListedDepot }
 import ../../src/orders { OpenOrders, OwnOrder }
@@ -17,7 +18,7 @@ pub view OpenOrderList(
   open: OpenOrders,
   today: time.Date,
   all_depots: List<ListedDepot>,
-  fee: Dollars,
+  fee: Fee,
 ) {
   var edited: OwnOrder? = none
   var withdrawing: Seen<OwnOrder>? = none
@@ -110,7 +111,7 @@ view OrderTable(
   rows: List<OwnOrder>,
   today: time.Date,
   all_depots: List<ListedDepot>,
-  fee: Dollars,
+  fee: Fee,
   on.choose: OwnOrder,
   on.withdraw: Seen<OwnOrder>,
 ) {
@@ -134,7 +135,7 @@ view OrderTable(
         ("depot", none) => "Rail terminal"
         ("hauling", some(at)) => "{dollars(at.hauling)}"
         ("fee", _) => "{dollars(fee)}"
-        ("terminal", some(at)) => "{dollars(limit + at.hauling + fee)}"
+        ("terminal", some(at)) => "{dollars(Charges(side, at.hauling, fee).at_terminal(limit))}"
         ("actions", _) => <OrderButtons
           order={order}
           on.change={on.choose(order)}

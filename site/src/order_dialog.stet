@@ -4,7 +4,8 @@ import locale
 import time
 import widgets/dialog
 import widgets/toasts
-import ../../share/amounts { Dollars, Side }
+import ../../share/amounts { Dollars, Fee, Side }
+import ../../share/charges { Charges }
 import ../../src/depots { ListedDepot }
 import ../../src/orders { OwnOrder, Terms }
 import ../../src/prices
@@ -17,7 +18,7 @@ import ./words { dollars, tons_text }
 // of an earlier order, which it starts from and stands for.
 pub data Ticket { market: Int, side: Side, depot_id: Text?, leftover: Leftover? = none }
 
-pub view NewOrderDialog(ticket: Ticket, all_depots: List<ListedDepot>, fee: Dollars, on.close) {
+pub view NewOrderDialog(ticket: Ticket, all_depots: List<ListedDepot>, fee: Fee, on.close) {
   var draft = Draft<Terms>.blank().preset((edit new) => {
     if ticket.leftover is some(rest) {
       new.set(rest.terms)
@@ -51,7 +52,7 @@ pub view ChangeOrderDialog(
   side: Side,
   order: OwnOrder,
   all_depots: List<ListedDepot>,
-  fee: Dollars,
+  fee: Fee,
   on.close,
 ) {
   var draft = Draft.of(order.terms)
@@ -85,7 +86,7 @@ view OrderFields(
   side: Side,
   edit terms: Draft<Terms>,
   all_depots: List<ListedDepot>,
-  fee: Dollars,
+  fee: Fee,
 ) {
   live latest = Server.prices.latest()
   live depot = all_depots.first_where(it => it.id == @terms.depot_id.text())
@@ -114,8 +115,8 @@ view OrderFields(
       side={side}
       limit={limit}
       tons={@terms.tons.value()}
-      hauling={@depot?.details.hauling}
-      fee={if side is :offer { fee } else { 0 }}
+      charges={Charges(side, @depot?.details.hauling else 0, fee)}
+      has_depot={@depot is not none}
       last_price={(@latest else none)?.price}
     />
   }
@@ -154,7 +155,7 @@ table limit_label(side: Side) -> Str {
   :bid   => "Most you'd pay, at the terminal"
 }
 
-fn fee_hint(fee: Dollars) -> Text {
+fn fee_hint(fee: Fee) -> Text {
   "The cooperative's fee is now {dollars(fee)} a ton. The fee at the close is the one that counts."
 }
 
@@ -162,16 +163,16 @@ view Preview(
   side: Side,
   limit: Dollars,
   tons: Int?,
-  hauling: Dollars?,
-  fee: Dollars,
+  charges: Charges,
+  has_depot: Bool,
   last_price: Dollars?,
 ) {
-  live at_terminal = limit + (hauling else 0) + fee
+  live at_terminal = charges.at_terminal(limit)
 
   <dl class="figures preview">
-    if hauling is some(cost) {
-      <div><dt>"Hauling, as it stands"</dt> <dd>{dollars(cost)}</dd></div>
-      <div><dt>"Fee, as it stands"</dt> <dd>{dollars(fee)}</dd></div>
+    if has_depot {
+      <div><dt>"Hauling, as it stands"</dt> <dd>{dollars(charges.hauling)}</dd></div>
+      <div><dt>"Fee, as it stands"</dt> <dd>{dollars(charges.fee)}</dd></div>
       <div><dt>"Your offer at the terminal"</dt> <dd>{dollars(@at_terminal)}</dd></div>
     }
     if last_price is some(price) {
