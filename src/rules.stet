@@ -1,26 +1,84 @@
-// What each of the rules in `State.rules` tests. `before` and `after` are the two ends of a change.
+// The rules of `State.rules`, in its order. `before` and `after` are the two ends of a change, and
+// state.tests breaks each rule on purpose.
+//
+// Every rule is checked as the server runs. One that has `keeps_rule` and `proved require` is also
+// proved, so no route can even try to break it. `guard_rule` is for a rule that isn't proved in
+// that form, and a comment there says why.
 part of state
+
+fn is_by_a_manager(tx: saved_state.Tx) -> Bool { tx.role >= Role.manager.rank() }
+
+fn is_a_close(before: State, after: State) -> Bool { after.open_market != before.open_market }
+
+// ## Names and invitations
+// These aren't proved, since they depend on the accounts, which Stet's library keeps.
+
+fn name_rules(before: State, after: State, edit tx: saved_state.Tx) {
+  only_own_name =
+    after.names.all_changes(before.names, (member_id, _, _) => member_id == tx.user_id)
+  tx.guard_rule("only a manager can set someone else's name", only_own_name or is_by_a_manager(tx))
+}
+
+fn invitation_rules(before: State, after: State, edit tx: saved_state.Tx) {
+  // Only a manager's change can disable or demote a sender, so the others needn't read every
+  // invitation.
+  senders_are_managers = if is_by_a_manager(tx) {
+    after.invitations.all().values().all(it => is_a_manager(tx.members, it.sender_id))
+  } else {
+    after.invitations.all_changes(before.invitations, (_, _, invitation) => invitation is none)
+  }
+
+  tx.guard_rule("an invitation stands only while its sender is a manager", senders_are_managers)
+}
 
 fn is_a_manager(accounts: members.Members, id: Str) -> Bool {
   accounts.get(id) is some(member) and member.role == Role.manager.rank() and not member.disabled
 }
 
-// A close can only write in the market that it opens.
-fn only_open_orders_change(before: State, after: State) -> Bool {
-  after.orders.all_changes(before.orders, (key, _, _) => {
-    key.0 >= before.open_market and key.0 == after.open_market
-  })
+// ## Depots and the fee
+
+fn depot_rules(before: State, after: State, edit tx: saved_state.Tx) {
+  same_depots = after.depots.all_changes(before.depots, (_, _, _) => false)
+  kept_depots =
+    tx.keeps_rule("only a manager can change a depot", is_by_a_manager(tx) or same_depots)
+  proved require kept_depots
+
+  none_removed = after.depots.all_changes(before.depots, (_, _, depot) => depot is not none)
+  kept_every_depot = tx.keeps_rule("a depot is never deleted", none_removed)
+  proved require kept_every_depot
+
+  // Only a name that's new is tested, so a pair in older data can still be edited. This isn't
+  // proved, since it depends on how Unicode names are tidied and compared.
+  are_distinct = after.depots.all_new_values(
+    before.depots,
+    depot => depot.name,
+    name => after.depots.count_by(it => it.look, look_key(name)) == 1,
+  )
+  tx.guard_rule("a depot isn't given a name that looks like another's", are_distinct)
 }
 
-// A manager can withdraw an order, as they do when its trader leaves, but can't write one.
-fn only_own_orders_change(before: State, after: State, user_id: Str, is_manager: Bool) -> Bool {
-  after.orders.all_changes(before.orders, (_, old_order, new_order) => {
-    was_theirs = old_order is none or old_order?.owner == user_id
-    match new_order {
-      some(order) => was_theirs and order.owner == user_id
-      none => was_theirs or is_manager
-    }
-  })
+fn fee_rules(before: State, after: State, edit tx: saved_state.Tx) {
+  kept_fee = tx.keeps_rule(
+    "only a manager can change the fee",
+    is_by_a_manager(tx) or after.fee == before.fee,
+  )
+  proved require kept_fee
+}
+
+// ## Notices
+
+fn notice_rules(before: State, after: State, edit tx: saved_state.Tx) {
+  kept_told = tx.keeps_rule(
+    "a trader gets a notice of each order that someone else takes away",
+    taken_orders_get_notices(before, after, tx.user_id),
+  )
+  proved require kept_told
+
+  kept_notices = tx.keeps_rule(
+    "a notice stays as it is until its owner dismisses it",
+    only_owners_dismiss(before, after, tx.user_id),
+  )
+  proved require kept_notices
 }
 
 fn taken_orders_get_notices(before: State, after: State, user_id: Str) -> Bool {
@@ -46,6 +104,131 @@ fn tells_of(notice: Private<Notice>, key: OrderKey, order: Private<Order>) -> Bo
   notice.owner == order.owner and market == key.0 and orders.get(key.1) == order
 }
 
+fn only_owners_dismiss(before: State, after: State, user_id: Str) -> Bool {
+  after.notices.all_changes(before.notices, (_, old_notice, new_notice) => {
+    old_notice is none or (new_notice is none and old_notice?.owner == user_id)
+  })
+}
+
+// ## Markets that have closed
+
+fn closed_market_rules(before: State, after: State, edit tx: saved_state.Tx) {
+  kept_closed_orders = tx.keeps_rule(
+    "no order changes after its market has closed",
+    only_open_orders_change(before, after),
+  )
+  proved require kept_closed_orders
+
+  kept_results = tx.keeps_rule(
+    "a closed market's price and trades never change",
+    only_a_close_adds_results(before, after),
+  )
+  proved require kept_results
+}
+
+// A close can only write in the market that it opens.
+fn only_open_orders_change(before: State, after: State) -> Bool {
+  after.orders.all_changes(before.orders, (key, _, _) => {
+    key.0 >= before.open_market and key.0 == after.open_market
+  })
+}
+
+fn only_a_close_adds_results(before: State, after: State) -> Bool {
+  market = before.open_market
+  is_closing = is_a_close(before, after)
+  after.closings.all_changes(
+    before.closings,
+    (key, old_closing, _) => is_closing and key == market and old_closing is none,
+  )
+    and after.trades.all_changes(
+      before.trades,
+      (key, old_trade, _) => is_closing and key.0 == market and old_trade is none,
+    )
+}
+
+// ## A close
+
+fn closes_on_a_new_day(before: State, after: State, now: Moment) -> Bool {
+  market = before.open_market
+  today = market_date(now)
+  if before.closings.get(market - 1) is some(previous) and previous.date >= today { return false }
+  after.open_market == market + 1 and after.closings.get(market)?.date == today
+}
+
+fn close_rules(before: State, after: State, edit tx: saved_state.Tx) {
+  market = before.open_market
+
+  // Whichever change closes a market, the rows that it saves keep rules 5 to 8, 11 and 14 to 16 of
+  // NOTES.md.
+  if not tx.skips_proof {
+    proved require if before.has_no_early_rows() {
+      after.closings.row(market) is some(closing) and ledger.is_fair_close(after, market, closing)
+    }
+
+    proved require if before.has_no_early_rows() {
+      after.closings.row(market) is some(closing)
+        and ledger.carries_exactly(after, market, after.open_market, closing)
+        and ledger.makes_no_tons(after, market, after.open_market)
+        and ledger.tells_of_pauses(before, after, market, closing)
+    }
+  }
+
+  // That proof is in the ledger's words, which can't run, and it takes the store on trust. A close
+  // can't be undone, so close_checks.stet checks it as well, in words of its own.
+  tx.guard_rule("a close takes the fee as it stands", after.closings.get(market)?.fee == before.fee)
+  tx.guard_rule("tons bought equal tons sold", tons_balance(after, market))
+  tx.guard_rule("nobody trades beyond their order or its limit", trades_honor_orders(after, market))
+  tx.guard_rule("no grain is left that could have traded", nothing_left_crosses(after, market))
+  tx.guard_rule("every order gets its share", orders_get_their_shares(after, market))
+  tx.guard_rule(
+    "a close carries exactly the unfilled tons, on their trader's terms",
+    next_market_has_the_rests(after, market),
+  )
+  tx.guard_rule(
+    "a farmer gets one notice of the tons that a pause kept from being carried",
+    pauses_get_notices(before, after),
+  )
+}
+
+// ## The open market's orders, in any change but a close
+
+fn open_market_rules(before: State, after: State, edit tx: saved_state.Tx) {
+  kept_owners = tx.keeps_rule(
+    "nobody writes another person's order",
+    only_own_orders_change(before, after, tx.user_id, is_by_a_manager(tx)),
+  )
+  proved require kept_owners
+
+  kept_true_notices = tx.keeps_rule(
+    "a notice lists only its owner's orders, as they were withdrawn",
+    new_notices_are_true(before, after, tx.now),
+  )
+  proved require kept_true_notices
+
+  kept_sides = tx.keeps_rule(
+    "only farmers offer, and only mills bid",
+    new_orders_suit_role(before, after, tx.role),
+  )
+  proved require kept_sides
+
+  kept_one_each = tx.keeps_rule(
+    "an order stands for the same lapsed tons for life, and is the only open one that does",
+    lapsed_tons_get_one_order(before, after),
+  )
+  proved require kept_one_each
+}
+
+// A manager can withdraw an order, as they do when its trader leaves, but can't write one.
+fn only_own_orders_change(before: State, after: State, user_id: Str, is_manager: Bool) -> Bool {
+  after.orders.all_changes(before.orders, (_, old_order, new_order) => {
+    was_theirs = old_order is none or old_order?.owner == user_id
+    match new_order {
+      some(order) => was_theirs and order.owner == user_id
+      none => was_theirs or is_manager
+    }
+  })
+}
+
 // An order that's in a notice has left the market, so nobody trades what they were told was gone.
 fn new_notices_are_true(before: State, after: State, now: Moment) -> Bool {
   after.notices.all_changes(before.notices, (_, _, new_notice) => {
@@ -56,12 +239,6 @@ fn new_notices_are_true(before: State, after: State, now: Moment) -> Bool {
         and before.orders.get((market, id)) == order
         and not after.orders.has((market, id))
     })
-  })
-}
-
-fn only_owners_dismiss(before: State, after: State, user_id: Str) -> Bool {
-  after.notices.all_changes(before.notices, (_, old_notice, new_notice) => {
-    old_notice is none or (new_notice is none and old_notice?.owner == user_id)
   })
 }
 
@@ -98,149 +275,4 @@ fn has_twin(db: State, key: OrderKey, order: Private<Order>) -> Bool {
   theirs.any(
     (((_, id), other)) => id != key.1 and unsealed(other).stands_for == unsealed(order).stands_for
   )
-}
-
-fn closes_on_a_new_day(before: State, after: State, now: Moment) -> Bool {
-  market = before.open_market
-  today = market_date(now)
-  if before.closings.get(market - 1) is some(previous) and previous.date >= today { return false }
-  after.open_market == market + 1 and after.closings.get(market)?.date == today
-}
-
-fn only_a_close_adds_results(before: State, after: State) -> Bool {
-  market = before.open_market
-  is_closing = after.open_market != market
-  after.closings.all_changes(
-    before.closings,
-    (key, old_closing, _) => is_closing and key == market and old_closing is none,
-  )
-    and after.trades.all_changes(
-      before.trades,
-      (key, old_trade, _) => is_closing and key.0 == market and old_trade is none,
-    )
-}
-
-fn tons_balance(db: State, market: Int) -> Bool {
-  closing = db.closings.get(market) else return false
-  trades = db.trades.all().under(market).values().map(sealed => copy unsealed(sealed))
-  Side.all.all(side => trades.filter(it => it.side == side).sum(it => it.tons) == closing.tons)
-}
-
-fn trades_honor_orders(db: State, market: Int) -> Bool {
-  closing = db.closings.get(market) else return false
-  db.trades.all().under(market).to_list().all(((key, trade)) => {
-    db.orders.get(key) is some(order)
-      and order.owner == trade.owner
-      and honors(unsealed(trade), unsealed(order), closing)
-  })
-}
-
-fn honors(trade: Trade, order: Order, closing: Closing) -> Bool {
-  price = closing.price else return false
-  if is_expired(order.last_day, closing.date) { return false }
-  if trade.side != order.side or trade.depot_id != order.depot_id or trade.tons > order.tons {
-    return false
-  }
-
-  match order.side {
-    :offer => price - closing.hauling.cost_from(order.depot_id) - closing.fee >= order.limit
-    :bid => price <= order.limit
-  }
-}
-
-// An order as a close left it. `terminal_limit` includes its hauling and its fee.
-data Filled { side: Side, asked: Int, tons: Int, terminal_limit: Dollars }
-
-// This starts from the orders, and not from the trades, so it notices one that a close left out.
-fn filled_orders(db: State, market: Int, closing: Closing) -> List<Filled> {
-  orders = db.orders.all().under(market).to_list()
-  orders
-    .filter(row => not is_expired(unsealed(row.1).last_day, closing.date))
-    .map(((key, sealed)) => {
-      order = unsealed(sealed)
-      Filled {
-        side: order.side,
-        asked: order.tons,
-        tons: db.trades.get(key).map(trade => Int(unsealed(trade).tons)) else 0,
-        terminal_limit: match order.side {
-          :offer => order.limit + closing.hauling.cost_from(order.depot_id) + closing.fee
-          :bid => order.limit
-        },
-      }
-    })
-}
-
-// No farmer is left with wheat that a mill still wants, at a price that suits them both. With the
-// other rules of a close, that means that no price would have traded more.
-fn nothing_left_crosses(db: State, market: Int) -> Bool {
-  closing = db.closings.get(market) else return false
-  left = filled_orders(db, market, closing).filter(it => it.tons < it.asked)
-  lowest_offer =
-    left.filter(it => it.side is :offer).map(it => it.terminal_limit).min() else return true
-  left.all(it => it.side is :offer or it.terminal_limit < lowest_offer)
-}
-
-fn orders_get_their_shares(db: State, market: Int) -> Bool {
-  closing = db.closings.get(market) else return false
-  price = closing.price else return true
-  orders = filled_orders(db, market, closing)
-  Side.all.all(side => is_shared_fairly(orders.filter(it => it.side == side), price))
-}
-
-fn is_shared_fairly(one_side: [Filled], price: Dollars) -> Bool {
-  ahead = one_side.filter(it => if it.side is :offer {
-    it.terminal_limit < price
-  } else {
-    it.terminal_limit > price
-  })
-
-  tied = one_side.filter(it => it.terminal_limit == price)
-  (to_share, whole) = (tied.sum(it => it.tons), tied.sum(it => it.asked))
-  ahead.all(it => it.tons == it.asked)
-    and tied.all(it => (it.tons * whole - to_share * it.asked).abs() < whole)
-}
-
-// The unfilled tons of each order whose last day is after the close's date, under that order's key.
-fn standing_rests(db: State, market: Int, closing: Closing) -> List<OrderRow> {
-  db.orders.all().under(market).to_list().filter_map(((key, sealed)) => {
-    var rest = copy unsealed(sealed)
-    if (try rest.last_day) <= closing.date { return none }
-    if db.trades.get(key) is some(trade) {
-      rest.tons = try Tons.of(rest.tons - unsealed(trade).tons)
-      rest.traded_before += unsealed(trade).tons
-    }
-
-    (key, Private(sealed.owner, rest))
-  })
-}
-
-fn next_market_has_the_rests(db: State, market: Int) -> Bool {
-  closing = db.closings.get(market) else return false
-  due = standing_rests(db, market, closing).filter(((_, rest)) => not is_paused(db, rest))
-  db.orders.all().under(market + 1).to_list()
-    == due.map((((_, id), rest)) => ((market + 1, id), rest))
-}
-
-fn is_paused(db: State, order: Private<Order>) -> Bool {
-  unsealed(order).depot_id is some(id) and db.depots.get(id)?.is_taking_offers == false
-}
-
-// Each farmer with tons that a pause stopped gets one notice of just those, and nobody else gets
-// any.
-fn pauses_get_notices(before: State, after: State) -> Bool {
-  market = before.open_market
-  closing = after.closings.get(market) else return false
-  stopped = standing_rests(after, market, closing).filter(((_, rest)) => is_paused(after, rest))
-  by_farmer = stopped.group_by(((_, rest)) => copy rest.owner)
-  each_gets_one = by_farmer.all((farmer, _) => {
-    after.notices.count_by(it => it.trader, farmer)
-      == before.notices.count_by(it => it.trader, farmer) + 1
-  })
-
-  each_gets_one and after.notices.all_changes(before.notices, (_, _, new_notice) => {
-    sealed = new_notice else return true
-    theirs = by_farmer.get(sealed.owner) else return false
-    orders = Map.of(theirs, (((_, id), rest)) => (id, rest))
-    unsealed(sealed) == Notice { market, date: closing.date, reason: :depot_paused, orders }
-  })
 }

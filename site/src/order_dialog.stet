@@ -82,12 +82,7 @@ pub view ChangeOrderDialog(
   </dialog.Dialog>
 }
 
-view OrderFields(
-  side: Side,
-  edit terms: Draft<Terms>,
-  all_depots: List<ListedDepot>,
-  fee: Fee,
-) {
+view OrderFields(side: Side, edit terms: Draft<Terms>, all_depots: List<ListedDepot>, fee: Fee) {
   live latest = Server.prices.latest()
   live depot = all_depots.first_where(it => it.id == @terms.depot_id.text())
 
