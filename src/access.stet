@@ -3,9 +3,10 @@ import calls
 import server/backend { Staff, Tx, User }
 import server/private_rows { Private }
 import ../share/amounts { Side }
+import ../share/fate { Fate }
 import ./ledger
 import ./roles { Role }
-import ./rows { Fate, Notice, Order, Trade, unsealed }
+import ./rows { Notice, Order, Trade, unsealed }
 import ./state { State }
 
 // A caller whom a manager has let in. Only this module can make one, so nothing that needs one can

@@ -6,12 +6,13 @@ import time
 import server/backend { Now, Staff, Tx }
 import server/private_rows { Private }
 import ../share/amounts { Dollars, Fee, Side }
+import ../share/fate { Fate }
 import ../share/market_day { is_expired, market_date }
 import ./auction/book { Lot }
 import ./auction/crossing { Crossing, cross }
 import ./auction/model
 import ./ledger
-import ./rows { Closing, Fate, HaulingCosts, Notice, Order, OrderKey, OrderRow, Trade, unsealed }
+import ./rows { Closing, HaulingCosts, Notice, Order, OrderKey, OrderRow, Trade, unsealed }
 import ./state { State }
 
 // All that a manager is told of the open market.

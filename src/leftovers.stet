@@ -9,7 +9,8 @@ import ./state { State }
 pub fn check_can_enter_again(member: Member, db: State, side: Side, lapsed_id: Str) {
   has_lapsed = member.last_market_before(db, db.open_market) is some(market)
     and member.find_order(db, market, lapsed_id)?.side == side
-    and member.fate_of(db, market, lapsed_id) is some(:lapsed | :expired | :depot_paused)
+    and member.fate_of(db, market, lapsed_id) is some(fate)
+    and fate.has_lapsed()
   if not has_lapsed { fail calls.not_found("Those tons can't be entered again.") }
 
   if member.own_orders(db, db.open_market).any(((_, order)) => order.stands_for == lapsed_id) {

@@ -1,11 +1,11 @@
 // The rows that the server saves. A form shows the message that follows each `where`.
-import fields
 import time
 import unicode
 import server/private_rows { Private }
 import server/store
 import ../share/amounts { Dollars, Fee, Hauling, Limit, Side, Tons }
 import ../share/charges { Charges }
+import ../share/fate { Fate }
 
 pub type UserName = Text
   where not it.is_blank() and it.char_count() <= 100, "Enter a name of up to 100 characters."
@@ -97,12 +97,6 @@ pub data Closing {
 pub fn Closing.charges_on(self, side: Side, depot_id: Text?) -> Charges {
   Charges(side, @hauling.cost_from(depot_id), @fee)
 }
-
-// How a close left an order: filled in full, or else what became of its other tons. They lapse
-// unless they're carried.
-pub type Fate = filled | carried | lapsed | expired | depot_paused
-
-pub Fate is fields.Fields
 
 pub fn Closing.fate_of(self, order: Order, filled: Int) -> Fate {
   if filled >= order.tons { return :filled }

@@ -3,12 +3,13 @@ import fields
 import time
 import server/backend { User }
 import ../share/amounts { Dollars, Side }
+import ../share/fate { Fate }
 import ./access { Member }
 import ./depots { depot_name }
 import ./ledger
 import ./orders { Terms }
 import ./prices { closing_of }
-import ./rows { Closing, Fate, Order, OrderKey, unsealed }
+import ./rows { Closing, Order, OrderKey, unsealed }
 import ./state { State }
 
 // `hauling` and `fee` are per ton. `own_price` is what a ton came to for this trader, which for a

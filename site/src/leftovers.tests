@@ -37,9 +37,11 @@ test "each open order stands for one leftover, and for its very own if it has on
   outcomes = List.filled_by(left.size, i => outcome_with(i, left[i], i % 2))
   own = entered.map(it => OwnOrder { id: "", market: 2, terms: it.terms() })
   open = OpenOrders { market: 2, side: :offer, orders: own, usual_depot_id: none }
-  ids = still_to_enter(outcomes, open)
+  leftovers = still_to_enter(outcomes, open)
+  ids = leftovers.map(it => it.order_id)
   shown = ids.map(id => copy left[id.to_int() else panic("the ids are positions")])
   expect Set.of(ids).size == ids.size
+  expect leftovers.map(it => it.terms) == shown.map(it => it.terms())
 
   for kind in left {
     [had, has, offered] = [left, entered, shown].map(

@@ -95,7 +95,7 @@ view MarketScreen() at "/" in Shell {
 }
 
 view LastResult(outcomes: List<Outcome>, open: OpenOrders, on.repeat: Leftover) {
-  live repeatable = still_to_enter(outcomes, open)
+  live leftovers = still_to_enter(outcomes, open)
 
   first = outcomes.first() else return
 
@@ -104,7 +104,7 @@ view LastResult(outcomes: List<Outcome>, open: OpenOrders, on.repeat: Leftover) 
       <h2>"How you did on {locale.date(first.date)}"</h2>
       <a href="/prices/{first.market}">"See that market"</a>
     </header>
-    <OutcomeList outcomes={outcomes} repeatable={@repeatable} on.repeat={on.repeat(value)}/>
+    <OutcomeList outcomes={outcomes} leftovers={@leftovers} on.repeat={on.repeat(value)}/>
   </section>
 }
 

@@ -2,11 +2,11 @@
 import locale
 import ../../src/orders { Terms }
 import ../../src/trades { Outcome }
-import ./leftovers { Leftover, remainder }
+import ./leftovers { Leftover }
 import ./words { dollars, tons_text, traded }
 
-// The orders in `repeatable` get a button to enter what lapsed of them again.
-pub view OutcomeList(outcomes: List<Outcome>, repeatable: List<Text> = [], on.repeat: Leftover) {
+// Each of the `leftovers` gets a button beside its order, to enter it again.
+pub view OutcomeList(outcomes: List<Outcome>, leftovers: List<Leftover> = [], on.repeat: Leftover) {
   <ul class="list outcomes">
     for outcome in outcomes {
       <li>
@@ -16,7 +16,7 @@ pub view OutcomeList(outcomes: List<Outcome>, repeatable: List<Text> = [], on.re
           if costs_in_all(outcome) is some(sentence) { <small>{sentence}</small> }
           if sequel(outcome) is some(sentence) { <small>{sentence}</small> }
         </div>
-        if repeatable.has(outcome.id) and remainder(outcome) is some(leftover) {
+        if leftovers.first_where(it => it.order_id == outcome.id) is some(leftover) {
           <button class="small" on.click={on.repeat(leftover)}>
             if outcome.side is :offer { "Offer" } else { "Bid for" }
             " {tons_text(leftover.terms.tons)} again"
