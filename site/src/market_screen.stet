@@ -41,7 +41,11 @@ view MarketScreen() at "/" in Shell {
       <button
         class="primary"
         disabled={side is :offer and not @has_depot}
-        on.click={@ticket = Ticket { market: @open.market, side, depot_id: @open.usual_depot_id }}
+        on.click={@ticket = Ticket {
+          market: @open.market,
+          side,
+          start: :blank(@open.usual_depot_id),
+        }}
       >
         <Icon name={icons.plus}/>{call_to_trade(side)}
       </button>
@@ -71,7 +75,7 @@ view MarketScreen() at "/" in Shell {
     <LastResult
       outcomes={@outcomes}
       open={@open}
-      on.repeat={@ticket = Ticket { market: @open.market, side, depot_id: none, leftover: value }}
+      on.repeat={@ticket = Ticket { market: @open.market, side, start: :again(value) }}
     />
     if @ticket is some(ticket) {
       <NewOrderDialog

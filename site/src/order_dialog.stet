@@ -14,16 +14,22 @@ import ./leftovers { Leftover }
 import ./words { dollars, tons_text }
 
 // A new order that's being written. It keeps the market and the side that it began with, so that
-// it's refused if that market closes or the trader's role changes meanwhile. `leftover` is the rest
-// of an earlier order, which it starts from and stands for.
-pub data Ticket { market: Int, side: Side, depot_id: Text?, leftover: Leftover? = none }
+// it's refused if that market closes or the trader's role changes meanwhile.
+pub data Ticket { market: Int, side: Side, start: Start }
+
+// A form starts blank, apart from a farmer's usual depot, or else from lapsed tons, which its order
+// then stands for.
+pub type Start = blank(depot_id: Text?) | again(Leftover)
+
+fn Ticket.stands_for(self) -> Text? {
+  if @start is :again(leftover) { leftover.order_id } else { none }
+}
 
 pub view NewOrderDialog(ticket: Ticket, all_depots: List<ListedDepot>, fee: Fee, on.close) {
   var draft = Draft<Terms>.blank().preset((edit new) => {
-    if ticket.leftover is some(rest) {
-      new.set(rest.terms)
-    } else {
-      new.depot_id.set(ticket.depot_id)
+    match ticket.start {
+      :blank(depot_id) => new.depot_id.set(depot_id)
+      :again(leftover) => new.set(leftover.terms)
     }
   })
 
@@ -33,7 +39,7 @@ pub view NewOrderDialog(ticket: Ticket, all_depots: List<ListedDepot>, fee: Fee,
       key={ticket.market}
       data-never-store=""
       on.submit={
-        _ = await Server.orders.place(ticket.market, form, stands_for: ticket.leftover?.order_id)
+        _ = await Server.orders.place(ticket.market, form, stands_for: ticket.stands_for())
         toasts.show("Your {ticket.side.name} is in, and sealed.", kind: :success)
         on.close()
       }
