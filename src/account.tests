@@ -7,24 +7,27 @@ import ./main { play }
 
 // `Server.FILE.NAME(…)` makes the call that the page would. A client's `send` sends it and returns
 // the result, or fails as it would on the page. `post_call` returns the whole reply.
-pub fn joined(name: Str) -> TestClient {
+pub fn joined(name: Str, full_name: Str? = none) -> TestClient {
   since = checkpoint()
-  _ = post_join(name, none)
-  as_user(name).with_login(post_join(name, mailed_code(name, since)))
+  _ = post_join(name, none, full_name: full_name)
+  as_user(name).with_login(post_join(name, mailed_code(name, since), full_name: full_name))
 }
 
-fn post_join(name: Str, code: Text?) -> Reply {
-  anonymous().post_call(Server.account.join(name, "{name}@example.com", "a-password", code))
+fn post_join(name: Str, code: Text?, full_name: Str? = none) -> Reply {
+  anonymous()
+    .post_call(Server.account.join(full_name else name, email_of(name), "a-password", code))
+}
+
+// A scene calls each person by the start of their address, or by all of it if it isn't at
+// example.com.
+pub fn email_of(name: Str) -> Text {
+  if name.has('@') { name } else { "{name}@example.com" }
 }
 
 // Returns the code in the newest mail to them, which starts with that or with a link that ends in
 // it.
 pub fn mailed_code(name: Str, since: Checkpoint) -> Text {
-  code_mailed_to("{name.lower_ascii()}@example.com", since)
-}
-
-pub fn code_mailed_to(email: Str, since: Checkpoint) -> Text {
-  to_them: Text = "MAIL {email}"
+  to_them: Text = "MAIL {email_of(name).lower_ascii()}"
   expect becomes_true(20s, () => not since.outgoing_calls(to_them).is_empty())
   line = copy last_as_reply(since.outgoing_calls(to_them)).body.lines()[0]
   Text(line.cut('#').1 else line)
@@ -32,13 +35,13 @@ pub fn code_mailed_to(email: Str, since: Checkpoint) -> Text {
 
 // The settings in `play` add a manager, who is `signed_in("manager")`.
 pub fn signed_in(name: Str) -> TestClient {
-  signing_in = Server.account.sign_in("{name}@example.com", "a-password")
+  signing_in = Server.account.sign_in(email_of(name), "a-password")
   as_user(name).with_login(anonymous().post_call(signing_in))
 }
 
 pub fn join_by_form(tab: BrowserTab, name: Str) {
   tab.click("Create an account")
-  tab.type("Email", "{name}@example.com")
+  tab.type("Email", email_of(name))
   tab.type("Name", name)
   tab.type("Password", "a-password")
   since = checkpoint()
@@ -48,7 +51,7 @@ pub fn join_by_form(tab: BrowserTab, name: Str) {
 }
 
 pub fn sign_in_by_form(tab: BrowserTab, name: Str, password: Str) {
-  tab.type("Email", "{name}@example.com")
+  tab.type("Email", email_of(name))
   tab.type("Password", password)
   tab.click("Sign in")
 }

@@ -5,28 +5,11 @@ import test_tabs { css }
 import server/scenarios { TestClient, anonymous, checkpoint, kill, start, wait }
 import ./account { mailed_code, signed_in }
 import ./main { main_after_older_invitation, play, scene_settings }
-import ./people { invited, listed, seen_as }
+import ./people { accept, invited, listed, seen_as, send_invitation }
 import ./reset
 import ./roles { Role }
 
 with scenarios, test_tabs
-
-// Returns the code in their link.
-fn invite(sender: TestClient, name: Str, role: Role = :farmer) -> Text {
-  since = checkpoint()
-  sender.send(Server.people.invite(name, "{name}@example.com", role))
-  mailed_code(name, since)
-}
-
-// Returns whether the link let them choose a password.
-fn accept(code: Str) -> Bool {
-  anonymous().send(Server.reset.set_password(code, "a-password")) catch refusal {
-    expect refusal.code == "bad-link"
-    return false
-  }
-
-  true
-}
 
 // Returns whether "Forgot your password?" mails them a link.
 fn can_get_a_link(name: Str) -> Bool {
@@ -63,9 +46,9 @@ test "a manager's unaccepted invitations go when she does, and don't come back w
     each((Decision.disable, Decision.enable), (Decision.make(:farmer), Decision.make(:manager)))
   play(() => {
     (first, (meg, _)) = (signed_in("manager"), invited("meg", :manager))
-    megs_links = [invite(meg, "meg2", :manager), invite(meg, "cy")]
-    expect accept(invite(meg, "di"))
-    eds_link = invite(first, "ed")
+    megs_links = [send_invitation(meg, "meg2", :manager), send_invitation(meg, "cy")]
+    expect accept(send_invitation(meg, "di"))
+    eds_link = send_invitation(first, "ed")
     kill()
     start([])
 
@@ -77,15 +60,15 @@ test "a manager's unaccepted invitations go when she does, and don't come back w
       expect signed_in("di").send(Server.account.my_role()) is :farmer
     }
 
-    expect can_get_a_link("di") and accept(eds_link) and accept(invite(first, "cy"))
+    expect can_get_a_link("di") and accept(eds_link) and accept(send_invitation(first, "cy"))
   })
 }
 
 test "an invitation that's sent again belongs to whoever sent it last" {
   play(() => {
     (first, (meg, _)) = (signed_in("manager"), invited("meg", :manager))
-    cys_links = [invite(first, "cy"), invite(meg, "cy")]
-    dis_links = [invite(meg, "di"), invite(first, "di")]
+    cys_links = [send_invitation(first, "cy"), send_invitation(meg, "cy")]
+    dis_links = [send_invitation(meg, "di"), send_invitation(first, "di")]
     decide_about("meg", first, :disable)
     expect cys_links.map(accept) == [false, false] and dis_links.map(accept) == [false, true]
   })
@@ -103,7 +86,7 @@ test "an invitation whose sender isn't known still works" {
 test "the question about a manager says that their invitations will be withdrawn" {
   (choice, answer) = each(("Disable account", "Disable"), ("Make a mill", "Change role"))
   play(() => {
-    _ = invite(invited("meg", :manager).0, "cy")
+    _ = send_invitation(invited("meg", :manager).0, "cy")
     office = signed_in("manager").open_tab("/people")
     warning = "Any unaccepted invitations that they were the last to send will be withdrawn."
     for step in ["Change cy@example.com", choice] { office.click(step) }
@@ -147,7 +130,7 @@ fn Guestbook.pending_for(self, guest: Guest) -> Sent? {
 fn Guestbook.apply(edit self, first: TestClient, step: Step) {
   match step {
     :invite(sender, guest, role) if is_managing(first, sender) and not @accepted.has(guest) => {
-      link = invite(signed_in(sender.name), guest.name, role)
+      link = send_invitation(signed_in(sender.name), guest.name, role)
       @pending.retain(it => it.guest != guest)
       @pending.push(Sent { guest, sender, link })
       @all_links.push(link)
@@ -209,7 +192,7 @@ test "no invitation outlasts a race with its sender being dismissed" {
   decision = each(Decision.disable, Decision.make(:farmer))
   play(() => {
     (first, (meg, _)) = (signed_in("manager"), invited("meg", :manager))
-    (cys_link, dismissal) = (invite(meg, "cy"), decision_about("meg", first, decision))
+    (cys_link, dismissal) = (send_invitation(meg, "cy"), decision_about("meg", first, decision))
     replies = simulate(only: [], () => tasks.map_index(3, i => match i {
       0 => first.post_call(dismissal)
       1 => meg.post_call(Server.people.invite("meg2", "meg2@example.com", :manager))
@@ -250,7 +233,7 @@ test "an invitation that's slow to arrive is refused if its sender is dismissed 
 test "an invitee who was disabled doesn't outlast their sender either" {
   play(() => {
     first = signed_in("manager")
-    _ = invite(invited("meg", :manager).0, "meg2", :manager)
+    _ = send_invitation(invited("meg", :manager).0, "meg2", :manager)
     for name in ["meg2", "meg"] { decide_about(name, first, :disable) }
     expect names_listed(first) == ["Manager", "meg"]
   })

@@ -1,6 +1,6 @@
 import test_tabs { BrowserTab, css, open_tab }
 import server/scenarios { TestClient, anonymous, becomes_true, checkpoint, wait }
-import ./account { joined, mailed_code, signed_in }
+import ./account { email_of, joined, mailed_code, signed_in }
 import ./closing
 import ./co_op { bid, table_rows }
 import ./main { play }
@@ -9,13 +9,33 @@ import ./reset
 import ./roles { Role }
 import ./depots
 
-// Returns someone whom the manager has invited, and their account's id. `name` begins their
-// address.
+// Returns someone who has accepted the manager's invitation, and their account's id.
 pub fn invited(name: Str, role: Role = :farmer, full_name: Str? = none) -> (TestClient, Text) {
-  (manager, since) = (signed_in("manager"), checkpoint())
-  manager.send(Server.people.invite(full_name else name, "{name}@example.com", role))
-  anonymous().send(Server.reset.set_password(mailed_code(name, since), "a-password"))
+  manager = signed_in("manager")
+  expect accept(send_invitation(manager, name, role, full_name: full_name))
   (signed_in(name), id_of(manager, name))
+}
+
+// Returns the code in their link.
+pub fn send_invitation(
+  sender: TestClient,
+  name: Str,
+  role: Role = :farmer,
+  full_name: Str? = none,
+) -> Text {
+  since = checkpoint()
+  sender.send(Server.people.invite(full_name else name, email_of(name), role))
+  mailed_code(name, since)
+}
+
+// Returns whether the link let them choose a password.
+pub fn accept(code: Str) -> Bool {
+  anonymous().send(Server.reset.set_password(code, "a-password")) catch refusal {
+    expect refusal.code == "bad-link"
+    return false
+  }
+
+  true
 }
 
 // How a manager's screen showed the person that they decided about.
@@ -37,7 +57,7 @@ pub fn give_role(manager: TestClient, name: Str, new_role: Role) {
 
 pub fn listed(staff: TestClient, name: Str) -> Person {
   everyone = staff.send(Server.people.list())
-  everyone.first_where(it => it.email == "{name}@example.com") else panic("not listed")
+  everyone.first_where(it => it.email == email_of(name)) else panic("not listed")
 }
 
 fn id_of(staff: TestClient, name: Str) -> Text { listed(staff, name).id }
@@ -67,7 +87,7 @@ test "the manager invites a mill, makes them a farmer, and disables them"
     office.type("Their email", "ann@example.com")
     office.type("Their role", "Mill")
     office.click("Invite")
-    anonymous().send(Server.reset.set_password(mailed_code("ann", since), "a-password"))
+    expect accept(mailed_code("ann", since))
     ann = signed_in("ann")
     expect ann.send(Server.account.my_role()) is :mill
 
@@ -117,9 +137,8 @@ test "a manager can disable another, even the first, but not themselves" with sc
 test "withdrawing an invitation ends its link, unless it has changed since it was shown"
     with scenarios, test_tabs {
   play(() => {
-    (manager, since) = (signed_in("manager"), checkpoint())
-    manager.send(Server.people.invite("Cy", "cy@example.com", :mill))
-    code = mailed_code("cy", since)
+    manager = signed_in("manager")
+    code = send_invitation(manager, "cy", :mill)
     expect manager.send(Server.people.withdraw(id_of(manager, "cy"), seen_as(:farmer))) fails e
       and e.code == "changed_elsewhere"
 

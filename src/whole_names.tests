@@ -1,13 +1,12 @@
 // From 360 px up, every address and depot's name can be read whole, on a page that fits its screen.
 import test_tabs { BrowserTab, css }
-import server/scenarios { TestClient, anonymous, as_user, checkpoint }
-import ./account { code_mailed_to, signed_in }
+import server/scenarios { TestClient }
+import ./account { joined, signed_in }
 import ./co_op { bid, close_today, march, offer, order_as, table_rows }
 import ./depots { add_depot, change_depot }
 import ./fees { set_fee }
 import ./main { play }
-import ./people { invited }
-import ./reset
+import ./people { invited, send_invitation }
 import ./roles { Role }
 
 with scenarios, test_tabs
@@ -26,18 +25,12 @@ fn are_on_screen(tab: BrowserTab, target: Str, width: Int) -> Bool {
 
 // ## Addresses
 
-fn join_as(name: Str, email: Str) {
-  since = checkpoint()
-  anonymous().send(Server.account.join(name, email, "a-password", none))
-  anonymous().send(Server.account.join(name, email, "a-password", code_mailed_to(email, since)))
-}
-
 test "a manager can tell a mill from a stranger by their addresses, before and after letting them in" {
   set_time_limit(2m)
   mill = "grain.purchasing@prairieflourmills.example.com"
   addresses: List<Text> = [mill, "{mill}.evil.example"]
   play(() => {
-    for email in addresses { join_as("Prairie Flour Mills", email) }
+    for email in addresses { _ = joined(email, full_name: "Prairie Flour Mills") }
     office = signed_in("manager").open_tab("/people")
     for are_waiting in [true, false] {
       for width in [360, 390, 700, 820] {
@@ -76,18 +69,15 @@ test "the longest addresses are whole wherever they're shown, beside the longest
   ) else never
   name = each("W".repeat(100), "Ann Lee and Daughters of the North Battleford Grain Growers", "Al")
   play(() => {
-    (manager, since) = (signed_in("manager"), checkpoint())
+    manager = signed_in("manager")
     biggar = add_depot(manager, "Biggar", 5)
     for (email, role) in [(farmer, Role.farmer), (mill, Role.mill)] {
-      manager.send(Server.people.invite(name, email, role))
-      anonymous().send(Server.reset.set_password(code_mailed_to(email, since), "a-password"))
-      login = anonymous().post_call(Server.account.sign_in(email, "a-password"))
-      _ = as_user(role.name).with_login(login).send(order_as(role, biggar))
+      _ = invited(email, role, full_name: name).0.send(order_as(role, biggar))
     }
 
     manager.send(close_today(1))
-    manager.send(Server.people.invite(name, invitee, :manager))
-    join_as(name, newcomer)
+    _ = send_invitation(manager, invitee, :manager, full_name: name)
+    _ = joined(newcomer, full_name: name)
     office = manager.open_tab("/prices/1")
     check_every_width(office, [farmer, mill])
     office.visit("/people")
