@@ -7,7 +7,7 @@ import ./depots { add_depot, change_depot }
 import ./fees { set_fee }
 import ./main { play }
 import ./orders { resize }
-import ./people { give_role, invited, seen_as }
+import ./people { decide_about, invited, seen_as }
 import ./closing
 import ./roles { Role }
 
@@ -86,7 +86,9 @@ fn set_up_closed_market(name: Str, trading_roles: [Role]) -> Customer {
   depot_id = add_depot(manager, "{name} spur", 4)
   for i, role in trading_roles {
     _ = customer.people[i].send(order_as(role, depot_id, market: market))
-    for new_role in [Role.manager, role] { give_role(manager, "{role.name}-{name}", new_role) }
+    for new_role in [Role.manager, role] {
+      decide_about("{role.name}-{name}", manager, :make(new_role))
+    }
   }
 
   // No route for a closed market takes an id for a leaver to try.

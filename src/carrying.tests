@@ -9,7 +9,7 @@ import ./co_op { CoOp, bid, close_today, march, offer, open_orders, table_rows }
 import ./depots { change_depot }
 import ./main { play }
 import ./orders { redate, resize }
-import ./people { disable_and_enable }
+import ./people { Decision, decide_about }
 import ./prices
 import ./trades
 
@@ -208,7 +208,7 @@ test "a withdrawal that's confirmed after the close is refused, and a manager's 
     expect standing(ann) == [(70, 30)] and not tab.is_visible("Withdraw it")
     tab.close()
 
-    disable_and_enable(manager, "ann")
+    for decision in [Decision.disable, Decision.enable] { decide_about("ann", manager, decision) }
     back = signed_in("ann").open_tab("/")
     expect back.texts(css(".notice li"))
       == ["Offer of 70 t from Biggar at $200.00 a ton, until Mar 10, 2027"]

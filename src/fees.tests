@@ -6,7 +6,7 @@ import ./account { joined, signed_in }
 import ./co_op { CoOp, bid, cells, close_today, downloaded_rows, march, offer, table_rows }
 import ./depots { add_depot }
 import ./main { play }
-import ./people { give_role, invited }
+import ./people { decide_about, invited }
 import ./prices
 import ./settlement
 import ./trades
@@ -257,7 +257,7 @@ test "a farmer who is made a mill has totals for each side, and pays no fee on w
     CoOp { manager, ann, bo, biggar, .. } = co_op
     set_fee(manager, 2)
     sell_a_hundred(co_op)
-    give_role(manager, "ann", :mill)
+    decide_about("ann", manager, :make(:mill))
     _ = bo.send(offer(biggar, 40, 200, market: 2))
     _ = ann.send(bid(40, 213, market: 2))
     manager.send(close_today(2))

@@ -1,11 +1,13 @@
 // What becomes of an invitation when the manager who sent it is disabled or given another role.
-import calls { ExportCall }
 import tasks
 import test_tabs { css }
 import server/scenarios { TestClient, anonymous, checkpoint, kill, start, wait }
 import ./account { mailed_code, signed_in }
 import ./main { main_after_older_invitation, play, scene_settings }
-import ./people { accept, invited, listed, seen_as, send_invitation }
+import ./people {
+  Decision, accept, decide_about, decision_about, invited, listed, refusal_after, seen_as,
+  send_invitation,
+}
 import ./reset
 import ./roles { Role }
 
@@ -22,22 +24,6 @@ fn can_get_a_link(name: Str) -> Bool {
 
 fn names_listed(manager: TestClient) -> List<Text> {
   manager.send(Server.people.list()).map(it => it.name).sorted()
-}
-
-type Decision = disable | enable | make(Role)
-
-fn decision_about(name: Str, manager: TestClient, decision: Decision) -> ExportCall<()> {
-  people.Person { id, role, is_disabled, .. } = listed(manager, name)
-  seen = seen_as(role, is_disabled: is_disabled)
-  match decision {
-    :disable => Server.people.set_disabled(id, seen, true)
-    :enable => Server.people.set_disabled(id, seen, false)
-    :make(new_role) => Server.people.set_role(id, seen, new_role)
-  }
-}
-
-fn decide_about(name: Str, manager: TestClient, decision: Decision) {
-  manager.send(decision_about(name, manager, decision))
 }
 
 test "a manager's unaccepted invitations go when she does, and don't come back with her" {
@@ -185,22 +171,22 @@ test "a link lets someone in just while its sender has stayed a manager" (
   })
 }
 
-// ## A manager who is dismissed while her invitations are on their way
+// ## A manager who is disabled or demoted while her invitations are on their way
 
-test "no invitation outlasts a race with its sender being dismissed" {
+test "no invitation outlasts a race with its sender being disabled or demoted" {
   set_time_limit(5m)
   decision = each(Decision.disable, Decision.make(:farmer))
   play(() => {
     (first, (meg, _)) = (signed_in("manager"), invited("meg", :manager))
-    (cys_link, dismissal) = (send_invitation(meg, "cy"), decision_about("meg", first, decision))
+    (cys_link, deciding) = (send_invitation(meg, "cy"), decision_about("meg", first, decision))
     replies = simulate(only: [], () => tasks.map_index(3, i => match i {
-      0 => first.post_call(dismissal)
+      0 => first.post_call(deciding)
       1 => meg.post_call(Server.people.invite("meg2", "meg2@example.com", :manager))
       else => anonymous().post_call(Server.reset.set_password(cys_link, "a-password"))
     }))
 
     expect replies[0].status() == 200
-    expect [200, if decision is :disable { 401 } else { 403 }].has(replies[1].status())
+    expect [200, refusal_after(decision)].has(replies[1].status())
     expect [200, 400].has(replies[2].status())
     stayed: List<Text> = if replies[2].status() == 200 {
       ["Manager", "cy", "meg"]
@@ -212,9 +198,9 @@ test "no invitation outlasts a race with its sender being dismissed" {
   })
 }
 
-// The request is signed in when its headers come, which is before the dismissal.
-test "an invitation that's slow to arrive is refused if its sender is dismissed meanwhile" {
-  (decision, refusal) = each((Decision.disable, 401), (Decision.make(:farmer), 403))
+// The request is signed in when its headers come, which is before the decision.
+test "an invitation that's slow to arrive is refused if its sender is disabled or demoted meanwhile" {
+  decision = each(Decision.disable, Decision.make(:farmer))
   play(() => {
     (first, (meg, _)) = (signed_in("manager"), invited("meg", :manager))
     invitation = Server.people.invite("meg2", "meg2@example.com", :manager)
@@ -226,7 +212,7 @@ test "an invitation that's slow to arrive is refused if its sender is dismissed 
       },
     )
 
-    expect reply.status() == refusal and names_listed(first) == ["Manager", "meg"]
+    expect reply.status() == refusal_after(decision) and names_listed(first) == ["Manager", "meg"]
   })
 }
 

@@ -8,7 +8,7 @@ import ./co_op { CoOp, bid, close_today, march, offer, open_orders }
 import ./depots { change_depot }
 import ./main { play }
 import ./orders { OwnOrder, Terms, resize }
-import ./people { give_role }
+import ./people { decide_about }
 import ./roles { Role }
 import ./trades
 
@@ -154,7 +154,7 @@ test "only a trader's own lapsed tons can be entered again, and on their own sid
       expect has_nothing_to_enter(max, bid_again(id))
     }
 
-    give_role(manager, "ann", :mill)
+    decide_about("ann", manager, :make(:mill))
     expect has_nothing_to_enter(ann, bid_again(anns_lapsed))
     expect not has_nothing_to_enter(max, bid_again(lapsed))
   })
@@ -201,7 +201,7 @@ test "an expired order still stands for its tons, and one that a manager has wit
     _ = co_op.max.send(bid_again(lapsed, until: march(2)))
     wait(24h)
     expect co_op.max.send(bid_again(lapsed)) fails e and e.message.contains("already entered")
-    for role in [Role.farmer, Role.mill] { give_role(co_op.manager, "max", role) }
+    for role in [Role.farmer, Role.mill] { decide_about("max", co_op.manager, :make(role)) }
     expect buttons(co_op.max.open_tab("/")) == [true]
     expect not has_nothing_to_enter(co_op.max, bid_again(lapsed))
   })

@@ -6,7 +6,7 @@ import ./account { signed_in }
 import ./co_op { CoOp, bid, close_today, march, offer, open_orders }
 import ./depots { change_depot }
 import ./main { play }
-import ./people { disable_and_enable, give_role, invited, seen_as }
+import ./people { Decision, decide_about, decision_about, invited }
 import ./prices
 import ./trades
 import ./orders { resize }
@@ -22,7 +22,9 @@ test "a farmer who was disabled is told of her offers until she dismisses the no
     _ = co_op.ann.send(offer(co_op.biggar, 10, 200))
     wait(1s)
     _ = co_op.ann.send(offer(co_op.rosetown, 30, 190))
-    disable_and_enable(co_op.manager, "ann")
+    for decision in [Decision.disable, Decision.enable] {
+      decide_about("ann", co_op.manager, decision)
+    }
 
     told: List<Text> = [
       "Your orders were withdrawn from market 1 on Mar 1, 2027, because your account was disabled.",
@@ -50,7 +52,7 @@ test "a mill that's made a manager is told of its bid, and nobody else sees or d
   play(() => {
     CoOp { manager, ann, bo, max, .. } = CoOp()
     _ = max.send(bid(50, 250))
-    give_role(manager, "max", :manager)
+    decide_about("max", manager, :make(:manager))
 
     dismissal = Server.notices.dismiss(max.send(Server.notices.mine())[0].id)
     expect anonymous().send(dismissal) fails e and e.kind is :signed_out
@@ -74,7 +76,7 @@ test "a notice gives an order's last day" {
   play(() => {
     CoOp { manager, max, .. } = CoOp()
     _ = max.send(bid(50, 250, until: march(10)))
-    give_role(manager, "max", :farmer)
+    decide_about("max", manager, :make(:farmer))
     expect notices_on(max.open_tab("/"))[1..]
       == ["Bid for 50 t at $250.00 a ton, until Mar 10, 2027"]
   })
@@ -85,12 +87,12 @@ test "there's no notice of an order that its trader withdrew, or whose market ha
     CoOp { manager, bo, max, biggar, .. } = CoOp()
     _ = bo.send(offer(biggar, 10, 200))
     bo.send(Server.orders.withdraw(Seen.of(open_orders(bo)[0])))
-    disable_and_enable(manager, "bo")
+    for decision in [Decision.disable, Decision.enable] { decide_about("bo", manager, decision) }
     expect signed_in("bo").send(Server.notices.mine()).is_empty()
 
     _ = max.send(bid(10, 200))
     manager.send(close_today(1))
-    give_role(manager, "max", :farmer)
+    decide_about("max", manager, :make(:farmer))
     expect max.send(Server.notices.mine()).is_empty()
   })
 }
@@ -100,9 +102,9 @@ test "each decision has its own notice, the newest first, and none of their orde
     CoOp { manager, ann, bo, max, biggar, .. } = CoOp()
     tab = ann.open_tab("/")
     _ = ann.send(offer(biggar, 10, 200))
-    give_role(manager, "ann", :mill)
+    decide_about("ann", manager, :make(:mill))
     _ = ann.send(bid(20, 220))
-    give_role(manager, "ann", :farmer)
+    decide_about("ann", manager, :make(:farmer))
 
     why = "Your order was withdrawn from market 1 on Mar 1, 2027, because your role was changed."
     of_bid: List<Text> = [why, "Bid for 20 t at $220.00 a ton"]
@@ -129,7 +131,7 @@ test "a notice keeps the market and the day of the decision, and follows a depot
     co_op.close_day()
     _ = co_op.ann.send(offer(co_op.biggar, 10, 200, market: 2))
     wait(20h)
-    give_role(co_op.manager, "ann", :mill)
+    decide_about("ann", co_op.manager, :make(:mill))
     co_op.close_day()
     change_depot(co_op.manager, co_op.biggar, depot => depot.name = "Biggar East")
     expect notices_on(co_op.ann.open_tab("/")) == [
@@ -144,9 +146,9 @@ test "a trader who is sent back to wait finds their notice once they're let in a
   play(() => {
     CoOp { manager, max, .. } = CoOp()
     _ = max.send(bid(50, 250))
-    give_role(manager, "max", :waiting)
+    decide_about("max", manager, :make(:waiting))
     expect max.open_tab("/").is_visible("You're on the list")
-    give_role(manager, "max", :mill)
+    decide_about("max", manager, :make(:mill))
     expect max.send(Server.notices.mine()).map(it => it.orders[0].tons) == [50]
   })
 }
@@ -218,11 +220,12 @@ test "a close gives each farmer one notice, of only what would have been carried
 test "a notice lists just the orders and the changes that were accepted before the decision" {
   set_time_limit(5m)
   play(() => {
-    (manager, (cy, id)) = (signed_in("manager"), invited("cy", :mill))
+    (manager, (cy, _)) = (signed_in("manager"), invited("cy", :mill))
     _ = cy.send(bid(10, 200))
     resizing = resize(open_orders(cy)[0], 20)
+    deciding = decision_about("cy", manager, :make(:farmer))
     replies = simulate(only: [], () => tasks.map_index(3, i => match i {
-      0 => manager.post_call(Server.people.set_role(id, seen_as(:mill), :farmer))
+      0 => manager.post_call(deciding)
       1 => cy.post_call(resizing)
       else => cy.post_call(bid(30, 200))
     }))
@@ -237,10 +240,10 @@ test "a notice lists just the orders and the changes that were accepted before t
 test "a bid that races both the close and a decision is either traded or in a notice" {
   set_time_limit(5m)
   play(() => {
-    (CoOp { manager, ann, biggar, .. }, (cy, id)) = (CoOp(), invited("cy", :mill))
+    (CoOp { manager, ann, biggar, .. }, (cy, _)) = (CoOp(), invited("cy", :mill))
     _ = ann.send(offer(biggar, 10, 200))
     _ = cy.send(bid(10, 220))
-    steps = [close_today(1), Server.people.set_role(id, seen_as(:mill), :farmer)]
+    steps = [close_today(1), decision_about("cy", manager, :make(:farmer))]
     replies = simulate(only: [], () => tasks.map(steps, step => manager.post_call(step)))
 
     expect replies.all(reply => reply.status() == 200)
@@ -253,9 +256,10 @@ test "a bid that races both the close and a decision is either traded or in a no
 test "whatever goes wrong during a decision, a bid is either still open or in one notice" {
   set_time_limit(5m)
   play(() => {
-    (manager, (cy, id)) = (signed_in("manager"), invited("cy", :mill))
+    (manager, (cy, _)) = (signed_in("manager"), invited("cy", :mill))
     _ = cy.send(bid(10, 220))
-    _ = simulate(() => manager.post_call(Server.people.set_role(id, seen_as(:mill), :farmer)))
+    deciding = decision_about("cy", manager, :make(:farmer))
+    _ = simulate(() => manager.post_call(deciding))
 
     is_mill = cy.send(Server.account.my_role()) is :mill
     expect (open_orders(cy).size, cy.send(Server.notices.mine()).size)

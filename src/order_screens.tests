@@ -1,5 +1,4 @@
 // A trader's first screen, through the page.
-import calls { Seen }
 import test_tabs { BrowserTab, css }
 import server/scenarios { wait }
 import ./account { signed_in }
@@ -7,7 +6,7 @@ import ./co_op { CoOp, cells, close_today, offer, open_orders, order_as }
 import ./depots { add_depot, change_depot }
 import ./main { play }
 import ./orders { resize }
-import ./people { invited, seen_as }
+import ./people { decide_about, invited }
 import ./roles { Role }
 
 with scenarios, test_tabs
@@ -162,12 +161,12 @@ test "a farmer is told when no depot takes offers" {
 
 test "an offer that's being typed doesn't become a bid when its farmer is made a mill" {
   play(() => {
-    (manager, (cy, id)) = (CoOp().manager, invited("cy"))
+    (manager, (cy, _)) = (CoOp().manager, invited("cy"))
     tab = cy.open_tab("/")
     tab.click("Offer wheat")
     tab.type("Quantity in tons", "10")
     tab.type(least, "300")
-    manager.send(Server.people.set_role(id, seen_as(:farmer), :mill))
+    decide_about("cy", manager, :make(:mill))
     wait(5s)
     tab.press_in("Quantity in tons", "enter")
     expect open_orders(cy).is_empty()
@@ -176,10 +175,10 @@ test "an offer that's being typed doesn't become a bid when its farmer is made a
 
 test "a mill that was a farmer isn't asked to offer wheat again" {
   play(() => {
-    (CoOp { manager, biggar, .. }, (cy, id)) = (CoOp(), invited("cy"))
+    (CoOp { manager, biggar, .. }, (cy, _)) = (CoOp(), invited("cy"))
     _ = cy.send(offer(biggar, 10, 200))
     manager.send(close_today(1))
-    manager.send(Server.people.set_role(id, seen_as(:farmer), :mill))
+    decide_about("cy", manager, :make(:mill))
     tab = cy.open_tab("/")
     expect tab.is_visible("Sold none of 10 t from Biggar")
       and not tab.is_visible("Offer 10 t again")
@@ -207,11 +206,10 @@ test "a button places an order on the side that it names, or none, whenever the 
   ((button, role), new_role) = (each(order_buttons), each(Role.farmer, Role.mill))
   changes_first = each(true, false)
   play(() => {
-    (manager, (cy, id)) = (signed_in("manager"), invited("cy", role))
+    (manager, (cy, _)) = (signed_in("manager"), invited("cy", role))
     _ = cy.send(order_as(role, add_depot(manager, "Biggar", 5)))
     manager.send(close_today(1))
-    change_of_role = Server.people.set_role(id, seen_as(role), new_role)
-    if changes_first { manager.send(change_of_role) }
+    if changes_first { decide_about("cy", manager, :make(new_role)) }
 
     tab = cy.open_tab("/")
     if changes_first and new_role != role {
@@ -220,7 +218,7 @@ test "a button places an order on the side that it names, or none, whenever the 
     }
 
     tab.click(button)
-    if not changes_first { manager.send(change_of_role) }
+    if not changes_first { decide_about("cy", manager, :make(new_role)) }
     wait(5s)
     complete_order(tab)
     are_offers = open_orders(cy).map(order => order.terms.depot_id is not none)

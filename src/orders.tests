@@ -5,7 +5,7 @@ import ./closing
 import ./co_op { CoOp, bid, close_today, march, offer, open_orders, order_as }
 import ./depots { add_depot, change_depot }
 import ./main { play }
-import ./people { invited, seen_as }
+import ./people { Decision, decide_about, decision_about, invited, refusal_after }
 import ./roles { Role }
 
 with scenarios
@@ -132,17 +132,16 @@ test "an order is placed once, even if it's sent again after the server is kille
 test "disabling a trader or changing their role withdraws their orders, and nobody else's" {
   play(() => {
     CoOp { manager, ann, biggar, .. } = CoOp()
-    (cy, id) = invited("cy")
+    (cy, _) = invited("cy")
     _ = ann.send(offer(biggar, 10, 200))
     _ = cy.send(offer(biggar, 10, 200))
-    manager.send(Server.people.set_role(id, seen_as(:farmer), :farmer))
+    decide_about("cy", manager, :make(:farmer))
     expect open_orders(cy).size == 1
-    manager.send(Server.people.set_role(id, seen_as(:farmer), :mill))
+    decide_about("cy", manager, :make(:mill))
     expect open_orders(cy).is_empty()
 
     _ = cy.send(bid(10, 200))
-    manager.send(Server.people.set_disabled(id, seen_as(:mill), true))
-    manager.send(Server.people.set_disabled(id, seen_as(:mill, is_disabled: true), false))
+    for decision in [Decision.disable, Decision.enable] { decide_about("cy", manager, decision) }
     expect open_orders(account.signed_in("cy")).is_empty() and open_orders(ann).size == 1
   })
 }
@@ -159,21 +158,9 @@ test "inviting a trader again can't give them another role" {
 
 // ## Orders that are on their way while a manager changes their trader's account
 
-type Dismissal = disable | make(Role)
-
-fn dismissals_of(role: Role) -> List<Dismissal> {
-  [Dismissal.disable] + Role.all.filter(other => other != role).map(other => Dismissal.make(other))
-}
-
-fn dismiss(id: Str, role: Role, how: Dismissal) -> calls.ExportCall<()> {
-  match how {
-    :disable => Server.people.set_disabled(id, seen_as(role), true)
-    :make(new_role) => Server.people.set_role(id, seen_as(role), new_role)
-  }
-}
-
-fn refusal_after(how: Dismissal) -> Int {
-  if how is :disable { 401 } else { 403 }
+// Each decision that ends someone's trading in this role.
+fn decisions_against(role: Role) -> List<Decision> {
+  [Decision.disable] + Role.all.filter(other => other != role).map(other => Decision.make(other))
 }
 
 fn orders_in(manager: TestClient) -> Int {
@@ -181,42 +168,43 @@ fn orders_in(manager: TestClient) -> Int {
   desk.offers + desk.bids
 }
 
-// The request is signed in when its headers come, which is before the dismissal.
-test "an order that's slow to arrive is refused if its trader is dismissed meanwhile" {
+// The request is signed in when its headers come, which is before the decision.
+test "an order that's slow to arrive is refused if its trader is disabled or given another role meanwhile" {
   set_time_limit(2m)
   role = each(Role.farmer, Role.mill)
-  how = each(dismissals_of(role))
+  decision = each(decisions_against(role))
   play(() => {
-    (manager, (cy, id)) = (signed_in("manager"), invited("cy", role))
+    (manager, (cy, _)) = (signed_in("manager"), invited("cy", role))
     order = order_as(role, add_depot(manager, "Biggar", 5))
     (reply, _) = tasks.all(
       () => cy.with_slow_body(2s).post_call(order),
       () => {
         wait(1s)
-        manager.send(dismiss(id, role, how))
+        decide_about("cy", manager, decision)
       },
     )
 
-    expect reply.status() == refusal_after(how) and orders_in(manager) == 0
+    expect reply.status() == refusal_after(decision) and orders_in(manager) == 0
   })
 }
 
-test "no order outlasts a race with its trader being dismissed" {
+test "no order outlasts a race with its trader being disabled or given another role" {
   set_time_limit(5m)
   role = each(Role.farmer, Role.mill)
-  how = each(dismissals_of(role))
+  decision = each(decisions_against(role))
   play(() => {
-    (manager, (cy, id)) = (signed_in("manager"), invited("cy", role))
+    (manager, (cy, _)) = (signed_in("manager"), invited("cy", role))
     order = order_as(role, add_depot(manager, "Biggar", 5))
     _ = cy.send(order)
     resizing = resize(open_orders(cy)[0], 20)
+    deciding = decision_about("cy", manager, decision)
     replies = simulate(only: [], () => tasks.map_index(3, i => match i {
-      0 => manager.post_call(dismiss(id, role, how))
+      0 => manager.post_call(deciding)
       1 => cy.post_call(order)
       else => cy.post_call(resizing)
     }))
 
     expect replies[0].status() == 200 and orders_in(manager) == 0
-    for reply in replies[1..] { expect [200, refusal_after(how)].has(reply.status()) }
+    for reply in replies[1..] { expect [200, refusal_after(decision)].has(reply.status()) }
   })
 }

@@ -43,16 +43,27 @@ pub fn seen_as(role: Role, is_disabled: Bool = false) -> Seen<Standing> {
   Seen.of(Standing { role, is_disabled })
 }
 
-// Disables someone, which signs them out, and enables them again.
-pub fn disable_and_enable(manager: TestClient, name: Str) {
-  Person { id, role, .. } = listed(manager, name)
-  manager.send(Server.people.set_disabled(id, seen_as(role), true))
-  manager.send(Server.people.set_disabled(id, seen_as(role, is_disabled: true), false))
+// What a manager can decide about someone. Disabling them also signs them out.
+pub type Decision = disable | enable | make(Role)
+
+// The call that makes a decision, from a screen that's up to date.
+pub fn decision_about(name: Str, manager: TestClient, decision: Decision) -> calls.ExportCall<()> {
+  Person { id, role, is_disabled, .. } = listed(manager, name)
+  seen = seen_as(role, is_disabled: is_disabled)
+  match decision {
+    :disable => Server.people.set_disabled(id, seen, true)
+    :enable => Server.people.set_disabled(id, seen, false)
+    :make(new_role) => Server.people.set_role(id, seen, new_role)
+  }
 }
 
-pub fn give_role(manager: TestClient, name: Str, new_role: Role) {
-  Person { id, role, is_disabled, .. } = listed(manager, name)
-  manager.send(Server.people.set_role(id, seen_as(role, is_disabled: is_disabled), new_role))
+pub fn decide_about(name: Str, manager: TestClient, decision: Decision) {
+  manager.send(decision_about(name, manager, decision))
+}
+
+// The status that someone's request gets, once this decision has taken their role away.
+pub fn refusal_after(decision: Decision) -> Int {
+  if decision is :disable { 401 } else { 403 }
 }
 
 pub fn listed(staff: TestClient, name: Str) -> Person {
@@ -126,11 +137,10 @@ test "a role isn't changed from a screen that's out of date" with scenarios {
 
 test "a manager can disable another, even the first, but not themselves" with scenarios {
   play(() => {
-    ((ann, ann_id), first) = (invited("ann", :manager), signed_in("manager"))
-    ann.send(Server.people.set_disabled(id_of(ann, "manager"), seen_as(:manager), true))
+    ((ann, _), first) = (invited("ann", :manager), signed_in("manager"))
+    decide_about("manager", ann, :disable)
     expect first.send(Server.people.list()) fails e and e.kind is :signed_out
-    expect ann.send(Server.people.set_disabled(ann_id, seen_as(:manager), true)) fails e
-      and e.kind is :forbidden
+    expect decide_about("ann", ann, :disable) fails e and e.kind is :forbidden
   })
 }
 
@@ -142,7 +152,7 @@ test "withdrawing an invitation ends its link, unless it has changed since it wa
     expect manager.send(Server.people.withdraw(id_of(manager, "cy"), seen_as(:farmer))) fails e
       and e.code == "changed_elsewhere"
 
-    decide(manager.open_tab("/people"), ["Change cy@example.com", "Withdraw invitation"])
+    click_through(manager.open_tab("/people"), ["Change cy@example.com", "Withdraw invitation"])
     expect manager.send(Server.people.list()).map(it => it.email) == ["manager@example.com"]
     expect anonymous().send(Server.reset.set_password(code, "a-password")) fails e
       and e.kind is :invalid
@@ -173,7 +183,7 @@ const promote: List<Text> = ["Change cy@example.com", "Make a manager", "Change 
 const disable: List<Text> = ["Change cy@example.com", "Disable account", "Disable"]
 const enable: List<Text> = ["Change cy@example.com", "Enable account"]
 
-fn decide(office: BrowserTab, clicks: [Text]) {
+fn click_through(office: BrowserTab, clicks: [Text]) {
   for label in clicks { office.click(label) }
 }
 
@@ -194,13 +204,13 @@ test "a decision is refused if another manager has changed the account since it 
   play(() => {
     (manager, _) = (signed_in("manager"), joined("cy"))
     office = manager.open_tab("/people")
-    decide(office, earlier)
+    click_through(office, earlier)
     deputys = invited("deputy", :manager).0.open_tab("/people")
     before = manager.send(Server.people.list())
 
     deputys.set_network(:offline)
-    decide(deputys, slow)
-    decide(office, quick)
+    click_through(deputys, slow)
+    click_through(office, quick)
     decided = manager.send(Server.people.list())
     deputys.set_network(:ok)
     wait(20s)

@@ -12,7 +12,7 @@ import ./fees { set_fee }
 import ./main { play }
 import ./notices
 import ./orders { OwnOrder, Terms }
-import ./people { disable_and_enable, give_role, invited }
+import ./people { Decision, decide_about, invited }
 import ./roles { Role }
 import ./rows { Reason }
 import ./prices
@@ -165,7 +165,7 @@ data DrawnOrder {
   stands: DaysAhead?,
 }
 
-type Decision = Reason where it is not :depot_paused
+type WithdrawalReason = Reason where it is not :depot_paused
 type LowHauling = Int where 0 <= it <= 2
 type LowFee = Int where 0 <= it <= 2
 
@@ -178,7 +178,7 @@ type Afterthought =
   | pause(Siding, Bool)
   | miss_a_close
   | haul(Siding, LowHauling)
-  | take_orders(Trader, Decision)
+  | take_orders(Trader, WithdrawalReason)
   | dismiss(pick: u8)
 
 // A `new_fee` is set just before the close.
@@ -243,11 +243,14 @@ fn Both.change(edit self, order: PlainOrder, changed: PlainOrder) {
 
 fn Both.take_orders(edit self, trader: Trader, reason: Reason) {
   if reason is :disabled {
-    disable_and_enable(@co_op.manager, trader.name)
+    for decision in [Decision.disable, Decision.enable] {
+      decide_about(trader.name, @co_op.manager, decision)
+    }
+
     @traders[Int(trader)] = signed_in(trader.name)
   } else {
     own_role = if trader.is_farmer { Role.farmer } else { Role.mill }
-    for role in [Role.manager, own_role] { give_role(@co_op.manager, trader.name, role) }
+    for role in [Role.manager, own_role] { decide_about(trader.name, @co_op.manager, :make(role)) }
   }
 
   @plain.take_orders(trader, @market, reason)

@@ -10,7 +10,7 @@ import ./depots { add_depot, change_depot }
 import ./main { play }
 import ./notices
 import ./orders { OwnOrder, Terms, resize }
-import ./people { give_role, invited }
+import ./people { decide_about, invited }
 import ./prices
 import ./settlement
 import ./trades
@@ -107,7 +107,7 @@ test "nobody else can tell what's in a notice, not even the manager who caused i
       () => max.post_call(bid(50, 250)),
       () => max.post_call(bid(20, 210)),
     )
-    give_role(manager, "max", :manager)
+    decide_about("max", manager, :make(:manager))
     pry([manager, ann, bo], placed, terms_for(:bid, "", 50, 250))
     pry_at_notice([manager, ann, bo], max.post_call(Server.notices.mine()))
     manager.send(close_today(1))
@@ -120,7 +120,7 @@ test "nobody else can tell whether a notice has been dismissed" {
   two_worlds.run(play, worlds => {
     CoOp { manager, bo, max, .. } = CoOp()
     placed = max.post_call(bid(50, 250))
-    give_role(manager, "max", :farmer)
+    decide_about("max", manager, :make(:farmer))
     shown = max.post_call(Server.notices.mine())
     _ = worlds.secretly(owner: max, outsiders: [manager, bo], () => {
       max.post_call(Server.notices.dismiss(shown.text_at("0.id")))
@@ -138,7 +138,7 @@ test "no trader can tell whether another was given a notice" {
   two_worlds.run(play, worlds => {
     CoOp { manager, bo, max, .. } = CoOp()
     placed = worlds.secretly(owner: max, outsiders: [bo], () => max.post_call(bid(50, 250)))
-    give_role(manager, "max", :farmer)
+    decide_about("max", manager, :make(:farmer))
     _ = add_depot(manager, "Kindersley", 9)
     pry([bo], placed, terms_for(:bid, "", 50, 250))
     _ = bo.post_call(close_today(1))
