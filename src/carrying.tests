@@ -1,11 +1,12 @@
 // Orders that stand from one market to the next.
 import calls { Seen }
-import tasks
 import test_tabs { css }
 import server/scenarios { TestClient, kill, start, wait }
 import ./account { signed_in }
 import ./closing
-import ./co_op { CoOp, bid, close_today, march, offer, open_orders, table_rows }
+import ./co_op {
+  CoOp, bid, close_today, fills, march, offer, open_orders, race_the_close, table_rows,
+}
 import ./depots { change_depot }
 import ./main { play }
 import ./orders { redate, resize }
@@ -18,10 +19,6 @@ with scenarios, test_tabs
 // The tons left and the tons traded of each of a trader's open orders.
 fn standing(trader: TestClient) -> List<(Int, Int)> {
   open_orders(trader).map(order => (Int(order.terms.tons), order.traded))
-}
-
-fn fills(trader: TestClient) -> List<Int> {
-  trader.send(Server.trades.latest()).map(it => it.filled)
 }
 
 // It's March 2. Ann offered 100 t until `last_day`, and sold 30 t of them in market 1.
@@ -269,7 +266,6 @@ test "a late refusal says what stands now, and only to the order's trader" {
 test "a withdrawal or a change that races the close either counts, or leaves the rest standing" {
   set_time_limit(5m)
   is_withdrawing = each(true, false)
-  (close_after, send_after) = each((0ms, 0ms), (0ms, 1ms), (1ms, 0ms))
   play(() => {
     CoOp { manager, ann, max, biggar, .. } = CoOp()
     _ = ann.send(offer(biggar, 100, 200, until: march(10)))
@@ -281,20 +277,7 @@ test "a withdrawal or a change that races the close either counts, or leaves the
       ann.new_call(resize(order, 50))
     }
 
-    (_, reply) = simulate(
-      only: [],
-      () => tasks.all(
-        () => {
-          wait(close_after)
-          manager.send(close_today(1))
-        },
-        () => {
-          wait(send_after)
-          call.send()
-        },
-      ),
-    )
-
+    reply = race_the_close(manager, () => call.send())
     if reply.status() != 200 {
       expect reply.contains("70 t still stand in market 2") and standing(ann) == [(70, 30)]
     } else if is_withdrawing {

@@ -1,7 +1,7 @@
 import tasks
 import test_tabs { css }
 import server/scenarios { anonymous, becomes_true, kill, start, wait }
-import ./co_op { CoOp, bid, close_today, offer, open_orders, table_rows }
+import ./co_op { CoOp, bid, close_today, offer, open_orders, race_the_close, table_rows }
 import ./main { play }
 import ./orders { resize }
 import ./people { invited }
@@ -92,21 +92,7 @@ test "a change that races the close either counts or is refused" {
     _ = max.send(bid(100, 220))
     _ = ann.send(offer(biggar, 10, 200))
     resizing = resize(open_orders(ann)[0], 30)
-    (close_after, change_after) = each((0ms, 0ms), (0ms, 1ms), (1ms, 0ms))
-    (_, reply) = simulate(
-      only: [],
-      () => tasks.all(
-        () => {
-          wait(close_after)
-          manager.send(close_today(1))
-        },
-        () => {
-          wait(change_after)
-          ann.post_call(resizing)
-        },
-      ),
-    )
-
+    reply = race_the_close(manager, () => ann.post_call(resizing))
     was_changed = reply.status() == 200
     expect was_changed or reply.contains("Market 1 has closed")
     outcome = copy ann.send(Server.trades.latest())[0]

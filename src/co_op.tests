@@ -1,8 +1,9 @@
 // A small cooperative for scenes, and what its people do.
 import calls { ExportCall }
+import tasks
 import test_tabs { BrowserTab, css }
 import time
-import server/scenarios { TestClient, wait }
+import server/scenarios { Reply, TestClient, wait }
 import ../share/amounts { Limit, Tons }
 import ../share/market_day { days_after, market_date }
 import ./account { signed_in }
@@ -11,6 +12,7 @@ import ./depots { add_depot }
 import ./orders { OwnOrder, Terms }
 import ./people { invited }
 import ./roles { Role }
+import ./trades
 
 // Ann and Bo farm, and Max has a mill. Hauling is $5 a ton from Biggar and $12.50 from Rosetown.
 pub data CoOp {
@@ -84,6 +86,26 @@ pub fn close_today(market: Int) -> ExportCall<()> {
   Server.closing.close(market, market_date(Clock.now()))
 }
 
+// Sends a request as the manager closes market 1: at the same moment, just after and just before.
+pub fn race_the_close(manager: TestClient, request: fn() -> Reply) -> Reply {
+  (close_after, send_after) = each((0ms, 0ms), (0ms, 1ms), (1ms, 0ms))
+  (_, reply) = simulate(
+    only: [],
+    () => tasks.all(
+      () => {
+        wait(close_after)
+        manager.send(close_today(1))
+      },
+      () => {
+        wait(send_after)
+        request()
+      },
+    ),
+  )
+
+  reply
+}
+
 // A farmer's offer or a mill's bid, at limits that meet.
 pub fn order_as(
   role: Role,
@@ -100,6 +122,11 @@ pub fn order_as(
 
 pub fn open_orders(trader: TestClient) -> List<OwnOrder> {
   trader.send(Server.orders.mine()).orders
+}
+
+// The tons that each of a trader's orders traded in their last market.
+pub fn fills(trader: TestClient) -> List<Int> {
+  trader.send(Server.trades.latest()).map(it => it.filled)
 }
 
 // The text of each cell in a table, row by row.

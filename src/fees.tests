@@ -3,7 +3,9 @@ import test_tabs { css }
 import server/scenarios { TestClient, anonymous, becomes_true, kill, start, wait }
 import ../share/amounts { Dollars, Limit }
 import ./account { joined, signed_in }
-import ./co_op { CoOp, bid, cells, close_today, downloaded_rows, march, offer, table_rows }
+import ./co_op {
+  CoOp, bid, cells, close_today, downloaded_rows, march, offer, race_the_close, table_rows,
+}
 import ./depots { add_depot }
 import ./main { play }
 import ./people { decide_about, invited }
@@ -309,24 +311,12 @@ test "a farmer whom the fee left out is told why, and isn't charged" {
 
 test "a change of fee that races the close counts for every figure or for none" {
   set_time_limit(5m)
-  (close_after, change_after) = each((0ms, 0ms), (0ms, 1ms), (1ms, 0ms))
   play(() => {
     (CoOp { manager, ann, max, biggar, .. }, (deputy, _)) = (CoOp(), invited("deputy", :manager))
     _ = ann.send(offer(biggar, 100, 200))
     _ = max.send(bid(100, 225))
-    _ = simulate(
-      only: [],
-      () => tasks.all(
-        () => {
-          wait(close_after)
-          manager.send(close_today(1))
-        },
-        () => {
-          wait(change_after)
-          deputy.send(Server.fees.update(Edit<Fee>.of(0, 2)))
-        },
-      ),
-    )
+    new_fee = Server.fees.update(Edit<Fee>.of(0, 2))
+    expect race_the_close(manager, () => deputy.post_call(new_fee)).status() == 200
 
     outcome = copy ann.send(Server.trades.latest())[0]
     if outcome.fee == 2 {

@@ -1,6 +1,6 @@
 import test_tabs { css }
 import server/scenarios { kill, start, wait }
-import ./co_op { CoOp, bid, cells, close_today, downloaded_rows, offer, table_rows }
+import ./co_op { CoOp, bid, cells, close_today, downloaded_rows, fills, offer, table_rows }
 import ./depots { change_depot }
 import ./main { play }
 
@@ -19,10 +19,6 @@ pub fn a_tied_day() -> CoOp {
   _ = max.send(bid(25, 210))
   co_op.close_day()
   co_op
-}
-
-fn fills(trader: scenarios.TestClient) -> List<Int> {
-  trader.send(Server.trades.latest()).map(it => it.filled)
 }
 
 test "a farmer is told what they sold and why, and offers the rest again" {
