@@ -9,6 +9,7 @@ import ./main { play }
 import ./orders { redate, resize }
 import ./prices
 import ./trades
+import ./widths { at_every_width }
 
 with scenarios, test_tabs
 
@@ -109,10 +110,9 @@ test "at any width, the open list shows all of a carried order that has expired"
     wait(24h)
     set_fee(co_op.manager, 100)
     tab = co_op.ann.open_tab("/")
-    for width in [320, 390, 640, 641, 700, 768, 769, 800, 1024, 1280] {
-      tab.resize(width, 2000)
+    at_every_width(tab, _ => {
       expect tab.is_visible("Mar 2, 2027") and tab.is_visible("Expired")
       expect not tab.overflows_horizontally(css("html, #open-orders, #open-orders td"))
-    }
+    })
   })
 }

@@ -12,6 +12,7 @@ import ./people { decide_about, invited }
 import ./prices
 import ./settlement
 import ./trades
+import ./widths { at_every_width }
 
 with scenarios, test_tabs
 
@@ -332,11 +333,10 @@ test "at any width, a farmer's trades are whole on the screen" {
   set_time_limit(2m)
   play(() => {
     tab = two_depots_sold().bo.open_tab("/trades")
-    for width in [320, 390, 768, 769, 800, 1024, 1025, 1280] {
-      tab.resize(width, 2000)
+    at_every_width(tab, _ => {
       expect tab.is_visible(css("td", text: "$1.25"))
       expect not tab.overflows_horizontally(css("html, #trades, #trades td, #trades th *"))
-    }
+    })
   })
 }
 
@@ -427,13 +427,12 @@ test "at any width, the Depots page shows the fee and its headings whole" {
   set_time_limit(2m)
   play(() => {
     tab = two_depots_sold().manager.open_tab("/depots")
-    for width in [320, 390, 768, 769, 1024, 1280] {
-      tab.resize(width, 2000)
+    at_every_width(tab, width => {
       expect tab.is_visible("The fee is $1.25 a ton")
       expect not tab.overflows_horizontally(css("html, .desk, #depots, #depots td"))
 
       // The last heading is only for screen readers, and a phone has no headings.
       expect width <= 768 or not tab.overflows_horizontally(css("#depots th:not(:last-child) *"))
-    }
+    })
   })
 }

@@ -5,6 +5,7 @@ import ./co_op { CoOp, bid, close_today, offer, table_rows }
 import ./depots { add_depot, change_depot }
 import ./fees { set_fee }
 import ./main { play }
+import ./widths { at_every_width }
 
 with scenarios, test_tabs
 
@@ -176,15 +177,15 @@ test "the tons traded are counted over the markets that had a price" {
 }
 
 test "at any width, a closed market's headings for the depots are whole" {
+  set_time_limit(2m)
   play(() => {
     co_op = CoOp()
     co_op.trade_day(10, 200)
     tab = co_op.ann.open_tab("/prices/1")
-    for width in [320, 360, 390, 430, 768] {
-      tab.resize(width, 2000)
+    at_every_width(tab, _ => {
       expect tab.texts(css("#depot-prices th")) == ["Depot", "Hauling that day", "Farmer's price"]
       expect not tab.overflows_horizontally(css("html, #depot-prices, #depot-prices th *"))
-    }
+    })
   })
 }
 

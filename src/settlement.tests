@@ -6,6 +6,7 @@ import ./depots { add_depot }
 import ./main { play }
 import ./people { invited }
 import ./trades { a_tied_day }
+import ./widths { at_every_width }
 
 with scenarios, test_tabs
 
@@ -103,8 +104,7 @@ test "at any width, each line has its whole address and its amount on the screen
   start = each("", "ann.lee.and.daughters.of.the.north.battleford.grain.growers.")
   play(() => {
     office = namesakes_sheet("{start}a", "{start}b", "{start}c")
-    for width in [320, 390, 600, 640, 641, 700, 768, 769, 800, 1024, 1280] {
-      office.resize(width, 2000)
+    at_every_width(office, width => {
       for (name, amount) in [("a", "$2,100.00"), ("b", "$6,300.00"), ("c", "$8,600.00")] {
         for text in ["{start}{name}@example.com", "{amount}"] {
           cell = css("td", text: text)
@@ -115,7 +115,7 @@ test "at any width, each line has its whole address and its amount on the screen
       }
 
       expect not office.overflows_horizontally(css("html, #sales, #purchases"))
-    }
+    })
   })
 }
 
@@ -134,16 +134,16 @@ test "a depot's name lines up with the farmers under it" {
 }
 
 test "a depot's name stays in line at any width, whether or not it's folded" {
+  set_time_limit(2m)
   play(() => {
     office = a_tied_day().manager.open_tab("/prices/1")
-    for width in [320, 390, 768, 769, 1024] {
-      office.resize(width, 2000)
+    at_every_width(office, _ => {
       for is_open in ["true", "false"] {
         biggar = css("#sales button", showing: "Biggar")
         expect office.attribute(biggar, "aria-expanded") == is_open
         expect depot_indents(office) == [0.0, 0.0]
         office.click(biggar)
       }
-    }
+    })
   })
 }

@@ -8,8 +8,11 @@ import ./fees { set_fee }
 import ./main { play }
 import ./people { invited, send_invitation }
 import ./roles { Role }
+import ./widths { at_every_width }
 
 with scenarios, test_tabs
+
+const narrowest = 360
 
 // The text is shown, and nothing that it's in cuts it off, lets it spill or has to be scrolled. A
 // table's rows reach into the page's margin by design, so the box that scrolls them answers for
@@ -17,6 +20,12 @@ with scenarios, test_tabs
 fn shows_whole(tab: BrowserTab, text: Str) -> Bool {
   holders = css("html, :has(> table), body :not(option, tr, :has(tr))", showing: text)
   tab.is_visible(holders) and not tab.overflows_horizontally(holders)
+}
+
+fn expect_whole(tab: BrowserTab, texts: [Text]) {
+  at_every_width(tab, from: narrowest, _ => {
+    for text in texts { expect shows_whole(tab, text) }
+  })
 }
 
 fn are_on_screen(tab: BrowserTab, target: Str, width: Int) -> Bool {
@@ -33,11 +42,10 @@ test "a manager can tell a mill from a stranger by their addresses, before and a
     for email in addresses { _ = joined(email, full_name: "Prairie Flour Mills") }
     office = signed_in("manager").open_tab("/people")
     for are_waiting in [true, false] {
-      for width in [360, 390, 700, 820] {
-        office.resize(width, 2000)
+      at_every_width(office, from: narrowest, width => {
         for email in addresses { expect shows_whole(office, email) }
         expect are_on_screen(office, css("main :is(li, td) button"), width)
-      }
+      })
 
       if are_waiting {
         for email in addresses { office.click("Let {email} in as a mill") }
@@ -46,18 +54,6 @@ test "a manager can tell a mill from a stranger by their addresses, before and a
 
     expect not office.is_visible("Waiting to be let in")
   })
-}
-
-// These are on both sides of each width at which the layout changes.
-const widths = [360, 390, 640, 641, 700, 768, 769, 820, 1024, 1025, 1280]
-
-fn check_every_width(tab: BrowserTab, texts: [Text]) {
-  cut_at = widths.filter(width => {
-    tab.resize(width, 4000)
-    not texts.all(text => shows_whole(tab, text))
-  })
-
-  expect cut_at == []
 }
 
 // An address may have 254 characters, and a person's name 100.
@@ -79,17 +75,18 @@ test "the longest addresses are whole wherever they're shown, beside the longest
     _ = send_invitation(manager, invitee, :manager, full_name: name)
     _ = joined(newcomer, full_name: name)
     office = manager.open_tab("/prices/1")
-    check_every_width(office, [farmer, mill])
+    expect_whole(office, [farmer, mill])
     office.visit("/people")
-    check_every_width(office, [farmer, mill, invitee, newcomer])
+    expect_whole(office, [farmer, mill, invitee, newcomer])
     for step in ["Change {mill}", "Disable account"] { office.click(step) }
-    check_every_width(office, ["Disable {name}?"])
+    expect_whole(office, ["Disable {name}?"])
   })
 }
 
 // ## Depots
 
-test "on a phone, a closed market shows each depot's whole name beside its price" {
+test "at any width, a closed market shows each depot's whole name beside its price" {
+  set_time_limit(2m)
   names: List<Text> = [
     "North Battleford East",
     "North Battleford West",
@@ -105,15 +102,14 @@ test "on a phone, a closed market shows each depot's whole name beside its price
     _ = max.send(bid(150, 225))
     manager.send(close_today(1))
     tab = ann.open_tab("/prices/1")
-    for width in [360, 390] {
-      tab.resize(width, 2000)
+    at_every_width(tab, from: narrowest, _ => {
       expect table_rows(tab, "#depot-prices") == [
         "North Battleford East | $11.00 | $212.00",
         "North Battleford West | $14.00 | $209.00",
         "Saskatoon Northwest Elevator Siding No 2 | $20.00 | $203.00",
       ]
       for text in names + ["$212.00", "$209.00", "$203.00"] { expect shows_whole(tab, text) }
-    }
+    })
   })
 }
 
@@ -147,16 +143,16 @@ test "the longest depot's name is whole on every screen that shows it" {
     (tab, office) = (ann.open_tab("/"), manager.open_tab("/"))
     for address in ["/", "/prices?depot={id}", "/prices/1", "/trades", "/depots"] {
       tab.visit(address)
-      check_every_width(tab, [name])
+      expect_whole(tab, [name])
     }
 
     for address in ["/prices/1", "/depots"] {
       office.visit(address)
-      check_every_width(office, [name])
+      expect_whole(office, [name])
     }
 
     office.click("Edit {name}")
-    check_every_width(office, [name])
+    expect_whole(office, [name])
   })
 }
 
