@@ -12,13 +12,6 @@
   --gold: #f3c65f;
 }
 
-/* A name or an address may differ from another only at its end, so it wraps, and is never cut. */
-.whole, dialog, select, #history th:nth-child(4) span, #sales .table-group button { white-space: normal; overflow-wrap: anywhere }
-select, #sales .table-group button { height: auto; max-width: 100%; padding-block: .3rem; text-align: start }
-td > .whole { display: block; min-width: 4rem }
-@media (min-width: 48.01rem) { td > .whole { padding-block: .25rem } }
-.row:has(> select) { max-width: 100% }
-
 .own-name { max-width: min(12rem, 15vw); overflow: hidden; text-overflow: ellipsis; white-space: nowrap }
 
 .sign-in { width: 100%; max-width: 24rem; margin-inline: auto }
@@ -56,39 +49,67 @@ fieldset[name=code] { display: contents }
 
 .alert { max-width: none }
 .notice { display: flex; flex-wrap: wrap; align-items: start; gap: .5rem 1rem }
-.notice > div { flex: 1 1 16rem; min-width: 0; overflow-wrap: anywhere }
+.notice > div { flex: 1 1 16rem; min-width: 0 }
 .notice p { margin: 0; font-weight: 600 }
 .notice ul { margin-block: .25rem 0 }
 .newcomer, .newcomer > .row { flex-wrap: wrap }
 .newcomer > div { flex: 1 1 20rem }
 .newcomer > .row { flex: 0 1 auto }
-.desk { display: flex; flex-wrap: wrap; align-items: center; gap: 1rem 2rem }
-.desk > .stack { --gap: .25rem; flex: 1 1 20rem }
-.outcomes small { white-space: normal }
+
+/* A card with a few words, and a button that sits beside them if there's room. */
+.action-card { display: flex; flex-wrap: wrap; align-items: center; gap: 1rem 2rem }
+.action-card > .stack { --gap: .25rem; flex: 1 1 20rem }
+
 .outcomes > li { flex-wrap: wrap }
 .outcomes > li > div { flex: 1 1 14rem }
 section > h3 { margin-top: 1.5rem }
 
+/* ## Wrapping */
+
+/* A name or an address may differ from another only at its end, so it wraps, and is never cut. */
+.whole, dialog, select { white-space: normal; overflow-wrap: anywhere }
+select { height: auto; max-width: 100%; padding-block: .3rem; text-align: start }
+.row:has(> select) { max-width: 100% }
+td > .whole { display: block; min-width: 4rem }
+@media (min-width: 48.01rem) { td > .whole { padding-block: .25rem } }
+
+/* These wrap only between words. */
+.outcomes small, .long-headings :is(th, th span) { white-space: normal }
+
+/* ## Tables */
+
 /* Each column takes just the room that it needs, which leaves the rest for names and addresses. */
 main table { min-width: 0 !important; table-layout: auto }
 
-/* These have long headings, which wrap. One of the history's is a depot's name. */
-:is(#depot-prices, #depots, #history) th button { height: auto; padding-block: .25rem; text-align: inherit }
-:is(#depot-prices, #depots, #history) th span, #open-orders :is(th, th span) { white-space: normal }
+/* A heading's button grows with its words, if they wrap. */
+main th button { height: auto; padding-block: .25rem; text-align: inherit }
 
-/* On a tablet these have too many columns for the usual gaps. */
+/* On a tablet, there's no room for the usual gaps. */
 @media (min-width: 48.01rem) and (max-width: 64rem) {
-  :is(#open-orders, #trades) :is(th, td):not(:first-child) { padding-inline: .4rem }
-  #open-orders .row-buttons { flex-wrap: wrap }
-  #trades th span { white-space: normal }
-  #trades th button { height: auto; padding-block: .25rem; text-align: inherit }
+  .many-columns :is(th, td):not(:first-child) { padding-inline: .4rem }
+  .many-columns th span { white-space: normal }
+  .many-columns .row-buttons { flex-wrap: wrap }
 }
+
 .last-day { display: flex; flex-wrap: wrap; align-items: baseline; gap: 0 .5rem }
 
-/* A depot's name lines up with its farmers, and the arrow that folds them always shows after it. */
-#sales .table-group button { inset-inline-start: 0; margin-inline-start: 0; padding-inline-start: 0 }
-#sales .table-group button > span + span { flex: none }
-#sales .table-group .table-icon { order: 1; opacity: 1 }
+/* On the sheet, a depot's name is whole, and lines up with its farmers. The arrow that folds them
+   always shows after it. */
+.table-group button {
+  inset-inline-start: 0;
+  height: auto;
+  max-width: 100%;
+  margin-inline-start: 0;
+  padding-block: .3rem;
+  padding-inline-start: 0;
+  text-align: start;
+  white-space: normal;
+  overflow-wrap: anywhere;
+}
+.table-group button > span + span { flex: none }
+.table-group .table-icon { order: 1; opacity: 1 }
+
+/* ## Phones and paper */
 
 @media (max-width: 40rem) {
   .stats dd:first-of-type { font-size: 1.35rem }

@@ -429,7 +429,7 @@ test "at any width, the Depots page shows the fee and its headings whole" {
     tab = two_depots_sold().manager.open_tab("/depots")
     at_every_width(tab, width => {
       expect tab.is_visible("The fee is $1.25 a ton")
-      expect not tab.overflows_horizontally(css("html, .desk, #depots, #depots td"))
+      expect not tab.overflows_horizontally(css("html, .action-card, #depots, #depots td"))
 
       // The last heading is only for screen readers, and a phone has no headings.
       expect width <= 768 or not tab.overflows_horizontally(css("#depots th:not(:last-child) *"))

@@ -11,7 +11,7 @@ pub view ClosingDesk() {
 
   desk = @found else return
 
-  <div class="card desk">
+  <div class="card action-card">
     <div class="stack">
       <h2>"In market {desk.market}: {order_counts(desk)}"</h2>
       <p class="muted">

@@ -62,7 +62,13 @@ view DepotTable(
   ].filter(it => may_edit or not it.is_actions)
   live table = data_table.table(rows, depot => depot.id, @columns, is_paged: false)
 
-  <data_table.Table table={@table} label="Depots" id="depots" empty="There are no depots yet.">
+  <data_table.Table
+    table={@table}
+    label="Depots"
+    id="depots"
+    class="long-headings"
+    empty="There are no depots yet."
+  >
     view cell(depot, field) {
       Details { name, hauling, is_taking_offers } = depot.details
       charges = Charges(:offer, hauling, fee)

@@ -9,7 +9,7 @@ import ./words { dollars }
 pub view FeeCard(fee: Fee, may_edit: Bool) {
   var is_editing = false
 
-  <div class="card desk">
+  <div class="card action-card">
     <div class="stack">
       <h2 id="fee">"The fee is {dollars(fee)} a ton"</h2>
       <p class="muted">

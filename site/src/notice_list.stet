@@ -8,7 +8,7 @@ import ./words { dollars, tons_text }
 pub view NoticeList(all_notices: List<OwnNotice>) {
   for notice in all_notices {
     <div class="alert warning notice">
-      <div>
+      <div class="whole">
         <p id="notice-{notice.id}">{headline(notice)}</p>
         <ul>
           for i, order in notice.orders key i { <li>{describe(order)}</li> }

@@ -121,7 +121,12 @@ view OrderTable(
   live table =
     data_table.table(rows, order => "{order.market}-{order.id}", @columns, is_paged: false)
 
-  <data_table.Table table={@table} label="Your open {side.name}s" id="open-orders">
+  <data_table.Table
+    table={@table}
+    label="Your open {side.name}s"
+    id="open-orders"
+    class="long-headings many-columns"
+  >
     view cell(order, field) {
       orders.Terms { depot_id, tons, limit, last_day } = order.terms
       depot = all_depots.first_where(it => it.id == depot_id)?.details

@@ -55,8 +55,18 @@ view PriceTable(history: History) {
     table={@table}
     label="Price history"
     id="history"
+    class="long-headings"
     empty="No market has closed yet."
   >
+    // This column's heading is a depot's name.
+    view header(index, heading) {
+      <data_table.Header
+        table={@table}
+        index={index}
+        column={heading}
+        class.whole={heading.field == "at_depot"}
+      />
+    }
     view cell(day, field) {
       match field {
         "date" => <a class="row-link" href="/prices/{day.market}">{locale.date(day.date)}</a>

@@ -72,7 +72,13 @@ view DepotPrices(rows: List<DepotPrice>, fee: Dollars) {
         "The farmer's price is after hauling and that day's fee of {dollars(fee)} a ton."
       </p>
     }
-    <data_table.Table table={@table} label="Prices at the depots" id="depot-prices" cards={false}>
+    <data_table.Table
+      table={@table}
+      label="Prices at the depots"
+      id="depot-prices"
+      class="long-headings"
+      cards={false}
+    >
       view cell(depot, field) {
         match field {
           "hauling" => "{dollars(depot.hauling)}"

@@ -83,7 +83,7 @@ view TradeTable(rows: List<Outcome>) {
   live table =
     data_table.table(rows, trade => "{trade.market}-{trade.id}", @columns, default_sort: "-date")
 
-  <data_table.Table table={@table} label="Your trades" id="trades">
+  <data_table.Table table={@table} label="Your trades" id="trades" class="many-columns">
     view cell(trade, field) {
       match field {
         "date" => <a class="row-link" href="/prices/{trade.market}">{locale.date(trade.date)}</a>
