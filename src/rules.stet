@@ -11,12 +11,15 @@ fn is_by_a_manager(tx: saved_state.Tx) -> Bool { tx.role >= Role.manager.rank() 
 fn is_a_close(before: State, after: State) -> Bool { after.open_market != before.open_market }
 
 // ## Names and invitations
-// These aren't proved, since they depend on the accounts, which Stet's library keeps.
 
 fn name_rules(before: State, after: State, edit tx: saved_state.Tx) {
   only_own_name =
     after.names.all_changes(before.names, (member_id, _, _) => member_id == tx.user_id)
-  tx.guard_rule("only a manager can set someone else's name", only_own_name or is_by_a_manager(tx))
+  kept_names = tx.keeps_rule(
+    "only a manager can set someone else's name",
+    only_own_name or is_by_a_manager(tx),
+  )
+  proved require kept_names
 }
 
 fn invitation_rules(before: State, after: State, edit tx: saved_state.Tx) {
@@ -28,6 +31,8 @@ fn invitation_rules(before: State, after: State, edit tx: saved_state.Tx) {
     after.invitations.all_changes(before.invitations, (_, _, invitation) => invitation is none)
   }
 
+  // This isn't proved, since it would need a fact about the invitations that are already saved,
+  // and a proof starts from any rows at all.
   tx.guard_rule("an invitation stands only while its sender is a manager", senders_are_managers)
 }
 
