@@ -1,102 +1,72 @@
 # Grain Call
 
-A daily call market for a prairie grain cooperative. Farmers make sealed offers of wheat from their depots, and mills make sealed bids at the rail terminal. Once a day the manager closes the market. The app adds hauling and the cooperative's fee to each offer, and crosses the orders at the one price that trades the most grain. What doesn't trade lapses, unless its order has a later last day, in which case it's carried into the next market.
+Grain Call is a daily wheat market for a prairie cooperative. Farmers make sealed offers from their depots, naming the least that they'd keep for a ton. Mills make sealed bids at the rail terminal. Once a day the manager closes the market. The app adds hauling and the cooperative's fee to each offer, and finds the one price that trades the most grain. If no bid meets an offer, the day has no price. What doesn't trade lapses, unless its order has a later last day, in which case it's carried into the next market.
 
-Every member sees the price and its history, at the terminal or at a depot. Traders are told what became of each order and why, get a notice if a manager's decision withdraws one or keeps it from being carried, and can download their trades. The manager keeps the depots, sets the fee on each ton sold, lets people in, and gets a settlement sheet for each day. NOTES.md has the rules.
+Members see the price, its history and their own trades, and nobody else's orders. The manager keeps the depots, sets the fee, lets people in, and gets a settlement sheet for each day. NOTES.md has the exact rules.
 
-## Starting it
+## Running it
 
-    ADMIN_EMAIL=you@example.com ADMIN_PASSWORD=a-long-password stet run --watch
+Start the server from this folder:
 
-Open http://127.0.0.1:8081, and sign in with those as the manager. Add a depot, and invite a farmer and a mill under People, or let them in there once they've joined. Mail is printed in the terminal until you set up a relay. The server also starts with no settings, but then has no manager.
+    ADMIN_EMAIL=you@example.com ADMIN_PASSWORD=a-long-password stet run
 
-Any manager can demote or disable another, which withdraws the unaccepted invitations that the other was the last to send. That has two limits, so look through People afterward:
-- People who had already accepted stay, even as managers.
-- So do older invitations, from before the app recorded who sent each one. Sending one again gives it a sender.
+It serves http://127.0.0.1:8080, and saves its data in data/. Those two settings add the first manager. Mail is printed in the terminal until you set up a relay. People can be invited, or can create an account and wait for a manager to let them in under People.
+
+## A first day
+
+1. Start the server as above, with no data yet, and sign in as you@example.com.
+2. Under Depots, press "Add a depot" to add Biggar, with $5 hauling, and Rosetown, with $12.50. Press "Change the fee", and make it $2.
+3. Under People, press "Invite someone" to invite Ann (ann@example.com) and Bo (bo@example.com) as farmers, and Max (max@example.com) as a mill. The terminal prints a link for each.
+4. In a private window, open Ann's link, choose a password, and sign in with it. Press "Offer wheat", and offer 100 t from Biggar at $200. With hauling and the fee, that's $207.00 at the terminal.
+5. Do the same as Bo, who offers 60 t from Rosetown at $200, which is $214.50 at the terminal. Then, as Max, press "Bid for wheat", and bid for 130 t at $225.
+6. Back in the manager's window, Market says "In market 1: 2 offers and 1 bid". Press "Close the market", and then "Close it".
+
+The price is $214.50, since at any less only Ann would sell. Her offer beats it, so she sells all 100 t. Bo's is just at it, so he sells the 30 t that Max still wants, and his other 30 t lapse. The manager is shown this settlement sheet:
+
+| Trader | Trade | Quantity | Hauling | Fee | To pay or bill |
+|-|-|-|-|-|-|
+| Ann | Sold from Biggar | 100 t | $500.00 | $200.00 | $20,750.00 |
+| Bo | Sold from Rosetown | 30 t | $375.00 | $60.00 | $6,000.00 |
+| Max | Bought | 130 t | | | $27,885.00 |
+
+Of Max's $27,885.00, the farmers get $26,750.00, hauling takes $875.00 and fees take $260.00. Market 2 is now taking orders, and can close tomorrow. src/first_day.tests plays this day.
+
+## What's proved, and what's only tested
 
     stet prove              # proves the claims
     stet test --scripts     # needs Node 22.15 or later, Chromium and Python 3
-    stet accept             # records the saved types, after they change
 
-## What's proved, and what's tested
+The proofs take Stet's store and sign-in on trust, and go by the role that an account has. They say what's true when a request goes through, and not that it will. The numbers below are those of the rules in NOTES.md.
 
-The numbers are those of the rules in NOTES.md. The proofs take Stet's store and sign-in on trust. They say what's true when a request goes through, so it's only tested that a valid order or close does go through. They also go by the role that an account has, and it's only tested that nobody but a manager can give a role.
+### Proved
+- **Every close is fair** (5 to 8 and 14). No other price would trade more grain among the orders that haven't expired, and tons bought equal tons sold. Nobody trades more than they asked to, after their last day, or at worse than their limit after the hauling and the fee at the close. An order that beats the price is filled, and a tied one gets within a ton of its share.
+- **Every close carries just the right tons** (15). The next market opens with the unfilled tons of each order that has a later last day, on the same terms, and with nothing else. If a paused depot stops them, their farmer gets one notice of them instead.
+- **The money adds up** in a market that was closed in that way (9). The server's sheet has a line for each trade, with the right trader, tons, hauling, fee and amount. The mills pay what the farmers get, plus hauling and fees. A trader's outcomes for that market have just their own orders, with the same tons, fees and amounts.
+- **Orders are their traders' own** (3, 11, 12 and 18). Apart from carrying, only farmers offer and only mills bid, each in their own name, and a new order is saved as it was sent. Nobody else changes an order, and nobody else but a manager can take one away. Its trader then gets a notice, which only they can list or dismiss. A trader can't place an order for lapsed tons that one of their open orders is recorded as standing for.
+- **Only a manager runs the market** (4 and 10). Nobody else changes a depot or the fee, or closes a market. Each close is of the market and date that the manager confirmed, on a later date than the last. A closed market's orders, price, fee and trades never change.
 
-**Proved of the price and trades of every close** (5 to 8 and 14; `is_fair_close` in src/ledger.stet):
-- An order whose last day has passed doesn't trade, and the rest of this list leaves it out. Every other order in the market counts, with the hauling and the fee as they stand at the close.
-- No other price would trade more grain, so a day has no price only if no bid met an offer.
-- Tons bought equal tons sold, and those are the tons that are posted.
-- Each trade is for an order, and has its trader, side and depot. Nobody trades more than they asked to, or at worse than their limit after hauling and the fee.
-- An order that beats the price is filled in full. One that's tied at the price gets whole tons, less than a ton from its exact share.
+The server also checks each change against the rules in src/rules.stet, and saves nothing if one is broken. Two of those are checked and tested, but not proved: an invitation's sender is still a manager (17), and a depot isn't given a name that looks like another's.
 
-Which of several equally good prices is chosen, and who gets an odd ton, are only tested.
+### Only tested
+Take everything else as only tested. These are the parts that matter most:
+- **Secrecy** (1, 2 and 12). The compiler lets just four functions open a saved order, trade or notice, but it's only tested that no reply gives one away. src/secrecy.tests compares the replies in two worlds that differ by one secret, though not how long they take.
+- **Who gets in.** It's only tested that nobody but a manager gives a role, that someone who is waiting or disabled is refused, and that a withdrawn invitation's link is dead.
+- **The choices in a close.** These are which of several equally good prices is taken, who gets an odd ton, and where the day ends.
+- **Changing and withdrawing** (13 and 16). It's only tested that a change to an order, a depot or the fee saves what was typed, and that a withdrawn order leaves for good. The same goes for which decisions withdraw a trader's orders, and for an order's trades adding up over several markets.
+- **What's accepted.** That includes last days, the limit of 20 orders, paused depots, and whether tons that are entered again did lapse.
+- **The other figures, and the page** (19 and 20). Those include prices at the depots, an outcome's hauling and price per ton, the sheet's addresses and depots, and every total, download and button. The layout is tested in Chromium alone.
+- **Races, lost replies and crashes.**
 
-**Proved of what every close carries** (11, 15 and 16; `carries_exactly`, `makes_no_tons` and `tells_of_pauses` in src/ledger.stet):
-- The next market opens with the unfilled tons of each order whose last day is after the close's date and whose depot isn't paused, and with nothing else.
-- A carried order keeps its trader, side, depot, limit, last day, the time that gives it its place in line, and any lapsed tons that it stands for. Its tons traded so far go up by just what it traded.
-- The tons that an order trades and carries never come to more than it had in that close.
-- If a paused depot keeps a farmer's tons from being carried, the farmer gets one notice, which lists just those tons. A close gives no other notice.
+src/plain_market.tests plays drawn days on the real server, and compares them with a plain version of the market. test/full_book.py closes 2,000 very large orders on the built server.
 
-Those are about one close at a time. That an order's trades over all its markets add up to its tons traded so far is only tested.
+## Known limits
 
-**Proved of the manager's close** (src/closing.stet): it closes the market that the manager asked for, with the date that they asked for, or else it's refused.
+- The close's question keeps the counts that it opened with, so it can say "nothing can trade" after a bid has come in.
+- "How you did" shows only a trader's last market, so a standing order's earlier sale is found under Trades.
+- The chart draws nothing for a depot that has only one price.
+- Any manager can demote or disable another, which withdraws the unaccepted invitations that the other was the last to send. People who had already accepted stay, even as managers. So do invitations from before the app recorded their senders, unless they've been sent again since. So look through People afterward.
 
-**Proved of the money** in a market that was closed by the rules above (7 and 9; src/settlement.stet, src/trades.stet and `nobody_is_short` in src/ledger.stet):
-- The settlement sheet has one line for each trade, with its trader's name, its tons, its hauling, its fee and the amount that's due. Those go by that close's hauling and fee, and not by today's. A mill's line has no hauling or fee.
-- On that sheet, what the mills pay equals what the farmers get, plus the hauling, plus the fees.
-- What's due to a farmer is at least their limit for each ton sold, and what a mill owes is at most its limit for each ton bought.
-- A trader's outcomes for a market have each of their orders once, and nobody else's. The tons, the fee and the amount of each trade are the same as on the sheet. An outcome says that tons were carried when they were, and only then.
-
-Those are about the lists that the server makes for one market. These parts of what people see are only tested:
-- The email address and the depot on each line of the sheet.
-- An outcome's hauling, its price per ton, its order's terms, and why tons lapsed.
-- The farmer's price at each depot, and which markets are shown as the latest or in a year.
-- Every total and download that the page works out.
-
-**Proved of every change to the saved data** (3, 4, 10 to 12 and 18; src/state.stet):
-- A closed market's orders, price, fee and trades never change.
-- Apart from what a close carries, only a farmer places an offer and only a mill a bid, each in their own name. Nobody else can change an order, and only its trader or a manager can remove it. It isn't proved that a manager can do that only by disabling the trader or changing their role.
-- When someone else removes an open order, the same change saves a new notice for its trader, which has that order as it was.
-- A trader can't place an order for lapsed tons that one of their open orders is already recorded as standing for, and no change to an order alters that record. That the button sends the right tons, that they did lapse, and which buttons are shown, are only tested.
-- A notice of withdrawn orders lists only its owner's, and they left the market when it was made. Nobody can edit a notice, and only its owner can remove it.
-- Only a manager changes a depot or the fee or closes the market, no depot is deleted, and each close is on a later date than the last. Where the day ends is only tested.
-
-**Proved of orders** (src/orders.stet):
-- A new order is saved with the depot, tons, limit and last day that its trader sent, and stands for the lapsed tons that they named, if any.
-- After a change, the server's reply gives the order's terms as they're saved, and its tons traded so far are as they were. That the change saves what the trader asked for is only tested.
-- When a manager's decision withdraws a trader's orders, all of their open ones go, and no others. The trader gets one notice of just those, if there were any. It's only tested that disabling them or changing their role does this, and that the notice gives the right reason.
-
-**Proved of notices** (12; src/notices.stet): the list that a member is sent has all of their own notices, and nobody else's. The order of that list, and the details that it shows of each notice, are only tested.
-
-**Proved of the chart** (site/src/chart_scale.stet): at most four markets get a date under them, and those are evenly spaced. Drawing them is only tested.
-
-**Checked at run time,** on every change, which saves nothing if a check fails:
-- All that's listed above as proved of every change to the saved data.
-- That each unaccepted invitation's recorded sender is still a manager, and isn't disabled (17).
-- That only a manager sets someone else's name, and that a depot isn't given a name that differs from another's only in spacing or case.
-- At a close, that it takes the fee as it stands, the tons are equal, limits are kept, no grain is left that could have traded, each order gets its share, no expired order trades, and just the right tons are carried or put in a notice.
-- That only a closed market has trades, and no order is in a market that hasn't opened. A new build checks this of the rows that it finds too, since the proof of a close starts from it. It doesn't check again the markets that an earlier build closed.
-
-**Checked by the compiler:** orders, trades and notices can be opened in only four places. Those are a member's own rows, the manager's list of trades, the close and the rules. The server's other code can still learn an order's side and last day, which the manager's counts need. It can also learn who owns a row, how many there are, and that rows in two markets are one order's.
-
-**Only tested:**
-- That no reply gives away someone else's order, trade or notice (1, 2 and 12). src/secrecy.tests compares every route's replies in two worlds, for an open order, one that didn't trade, the limit of one that did, who was on the other side, what's in a notice, whether one was given or dismissed, an order's last day and tons left, whether two trades came from one order, and whether a pause stopped one. It doesn't compare how long they take. The price is the same in both worlds.
-- That someone who is waiting to be let in is refused by every export but their own account's, that traders are refused by the manager's, and that someone who is disabled can no longer reach their records (src/access.tests).
-- That an invitation records who sent it last, that a withdrawn one's link is dead, and that nobody else's is withdrawn (17; src/invitations.tests).
-- That a withdrawn order never trades (13). It's proved that only an order that's in the market can trade. It isn't proved that a trader's own withdrawal takes the order out, or that nothing puts a withdrawn order back.
-- Which dates are accepted as a last day, that the manager's counts leave out expired orders, that a change loses an order its place in line, and what a late refusal says still stands.
-- Which fees are accepted, that a fee or a hauling cost is saved as the manager entered it, and that one manager's change to the fee doesn't overwrite another's unseen.
-- That the sheet's lines are sent with their numbers, in place of their orders' ids.
-- How a depot's name is tidied, and that a pair of look-alikes in older data can still be edited.
-- That an offer is from a depot that exists and is taking offers, and that a trader has at most 20 orders.
-- That figures keep their own depot and period on a slow or lost connection (19; src/prices.tests).
-- That addresses and depots' names are whole, at eleven widths from 360 to 1,280 px (20; src/whole_names.tests). That's tried in Chromium alone, and another browser may cut a long name in a drop-down list until it's opened.
-- Everything else on the page, and what happens in races, lost replies and crashes.
-
-src/plain_market.tests plays drawn days on the real server, and compares every price, share, fee, amount, count, carried order and notice with a plain version. test/full_book.py closes a market of 2,000 very large orders on the built server, at the highest fee, checks what it carried, and withdraws another.
-
-## Limits of the secrecy
-
+The secrecy has limits too:
 - The manager's count of orders drops when a trader is disabled or given another role, so the manager learns how many orders that trader had, and that they got a notice.
 - The manager's counts include carried orders and leave out expired ones. So the manager learns how many offers and bids each close carried, and how many expire each midnight. In a thin market that can show whose order stands, its last day, or that two trades came from it. The owner accepts this.
 - Tied orders share by their tons left, and the odd ton goes by age. So the fills on a sheet can hint at how large a tied order is, and which has stood longer. The owner accepts this.
@@ -106,16 +76,19 @@ src/plain_market.tests plays drawn days on the real server, and compares every p
 
 ## The code
 
-- src/auction/ has the auction, as pure functions. model.stet has the words that its claims use.
-- src/state.stet, rows.stet and rules.stet have the saved data and its rules, and src/access.stet says who may see what. src/ledger.stet has the words for the claims about a saved market, and the files that end in _lemmas have steps of the proofs. src/carry_over.stet is the part of the close that carries orders. The other files in src/ export what the page calls, each with its tests beside it.
-- site/ is the page, which starts in site/src/app.stet. share/ is for both sides, and anyone can read it.
+- src/ is the server. The files that src/routes.stet lists export what the page calls, and the tests are beside them. An export's file and name are its address, so changing either one changes its route.
+- src/orders.stet places, changes and withdraws orders, with help from last_days.stet, late_orders.stet, leftovers.stet and usual_depot.stet. src/withdrawals.stet withdraws them for a manager's decision.
+- src/closing.stet and carry_over.stet close a market, and src/auction/ has the auction, as pure functions.
+- src/state.stet and rows.stet have the saved data. Run `stet accept` after you change their types. Its rules are in src/rules.stet and close_checks.stet, and src/access.stet says who may see what.
+- src/ledger.stet and src/auction/model.stet have the words that the claims are written in, and the files that end in _lemmas have steps of the proofs.
+- site/ is the page, which starts in site/src/app.stet. `stet run --watch` serves it at http://127.0.0.1:8081, and follows your edits.
+- share/ is for both sides, and anyone can read it. share/charges.stet works out what's taken off a farmer's price.
 
 The page uses Stet's look, data tables, dialogs, menus, toasts, tooltips, avatars and icons. It leaves out the combobox, since a plain select suits a few depots, and tabs, since the period and year buttons filter one view and don't switch panels. Withdrawing an order asks in an `AlertDialog` and not with `dialog.confirm`, whose question would vanish with the order's row at a close. The chart is drawn by hand, because this kit has no part for charts.
 
 ## Putting it online
-Stet's pages are experimental, and `stet doc KNOWN.pages` lists their known bugs.
 
-For a hosting service, run `stet release --verify --target x86_64-linux-gnu` and then `stet deploy docker`, which adds a Dockerfile and out/backup. Ship everything in out/, and give it these settings. `stet doc DEPLOY BACKUPS` has the rest.
+Stet's pages are still experimental. For a hosting service, run `stet release --verify --target x86_64-linux-gnu` and then `stet deploy docker`, which adds a Dockerfile and out/backup. Ship everything in out/, and give it these settings. `stet doc DEPLOY BACKUPS` has the rest.
 - HOST=0.0.0.0 serves other machines, and PORT is 8080 by default. HOSTS lists the names that people call it by, separated by commas, such as notes.example.com or a router's nas.lan or nas.fritz.box. The server refuses any other, apart from an address or a local name such as localhost.
 - STET_BEHIND_PROXY=https says that a proxy in front of it handles TLS. With no proxy, as on a local network, set it to `none`. Passwords and cookies then travel unencrypted.
 - DATA is the folder that it saves in, which has to be on a disk that lasts. After the first start, set DATA_THERE=1, so that it won't start empty if that disk is missing. Back it up with `out/backup --from FOLDER --to NEW_FOLDER`, and never with cp.
