@@ -5,9 +5,9 @@ import ./amounts { Dollars, Fee, Hauling, Side }
 
 pub type Charges { pub readonly hauling: Hauling, pub readonly fee: Fee }
 
-// A mill takes delivery at the terminal, and pays nothing on top of the price there.
+// Only a farmer pays the fee. `hauling` is the cost from the order's depot, and a bid has none.
 pub fn Charges.new(side: Side, hauling: Hauling, fee: Fee) -> Charges {
-  if side is :offer { Charges { hauling, fee } } else { Charges { hauling: 0, fee: 0 } }
+  Charges { hauling, fee: if side is :offer { fee } else { 0 } }
 }
 
 fn Charges.total(self) -> Dollars { @hauling + @fee }
@@ -18,5 +18,5 @@ pub fn Charges.own_price(self, terminal_price: Dollars) -> Dollars { terminal_pr
 // The price at the terminal that would just meet this limit.
 pub fn Charges.at_terminal(self, limit: Dollars) -> Dollars { limit + @total() }
 
-expect Charges(:offer, 5, 2).own_price(225) == 218 and Charges(:bid, 5, 2).own_price(225) == 225
-expect Charges(:offer, 5, 2).at_terminal(200) == 207 and Charges(:bid, 5, 2).at_terminal(200) == 200
+expect Charges(:offer, 5, 2).own_price(225) == 218 and Charges(:bid, 0, 2).own_price(225) == 225
+expect Charges(:offer, 5, 2).at_terminal(200) == 207 and Charges(:bid, 0, 2).at_terminal(200) == 200

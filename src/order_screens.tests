@@ -173,6 +173,18 @@ test "an offer that's being typed doesn't become a bid when its farmer is made a
   })
 }
 
+test "an offer's open form keeps its hauling when its farmer is made a mill" {
+  play(() => {
+    CoOp { manager, ann, biggar, .. } = CoOp()
+    _ = ann.send(offer(biggar, 10, 200))
+    tab = ann.open_tab("/")
+    tab.click("Change 10 t at $200.00")
+    decide_about("ann", manager, :make(:mill))
+    wait(5s)
+    expect tab.texts(css(".preview dd")) == ["$5.00", "$0.00", "$205.00", "$2,000.00"]
+  })
+}
+
 test "a mill that was a farmer isn't asked to offer wheat again" {
   play(() => {
     (CoOp { manager, biggar, .. }, (cy, _)) = (CoOp(), invited("cy"))
