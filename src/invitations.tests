@@ -177,7 +177,10 @@ test "no invitation outlasts a race with its sender being disabled or demoted" {
   set_time_limit(5m)
   decision = each(Decision.disable, Decision.make(:farmer))
   play(() => {
-    (first, (meg, _)) = (signed_in("manager"), invited("meg", :manager))
+    // This makes fewer requests than `invited`, and a shorter scene is run in more orders.
+    first = signed_in("manager")
+    expect accept(send_invitation(first, "meg", :manager))
+    meg = signed_in("meg")
     (cys_link, deciding) = (send_invitation(meg, "cy"), decision_about("meg", first, decision))
     replies = simulate(only: [], () => tasks.map_index(3, i => match i {
       0 => first.post_call(deciding)
